@@ -1,0 +1,4 @@
+// The first screen.
+import ./layout { Shell }
+
+view HomeScreen() at "/" in Shell { <h1>"Welcome"</h1> }
