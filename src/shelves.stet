@@ -1,0 +1,62 @@
+// Where one store stands with one product, and how announcements and confirmations move it on.
+import ../share/prices { Pair, Place, Price }
+
+pub data Shelf {
+  pair: Pair,
+  target: Price,  // The latest announced price.
+  due: Moment,
+  skipped: Int = 0,  // How many changes in a row were replaced before the store had finished them.
+  confirmations: Int = 0,
+  overcharging_since: Moment? = none,
+}
+
+// These go from most to least urgent.
+pub type Status = overcharging | late | under_way | done
+
+pub fn Shelf.starting_at(price: Price, due: Moment) -> Shelf {
+  Shelf { pair: Pair.both(price), target: price, due }
+}
+
+pub fn Shelf.is_done(self) -> Bool { @pair == Pair.both(@target) }
+
+pub fn Shelf.is_late(self, now: Moment) -> Bool { not @is_done() and now > @due }
+
+pub fn Shelf.status(self, now: Moment) -> Status {
+  claim (result is :overcharging) == (@pair.register > @pair.label)
+  claim (result is :done) == (@pair.label == @target and @pair.register == @target)
+  claim if result is :late { now > @due }
+  claim if result is :under_way { now <= @due }
+
+  if @pair.is_overcharging() { return :overcharging }
+  if @is_done() { return :done }
+  if @is_late(now) { :late } else { :under_way }
+}
+
+pub fn Shelf.after_announcement(self, price: Price, due: Moment, now: Moment) -> Shelf {
+  claim result.target == price and result.pair == @pair
+
+  // A new deadline doesn't excuse a store that missed the last one, or catch out one that didn't.
+  claim if @is_late(now) and not result.is_done() { result.is_late(now) }
+  claim if not @is_late(now) { result.due == due }
+
+  stays_late = @is_late(now) and @pair != Pair.both(price)
+  Shelf {
+    ..self,
+    target: price,
+    due: if stays_late { @due } else { due },
+    skipped: if @is_done() { 0 } else { @skipped + 1 },
+  }
+}
+
+pub fn Shelf.after_confirmation(self, place: Place, price: Price, now: Moment) -> Shelf {
+  claim result.pair == @pair.changed(place, price)
+  claim result.target == @target and result.due == @due
+
+  pair = @pair.changed(place, price)
+  Shelf {
+    ..self,
+    pair,
+    confirmations: @confirmations + 1,
+    overcharging_since: if pair.is_overcharging() { @overcharging_since else now } else { none },
+  }
+}
