@@ -4,7 +4,9 @@ import server/http
 import ./account
 import ./account_mail
 import ./stores
+import ./announcing
 import ./people
+import ./products
 import ./reset
 import ./state { database }
 
@@ -19,7 +21,9 @@ pub fn config() -> http.Config {
 pub fn add(edit router: backend.Router) {
   account.add_routes(edit router)
   stores.add_routes(edit router)
+  announcing.add_routes(edit router)
   people.add_routes(edit router)
+  products.add_routes(edit router)
   reset.add_routes(edit router)
   backend.add_sign_out(edit router, database)
   router.background(() => account_mail.send_codes(database))

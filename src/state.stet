@@ -4,13 +4,22 @@ part rules
 
 import unicode
 import server/members
+import server/private_rows { Private }
 import server/saved_state
 import server/store
+import ../share/prices { Pair, Price }
 import ./roles { Role }
+import ./shelves { Shelf }
 
 // A form shows the message that follows each `where`.
 pub type Name = Text
   where not it.is_blank() and it.char_count() <= 100, "Enter a name of up to 100 characters."
+
+pub type Code = Text
+  where not it.is_blank() and it.char_count() <= 30, "Enter a code of up to 30 characters."
+
+pub type Aisle = Text where it.char_count() <= 40, "Keep the aisle to 40 characters."
+pub type Note = Text where it.char_count() <= 300, "Keep the note to 300 characters."
 
 // Two names that differ only in case or spacing are the same name.
 pub fn name_key(name: Str) -> Text { unicode.name_key(name.words().list().join(" ")) }
@@ -23,13 +32,50 @@ pub StoreIndexes is store.Indexes<Text, Store> {
   fn add_keys(edit self, _id: Text, row: Store) { @name.add_unique(name_key(row.name)) }
 }
 
+pub data Details { name: Name, code: Code, aisle: Aisle = "" }
+
+// `latest` is the number of the product's latest announcement.
+pub data Product { details: Details, latest: Int }
+
+pub data ProductIndexes { code: store.Index<Text> }
+
+pub ProductIndexes is store.Indexes<Text, Product> {
+  fn add_keys(edit self, _id: Text, row: Product) { @code.add_unique(name_key(row.details.code)) }
+}
+
+// A product's announcements are numbered from 0, which is its opening price.
+pub data Announcement { price: Price, due: Moment, note: Note, by: Text, at: Moment }
+
+// The screens that are always open walk just the shelves that have a step left.
+pub data ShelfIndexes { unfinished_in_store: store.Index<Text> }
+
+pub ShelfIndexes is store.Indexes<(Text, Text), Private<Shelf>> {
+  fn add_keys(edit self, key: (Text, Text), row: Private<Shelf>) {
+    if not row.read_for_index(@unfinished_in_store).is_done() { @unfinished_in_store.add(key.0) }
+  }
+}
+
+// A private row's owner is its store, and only access.stet can look inside one.
 pub type State {
   // By user id. Show these to others, and not email addresses.
   pub names: store.Table<Text, Name> = store.Table(),
   pub stores: store.Table<Text, Store, store.InMemory, StoreIndexes> = store.Table(),  // by id
+  // by id
+  pub products: store.Table<Text, Product, store.InMemory, ProductIndexes> = store.Table(),
+
+  // By product and number.
+  pub announcements: store.Table<(Text, Int), Announcement> = store.Table(),
+
+  // By store and product. Every store has one for every product.
+  pub shelves: store.Table<(Text, Text), Private<Shelf>, store.InMemory, ShelfIndexes> =
+    store.Table(),
 }
 
 pub State is store.Tables
+
+pub fn State.latest_announcement(self, product_id: Str, product: Product) -> Announcement {
+  @announcements.get((product_id, product.latest)) else panic("an invariant keeps this row")
+}
 
 pub const database = saved_state.Database<State>.new()
 

@@ -2,6 +2,8 @@
 import calls
 import fields
 import server/backend { Staff, Tx }
+import server/private_rows { Private }
+import ./shelves { Shelf }
 import ./state { Name, State, Store }
 
 pub data ListedStore { key id: Text, name: Text }
@@ -12,6 +14,7 @@ export query list(_: Staff, db: State) -> List<ListedStore> {
   db.stores.all_by(it => it.name).map(row => ListedStore { id: row.key(), name: row.value().name })
 }
 
+// A new store starts with the latest prices on its labels and in its registers.
 export mutation add(_: Staff, edit db: State, edit tx: Tx, name: Name) -> Text {
   if db.stores.find(it => it.name, state.name_key(name)) is not none {
     fail calls.invalid("There's already a store with that name.", field: "name")
@@ -19,5 +22,10 @@ export mutation add(_: Staff, edit db: State, edit tx: Tx, name: Name) -> Text {
 
   id = tx.new_id()
   db.stores.insert(id, Store { name })
+  for product_id, product in db.products.all().to_map() {
+    latest = db.latest_announcement(product_id, product)
+    db.shelves.insert((id, product_id), Private(id, Shelf.starting_at(latest.price, latest.due)))
+  }
+
   id
 }

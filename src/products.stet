@@ -1,0 +1,45 @@
+// The products that the group sells, as the pricing team keeps them.
+import calls
+import fields
+import server/backend { Staff, Tx }
+import server/private_rows { Private }
+import ../share/prices { Price }
+import ./shelves { Shelf }
+import ./state { Announcement, Details, Product, State }
+
+pub data ListedProduct {
+  key id: Text,
+  name: Text,
+  code: Text,
+  aisle: Text,
+  price: Price,
+  latest: Int,
+}
+
+pub ListedProduct is fields.Fields
+
+export query list(_: Staff, db: State) -> List<ListedProduct> {
+  db.products.all().map(row => {
+    (id, product) = (row.key(), row.value())
+    Details { name, code, aisle } = product.details
+    price = db.latest_announcement(id, product).price
+    ListedProduct { id, name, code, aisle, price, latest: product.latest }
+  })
+}
+
+// `price` is what every store's label and register have today.
+export mutation add(_: Staff, edit db: State, edit tx: Tx, details: Details, price: Price) -> Text {
+  if db.products.find(it => it.code, state.name_key(details.code)) is some((_, other)) {
+    fail calls.invalid("{other.details.name} already has that code.", field: "code")
+  }
+
+  id = tx.new_id()
+  db.products.insert(id, Product { details, latest: 0 })
+  opening = Announcement { price, due: tx.now, note: "", by: tx.user_id, at: tx.now }
+  db.announcements.insert((id, 0), opening)
+  for store_id in db.stores.all().keys() {
+    db.shelves.insert((store_id, id), Private(store_id, Shelf.starting_at(price, tx.now)))
+  }
+
+  id
+}
