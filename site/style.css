@@ -4,6 +4,8 @@
 @palette { color: #1f6b45; gray: warm }
 
 .me { display: flex; align-items: center; gap: 0.5rem; color: inherit; text-decoration: none }
+.two-lines { display: grid }
+.two-lines small { color: var(--muted-foreground); font-weight: 400 }
 .short-form { max-width: 26rem }
 
 /* Signing in */

@@ -4,9 +4,12 @@
 //
 // Nothing here sets a password or an address, since whoever can do that can sign in as anyone, and
 // read what's private to them. People choose their own passwords, by a link that's mailed to them.
+import calls
+import fields
 import server/backend { After, Staff, Tx }
 import server/members
 import server/password_reset
+import ./access
 import ./account
 import ./account { UserName }
 import ./account_mail
@@ -31,33 +34,70 @@ pub data Person {
   name: Text,
   email: Text,
   role: Role,
+  store_id: Text?,
+  store: Text,
   is_invited: Bool,
   is_disabled: Bool,
   may_change: Bool,
+  may_place: Bool,
 }
 
+pub Person is fields.Fields
+
 export query list(staff: Staff) -> List<Person> {
-  database.members().list().items.map(member => Person {
-    id: member.id,
-    name: account.name_of(database.state(), member.id),
-    email: member.name,
-    role: roles.with_rank(member.role),
-    is_invited: member.invited,
-    is_disabled: member.disabled,
-    may_change: member.role < staff.role
-      or (member.role == staff.role and staff.role >= Role.admin.rank and member.id != staff.id),
+  db = database.state()
+  database.members().list().items.map(member => {
+    store_id = db.placements.get(member.id)
+    Person {
+      id: member.id,
+      name: account.name_of(db, member.id),
+      email: member.name,
+      role: roles.with_rank(member.role),
+      store: if store_id is some(id) { db.stores.get(id)?.name else "" } else { "" },
+      store_id,
+      is_invited: member.invited,
+      is_disabled: member.disabled,
+      may_change: member.role < staff.role
+        or (member.role == staff.role and staff.role >= Role.admin.rank and member.id != staff.id),
+      may_place: access.may_place(staff, member.id, member.role),
+    }
   })
+}
+
+// Says which store someone works in, if any. That's the only one that they can confirm for.
+export mutation place(staff: Staff, edit db: State, edit tx: Tx, id: Text, store_id: Text?) {
+  put_in_store(edit db, tx, staff, id, store_id)
+}
+
+fn put_in_store(edit db: State, tx: Tx, staff: Staff, id: Str, store_id: Text?) {
+  member = tx.members.get(id) else fail calls.not_found("That person has been removed.")
+  if not access.may_place(staff, id, member.role) {
+    fail calls.forbidden("Only an admin can place someone who isn't store staff.")
+  }
+
+  if store_id is some(chosen) {
+    _ = access.store(db, chosen)
+    db.placements.put(id, chosen)
+  } else {
+    db.placements.remove(id)
+  }
 }
 
 // Adds a member, and mails them a link. Until they've used it, inviting them again sends a new one.
 // Checking the mail settings needs a port, which a transaction can't use. So this returns `After`,
 // and Invitation's `save` is the transaction.
-export mutation invite(_: Staff, name: UserName, email: Text, role: Role) -> After<Invitation, ()> {
+export mutation invite(
+  _: Staff,
+  name: UserName,
+  email: Text,
+  role: Role,
+  store_id: Text?,
+) -> After<Invitation, ()> {
   account_mail.check_can_send()
-  After(Invitation { name, email, role })
+  After(Invitation { name, email, role, store_id })
 }
 
-data Invitation { name: UserName, email: Text, role: Role }
+data Invitation { name: UserName, email: Text, role: Role, store_id: Text? }
 
 Invitation is backend.Change {
   fn save(self, staff: Staff, edit db: State, edit tx: Tx) {
@@ -65,11 +105,13 @@ Invitation is backend.Change {
     member = password_reset.invite(edit tx, @email, members.as_staff(staff), database)
     members.set_role(edit tx, member.id, @role.rank, members.as_staff(staff), database)
     db.names.put(member.id, @name)
+    put_in_store(edit db, tx, staff, member.id, @store_id)
   }
 }
 
 // Removes someone who hasn't accepted, which ends their link and frees their address.
 export mutation withdraw(staff: Staff, edit db: State, edit tx: Tx, id: Text) {
+  put_in_store(edit db, tx, staff, id, none)
   members.withdraw_invitation(edit tx, id, members.as_staff(staff), database)
   db.names.remove(id)
 }

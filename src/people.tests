@@ -1,15 +1,16 @@
-import test_tabs { open_tab }
+import test_tabs { css, in_row }
 import server/scenarios { TestClient, anonymous, checkpoint }
 import ./account { mailed_code, signed_in }
+import ./group { small_group }
 import ./main { play }
 import ./people
 import ./reset
 import ./roles { Role }
 
 // Returns someone whom the admin has invited, and their account's id.
-pub fn invited(name: Str, role: Role = :worker) -> (TestClient, Text) {
+pub fn invited(name: Str, role: Role = :worker, store_id: Text? = none) -> (TestClient, Text) {
   (admin, since) = (signed_in("admin"), checkpoint())
-  admin.send(Server.people.invite(name, "{name}@example.com", role))
+  admin.send(Server.people.invite(name, "{name}@example.com", role, store_id))
   anonymous().send(Server.reset.set_password(mailed_code(name, since), "a-password"))
   (signed_in(name), id_of(admin, name))
 }
@@ -24,6 +25,7 @@ test "an admin invites someone as staff, demotes them, and disables them"
   play(() => {
     (office, since) = (signed_in("admin").open_tab("/account"), checkpoint())
     office.click("People")
+    office.click("Invite someone")
     office.type("Their name", "ann")
     office.type("Their email", "ann@example.com")
     office.type("Their role", "pricing")
@@ -32,9 +34,11 @@ test "an admin invites someone as staff, demotes them, and disables them"
 
     ann = signed_in("ann")
     expect ann.send(Server.people.list()).size == 2
-    office.click("Make ann@example.com worker")
+    office.click("Change ann@example.com")
+    office.click("Make store staff")
     expect ann.send(Server.people.list()) fails e and e.kind is :forbidden
-    office.click("Disable ann@example.com")
+    office.click("Change ann@example.com")
+    office.click("Disable")
     expect ann.send(Server.people.list()) fails e and e.kind is :signed_out
   })
 }
@@ -42,7 +46,7 @@ test "an admin invites someone as staff, demotes them, and disables them"
 test "staff can't give a role, or change their equals or an admin" with scenarios {
   play(() => {
     ((ann, _), _) = (invited("ann", :pricing), invited("bo", :pricing))
-    inviting = Server.people.invite("cy", "cy@example.com", :pricing)
+    inviting = Server.people.invite("cy", "cy@example.com", :pricing, none)
     expect ann.send(inviting) fails e and e.kind is :forbidden
     for person in ann.send(Server.people.list()) {
       expect ann.send(Server.people.set_disabled(person.id, true)) fails e and e.kind is :forbidden
@@ -56,5 +60,40 @@ test "an admin can disable another, even the first, but not themselves" with sce
     ann.send(Server.people.set_disabled(id_of(ann, "admin"), true))
     expect first.send(Server.people.list()) fails e and e.kind is :signed_out
     expect ann.send(Server.people.set_disabled(ann_id, true)) fails e and e.kind is :forbidden
+  })
+}
+
+test "the pricing team invites someone to a store, and moves them to another"
+    with scenarios, test_tabs {
+  play(() => {
+    group = small_group()
+    office = invited("pat", :pricing).0.open_tab("/people")
+    office.click("Invite someone")
+    office.type("Their name", "Ann")
+    office.type("Their email", "ann@example.com")
+    office.type("Their store", group.harbor)
+    office.click("Invite")
+    expect office.texts(in_row("Ann", css("td")))[1..4] == ["Store staff", "Harbor", "Invited"]
+
+    office.click("Change ann@example.com")
+    office.click("Choose a store")
+    office.type("Works at", group.mill_road)
+    office.click("Save")
+    expect office.texts(in_row("Ann", css("td")))[2] == "Mill Road"
+    expect not office.is_visible("Change pat@example.com")
+  })
+}
+
+test "only an admin places someone who isn't store staff" with scenarios {
+  play(() => {
+    group = small_group()
+    ((pat, pat_id), (ann, ann_id)) = (invited("pat", :pricing), invited("ann"))
+    for id in [copy pat_id, id_of(pat, "admin")] {
+      expect pat.send(Server.people.place(id, group.harbor)) fails e and e.kind is :forbidden
+    }
+
+    expect ann.send(Server.people.place(ann_id, group.harbor)) fails e and e.kind is :forbidden
+    expect pat.send(Server.people.place(ann_id, "nowhere")) fails e and e.kind is :not_found
+    group.admin.send(Server.people.place(pat_id, group.harbor))
   })
 }

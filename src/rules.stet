@@ -9,11 +9,19 @@ pub State is saved_state.Stored {
 
   fn rules(before: State, after: State, edit tx: saved_state.Tx) {
     // A new table won't compile until it's listed here.
-    State { names, stores, products, announcements, shelves: _ } = after
+    State { names, placements, stores, products, announcements, shelves: _ } = after
     is_team = tx.role >= Role.pricing.rank
 
     only_own_name = names.all_changes(before.names, (member_id, _, _) => member_id == tx.user_id)
     tx.guard_rule("only the pricing team can set someone else's name", only_own_name or is_team)
+
+    team_places_people = placements.all_changes(before.placements, (user_id, _, _) => {
+      is_team and (user_id != tx.user_id or tx.role >= Role.admin.rank)
+    })
+
+    kept_placements =
+      tx.keeps_rule("nobody but an admin chooses their own store", team_places_people)
+    proved require kept_placements
 
     team_keeps_stores =
       stores.all_changes(before.stores, (_, _, row) => is_team and row is not none)

@@ -51,6 +51,14 @@ test "only the pricing team can set someone else's name" {
     == "only the pricing team can set someone else's name"
 }
 
+test "nobody but an admin chooses their own store" {
+  rule = "nobody but an admin chooses their own store"
+  expect broken_by("pat", :pricing, db => db.placements.put("bo", "harbor")) is none
+  expect broken_by("pat", :admin, db => db.placements.put("pat", "harbor")) is none
+  expect broken_by("pat", :pricing, db => db.placements.put("pat", "harbor")) == rule
+  expect broken_by("bo", :worker, db => db.placements.put(each("bo", "cy"), "harbor")) == rule
+}
+
 test "only the pricing team adds or changes a store" {
   rule = "only the pricing team adds or changes a store"
   renamed = Store { name: "Quay" }

@@ -59,6 +59,7 @@ pub ShelfIndexes is store.Indexes<(Text, Text), Private<Shelf>> {
 pub type State {
   // By user id. Show these to others, and not email addresses.
   pub names: store.Table<Text, Name> = store.Table(),
+  pub placements: store.Table<Text, Text> = store.Table(),  // The store that each user works in.
   pub stores: store.Table<Text, Store, store.InMemory, StoreIndexes> = store.Table(),  // by id
   // by id
   pub products: store.Table<Text, Product, store.InMemory, ProductIndexes> = store.Table(),
