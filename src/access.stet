@@ -1,7 +1,7 @@
 // Who may see and do what. An export that takes `Staff` is for the pricing team and admins. Any
 // other asks this file, and doesn't test the user itself.
 import calls
-import server/backend { Staff, User }
+import server/backend { User }
 import server/private_rows { Private }
 import ./roles { Role }
 import ./shelves { Shelf }
@@ -10,20 +10,39 @@ import ./state { Product, State, Store }
 pub fn is_team(user: User) -> Bool { user.role >= Role.pricing.rank }
 
 // The pricing team places store staff, and an admin places anyone, themselves included.
-pub fn may_place(staff: Staff, person_id: Str, rank: Int) -> Bool {
-  staff.role >= Role.admin.rank or (rank < staff.role and person_id != staff.id)
+pub fn may_place(user_id: Str, rank: Int, person_id: Str, person_rank: Int) -> Bool {
+  rank >= Role.admin.rank or (person_rank < rank and person_id != user_id)
 }
 
-// Looks inside one of a store's rows, if this user may.
-pub fn visible<T>(user: User, stored: Private<T>) -> read T? {
+pub fn own_store(db: State, user: User) -> Text? { db.placements.get(user.id) }
+
+pub fn may_confirm(db: State, user: User, store_id: Str) -> Bool { own_store(db, user) == store_id }
+
+pub fn check_may_confirm(db: State, user: User, store_id: Str) {
+  claim succeeds == (db.placements.row(user.id) == store_id)
+
+  if not may_confirm(db, user, store_id) {
+    fail calls.forbidden("You can confirm only for your own store.")
+  }
+}
+
+fn may_see(db: State, user: User, store_id: Str) -> Bool {
+  is_team(user) or own_store(db, user) == store_id
+}
+
+// Looks inside one of a store's rows. Callers get here through `store`, which refuses in words.
+pub fn open<T>(db: State, user: User, stored: Private<T>) -> read T {
   from stored
 
-  claim if result is not none { user.role >= Role.pricing.rank }
+  claim succeeds == (user.role >= Role.pricing.rank or db.placements.row(user.id) == stored.owner)
 
-  if is_team(user) { stored.read(private_rows.read_as(stored.owner)) } else { none }
+  if not may_see(db, user, stored.owner) { fail calls.not_found() }
+  stored.read(private_rows.read_as(stored.owner)) else panic("that's its owner's reader")
 }
 
-pub fn store(db: State, id: Str) -> Store {
+// Staff get the same answer for another store as for one that doesn't exist.
+pub fn store(db: State, user: User, id: Str) -> Store {
+  if not may_see(db, user, id) { fail calls.not_found("You can open only your own store.") }
   db.stores.get(id) else fail calls.not_found("There's no such store.")
 }
 
@@ -32,7 +51,19 @@ pub fn product(db: State, id: Str) -> Product {
 }
 
 pub fn shelf(db: State, user: User, store_id: Str, product_id: Str) -> Shelf {
+  _ = store(db, user, store_id)
   stored =
     db.shelves.get((store_id, product_id)) else fail calls.not_found("There's no such product.")
-  visible(user, stored) else fail calls.not_found("There's no such product.")
+  if stored.owner != store_id { panic("a rule keeps each shelf under its owner") }
+  open(db, user, stored)
+}
+
+// The shelves in a store that have a step left, by product.
+pub fn unfinished_shelves(db: State, user: User, store_id: Str) -> Map<Text, Shelf> {
+  var found = Map<Text, Shelf>()
+  for row in db.shelves.all_with_key(it => it.unfinished_in_store, store_id) {
+    found[row.key().1] = open(db, user, row.value())
+  }
+
+  found
 }

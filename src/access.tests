@@ -2,23 +2,45 @@ import server/access_test { Customer }
 import server/scenarios { anonymous }
 import server/two_worlds
 import ./account { joined, signed_in }
+import ./announcing { NewPrice }
+import ./group { small_group, worker_at }
 import ./main { play }
 import ./people { invited }
+import ./state { Details }
+import ./checklist
+import ./stores
+import ./products
 
-// This fails if a user can see or change what's another's, or use what's only for staff. It finds
-// each export by itself.
-test "each route keeps users apart" with scenarios {
+// This fails if one store's staff can see or change what's another's, or use what's only for the
+// pricing team. It finds each export by itself.
+test "each route keeps stores apart" with scenarios {
   set_time_limit(5m)
-  access_test.run(play, set_up_users, [
+  access_test.run(play, set_up_store, [
     :shared("/_calls/account/join"),
     :shared("/_calls/reset/*"),
+    :shared_input("/_calls/checklist/confirm", "product_id"),  // Every store sells every product.
   ])
 }
 
-// The test above lets a `:shared` route send anything. This one plays a scene twice, changing only
-// a secret, and fails if any route then sends an outsider something different. Copy it for each
-// thing that your app hides, such as a private title or a bid.
-test "only staff can tell what a member's email address is" with scenarios {
+// These play a scene twice, changing only a secret, and fail if any route then sends an outsider
+// something different.
+test "staff can't tell what another store has confirmed" with scenarios {
+  set_time_limit(5m)
+  two_worlds.run(play, worlds => {
+    group = small_group()
+    (ann, bo) = (worker_at(group.harbor, "ann"), worker_at(group.mill_road, "bo"))
+    (unplaced, raise) = (joined("cy"), group.announce(group.milk, 3.50))
+    _ = worlds.secretly(
+      owner: ann.client,
+      outsiders: [bo.client, unplaced, anonymous()],
+      () => ann.client.post_call(
+        Server.checklist.confirm(group.harbor, group.milk, :register, raise)
+      ),
+    )
+  })
+}
+
+test "only the pricing team can tell what someone's email address is" with scenarios {
   set_time_limit(5m)
   two_worlds.run(play, worlds => {
     (admin, (bo, _)) = (signed_in("admin"), invited("bo"))
@@ -31,26 +53,33 @@ test "only staff can tell what a member's email address is" with scenarios {
   })
 }
 
-// List what a lower role may use after `except`, so that a route that's added later is refused too.
+// What the pricing team may use comes after `except`, so a route that's added later is refused too.
 const only_for_admins = """
   /_calls/people/* except /_calls/people/list /_calls/people/invite /_calls/people/withdraw
   /_calls/people/set_disabled /_calls/people/place
   """
 
-// This is called for each of two users, on one server. If the test can't make an export work, it
-// prints a line to add here, and a release waits for that.
-fn set_up_users(name: Str) -> Customer {
-  (user, signed_out, admin) = (joined(name), joined("old-{name}"), signed_in("admin"))
+// This is called for each of two stores, on one server. Every store sells every product, so a
+// product isn't named for the store.
+fn set_up_store(name: Str) -> Customer {
+  admin = signed_in("admin")
+  store_id = admin.send(Server.stores.add("{name} street"))
+  code = "{admin.send(Server.products.list()).size}"
+  product_id = admin.send(Server.products.add(Details { name: "Milk", code }, 3.00))
+  change = NewPrice { product_id, replaces: 0, price: 3.50 }
+  admin.send(Server.announcing.announce(change, Clock.now() + 24h, ""))
+
+  (worker, leaver) = (worker_at(store_id, name), worker_at(store_id, "left-{name}"))
+  worker.confirm(product_id, :label, 1)
+  (signed_out, (clerk, _)) = (joined("old-{name}"), invited("clerk-{name}", :pricing))
   expect signed_out.post("/_calls/sign_out", "").status() == 204
-  ((clerk, _), (leaver, leaver_id)) =
-    (invited("clerk-{name}", :pricing), invited("left-{name}", :pricing))
   Customer {
-    people: [user],
-    staff: [copy admin, copy clerk],  // They may see every user's data.
+    people: [worker.client],
+    staff: [copy admin, copy clerk],  // They may see every store.
     staff_only: [
       "/_calls/announcing/*", "/_calls/people/*", "/_calls/products/*", "/_calls/stores/*",
     ],
     refused: [(signed_out, "/_calls/account/me"), (clerk, only_for_admins)],
-    leavers: [(leaver, admin.new_call(Server.people.set_disabled(leaver_id, true)))],
+    leavers: [(leaver.client, admin.new_call(Server.people.set_disabled(leaver.id, true)))],
   }
 }

@@ -34,7 +34,10 @@ export mutation announce(
     at: tx.now,
   })
 
+  spec earlier = db.shelves
   for store_id in db.stores.all().keys() {
+    invariant state.keeps_pairs(earlier, db.shelves)
+
     shelf = access.shelf(db, User.of_staff(staff), store_id, id)
     db.shelves.put((store_id, id), Private(store_id, shelf.after_announcement(price, due, tx.now)))
   }

@@ -1,8 +1,10 @@
 // A small grocery group for scenes to start from.
 import server/scenarios { TestClient }
-import ../share/prices { Price }
+import ../share/prices { Place, Price }
 import ./account { signed_in }
 import ./announcing { NewPrice }
+import ./checklist
+import ./people { invited }
 import ./products
 import ./state { Details }
 import ./stores
@@ -34,4 +36,23 @@ pub fn Group.announce(
   change = NewPrice { product_id, replaces, price }
   @admin.send(Server.announcing.announce(change, Clock.now() + within, note))
   replaces + 1
+}
+
+pub data Worker { client: TestClient, id: Text, store_id: Text }
+
+pub fn worker_at(store_id: Str, name: Str) -> Worker {
+  (client, id) = invited(name, :worker, store_id)
+  Worker { client, id, store_id }
+}
+
+pub fn Worker.confirm(self, product_id: Str, place: Place, announcement: Int) {
+  @client.send(Server.checklist.confirm(@store_id, product_id, place, announcement))
+}
+
+// The store's list as the server has it, with a text such as "Milk 3.50/3.00 to 3.50 under_way"
+// for each line. The label's price comes before the register's.
+pub fn Worker.to_do(self) -> List<Text> {
+  @client.send(Server.checklist.of_store(@store_id)).lines.map(it => {
+    "{it.name} {it.pair.label}/{it.pair.register} to {it.latest.price} {it.status.name}"
+  })
 }

@@ -4,9 +4,9 @@
 //
 // Nothing here sets a password or an address, since whoever can do that can sign in as anyone, and
 // read what's private to them. People choose their own passwords, by a link that's mailed to them.
-import calls
+import calls { Edit }
 import fields
-import server/backend { After, Staff, Tx }
+import server/backend { After, Staff, Tx, User }
 import server/members
 import server/password_reset
 import ./access
@@ -59,24 +59,32 @@ export query list(staff: Staff) -> List<Person> {
       is_disabled: member.disabled,
       may_change: member.role < staff.role
         or (member.role == staff.role and staff.role >= Role.admin.rank and member.id != staff.id),
-      may_place: access.may_place(staff, member.id, member.role),
+      may_place: access.may_place(staff.id, staff.role, member.id, member.role),
     }
   })
 }
 
 // Says which store someone works in, if any. That's the only one that they can confirm for.
-export mutation place(staff: Staff, edit db: State, edit tx: Tx, id: Text, store_id: Text?) {
+export mutation place(
+  staff: Staff,
+  edit db: State,
+  edit tx: Tx,
+  id: Text,
+  change: Edit<Text?>,
+) -> Text? {
+  store_id = change.over(db.placements.get(id))
   put_in_store(edit db, tx, staff, id, store_id)
+  store_id
 }
 
 fn put_in_store(edit db: State, tx: Tx, staff: Staff, id: Str, store_id: Text?) {
   member = tx.members.get(id) else fail calls.not_found("That person has been removed.")
-  if not access.may_place(staff, id, member.role) {
+  if not access.may_place(tx.user_id, tx.role, id, member.role) {
     fail calls.forbidden("Only an admin can place someone who isn't store staff.")
   }
 
   if store_id is some(chosen) {
-    _ = access.store(db, chosen)
+    _ = access.store(db, User.of_staff(staff), chosen)
     db.placements.put(id, chosen)
   } else {
     db.placements.remove(id)

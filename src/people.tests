@@ -88,12 +88,14 @@ test "only an admin places someone who isn't store staff" with scenarios {
   play(() => {
     group = small_group()
     ((pat, pat_id), (ann, ann_id)) = (invited("pat", :pricing), invited("ann"))
+    to_harbor = Edit.of(none, some(group.harbor))
     for id in [copy pat_id, id_of(pat, "admin")] {
-      expect pat.send(Server.people.place(id, group.harbor)) fails e and e.kind is :forbidden
+      expect pat.send(Server.people.place(id, to_harbor)) fails e and e.kind is :forbidden
     }
 
-    expect ann.send(Server.people.place(ann_id, group.harbor)) fails e and e.kind is :forbidden
-    expect pat.send(Server.people.place(ann_id, "nowhere")) fails e and e.kind is :not_found
-    group.admin.send(Server.people.place(pat_id, group.harbor))
+    expect ann.send(Server.people.place(ann_id, to_harbor)) fails e and e.kind is :forbidden
+    expect pat.send(Server.people.place(ann_id, Edit.of(none, some("nowhere")))) fails e
+      and e.kind is :not_found
+    _ = group.admin.send(Server.people.place(pat_id, to_harbor))
   })
 }

@@ -5,6 +5,7 @@ import ./account
 import ./account_mail
 import ./stores
 import ./announcing
+import ./checklist
 import ./people
 import ./products
 import ./reset
@@ -22,6 +23,7 @@ pub fn add(edit router: backend.Router) {
   account.add_routes(edit router)
   stores.add_routes(edit router)
   announcing.add_routes(edit router)
+  checklist.add_routes(edit router)
   people.add_routes(edit router)
   products.add_routes(edit router)
   reset.add_routes(edit router)

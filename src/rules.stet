@@ -9,7 +9,7 @@ pub State is saved_state.Stored {
 
   fn rules(before: State, after: State, edit tx: saved_state.Tx) {
     // A new table won't compile until it's listed here.
-    State { names, placements, stores, products, announcements, shelves: _ } = after
+    State { names, placements, stores, products, announcements, shelves, confirmations } = after
     is_team = tx.role >= Role.pricing.rank
 
     only_own_name = names.all_changes(before.names, (member_id, _, _) => member_id == tx.user_id)
@@ -28,30 +28,63 @@ pub State is saved_state.Stored {
     kept_stores = tx.keeps_rule("only the pricing team adds or changes a store", team_keeps_stores)
     proved require kept_stores
 
-    team_sets_prices = products.all_changes(
-      before.products,
-      (_, _, row) => is_team and row is not none,
+    team_keeps_products =
+      products.all_changes(before.products, (_, _, row) => is_team and row is not none)
+    team_announces = announcements.all_changes(before.announcements, (_, _, row) => {
+      is_team and row?.by == tx.user_id
+    })
+
+    kept_prices = tx.keeps_rule(
+      "only the pricing team keeps products and announces prices",
+      team_keeps_products and team_announces,
     )
-      and announcements.all_changes(
-        before.announcements,
-        (_, _, row) => is_team and row?.by == tx.user_id,
-      )
-    kept_prices =
-      tx.keeps_rule("only the pricing team keeps products and announces prices", team_sets_prices)
     proved require kept_prices
 
     history_is_fixed = announcements.all_old_rows(before.announcements, _ => false)
+      and confirmations.all_old_rows(before.confirmations, _ => false)
     kept_history = tx.keeps_rule("history is never edited or removed", history_is_fixed)
     proved require kept_history
+
+    only_own_store = confirmations.all_changes(before.confirmations, (key, _, row) => {
+      before.placements.get(tx.user_id) == key.0 and inside(key.0, row)?.by == tx.user_id
+    })
+
+    kept_own_store =
+      tx.keeps_rule("staff confirm only for their own store, in their own name", only_own_store)
+    proved require kept_own_store
+
+    was_announced = confirmations.all_changes(before.confirmations, (key, _, row) => {
+      inside(key.0, row) is some(confirmed)
+        and announcements.get((key.1, confirmed.announcement))?.price == confirmed.price
+    })
+
+    kept_announced = tx.keeps_rule("a confirmed price is one that was announced", was_announced)
+    proved require kept_announced
+
+    pairs_follow = shelves.all_changes(before.shelves, (key, old_row, new_row) => {
+      shelf = inside(key.0, new_row) else return false
+      was = inside(key.0, old_row) else return shelf.is_done() and shelf.confirmations == 0
+      if shelf.confirmations == was.confirmations { return shelf.pair == was.pair }
+      follows(was, shelf, inside(key.0, confirmations.get((key.0, key.1, shelf.confirmations))))
+    })
+
+    each_takes_effect = confirmations.all_changes(
+      before.confirmations,
+      ((store_id, product_id, number), _, _) => {
+        before.shelf(store_id, product_id)?.confirmations == number - 1
+          and after.shelf(store_id, product_id)?.confirmations == number
+      },
+    )
+    kept_pairs = tx.keeps_rule(
+      "a store's prices are the last that it confirmed",
+      pairs_follow and each_takes_effect,
+    )
+    proved require kept_pairs
   }
 
   // These are checked after every change too, and on all the rows when a new release starts.
   fn invariants(before: State, after: State, edit checks: saved_state.Checks) {
     State { stores, products, announcements, shelves, .. } = after
-
-    // A store sees the rows that it owns, so this keeps one store's from showing in another.
-    owned_by_store = shelves.all_changes(before.shelves, (key, _, row) => row?.owner == key.0)
-    checks.guard_rule("a shelf belongs to its store", owned_by_store)
 
     none_is_newer = announcements.all_changes(before.announcements, ((id, number), _, _) => {
       products.get(id) is some(product) and number <= product.latest
@@ -62,17 +95,12 @@ pub State is saved_state.Stored {
     checks.guard_rule("a product knows its latest announcement", none_is_newer and latest_exists)
 
     none_is_missing = shelves.size() == stores.size() * products.size()
-    new_shelves_agree = shelves.all_changes(before.shelves, (key, _, _) => {
-      stores.has(key.0)
-        and shelves.get(key) is some(row)
-        and row.read(private_rows.read_as(row.owner))?.target == after.latest_price(key.1)
+    new_shelves_agree = shelves.all_changes(before.shelves, ((store_id, product_id), _, _) => {
+      stores.has(store_id) and after.is_on_target(store_id, product_id)
     })
 
-    new_prices_agree = products.all_changes(before.products, (id, _, _) => {
-      stores.all().keys().all(store_id => {
-        shelves.get((store_id, id)) is some(row)
-          and row.read(private_rows.read_as(row.owner))?.target == after.latest_price(id)
-      })
+    new_prices_agree = products.all_changes(before.products, (product_id, _, _) => {
+      stores.all().keys().all(store_id => after.is_on_target(store_id, product_id))
     })
 
     checks.guard_rule(
@@ -82,7 +110,49 @@ pub State is saved_state.Stored {
   }
 }
 
+// Whether `shelf` is what one more confirmation makes of `was`.
+fn follows(was: Shelf, shelf: Shelf, latest: Confirmation?) -> Bool {
+  confirmed = latest else return false
+  shelf.confirmations == was.confirmations + 1
+    and shelf.pair == was.pair.changed(confirmed.place, confirmed.price)
+}
+
+fn State.is_on_target(self, store_id: Str, product_id: Str) -> Bool {
+  @shelf(store_id, product_id) is some(shelf) and @latest_price(product_id) == shelf.target
+}
+
 fn State.latest_price(self, product_id: Str) -> Price? {
   product = try @products.get(product_id)
   @announcements.get((product_id, product.latest))?.price
+}
+
+fn State.shelf(self, store_id: Str, product_id: Str) -> Shelf? {
+  inside(store_id, @shelves.get((store_id, product_id)))
+}
+
+// This is none for a row that's filed under one store and owned by another, which fails its rule.
+fn inside<T: Copy + Owned>(store_id: Str, row: Private<T>?) -> T? {
+  (try row).read(private_rows.read_as(store_id))
+}
+
+// These two say what a loop over shelves has done so far, for the proof of `pairs_follow`.
+
+pub spec fn only_adds_finished(before: Shelves, after: Shelves) -> Bool {
+  every key: (Text, Text) {
+    after.row(key) == before.row(key)
+      or (before.row(key) is none
+        and inside(key.0, after.row(key)) is some(shelf)
+        and shelf.is_done()
+        and shelf.confirmations == 0)
+  }
+}
+
+pub spec fn keeps_pairs(before: Shelves, after: Shelves) -> Bool {
+  every key: (Text, Text) {
+    after.row(key) == before.row(key)
+      or (inside(key.0, before.row(key)) is some(was)
+        and inside(key.0, after.row(key)) is some(shelf)
+        and shelf.pair == was.pair
+        and shelf.confirmations == was.confirmations)
+  }
 }

@@ -11,6 +11,10 @@ fn sample_state() -> State {
 
   sample.announcements.insert(("milk", 0), announced(3.00))
   put_shelf(edit sample, "harbor", Shelf.starting_at(3.00, start))
+  sample.placements.insert("ann", "harbor")
+  sample.placements.insert("cy", "quay")
+  announce(edit sample, 1, 4.00)
+  confirm(edit sample, 1, label_raised())
   sample
 }
 
@@ -24,15 +28,36 @@ fn put_shelf(edit db: State, store_id: Str, shelf: Shelf) {
   db.shelves.put((store_id, "milk"), Private(store_id, shelf))
 }
 
-// Raises milk to $4.00, without telling any store.
-fn announce_quietly(edit db: State, by: Str = "pat") {
-  _ = db.products.update("milk", product => { product.latest = 1 })
-  db.announcements.insert(("milk", 1), announced(4.00, by))
+fn harbor_shelf(db: State) -> Shelf {
+  stored = db.shelves.get(("harbor", "milk")) else panic("the sample has it")
+  stored.read(private_rows.read_as("harbor")) else panic("it's Harbor's")
 }
 
-fn announce(edit db: State, by: Str = "pat") {
-  announce_quietly(edit db, by)
-  put_shelf(edit db, "harbor", Shelf { ..Shelf.starting_at(3.00, start), target: 4.00 })
+// Saves a price without telling any store.
+fn announce_quietly(edit db: State, number: Int, price: Price, by: Str = "pat") {
+  _ = db.products.update("milk", product => { product.latest = number })
+  db.announcements.put(("milk", number), announced(price, by))
+}
+
+fn announce(edit db: State, number: Int, price: Price, by: Str = "pat") {
+  announce_quietly(edit db, number, price, by)
+  put_shelf(edit db, "harbor", Shelf { ..harbor_shelf(db), target: price })
+}
+
+fn label_raised(by: Str = "ann") -> Confirmation {
+  outcome = Pair { label: 4.00, register: 3.00 }
+  Confirmation { place: :label, announcement: 1, price: 4.00, outcome, by, at: start }
+}
+
+// Saves a confirmation without changing the shelf.
+fn confirm_quietly(edit db: State, number: Int, confirmed: Confirmation) {
+  db.confirmations.put(("harbor", "milk", number), Private("harbor", confirmed))
+}
+
+fn confirm(edit db: State, number: Int, confirmed: Confirmation) {
+  confirm_quietly(edit db, number, confirmed)
+  shelf = harbor_shelf(db).after_confirmation(confirmed.place, confirmed.price, start)
+  put_shelf(edit db, "harbor", shelf)
 }
 
 // Returns the name of the rule that this edit breaks, if there is one.
@@ -70,9 +95,9 @@ test "only the pricing team adds or changes a store" {
 
 test "only the pricing team keeps products and announces prices" {
   rule = "only the pricing team keeps products and announces prices"
-  expect broken_by("pat", :pricing, db => announce(edit db)) is none
-  expect broken_by("ann", :worker, db => announce(edit db, by: "ann")) == rule
-  expect broken_by("pat", :pricing, db => announce(edit db, by: "ann")) == rule
+  expect broken_by("pat", :pricing, db => announce(edit db, 2, 5.00)) is none
+  expect broken_by("ann", :worker, db => announce(edit db, 2, 5.00, by: "ann")) == rule
+  expect broken_by("pat", :pricing, db => announce(edit db, 2, 5.00, by: "ann")) == rule
   expect broken_by("ann", :worker, db => {
     _ = db.products.update("milk", it => { it.details.name = "Tea" })
   }) == rule
@@ -81,23 +106,51 @@ test "only the pricing team keeps products and announces prices" {
 test "history is never edited or removed" {
   expect broken_by("pat", :admin, db => db.announcements.put(("milk", 0), announced(2.00)))
     == "history is never edited or removed"
+  expect broken_by("ann", :worker, db => db.confirmations.remove(("harbor", "milk", 1)))
+    == "history is never edited or removed"
 }
 
 test "a shelf belongs to its store" {
   misfiled = Private("quay", Shelf.starting_at(3.00, start))
   expect broken_by("pat", :admin, db => db.shelves.put(("harbor", "milk"), misfiled))
-    == "a shelf belongs to its store"
+    == "a store's prices are the last that it confirmed"
 }
 
 test "a product knows its latest announcement" {
-  expect broken_by("pat", :pricing, db => db.announcements.put(("milk", 1), announced(2.00)))
+  expect broken_by("pat", :pricing, db => db.announcements.put(("milk", 2), announced(2.00)))
     == "a product knows its latest announcement"
 }
 
 test "every store is led to each product's latest price" {
   rule = "every store is led to each product's latest price"
-  astray = Shelf { ..Shelf.starting_at(3.00, start), target: 9.00 }
-  expect broken_by("pat", :pricing, db => announce_quietly(edit db)) == rule
+  astray = Shelf { ..harbor_shelf(sample_state()), target: 9.00 }
+  expect broken_by("pat", :pricing, db => announce_quietly(edit db, 2, 5.00)) == rule
   expect broken_by("pat", :pricing, db => put_shelf(edit db, "harbor", astray)) == rule
   expect broken_by("pat", :pricing, db => db.stores.put("quay", Store { name: "Quay" })) == rule
+}
+
+test "staff confirm only for their own store, in their own name" {
+  rule = "staff confirm only for their own store, in their own name"
+  expect broken_by("ann", :worker, db => confirm(edit db, 2, label_raised())) is none
+  expect broken_by("ann", :worker, db => confirm(edit db, 2, label_raised(by: "cy"))) == rule
+  expect broken_by("cy", :worker, db => confirm(edit db, 2, label_raised(by: "cy"))) == rule
+  expect broken_by("pat", :admin, db => confirm(edit db, 2, label_raised(by: "pat"))) == rule
+}
+
+test "a confirmed price is one that was announced" {
+  older = Confirmation { ..label_raised(), announcement: 0, price: 3.00 }
+  expect broken_by("ann", :worker, db => confirm(edit db, 2, older)) is none
+  expect broken_by("ann", :worker, db => confirm(edit db, 2, Confirmation { ..older, price: 4.00 }))
+    == "a confirmed price is one that was announced"
+}
+
+test "a store's prices are the last that it confirmed" {
+  rule = "a store's prices are the last that it confirmed"
+  finished = Shelf { ..harbor_shelf(sample_state()), pair: Pair.both(4.00) }
+  expect broken_by("pat", :admin, db => put_shelf(edit db, "harbor", finished)) == rule
+  expect broken_by("ann", :worker, db => confirm_quietly(edit db, 2, label_raised())) == rule
+  expect broken_by("ann", :worker, db => {
+    confirm_quietly(edit db, 2, label_raised())
+    put_shelf(edit db, "harbor", Shelf { ..finished, confirmations: 2 })
+  }) == rule
 }

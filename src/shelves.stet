@@ -34,6 +34,7 @@ pub fn Shelf.status(self, now: Moment) -> Status {
 
 pub fn Shelf.after_announcement(self, price: Price, due: Moment, now: Moment) -> Shelf {
   claim result.target == price and result.pair == @pair
+  claim result.confirmations == @confirmations
 
   // A new deadline doesn't excuse a store that missed the last one, or catch out one that didn't.
   claim if @is_late(now) and not result.is_done() { result.is_late(now) }

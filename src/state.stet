@@ -7,7 +7,7 @@ import server/members
 import server/private_rows { Private }
 import server/saved_state
 import server/store
-import ../share/prices { Pair, Price }
+import ../share/prices { Pair, Place, Price }
 import ./roles { Role }
 import ./shelves { Shelf }
 
@@ -55,6 +55,27 @@ pub ShelfIndexes is store.Indexes<(Text, Text), Private<Shelf>> {
   }
 }
 
+// A worker's word that `place` now has the price from that announcement. `outcome` is the pair that
+// this left the store with.
+pub data Confirmation {
+  place: Place,
+  announcement: Int,
+  price: Price,
+  outcome: Pair,
+  by: Text,
+  at: Moment,
+}
+
+pub data ConfirmationIndexes { store_and_time: store.Index<(Text, Moment)> }
+
+pub ConfirmationIndexes is store.Indexes<(Text, Text, Int), Private<Confirmation>> {
+  fn add_keys(edit self, key: (Text, Text, Int), row: Private<Confirmation>) {
+    @store_and_time.add((key.0, row.read_for_index(@store_and_time).at))
+  }
+}
+
+pub type Shelves = store.Table<(Text, Text), Private<Shelf>, store.InMemory, ShelfIndexes>
+
 // A private row's owner is its store, and only access.stet can look inside one.
 pub type State {
   // By user id. Show these to others, and not email addresses.
@@ -68,8 +89,14 @@ pub type State {
   pub announcements: store.Table<(Text, Int), Announcement> = store.Table(),
 
   // By store and product. Every store has one for every product.
-  pub shelves: store.Table<(Text, Text), Private<Shelf>, store.InMemory, ShelfIndexes> =
-    store.Table(),
+  pub shelves: Shelves = store.Table(),
+
+  // By store, product and number. A shelf's are numbered from 1.
+  pub confirmations: store.Table<(
+    Text,
+    Text,
+    Int,
+  ), Private<Confirmation>, store.InMemory, ConfirmationIndexes> = store.Table(),
 }
 
 pub State is store.Tables

@@ -22,7 +22,10 @@ export mutation add(_: Staff, edit db: State, edit tx: Tx, name: Name) -> Text {
 
   id = tx.new_id()
   db.stores.insert(id, Store { name })
+  spec earlier = db.shelves
   for product_id, product in db.products.all().to_map() {
+    invariant state.only_adds_finished(earlier, db.shelves)
+
     latest = db.latest_announcement(product_id, product)
     db.shelves.insert((id, product_id), Private(id, Shelf.starting_at(latest.price, latest.due)))
   }

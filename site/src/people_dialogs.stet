@@ -1,4 +1,5 @@
 // The forms that invite someone, and place them in a store.
+import editing { Draft }
 import widgets/dialog
 import widgets/toasts
 import ../../src/people { Person }
@@ -32,7 +33,9 @@ pub view InviteDialog(choices: List<ListedStore>, is_admin: Bool, on.close) {
           }
         </select>
       </label>
-      <StoreField label="Their store" choices={choices} chosen=""/>
+      <label>
+        "Their store" <select name="store_id"><StoreOptions choices={choices}/></select>
+      </label>
       if is_admin {
         <p class="muted">"An admin can demote or disable any other admin, including you."</p>
       }
@@ -42,26 +45,27 @@ pub view InviteDialog(choices: List<ListedStore>, is_admin: Bool, on.close) {
 }
 
 pub view PlaceDialog(person: Person, choices: List<ListedStore>, on.close) {
+  var draft = Draft.of(person.store_id)
+
   <dialog.Dialog aria-label="{person.name}'s store" on.close={on.close()}>
     <form
+      edits={edit @draft}
+      key={person.id}
       on.submit={
         await Server.people.place(person.id, form)
         on.close()
       }
     >
       <h2>"{person.name}'s store"</h2>
-      <StoreField label="Works at" choices={choices} chosen={person.store_id else ""}/>
+      <label>
+        "Works at" <select value={edit @draft}><StoreOptions choices={choices}/></select>
+      </label>
       <FormButtons accept="Save" on.cancel={on.close()}/>
     </form>
   </dialog.Dialog>
 }
 
-view StoreField(label: Str, choices: List<ListedStore>, chosen: Str) {
-  <label>
-    {label}
-    <select name="store_id" value={chosen}>
-      <option value="">"No store"</option>
-      for store in choices { <option value={store.id}>{store.name}</option> }
-    </select>
-  </label>
+view StoreOptions(choices: List<ListedStore>) {
+  <option value="">"No store"</option>
+  for store in choices { <option value={store.id}>{store.name}</option> }
 }

@@ -25,7 +25,7 @@ view PeopleScreen() at "/people" in Shell {
   ]
   live table = data_table.table(@everyone, person => person.id, @columns, default_sort: "name")
   var is_inviting = false
-  var placing: Person? = none
+  var placing_id: Text? = none
 
   <title>"People"</title>
   <header>
@@ -45,15 +45,19 @@ view PeopleScreen() at "/people" in Shell {
         "role" => "{role_title(person.role)}"
         "store" => <StoreCell person={person}/>
         "account" => <AccountBadge person={person}/>
-        else => <PersonMenu person={person} is_admin={@is_admin} on.place={@placing = person}/>
+        else => <PersonMenu
+          person={person}
+          is_admin={@is_admin}
+          on.place={@placing_id = person.id}
+        />
       }
     }
   </DataTable>
   if @is_inviting {
     <InviteDialog choices={@all_stores} is_admin={@is_admin} on.close={@is_inviting = false}/>
   }
-  if @placing is some(person) {
-    <PlaceDialog person={person} choices={@all_stores} on.close={@placing = none}/>
+  if @everyone.first_where(it => it.id == @placing_id) is some(person) {
+    <PlaceDialog person={person} choices={@all_stores} on.close={@placing_id = none}/>
   }
 }
 

@@ -1,0 +1,60 @@
+// What a store has left to change, and its staff's confirmations.
+import calls
+import extra/text_order
+import server/backend { Now, Tx, User }
+import server/private_rows { Private }
+import ../share/prices { Place }
+import ./access
+import ./lines { Line }
+import ./state { Confirmation, State }
+
+pub data Checklist { store_id: Text, store: Text, may_confirm: Bool, lines: List<Line> }
+
+// The most urgent lines come first, and the rest follow the aisles.
+export query of_store(user: User, db: State, now: Now, store_id: Text) -> Checklist {
+  store = access.store(db, user, store_id)
+  var found = List<Line>()
+  for product_id, shelf in access.unfinished_shelves(db, user, store_id) {
+    found.push(Line(db, product_id, shelf, now))
+  }
+
+  found.sort_by(
+    line => (Int(line.status), text_order.sort_key(line.aisle), text_order.sort_key(line.name))
+  )
+  Checklist {
+    may_confirm: access.may_confirm(db, user, store_id),
+    store_id,
+    store: store.name,
+    lines: found,
+  }
+}
+
+// `announcement` is the number of the one that the worker was shown. This never refuses a price for
+// being old or a step for being out of order, since the record has to say what's really there.
+export mutation confirm(
+  user: User,
+  edit db: State,
+  edit tx: Tx,
+  store_id: Text,
+  product_id: Text,
+  place: Place,
+  announcement: Int,
+) {
+  access.check_may_confirm(db, user, store_id)
+  was = access.shelf(db, user, store_id, product_id)
+  price = db.announcements.get((product_id, announcement))?.price
+    else fail calls.invalid("That price was never announced.")
+
+  shelf = was.after_confirmation(place, price, tx.now)
+  confirmed = Confirmation {
+    place,
+    announcement,
+    price,
+    outcome: shelf.pair,
+    by: tx.user_id,
+    at: tx.now,
+  }
+
+  db.shelves.put((store_id, product_id), Private(store_id, shelf))
+  db.confirmations.insert((store_id, product_id, shelf.confirmations), Private(store_id, confirmed))
+}

@@ -1,0 +1,49 @@
+// What the screens are told about one product in one store.
+import fields
+import ../share/prices { Pair, Price }
+import ./access
+import ./shelves { Shelf, Status }
+import ./state { State }
+
+// A price and the number by which a worker confirms it. The two always travel together.
+pub data Announced { number: Int, price: Price }
+
+pub data Line {
+  key product_id: Text,
+  name: Text,
+  code: Text,
+  aisle: Text,
+  pair: Pair,
+  latest: Announced,
+  note: Text,
+  status: Status,
+  due: Moment,
+  skipped: Int,
+  overcharging_since: Moment?,
+}
+
+pub Line is fields.Fields
+
+pub fn Line.new(db: State, product_id: Str, shelf: Shelf, now: Moment) -> Line {
+  claim if succeeds {
+    (result.status is :overcharging) == (shelf.pair.register > shelf.pair.label)
+  }
+
+  claim if succeeds { result.pair == shelf.pair }
+
+  product = access.product(db, product_id)
+  latest = db.latest_announcement(product_id, product)
+  Line {
+    product_id,
+    name: product.details.name,
+    code: product.details.code,
+    aisle: product.details.aisle,
+    pair: shelf.pair,
+    latest: Announced { number: product.latest, price: latest.price },
+    note: latest.note,
+    status: shelf.status(now),
+    due: shelf.due,
+    skipped: shelf.skipped,
+    overcharging_since: shelf.overcharging_since,
+  }
+}
