@@ -25,3 +25,78 @@
 .sign-in-again > .row { order: -1 }
 .sign-in-again::backdrop { background: var(--background) }
 fieldset[name=code] { display: contents }
+
+/* A shelf label is a paper tag, and a register is its display. They look the same in dark mode. */
+.price {
+  display: inline-block;
+  min-width: 4.4em;
+  padding: 0.2em 0.5em;
+  font-weight: 700;
+  font-variant-numeric: tabular-nums;
+  line-height: 1.35;
+  text-align: center;
+  white-space: nowrap;
+}
+.price-label {
+  border-radius: 2px;
+  background: #ffe15c;
+  box-shadow: inset 0 -0.22em #e0b81c;
+  color: #2b2300;
+}
+.price-register {
+  border-radius: 0.35em;
+  background: #14231c;
+  box-shadow: inset 0 0 0 1.5px #44584e;
+  color: #8af5b9;
+  font-family: ui-monospace, Menlo, Consolas, monospace;
+}
+
+/* A store's checklist */
+.find { max-width: 24rem }
+.lines { display: grid; gap: 0.75rem; padding-top: 0; border: 0 }
+h2 > .badge { margin-inline-start: 0.5rem; vertical-align: 0.12em }
+.line {
+  display: grid;
+  grid-template-columns: 1fr 15rem 15rem;
+  gap: 0.75rem;
+  padding: 0.75rem;
+  border: 1px solid var(--border);
+  border-radius: calc(var(--radius) * 1.5);
+  background: var(--card);
+}
+.line-overcharging { border-color: var(--destructive); box-shadow: 0 0 0 1px var(--destructive) }
+.about { display: grid; align-content: start; gap: 0.15rem; padding: 0.25rem 0.5rem; overflow-wrap: anywhere }
+.about h3 { font-size: 1.15rem }
+.situation { display: flex; flex-wrap: wrap; align-items: center; gap: 0.15rem 0.75rem; margin-top: 0.35rem }
+.note { color: var(--muted-foreground); font-style: italic }
+.step {
+  display: grid;
+  align-content: start;
+  gap: 0.6rem;
+  padding: 0.75rem;
+  border: 1px dashed var(--border);
+  border-radius: var(--radius);
+}
+.step.next { border: 1px solid var(--primary); background: color-mix(in srgb, var(--primary) 8%, transparent) }
+.step-title { display: flex; align-items: center; gap: 0.4rem; font-weight: 600 }
+.turn { display: flex; color: var(--muted-foreground) }
+.next .turn { color: var(--primary-text) }
+.step-prices { display: flex; flex-wrap: wrap; align-items: center; gap: 0.3rem }
+.step-prices strong { font-size: 1.35rem; font-variant-numeric: tabular-nums }
+.step button { min-height: 2.75rem }
+.replaced {
+  display: grid;
+  grid-column: span 2;
+  gap: 0.75rem;
+  padding: 0.75rem;
+  border: 1px solid var(--warning);
+  border-radius: var(--radius);
+  background: color-mix(in srgb, var(--warning) 10%, transparent);
+}
+@media (width < 52rem) {
+  .line { grid-template-columns: 1fr 1fr; gap: 0.5rem; padding: 0.5rem }
+  .line .about { grid-column: span 2 }
+  .step { padding: 0.5rem }
+  .step-prices { font-size: 0.85rem }
+  .step-prices strong { font-size: 1.15rem }
+}

@@ -58,12 +58,19 @@ pub fn shelf(db: State, user: User, store_id: Str, product_id: Str) -> Shelf {
   open(db, user, stored)
 }
 
-// The shelves in a store that have a step left, by product.
-pub fn unfinished_shelves(db: State, user: User, store_id: Str) -> Map<Text, Shelf> {
-  var found = Map<Text, Shelf>()
-  for row in db.shelves.all_with_key(it => it.unfinished_in_store, store_id) {
-    found[row.key().1] = open(db, user, row.value())
-  }
+// The shelves in a store that have a step left, each with its product's id.
+pub fn unfinished_shelves(db: State, user: User, store_id: Str) -> List<(Text, Shelf)> {
+  rows = db.shelves.all_with_key(it => it.unfinished_in_store, store_id)
+  rows.to_list().map(((key, row)) => (copy key.1, copy open(db, user, row)))
+}
 
-  found
+// The same for those whose change was called off, until the deadline that came with that.
+pub fn called_off_shelves(
+  db: State,
+  user: User,
+  store_id: Str,
+  now: Moment,
+) -> List<(Text, Shelf)> {
+  rows = db.shelves.all_by(it => it.called_off_in_store).under(store_id).from((store_id, now))
+  rows.to_list().map(((key, row)) => (copy key.1, copy open(db, user, row)))
 }

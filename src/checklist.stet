@@ -10,14 +10,13 @@ import ./state { Confirmation, State }
 
 pub data Checklist { store_id: Text, store: Text, may_confirm: Bool, lines: List<Line> }
 
-// The most urgent lines come first, and the rest follow the aisles.
+// The most urgent lines come first, and the rest follow the aisles. A change that was called off
+// stays listed for a while, since someone may have begun it.
 export query of_store(user: User, db: State, now: Now, store_id: Text) -> Checklist {
   store = access.store(db, user, store_id)
-  var found = List<Line>()
-  for product_id, shelf in access.unfinished_shelves(db, user, store_id) {
-    found.push(Line(db, product_id, shelf, now))
-  }
-
+  listed = access.unfinished_shelves(db, user, store_id)
+    + access.called_off_shelves(db, user, store_id, now)
+  var found = listed.map(((product_id, shelf)) => Line(db, product_id, shelf, now))
   found.sort_by(
     line => (Int(line.status), text_order.sort_key(line.aisle), text_order.sort_key(line.name))
   )

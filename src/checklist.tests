@@ -1,8 +1,10 @@
-// These call the server directly, as anyone could.
+// The first scenes call the server directly, as anyone could, and the rest use the page.
 import tasks
+import test_tabs { BrowserTab, css }
 import server/scenarios { anonymous, kill, start, wait }
+import ../share/prices { Price }
 import ./account { joined }
-import ./group { small_group, worker_at }
+import ./group { Worker, small_group, worker_at }
 import ./main { play }
 import ./stores
 import ./people
@@ -108,5 +110,128 @@ test "a confirmation that's sent again after a restart doesn't undo a later one"
     start([])
     same_call.send(Server.checklist.confirm(group.harbor, group.milk, :label, first))
     expect ann.to_do() == ["Milk 2.00/3.00 to 2.00 overcharging"]
+  })
+}
+
+// ## Through the page
+
+fn open_list(worker: Worker) -> BrowserTab { worker.client.open_tab("/stores/{worker.store_id}") }
+
+test "a worker is led through an increase label first, and a cut register first" with test_tabs {
+  play(() => {
+    group = small_group()
+    ann = worker_at(group.harbor, "ann")
+    _ = (group.announce(group.milk, 3.50), group.announce(group.coffee, 8.00, note: "Spring offer"))
+    tab = open_list(ann)
+    expect tab.texts(css(".line h3")) == ["Milk", "Coffee"]
+    expect tab.texts(css(".situation strong")) == ["Shelf first", "Register first"]
+    expect tab.texts(css(".next .step-prices"))
+      == ["Shelf label $3.00 to $3.50", "Register $9.00 to $8.00"]
+    expect tab.is_visible("Spring offer")
+      and tab.count(css(".situation span", text: "Due Mar 2, 9:00 AM")) == 2
+
+    tab.click("Confirm $3.50 label for Milk")
+    tab.click("Confirm $8.00 register for Coffee")
+    expect tab.texts(css(".next .step-prices"))
+      == ["Register $3.00 to $3.50", "Shelf label $9.00 to $8.00"]
+    expect tab.texts(css(".situation strong"))
+      == ["Only the register is left", "Only the label is left"]
+
+    tab.click("Confirm $3.50 register for Milk")
+    tab.click("Confirm $8.00 label for Coffee")
+    expect tab.has_text(css(".toasts"), "Coffee: label recorded at $8.00")
+    expect tab.is_visible("Every label and register is up to date.")
+  })
+}
+
+test "a store that skipped an increase is told to treat the cut after it as one" with test_tabs {
+  play(() => {
+    group = small_group()
+    ann = worker_at(group.harbor, "ann")
+    _ = (group.announce(group.milk, 4.00), group.announce(group.milk, 3.50))
+    tab = open_list(ann)
+    expect tab.is_visible("Shelf first") and tab.is_visible("Skipped 1 earlier change")
+  })
+}
+
+test "a step that would overcharge is recorded only after a warning" with test_tabs {
+  play(() => {
+    group = small_group()
+    ann = worker_at(group.harbor, "ann")
+    _ = (group.announce(group.milk, 3.50), group.announce(group.coffee, 8.25))
+    tab = open_list(ann)
+    tab.click("Confirm $8.25 label for Coffee")
+    expect tab.is_visible("The register should go first")
+    tab.click("Go back")
+    expect ann.to_do()[1] == "Coffee 9.00/9.00 to 8.25 under_way"
+
+    tab.click("Confirm $8.25 label for Coffee")
+    tab.click("Record it")
+    expect tab.has_text(css(".toasts"), "Coffee: label recorded at $8.25")
+    expect ann.to_do()[0] == "Coffee 8.25/9.00 to 8.25 overcharging"
+    expect tab.texts(css(".lines h2")) == ["Fix now: shoppers may be overcharged1", "To do1"]
+    expect tab.is_visible("Rings up $0.75 over the label")
+  })
+}
+
+test "a newer price doesn't take the place of the one that a worker has gone to put up"
+    with test_tabs {
+  play(() => {
+    group = small_group()
+    ann = worker_at(group.harbor, "ann")
+    _ = group.announce(group.milk, 4.00)
+    tab = open_list(ann)
+    newer: Price = each(3.50, 3.00)  // $3.00 calls the change off.
+
+    // A warning that's open gives way too, so it can't record the newer price.
+    tab.click("Confirm $4.00 register for Milk")
+    _ = group.announce(group.milk, newer)
+    wait(3s)
+    expect not tab.is_visible("Record it")
+    expect tab.is_visible("The price changed from $4.00 to ${newer} while this was open.")
+    expect tab.count(css(".step button")) == 0
+
+    tab.click("The label is at $4.00 for Milk")
+    expect ann.to_do() == ["Milk 4.00/3.00 to {newer} under_way"]
+    tab.click("Go on to the new price for Milk")
+    expect tab.texts(css(".next .step-prices")) == ["Shelf label $4.00 to ${newer}"]
+  })
+}
+
+test "a change that's called off stays listed until its deadline" with test_tabs {
+  play(() => {
+    group = small_group()
+    ann = worker_at(group.harbor, "ann")
+    _ = (group.announce(group.milk, 4.00), group.announce(group.milk, 3.00, within: 1h))
+    tab = open_list(ann)
+    expect tab.texts(css(".lines h2")) == ["Called off1"] and tab.is_visible("The price is $3.00")
+    tab.close()
+    wait(61m)
+    expect ann.to_do() == []
+  })
+}
+
+test "a confirmation is saved once and at the price shown, whatever the network does"
+    with test_tabs {
+  play(() => {
+    group = small_group()
+    ann = worker_at(group.harbor, "ann")
+    _ = group.announce(group.milk, 4.00)
+    tab = open_list(ann)
+    tab.set_network(each(:lost_request(1), :lost_reply(1), :late_request(5s)))
+    tab.click("Confirm $4.00 label for Milk")
+    _ = group.announce(group.milk, 3.50)
+    wait(45s)
+    expect ann.to_do() == ["Milk 4.00/3.00 to 3.50 under_way"]
+  })
+}
+
+test "the search narrows the list, and the pricing team can look but not confirm" with test_tabs {
+  play(() => {
+    group = small_group()
+    _ = (group.announce(group.milk, 3.50), group.announce(group.coffee, 8.00))
+    tab = group.admin.open_tab("/stores/{group.harbor}")
+    tab.type("Find a product", each("coff", "202", "pantry"))
+    expect tab.texts(css(".line h3")) == ["Coffee"] and tab.count(css(".line button")) == 0
   })
 }

@@ -6,6 +6,8 @@ pub data Shelf {
   target: Price,  // The latest announced price.
   due: Moment,
   skipped: Int = 0,  // How many changes in a row were replaced before the store had finished them.
+  // The latest announcement went back to the price that's already here.
+  is_called_off: Bool = false,
   confirmations: Int = 0,
   overcharging_since: Moment? = none,
 }
@@ -40,11 +42,12 @@ pub fn Shelf.after_announcement(self, price: Price, due: Moment, now: Moment) ->
   claim if @is_late(now) and not result.is_done() { result.is_late(now) }
   claim if not @is_late(now) { result.due == due }
 
-  stays_late = @is_late(now) and @pair != Pair.both(price)
+  is_called_off = @pair == Pair.both(price)
   Shelf {
     ..self,
     target: price,
-    due: if stays_late { @due } else { due },
+    due: if @is_late(now) and not is_called_off { @due } else { due },
+    is_called_off,
     skipped: if @is_done() { 0 } else { @skipped + 1 },
   }
 }
@@ -57,6 +60,7 @@ pub fn Shelf.after_confirmation(self, place: Place, price: Price, now: Moment) -
   Shelf {
     ..self,
     pair,
+    is_called_off: false,
     confirmations: @confirmations + 1,
     overcharging_since: if pair.is_overcharging() { @overcharging_since else now } else { none },
   }

@@ -47,11 +47,16 @@ pub ProductIndexes is store.Indexes<Text, Product> {
 pub data Announcement { price: Price, due: Moment, note: Note, by: Text, at: Moment }
 
 // The screens that are always open walk just the shelves that have a step left.
-pub data ShelfIndexes { unfinished_in_store: store.Index<Text> }
+pub data ShelfIndexes {
+  unfinished_in_store: store.Index<Text>,
+  called_off_in_store: store.Index<(Text, Moment)>,
+}
 
 pub ShelfIndexes is store.Indexes<(Text, Text), Private<Shelf>> {
   fn add_keys(edit self, key: (Text, Text), row: Private<Shelf>) {
-    if not row.read_for_index(@unfinished_in_store).is_done() { @unfinished_in_store.add(key.0) }
+    shelf = copy row.read_for_index(@unfinished_in_store)
+    if not shelf.is_done() { @unfinished_in_store.add(key.0) }
+    if shelf.is_called_off { @called_off_in_store.add((key.0, shelf.due)) }
   }
 }
 

@@ -1,0 +1,139 @@
+// One product on a store's checklist, with its two steps.
+import icons { Icon }
+import widgets/dialog
+import widgets/toasts
+import ../../share/prices { Place, dollars }
+import ../../src/checklist
+import ../../src/lines { Announced, Line }
+import ./price_views { PriceAt, order_text, place_title, skipped_text, when }
+
+// `replaced` is a price that this screen showed for the product before the latest one came.
+pub view LineCard(
+  store_id: Text,
+  line: Line,
+  replaced: Announced?,
+  may_confirm: Bool,
+  on.catch_up,
+) {
+  <article class="line line-{line.status.name}" aria-label={line.name}>
+    <div class="about">
+      <h3>{line.name}</h3>
+      <p class="muted">{[line.aisle, line.code].filter(it => not it.is_blank()).join(" · ")}</p>
+      <Situation line={line}/>
+    </div>
+    if replaced is some(shown) {
+      <ReplacedPrice store_id={store_id} line={line} shown={shown} on.catch_up={on.catch_up()}/>
+    } else {
+      for place in Place.all {
+        <StepTile store_id={store_id} line={line} place={place} may_confirm={may_confirm}/>
+      }
+    }
+  </article>
+}
+
+pub view Situation(line: Line) {
+  <p class="situation">
+    <strong>{order_text(line.pair, line.latest.price)}</strong>
+    match line.status {
+      :overcharging => <span class="danger">
+        "Rings up {dollars(line.pair.overcharge())} over the label"
+      </span>
+      :late => <span class="warning">"Was due {when(line.due)}"</span>
+      :under_way => <span>"Due {when(line.due)}"</span>
+      :done => <span>"The price is {dollars(line.latest.price)}"</span>
+    }
+    if line.skipped > 0 and line.status is not :done {
+      <span class="badge">{skipped_text(line.skipped)}</span>
+    }
+  </p>
+  if not line.note.is_blank() { <p class="note">{line.note}</p> }
+}
+
+// The label is always on the left, so a button never moves under a finger when the other is done.
+view StepTile(store_id: Text, line: Line, place: Place, may_confirm: Bool) {
+  live steps = line.pair.steps(line.latest.price)
+  live turn = @steps.find(place)
+  live target = dollars(line.latest.price)
+
+  <div class="step" class.next={@turn == 0}>
+    <p class="step-title">
+      <span class="turn">
+        if @turn is some(index) {
+          {if index == 0 { "Now" } else { "Then" }}
+        } else {
+          <Icon name={icons.check}/>
+        }
+      </span>
+      {place_title(place)}
+    </p>
+    <p class="step-prices">
+      <PriceAt place={place} price={line.pair.at(place)}/>
+      if @turn is not none {
+        <Icon name={icons.arrow_right}/>
+        <strong><span class="sr-only">" to "</span>{@target}</strong>
+      }
+    </p>
+    if may_confirm and @turn is not none {
+      <button
+        class.primary={@turn == 0}
+        aria-label="Confirm {@target} {place.name} for {line.name}"
+        on.click={await confirm_in_order(store_id, line, place, line.latest)}
+      >
+        "Confirm {@target}"
+      </button>
+    }
+  </div>
+}
+
+// A worker reads a price, walks off to change it, and comes back to press a button. If a newer
+// price has come meanwhile, the buttons have to stay with the one that they read.
+view ReplacedPrice(store_id: Text, line: Line, shown: Announced, on.catch_up) {
+  <div class="replaced" role="alert">
+    <p>
+      <strong>
+        "The price changed from {dollars(shown.price)} to {dollars(line.latest.price)} while this was open."
+      </strong>
+      " Had you already changed anything to {dollars(shown.price)}?"
+    </p>
+    <div class="row">
+      for place in Place.all if line.pair.at(place) != shown.price {
+        <button
+          aria-label="The {place.name} is at {dollars(shown.price)} for {line.name}"
+          on.click={await record(store_id, line, place, shown)}
+        >
+          "The {place.name} is at {dollars(shown.price)}"
+        </button>
+      }
+      <button
+        class="primary"
+        aria-label="Go on to the new price for {line.name}"
+        on.click={on.catch_up()}
+      >
+        "Go on to {dollars(line.latest.price)}"
+      </button>
+    </div>
+  </div>
+}
+
+// Asks first if this step would start an overcharge, or make one bigger.
+fn confirm_in_order(store_id: Text, line: Line, place: Place, shown: Announced) {
+  outcome = line.pair.changed(place, shown.price)
+  if outcome.overcharge() > line.pair.overcharge() {
+    other = if place is :label { "register" } else { "shelf label" }
+    is_done_already = await dialog.confirm(
+      "The {other} should go first",
+      detail: "This leaves {line.name} ringing up {dollars(outcome.overcharge())} over its label. If you've already changed the {place.name}, record it, and change the {other} straight away.",
+      accept: "Record it",
+      decline: "Go back",
+      is_destructive: true,
+    )
+    if not is_done_already { return }
+  }
+
+  await record(store_id, line, place, shown)
+}
+
+pub fn record(store_id: Text, line: Line, place: Place, shown: Announced) {
+  await Server.checklist.confirm(store_id, line.product_id, place, shown.number)
+  toasts.show("{line.name}: {place.name} recorded at {dollars(shown.price)}", kind: :success)
+}

@@ -1,0 +1,51 @@
+// How prices and statuses look, on every screen.
+import locale
+import ../../share/prices { Pair, Place, Price, dollars }
+import ../../src/shelves { Status }
+
+pub table place_title(place: Place) -> Str {
+  :label    => "Shelf label"
+  :register => "Register"
+}
+
+// A label is drawn as a paper tag and a register as its display, so they can be told apart at a
+// glance.
+pub view PriceAt(place: Place, price: Price) {
+  <span class="price price-{place.name}">
+    <span class="sr-only">"{place_title(place)} "</span>
+    {dollars(price)}
+  </span>
+}
+
+pub table status_title(status: Status) -> Str {
+  :overcharging => "Possible overcharge"
+  :late         => "Late"
+  :under_way    => "Under way"
+  :done         => "Up to date"
+}
+
+pub table status_tone(status: Status) -> Literal {
+  :overcharging => "danger"
+  :late         => "warning"
+  :under_way    => "hue-1"
+  :done         => "success"
+}
+
+pub fn when(at: Moment) -> Text {
+  "{locale.moment_date(at, :month_and_day)}, {locale.moment_time(at)}"
+}
+
+pub fn skipped_text(count: Int) -> Text {
+  "Skipped {count.with_noun("earlier change", "earlier changes")}"
+}
+
+// The order in a few words, such as "Shelf first".
+pub fn order_text(pair: Pair, target: Price) -> Str {
+  match pair.steps(target) {
+    [] => "Nothing to change"
+    [:label] => "Only the label is left"
+    [:register] => "Only the register is left"
+    [:label, ..] => "Shelf first"
+    else => "Register first"
+  }
+}
