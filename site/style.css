@@ -6,6 +6,9 @@
 .me { display: flex; align-items: center; gap: 0.5rem; color: inherit; text-decoration: none }
 .two-lines { display: grid }
 .two-lines small { color: var(--muted-foreground); font-weight: 400 }
+.cards { display: grid; align-content: start; gap: 0.75rem; padding-top: 0; border: 0 }
+.cards > * { margin: 0 }
+h2 > .badge { margin-inline-start: 0.5rem; vertical-align: 0.12em }
 .short-form { max-width: 26rem }
 
 /* Signing in */
@@ -51,10 +54,44 @@ fieldset[name=code] { display: contents }
   font-family: ui-monospace, Menlo, Consolas, monospace;
 }
 
+.pair { display: flex; gap: 0.4rem }
+.pair > div { display: grid; justify-items: center }
+.pair small { color: var(--muted-foreground); font-size: 0.7rem; text-transform: capitalize }
+
+/* The board */
+.getting-started { display: grid; gap: 0.75rem; max-width: 36rem; padding-inline-start: 2.5rem }
+.all-clear { display: flex; align-items: center; gap: 0.5rem; color: var(--muted-foreground) }
+.all-clear svg { color: var(--success) }
+.standing {
+  --tone: var(--warning);
+  overflow: hidden;
+  border: 1px solid color-mix(in srgb, var(--tone) 45%, var(--border));
+  border-radius: calc(var(--radius) * 1.5);
+  background: var(--card);
+}
+.standing-overcharging { --tone: var(--destructive) }
+.standing > .row { padding: 0.6rem 1rem; background: color-mix(in srgb, var(--tone) 8%, transparent) }
+.standing h3 { margin-inline-end: auto; font-size: 1.1rem }
+.standing h3 a, .calm a { color: inherit; font-weight: 600; text-decoration: none }
+:is(.standing h3, .calm) a:hover { text-decoration: underline }
+.standing ul { margin: 0; padding: 0; list-style: none }
+.standing li {
+  display: grid;
+  grid-template-columns: 2fr 10rem 1.2fr 1.2fr;
+  align-items: center;
+  gap: 0.25rem 1.5rem;
+  margin: 0;
+  padding: 0.5rem 1rem 0.7rem;
+  border-top: 1px solid var(--border);
+  overflow-wrap: anywhere;
+}
+.more { display: block; padding: 0.6rem 1rem; border-top: 1px solid var(--border) }
+@media (width < 52rem) {
+  .standing li { grid-template-columns: 1fr auto; column-gap: 0.75rem }
+}
+
 /* A store's checklist */
-.find { max-width: 24rem }
-.lines { display: grid; gap: 0.75rem; padding-top: 0; border: 0 }
-h2 > .badge { margin-inline-start: 0.5rem; vertical-align: 0.12em }
+.find { width: min(24rem, 100%) }
 .line {
   display: grid;
   grid-template-columns: 1fr 15rem 15rem;

@@ -15,7 +15,7 @@ import ./products
 // pricing team. It finds each export by itself.
 test "each route keeps stores apart" with scenarios {
   set_time_limit(5m)
-  access_test.run(play, set_up_store, [
+  access_test.run(play_with_a_product, set_up_store, [
     :shared("/_calls/account/join"),
     :shared("/_calls/reset/*"),
     :shared_input("/_calls/checklist/confirm", "product_id"),  // Every store sells every product.
@@ -59,25 +59,32 @@ const only_for_admins = """
   /_calls/people/set_disabled /_calls/people/place
   """
 
-// This is called for each of two stores, on one server. Every store sells every product, so a
-// product isn't named for the store.
+// Both stores sell the same product, so it's there before either of them.
+fn play_with_a_product(scene: fn()) {
+  play(() => {
+    admin = signed_in("admin")
+    product_id = admin.send(Server.products.add(Details { name: "Milk", code: "101" }, 3.00))
+    change = NewPrice { product_id, replaces: 0, price: 3.50 }
+    admin.send(Server.announcing.announce(change, Clock.now() + 24h, ""))
+    scene()
+  })
+}
+
+// This is called for each of two stores, on one server.
 fn set_up_store(name: Str) -> Customer {
   admin = signed_in("admin")
+  product_id = admin.send(Server.products.list())[0].id
   store_id = admin.send(Server.stores.add("{name} street"))
-  code = "{admin.send(Server.products.list()).size}"
-  product_id = admin.send(Server.products.add(Details { name: "Milk", code }, 3.00))
-  change = NewPrice { product_id, replaces: 0, price: 3.50 }
-  admin.send(Server.announcing.announce(change, Clock.now() + 24h, ""))
-
   (worker, leaver) = (worker_at(store_id, name), worker_at(store_id, "left-{name}"))
-  worker.confirm(product_id, :label, 1)
+  worker.confirm(product_id, :label, 0)
   (signed_out, (clerk, _)) = (joined("old-{name}"), invited("clerk-{name}", :pricing))
   expect signed_out.post("/_calls/sign_out", "").status() == 204
   Customer {
     people: [worker.client],
     staff: [copy admin, copy clerk],  // They may see every store.
     staff_only: [
-      "/_calls/announcing/*", "/_calls/people/*", "/_calls/products/*", "/_calls/stores/*",
+      "/_calls/announcing/*", "/_calls/board/*", "/_calls/people/*", "/_calls/products/*",
+      "/_calls/stores/*",
     ],
     refused: [(signed_out, "/_calls/account/me"), (clerk, only_for_admins)],
     leavers: [(leaver.client, admin.new_call(Server.people.set_disabled(leaver.id, true)))],

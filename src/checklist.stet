@@ -12,7 +12,7 @@ pub data Checklist { store_id: Text, store: Text, may_confirm: Bool, lines: List
 
 // The most urgent lines come first, and the rest follow the aisles. A change that was called off
 // stays listed for a while, since someone may have begun it.
-export query of_store(user: User, db: State, now: Now, store_id: Text) -> Checklist {
+pub fn Checklist.new(db: State, user: User, store_id: Str, now: Moment) -> Checklist {
   store = access.store(db, user, store_id)
   listed = access.unfinished_shelves(db, user, store_id)
     + access.called_off_shelves(db, user, store_id, now)
@@ -26,6 +26,10 @@ export query of_store(user: User, db: State, now: Now, store_id: Text) -> Checkl
     store: store.name,
     lines: found,
   }
+}
+
+export query of_store(user: User, db: State, now: Now, store_id: Text) -> Checklist {
+  Checklist(db, user, store_id, now)
 }
 
 // `announcement` is the number of the one that the worker was shown. This never refuses a price for

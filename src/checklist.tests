@@ -169,7 +169,7 @@ test "a step that would overcharge is recorded only after a warning" with test_t
     tab.click("Record it")
     expect tab.has_text(css(".toasts"), "Coffee: label recorded at $8.25")
     expect ann.to_do()[0] == "Coffee 8.25/9.00 to 8.25 overcharging"
-    expect tab.texts(css(".lines h2")) == ["Fix now: shoppers may be overcharged1", "To do1"]
+    expect tab.texts(css(".cards h2")) == ["Fix now: shoppers may be overcharged1", "To do1"]
     expect tab.is_visible("Rings up $0.75 over the label")
   })
 }
@@ -204,7 +204,7 @@ test "a change that's called off stays listed until its deadline" with test_tabs
     ann = worker_at(group.harbor, "ann")
     _ = (group.announce(group.milk, 4.00), group.announce(group.milk, 3.00, within: 1h))
     tab = open_list(ann)
-    expect tab.texts(css(".lines h2")) == ["Called off1"] and tab.is_visible("The price is $3.00")
+    expect tab.texts(css(".cards h2")) == ["Called off1"] and tab.is_visible("The price is $3.00")
     tab.close()
     wait(61m)
     expect ann.to_do() == []

@@ -5,7 +5,9 @@ import ./account
 import ./account_mail
 import ./stores
 import ./announcing
+import ./board
 import ./checklist
+import ./home
 import ./people
 import ./products
 import ./reset
@@ -23,7 +25,9 @@ pub fn add(edit router: backend.Router) {
   account.add_routes(edit router)
   stores.add_routes(edit router)
   announcing.add_routes(edit router)
+  board.add_routes(edit router)
   checklist.add_routes(edit router)
+  home.add_routes(edit router)
   people.add_routes(edit router)
   products.add_routes(edit router)
   reset.add_routes(edit router)

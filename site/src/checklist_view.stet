@@ -38,7 +38,7 @@ pub view ChecklistView(list: Checklist) {
   for status in Status.all {
     group = @found.filter(line => line.status == status)
     if group.is_empty() { continue }
-    <section class="lines">
+    <section class="cards">
       <h2>{heading(status)} <span class="badge">"{group.size}"</span></h2>
       for line in group {
         <LineCard

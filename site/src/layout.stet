@@ -41,6 +41,7 @@ pub view Shell(children: view()) in Layout {
       <a class="brand" href="/"><Icon name={icons.tags}/>"Shelf First"</a>
       if @me.role is not :worker {
         <nav>
+          <a href="/" aria-current={current("")}><Icon name={icons.gauge}/>"Overview"</a>
           <a href="/stores" aria-current={current("stores")}><Icon name={icons.store}/>"Stores"</a>
           <a href="/people" aria-current={current("people")}><Icon name={icons.users}/>"People"</a>
         </nav>

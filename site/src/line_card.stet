@@ -15,7 +15,7 @@ pub view LineCard(
   may_confirm: Bool,
   on.catch_up,
 ) {
-  <article class="line line-{line.status.name}" aria-label={line.name}>
+  <div class="line line-{line.status.name}" role="group" aria-label={line.name}>
     <div class="about">
       <h3>{line.name}</h3>
       <p class="muted">{[line.aisle, line.code].filter(it => not it.is_blank()).join(" · ")}</p>
@@ -28,7 +28,7 @@ pub view LineCard(
         <StepTile store_id={store_id} line={line} place={place} may_confirm={may_confirm}/>
       }
     }
-  </article>
+  </div>
 }
 
 pub view Situation(line: Line) {

@@ -17,18 +17,35 @@ pub view PriceAt(place: Place, price: Price) {
   </span>
 }
 
+pub view PairView(pair: Pair) {
+  <div class="pair">
+    for place in Place.all {
+      <div>
+        <small aria-hidden="true">{place.name}</small> <PriceAt
+          place={place}
+          price={pair.at(place)}
+        />
+      </div>
+    }
+  </div>
+}
+
 pub table status_title(status: Status) -> Str {
   :overcharging => "Possible overcharge"
   :late         => "Late"
-  :under_way    => "Under way"
+  :under_way    => "On schedule"
   :done         => "Up to date"
 }
 
 pub table status_tone(status: Status) -> Literal {
   :overcharging => "danger"
   :late         => "warning"
-  :under_way    => "hue-1"
+  :under_way    => "muted"
   :done         => "success"
+}
+
+pub view StatusBadge(status: Status) {
+  <span class="badge {status_tone(status)}">{status_title(status)}</span>
 }
 
 pub fn when(at: Moment) -> Text {
@@ -48,4 +65,9 @@ pub fn order_text(pair: Pair, target: Price) -> Str {
     [:label, ..] => "Shelf first"
     else => "Register first"
   }
+}
+
+pub fn next_step_text(pair: Pair, target: Price) -> Text {
+  place = pair.next_step(target) else return ""
+  "{place.name} to {dollars(target)}"
 }

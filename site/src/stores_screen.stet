@@ -2,13 +2,21 @@
 import icons { Icon }
 import extra/data_table { DataTable }
 import widgets/dialog
+import ../../src/board
 import ../../src/stores
 import ./layout { Field, FormButtons, Shell }
+import ./price_views { StatusBadge }
 
 view StoresScreen() at "/stores" in Shell {
-  live all_stores = await Server.stores.list()
-  live columns = [data_table.column("name", "Store")]
-  live table = data_table.table(@all_stores, store => store.id, @columns)
+  live all_stores = await Server.board.standings()
+  live columns = [
+    data_table.column("name", "Store"),
+    data_table.column("status", "Status", searchable: false),
+    data_table.column("tally.overcharging", "Overcharges"),
+    data_table.column("tally.late", "Late"),
+    data_table.column("tally.under_way", "On schedule"),
+  ]
+  live table = data_table.table(@all_stores, store => store.id, @columns, default_sort: "name")
   var is_adding = false
 
   <title>"Stores"</title>
@@ -19,7 +27,15 @@ view StoresScreen() at "/stores" in Shell {
       "Add a store"
     </button>
   </header>
-  <DataTable table={@table} label="Stores" empty="Add your first store to get started."/>
+  <DataTable table={@table} label="Stores" empty="Add your first store to get started.">
+    view cell(store, field) {
+      match field {
+        "name" => <a class="row-link" href="/stores/{store.id}">{store.name}</a>
+        "status" => <StatusBadge status={store.status}/>
+        else => "{@table.cell_text(store, field)}"
+      }
+    }
+  </DataTable>
   if @is_adding { <NewStoreDialog on.close={@is_adding = false}/> }
 }
 

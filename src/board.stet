@@ -1,0 +1,78 @@
+// The pricing team's view of every store, with possible overcharges first.
+import fields
+import server/backend { Now, Staff, User }
+import ./access
+import ./lines { Line }
+import ./shelves { Shelf, Status }
+import ./state { State }
+
+// How many shelves have each status. Those that are up to date aren't counted.
+pub data Tally { overcharging: Int = 0, late: Int = 0, under_way: Int = 0 }
+
+pub fn Tally.of(shelves: [(Text, Shelf)], now: Moment) -> Tally {
+  claim result.overcharging == shelves.count(it => it.1.pair.register > it.1.pair.label)
+
+  Tally {
+    overcharging: shelves.count(it => it.1.status(now) is :overcharging),
+    late: shelves.count(it => it.1.status(now) is :late),
+    under_way: shelves.count(it => it.1.status(now) is :under_way),
+  }
+}
+
+pub fn Tally.worst(self) -> Status {
+  if @overcharging > 0 { return :overcharging }
+  if @late > 0 { return :late }
+  if @under_way > 0 { :under_way } else { :done }
+}
+
+// `worst_lines` are the first few that give the store its status, most urgent first.
+pub data Standing {
+  key id: Text,
+  name: Text,
+  status: Status,
+  tally: Tally,
+  worst_lines: List<Line>,
+}
+
+pub Standing is fields.Fields
+
+const lines_for_each_store = 4
+
+export query standings(staff: Staff, db: State, now: Now) -> List<Standing> {
+  all_standings(db, User.of_staff(staff), now)
+}
+
+pub fn all_standings(db: State, user: User, now: Moment) -> List<Standing> {
+  by_name = db.stores.all_by(it => it.name).keys()
+  most_urgent_first(by_name.map(id => standing(db, user, id, now)))
+}
+
+fn standing(db: State, user: User, id: Str, now: Moment) -> Standing {
+  name = access.store(db, user, id).name
+  shelves = access.unfinished_shelves(db, user, id)
+  tally = Tally.of(shelves, now)
+  status = tally.worst()
+
+  var worst = shelves.filter(it => it.1.status(now) == status)
+  worst.sort_by(it => (-it.1.pair.overcharge().units, it.1.due))
+  worst.truncate(lines_for_each_store)
+  Standing { id, name, status, tally, worst_lines: worst.map(it => Line(db, it.0, it.1, now)) }
+}
+
+// Within a status, the biggest overcharge comes first, and then the oldest deadline.
+fn most_urgent_first(stores: [Standing]) -> List<Standing> {
+  claim is_permutation(result, stores)
+  claim every later in 0..result.size {
+    every earlier in 0..later {
+      (result[later].status is not :overcharging or result[earlier].status is :overcharging)
+        and (result[later].status is not :late or result[earlier].status is :overcharging | :late)
+    }
+  }
+
+  by_worst_line = stores.sorted_by(store => match store.worst_lines.first() {
+    some(line) => (-line.pair.overcharge().units, line.due.ms())
+    none => (0, 0)
+  })
+
+  by_worst_line.sorted_by(store => Int(store.status))
+}
