@@ -58,6 +58,12 @@ fieldset[name=code] { display: contents }
 .pair > div { display: grid; justify-items: center }
 .pair small { color: var(--muted-foreground); font-size: 0.7rem; text-transform: capitalize }
 
+.progress { display: flex; align-items: center; gap: 0.6rem; white-space: nowrap }
+.progress svg { width: 9rem; height: 0.5rem; border-radius: 1rem; background: var(--border) }
+.part-done { fill: var(--success) }
+.part-overcharging { fill: var(--destructive) }
+.part-late { fill: #e0a81c }
+
 /* The board */
 .getting-started { display: grid; gap: 0.75rem; max-width: 36rem; padding-inline-start: 2.5rem }
 .all-clear { display: flex; align-items: center; gap: 0.5rem; color: var(--muted-foreground) }

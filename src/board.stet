@@ -12,10 +12,17 @@ pub data Tally { overcharging: Int = 0, late: Int = 0, under_way: Int = 0 }
 pub fn Tally.of(shelves: [(Text, Shelf)], now: Moment) -> Tally {
   claim result.overcharging == shelves.count(it => it.1.pair.register > it.1.pair.label)
 
-  Tally {
-    overcharging: shelves.count(it => it.1.status(now) is :overcharging),
-    late: shelves.count(it => it.1.status(now) is :late),
-    under_way: shelves.count(it => it.1.status(now) is :under_way),
+  var tally = Tally {}
+  for (_, shelf) in shelves { tally.add(shelf.status(now)) }
+  tally
+}
+
+pub fn Tally.add(edit self, status: Status) {
+  match status {
+    :overcharging => @overcharging += 1
+    :late => @late += 1
+    :under_way => @under_way += 1
+    :done => {}
   }
 }
 

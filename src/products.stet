@@ -1,10 +1,12 @@
 // The products that the group sells, as the pricing team keeps them.
 import calls
 import fields
-import server/backend { Staff, Tx }
+import server/backend { Now, Staff, Tx, User }
 import server/private_rows { Private }
 import ../share/prices { Price }
-import ./shelves { Shelf }
+import ./access
+import ./board { Tally }
+import ./shelves { Shelf, Status }
 import ./state { Announcement, Details, Product, State }
 
 pub data ListedProduct {
@@ -14,17 +16,44 @@ pub data ListedProduct {
   aisle: Text,
   price: Price,
   latest: Int,
+  status: Status,
+  tally: Tally,
+  store_count: Int,
 }
 
 pub ListedProduct is fields.Fields
 
-export query list(_: Staff, db: State) -> List<ListedProduct> {
+export query list(staff: Staff, db: State, now: Now) -> List<ListedProduct> {
+  tallies = tallies_by_product(db, User.of_staff(staff), now)
+  store_count = db.stores.size()
   db.products.all().map(row => {
     (id, product) = (row.key(), row.value())
     Details { name, code, aisle } = product.details
     price = db.latest_announcement(id, product).price
-    ListedProduct { id, name, code, aisle, price, latest: product.latest }
+    tally = tallies.get(id) else Tally {}
+    ListedProduct {
+      id,
+      name,
+      code,
+      aisle,
+      price,
+      latest: product.latest,
+      status: tally.worst(),
+      tally,
+      store_count,
+    }
   })
+}
+
+fn tallies_by_product(db: State, user: User, now: Moment) -> Map<Text, Tally> {
+  var tallies = Map<Text, Tally>()
+  for store_id in db.stores.all().keys() {
+    for (product_id, shelf) in access.unfinished_shelves(db, user, store_id) {
+      tallies.get_or_insert(product_id, Tally {}).add(shelf.status(now))
+    }
+  }
+
+  tallies
 }
 
 // `price` is what every store's label and register have today.

@@ -42,6 +42,9 @@ pub view Shell(children: view()) in Layout {
       if @me.role is not :worker {
         <nav>
           <a href="/" aria-current={current("")}><Icon name={icons.gauge}/>"Overview"</a>
+          <a href="/products" aria-current={current("products")}>
+            <Icon name={icons.tag}/>"Products"
+          </a>
           <a href="/stores" aria-current={current("stores")}><Icon name={icons.store}/>"Stores"</a>
           <a href="/people" aria-current={current("people")}><Icon name={icons.users}/>"People"</a>
         </nav>

@@ -1,0 +1,63 @@
+import test_tabs { BrowserTab, css }
+import server/scenarios { wait }
+import ./account { joined }
+import ./group { small_group, worker_at }
+import ./main { play }
+import ./stores
+
+with scenarios, test_tabs
+
+test "the team adds a product, and is told of a bad price or a code that's taken" {
+  play(() => {
+    tab = small_group().admin.open_tab("/products")
+    tab.click("Add a product")
+    tab.type("Name", "Tea")
+    tab.type("Code", "101 ")
+    tab.type("Today's price", "0")
+    tab.click("Add")
+    expect tab.is_visible("Enter a price from $0.01 to $9,999.99.")
+    tab.type("Today's price", "2.5")
+    tab.click("Add")
+    expect tab.is_visible("Milk already has that code.")
+    tab.type("Code", "303")
+    tab.click("Add")
+    expect tab.texts(css("tbody a")) == ["Coffee", "Milk", "Tea"]
+    expect tab.texts(css("tbody strong")) == ["$9.00", "$3.00", "$2.50"]
+  })
+}
+
+// Where the parts of a row's bar start, and how many stores each stands for.
+fn bar(tab: BrowserTab, row: Int) -> List<Text> {
+  ["done", "overcharging", "late"].map(part => {
+    rect = css("tbody tr:nth-child({row}) .part-{part}")
+    "{tab.attribute(rect, "x") else ""}+{tab.attribute(rect, "width") else ""}"
+  })
+}
+
+test "the list shows how far each price has got, with the most urgent first" {
+  play(() => {
+    group = small_group()
+    (ann, bo) = (worker_at(group.harbor, "ann"), worker_at(group.mill_road, "bo"))
+    _ = group.admin.send(Server.stores.add("Quay"))
+    _ = (group.announce(group.milk, 3.50), group.announce(group.coffee, 8.00, within: 1m))
+    ann.confirm(group.milk, :register, 1)
+    bo.confirm(group.milk, :label, 1)
+    bo.confirm(group.milk, :register, 1)
+    wait(2m)
+
+    tab = group.admin.open_tab("/products")
+    expect tab.texts(css("tbody a")) == ["Milk", "Coffee"]
+    expect tab.texts(css("tbody .badge")) == ["Possible overcharge", "Late"]
+    expect tab.texts(css(".progress > span")) == ["1 of 3", "0 of 3"]
+    expect bar(tab, 1) == ["0+1", "1+1", "2+0"] and bar(tab, 2) == ["0+0", "0+0", "0+3"]
+  })
+}
+
+test "store staff can't list or add products" {
+  play(() => {
+    ann = joined("ann")
+    expect ann.send(Server.products.list()) fails e and e.kind is :forbidden
+    expect ann.send(Server.products.add(Details { name: "Tea", code: "303" }, 2.50)) fails e
+      and e.kind is :forbidden
+  })
+}
