@@ -5,6 +5,8 @@ pub type Price = Dollars where 0.01 <= it <= 9_999.99, "Enter a price from $0.01
 
 pub fn dollars(amount: Dollars) -> Text { "${amount}" }
 
+pub fn read_price(typed: Str) -> Price? { Price.of(try Dollars.read(typed.trim())) }
+
 // The two places where a store keeps a price.
 pub type Place = label | register
 

@@ -64,6 +64,31 @@ fieldset[name=code] { display: contents }
 .part-overcharging { fill: var(--destructive) }
 .part-late { fill: #e0a81c }
 
+.note { color: var(--muted-foreground); font-style: italic; overflow-wrap: anywhere }
+.next-step::first-letter { text-transform: uppercase }
+
+/* A product */
+.latest-price { margin-inline-start: 0.25em; color: var(--primary-text) }
+.with-history { display: grid; grid-template-columns: minmax(0, 1fr) 18rem; gap: 2.5rem }
+.timeline { margin: 0; padding: 0; list-style: none }
+.timeline li { position: relative; margin: 0 0 0 0.3rem; padding: 0 0 1rem 1.1rem; border-inline-start: 2px solid var(--border) }
+.timeline li:last-child { border-color: transparent }
+.timeline li::before {
+  content: "";
+  position: absolute;
+  inset: 0.3rem auto auto -6px;
+  width: 10px;
+  height: 10px;
+  border-radius: 50%;
+  background: var(--input);
+}
+.timeline li:first-child::before { background: var(--primary) }
+.timeline small { color: var(--muted-foreground) }
+.preview { display: grid; padding: 0.6rem 0.75rem; border-radius: var(--radius); background: var(--muted) }
+@media (width < 60rem) {
+  .with-history { grid-template-columns: minmax(0, 1fr) }
+}
+
 /* The board */
 .getting-started { display: grid; gap: 0.75rem; max-width: 36rem; padding-inline-start: 2.5rem }
 .all-clear { display: flex; align-items: center; gap: 0.5rem; color: var(--muted-foreground) }
@@ -111,7 +136,6 @@ fieldset[name=code] { display: contents }
 .about { display: grid; align-content: start; gap: 0.15rem; padding: 0.25rem 0.5rem; overflow-wrap: anywhere }
 .about h3 { font-size: 1.15rem }
 .situation { display: flex; flex-wrap: wrap; align-items: center; gap: 0.15rem 0.75rem; margin-top: 0.35rem }
-.note { color: var(--muted-foreground); font-style: italic }
 .step {
   display: grid;
   align-content: start;

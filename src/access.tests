@@ -2,7 +2,8 @@ import server/access_test { Customer }
 import server/scenarios { anonymous }
 import server/two_worlds
 import ./account { joined, signed_in }
-import ./announcing { NewPrice }
+import ./announcing
+import ./lines { Announced }
 import ./group { small_group, worker_at }
 import ./main { play }
 import ./people { invited }
@@ -64,8 +65,8 @@ fn play_with_a_product(scene: fn()) {
   play(() => {
     admin = signed_in("admin")
     product_id = admin.send(Server.products.add(Details { name: "Milk", code: "101" }, 3.00))
-    change = NewPrice { product_id, replaces: 0, price: 3.50 }
-    admin.send(Server.announcing.announce(change, Clock.now() + 24h, ""))
+    opening = calls.Seen.of(Announced { number: 0, price: 3.00 })
+    admin.send(Server.announcing.announce(product_id, opening, 3.50, Clock.now() + 24h, ""))
     scene()
   })
 }
@@ -84,7 +85,7 @@ fn set_up_store(name: Str) -> Customer {
     staff: [copy admin, copy clerk],  // They may see every store.
     staff_only: [
       "/_calls/announcing/*", "/_calls/board/*", "/_calls/people/*", "/_calls/products/*",
-      "/_calls/stores/*",
+      "/_calls/rollout/*", "/_calls/stores/*",
     ],
     refused: [(signed_out, "/_calls/account/me"), (clerk, only_for_admins)],
     leavers: [(leaver.client, admin.new_call(Server.people.set_disabled(leaver.id, true)))],

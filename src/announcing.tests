@@ -12,15 +12,15 @@ fn listed_prices(group: Group) -> List<Text> {
 }
 
 fn milk_at(group: Group, price: Price, within: Duration = 24h) -> calls.ExportCall<()> {
-  change = NewPrice { product_id: group.milk, replaces: 0, price }
-  Server.announcing.announce(change, Clock.now() + within, "")
+  opening = Seen.of(Announced { number: 0, price: 3.00 })
+  Server.announcing.announce(group.milk, opening, price, Clock.now() + within, "")
 }
 
 test "an announcement replaces one product's price" {
   play(() => {
     group = small_group()
     group.admin.send(milk_at(group, 3.50))
-    expect listed_prices(group) == ["Milk 3.50", "Coffee 9.00"]
+    expect listed_prices(group) == ["Coffee 9.00", "Milk 3.50"]
   })
 }
 
@@ -33,7 +33,7 @@ test "an announcement needs a new price, a sensible deadline and the pricing tea
     expect group.admin.send(milk_at(group, 3.50, within: 24h * 366)) fails e
       and e.message == "Choose a time within a year."
     expect joined("ann").send(milk_at(group, 3.50)) fails e and e.kind is :forbidden
-    expect listed_prices(group) == ["Milk 3.00", "Coffee 9.00"]
+    expect listed_prices(group) == ["Coffee 9.00", "Milk 3.00"]
   })
 }
 
@@ -45,7 +45,7 @@ test "of two prices announced at once, one stands and the other's author is told
       replies = tasks.map_index(2, i => group.admin.post_call(rivals[i]))
       (standing, refused) = if replies[0].status() == 200 { ("3.50", 1) } else { ("2.50", 0) }
       expect replies[refused].contains("Someone has just announced ${standing} for Milk.")
-      expect listed_prices(group)[0] == "Milk {standing}"
+      expect listed_prices(group)[1] == "Milk {standing}"
     })
   })
 }

@@ -1,13 +1,15 @@
 // A small grocery group for scenes to start from.
+import calls
 import server/scenarios { TestClient }
 import ../share/prices { Place, Price }
 import ./account { signed_in }
-import ./announcing { NewPrice }
+import ./announcing
 import ./checklist
 import ./people { invited }
 import ./products
 import ./state { Details }
 import ./stores
+import ./rollout
 
 pub data Group { admin: TestClient, harbor: Text, mill_road: Text, milk: Text, coffee: Text }
 
@@ -31,11 +33,10 @@ pub fn Group.announce(
   within: Duration = 24h,
   note: Str = "",
 ) -> Int {
-  listed = @admin.send(Server.products.list())
-  replaces = listed.first_where(it => it.id == product_id)?.latest else panic("it's listed")
-  change = NewPrice { product_id, replaces, price }
-  @admin.send(Server.announcing.announce(change, Clock.now() + within, note))
-  replaces + 1
+  latest = @admin.send(Server.rollout.of_product(product_id)).latest
+  due = Clock.now() + within
+  @admin.send(Server.announcing.announce(product_id, calls.Seen.of(latest), price, due, note))
+  latest.number + 1
 }
 
 pub data Worker { client: TestClient, id: Text, store_id: Text }

@@ -3,10 +3,16 @@ import fields
 import ../share/prices { Pair, Price }
 import ./access
 import ./shelves { Shelf, Status }
-import ./state { State }
+import ./state { Product, State }
 
 // A price and the number by which a worker confirms it. The two always travel together.
 pub data Announced { number: Int, price: Price }
+
+pub fn Announced.new(db: State, product_id: Str, product: Product) -> Announced {
+  claim db.announcements.row((product_id, result.number))?.price == result.price
+
+  Announced { number: product.latest, price: db.latest_announcement(product_id, product).price }
+}
 
 pub data Line {
   key product_id: Text,
@@ -32,15 +38,14 @@ pub fn Line.new(db: State, product_id: Str, shelf: Shelf, now: Moment) -> Line {
   claim if succeeds { result.pair == shelf.pair }
 
   product = access.product(db, product_id)
-  latest = db.latest_announcement(product_id, product)
   Line {
     product_id,
     name: product.details.name,
     code: product.details.code,
     aisle: product.details.aisle,
     pair: shelf.pair,
-    latest: Announced { number: product.latest, price: latest.price },
-    note: latest.note,
+    latest: Announced(db, product_id, product),
+    note: db.latest_announcement(product_id, product).note,
     status: shelf.status(now),
     due: shelf.due,
     skipped: shelf.skipped,

@@ -1,6 +1,7 @@
 // The products that the group sells, as the pricing team keeps them.
 import calls
 import fields
+import extra/text_order
 import server/backend { Now, Staff, Tx, User }
 import server/private_rows { Private }
 import ../share/prices { Price }
@@ -15,7 +16,6 @@ pub data ListedProduct {
   code: Text,
   aisle: Text,
   price: Price,
-  latest: Int,
   status: Status,
   tally: Tally,
   store_count: Int,
@@ -26,23 +26,16 @@ pub ListedProduct is fields.Fields
 export query list(staff: Staff, db: State, now: Now) -> List<ListedProduct> {
   tallies = tallies_by_product(db, User.of_staff(staff), now)
   store_count = db.stores.size()
-  db.products.all().map(row => {
+  var listed = db.products.all().map(row => {
     (id, product) = (row.key(), row.value())
     Details { name, code, aisle } = product.details
     price = db.latest_announcement(id, product).price
     tally = tallies.get(id) else Tally {}
-    ListedProduct {
-      id,
-      name,
-      code,
-      aisle,
-      price,
-      latest: product.latest,
-      status: tally.worst(),
-      tally,
-      store_count,
-    }
+    ListedProduct { id, name, code, aisle, price, status: tally.worst(), tally, store_count }
   })
+
+  text_order.sort_by(edit listed, product => product.name)
+  listed
 }
 
 fn tallies_by_product(db: State, user: User, now: Moment) -> Map<Text, Tally> {

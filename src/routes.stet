@@ -11,6 +11,7 @@ import ./home
 import ./people
 import ./products
 import ./reset
+import ./rollout
 import ./state { database }
 
 // To keep one user from filling the server, add `calls_per_tenant` (`stet doc OVERLOAD`).
@@ -23,6 +24,7 @@ pub fn config() -> http.Config {
 // A file's add_routes serves its queries and mutations.
 pub fn add(edit router: backend.Router) {
   account.add_routes(edit router)
+  rollout.add_routes(edit router)
   stores.add_routes(edit router)
   announcing.add_routes(edit router)
   board.add_routes(edit router)

@@ -5,7 +5,7 @@ import widgets/toasts
 import ../../share/prices { Place, dollars }
 import ../../src/checklist
 import ../../src/lines { Announced, Line }
-import ./price_views { PriceAt, order_text, place_title, skipped_text, when }
+import ./price_views { PriceAt, code_and_aisle, order_text, place_title, skipped_text, when }
 
 // `replaced` is a price that this screen showed for the product before the latest one came.
 pub view LineCard(
@@ -18,7 +18,7 @@ pub view LineCard(
   <div class="line line-{line.status.name}" role="group" aria-label={line.name}>
     <div class="about">
       <h3>{line.name}</h3>
-      <p class="muted">{[line.aisle, line.code].filter(it => not it.is_blank()).join(" · ")}</p>
+      <p class="muted">{code_and_aisle(line.code, line.aisle)}</p>
       <Situation line={line}/>
     </div>
     if replaced is some(shown) {

@@ -71,3 +71,14 @@ pub fn next_step_text(pair: Pair, target: Price) -> Text {
   place = pair.next_step(target) else return ""
   "{place.name} to {dollars(target)}"
 }
+
+// A change such as "Up $0.50 (17%)". The percentage makes a misplaced decimal point stand out.
+pub fn change_text(was: Price, price: Price) -> Text {
+  size = (price - was).abs()
+  direction = if price > was { "Up" } else { "Down" }
+  "{direction} {dollars(size)} ({locale.percent(F64(size.units) / F64(was.units))})"
+}
+
+pub fn code_and_aisle(code: Str, aisle: Str) -> Text {
+  if aisle.is_blank() { code } else { "{aisle} · {code}" }
+}

@@ -19,7 +19,7 @@ view ProductsScreen() at "/products" in Shell {
     data_table.column("progress", "Stores up to date", has_data: false),
   ]
   live table =
-    data_table.table(@all_products, product => product.id, @columns, default_sort: "status,name")
+    data_table.table(@all_products, product => product.id, @columns, default_sort: "status")
   var is_adding = false
 
   <title>"Products"</title>

@@ -1,0 +1,72 @@
+// The form for a new price, which shows what each store would be told to do.
+import calls
+import locale
+import widgets/dialog
+import widgets/toasts
+import ../../share/prices { Price, dollars, read_price }
+import ../../src/announcing
+import ../../src/rollout { AtStore, Rollout }
+import ./layout { Field, FormButtons }
+import ./price_views { change_text, order_text }
+
+pub view AnnounceDialog(id: Text, product: Rollout, on.close) {
+  live decision = calls.deciding_on(product.latest)
+  var typed = ""
+
+  <dialog.Dialog aria-label="Announcement" on.close={on.close()}>
+    <form
+      on.submit={
+        await Server.announcing.announce(id, @decision.seen, form)
+        toasts.show("The new price is on every store's list.", kind: :success)
+        on.close()
+      }
+    >
+      <hgroup>
+        <h2>{product.details.name}</h2>
+        <p>"The latest price is {dollars(product.latest.price)}."</p>
+      </hgroup>
+      <Field
+        label="New price"
+        name="price"
+        inputmode="decimal"
+        required
+        autofocus
+        autocomplete="off"
+        on.input={@typed = value}
+      />
+      if read_price(@typed) is some(price) and price != product.latest.price {
+        <Preview was={product.latest.price} price={price} stores={product.stores}/>
+      }
+      <TermsFields/>
+      <FormButtons accept="Announce" on.cancel={on.close()}/>
+    </form>
+  </dialog.Dialog>
+}
+
+// The deadline and the note, which every announcement has.
+pub view TermsFields() {
+  var suggested = five_tomorrow()
+
+  <div>
+    <label>
+      "Stores finish by" <input name="due" type="datetime-local" required value={@suggested}/>
+    </label>
+  </div>
+  <Field label="Note for the stores (optional)" name="note" autocomplete="off"/>
+}
+
+fn five_tomorrow() -> Text {
+  tomorrow = locale.local_date(Clock.now())?.plus_days(1) else return ""
+  "{tomorrow}T17:00"
+}
+
+view Preview(was: Price, price: Price, stores: List<AtStore>) {
+  live orders = stores.map(store => order_text(store.pair, price)).sorted()
+
+  <div class="preview" role="status">
+    <strong>{change_text(was, price)}</strong>
+    for order in Set.of(@orders) {
+      <span>"{order}: {@orders.count(it => it == order).with_noun("store", "stores")}"</span>
+    }
+  </div>
+}

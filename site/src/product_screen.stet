@@ -1,0 +1,95 @@
+// One product: each store's pair of prices and next step, and the prices announced so far.
+import icons { Icon }
+import extra/data_table
+import ../../share/prices { Price, dollars }
+import ../../src/rollout { AtStore, PastPrice }
+import ./announce_dialog { AnnounceDialog }
+import ./layout { Shell }
+import ./price_views {
+  PriceAt, StatusBadge, change_text, code_and_aisle, next_step_text, skipped_text, when,
+}
+
+view ProductScreen(id: Text) at "/products/{id}" in Shell {
+  live product = await Server.rollout.of_product(id)
+  live details = @product.details
+  var is_announcing = false
+
+  <title>{@details.name}</title>
+  <header>
+    <hgroup>
+      <h1>
+        {@details.name} " " <span class="latest-price">{dollars(@product.latest.price)}</span>
+      </h1>
+      <p>{code_and_aisle(@details.code, @details.aisle)}</p>
+    </hgroup>
+    <button class="primary" on.click={@is_announcing = true}>
+      <Icon name={icons.megaphone}/>
+      "Announce a new price"
+    </button>
+  </header>
+  <div class="with-history">
+    <section class="cards">
+      <h2>"In the stores"</h2>
+      <StoreTable stores={@product.stores} target={@product.latest.price}/>
+    </section>
+    <section class="cards">
+      <h2>"Announced prices"</h2>
+      <PriceHistory history={@product.history}/>
+    </section>
+  </div>
+  if @is_announcing {
+    <AnnounceDialog id={id} product={@product} on.close={@is_announcing = false}/>
+  }
+}
+
+view StoreTable(stores: List<AtStore>, target: Price) {
+  live columns = [
+    data_table.column("store", "Store"),
+    data_table.column("pair.label", "Label"),
+    data_table.column("pair.register", "Register"),
+    data_table.column("status", "Status"),
+    data_table.column("next", "Next step", has_data: false),
+  ]
+  live table = data_table.table(stores, row => row.store_id, @columns, default_sort: "status")
+
+  <data_table.Table table={@table} label="Stores" empty="There are no stores yet.">
+    view cell(row, field) {
+      match field {
+        "store" => <a class="row-link" href="/stores/{row.store_id}">{row.store}</a>
+        "pair.label" => <PriceAt place={:label} price={row.pair.label}/>
+        "pair.register" => <PriceAt place={:register} price={row.pair.register}/>
+        "status" => <StatusBadge status={row.status}/>
+        else => <NextStep row={row} target={target}/>
+      }
+    }
+  </data_table.Table>
+  if @table.page_count > 1 { <data_table.Footer table={@table}/> }
+}
+
+view NextStep(row: AtStore, target: Price) {
+  if row.status is :done { return }
+  <div class="two-lines">
+    <span class="next-step">{next_step_text(row.pair, target)}</span>
+    <small>"Due {when(row.due)}"</small>
+    if row.skipped > 0 { <small>{skipped_text(row.skipped)}</small> }
+  </div>
+}
+
+pub view PriceHistory(history: List<PastPrice>) {
+  <ol class="timeline">
+    for i, past in history {
+      <li>
+        <p>
+          <strong>{dollars(past.price)}</strong>
+          if history.get(i + 1) is some(before) {
+            " {change_text(before.price, past.price)}"
+          } else if past.number == 0 {
+            " Opening price"
+          }
+        </p>
+        <small>"{past.by}, {when(past.at)}"</small>
+        if not past.note.is_blank() { <p class="note">{past.note}</p> }
+      </li>
+    }
+  </ol>
+}

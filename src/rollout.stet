@@ -1,0 +1,62 @@
+// One product for the pricing team: where each store stands with it, and its earlier prices.
+import fields
+import server/backend { Now, Staff, User }
+import ../share/prices { Pair, Price }
+import ./access
+import ./account
+import ./lines { Announced }
+import ./shelves { Status }
+import ./state { Announcement, Details, State }
+
+pub data AtStore {
+  key store_id: Text,
+  store: Text,
+  pair: Pair,
+  status: Status,
+  due: Moment,
+  skipped: Int,
+}
+
+pub AtStore is fields.Fields
+
+pub data PastPrice { key number: Int, price: Price, due: Moment, note: Text, by: Text, at: Moment }
+
+pub data Rollout {
+  details: Details,
+  latest: Announced,
+  stores: List<AtStore>,
+  history: List<PastPrice>,
+}
+
+const longest_history = 30
+
+export query of_product(staff: Staff, db: State, now: Now, id: Text) -> Rollout {
+  product = access.product(db, id)
+  stores = db.stores.all_by(it => it.name).to_list().map(((store_id, store)) => {
+    shelf = access.shelf(db, User.of_staff(staff), store_id, id)
+    status = shelf.status(now)
+    AtStore {
+      store_id,
+      store: store.name,
+      pair: shelf.pair,
+      status,
+      due: shelf.due,
+      skipped: shelf.skipped,
+    }
+  })
+
+  Rollout {
+    latest: Announced(db, id, product),
+    details: product.details,
+    stores,
+    history: past_prices(db, id),
+  }
+}
+
+// The newest comes first.
+pub fn past_prices(db: State, product_id: Str) -> List<PastPrice> {
+  db.announcements.all().under(product_id).reversed().limit(longest_history).map(row => {
+    Announcement { price, due, note, by, at } = row.value()
+    PastPrice { number: row.key().1, price, due, note, by: account.name_of(db, by), at }
+  })
+}

@@ -1,0 +1,67 @@
+import test_tabs { css }
+import server/scenarios { wait }
+import ./group { small_group, worker_at }
+import ./main { play }
+
+with scenarios, test_tabs
+
+test "the team sees what a price would ask of each store, announces it, and follows it" {
+  play(() => {
+    group = small_group()
+    bo = worker_at(group.mill_road, "bo")
+    raise = group.announce(group.milk, 4.00)
+    bo.confirm(group.milk, :label, raise)
+    bo.confirm(group.milk, :register, raise)
+
+    tab = group.admin.open_tab("/products")
+    tab.click("Milk")
+    tab.click("Announce a new price")
+    tab.type("New price", "3.50")
+    tab.type("Note for the stores (optional)", "Back by demand")
+    expect tab.texts(css(".preview > *"))
+      == ["Down $0.50 (13%)", "Register first: 1 store", "Shelf first: 1 store"]
+    tab.click("Announce")
+
+    bo.confirm(group.milk, :label, raise + 1)
+    wait(3s)
+    expect tab.texts(css("h1")) == ["Milk $3.50"]
+    expect tab.texts(css("tbody a")) == ["Mill Road", "Harbor"]
+    expect tab.texts(css("tbody .price"))
+      == ["Shelf label $3.50", "Register $4.00", "Shelf label $3.00", "Register $3.00"]
+    expect tab.texts(css("tbody .badge")) == ["Possible overcharge", "On schedule"]
+    expect tab.texts(css("tbody .two-lines > *")) == [
+      "register to $3.50", "Due Mar 2, 5:00 PM",
+      "label to $3.50", "Due Mar 2, 5:00 PM", "Skipped 1 earlier change",
+    ]
+    expect tab.texts(css(".timeline p"))
+      == ["$3.50 Down $0.50 (13%)", "Back by demand", "$4.00 Up $1.00 (33%)", "$3.00 Opening price"]
+  })
+}
+
+test "a deadline that has passed is refused, and what was typed stays" {
+  play(() => {
+    group = small_group()
+    tab = group.admin.open_tab("/products/{group.milk}")
+    tab.click("Announce a new price")
+    tab.type("New price", "3.50")
+    tab.type("Stores finish by", "2027-02-28T17:00")
+    tab.click("Announce")
+    expect tab.is_visible("That time has already passed.") and tab.value("New price") == "3.50"
+  })
+}
+
+test "a price isn't announced over one that came while the form was open, until it's sent again" {
+  play(() => {
+    group = small_group()
+    tab = group.admin.open_tab("/products/{group.milk}")
+    tab.click("Announce a new price")
+    tab.type("New price", "3.50")
+    _ = group.announce(group.milk, 2.75)
+    wait(3s)
+    tab.click("Announce")
+    expect tab.has_text(css("dialog"), "has changed since")
+    expect tab.is_visible("The latest price is $2.75.")
+    tab.click("Announce")
+    expect tab.texts(css("h1")) == ["Milk $3.50"]
+  })
+}
