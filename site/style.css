@@ -121,6 +121,14 @@ fieldset[name=code] { display: contents }
   .standing li { grid-template-columns: 1fr auto; column-gap: 0.75rem }
 }
 
+/* A store */
+.store-tabs { display: flex; padding: 3px; border-radius: calc(var(--radius) + 3px); background: var(--muted) }
+.store-tabs a { padding: 0.45rem 0.9rem; border-radius: var(--radius); color: inherit; font-weight: 500; text-decoration: none }
+.store-tabs [aria-current] { background: var(--card); box-shadow: 0 0 0 1px var(--border) }
+.shelf-now { gap: 1.5rem }
+.shelf-now .price { font-size: 1.6rem }
+.entries li { align-items: center }
+
 /* A store's checklist */
 .find { width: min(24rem, 100%) }
 .line {
@@ -135,6 +143,7 @@ fieldset[name=code] { display: contents }
 .line-overcharging { border-color: var(--destructive); box-shadow: 0 0 0 1px var(--destructive) }
 .about { display: grid; align-content: start; gap: 0.15rem; padding: 0.25rem 0.5rem; overflow-wrap: anywhere }
 .about h3 { font-size: 1.15rem }
+.about h3 a { color: inherit; text-decoration-color: var(--border) }
 .situation { display: flex; flex-wrap: wrap; align-items: center; gap: 0.15rem 0.75rem; margin-top: 0.35rem }
 .step {
   display: grid;

@@ -10,6 +10,7 @@ import ./checklist
 import ./home
 import ./people
 import ./products
+import ./records
 import ./reset
 import ./rollout
 import ./state { database }
@@ -32,6 +33,7 @@ pub fn add(edit router: backend.Router) {
   home.add_routes(edit router)
   people.add_routes(edit router)
   products.add_routes(edit router)
+  records.add_routes(edit router)
   reset.add_routes(edit router)
   backend.add_sign_out(edit router, database)
   router.background(() => account_mail.send_codes(database))

@@ -9,6 +9,7 @@ import ./people_screen
 import ./product_screen
 import ./products_screen
 import ./reset_screens
+import ./shelf_screen
 import ./sign_in { SignInForm }
 import ./store_screens
 import ./stores_screen

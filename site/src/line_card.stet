@@ -17,7 +17,7 @@ pub view LineCard(
 ) {
   <div class="line line-{line.status.name}" role="group" aria-label={line.name}>
     <div class="about">
-      <h3>{line.name}</h3>
+      <h3><a href="/stores/{store_id}/prices/{line.product_id}">{line.name}</a></h3>
       <p class="muted">{code_and_aisle(line.code, line.aisle)}</p>
       <Situation line={line}/>
     </div>
@@ -31,7 +31,7 @@ pub view LineCard(
   </div>
 }
 
-pub view Situation(line: Line) {
+view Situation(line: Line) {
   <p class="situation">
     <strong>{order_text(line.pair, line.latest.price)}</strong>
     match line.status {
@@ -133,7 +133,7 @@ fn confirm_in_order(store_id: Text, line: Line, place: Place, shown: Announced) 
   await record(store_id, line, place, shown)
 }
 
-pub fn record(store_id: Text, line: Line, place: Place, shown: Announced) {
+fn record(store_id: Text, line: Line, place: Place, shown: Announced) {
   await Server.checklist.confirm(store_id, line.product_id, place, shown.number)
   toasts.show("{line.name}: {place.name} recorded at {dollars(shown.price)}", kind: :success)
 }

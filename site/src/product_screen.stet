@@ -30,7 +30,7 @@ view ProductScreen(id: Text) at "/products/{id}" in Shell {
   <div class="with-history">
     <section class="cards">
       <h2>"In the stores"</h2>
-      <StoreTable stores={@product.stores} target={@product.latest.price}/>
+      <StoreTable product_id={id} stores={@product.stores} target={@product.latest.price}/>
     </section>
     <section class="cards">
       <h2>"Announced prices"</h2>
@@ -42,7 +42,7 @@ view ProductScreen(id: Text) at "/products/{id}" in Shell {
   }
 }
 
-view StoreTable(stores: List<AtStore>, target: Price) {
+view StoreTable(product_id: Text, stores: List<AtStore>, target: Price) {
   live columns = [
     data_table.column("store", "Store"),
     data_table.column("pair.label", "Label"),
@@ -55,7 +55,9 @@ view StoreTable(stores: List<AtStore>, target: Price) {
   <data_table.Table table={@table} label="Stores" empty="There are no stores yet.">
     view cell(row, field) {
       match field {
-        "store" => <a class="row-link" href="/stores/{row.store_id}">{row.store}</a>
+        "store" => <a class="row-link" href="/stores/{row.store_id}/prices/{product_id}">
+          {row.store}
+        </a>
         "pair.label" => <PriceAt place={:label} price={row.pair.label}/>
         "pair.register" => <PriceAt place={:register} price={row.pair.register}/>
         "status" => <StatusBadge status={row.status}/>

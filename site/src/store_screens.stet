@@ -1,7 +1,32 @@
 // One store's screens, for its staff and the pricing team.
+import extra/data_table { DataTable }
+import ../../share/prices { dollars }
 import ../../src/checklist { Checklist }
+import ../../src/records
 import ./checklist_view { ChecklistView }
+import ./entry_list { EntryList }
 import ./layout { Shell }
+import ./price_views { PriceAt, StatusBadge }
+
+type Tab = to_do | prices | history
+
+view StoreHeader(id: Str, name: Str, tab: Tab) {
+  <title>{name}</title>
+  <header>
+    <h1>{name}</h1>
+    <nav class="store-tabs" aria-label="This store">
+      <a href="/stores/{id}" aria-current={if tab is :to_do { "page" }}>
+        "To do"
+      </a>
+      <a href="/stores/{id}/prices" aria-current={if tab is :prices { "page" }}>
+        "All prices"
+      </a>
+      <a href="/stores/{id}/history" aria-current={if tab is :history { "page" }}>
+        "History"
+      </a>
+    </nav>
+  </header>
+}
 
 view ChecklistScreen(id: Text) at "/stores/{id}" in Shell {
   live list = await Server.checklist.of_store(id)
@@ -10,7 +35,50 @@ view ChecklistScreen(id: Text) at "/stores/{id}" in Shell {
 }
 
 pub view StoreChecklist(list: Checklist) {
-  <title>{list.store}</title>
-  <header><h1>{list.store}</h1></header>
+  <StoreHeader id={list.store_id} name={list.store} tab={:to_do}/>
   <ChecklistView list={list}/>
+}
+
+view PricesScreen(id: Text) at "/stores/{id}/prices" in Shell {
+  live list = await Server.records.prices(id)
+  live columns = [
+    data_table.column("name", "Product", also_shows: ["code"]),
+    data_table.column("aisle", "Aisle", filter: true),
+    data_table.column("pair.label", "Label"),
+    data_table.column("pair.register", "Register"),
+    data_table.column("latest.price", "Announced"),
+    data_table.column("status", "Status", searchable: false),
+  ]
+  live table =
+    data_table.table(@list.lines, line => line.product_id, @columns, default_sort: "name")
+
+  <StoreHeader id={id} name={@list.store} tab={:prices}/>
+  <DataTable table={@table} label="Prices" empty="There are no products yet.">
+    view cell(line, field) {
+      match field {
+        "name" => <div class="two-lines">
+          <a class="row-link" href="/stores/{id}/prices/{line.product_id}">{line.name}</a>
+          <small>{line.code}</small>
+        </div>
+        "pair.label" => <PriceAt place={:label} price={line.pair.label}/>
+        "pair.register" => <PriceAt place={:register} price={line.pair.register}/>
+        "latest.price" => <strong>{dollars(line.latest.price)}</strong>
+        "status" => <StatusBadge status={line.status}/>
+        else => "{@table.cell_text(line, field)}"
+      }
+    }
+  </DataTable>
+}
+
+view HistoryScreen(id: Text, before: Text? = none) at "/stores/{id}/history" in Shell {
+  live page = await Server.records.history(id, before)
+
+  <StoreHeader id={id} name={@page.store} tab={:history}/>
+  <EntryList store_id={id} entries={@page.entries} names_products={true}/>
+  <nav class="row" aria-label="Pages">
+    if before is not none { <a href="/stores/{id}/history">"Newest"</a> }
+    if @page.older is some(older) {
+      <a class="end" href="/stores/{id}/history?before={older}">"Older"</a>
+    }
+  </nav>
 }

@@ -1,0 +1,28 @@
+// A list of confirmations, each with the pair of prices that it left.
+import ../../share/prices { dollars }
+import ../../src/records { Entry }
+import ./price_views { PairView, place_title, when }
+
+pub view EntryList(store_id: Str, entries: List<Entry>, names_products: Bool) {
+  if entries.is_empty() { <p class="empty">"Nothing has been confirmed yet."</p> }
+  <ul class="list entries">
+    for entry in entries key (entry.product_id, entry.number) {
+      <li>
+        <div>
+          <p>
+            if names_products {
+              <a href="/stores/{store_id}/prices/{entry.product_id}">{entry.product}</a>
+              ": "
+            }
+            "{place_title(entry.place)} confirmed at {dollars(entry.price)}"
+          </p>
+          <small>"{entry.by}, {when(entry.at)}"</small>
+        </div>
+        if entry.outcome.is_overcharging() {
+          <span class="badge danger">"{dollars(entry.outcome.overcharge())} over"</span>
+        }
+        <PairView pair={entry.outcome}/>
+      </li>
+    }
+  </ul>
+}

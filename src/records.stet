@@ -1,0 +1,78 @@
+// What a store has on record: all its prices, and who confirmed what.
+import server/backend { Now, User }
+import ../share/prices { Pair, Place, Price }
+import ./access
+import ./account
+import ./lines { Line }
+import ./rollout
+import ./rollout { PastPrice }
+import ./state { Confirmation, State }
+
+pub data PriceList { store: Text, lines: List<Line> }
+
+export query prices(user: User, db: State, now: Now, store_id: Text) -> PriceList {
+  store = access.store(db, user, store_id)
+  lines =
+    db.products.all().keys().map(id => Line(db, id, access.shelf(db, user, store_id, id), now))
+  PriceList { store: store.name, lines }
+}
+
+pub data Entry {
+  product_id: Text,
+  number: Int,
+  product: Text,
+  place: Place,
+  price: Price,
+  outcome: Pair,
+  by: Text,
+  at: Moment,
+}
+
+fn Entry.new(db: State, key: (Text, Text, Int), confirmed: Confirmation) -> Entry {
+  (_, product_id, number) = key
+  Confirmation { place, price, outcome, by, at, .. } = confirmed
+  product = access.product(db, product_id).details.name
+  Entry { product_id, number, product, place, price, outcome, by: account.name_of(db, by), at }
+}
+
+// `older` is what to pass as `before` for the following page, if there is one.
+pub data History { store: Text, entries: List<Entry>, older: Text? }
+
+const page_size = 50
+
+export query history(user: User, db: State, store_id: Text, before: Text?) -> History {
+  store = access.store(db, user, store_id)
+  newest_first = db.confirmations.all_by(it => it.store_and_time).under(store_id).reversed()
+  page = newest_first.page(
+    before else "",
+    page_size,
+    (key, row) => Entry(db, key, access.open(db, user, row)),
+  )
+  History { store: store.name, entries: page.items, older: page.next }
+}
+
+pub data ShelfRecord {
+  store: Text,
+  may_confirm: Bool,
+  line: Line,
+  announced: List<PastPrice>,
+  entries: List<Entry>,
+}
+
+export query shelf(
+  user: User,
+  db: State,
+  now: Now,
+  store_id: Text,
+  product_id: Text,
+) -> ShelfRecord {
+  line = Line(db, product_id, access.shelf(db, user, store_id, product_id), now)
+  newest_first = db.confirmations.all().under((store_id, product_id)).reversed().limit(page_size)
+  ShelfRecord {
+    store: access.store(db, user, store_id).name,
+    may_confirm: access.may_confirm(db, user, store_id),
+    line,
+    announced: rollout.past_prices(db, product_id),
+    entries: newest_first.to_list().map(((key, row)) => Entry(db, key, access.open(db, user, row))),
+  }
+}
