@@ -61,7 +61,7 @@ pub fn shelf(db: State, user: User, store_id: Str, product_id: Str) -> Shelf {
 // The shelves in a store that have a step left, each with its product's id.
 pub fn unfinished_shelves(db: State, user: User, store_id: Str) -> List<(Text, Shelf)> {
   rows = db.shelves.all_with_key(it => it.unfinished_in_store, store_id)
-  rows.to_list().map(((key, row)) => (copy key.1, copy open(db, user, row)))
+  tracked(db, user, rows.to_list())
 }
 
 // The same for those whose change was called off, until the deadline that came with that.
@@ -72,5 +72,15 @@ pub fn called_off_shelves(
   now: Moment,
 ) -> List<(Text, Shelf)> {
   rows = db.shelves.all_by(it => it.called_off_in_store).under(store_id).from((store_id, now))
-  rows.to_list().map(((key, row)) => (copy key.1, copy open(db, user, row)))
+  tracked(db, user, rows.to_list())
+}
+
+fn tracked(db: State, user: User, rows: [((Text, Text), Private<Shelf>)]) -> List<(Text, Shelf)> {
+  var found = List<(Text, Shelf)>()
+  for ((store_id, product_id), row) in rows {
+    opened = open(db, user, row)
+    if db.is_tracked(store_id, product_id, opened) { found.push((product_id, opened)) }
+  }
+
+  found
 }

@@ -54,6 +54,10 @@ pub fn check_deadline(due: Moment, now: Moment) {
 
 pub fn save(edit db: State, user: User, id: Str, announcement: Announcement) {
   product = access.product(db, id)
+  if product.details.is_discontinued {
+    fail calls.invalid("{product.details.name} has been discontinued.")
+  }
+
   db.products.put(id, Product { ..product, latest: product.latest + 1 })
   db.announcements.insert((id, product.latest + 1), announcement)
 

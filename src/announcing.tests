@@ -8,7 +8,7 @@ import ./products
 with scenarios
 
 fn listed_prices(group: Group) -> List<Text> {
-  group.admin.send(Server.products.list()).map(it => "{it.name} {it.price}")
+  group.admin.send(Server.products.list()).map(it => "{it.details.name} {it.price}")
 }
 
 fn milk_at(group: Group, price: Price, within: Duration = 24h) -> calls.ExportCall<()> {

@@ -5,6 +5,7 @@ import ./access
 import ./lines { Line }
 import ./shelves { Shelf, Status }
 import ./state { State }
+import ./stores { StoreDetails }
 
 // How many shelves have each status. Those that are up to date aren't counted.
 pub data Tally { overcharging: Int = 0, late: Int = 0, under_way: Int = 0 }
@@ -35,7 +36,7 @@ pub fn Tally.worst(self) -> Status {
 // `worst_lines` are the first few that give the store its status, most urgent first.
 pub data Standing {
   key id: Text,
-  name: Text,
+  store: StoreDetails,
   status: Status,
   tally: Tally,
   worst_lines: List<Line>,
@@ -55,7 +56,7 @@ pub fn all_standings(db: State, user: User, now: Moment) -> List<Standing> {
 }
 
 fn standing(db: State, user: User, id: Str, now: Moment) -> Standing {
-  name = access.store(db, user, id).name
+  store = StoreDetails(access.store(db, user, id))
   shelves = access.unfinished_shelves(db, user, id)
   tally = Tally.of(shelves, now)
   status = tally.worst()
@@ -63,7 +64,7 @@ fn standing(db: State, user: User, id: Str, now: Moment) -> Standing {
   var worst = shelves.filter(it => it.1.status(now) == status)
   worst.sort_by(it => (-it.1.pair.overcharge().units, it.1.due))
   worst.truncate(lines_for_each_store)
-  Standing { id, name, status, tally, worst_lines: worst.map(it => Line(db, it.0, it.1, now)) }
+  Standing { id, store, status, tally, worst_lines: worst.map(it => Line(db, it.0, it.1, now)) }
 }
 
 // Within a status, the biggest overcharge comes first, and then the oldest deadline.
@@ -76,10 +77,10 @@ fn most_urgent_first(stores: [Standing]) -> List<Standing> {
     }
   }
 
-  by_worst_line = stores.sorted_by(store => match store.worst_lines.first() {
+  by_worst_line = stores.sorted_by(it => match it.worst_lines.first() {
     some(line) => (-line.pair.overcharge().units, line.due.ms())
     none => (0, 0)
   })
 
-  by_worst_line.sorted_by(store => Int(store.status))
+  by_worst_line.sorted_by(it => Int(it.status))
 }

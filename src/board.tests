@@ -51,7 +51,7 @@ test "overcharges come first, biggest on top, and then the stores that are merel
     expect tab.texts(css(".calm li > *")) == ["Mill Road", "1 to do, the first by Mar 1, 11:00 AM"]
 
     tab.click("Stores")
-    expect tab.texts(css("tbody td")).chunks(5).map(row => row.join(", ")) == [
+    expect tab.texts(css("tbody td")).chunks(6).map(row => row[..5].join(", ")) == [
       "Harbor, Late, 0, 1, 1",
       "Mill Road, On schedule, 0, 0, 1",
       "Quay, Possible overcharge, 1, 0, 1",

@@ -1,5 +1,5 @@
 // The products that the group sells, as the pricing team keeps them.
-import calls
+import calls { Edit }
 import fields
 import extra/text_order
 import server/backend { Now, Staff, Tx, User }
@@ -10,52 +10,61 @@ import ./board { Tally }
 import ./shelves { Shelf, Status }
 import ./state { Announcement, Details, Product, State }
 
+// How many stores have finished with a product's latest price, and how the rest stand.
+pub data Progress { done: Int, unfinished: Tally = Tally {} }
+
 pub data ListedProduct {
   key id: Text,
-  name: Text,
-  code: Text,
-  aisle: Text,
+  details: Details,
   price: Price,
   status: Status,
-  tally: Tally,
-  store_count: Int,
+  progress: Progress,
 }
 
 pub ListedProduct is fields.Fields
 
 export query list(staff: Staff, db: State, now: Now) -> List<ListedProduct> {
-  tallies = tallies_by_product(db, User.of_staff(staff), now)
-  store_count = db.stores.size()
-  var listed = db.products.all().map(row => {
-    (id, product) = (row.key(), row.value())
-    Details { name, code, aisle } = product.details
+  all_done = Progress { done: db.stores.all().values().count(store => not store.is_closed) }
+  under_way = progress_by_product(db, User.of_staff(staff), all_done, now)
+  var listed = db.products.all().to_list().map(((id, product)) => {
+    progress = under_way.get(id) else all_done
     price = db.latest_announcement(id, product).price
-    tally = tallies.get(id) else Tally {}
-    ListedProduct { id, name, code, aisle, price, status: tally.worst(), tally, store_count }
+    ListedProduct {
+      id,
+      details: product.details,
+      price,
+      status: progress.unfinished.worst(),
+      progress,
+    }
   })
 
-  text_order.sort_by(edit listed, product => product.name)
+  text_order.sort_by(edit listed, product => product.details.name)
   listed
 }
 
-fn tallies_by_product(db: State, user: User, now: Moment) -> Map<Text, Tally> {
-  var tallies = Map<Text, Tally>()
-  for store_id in db.stores.all().keys() {
+// This leaves out the products that no store has a step left for.
+fn progress_by_product(
+  db: State,
+  user: User,
+  all_done: Progress,
+  now: Moment,
+) -> Map<Text, Progress> {
+  var by_product = Map<Text, Progress>()
+  for (store_id, store) in db.stores.all().to_list() {
     for (product_id, shelf) in access.unfinished_shelves(db, user, store_id) {
-      tallies.get_or_insert(product_id, Tally {}).add(shelf.status(now))
+      edit progress = by_product.get_or_insert(product_id, all_done)
+      progress.unfinished.add(shelf.status(now))
+      if not store.is_closed { progress.done -= 1 }
     }
   }
 
-  tallies
+  by_product
 }
 
 // `price` is what every store's label and register have today.
 export mutation add(_: Staff, edit db: State, edit tx: Tx, details: Details, price: Price) -> Text {
-  if db.products.find(it => it.code, state.name_key(details.code)) is some((_, other)) {
-    fail calls.invalid("{other.details.name} already has that code.", field: "code")
-  }
-
   id = tx.new_id()
+  check_code_is_free(db, id, details.code)
   db.products.insert(id, Product { details, latest: 0 })
   opening = Announcement { price, due: tx.now, note: "", by: tx.user_id, at: tx.now }
   db.announcements.insert((id, 0), opening)
@@ -67,4 +76,19 @@ export mutation add(_: Staff, edit db: State, edit tx: Tx, details: Details, pri
   }
 
   id
+}
+
+export mutation update(_: Staff, edit db: State, id: Text, change: Edit<Details>) -> Details {
+  product = access.product(db, id)
+  details = change.over(product.details)
+  check_code_is_free(db, id, details.code)
+  db.products.put(id, Product { ..product, details })
+  details
+}
+
+fn check_code_is_free(db: State, id: Str, code: Str) {
+  if db.products.find(it => it.code, state.name_key(code)) is some((other_id, other))
+      and other_id != id {
+    fail calls.invalid("{other.details.name} already has that code.", field: "code")
+  }
 }

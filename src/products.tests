@@ -61,3 +61,29 @@ test "store staff can't list or add products" {
       and e.kind is :forbidden
   })
 }
+
+test "a discontinued product leaves the lists, except where it's overcharging" {
+  play(() => {
+    group = small_group()
+    (ann, bo) = (worker_at(group.harbor, "ann"), worker_at(group.mill_road, "bo"))
+    ann.confirm(group.milk, :register, group.announce(group.milk, 3.50))
+    tab = group.admin.open_tab("/products/{group.milk}")
+    tab.click("Edit")
+    tab.type("Name", "Old milk")
+    tab.type("Code", "202")
+    tab.click("Discontinued")
+    tab.click("Save")
+    expect tab.is_visible("Coffee already has that code.")
+    tab.type("Code", "101")
+    tab.click("Save")
+
+    expect tab.texts(css("tbody a")) == ["Harbor"] and not tab.is_visible("Announce a new price")
+    expect group.announce(group.milk, 4.00) fails e
+      and e.message == "Old milk has been discontinued."
+    expect ann.to_do() == ["Old milk 3.00/3.50 to 3.50 overcharging"] and bo.to_do() == []
+    at_mill_road = bo.client.open_tab("/stores/{group.mill_road}/prices")
+    expect at_mill_road.texts(css("tbody a")) == ["Coffee"]
+    at_mill_road.visit("/stores/{group.mill_road}/prices/{group.milk}")
+    expect at_mill_road.is_visible("No longer sold here")
+  })
+}

@@ -12,8 +12,12 @@ pub data PriceList { store: Text, lines: List<Line> }
 
 export query prices(user: User, db: State, now: Now, store_id: Text) -> PriceList {
   store = access.store(db, user, store_id)
-  lines =
-    db.products.all().keys().map(id => Line(db, id, access.shelf(db, user, store_id, id), now))
+  var lines = List<Line>()
+  for id in db.products.all().keys() {
+    found = access.shelf(db, user, store_id, id)
+    if db.is_tracked(store_id, id, found) { lines.push(Line(db, id, found, now)) }
+  }
+
   PriceList { store: store.name, lines }
 }
 
@@ -54,6 +58,7 @@ export query history(user: User, db: State, store_id: Text, before: Text?) -> Hi
 pub data ShelfRecord {
   store: Text,
   may_confirm: Bool,
+  is_tracked: Bool,
   line: Line,
   announced: List<PastPrice>,
   entries: List<Entry>,
@@ -66,12 +71,13 @@ export query shelf(
   store_id: Text,
   product_id: Text,
 ) -> ShelfRecord {
-  line = Line(db, product_id, access.shelf(db, user, store_id, product_id), now)
+  found = access.shelf(db, user, store_id, product_id)
   newest_first = db.confirmations.all().under((store_id, product_id)).reversed().limit(page_size)
   ShelfRecord {
     store: access.store(db, user, store_id).name,
     may_confirm: access.may_confirm(db, user, store_id),
-    line,
+    is_tracked: db.is_tracked(store_id, product_id, found),
+    line: Line(db, product_id, found, now),
     announced: rollout.past_prices(db, product_id),
     entries: newest_first.to_list().map(((key, row)) => Entry(db, key, access.open(db, user, row))),
   }

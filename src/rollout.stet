@@ -5,7 +5,7 @@ import ../share/prices { Pair, Price }
 import ./access
 import ./account
 import ./lines { Announced }
-import ./shelves { Status }
+import ./shelves { Shelf, Status }
 import ./state { Announcement, Details, State }
 
 pub data AtStore {
@@ -32,18 +32,14 @@ const longest_history = 30
 
 export query of_product(staff: Staff, db: State, now: Now, id: Text) -> Rollout {
   product = access.product(db, id)
-  stores = db.stores.all_by(it => it.name).to_list().map(((store_id, store)) => {
+  var stores = List<AtStore>()
+  for (store_id, store) in db.stores.all_by(it => it.name).to_list() {
     shelf = access.shelf(db, User.of_staff(staff), store_id, id)
+    if not db.is_tracked(store_id, id, shelf) { continue }
+    Shelf { pair, due, skipped, .. } = shelf
     status = shelf.status(now)
-    AtStore {
-      store_id,
-      store: store.name,
-      pair: shelf.pair,
-      status,
-      due: shelf.due,
-      skipped: shelf.skipped,
-    }
-  })
+    stores.push(AtStore { store_id, store: store.name, pair, status, due, skipped })
+  }
 
   Rollout {
     latest: Announced(db, id, product),

@@ -24,7 +24,7 @@ pub type Note = Text where it.char_count() <= 300, "Keep the note to 300 charact
 // Two names that differ only in case or spacing are the same name.
 pub fn name_key(name: Str) -> Text { unicode.name_key(name.words().list().join(" ")) }
 
-pub data Store { name: Name }
+pub data Store { name: Name, is_closed: Bool = false }
 
 pub data StoreIndexes { name: store.Index<Text> }
 
@@ -32,7 +32,7 @@ pub StoreIndexes is store.Indexes<Text, Store> {
   fn add_keys(edit self, _id: Text, row: Store) { @name.add_unique(name_key(row.name)) }
 }
 
-pub data Details { name: Name, code: Code, aisle: Aisle = "" }
+pub data Details { name: Name, code: Code, aisle: Aisle = "", is_discontinued: Bool = false }
 
 // `latest` is the number of the product's latest announcement.
 pub data Product { details: Details, latest: Int }
@@ -108,6 +108,15 @@ pub State is store.Tables
 
 pub fn State.latest_announcement(self, product_id: Str, product: Product) -> Announcement {
   @announcements.get((product_id, product.latest)) else panic("an invariant keeps this row")
+}
+
+// Nobody is chased about a closed store or a discontinued product, but neither hides an overcharge.
+pub fn State.is_tracked(self, store_id: Str, product_id: Str, shelf: Shelf) -> Bool {
+  claim if shelf.pair.register > shelf.pair.label { result }
+
+  shelf.pair.is_overcharging()
+    or (@stores.get(store_id)?.is_closed == false
+      and @products.get(product_id)?.details.is_discontinued == false)
 }
 
 pub const database = saved_state.Database<State>.new()

@@ -1,14 +1,18 @@
 // The group's stores, as the pricing team keeps them.
-import calls
-import fields
-import server/backend { Staff, Tx }
+import calls { Edit }
+import server/backend { Staff, Tx, User }
 import server/private_rows { Private }
+import ./access
 import ./shelves { Shelf }
 import ./state { Name, State, Store }
 
-pub data ListedStore { key id: Text, name: Text }
+pub data StoreDetails { name: Name, is_closed: Bool = false }
 
-pub ListedStore is fields.Fields
+pub fn StoreDetails.new(store: Store) -> StoreDetails {
+  StoreDetails { name: store.name, is_closed: store.is_closed }
+}
+
+pub data ListedStore { key id: Text, name: Text }
 
 export query list(_: Staff, db: State) -> List<ListedStore> {
   db.stores.all_by(it => it.name).map(row => ListedStore { id: row.key(), name: row.value().name })
@@ -16,11 +20,8 @@ export query list(_: Staff, db: State) -> List<ListedStore> {
 
 // A new store starts with the latest prices on its labels and in its registers.
 export mutation add(_: Staff, edit db: State, edit tx: Tx, name: Name) -> Text {
-  if db.stores.find(it => it.name, state.name_key(name)) is not none {
-    fail calls.invalid("There's already a store with that name.", field: "name")
-  }
-
   id = tx.new_id()
+  check_name_is_free(db, id, name)
   db.stores.insert(id, Store { name })
   spec earlier = db.shelves
   for product_id, product in db.products.all().to_map() {
@@ -31,4 +32,22 @@ export mutation add(_: Staff, edit db: State, edit tx: Tx, name: Name) -> Text {
   }
 
   id
+}
+
+export mutation update(
+  staff: Staff,
+  edit db: State,
+  id: Text,
+  change: Edit<StoreDetails>,
+) -> StoreDetails {
+  changed = change.over(StoreDetails(access.store(db, User.of_staff(staff), id)))
+  check_name_is_free(db, id, changed.name)
+  db.stores.put(id, Store { name: changed.name, is_closed: changed.is_closed })
+  changed
+}
+
+fn check_name_is_free(db: State, id: Str, name: Str) {
+  if db.stores.find(it => it.name, state.name_key(name)) is some((other_id, _)) and other_id != id {
+    fail calls.invalid("There's already a store with that name.", field: "name")
+  }
 }

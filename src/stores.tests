@@ -1,6 +1,7 @@
 import test_tabs { css }
 import server/scenarios
 import ./account { joined, signed_in }
+import ./group { small_group, worker_at }
 import ./main { play }
 
 with scenarios, test_tabs
@@ -24,5 +25,49 @@ test "the team adds stores, but not two with one name" {
 test "store staff can't add a store" {
   play(() => {
     expect joined("ann").send(Server.stores.add("Harbor")) fails e and e.kind is :forbidden
+  })
+}
+
+test "a store is renamed, but not to another's name" {
+  play(() => {
+    tab = small_group().admin.open_tab("/stores")
+    tab.click("Edit Harbor")
+    tab.type("Name", "Mill Road")
+    tab.click("Save")
+    expect tab.is_visible("There's already a store with that name.")
+    tab.type("Name", "HARBOR")
+    tab.click("Save")
+    expect tab.texts(css("tbody a")) == ["HARBOR", "Mill Road"]
+  })
+}
+
+test "a closed store has nothing to do, but its overcharge stays flagged until it's fixed" {
+  play(() => {
+    group = small_group()
+    ann = worker_at(group.harbor, "ann")
+    _ = (group.announce(group.milk, 3.50), group.announce(group.coffee, 8.00))
+    ann.confirm(group.milk, :register, 1)
+    tab = group.admin.open_tab("/stores")
+    tab.click("Edit Harbor")
+    tab.click("Closed")
+    tab.click("Save")
+    expect ann.to_do() == ["Milk 3.00/3.50 to 3.50 overcharging"]
+    tab.click("Overview")
+    expect tab.texts(css(".standing h3")) == ["Harbor"]
+    tab.click("Products")
+    expect tab.texts(css(".progress > span")) == ["0 of 2", "0 of 1"]
+
+    ann.confirm(group.milk, :label, 1)
+    tab.click("Overview")
+    expect tab.texts(css(".stats dd")) == ["0 stores", "0 stores", "1 store", "0 stores"]
+    tab.click("Stores")
+    expect tab.texts(css("tbody .badge")) == ["Closed", "On schedule"]
+
+    reopening =
+      Edit.of(StoreDetails { name: "Harbor", is_closed: true }, StoreDetails { name: "Harbor" })
+    expect ann.client.send(Server.stores.update(group.harbor, reopening)) fails e
+      and e.kind is :forbidden
+    _ = group.admin.send(Server.stores.update(group.harbor, reopening))
+    expect ann.to_do() == ["Coffee 9.00/9.00 to 8.00 under_way"]
   })
 }

@@ -47,8 +47,11 @@ pub view BoardView(standings: List<Standing>) {
   </div>
 }
 
+// A closed store is shown only while it has an overcharge.
 fn having(standings: [Standing], status: Status) -> List<Standing> {
-  standings.filter(store => store.status == status)
+  standings.filter(
+    it => it.status == status and (status is :overcharging or not it.store.is_closed)
+  )
 }
 
 table heading(status: Status) -> Str {
@@ -73,17 +76,17 @@ view UrgentStores(status: Status, stores: List<Standing>, none_text: Str) {
     if stores.is_empty() {
       <p class="all-clear"><Icon name={icons.circle_check_big}/>{none_text}</p>
     }
-    for store in stores { <UrgentStore store={store}/> }
+    for standing in stores { <UrgentStore standing={standing}/> }
   </section>
 }
 
-view UrgentStore(store: Standing) {
-  live tally = store.tally
-  live total = if store.status is :overcharging { @tally.overcharging } else { @tally.late }
+view UrgentStore(standing: Standing) {
+  live tally = standing.tally
+  live total = if standing.status is :overcharging { @tally.overcharging } else { @tally.late }
 
-  <div class="standing standing-{store.status.name}">
+  <div class="standing standing-{standing.status.name}">
     <div class="row">
-      <h3><a href="/stores/{store.id}">{store.name}</a></h3>
+      <h3><a href="/stores/{standing.id}">{standing.store.name}</a></h3>
       if @tally.overcharging > 0 {
         <span class="badge danger">
           {@tally.overcharging.with_noun("overcharge", "overcharges")}
@@ -93,10 +96,12 @@ view UrgentStore(store: Standing) {
       if @tally.under_way > 0 { <span class="badge">"{@tally.under_way} on schedule"</span> }
     </div>
     <ul>
-      for line in store.worst_lines { <UrgentLine line={line}/> }
+      for line in standing.worst_lines { <UrgentLine line={line}/> }
     </ul>
-    if @total > store.worst_lines.size {
-      <a class="more" href="/stores/{store.id}">"And {@total - store.worst_lines.size} more"</a>
+    if @total > standing.worst_lines.size {
+      <a class="more" href="/stores/{standing.id}">
+        "And {@total - standing.worst_lines.size} more"
+      </a>
     }
   </div>
 }
@@ -125,12 +130,12 @@ view CalmStores(status: Status, stores: List<Standing>) {
   <section class="cards">
     <h2>{heading(status)}</h2>
     <ul class="list calm">
-      for store in stores {
+      for standing in stores {
         <li>
-          <div><a href="/stores/{store.id}">{store.name}</a></div>
-          if store.worst_lines.first() is some(soonest) {
+          <div><a href="/stores/{standing.id}">{standing.store.name}</a></div>
+          if standing.worst_lines.first() is some(soonest) {
             <span class="muted">
-              "{store.tally.under_way} to do, the first by {when(soonest.due)}"
+              "{standing.tally.under_way} to do, the first by {when(soonest.due)}"
             </span>
           }
         </li>

@@ -40,12 +40,17 @@ pub table status_title(status: Status) -> Str {
 pub table status_tone(status: Status) -> Literal {
   :overcharging => "danger"
   :late         => "warning"
-  :under_way    => "muted"
+  :under_way    => "hue-1"
   :done         => "success"
 }
 
-pub view StatusBadge(status: Status) {
-  <span class="badge {status_tone(status)}">{status_title(status)}</span>
+// `retired` is a word such as "Closed", which takes the place of any status but an overcharge.
+pub view StatusBadge(status: Status, retired: Str? = none) {
+  if retired is some(word) and status is not :overcharging {
+    <span class="badge muted">{word}</span>
+  } else {
+    <span class="badge {status_tone(status)}">{status_title(status)}</span>
+  }
 }
 
 pub fn when(at: Moment) -> Text {

@@ -4,6 +4,7 @@ import extra/data_table
 import ../../share/prices { Price, dollars }
 import ../../src/rollout { AtStore, PastPrice }
 import ./announce_dialog { AnnounceDialog }
+import ./product_dialogs { ProductEditor }
 import ./layout { Shell }
 import ./price_views {
   PriceAt, StatusBadge, change_text, code_and_aisle, next_step_text, skipped_text, when,
@@ -13,6 +14,7 @@ view ProductScreen(id: Text) at "/products/{id}" in Shell {
   live product = await Server.rollout.of_product(id)
   live details = @product.details
   var is_announcing = false
+  var is_editing = false
 
   <title>{@details.name}</title>
   <header>
@@ -22,10 +24,15 @@ view ProductScreen(id: Text) at "/products/{id}" in Shell {
       </h1>
       <p>{code_and_aisle(@details.code, @details.aisle)}</p>
     </hgroup>
-    <button class="primary" on.click={@is_announcing = true}>
-      <Icon name={icons.megaphone}/>
-      "Announce a new price"
-    </button>
+    <button class="ghost" on.click={@is_editing = true}><Icon name={icons.pencil}/>"Edit"</button>
+    if @details.is_discontinued {
+      <span class="badge">"Discontinued"</span>
+    } else {
+      <button class="primary" on.click={@is_announcing = true}>
+        <Icon name={icons.megaphone}/>
+        "Announce a new price"
+      </button>
+    }
   </header>
   <div class="with-history">
     <section class="cards">
@@ -37,6 +44,9 @@ view ProductScreen(id: Text) at "/products/{id}" in Shell {
       <PriceHistory history={@product.history}/>
     </section>
   </div>
+  if @is_editing {
+    <ProductEditor id={id} details={@details} on.close={@is_editing = false}/>
+  }
   if @is_announcing {
     <AnnounceDialog id={id} product={@product} on.close={@is_announcing = false}/>
   }
@@ -52,7 +62,7 @@ view StoreTable(product_id: Text, stores: List<AtStore>, target: Price) {
   ]
   live table = data_table.table(stores, row => row.store_id, @columns, default_sort: "status")
 
-  <data_table.Table table={@table} label="Stores" empty="There are no stores yet.">
+  <data_table.Table table={@table} label="Stores" empty="No store is selling this.">
     view cell(row, field) {
       match field {
         "store" => <a class="row-link" href="/stores/{row.store_id}/prices/{product_id}">

@@ -36,8 +36,11 @@ view ShelfScreen(
   <div class="card row shelf-now">
     <PairView pair={@line.pair}/>
     <div>
-      <StatusBadge status={@line.status}/>
-      if @line.status is not :done {
+      <StatusBadge
+        status={@line.status}
+        retired={if @record.is_tracked { none } else { "No longer sold here" }}
+      />
+      if @record.is_tracked and @line.status is not :done {
         <p>"Next: {next_step_text(@line.pair, @line.latest.price)}, due {when(@line.due)}"</p>
       }
     </div>
