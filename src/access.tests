@@ -84,8 +84,8 @@ fn set_up_store(name: Str) -> Customer {
     people: [worker.client],
     staff: [copy admin, copy clerk],  // They may see every store.
     staff_only: [
-      "/_calls/announcing/*", "/_calls/board/*", "/_calls/people/*", "/_calls/products/*",
-      "/_calls/rollout/*", "/_calls/stores/*",
+      "/_calls/announcing/*", "/_calls/board/*", "/_calls/people/*", "/_calls/price_list/*",
+      "/_calls/products/*", "/_calls/rollout/*", "/_calls/stores/*",
     ],
     refused: [(signed_out, "/_calls/account/me"), (clerk, only_for_admins)],
     leavers: [(leaver.client, admin.new_call(Server.people.set_disabled(leaver.id, true)))],

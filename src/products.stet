@@ -63,6 +63,10 @@ fn progress_by_product(
 
 // `price` is what every store's label and register have today.
 export mutation add(_: Staff, edit db: State, edit tx: Tx, details: Details, price: Price) -> Text {
+  save_new(edit db, edit tx, details, price)
+}
+
+pub fn save_new(edit db: State, edit tx: Tx, details: Details, price: Price) -> Text {
   id = tx.new_id()
   check_code_is_free(db, id, details.code)
   db.products.insert(id, Product { details, latest: 0 })

@@ -9,6 +9,7 @@ import ./board
 import ./checklist
 import ./home
 import ./people
+import ./price_list
 import ./products
 import ./records
 import ./reset
@@ -32,6 +33,7 @@ pub fn add(edit router: backend.Router) {
   checklist.add_routes(edit router)
   home.add_routes(edit router)
   people.add_routes(edit router)
+  price_list.add_routes(edit router)
   products.add_routes(edit router)
   records.add_routes(edit router)
   reset.add_routes(edit router)

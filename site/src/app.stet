@@ -6,6 +6,7 @@ import ./layout { Entrance }
 import ./account_screen
 import ./home_screen
 import ./people_screen
+import ./price_list_screen
 import ./product_screen
 import ./products_screen
 import ./reset_screens

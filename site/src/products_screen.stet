@@ -27,6 +27,9 @@ view ProductsScreen() at "/products" in Shell {
       <h1>"Products"</h1>
       <p>"Open a product to announce a new price for it."</p>
     </hgroup>
+    <a class="button" href="/price-list">
+      <Icon name={icons.clipboard_paste}/>"Paste a price list"
+    </a>
     <button class="primary" on.click={@is_adding = true}>
       <Icon name={icons.plus}/>"Add a product"
     </button>

@@ -1,0 +1,128 @@
+// Many prices at once, pasted from a spreadsheet. The team reviews what each row would do, and then
+// all of it is saved or none.
+import calls { Seen }
+import csv
+import fields
+import server/backend { Staff, Tx, User }
+import ../share/prices { Dollars, Price, read_price }
+import ./announcing
+import ./lines { Announced }
+import ./products
+import ./state { Aisle, Announcement, Code, Details, Name, Note, State }
+
+pub type Effect =
+  | problem(why: Text)
+  | change(product_id: Text, was: Announced, price: Price)
+  | new_product(details: Details, price: Price)
+  | unchanged
+
+pub data PlannedRow { key number: Int, code: Text, name: Text, effect: Effect }
+
+pub PlannedRow is fields.Fields
+
+// A list is one change to every store's shelves, and other people's saves wait for it.
+const most_rows = 1_000
+
+export query review(_: Staff, db: State, text: Text) -> List<PlannedRow> { plan(db, text) }
+
+export mutation announce(
+  staff: Staff,
+  edit db: State,
+  edit tx: Tx,
+  text: Text,
+  seen: Seen<List<PlannedRow>>,
+  due: Moment,
+  note: Note,
+) {
+  announcing.check_deadline(due, tx.now)
+  rows = plan(db, text)
+  seen.check_unchanged(
+    rows,
+    message: "Some of these products have just changed. Check, and try again.",
+  )
+  for row in rows {
+    match row.effect {
+      :problem(why) => fail calls.invalid("Row {row.number}: {why}")
+      :change(id, _, price) => {
+        announcement = Announcement { price, due, note, by: tx.user_id, at: tx.now }
+        announcing.save(edit db, User.of_staff(staff), id, announcement)
+      }
+      :new_product(details, price) => { _ = products.save_new(edit db, edit tx, details, price) }
+      :unchanged => {}
+    }
+  }
+}
+
+fn plan(db: State, text: Str) -> List<PlannedRow> {
+  var planned = List<PlannedRow>(), codes = Set<Text>()
+  for index, cells in read_rows(text) {
+    code = cell(cells, 0)
+    is_heading = index == 0 and code.equals_no_case_ascii("code")
+    if is_heading or cells.all(it => it.is_blank()) { continue }
+
+    var row = plan_row(db, index + 1, cells)
+    if not codes.add(state.name_key(code)) {
+      row.effect = :problem("This code is in the list twice.")
+    }
+
+    planned.push(row)
+  }
+
+  if planned.is_empty() { fail calls.invalid("Paste at least one row.", field: "text") }
+  if planned.size > most_rows {
+    fail calls.invalid("Paste up to {most_rows.with_commas()} rows at a time.", field: "text")
+  }
+
+  planned
+}
+
+// A spreadsheet puts tabs between cells, and someone who is typing uses commas.
+fn read_rows(text: Str) -> List<List<Text>> {
+  separator: csv.Separator = if text.has('\t') { '\t' } else { ',' }
+  as_people_write = csv.Leniency { quotes: :allow_stray, trim_around_quotes: separator == ',' }
+  var reader = csv.reader_with_blank_lines(csv.repair(text, separator, as_people_write), separator)
+  reader.read_all() catch e {
+    fail calls.invalid("Line {e.line} can't be read. Check its quotes.", field: "text")
+  }
+}
+
+fn cell(cells: [Text], column: Int) -> Str { (cells.get(column) else "").trim() }
+
+// A comma in a typed price splits it, as in "101, 3,50". That mustn't be announced as $3.00.
+fn price_cell(cells: [Text]) -> Text {
+  if Dollars.read(cell(cells, 2)) is none { return cell(cells, 1) }
+  "{cell(cells, 1)},{cell(cells, 2)}"
+}
+
+fn plan_row(db: State, number: Int, cells: [Text]) -> PlannedRow {
+  (code, typed_price) = (cell(cells, 0), price_cell(cells))
+  known = db.products.find(it => it.code, state.name_key(code))
+  name = known?.1.details.name else cell(cells, 2)
+  price = read_price(typed_price.strip_prefix("$") else typed_price) else {
+    why = "“{typed_price}” isn't a price from $0.01 to $9,999.99."
+    return PlannedRow { number, code, name, effect: :problem(why) }
+  }
+
+  effect = match known {
+    some((id, product)) => change_to(Announced(db, id, product), id, product.details, price)
+    none => addition(cells, price)
+  }
+
+  PlannedRow { number, code, name, effect }
+}
+
+fn change_to(was: Announced, id: Str, details: Details, price: Price) -> Effect {
+  if details.is_discontinued { return :problem("This product has been discontinued.") }
+  if price == was.price { :unchanged } else { :change(id, was, price) }
+}
+
+fn addition(cells: [Text], price: Price) -> Effect {
+  code = Code.of(cell(cells, 0)) else return :problem("A code has 1 to 30 characters.")
+  if cell(cells, 2).is_empty() {
+    return :problem("No product has this code. To add one, give its name too.")
+  }
+
+  name = Name.of(cell(cells, 2)) else return :problem("A name has up to 100 characters.")
+  aisle = Aisle.of(cell(cells, 3)) else return :problem("An aisle has up to 40 characters.")
+  :new_product(Details { name, code, aisle }, price)
+}

@@ -1,0 +1,93 @@
+import test_tabs { BrowserTab, css }
+import server/scenarios
+import ./account { joined }
+import ./group { Group, small_group, worker_at }
+import ./main { play }
+
+with scenarios, test_tabs
+
+fn pasted(group: Group, text: Str) -> BrowserTab {
+  tab = group.admin.open_tab("/products")
+  tab.click("Paste a price list")
+  tab.type("Rows from a spreadsheet", text)
+  tab.click("Review")
+  tab
+}
+
+fn table_rows(tab: BrowserTab) -> List<Text> {
+  tab.texts(css("tbody td")).chunks(4).map(row => row.join(" | "))
+}
+
+test "a pasted list changes some prices, adds a product and leaves the rest" {
+  play(() => {
+    group = small_group()
+    ann = worker_at(group.harbor, "ann")
+    tab = pasted(group, "Code\tPrice\n202\t9\n\n303\t4.25\tPizza, 12\"\tFrozen\n101\t$3.50\n")
+    expect tab.texts(css(".stats dd")) == ["1", "1", "1", "0"]
+    expect table_rows(tab) == [
+      "101 | Milk | $3.00 → $3.50 Up $0.50 (17%) | 5",
+      "303 | Pizza, 12\" | New, at $4.25 | 4",
+      "202 | Coffee | Already at this price | 2",
+    ]
+
+    tab.click("Announce")
+    expect tab.texts(css("tbody strong")) == ["$3.50", "$9.00", "$4.25"]
+      and tab.is_visible("Frozen")
+    expect ann.to_do() == ["Milk 3.00/3.00 to 3.50 under_way"]
+  })
+}
+
+test "each mistake is pointed out, and a list that has one saves nothing" {
+  play(() => {
+    group = small_group()
+    ann = worker_at(group.harbor, "ann")
+    text = "101, 3.50\n202, 8.999\n999, 1.00\n101, 3.60\n, 2.00, Tea\n404"
+    tab = pasted(group, text)
+    expect tab.texts(css("tbody .danger")) == [
+      "“8.999” isn't a price from $0.01 to $9,999.99.",
+      "No product has this code. To add one, give its name too.",
+      "This code is in the list twice.",
+      "A code has 1 to 30 characters.",
+      "“” isn't a price from $0.01 to $9,999.99.",
+    ]
+    expect tab.is_disabled("Announce")
+    tab.click("Edit the list")
+    expect tab.value("Rows from a spreadsheet") == text
+
+    seen = Seen.of(group.admin.send(Server.price_list.review(text)))
+    announcing_it = Server.price_list.announce(text, seen, Clock.now() + 1h, "")
+    expect group.admin.send(announcing_it) fails e and e.message.starts_with("Row 2:")
+    expect joined("bo").send(announcing_it) fails e and e.kind is :forbidden
+    expect ann.to_do() == []
+  })
+}
+
+test "a decimal comma isn't read as a whole number of dollars" {
+  play(() => {
+    tab = pasted(small_group(), each("101, 3,50", "101\t3,50", "101,1,299.00"))
+    expect tab.texts(css(".stats dd")) == ["0", "0", "0", "1"]
+  })
+}
+
+test "a list that's empty or too long is refused" {
+  play(() => {
+    admin = small_group().admin
+    expect admin.send(Server.price_list.review("Code, Price\n")) fails e
+      and e.message == "Paste at least one row."
+    expect admin.send(Server.price_list.review("1, 2\n".repeat(1_001))) fails e
+      and e.message == "Paste up to 1,000 rows at a time."
+  })
+}
+
+test "if a price changes during the review, the review is shown again before anything is saved" {
+  play(() => {
+    group = small_group()
+    tab = pasted(group, "101, 3.50")
+    _ = group.announce(group.milk, 4.00)
+    tab.click("Announce")
+    expect tab.is_visible("Some of these products have just changed. Check, and try again.")
+    expect table_rows(tab) == ["101 | Milk | $4.00 → $3.50 Down $0.50 (13%) | 1"]
+    tab.click("Announce")
+    expect tab.texts(css("tbody strong")) == ["$3.50", "$9.00"]
+  })
+}
