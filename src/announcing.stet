@@ -53,6 +53,8 @@ pub fn check_deadline(due: Moment, now: Moment) {
 }
 
 pub fn save(edit db: State, user: User, id: Str, announcement: Announcement) {
+  claim state.keeps_pairs(old db.shelves, db.shelves)
+
   product = access.product(db, id)
   if product.details.is_discontinued {
     fail calls.invalid("{product.details.name} has been discontinued.")
@@ -62,9 +64,8 @@ pub fn save(edit db: State, user: User, id: Str, announcement: Announcement) {
   db.announcements.insert((id, product.latest + 1), announcement)
 
   Announcement { price, due, at, .. } = announcement
-  spec earlier = db.shelves
   for store_id in db.stores.all().keys() {
-    invariant state.keeps_pairs(earlier, db.shelves)
+    invariant state.keeps_pairs(old db.shelves, db.shelves)
 
     shelf = access.shelf(db, user, store_id, id)
     db.shelves.put((store_id, id), Private(store_id, shelf.after_announcement(price, due, at)))

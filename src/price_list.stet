@@ -41,15 +41,24 @@ export mutation announce(
     message: "Some of these products have just changed. Check, and try again.",
   )
   for row in rows {
-    match row.effect {
-      :problem(why) => fail calls.invalid("Row {row.number}: {why}")
-      :change(id, _, price) => {
-        announcement = Announcement { price, due, note, by: tx.user_id, at: tx.now }
-        announcing.save(edit db, User.of_staff(staff), id, announcement)
-      }
-      :new_product(details, price) => { _ = products.save_new(edit db, edit tx, details, price) }
-      :unchanged => {}
-    }
+    if row.effect is :problem(why) { fail calls.invalid("Row {row.number}: {why}") }
+  }
+
+  spec at_first = db.shelves
+  for row in rows {
+    invariant state.keeps_pairs(at_first, db.shelves)
+
+    :change(id, _, price) = row.effect else continue
+    announcement = Announcement { price, due, note, by: tx.user_id, at: tx.now }
+    announcing.save(edit db, User.of_staff(staff), id, announcement)
+  }
+
+  spec after_changes = db.shelves
+  for row in rows {
+    invariant state.only_adds_finished(after_changes, db.shelves)
+
+    :new_product(details, price) = row.effect else continue
+    _ = products.save_new(edit db, edit tx, details, price)
   }
 }
 

@@ -67,14 +67,15 @@ export mutation add(_: Staff, edit db: State, edit tx: Tx, details: Details, pri
 }
 
 pub fn save_new(edit db: State, edit tx: Tx, details: Details, price: Price) -> Text {
+  claim state.only_adds_finished(old db.shelves, db.shelves)
+
   id = tx.new_id()
   check_code_is_free(db, id, details.code)
   db.products.insert(id, Product { details, latest: 0 })
   opening = Announcement { price, due: tx.now, note: "", by: tx.user_id, at: tx.now }
   db.announcements.insert((id, 0), opening)
-  spec earlier = db.shelves
   for store_id in db.stores.all().keys() {
-    invariant state.only_adds_finished(earlier, db.shelves)
+    invariant state.only_adds_finished(old db.shelves, db.shelves)
 
     db.shelves.insert((store_id, id), Private(store_id, Shelf.starting_at(price, tx.now)))
   }

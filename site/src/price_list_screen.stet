@@ -55,6 +55,7 @@ view Review(text: Text, rows: List<PlannedRow>, on.back, on.refresh: List<Planne
   <form
     class="short-form"
     on.submit={
+      // allow(unchecked-edit): These rows are a copy in a var, which no refresh changes.
       await Server.price_list.announce(text, calls.Seen.of(rows), form) catch refusal {
         if refusal.code == "changed_elsewhere" { on.refresh(await Server.price_list.review(text)) }
         fail refusal
