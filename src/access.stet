@@ -60,8 +60,18 @@ pub fn shelf(db: State, user: User, store_id: Str, product_id: Str) -> Shelf {
 
 // The shelves in a store that have a step left, each with its product's id.
 pub fn unfinished_shelves(db: State, user: User, store_id: Str) -> List<(Text, Shelf)> {
-  rows = db.shelves.all_with_key(it => it.unfinished_in_store, store_id)
-  tracked(db, user, rows.to_list())
+  claim if succeeds {
+    db.has_overcharge(store_id) == any it in result { it.1.pair.register > it.1.pair.label }
+  }
+
+  rows = db.shelves.all_with_key(it => it.unfinished_in_store, store_id).to_list()
+  prove every product_id: Text {
+    if db.shelves.row((store_id, product_id)) is some(row) and state.is_over(state.pair_in(row)) {
+      rows.has(((store_id, product_id), row))
+    }
+  }
+
+  tracked(db, user, rows)
 }
 
 // The same for those whose change was called off, until the deadline that came with that.
@@ -76,6 +86,11 @@ pub fn called_off_shelves(
 }
 
 fn tracked(db: State, user: User, rows: [((Text, Text), Private<Shelf>)]) -> List<(Text, Shelf)> {
+  claim if succeeds {
+    (any it in result { it.1.pair.register > it.1.pair.label })
+      == any it in rows { state.is_over(state.pair_in(it.1)) }
+  }
+
   var found = List<(Text, Shelf)>()
   for ((store_id, product_id), row) in rows {
     opened = open(db, user, row)

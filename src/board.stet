@@ -51,11 +51,18 @@ export query standings(staff: Staff, db: State, now: Now) -> List<Standing> {
 }
 
 pub fn all_standings(db: State, user: User, now: Moment) -> List<Standing> {
+  claim if succeeds {
+    every it in result { (it.status is :overcharging) == db.has_overcharge(it.id) }
+  }
+
   by_name = db.stores.all_by(it => it.name).keys()
   most_urgent_first(by_name.map(id => standing(db, user, id, now)))
 }
 
 fn standing(db: State, user: User, id: Str, now: Moment) -> Standing {
+  claim if succeeds { result.id == id }
+  claim if succeeds { (result.status is :overcharging) == db.has_overcharge(id) }
+
   store = StoreDetails(access.store(db, user, id))
   shelves = access.unfinished_shelves(db, user, id)
   tally = Tally.of(shelves, now)

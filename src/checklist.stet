@@ -43,6 +43,20 @@ export mutation confirm(
   place: Place,
   announcement: Int,
 ) {
+  // The place takes the price that was shown, whatever has been announced since.
+  claim if succeeds {
+    (old db).announcements.row((product_id, announcement)) is some(shown)
+      and db.last_confirmed(store_id, product_id)
+        == (old db).last_confirmed(store_id, product_id)?.changed(place, shown.price)
+  }
+
+  // A store's own staff are never refused an announced price.
+  claim succeeds
+    == ((old db).placements.row(user.id) == store_id
+      and (old db).stores.row(store_id) is not none
+      and (old db).shelves.row((store_id, product_id)) is not none
+      and (old db).announcements.row((product_id, announcement)) is not none)
+
   access.check_may_confirm(db, user, store_id)
   was = access.shelf(db, user, store_id, product_id)
   price = db.announcements.get((product_id, announcement))?.price
