@@ -1,4 +1,5 @@
 import server/access_test { Customer }
+import server/request_search
 import server/scenarios { anonymous }
 import server/two_worlds
 import ./account { joined, signed_in }
@@ -11,6 +12,7 @@ import ./state { Details }
 import ./checklist
 import ./stores
 import ./products
+import ./price_list
 
 // This fails if one store's staff can see or change what's another's, or use what's only for the
 // pricing team. It finds each export by itself.
@@ -21,6 +23,11 @@ test "each route keeps stores apart" with scenarios {
     :shared("/_calls/reset/*"),
     :shared_input("/_calls/checklist/confirm", "product_id"),  // Every store sells every product.
   ])
+}
+
+test "no request breaks a rule or gets a 500" (seed: request_search.Seed) with scenarios {
+  set_time_limit(5m)
+  request_search.run(play_with_a_product, seed, set_up_store)
 }
 
 // These play a scene twice, changing only a secret, and fail if any route then sends an outsider
@@ -50,6 +57,9 @@ test "only the pricing team can tell what someone's email address is" with scena
       outsiders: [bo, anonymous()],
       () => admin.post_call(Server.people.invite("Ann", "ann@example.com", :worker, none)),
       () => admin.post_call(Server.people.invite("Ann", "amy@example.com", :worker, none)),
+    )
+    _ = bo.post_call(
+      Server.price_list.announce("101, 3.50", calls.Seen.of([]), Clock.now() + 1h, "")
     )
   })
 }

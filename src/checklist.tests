@@ -8,6 +8,7 @@ import ./group { Worker, small_group, worker_at }
 import ./main { play }
 import ./stores
 import ./people
+import ./records
 
 with scenarios
 
@@ -110,6 +111,20 @@ test "a confirmation that's sent again after a restart doesn't undo a later one"
     start([])
     same_call.send(Server.checklist.confirm(group.harbor, group.milk, :label, first))
     expect ann.to_do() == ["Milk 2.00/3.00 to 2.00 overcharging"]
+  })
+}
+
+test "a confirmation is saved once, even if the server crashes or its disk fails" {
+  play(() => {
+    group = small_group()
+    ann = worker_at(group.harbor, "ann")
+    confirming =
+      Server.checklist.confirm(group.harbor, group.milk, :label, group.announce(group.milk, 3.50))
+    same_call = ann.client.with_header("idempotency-key", "k1")
+    _ = simulate(() => same_call.post_call(confirming))
+    same_call.send(confirming)
+    expect ann.to_do() == ["Milk 3.50/3.00 to 3.50 under_way"]
+    expect ann.client.send(Server.records.history(group.harbor, none)).entries.size == 1
   })
 }
 
@@ -222,6 +237,7 @@ test "a confirmation is saved once and at the price shown, whatever the network 
     tab.click("Confirm $4.00 label for Milk")
     _ = group.announce(group.milk, 3.50)
     wait(45s)
+    expect ann.client.send(Server.records.history(group.harbor, none)).entries.size == 1
     expect ann.to_do() == ["Milk 4.00/3.00 to 3.50 under_way"]
   })
 }

@@ -99,3 +99,14 @@ test "only an admin places someone who isn't store staff" with scenarios {
     _ = group.admin.send(Server.people.place(pat_id, to_harbor))
   })
 }
+
+test "an invitation that's withdrawn can't be used" with scenarios {
+  play(() => {
+    (group, since) = (small_group(), checkpoint())
+    group.admin.send(Server.people.invite("Ann", "ann@example.com", :worker, group.harbor))
+    code = mailed_code("ann", since)
+    group.admin.send(Server.people.withdraw(id_of(group.admin, "ann")))
+    expect anonymous().send(Server.reset.set_password(code, "a-password")) fails _
+    expect group.admin.send(Server.people.list()).size == 1
+  })
+}
