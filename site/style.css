@@ -7,20 +7,29 @@
 .two-lines { display: grid }
 .two-lines small { color: var(--muted-foreground); font-weight: 400 }
 .cards { display: grid; align-content: start; gap: 0.75rem; padding-top: 0; border: 0 }
-.cards > * { margin: 0 }
+.cards > * { margin-block: 0 }
+:is(.about, .step, .replaced, .timeline li, .shelf-now div) > p { margin-bottom: 0 }
 h2 > .badge { margin-inline-start: 0.5rem; vertical-align: 0.12em }
 .short-form { max-width: 26rem }
 
 /* Signing in */
-.entrance { max-width: 28rem; padding-top: 12vh }
-.entrance .brand {
-  display: flex;
+.entrance {
+  display: grid;
+  grid-template-columns: repeat(auto-fit, minmax(min(20rem, 100%), 1fr));
+  place-content: center;
   align-items: center;
-  gap: 0.5rem;
-  color: var(--primary-text);
-  font-size: 1.35rem;
-  font-weight: 700;
+  gap: 2rem 4rem;
+  max-width: 58rem;
+  min-height: 90dvh;
+  margin-inline: auto;
+  padding: 1.5rem;
 }
+.pitch { font-size: 1.1rem }
+.pitch .name { color: var(--primary-text); font-size: 2.1rem; font-weight: 700; letter-spacing: -0.02em; line-height: 1.1 }
+.pitch .name svg { display: block; width: 2.75rem; height: 2.75rem; margin-bottom: 0.75rem }
+.pitch dl { display: grid; grid-template-columns: 1fr auto; align-items: end; gap: 1rem; margin-top: 1.75rem }
+.pitch dt { padding-bottom: 0.25rem; color: var(--foreground); font-size: 1rem; font-weight: 600 }
+.pitch dd { margin: 0 }
 .sign-in { width: 100% }
 .signed-out { visibility: hidden }
 .sign-in-again { width: 26rem; border: 0; background: none; box-shadow: none }
@@ -54,7 +63,7 @@ fieldset[name=code] { display: contents }
   font-family: ui-monospace, Menlo, Consolas, monospace;
 }
 
-.pair { display: flex; gap: 0.4rem }
+.pair { display: flex; flex: none; gap: 0.4rem }
 .pair > div { display: grid; justify-items: center }
 .pair small { color: var(--muted-foreground); font-size: 0.7rem; text-transform: capitalize }
 
@@ -126,12 +135,14 @@ fieldset[name=code] { display: contents }
 .store-tabs { display: flex; padding: 3px; border-radius: calc(var(--radius) + 3px); background: var(--muted) }
 .store-tabs a { padding: 0.45rem 0.9rem; border-radius: var(--radius); color: inherit; font-weight: 500; text-decoration: none }
 .store-tabs [aria-current] { background: var(--card); box-shadow: 0 0 0 1px var(--border) }
-.shelf-now { gap: 1.5rem }
+.shelf-now { gap: 1.5rem; margin-bottom: 2rem }
 .shelf-now .price { font-size: 1.6rem }
 .entries li { align-items: center }
+.entries .pair { flex-direction: row }
 
 /* A store's checklist */
-.find { width: min(24rem, 100%) }
+.list-top { justify-content: space-between }
+.list-top input { width: 21rem; max-width: 100% }
 .line {
   display: grid;
   grid-template-columns: 1fr 15rem 15rem;
@@ -140,10 +151,13 @@ fieldset[name=code] { display: contents }
   border: 1px solid var(--border);
   border-radius: calc(var(--radius) * 1.5);
   background: var(--card);
+  /* A pasted price list can put a thousand of these on a phone. */
+  content-visibility: auto;
+  contain-intrinsic-height: auto 9.5rem;
 }
 .line-overcharging { border-color: var(--destructive); box-shadow: 0 0 0 1px var(--destructive) }
 .about { display: grid; align-content: start; gap: 0.15rem; padding: 0.25rem 0.5rem; overflow-wrap: anywhere }
-.about h3 { font-size: 1.15rem }
+.about h3 { margin: 0; font-size: 1.15rem }
 .about h3 a { color: inherit; text-decoration-color: var(--border) }
 .situation { display: flex; flex-wrap: wrap; align-items: center; gap: 0.15rem 0.75rem; margin-top: 0.35rem }
 .step {
@@ -170,6 +184,7 @@ fieldset[name=code] { display: contents }
   border-radius: var(--radius);
   background: color-mix(in srgb, var(--warning) 10%, transparent);
 }
+.replaced button:not(.primary) { background: var(--card); box-shadow: 0 0 0 1px var(--input) }
 @media (width < 52rem) {
   .line { grid-template-columns: 1fr 1fr; gap: 0.5rem; padding: 0.5rem }
   .line .about { grid-column: span 2 }

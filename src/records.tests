@@ -22,9 +22,12 @@ test "a store's prices and history show its own confirmations, and no other stor
       "Milk", "Shelf label $3.00", "Register $3.50", "$3.50", "Possible overcharge",
     ]
     tab.click("History")
-    expect tab.texts(css(".entries :is(p, p + small, .badge)")) == [
-      "Coffee: Register confirmed at $8.00", "ann, Mar 1, 9:05 AM",
-      "Milk: Register confirmed at $3.50", "ann, Mar 1, 9:00 AM", "$0.50 over",
+    expect tab.texts(css(".entries :is(p, p ~ small)")) == [
+      "Coffee: Register confirmed at $8.00",
+      "ann, Mar 1, 9:05 AM",
+      "Milk: Register confirmed at $3.50",
+      "ann, Mar 1, 9:00 AM",
+      "This left it $0.50 over the label",
     ]
   })
 }
@@ -36,7 +39,7 @@ test "a worker takes back a mistaken confirmation, and both stay on record" {
     ann.confirm(group.milk, :register, group.announce(group.milk, 3.50))
     tab = ann.client.open_tab("/")
     tab.click("Milk")
-    expect tab.is_visible("Next: label to $3.50, due Mar 2, 9:00 AM")
+    expect tab.is_visible("Next: label to $3.50") and tab.is_visible("Fix now")
     tab.click("Record a different price")
     tab.click("Register")
     tab.type("Price", "0")

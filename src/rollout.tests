@@ -30,7 +30,7 @@ test "the team sees what a price would ask of each store, announces it, and foll
       == ["Shelf label $3.50", "Register $4.00", "Shelf label $3.00", "Register $3.00"]
     expect tab.texts(css("tbody .badge")) == ["Possible overcharge", "On schedule"]
     expect tab.texts(css("tbody .two-lines > *")) == [
-      "register to $3.50", "Due Mar 2, 5:00 PM",
+      "register to $3.50", "Fix now",
       "label to $3.50", "Due Mar 2, 5:00 PM", "Skipped 1 earlier change",
     ]
     expect tab.texts(css(".timeline p"))

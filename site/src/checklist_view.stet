@@ -27,13 +27,21 @@ pub view ChecklistView(list: Checklist) {
       <p>"Every label and register is up to date."</p>
     </div>
   } else {
-    <input
-      class="find"
-      type="search"
-      aria-label="Find a product"
-      placeholder="Find a product, code or aisle"
-      value={edit @search}
-    />
+    <div class="row list-top">
+      <p class="muted">
+        if list.may_confirm {
+          "Make each change, and then confirm it here."
+        } else {
+          "Only this store's staff can confirm these."
+        }
+      </p>
+      <input
+        type="search"
+        aria-label="Find a product"
+        placeholder="Find a product, code or aisle"
+        value={edit @search}
+      />
+    </div>
   }
   for status in Status.all {
     group = @found.filter(line => line.status == status)

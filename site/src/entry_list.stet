@@ -17,10 +17,12 @@ pub view EntryList(store_id: Str, entries: List<Entry>, names_products: Bool) {
             "{place_title(entry.place)} confirmed at {dollars(entry.price)}"
           </p>
           <small>"{entry.by}, {when(entry.at)}"</small>
+          if entry.outcome.is_overcharging() {
+            <small class="danger">
+              "This left it {dollars(entry.outcome.overcharge())} over the label"
+            </small>
+          }
         </div>
-        if entry.outcome.is_overcharging() {
-          <span class="badge danger">"{dollars(entry.outcome.overcharge())} over"</span>
-        }
         <PairView pair={entry.outcome}/>
       </li>
     }

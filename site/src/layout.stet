@@ -4,11 +4,13 @@ import icons { Icon }
 import router
 import widgets/dialog
 import widgets/toasts
+import ../../share/prices { Pair }
 import ../../src/account
+import ./price_views { PairView }
 import ./sign_in { SignInAgain }
 
 // Goes around every screen.
-view Layout(children: view()) {
+pub view Layout(children: view()) {
   <title>"Shelf First"</title>
   if Server.session_ended { <SignInAgain/> }
 
@@ -20,13 +22,21 @@ view Layout(children: view()) {
 }
 
 // Goes around the screens that a visitor can open.
-pub view Entrance(children: view()) in Layout {
-  <main class="flow entrance">
-    <hgroup>
-      <p class="brand"><Icon name={icons.tags}/>"Shelf First or Register First"</p>
+pub view VisitorLayout(children: view()) in Layout { <Entrance>children()</Entrance> }
+
+pub view Entrance(children: view()) {
+  <main class="entrance">
+    <div class="pitch">
+      <p class="name"><Icon name={icons.tags}/>"Shelf First or Register First"</p>
       <p>"Change prices in the safe order, so nobody pays more than the label says."</p>
-    </hgroup>
-    children()
+      <dl>
+        <dt>"Going up? Shelf first."</dt>
+        <dd><PairView pair={Pair { label: 3.49, register: 2.99 }}/></dd>
+        <dt>"Coming down? Register first."</dt>
+        <dd><PairView pair={Pair { label: 2.99, register: 2.49 }}/></dd>
+      </dl>
+    </div>
+    <div class="stack">children()</div>
   </main>
 }
 

@@ -11,7 +11,7 @@ import ./price_views { change_text }
 
 const example = "041303, 3.99\n725110, 9.49\n209941, 5.49, Sourdough loaf, Bakery"
 
-view PriceListScreen() at "/price-list" in Shell {
+view PriceListScreen() at "/products/paste" in Shell {
   var text = ""
   var rows: List<PlannedRow>? = none
 

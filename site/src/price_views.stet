@@ -87,3 +87,12 @@ pub fn change_text(was: Price, price: Price) -> Text {
 pub fn code_and_aisle(code: Str, aisle: Str) -> Text {
   if aisle.is_blank() { code } else { "{aisle} · {code}" }
 }
+
+// An overcharge can't wait for the deadline.
+pub fn deadline_text(status: Status, due: Moment) -> Text {
+  match status {
+    :overcharging => "Fix now"
+    :late => "Was due {when(due)}"
+    :under_way | :done => "Due {when(due)}"
+  }
+}

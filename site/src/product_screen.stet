@@ -7,7 +7,8 @@ import ./announce_dialog { AnnounceDialog }
 import ./product_dialogs { ProductEditor }
 import ./layout { Shell }
 import ./price_views {
-  PriceAt, StatusBadge, change_text, code_and_aisle, next_step_text, skipped_text, when,
+  PriceAt, StatusBadge, change_text, code_and_aisle, deadline_text, next_step_text, skipped_text,
+  when,
 }
 
 view ProductScreen(id: Text) at "/products/{id}" in Shell {
@@ -82,7 +83,7 @@ view NextStep(row: AtStore, target: Price) {
   if row.status is :done { return }
   <div class="two-lines">
     <span class="next-step">{next_step_text(row.pair, target)}</span>
-    <small>"Due {when(row.due)}"</small>
+    <small>{deadline_text(row.status, row.due)}</small>
     if row.skipped > 0 { <small>{skipped_text(row.skipped)}</small> }
   </div>
 }

@@ -27,7 +27,7 @@ view ProductsScreen() at "/products" in Shell {
       <h1>"Products"</h1>
       <p>"Open a product to announce a new price for it."</p>
     </hgroup>
-    <a class="button" href="/price-list">
+    <a class="button" href="/products/paste">
       <Icon name={icons.clipboard_paste}/>"Paste a price list"
     </a>
     <button class="primary" on.click={@is_adding = true}>

@@ -7,7 +7,9 @@ import ../../src/checklist
 import ../../src/records { ShelfRecord }
 import ./entry_list { EntryList }
 import ./layout { FormButtons, Shell }
-import ./price_views { PairView, StatusBadge, code_and_aisle, next_step_text, place_title, when }
+import ./price_views {
+  PairView, StatusBadge, code_and_aisle, deadline_text, next_step_text, place_title, when,
+}
 import ./product_screen { PriceHistory }
 
 view ShelfScreen(
@@ -41,7 +43,8 @@ view ShelfScreen(
         retired={if @record.is_tracked { none } else { "No longer sold here" }}
       />
       if @record.is_tracked and @line.status is not :done {
-        <p>"Next: {next_step_text(@line.pair, @line.latest.price)}, due {when(@line.due)}"</p>
+        <p>"Next: {next_step_text(@line.pair, @line.latest.price)}"</p>
+        <p class="muted">{deadline_text(@line.status, @line.due)}</p>
       }
     </div>
   </div>
