@@ -1,0 +1,69 @@
+#!/usr/bin/env python3
+"""Runs the built server with a large group, announces the longest price list, and restarts it."""
+import contextlib, datetime, json, os, subprocess, time, urllib.error, urllib.request, uuid
+
+STORES, PRODUCTS, LONGEST_LIST = 50, 3000, 1000
+URL = os.environ["URL"]
+ADMIN = {"email": "admin@example.com", "password": "a-long-password"}
+browser = urllib.request.build_opener(urllib.request.HTTPCookieProcessor())
+
+
+def call(export, **arguments):
+    headers = {"Content-Type": "application/json", "Idempotency-Key": str(uuid.uuid4()), "Origin": URL}
+    request = urllib.request.Request(f"{URL}/_calls/{export}", json.dumps(arguments).encode(), headers)
+    began = time.monotonic()
+    try:
+        body = browser.open(request, timeout=60).read()
+    except urllib.error.HTTPError as refusal:
+        raise SystemExit(f"{export}: {refusal.code} {refusal.read().decode()}")
+    print(f"{export}: {time.monotonic() - began:.3f} s, {len(body)} bytes")
+    return json.loads(body or "null")
+
+
+@contextlib.contextmanager
+def server():
+    settings = {"ADMIN_EMAIL": ADMIN["email"], "ADMIN_PASSWORD": ADMIN["password"]}
+    process = subprocess.Popen([os.environ["PROGRAM"]], env=os.environ | settings, stderr=subprocess.DEVNULL)
+    try:
+        wait_until_healthy()
+        call("account/sign_in", **ADMIN)
+        yield
+    finally:
+        process.terminate()
+        process.wait()
+
+
+def wait_until_healthy():
+    for _ in range(600):
+        with contextlib.suppress(OSError):
+            return urllib.request.urlopen(f"{URL}/healthz")
+        time.sleep(0.1)
+    raise SystemExit("the server didn't start")
+
+
+def paste(numbers, price):
+    text = "\n".join(f"{n}\t{price}\tProduct {n}\tAisle {n % 20}" for n in numbers)
+    due = datetime.datetime.now(datetime.timezone.utc) + datetime.timedelta(days=1)
+    seen = call("price_list/review", text=text)
+    call("price_list/announce", text=text, seen=seen, due=due.isoformat(timespec="seconds"), note="")
+
+
+with server():
+    store_ids = [call("stores/add", name=f"Store {n}") for n in range(STORES)]
+    for first in range(0, PRODUCTS, LONGEST_LIST):
+        paste(range(first, first + LONGEST_LIST), "3.00")
+    paste(range(LONGEST_LIST), "3.50")
+
+    store_id = store_ids[-1]
+    call("people/place", id=call("people/list")[0]["id"], change={"was": None, "now": store_id})
+    lines = call("checklist/of_store", store_id=store_id)["lines"]
+    assert len(lines) == LONGEST_LIST
+    call("checklist/confirm", store_id=store_id, product_id=lines[0]["product_id"], place="register", announcement=1)
+
+with server():
+    standings = call("board/standings")
+    assert [it["status"] for it in standings] == ["overcharging"] + ["under_way"] * (STORES - 1)
+    assert standings[0]["id"] == store_id
+    assert standings[0]["worst_lines"][0]["pair"] == {"label": 3.00, "register": 3.50}
+    assert len(call("products/list")) == PRODUCTS
+    assert len(call("records/prices", store_id=store_id)["lines"]) == PRODUCTS
