@@ -24,9 +24,9 @@ test "a store's prices and history show its own confirmations, and no other stor
     tab.click("History")
     expect tab.texts(css(".entries :is(p, p ~ small)")) == [
       "Coffee: Register confirmed at $8.00",
-      "ann, Mar 1, 9:05 AM",
+      "ann, Mar 1, 2027, 9:05 AM",
       "Milk: Register confirmed at $3.50",
-      "ann, Mar 1, 9:00 AM",
+      "ann, Mar 1, 2027, 9:00 AM",
       "This left it $0.50 over the label",
     ]
   })

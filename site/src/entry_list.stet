@@ -1,7 +1,8 @@
 // A list of confirmations, each with the pair of prices that it left.
+import locale
 import ../../share/prices { dollars }
 import ../../src/records { Entry }
-import ./price_views { PairView, place_title, when }
+import ./price_views { PairView, place_title }
 
 pub view EntryList(store_id: Str, entries: List<Entry>, names_products: Bool) {
   if entries.is_empty() { <p class="empty">"Nothing has been confirmed yet."</p> }
@@ -16,7 +17,7 @@ pub view EntryList(store_id: Str, entries: List<Entry>, names_products: Bool) {
             }
             "{place_title(entry.place)} confirmed at {dollars(entry.price)}"
           </p>
-          <small>"{entry.by}, {when(entry.at)}"</small>
+          <small>"{entry.by}, {locale.date_time(entry.at)}"</small>
           if entry.outcome.is_overcharging() {
             <small class="danger">
               "This left it {dollars(entry.outcome.overcharge())} over the label"

@@ -1,5 +1,6 @@
 // One product: each store's pair of prices and next step, and the prices announced so far.
 import icons { Icon }
+import locale
 import extra/data_table
 import ../../share/prices { Price, dollars }
 import ../../src/rollout { AtStore, PastPrice }
@@ -100,7 +101,7 @@ pub view PriceHistory(history: List<PastPrice>) {
             " Opening price"
           }
         </p>
-        <small>"{past.by}, {when(past.at)}"</small>
+        <small>"{past.by}, {locale.date_time(past.at)}"</small>
         if not past.note.is_blank() { <p class="note">{past.note}</p> }
       </li>
     }

@@ -1,5 +1,6 @@
 // One product in one store, where staff can also put the record right.
 import icons { Icon }
+import locale
 import widgets/dialog
 import widgets/toasts
 import ../../share/prices { Place, dollars }
@@ -92,7 +93,9 @@ view CorrectionDialog(store_id: Text, record: ShelfRecord, on.close) {
         <select name="announcement" required>
           <option value="">"Choose a price"</option>
           for past in record.announced {
-            <option value={past.number}>"{dollars(past.price)}, from {when(past.at)}"</option>
+            <option value={past.number}>
+              "{dollars(past.price)}, from {locale.date_time(past.at)}"
+            </option>
           }
         </select>
       </label>
