@@ -1,5 +1,6 @@
 import test_tabs { css }
 import server/scenarios { wait }
+import ../share/prices { Place }
 import ./account { joined, signed_in }
 import ./group { small_group, worker_at }
 import ./main { play }
@@ -77,18 +78,33 @@ test "an open board follows confirmations and the clock" {
   })
 }
 
-test "a store with many late lines shows the oldest, and counts the rest" {
+test "a store with many urgent lines shows the worst, and counts the rest" {
   play(() => {
     group = small_group()
+    var teas = List<Text>()
     for n in 1..=6 {
       id = group.admin.send(Server.products.add(Details { name: "Tea {n}", code: "t{n}" }, 2.00))
       _ = group.announce(id, 2.50, within: 10m - 1m * n)
+      teas.push(id)
     }
 
     wait(11m)
     tab = group.admin.open_tab("/")
     expect tab.texts(css(".standing strong"))[..4] == ["Tea 6", "Tea 5", "Tea 4", "Tea 3"]
     expect tab.texts(css(".more")) == ["And 2 more", "And 2 more"]
+
+    // Harbor deals with the oldest, so Mill Road has now been late for longer.
+    ann = worker_at(group.harbor, "ann")
+    for place in Place.all { ann.confirm(teas[5], place, 1) }
+    tab.reload()
+    expect tab.texts(css(".standing h3")) == ["Mill Road", "Harbor"]
+
+    for id in teas[..5] { ann.confirm(id, :register, 1) }
+    _ = group.announce(teas[4], 2.75)
+    tab.reload()
+    expect tab.texts(css(".more")) == ["And 1 more", "And 2 more"]
+    expect tab.texts(css(".standing-overcharging li:first-child .two-lines small"))[0]
+      == "Skipped 1 earlier change"
   })
 }
 

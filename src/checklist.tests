@@ -213,6 +213,34 @@ test "a newer price doesn't take the place of the one that a worker has gone to 
   })
 }
 
+test "the question about an old price goes once there's nothing left to ask" with test_tabs {
+  play(() => {
+    group = small_group()
+    ann = worker_at(group.harbor, "ann")
+    _ = (group.announce(group.milk, 4.00), group.announce(group.coffee, 8.00))
+    tab = open_list(ann)
+    _ = (group.announce(group.milk, 3.50), group.announce(group.coffee, 7.00))
+    _ = group.announce(group.coffee, 8.00)
+    wait(3s)
+    tab.click("The label is at $4.00 for Milk")
+    tab.click("The register is at $4.00 for Milk")
+    expect tab.texts(css(".next .step-prices"))
+      == ["Register $4.00 to $3.50", "Register $9.00 to $8.00"]
+  })
+}
+
+test "a late line says which deadline it missed" with test_tabs {
+  play(() => {
+    group = small_group()
+    ann = worker_at(group.harbor, "ann")
+    _ = group.announce(group.milk, 4.00, within: 1m)
+    wait(2m)
+    _ = group.announce(group.milk, 3.50)
+    tab = open_list(ann)
+    expect tab.texts(css(".cards h2")) == ["Late1"] and tab.is_visible("Was due Mar 1, 9:01 AM")
+  })
+}
+
 test "a change that's called off stays listed until its deadline" with test_tabs {
   play(() => {
     group = small_group()

@@ -29,6 +29,8 @@ test "a store's prices and history show its own confirmations, and no other stor
       "ann, Mar 1, 2027, 9:00 AM",
       "This left it $0.50 over the label",
     ]
+    expect tab.texts(css(".entries .price"))
+      == ["Shelf label $9.00", "Register $8.00", "Shelf label $3.00", "Register $3.50"]
   })
 }
 
