@@ -65,6 +65,8 @@ pub fn unfinished_shelves(db: State, user: User, store_id: Str) -> List<(Text, S
   }
 
   rows = db.shelves.all_with_key(it => it.unfinished_in_store, store_id).to_list()
+
+  // An overcharging shelf is never done, so the index has them all.
   prove every product_id: Text {
     if db.shelves.row((store_id, product_id)) is some(row) and state.is_over(state.pair_in(row)) {
       rows.has(((store_id, product_id), row))

@@ -55,6 +55,13 @@ pub fn all_standings(db: State, user: User, now: Moment) -> List<Standing> {
     every it in result { (it.status is :overcharging) == db.has_overcharge(it.id) }
   }
 
+  // No store is left off the board.
+  claim if succeeds {
+    every id: Text {
+      db.stores.row(id) is none or any it in result { it.id == id }
+    }
+  }
+
   by_name = db.stores.all_by(it => it.name).keys()
   most_urgent_first(by_name.map(id => standing(db, user, id, now)))
 }

@@ -81,13 +81,17 @@ pub ConfirmationIndexes is store.Indexes<(Text, Text, Int), Private<Confirmation
 
 pub type Shelves = store.Table<(Text, Text), Private<Shelf>, store.InMemory, ShelfIndexes>
 
+pub type Confirmations =
+  store.Table<(Text, Text, Int), Private<Confirmation>, store.InMemory, ConfirmationIndexes>
+
 // A private row's owner is its store, and only access.stet can look inside one.
 pub type State {
   // By user id. Show these to others, and not email addresses.
   pub names: store.Table<Text, Name> = store.Table(),
   pub placements: store.Table<Text, Text> = store.Table(),  // The store that each user works in.
-  pub stores: store.Table<Text, Store, store.InMemory, StoreIndexes> = store.Table(),  // by id
-  // by id
+
+  // Each of these is by id.
+  pub stores: store.Table<Text, Store, store.InMemory, StoreIndexes> = store.Table(),
   pub products: store.Table<Text, Product, store.InMemory, ProductIndexes> = store.Table(),
 
   // By product and number.
@@ -97,11 +101,7 @@ pub type State {
   pub shelves: Shelves = store.Table(),
 
   // By store, product and number. A shelf's are numbered from 1.
-  pub confirmations: store.Table<(
-    Text,
-    Text,
-    Int,
-  ), Private<Confirmation>, store.InMemory, ConfirmationIndexes> = store.Table(),
+  pub confirmations: Confirmations = store.Table(),
 }
 
 pub State is store.Tables
