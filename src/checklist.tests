@@ -213,6 +213,25 @@ test "a newer price doesn't take the place of the one that a worker has gone to 
   })
 }
 
+test "a late or overcharging line keeps to the price that was shown too" with test_tabs {
+  play(() => {
+    group = small_group()
+    ann = worker_at(group.harbor, "ann")
+    _ = group.announce(group.milk, 4.00, within: 1m)
+    ann.confirm(group.coffee, :label, group.announce(group.coffee, 8.00))
+    wait(2m)
+    tab = open_list(ann)
+    expect tab.texts(css(".cards h2")) == ["Fix now: shoppers may be overcharged1", "Late1"]
+
+    _ = (group.announce(group.milk, 3.50), group.announce(group.coffee, 7.00))
+    wait(3s)
+    expect tab.count(css(".step button")) == 0
+    tab.click("The label is at $4.00 for Milk")
+    tab.click("The register is at $8.00 for Coffee")
+    expect ann.to_do() == ["Milk 4.00/3.00 to 3.50 late", "Coffee 8.00/8.00 to 7.00 under_way"]
+  })
+}
+
 test "the question about an old price goes once there's nothing left to ask" with test_tabs {
   play(() => {
     group = small_group()

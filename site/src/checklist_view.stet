@@ -1,15 +1,13 @@
 // What a store has left to change, most urgent first.
 import icons { Icon }
 import text_search
-import ../../share/prices { Pair }
 import ../../src/checklist { Checklist }
-import ../../src/lines { Announced, Line }
 import ../../src/shelves { Status }
 import ./line_card { LineCard }
+import ./shown_prices { ShownPrices, prices_to_show, replaced_price }
 
 pub view ChecklistView(list: Checklist) {
-  // The price that this screen has been showing for each product that has a step left.
-  var shown = Map<Text, Announced>()
+  var shown = ShownPrices()
   var search = ""
   live found =
     list.lines.filter(line => text_search.contains("{line.name} {line.code} {line.aisle}", @search))
@@ -69,24 +67,4 @@ table heading(status: Status) -> Str {
   :late         => "Late"
   :under_way    => "To do"
   :done         => "Called off"
-}
-
-// The price that was being shown, if a newer one has come and the worker may have acted on it.
-fn replaced_price(shown: Map<Text, Announced>, line: Line) -> Announced? {
-  earlier = try shown.get(line.product_id)
-  if earlier.price == line.latest.price or line.pair == Pair.both(earlier.price) { return none }
-  earlier
-}
-
-fn prices_to_show(shown: Map<Text, Announced>, lines: [Line]) -> Map<Text, Announced> {
-  var kept = Map<Text, Announced>()
-  for line in lines {
-    if replaced_price(shown, line) is some(earlier) {
-      kept[line.product_id] = earlier
-    } else if line.status is not :done {
-      kept[line.product_id] = line.latest
-    }
-  }
-
-  kept
 }
