@@ -189,6 +189,24 @@ test "a step that would overcharge is recorded only after a warning" with test_t
   })
 }
 
+test "a step that makes an overcharge bigger gets the warning too, and a smaller one doesn't"
+    with test_tabs {
+  play(() => {
+    group = small_group()
+    ann = worker_at(group.harbor, "ann")
+    ann.confirm(group.milk, :register, group.announce(group.milk, 3.50))
+    ann.confirm(group.coffee, :register, group.announce(group.coffee, 10.00))
+    _ = (group.announce(group.milk, 4.00), group.announce(group.coffee, 9.25))
+    tab = open_list(ann)
+    tab.click("Confirm $9.25 register for Coffee")
+    tab.click("Confirm $4.00 register for Milk")
+    expect tab.has_text(css("dialog"), "This leaves Milk ringing up $1.00 over its label.")
+    tab.click("Go back")
+    expect ann.to_do()
+      == ["Milk 3.00/3.50 to 4.00 overcharging", "Coffee 9.00/9.25 to 9.25 overcharging"]
+  })
+}
+
 test "a newer price doesn't take the place of the one that a worker has gone to put up"
     with test_tabs {
   play(() => {

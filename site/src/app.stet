@@ -2,9 +2,11 @@
 // import that file here.
 import calls { CallError }
 import site
+import widgets/dialog
 import ./layout { Entrance, Layout }
 import ./account_screen
 import ./home_screen
+import ./line_card
 import ./people_screen
 import ./price_list_screen
 import ./product_screen
@@ -14,6 +16,14 @@ import ./shelf_screen
 import ./sign_in { SignInForm }
 import ./store_screens
 import ./stores_screen
+
+// A checklist's step never records an overcharge that's new or bigger without a warning.
+claim before line_card.record_step(_, line, place) {
+  not line_card.harms_shoppers(line.pair, place, line.latest.price) or dialog.confirm returned true
+}
+
+// ReplacedPrice asks what has already been done, so it has nothing to warn of.
+claim never uses line_card.record except [line_card.record_step, line_card.ReplacedPrice]
 
 // The page's settings, which an ordinary app leaves as they are.
 const config = site.Config {}

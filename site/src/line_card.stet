@@ -2,7 +2,7 @@
 import icons { Icon }
 import widgets/dialog
 import widgets/toasts
-import ../../share/prices { Place, dollars }
+import ../../share/prices { Pair, Place, Price, dollars }
 import ../../src/checklist
 import ../../src/lines { Announced, Line }
 import ./price_views { PriceAt, code_and_aisle, order_text, place_title, skipped_text, when }
@@ -77,7 +77,7 @@ view StepTile(store_id: Text, line: Line, place: Place, may_confirm: Bool) {
       <button
         class.primary={@turn == 0}
         aria-label="Confirm {@target} {place.name} for {line.name}"
-        on.click={await confirm_in_order(store_id, line, place, line.latest)}
+        on.click={await confirm_in_order(store_id, line, place)}
       >
         "Confirm {@target}"
       </button>
@@ -87,7 +87,7 @@ view StepTile(store_id: Text, line: Line, place: Place, may_confirm: Bool) {
 
 // A worker reads a price, walks off to change it, and comes back to press a button. If a newer
 // price has come meanwhile, the buttons have to stay with the one that they read.
-view ReplacedPrice(store_id: Text, line: Line, shown: Announced, on.catch_up) {
+pub view ReplacedPrice(store_id: Text, line: Line, shown: Announced, on.catch_up) {
   <div class="replaced" role="alert">
     <p>
       <strong>
@@ -115,9 +115,18 @@ view ReplacedPrice(store_id: Text, line: Line, shown: Announced, on.catch_up) {
   </div>
 }
 
+// Whether a step starts an overcharge or makes one bigger. This is worked out from the prices, so
+// that a slip in `Pair.overcharge` can't excuse itself.
+pub spec fn harms_shoppers(pair: Pair, place: Place, price: Price) -> Bool {
+  match place {
+    :label => price < pair.label and price < pair.register
+    :register => price > pair.register and price > pair.label
+  }
+}
+
 // Asks first if this step would start an overcharge, or make one bigger.
-fn confirm_in_order(store_id: Text, line: Line, place: Place, shown: Announced) {
-  outcome = line.pair.changed(place, shown.price)
+fn confirm_in_order(store_id: Text, line: Line, place: Place) {
+  outcome = line.pair.changed(place, line.latest.price)
   if outcome.overcharge() > line.pair.overcharge() {
     other = if place is :label { "register" } else { "shelf label" }
     is_done_already = await dialog.confirm(
@@ -130,10 +139,26 @@ fn confirm_in_order(store_id: Text, line: Line, place: Place, shown: Announced) 
     if not is_done_already { return }
   }
 
-  await record(store_id, line, place, shown)
+  await record_step(store_id, line, place)
 }
 
-fn record(store_id: Text, line: Line, place: Place, shown: Announced) {
+// app.stet claims that this follows a warning whenever one is owed.
+pub fn record_step(store_id: Text, line: Line, place: Place) {
+  claim before Server.checklist.confirm(_, _, step, number) {
+    step == place and number == line.latest.number
+  }
+
+  await record(store_id, line, place, line.latest)
+}
+
+pub fn record(store_id: Text, line: Line, place: Place, shown: Announced) {
+  claim before Server.checklist.confirm(at_store, product_id, recorded, number) {
+    at_store == store_id
+      and product_id == line.product_id
+      and recorded == place
+      and number == shown.number
+  }
+
   await Server.checklist.confirm(store_id, line.product_id, place, shown.number)
   toasts.show("{line.name}: {place.name} recorded at {dollars(shown.price)}", kind: :success)
 }
