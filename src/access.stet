@@ -11,6 +11,11 @@ pub fn is_team(user: User) -> Bool { user.role >= Role.pricing.rank }
 
 // The pricing team places store staff, and an admin places anyone, themselves included.
 pub fn may_place(user_id: Str, rank: Int, person_id: Str, person_rank: Int) -> Bool {
+  claim if rank == Role.admin.rank { result }
+  claim if rank == Role.pricing.rank and person_rank >= Role.worker.rank {
+    result == (person_rank == Role.worker.rank and person_id != user_id)
+  }
+
   rank >= Role.admin.rank or (person_rank < rank and person_id != user_id)
 }
 

@@ -78,6 +78,10 @@ export mutation place(
 }
 
 fn put_in_store(edit db: State, tx: Tx, staff: Staff, id: Str, store_id: Text?) {
+  claim if succeeds and tx.role == Role.pricing.rank {
+    tx.members.get(id) is some(person) and person.role <= Role.worker.rank
+  }
+
   member = tx.members.get(id) else fail calls.not_found("That person has been removed.")
   if not access.may_place(tx.user_id, tx.role, id, member.role) {
     fail calls.forbidden("Only an admin can place someone who isn't store staff.")
@@ -109,6 +113,8 @@ data Invitation { name: UserName, email: Text, role: Role, store_id: Text? }
 
 Invitation is backend.Change {
   fn save(self, staff: Staff, edit db: State, edit tx: Tx) {
+    claim if succeeds { @role is :worker or staff.role >= Role.admin.rank }
+
     if @role is not :worker { roles.check_at_least(staff.role, :admin) }
     member = password_reset.invite(edit tx, @email, members.as_staff(staff), database)
     members.set_role(edit tx, member.id, @role.rank, members.as_staff(staff), database)
@@ -125,6 +131,8 @@ export mutation withdraw(staff: Staff, edit db: State, edit tx: Tx, id: Text) {
 }
 
 export mutation set_role(staff: Staff, edit _db: State, edit tx: Tx, id: Text, role: Role) {
+  claim if succeeds { staff.role >= Role.admin.rank }
+
   roles.check_at_least(staff.role, :admin)
   members.set_role(edit tx, id, role.rank, members.as_staff(staff), database)
 }

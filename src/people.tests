@@ -89,14 +89,31 @@ test "only an admin places someone who isn't store staff" with scenarios {
     group = small_group()
     ((pat, pat_id), (ann, ann_id)) = (invited("pat", :pricing), invited("ann"))
     to_harbor = Edit.of(none, some(group.harbor))
-    for id in [copy pat_id, id_of(pat, "admin")] {
+    for id in [copy pat_id, invited("sam", :pricing).1, id_of(pat, "admin")] {
       expect pat.send(Server.people.place(id, to_harbor)) fails e and e.kind is :forbidden
     }
 
     expect ann.send(Server.people.place(ann_id, to_harbor)) fails e and e.kind is :forbidden
     expect pat.send(Server.people.place(ann_id, Edit.of(none, some("nowhere")))) fails e
       and e.kind is :not_found
+    expect pat.send(Server.people.list()).filter(it => it.may_place).map(it => it.name) == ["ann"]
     _ = group.admin.send(Server.people.place(pat_id, to_harbor))
+  })
+}
+
+test "the pricing team can't use an invitation to move or demote someone" with scenarios {
+  play(() => {
+    (group, (pat, _), _) = (small_group(), invited("pat", :pricing), invited("ann"))
+    group.admin.send(Server.people.invite("sam", "sam@example.com", :pricing, none))
+    everyone = pat.send(Server.people.list())
+    for name in ["pat", "ann", "sam", "admin"] {
+      expect pat.send(
+        Server.people.invite("Al", "{name}@example.com", :worker, group.harbor)
+      ) fails _
+    }
+
+    expect pat.send(Server.people.withdraw(id_of(pat, "sam"))) fails e and e.kind is :forbidden
+    expect pat.send(Server.people.list()) == everyone
   })
 }
 

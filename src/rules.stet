@@ -11,17 +11,29 @@ pub State is saved_state.Stored {
     // A new table won't compile until it's listed here.
     State { names, placements, stores, products, announcements, shelves, confirmations } = after
     is_team = tx.role >= Role.pricing.rank
+    is_admin = tx.role >= Role.admin.rank
 
     only_own_name = names.all_changes(before.names, (member_id, _, _) => member_id == tx.user_id)
     tx.guard_rule("only the pricing team can set someone else's name", only_own_name or is_team)
 
     team_places_people = placements.all_changes(before.placements, (user_id, _, _) => {
-      is_team and (user_id != tx.user_id or tx.role >= Role.admin.rank)
+      is_team and (user_id != tx.user_id or is_admin)
     })
 
     kept_placements =
       tx.keeps_rule("nobody but an admin chooses their own store", team_places_people)
     proved require kept_placements
+
+    // Someone whose invitation has just been withdrawn is no longer a member.
+    team_places_workers = placements.all_changes(before.placements, (user_id, _, _) => {
+      is_admin or (tx.members.get(user_id)?.role else Role.worker.rank) == Role.worker.rank
+    })
+
+    tx.guard_rule("only an admin places someone who isn't store staff", team_places_workers)
+
+    // An invitation from the pricing team sets the lowest role, which gives nothing.
+    admin_gives_roles = is_admin or tx.members.new_roles().all(it => it.role == Role.worker.rank)
+    tx.guard_rule("only an admin gives roles", admin_gives_roles)
 
     team_keeps_stores =
       stores.all_changes(before.stores, (_, _, row) => is_team and row is not none)

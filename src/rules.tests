@@ -84,6 +84,29 @@ test "nobody but an admin chooses their own store" {
   expect broken_by("bo", :worker, db => db.placements.put(each("bo", "cy"), "harbor")) == rule
 }
 
+// The same for an edit that's given the id of a new member, who has `their_role`.
+fn broken_for_member(role: Role, their_role: Role, make_edit: fn(edit State, Str)) -> Text? {
+  before = sample_state()
+  var after = copy before, tx = saved_state.fake_tx("pat", start, role.rank)
+  id = members.add_account(edit tx, "sam@example.com", members.no_password(), database).id
+  members.set_role(edit tx, id, their_role.rank, members.allowed_by_app(), database)
+  make_edit(edit after, id)
+  saved_state.run_rules(before, after, edit tx)
+  tx.broken_rule.map(rule => "{rule.text()}")
+}
+
+test "only an admin places someone who isn't store staff" {
+  expect broken_for_member(:pricing, :worker, (db, id) => db.placements.put(id, "harbor")) is none
+  expect broken_for_member(:admin, :pricing, (db, id) => db.placements.put(id, "harbor")) is none
+  expect broken_for_member(:pricing, :pricing, (db, id) => db.placements.put(id, "harbor"))
+    == "only an admin places someone who isn't store staff"
+}
+
+test "only an admin gives roles" {
+  expect broken_for_member(:admin, each(:pricing, :admin), (_, _) => {}) is none
+  expect broken_for_member(:pricing, :pricing, (_, _) => {}) == "only an admin gives roles"
+}
+
 test "only the pricing team adds or changes a store" {
   rule = "only the pricing team adds or changes a store"
   renamed = Store { name: "Quay" }
