@@ -37,7 +37,7 @@ The brief leaves these open. Each has the answer that the app goes by today.
 - If the new price lies between a low label and a high register, no one step ends the overcharge, and the register comes down first.
 - If a price goes back to what a store still has, its checklist shows the change as called off, until the new deadline.
 - A checklist has overcharges first, then late changes, then the rest, each by aisle. The overview orders flagged stores by their biggest overcharge, and late ones by their oldest deadline.
-- A closed store is never late, and a discontinued product can't be given a new price. Neither can be deleted. A store that reopens is led to the latest prices.
+- A closed store is never late, and a discontinued product can't be given a new price. Neither can be deleted. A store that reopens is led to the latest prices. A price that's announced while it's closed gives it the new deadline, even if it had missed the one before.
 - No two stores have the same name, and no two products the same code, ignoring case and extra spaces.
 - A pasted list has up to 1,000 rows, and is saved whole or not at all. A row with an unknown code and a name adds a product. For a known code, the name and aisle are ignored.
 - Each person is placed in at most one store.

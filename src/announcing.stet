@@ -67,7 +67,8 @@ pub fn save(edit db: State, user: User, id: Str, announcement: Announcement) {
   for store_id in db.stores.all().keys() {
     invariant state.keeps_pairs(old db.shelves, db.shelves)
 
-    shelf = access.shelf(db, user, store_id, id)
-    db.shelves.put((store_id, id), Private(store_id, shelf.after_announcement(price, due, at)))
+    is_closed = access.store(db, user, store_id).is_closed
+    shelf = access.shelf(db, user, store_id, id).after_announcement(price, due, at, is_closed)
+    db.shelves.put((store_id, id), Private(store_id, shelf))
   }
 }

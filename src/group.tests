@@ -4,11 +4,12 @@ import server/scenarios { TestClient }
 import ../share/prices { Place, Price }
 import ./account { signed_in }
 import ./announcing
+import ./board
 import ./checklist
 import ./people { invited }
 import ./products
 import ./state { Details }
-import ./stores
+import ./stores { StoreDetails }
 import ./rollout
 
 pub data Group { admin: TestClient, harbor: Text, mill_road: Text, milk: Text, coffee: Text }
@@ -37,6 +38,13 @@ pub fn Group.announce(
   due = Clock.now() + within
   @admin.send(Server.announcing.announce(product_id, calls.Seen.of(latest), price, due, note))
   latest.number + 1
+}
+
+pub fn Group.set_closed(self, store_id: Str, is_closed: Bool) {
+  standing = @admin.send(Server.board.standings()).first_where(it => it.id == store_id)
+  was = standing?.store else panic("there's no such store")
+  change = calls.Edit.of(was, StoreDetails { ..was, is_closed })
+  _ = @admin.send(Server.stores.update(store_id, change))
 }
 
 pub data Worker { client: TestClient, id: Text, store_id: Text }

@@ -34,19 +34,26 @@ pub fn Shelf.status(self, now: Moment) -> Status {
   if @is_late(now) { :late } else { :under_way }
 }
 
-pub fn Shelf.after_announcement(self, price: Price, due: Moment, now: Moment) -> Shelf {
+// `is_closed` is about the store, which can't have missed a deadline while it's closed.
+pub fn Shelf.after_announcement(
+  self,
+  price: Price,
+  due: Moment,
+  now: Moment,
+  is_closed: Bool = false,
+) -> Shelf {
   claim result.target == price and result.pair == @pair
   claim result.confirmations == @confirmations
 
   // A new deadline doesn't excuse a store that missed the last one, or catch out one that didn't.
-  claim if @is_late(now) and not result.is_done() { result.is_late(now) }
-  claim if not @is_late(now) { result.due == due }
+  spec has_missed = not is_closed and now > @due and @status(now) is not :done
+  claim result.due == if has_missed and not result.is_done() { @due } else { due }
 
   is_called_off = @pair == Pair.both(price)
   Shelf {
     ..self,
     target: price,
-    due: if @is_late(now) and not is_called_off { @due } else { due },
+    due: if @is_late(now) and not is_closed and not is_called_off { @due } else { due },
     is_called_off,
     skipped: if @is_done() { 0 } else { @skipped + 1 },
   }

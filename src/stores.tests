@@ -1,5 +1,5 @@
 import test_tabs { css }
-import server/scenarios
+import server/scenarios { wait }
 import ./account { joined, signed_in }
 import ./group { small_group, worker_at }
 import ./main { play }
@@ -69,5 +69,19 @@ test "a closed store has nothing to do, but its overcharge stays flagged until i
       and e.kind is :forbidden
     _ = group.admin.send(Server.stores.update(group.harbor, reopening))
     expect ann.to_do() == ["Coffee 9.00/9.00 to 8.00 under_way"]
+  })
+}
+
+test "a deadline that passed while a store was closed doesn't outlast a newer announcement" {
+  play(() => {
+    group = small_group()
+    (ann, bo) = (worker_at(group.harbor, "ann"), worker_at(group.mill_road, "bo"))
+    group.set_closed(group.harbor, true)
+    _ = group.announce(group.milk, 4.00, within: 1m)
+    wait(2m)
+    _ = group.announce(group.milk, 3.50)
+    group.set_closed(group.harbor, false)
+    expect ann.to_do() == ["Milk 3.00/3.00 to 3.50 under_way"]
+    expect bo.to_do() == ["Milk 3.00/3.00 to 3.50 late"]
   })
 }
