@@ -47,6 +47,12 @@ pub fn Group.set_closed(self, store_id: Str, is_closed: Bool) {
   _ = @admin.send(Server.stores.update(store_id, change))
 }
 
+pub fn Group.set_discontinued(self, product_id: Str, is_discontinued: Bool) {
+  was = @admin.send(Server.rollout.of_product(product_id)).details
+  change = calls.Edit.of(was, Details { ..was, is_discontinued })
+  _ = @admin.send(Server.products.update(product_id, change))
+}
+
 pub data Worker { client: TestClient, id: Text, store_id: Text }
 
 pub fn worker_at(store_id: Str, name: Str) -> Worker {

@@ -4,7 +4,7 @@ import calls { Seen }
 import csv
 import fields
 import server/backend { Staff, Tx, User }
-import ../share/prices { Dollars, Price, read_price }
+import ../share/prices { Price, read_price }
 import ./announcing
 import ./lines { Announced }
 import ./products
@@ -97,10 +97,12 @@ fn read_rows(text: Str) -> List<List<Text>> {
 
 fn cell(cells: [Text], column: Int) -> Str { (cells.get(column) else "").trim() }
 
-// A comma in a typed price splits it, as in "101, 3,50". That mustn't be announced as $3.00.
+// A comma in a typed price splits it, as in "101, 3,50". That mustn't be announced as $3.00. A
+// price that has its cents is whole, so a number after it is a name.
 fn price_cell(cells: [Text]) -> Text {
-  if Dollars.read(cell(cells, 2)) is none { return cell(cells, 1) }
-  "{cell(cells, 1)},{cell(cells, 2)}"
+  (price, next) = (cell(cells, 1), cell(cells, 2))
+  is_number = not next.is_empty() and next.bytes.all(c => c is '0'..='9' | '.' | '$')
+  if is_number and not price.has('.') { "{price},{next}" } else { price }
 }
 
 fn plan_row(db: State, number: Int, cells: [Text]) -> PlannedRow {

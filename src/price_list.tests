@@ -64,8 +64,19 @@ test "each mistake is pointed out, and a list that has one saves nothing" {
 
 test "a decimal comma isn't read as a whole number of dollars" {
   play(() => {
-    tab = pasted(small_group(), each("101, 3,50", "101\t3,50", "101,1,299.00"))
-    expect tab.texts(css(".stats dd")) == ["0", "0", "0", "1"]
+    text = each("101, 3,50", "101\t3,50", "101,1,299.00", "101, 3,50$", "101, 1,299.999")
+    expect pasted(small_group(), text).texts(css(".stats dd")) == ["0", "0", "0", "1"]
+  })
+}
+
+test "a name may be a number, or begin with one" {
+  play(() => {
+    text = "101, 3.50, 1664\n303, 2.50, 1664\n404, 4, 2% milk".replace(", ", each(", ", "\t"))
+    expect table_rows(pasted(small_group(), text)) == [
+      "101 | Milk | $3.00 → $3.50 Up $0.50 (17%) | 1",
+      "303 | 1664 | New, at $2.50 | 2",
+      "404 | 2% milk | New, at $4.00 | 3",
+    ]
   })
 }
 
@@ -76,6 +87,15 @@ test "a list that's empty or too long is refused" {
       and e.message == "Paste at least one row."
     expect admin.send(Server.price_list.review("1, 2\n".repeat(1_001))) fails e
       and e.message == "Paste up to 1,000 rows at a time."
+  })
+}
+
+test "a list can't give a discontinued product a price" {
+  play(() => {
+    group = small_group()
+    group.set_discontinued(group.milk, true)
+    tab = pasted(group, "101, 3.50")
+    expect tab.texts(css("tbody .danger")) == ["This product has been discontinued."]
   })
 }
 
