@@ -21,6 +21,10 @@ export mutation announce(
   due: Moment,
   note: Note,
 ) {
+  claim if succeeds {
+    db.announced_price(id) == price and (old db).announced_price(id) != price
+  }
+
   check_deadline(due, tx.now)
   product = access.product(db, id)
   latest = Announced(db, id, product)
@@ -54,6 +58,8 @@ pub fn check_deadline(due: Moment, now: Moment) {
 
 pub fn save(edit db: State, user: User, id: Str, announcement: Announcement) {
   claim state.keeps_pairs(old db.shelves, db.shelves)
+  claim if succeeds and (old db).leads_to_latest() { db.leads_to_latest() }
+  claim if succeeds { db.announced_price(id) == announcement.price }
 
   product = access.product(db, id)
   if product.details.is_discontinued {
@@ -64,8 +70,10 @@ pub fn save(edit db: State, user: User, id: Str, announcement: Announcement) {
   db.announcements.insert((id, product.latest + 1), announcement)
 
   Announcement { price, due, at, .. } = announcement
-  for store_id in db.stores.all().keys() {
+  store_ids = db.stores.all().keys()
+  for done, store_id in store_ids {
     invariant state.keeps_pairs(old db.shelves, db.shelves)
+    invariant db.has_led_just(old db.shelves, store_ids[..done], id)
 
     is_closed = access.store(db, user, store_id).is_closed
     shelf = access.shelf(db, user, store_id, id).after_announcement(price, due, at, is_closed)

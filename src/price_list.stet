@@ -47,6 +47,7 @@ export mutation announce(
   spec at_first = db.shelves
   for row in rows {
     invariant state.keeps_pairs(at_first, db.shelves)
+    invariant if (old db).leads_to_latest() { db.leads_to_latest() }
 
     :change(id, _, price) = row.effect else continue
     announcement = Announcement { price, due, note, by: tx.user_id, at: tx.now }
@@ -56,6 +57,7 @@ export mutation announce(
   spec after_changes = db.shelves
   for row in rows {
     invariant state.only_adds_finished(after_changes, db.shelves)
+    invariant if (old db).leads_to_latest() { db.leads_to_latest() }
 
     :new_product(details, price) = row.effect else continue
     _ = products.save_new(edit db, edit tx, details, price)

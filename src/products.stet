@@ -68,14 +68,18 @@ export mutation add(_: Staff, edit db: State, edit tx: Tx, details: Details, pri
 
 pub fn save_new(edit db: State, edit tx: Tx, details: Details, price: Price) -> Text {
   claim state.only_adds_finished(old db.shelves, db.shelves)
+  claim if succeeds and (old db).leads_to_latest() { db.leads_to_latest() }
+  claim if succeeds { db.announced_price(result) == price }
 
   id = tx.new_id()
   check_code_is_free(db, id, details.code)
   db.products.insert(id, Product { details, latest: 0 })
   opening = Announcement { price, due: tx.now, note: "", by: tx.user_id, at: tx.now }
   db.announcements.insert((id, 0), opening)
-  for store_id in db.stores.all().keys() {
+  store_ids = db.stores.all().keys()
+  for done, store_id in store_ids {
     invariant state.only_adds_finished(old db.shelves, db.shelves)
+    invariant db.has_led_just(old db.shelves, store_ids[..done], id)
 
     db.shelves.insert((store_id, id), Private(store_id, Shelf.starting_at(price, tx.now)))
   }

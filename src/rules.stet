@@ -92,6 +92,11 @@ pub State is saved_state.Stored {
       pairs_follow and each_takes_effect,
     )
     proved require kept_pairs
+
+    // `invariants` checks this at run time too, which covers rows that another release saved.
+    if not tx.skips_proof {
+      proved require if before.leads_to_latest() { after.leads_to_latest() }
+    }
   }
 
   // These are checked after every change too, and on all the rows when a new release starts.
@@ -145,6 +150,50 @@ fn State.shelf(self, store_id: Str, product_id: Str) -> Shelf? {
 // This is none for a row that's filed under one store and owned by another, which fails its rule.
 fn inside<T: Copy + Owned>(store_id: Str, row: Private<T>?) -> T? {
   (try row).read(private_rows.read_as(store_id))
+}
+
+// Every store is led to each product's latest price. A new server starts that way, and `rules` has
+// it proved that every change keeps it so.
+pub spec fn State.leads_to_latest(self) -> Bool {
+  @knows_latest() and every store_id: Text {
+    every product_id: Text { @is_led(store_id, product_id) }
+  }
+}
+
+pub proof fn a_new_server_leads_to_latest() { claim State {}.leads_to_latest() }
+
+// Each product's `latest` is one of its announcements, and it has none that's newer.
+pub spec fn State.knows_latest(self) -> Bool {
+  (every id: Text {
+    @products.row(id) is none or @announced_price(id) is not none
+  })
+    and every key: (Text, Int) {
+      @announcements.row(key) is none
+        or (@products.row(key.0) is some(product) and key.1 <= product.latest)
+    }
+}
+
+// There's a shelf just where there's a store and a product, and its target is the latest price.
+pub spec fn State.is_led(self, store_id: Str, product_id: Str) -> Bool {
+  row = @shelves.row((store_id, product_id))
+  if @stores.row(store_id) is none or @products.row(product_id) is none { return row is none }
+  inside(store_id, row) is some(shelf) and @announced_price(product_id) == shelf.target
+}
+
+pub spec fn State.announced_price(self, product_id: Str) -> Price? {
+  product = try @products.row(product_id)
+  @announcements.row((product_id, product.latest))?.price
+}
+
+// What a loop over stores has done so far, for the proof of `leads_to_latest`.
+pub spec fn State.has_led_just(self, before: Shelves, store_ids: [Text], product_id: Str) -> Bool {
+  every key: (Text, Text) {
+    if store_ids.has(key.0) and key.1 == product_id {
+      @is_led(key.0, key.1)
+    } else {
+      @shelves.row(key) == before.row(key)
+    }
+  }
 }
 
 // These two say what a loop over shelves has done so far, for the proof of `pairs_follow`.

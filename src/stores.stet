@@ -20,14 +20,24 @@ export query list(_: Staff, db: State) -> List<ListedStore> {
 
 // A new store starts with the latest prices on its labels and in its registers.
 export mutation add(_: Staff, edit db: State, edit tx: Tx, name: Name) -> Text {
+  claim if succeeds and (old db).leads_to_latest() { db.leads_to_latest() }
+
   id = tx.new_id()
   check_name_is_free(db, id, name)
   db.stores.insert(id, Store { name })
   spec earlier = db.shelves
-  for product_id, product in db.products.all().to_map() {
+  product_ids = db.products.all().keys()
+  for done, product_id in product_ids {
     invariant state.only_adds_finished(earlier, db.shelves)
+    invariant every key: (Text, Text) {
+      if key.0 == id and product_ids[..done].has(key.1) {
+        db.is_led(key.0, key.1)
+      } else {
+        db.shelves.row(key) == earlier.row(key)
+      }
+    }
 
-    latest = db.latest_announcement(product_id, product)
+    latest = db.latest_announcement(product_id, access.product(db, product_id))
     db.shelves.insert((id, product_id), Private(id, Shelf.starting_at(latest.price, latest.due)))
   }
 
