@@ -56,6 +56,8 @@ pub fn product(db: State, id: Str) -> Product {
 }
 
 pub fn shelf(db: State, user: User, store_id: Str, product_id: Str) -> Shelf {
+  claim if succeeds { db.saved_shelf(store_id, product_id) == result }
+
   _ = store(db, user, store_id)
   stored =
     db.shelves.get((store_id, product_id)) else fail calls.not_found("There's no such product.")
@@ -66,14 +68,23 @@ pub fn shelf(db: State, user: User, store_id: Str, product_id: Str) -> Shelf {
 // The shelves in a store that have a step left, each with its product's id.
 pub fn unfinished_shelves(db: State, user: User, store_id: Str) -> List<(Text, Shelf)> {
   claim if succeeds {
-    db.has_overcharge(store_id) == any it in result { it.1.pair.register > it.1.pair.label }
+    every it in result {
+      db.has_step_left(store_id, it.0) and db.saved_shelf(store_id, it.0) == it.1
+    }
+  }
+
+  claim if succeeds {
+    every product_id: Text {
+      not db.has_step_left(store_id, product_id) or any it in result { it.0 == product_id }
+    }
   }
 
   rows = db.shelves.all_with_key(it => it.unfinished_in_store, store_id).to_list()
 
-  // An overcharging shelf is never done, so the index has them all.
+  // A shelf with a step left is never done, so the index has them all.
   prove every product_id: Text {
-    if db.shelves.row((store_id, product_id)) is some(row) and state.is_over(state.pair_in(row)) {
+    if db.shelves.row((store_id, product_id)) is some(row)
+        and db.has_step_left(store_id, product_id) {
       rows.has(((store_id, product_id), row))
     }
   }
@@ -88,14 +99,39 @@ pub fn called_off_shelves(
   store_id: Str,
   now: Moment,
 ) -> List<(Text, Shelf)> {
-  rows = db.shelves.all_by(it => it.called_off_in_store).under(store_id).from((store_id, now))
-  tracked(db, user, rows.to_list())
+  claim if succeeds {
+    every it in result {
+      db.saved_shelf(store_id, it.0) == it.1
+        and it.1.is_called_off
+        and db.is_tracked(store_id, it.0, it.1)
+    }
+  }
+
+  in_store = db.shelves.all_by(it => it.called_off_in_store).under(store_id)
+  rows = in_store.from((store_id, now)).to_list()
+  prove every it in rows { db.shelves.row(it.0) == it.1 }
+  prove every it in rows {
+    it.0.0 == store_id and state.shelf_in(it.1)?.is_called_off == true
+  }
+
+  tracked(db, user, rows)
 }
 
 fn tracked(db: State, user: User, rows: [((Text, Text), Private<Shelf>)]) -> List<(Text, Shelf)> {
   claim if succeeds {
-    (any it in result { it.1.pair.register > it.1.pair.label })
-      == any it in rows { state.is_over(state.pair_in(it.1)) }
+    every it in result {
+      any row in rows {
+        row.0.1 == it.0 and state.shelf_in(row.1) == it.1 and db.is_tracked(row.0.0, it.0, it.1)
+      }
+    }
+  }
+
+  claim if succeeds {
+    every row in rows {
+      if state.shelf_in(row.1) is some(inside) and db.is_tracked(row.0.0, row.0.1, inside) {
+        result.has((row.0.1, inside))
+      }
+    }
   }
 
   var found = List<(Text, Shelf)>()

@@ -10,9 +10,28 @@ import ./state { Confirmation, State }
 
 pub data Checklist { store_id: Text, store: Text, may_confirm: Bool, lines: List<Line> }
 
+// Whether this is the store's checklist. It has every product with a step left, no others but
+// those that were called off, and the most urgent first.
+pub spec fn Checklist.is_true_of(self, db: State, store_id: Str, now: Moment) -> Bool {
+  @store_id == store_id
+    and (every product_id: Text {
+      not db.has_step_left(store_id, product_id) or any it in @lines { it.product_id == product_id }
+    })
+    and (every it in @lines {
+      it.is_true_of(db, store_id, now)
+        and (db.has_step_left(store_id, it.product_id)
+          or db.saved_shelf(store_id, it.product_id)?.is_called_off == true)
+    })
+    and every later in 0..@lines.size {
+      every earlier in 0..later { Int(@lines[earlier].status) <= Int(@lines[later].status) }
+    }
+}
+
 // The most urgent lines come first, and the rest follow the aisles. A change that was called off
 // stays listed for a while, since someone may have begun it.
 pub fn Checklist.new(db: State, user: User, store_id: Str, now: Moment) -> Checklist {
+  claim if succeeds { result.is_true_of(db, store_id, now) }
+
   store = access.store(db, user, store_id)
   listed = access.unfinished_shelves(db, user, store_id)
     + access.called_off_shelves(db, user, store_id, now)
@@ -29,6 +48,8 @@ pub fn Checklist.new(db: State, user: User, store_id: Str, now: Moment) -> Check
 }
 
 export query of_store(user: User, db: State, now: Now, store_id: Text) -> Checklist {
+  claim if succeeds { result.is_true_of(db, store_id, now) }
+
   Checklist(db, user, store_id, now)
 }
 
@@ -57,6 +78,8 @@ export mutation confirm(
       and (old db).shelves.row((store_id, product_id)) is not none
       and (old db).announcements.row((product_id, announcement)) is not none)
 
+  claim if succeeds and (old db).leads_to_latest() { db.leads_to_latest() }
+
   access.check_may_confirm(db, user, store_id)
   was = access.shelf(db, user, store_id, product_id)
   price = db.announcements.get((product_id, announcement))?.price
@@ -70,6 +93,10 @@ export mutation confirm(
     outcome: shelf.pair,
     by: tx.user_id,
     at: tx.now,
+  }
+
+  prove if db.leads_to_latest() {
+    db.is_led(store_id, product_id) and db.announced_price(product_id) == shelf.target
   }
 
   db.shelves.put((store_id, product_id), Private(store_id, shelf))

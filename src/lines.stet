@@ -30,12 +30,30 @@ pub data Line {
 
 pub Line is fields.Fields
 
+// Whether a line says what's saved for that store: its last confirmed prices, the product's latest
+// price with the number that confirms it, and the status that follows from them.
+pub spec fn Line.is_true_of(self, db: State, store_id: Str, now: Moment) -> Bool {
+  db.saved_shelf(store_id, @product_id) is some(shelf) and @describes(db, shelf, now)
+}
+
+pub spec fn Line.describes(self, db: State, shelf: Shelf, now: Moment) -> Bool {
+  @pair == shelf.pair
+    and @due == shelf.due
+    and db.products.row(@product_id) is some(product)
+    and (@name, @code) == (product.details.name, product.details.code)
+    and @latest.number == product.latest
+    and db.announced_price(@product_id) == @latest.price
+    and @status == state.status_for(shelf.pair, shelf.target, shelf.due, now)
+}
+
 pub fn Line.new(db: State, product_id: Str, shelf: Shelf, now: Moment) -> Line {
   claim if succeeds {
     (result.status is :overcharging) == (shelf.pair.register > shelf.pair.label)
   }
 
-  claim if succeeds { result.pair == shelf.pair }
+  claim if succeeds {
+    result.product_id == product_id and result.describes(db, shelf, now)
+  }
 
   product = access.product(db, product_id)
   Line {

@@ -217,16 +217,3 @@ pub spec fn keeps_pairs(before: Shelves, after: Shelves) -> Bool {
         and shelf.confirmations == was.confirmations)
   }
 }
-
-// For claims elsewhere, which can't look inside a private row themselves.
-pub spec fn State.last_confirmed(self, store_id: Str, product_id: Str) -> Pair? {
-  pair_in(try @shelves.row((store_id, product_id)))
-}
-
-pub spec fn pair_in(row: Private<Shelf>) -> Pair? { inside(row.owner, some(row))?.pair }
-
-pub spec fn is_over(pair: Pair?) -> Bool { pair is some(found) and found.register > found.label }
-
-pub spec fn State.has_overcharge(self, store_id: Str) -> Bool {
-  any product_id: Text { is_over(@last_confirmed(store_id, product_id)) }
-}

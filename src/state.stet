@@ -1,6 +1,7 @@
 // What the server saves. Rows are held in memory, and each change is synced to a log on disk before
 // the reply is sent. rules.stet has the rules that every change has to follow.
 part rules
+part facts
 
 import unicode
 import server/members
@@ -9,7 +10,7 @@ import server/saved_state
 import server/store
 import ../share/prices { Pair, Place, Price }
 import ./roles { Role }
-import ./shelves { Shelf }
+import ./shelves { Shelf, Status }
 
 // A form shows the message that follows each `where`.
 pub type Name = Text
@@ -112,7 +113,7 @@ pub fn State.latest_announcement(self, product_id: Str, product: Product) -> Ann
 
 // Nobody is chased about a closed store or a discontinued product, but neither hides an overcharge.
 pub fn State.is_tracked(self, store_id: Str, product_id: Str, shelf: Shelf) -> Bool {
-  claim if shelf.pair.register > shelf.pair.label { result }
+  claim result == (is_over(shelf.pair) or @sells(store_id, product_id))
 
   shelf.pair.is_overcharging()
     or (@stores.get(store_id)?.is_closed == false

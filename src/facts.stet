@@ -1,0 +1,49 @@
+// What the saved rows say, in the words of NOTES.md. The claims about queries and mutations are
+// stated in these terms. None of it runs, or calls the code that it's used to judge.
+part of state
+
+pub spec fn shelf_in(row: Private<Shelf>) -> Shelf? { inside(row.owner, some(row)) }
+
+pub spec fn State.saved_shelf(self, store_id: Str, product_id: Str) -> Shelf? {
+  shelf_in(try @shelves.row((store_id, product_id)))
+}
+
+pub spec fn State.last_confirmed(self, store_id: Str, product_id: Str) -> Pair? {
+  @saved_shelf(store_id, product_id)?.pair
+}
+
+pub spec fn is_over(pair: Pair?) -> Bool { pair is some(found) and found.register > found.label }
+
+pub spec fn State.has_overcharge(self, store_id: Str) -> Bool {
+  any product_id: Text { is_over(@last_confirmed(store_id, product_id)) }
+}
+
+// Whether the store is open and the product hasn't been discontinued.
+pub spec fn State.sells(self, store_id: Str, product_id: Str) -> Bool {
+  @stores.row(store_id) is some(store)
+    and not store.is_closed
+    and @products.row(product_id) is some(product)
+    and not product.details.is_discontinued
+}
+
+// Whether a store is asked to change something. `leads_to_latest` says what the target is.
+pub spec fn State.has_step_left(self, store_id: Str, product_id: Str) -> Bool {
+  shelf = @saved_shelf(store_id, product_id) else return false
+  is_over(shelf.pair)
+    or (@sells(store_id, product_id)
+      and (shelf.pair.label != shelf.target or shelf.pair.register != shelf.target))
+}
+
+pub proof fn a_step_is_left_until_the_latest_price(db: State, store_id: Str, product_id: Str) {
+  require db.leads_to_latest() and db.sells(store_id, product_id)
+
+  claim db.announced_price(product_id) is some(price)
+    and db.last_confirmed(store_id, product_id) is some(pair)
+    and db.has_step_left(store_id, product_id) == (pair.label != price or pair.register != price)
+}
+
+pub spec fn status_for(pair: Pair, target: Price, due: Moment, now: Moment) -> Status {
+  if pair.register > pair.label { return :overcharging }
+  if pair.label == target and pair.register == target { return :done }
+  if now > due { :late } else { :under_way }
+}
