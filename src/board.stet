@@ -12,6 +12,8 @@ pub data Tally { overcharging: Int = 0, late: Int = 0, under_way: Int = 0 }
 
 pub fn Tally.of(shelves: [(Text, Shelf)], now: Moment) -> Tally {
   claim result.overcharging == shelves.count(it => it.1.pair.register > it.1.pair.label)
+  claim result.late == shelves.count(it => it.1.status(now) is :late)
+  claim result.under_way == shelves.count(it => it.1.status(now) is :under_way)
 
   var tally = Tally {}
   for (_, shelf) in shelves { tally.add(shelf.status(now)) }
@@ -46,34 +48,54 @@ pub Standing is fields.Fields
 
 const lines_for_each_store = 4
 
+// Whether this is the overview. It has every store, each with the status that its shelves give it,
+// and possible overcharges come first and late stores next.
+pub spec fn is_the_board(listed: [Standing], db: State, now: Moment) -> Bool {
+  (every id: Text {
+    db.stores.row(id) is none or any it in listed { it.id == id }
+  })
+    and (every it in listed { it.is_true_of(db, now) })
+    and is_most_urgent_first(listed)
+}
+
+pub spec fn Standing.is_true_of(self, db: State, now: Moment) -> Bool {
+  (@status is :overcharging) == db.has_overcharge(@id)
+    and @status == db.store_status(@id, now)
+    and every line in @worst_lines { line.is_true_of(db, @id, now) and line.status == @status }
+}
+
+pub spec fn is_most_urgent_first(listed: [Standing]) -> Bool {
+  every later in 0..listed.size {
+    every earlier in 0..later {
+      (listed[later].status is not :overcharging or listed[earlier].status is :overcharging)
+        and (listed[later].status is not :late or listed[earlier].status is :overcharging | :late)
+    }
+  }
+}
+
 export query standings(staff: Staff, db: State, now: Now) -> List<Standing> {
+  claim if succeeds { is_the_board(result, db, now) }
+
   all_standings(db, User.of_staff(staff), now)
 }
 
 pub fn all_standings(db: State, user: User, now: Moment) -> List<Standing> {
-  claim if succeeds {
-    every it in result { (it.status is :overcharging) == db.has_overcharge(it.id) }
-  }
-
-  // No store is left off the board.
-  claim if succeeds {
-    every id: Text {
-      db.stores.row(id) is none or any it in result { it.id == id }
-    }
-  }
+  claim if succeeds { is_the_board(result, db, now) }
 
   by_name = db.stores.all_by(it => it.name).keys()
   most_urgent_first(by_name.map(id => standing(db, user, id, now)))
 }
 
 fn standing(db: State, user: User, id: Str, now: Moment) -> Standing {
-  claim if succeeds { result.id == id }
-  claim if succeeds { (result.status is :overcharging) == db.has_overcharge(id) }
+  claim if succeeds { result.id == id and result.is_true_of(db, now) }
 
   store = StoreDetails(access.store(db, user, id))
   shelves = access.unfinished_shelves(db, user, id)
   tally = Tally.of(shelves, now)
   status = tally.worst()
+  prove (tally.overcharging > 0) == db.has_overcharge(id)
+  prove (tally.late > 0) == db.has_any(id, :late, now)
+  prove (tally.under_way > 0) == db.has_any(id, :under_way, now)
 
   var worst = shelves.filter(it => it.1.status(now) == status)
   worst.sort_by(it => (-it.1.pair.overcharge().units, it.1.due))
@@ -84,12 +106,7 @@ fn standing(db: State, user: User, id: Str, now: Moment) -> Standing {
 // Within a status, the biggest overcharge comes first, and then the oldest deadline.
 fn most_urgent_first(stores: [Standing]) -> List<Standing> {
   claim is_permutation(result, stores)
-  claim every later in 0..result.size {
-    every earlier in 0..later {
-      (result[later].status is not :overcharging or result[earlier].status is :overcharging)
-        and (result[later].status is not :late or result[earlier].status is :overcharging | :late)
-    }
-  }
+  claim is_most_urgent_first(result)
 
   by_worst_line = stores.sorted_by(it => match it.worst_lines.first() {
     some(line) => (-line.pair.overcharge().units, line.due.ms())

@@ -47,3 +47,24 @@ pub spec fn status_for(pair: Pair, target: Price, due: Moment, now: Moment) -> S
   if pair.label == target and pair.register == target { return :done }
   if now > due { :late } else { :under_way }
 }
+
+// Whether some product has a step left in the store, and that status.
+pub spec fn State.has_any(self, store_id: Str, status: Status, now: Moment) -> Bool {
+  any product_id: Text {
+    @has_step_left(store_id, product_id)
+      and @saved_shelf(store_id, product_id) is some(shelf)
+      and status_for(shelf.pair, shelf.target, shelf.due, now) == status
+  }
+}
+
+pub spec fn State.store_status(self, store_id: Str, now: Moment) -> Status {
+  if @has_overcharge(store_id) { return :overcharging }
+  if @has_any(store_id, :late, now) { return :late }
+  if @has_any(store_id, :under_way, now) { :under_way } else { :done }
+}
+
+pub proof fn a_closed_store_is_never_late(db: State, store_id: Str, now: Moment) {
+  require db.stores.row(store_id)?.is_closed == true
+
+  claim db.store_status(store_id, now) is :overcharging | :done
+}
