@@ -26,6 +26,11 @@ pub spec fn State.sells(self, store_id: Str, product_id: Str) -> Bool {
     and not product.details.is_discontinued
 }
 
+// Whether the lists of prices have that product in that store.
+pub spec fn State.is_shown(self, store_id: Str, product_id: Str) -> Bool {
+  @sells(store_id, product_id) or is_over(@last_confirmed(store_id, product_id))
+}
+
 // Whether a store is asked to change something. `leads_to_latest` says what the target is.
 pub spec fn State.has_step_left(self, store_id: Str, product_id: Str) -> Bool {
   shelf = @saved_shelf(store_id, product_id) else return false

@@ -11,6 +11,18 @@ import ./state { Confirmation, State }
 pub data PriceList { store: Text, lines: List<Line> }
 
 export query prices(user: User, db: State, now: Now, store_id: Text) -> PriceList {
+  claim if succeeds {
+    every it in result.lines { it.is_true_of(db, store_id, now) }
+  }
+
+  // Closing a store or discontinuing a product never hides an overcharge.
+  claim if succeeds {
+    every id: Text {
+      (db.products.row(id) is not none and db.is_shown(store_id, id))
+        == any it in result.lines { it.product_id == id }
+    }
+  }
+
   store = access.store(db, user, store_id)
   var lines = List<Line>()
   for id in db.products.all().keys() {
@@ -71,6 +83,12 @@ export query shelf(
   store_id: Text,
   product_id: Text,
 ) -> ShelfRecord {
+  claim if succeeds {
+    result.line.product_id == product_id
+      and result.line.is_true_of(db, store_id, now)
+      and result.is_tracked == db.is_shown(store_id, product_id)
+  }
+
   found = access.shelf(db, user, store_id, product_id)
   newest_first = db.confirmations.all().under((store_id, product_id)).reversed().limit(page_size)
   ShelfRecord {

@@ -1,5 +1,6 @@
 import test_tabs { css }
 import server/scenarios { wait }
+import ../share/prices { Dollars }
 import ./group { small_group, worker_at }
 import ./main { play }
 
@@ -51,6 +52,44 @@ test "a worker takes back a mistaken confirmation, and both stay on record" {
     expect tab.texts(css(".entries p"))
       == ["Register confirmed at $3.00", "Register confirmed at $3.50"]
     expect not group.admin.open_tab(tab.address()).is_visible("Record a different price")
+  })
+}
+
+test "a correction offers the last 30 prices, newest first" {
+  play(() => {
+    group = small_group()
+    ann = worker_at(group.harbor, "ann")
+    for n in 1..=30 {
+      _ = group.announce(group.milk, Price.of(Dollars.units(300 + n)) else never)
+    }
+
+    tab = ann.client.open_tab("/stores/{group.harbor}/prices/{group.milk}")
+    tab.click("Record a different price")
+    offered = tab.texts(css("dialog option"))[1..].map(it => Text(it.cut(',').0))
+    expect offered == List.filled_by(30, i => "$3.{(30 - i).zero_pad(2)}")
+
+    tab.click("Shelf label")
+    tab.type("Price", "1")
+    tab.click("Record")
+    expect ann.to_do() == ["Milk 3.01/3.00 to 3.30 under_way"]
+  })
+}
+
+test "an overcharge stays among a store's prices when it closes or the product is discontinued" {
+  play(() => {
+    group = small_group()
+    ann = worker_at(group.harbor, "ann")
+    ann.confirm(group.milk, :register, group.announce(group.milk, 3.50))
+    if each(true, false) {
+      group.set_closed(group.harbor, true)
+    } else {
+      for id in [group.milk, group.coffee] { group.set_discontinued(id, true) }
+    }
+
+    tab = ann.client.open_tab("/stores/{group.harbor}/prices")
+    expect tab.texts(css("tbody :is(a, .badge)")) == ["Milk", "Possible overcharge"]
+    tab.click("Milk")
+    expect tab.is_visible("Possible overcharge") and tab.is_visible("Next: label to $3.50")
   })
 }
 

@@ -31,6 +31,22 @@ pub data Rollout {
 const longest_history = 30
 
 export query of_product(staff: Staff, db: State, now: Now, id: Text) -> Rollout {
+  claim if succeeds {
+    every it in result.stores {
+      db.saved_shelf(it.store_id, id) is some(shelf)
+        and it.pair == shelf.pair
+        and it.status == state.status_for(shelf.pair, shelf.target, shelf.due, now)
+    }
+  }
+
+  // Closing a store or discontinuing a product never hides an overcharge.
+  claim if succeeds {
+    every store_id: Text {
+      (db.stores.row(store_id) is not none and db.is_shown(store_id, id))
+        == any it in result.stores { it.store_id == store_id }
+    }
+  }
+
   product = access.product(db, id)
   var stores = List<AtStore>()
   for (store_id, store) in db.stores.all_by(it => it.name).to_list() {
