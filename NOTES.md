@@ -33,9 +33,10 @@ The brief leaves these open. Each has the answer that the app goes by today.
 - A price runs from $0.01 to $9,999.99. Announcing the price that a product already has is refused, so a deadline can't be moved by itself.
 - If someone else announces a price while a form or a review is open, the announcer is stopped once and shown it.
 - If a newer price comes while a checklist is open, that product asks whether the earlier price was put up before it shows the new steps. A list that's opened afresh shows the latest price.
-- A mistaken confirmation is put right by recording another, from the product's screen in that store. That offers the last 30 announced prices.
+- A mistaken confirmation is put right by recording another, from the product's screen in that store. That offers the last 30 announced prices. If it reopens a step, the store goes back to the deadline that it had, so it may be late at once.
+- Only a step's own button warns of an overcharge. A correction, and the question about an earlier price, ask what's already there and record it.
 - If the new price lies between a low label and a high register, no one step ends the overcharge, and the register comes down first.
-- If a price goes back to what a store still has, its checklist shows the change as called off, until the new deadline.
+- If a price goes back to what a store still has, its checklist shows the change as called off, until the new deadline or its next confirmation of that product.
 - A checklist has overcharges first, then late changes, then the rest, each by aisle. The overview orders flagged stores by their biggest overcharge, and late ones by their oldest deadline.
 - A closed store is never late, and a discontinued product can't be given a new price. Neither can be deleted. A store that reopens is led to the latest prices. A price that's announced while it's closed gives it the new deadline, even if it had missed the one before.
 - No two stores have the same name, and no two products the same code, ignoring case and extra spaces.

@@ -1,19 +1,37 @@
-// Plays generated histories on the real server, and compares the board and the checklists with a
-// plain model that knows only what the brief says.
+// Plays generated histories on the real server, and after each turn compares what every screen is
+// told with plain_model.tests.
+import calls
 import server/scenarios { kill, start, wait }
 import ../share/prices { Place, Price }
-import ./board
-import ./group { Worker, small_group, worker_at }
+import ./board { Tally }
+import ./checklist
+import ./group { Group, Worker, small_group, worker_at }
+import ./home
+import ./lines { Line }
 import ./main { play }
-import ./shelves { Status }
+import ./people
+import ./plain_model { Model, Notice, Row, product_names, store_names, worst_rows, worst_status }
+import ./price_list
+import ./products
+import ./records
+import ./rollout
+import ./stores
+import ./announcing
 
-type Side = harbor | mill_road
-type Move = announce(Level) | confirm(Side, Place, Staleness) | miss_the_deadline | restart
+// A store or a product. If the third hasn't been added yet, that stands for the first.
+type Which = first | second | third
+type Who = ann | bo
 
 table Level | price: Price {
   low       | 2.00
   usual     | 3.00
-  high      | 4.00
+  high      | 4.50
+}
+
+// A pause is two minutes, so the requests' own time never brings the clock near a deadline.
+table Term | length: Duration {
+  short    | 1m
+  long     | 3m
 }
 
 table Staleness | announcements_ago: Int {
@@ -22,73 +40,225 @@ table Staleness | announcements_ago: Int {
   older         | 2
 }
 
-// Every price that milk has had or been given, oldest first.
-data Model {
-  announced: List<Price> = [3.00],
-  labels: [List<Price>; 2] = [[3.00], [3.00]],
-  registers: [List<Price>; 2] = [[3.00], [3.00]],
-  is_latest_overdue: Bool = false,
-  was_ever_overdue: Bool = false,
+type Pricing = announce(Which, Level, Term) | paste([Level; 3], Term) | nothing
+
+type Upkeep =
+  | close_or_reopen(Which)
+  | discontinue_or_restore(Which)
+  | add_store
+  | move(Who, Which?)
+  | restart
+  | nothing
+
+type Work = confirm(Which, Place, Staleness) | finish(Which) | trespass(Which) | nothing
+
+// Every turn has one of each kind, since confirmations have to be as common as everything else.
+data Turn { pricing: Pricing, upkeep: Upkeep, work: [Work; 2], has_pause: Bool }
+
+// The server's ids, beside the model's places for them.
+data Game {
+  group: Group,
+  model: Model,
+  store_ids: List<Text>,
+  product_ids: List<Text>,
+  workers: List<Worker>,
+  placements: List<Int?>,
 }
 
-fn last(prices: [Price]) -> Price { prices.last() else panic("there's an opening price") }
-
-// Whether a store is late through an earlier deadline is left to shelves.tests.
-fn Model.possible_statuses(self, side: Side) -> List<Status> {
-  (label, register) = (last(@labels[Int(side)]), last(@registers[Int(side)]))
-  if register > label { return [:overcharging] }
-  if label == last(@announced) and register == label { return [:done] }
-  if @is_latest_overdue { return [:late] }
-  if @was_ever_overdue { [:late, :under_way] } else { [:under_way] }
+fn Game.new() -> Game {
+  group = small_group()
+  var model = Model {}
+  model.add_item(9.00, Clock.now())
+  model.add_item(3.00, Clock.now())
+  model.add_shop()
+  model.add_shop()
+  Game {
+    model,
+    store_ids: [group.harbor, group.mill_road],
+    product_ids: [group.coffee, group.milk],
+    workers: [worker_at(group.harbor, "ann"), worker_at(group.mill_road, "bo")],
+    placements: [0, 1],
+    group,
+  }
 }
 
-fn Model.check_list(self, side: Side, worker: Worker, status: Status) {
-  if status is :done { return }
-  pair = "{last(@labels[Int(side)])}/{last(@registers[Int(side)])}"
-  expect worker.to_do() == ["Milk {pair} to {last(@announced)} {status.name}"]
+fn Game.shop(self, which: Which) -> Int { Int(which) % @store_ids.size }
+fn Game.item(self, which: Which) -> Int { Int(which) % @product_ids.size }
+
+fn Game.announce(edit self, item: Int, notice: Notice) {
+  id = @product_ids[item]
+  seen = calls.Seen.of(@group.admin.send(Server.rollout.of_product(id)).latest)
+  call = Server.announcing.announce(id, seen, notice.price, notice.due, "")
+  if @model.items[item].is_discontinued or @model.items[item].latest().price == notice.price {
+    expect @group.admin.send(call) fails e and e.kind is :invalid
+    return
+  }
+
+  @group.admin.send(call)
+  @model.announce(item, notice, Clock.now())
 }
 
-test "the board and the checklists agree with the model" (moves: [Move; 14]) with scenarios {
-  set_time_limit(3m)
+// The first list that's saved adds tea.
+fn Game.paste(edit self, levels: [Level], due: Moment) {
+  text = "202, {levels[0].price}\n101, {levels[1].price}\n303, {levels[2].price}, Tea"
+  seen = calls.Seen.of(@group.admin.send(Server.price_list.review(text)))
+  call = Server.price_list.announce(text, seen, due, "")
+  if @model.items.any(item => item.is_discontinued) {
+    expect @group.admin.send(call) fails e and e.kind is :invalid
+    return
+  }
+
+  @group.admin.send(call)
+  for item, level in levels {
+    if item == @product_ids.size {
+      @product_ids.push(@group.admin.send(Server.products.list())[item].id)
+      @model.add_item(level.price, Clock.now())
+    } else if @model.items[item].latest().price != level.price {
+      @model.announce(item, Notice { price: level.price, due }, Clock.now())
+    }
+  }
+}
+
+fn Game.keep_up(edit self, upkeep: Upkeep) {
+  match upkeep {
+    :close_or_reopen(which) => {
+      shop = @shop(which)
+      @model.shops[shop].is_closed = not @model.shops[shop].is_closed
+      @group.set_closed(@store_ids[shop], @model.shops[shop].is_closed)
+    }
+    :discontinue_or_restore(which) => {
+      item = @item(which)
+      @model.items[item].is_discontinued = not @model.items[item].is_discontinued
+      @group.set_discontinued(@product_ids[item], @model.items[item].is_discontinued)
+    }
+    :add_store => if store_names.get(@store_ids.size) is some(name) {
+      @store_ids.push(@group.admin.send(Server.stores.add(name)))
+      @model.add_shop()
+    }
+    :move(who, destination) => {
+      (was, shop) = (@placements[Int(who)], destination.map(which => @shop(which)))
+      change =
+        calls.Edit.of(was.map(it => copy @store_ids[it]), shop.map(it => copy @store_ids[it]))
+      _ = @group.admin.send(Server.people.place(@workers[Int(who)].id, change))
+      @placements[Int(who)] = shop
+    }
+    :restart => {
+      kill()
+      start([])
+    }
+    :nothing => {}
+  }
+}
+
+fn Game.confirm(edit self, who: Who, shop: Int, item: Int, place: Place, staleness: Staleness) {
+  number = max(0, @model.items[item].notices.size - 1 - staleness.announcements_ago)
+  call = Server.checklist.confirm(@store_ids[shop], @product_ids[item], place, number)
+  if @placements[Int(who)] != shop {
+    expect @workers[Int(who)].client.send(call) fails e and e.kind is :forbidden
+    return
+  }
+
+  @workers[Int(who)].client.send(call)
+  @model.confirm(shop, item, place, number)
+}
+
+fn Game.work(edit self, who: Who, work: Work) {
+  shop = @placements[Int(who)] else Int(who)  // Someone with no store tries their first one.
+  match work {
+    :confirm(which, place, staleness) => @confirm(who, shop, @item(which), place, staleness)
+    :finish(which) => for place in Place.all { @confirm(who, shop, @item(which), place, :latest) }
+    :trespass(which) => @confirm(who, @shop(which), 0, :register, :latest)
+    :nothing => {}
+  }
+}
+
+fn Game.take(edit self, turn: Turn) {
+  match turn.pricing {
+    :announce(which, level, term) =>
+      @announce(@item(which), Notice { price: level.price, due: Clock.now() + term.length })
+    :paste(levels, term) => @paste(levels, Clock.now() + term.length)
+    :nothing => {}
+  }
+
+  for who in Who.all { @work(who, turn.work[Int(who)]) }
+  @keep_up(turn.upkeep)
+  if turn.has_pause { wait(2m) }
+}
+
+fn sent(lines: [Line]) -> List<Text> {
+  lines.map(it => {
+    Line { name, pair, latest, status, .. } = it
+    "{name} {pair.label}/{pair.register} to {latest.price} #{latest.number} {status.name}"
+  })
+}
+
+fn texts(rows: [Row]) -> List<Text> { rows.map(row => copy row.text) }
+
+fn tally(rows: [Row]) -> Tally {
+  Tally {
+    overcharging: rows.count(row => row.status is :overcharging),
+    late: rows.count(row => row.status is :late),
+    under_way: rows.count(row => row.status is :under_way),
+  }
+}
+
+fn Game.check_stores(self, now: Moment) {
+  standings = @group.admin.send(Server.board.standings())
+  order = @model.board(now)
+  expect standings.map(it => copy it.store.name) == order.map(shop => copy store_names[shop])
+  for at, shop in order {
+    rows = @model.rows(now).filter(row => row.shop == shop)
+    expect standings[at].status == worst_status(rows) and standings[at].tally == tally(rows)
+    expect sent(standings[at].worst_lines).sorted() == texts(worst_rows(rows)).sorted()
+
+    to_do = @group.admin.send(Server.checklist.of_store(@store_ids[shop])).lines
+    expect sent(to_do) == texts(plain_model.checklist(rows, now))
+    expect sent(@group.admin.send(Server.records.prices(@store_ids[shop])).lines).sorted()
+      == texts(rows)
+  }
+}
+
+fn Game.check_products(self, now: Moment) {
+  listed = @group.admin.send(Server.products.list())
+  expect listed.map(it => it.price) == @model.items.map(item => item.latest().price)
+  for item, product in listed {
+    rows = @model.rows(now).filter(row => row.item == item)
+    expect product.status == worst_status(rows) and product.progress.unfinished == tally(rows)
+    if not product.details.is_discontinued {
+      expect product.progress.done == rows.count(row => row.status is :done)
+    }
+
+    at_stores = @group.admin.send(Server.rollout.of_product(product.id)).stores
+    expect at_stores.map(it => (copy it.store, it.pair.label, it.pair.register, it.status))
+      == rows.map(it => (copy store_names[it.shop], it.spot.label, it.spot.register, it.status))
+  }
+}
+
+fn Game.check_workers(self, now: Moment) {
+  for who, worker in @workers {
+    start = worker.client.send(Server.home.get())
+    shop = @placements[who] else {
+      expect start is :unplaced
+      continue
+    }
+
+    rows = plain_model.checklist(@model.rows(now).filter(row => row.shop == shop), now)
+    expect start is :store(list)
+      and list.store == store_names[shop]
+      and sent(list.lines) == texts(rows)
+  }
+}
+
+test "every screen agrees with the model" (turns: [Turn; 10]) with scenarios {
+  set_time_limit(5m)
   play(() => {
-    group = small_group()
-    workers = [worker_at(group.harbor, "ann"), worker_at(group.mill_road, "bo")]
-    var model = Model {}
-    for move in moves {
-      match move {
-        :announce(level) => {
-          if level.price == last(model.announced) { continue }
-          _ = group.announce(group.milk, level.price, within: 1m)
-          model.announced.push(level.price)
-          model.is_latest_overdue = false
-        }
-        :confirm(side, place, staleness) => {
-          number = max(0, model.announced.size - 1 - staleness.announcements_ago)
-          workers[Int(side)].confirm(group.milk, place, number)
-          shown = model.announced[number]
-          if place is :label {
-            model.labels[Int(side)].push(shown)
-          } else {
-            model.registers[Int(side)].push(shown)
-          }
-        }
-        :miss_the_deadline => {
-          wait(61s)
-          (model.is_latest_overdue, model.was_ever_overdue) = (true, true)
-        }
-        :restart => {
-          kill()
-          start([])
-        }
-      }
-
-      standings = group.admin.send(Server.board.standings())
-      expect standings.size == 2 and Int(standings[0].status) <= Int(standings[1].status)
-      for standing in standings {
-        side: Side = if standing.id == group.harbor { :harbor } else { :mill_road }
-        expect model.possible_statuses(side).has(standing.status)
-        model.check_list(side, workers[Int(side)], standing.status)
-      }
+    var game = Game()
+    for turn in turns {
+      game.take(turn)
+      now = Clock.now()
+      game.check_stores(now)
+      game.check_products(now)
+      game.check_workers(now)
     }
   })
 }
