@@ -1,13 +1,13 @@
 import server/access_test { Customer }
 import server/request_search
-import server/scenarios { anonymous }
+import server/scenarios { TestClient, anonymous }
 import server/two_worlds
 import ./account { joined, signed_in }
 import ./announcing
 import ./lines { Announced }
 import ./group { small_group, worker_at }
 import ./main { play }
-import ./people { invited }
+import ./people { id_of, invited }
 import ./state { Details }
 import ./checklist
 import ./stores
@@ -27,7 +27,11 @@ test "each route keeps stores apart" with scenarios {
 
 test "no request breaks a rule or gets a 500" (seed: request_search.Seed) with scenarios {
   set_time_limit(5m)
-  request_search.run(play_with_a_product, seed, set_up_store)
+
+  // Nobody joins without an invitation, so that route never saves.
+  request_search.run(play_with_a_product, seed, set_up_for_search, except: [
+    "POST /_calls/account/join",
+  ])
 }
 
 // These play a scene twice, changing only a secret, and fail if any route then sends an outsider
@@ -84,7 +88,8 @@ fn play_with_a_product(scene: fn()) {
 // This is called for each of two stores, on one server.
 fn set_up_store(name: Str) -> Customer {
   admin = signed_in("admin")
-  product_id = admin.send(Server.products.list())[0].id
+  product_id =
+    admin.send(Server.products.list()).first_where(it => it.details.code == "101")?.id else never
   store_id = admin.send(Server.stores.add("{name} street"))
   (worker, leaver) = (worker_at(store_id, name), worker_at(store_id, "left-{name}"))
   worker.confirm(product_id, :label, 0)
@@ -100,4 +105,34 @@ fn set_up_store(name: Str) -> Customer {
     refused: [(signed_out, "/_calls/account/me"), (clerk, only_for_admins)],
     leavers: [(leaver.client, admin.new_call(Server.people.set_disabled(leaver.id, true)))],
   }
+}
+
+// A pasted list reaches every store, so the test that keeps stores apart can't have one.
+fn set_up_for_search(name: Str) -> Customer {
+  admin = signed_in("admin")
+  _ = admin.send(Server.products.add(Details { name: "Tea", code: "303" }, 2.00))
+  paste(admin, "303, 2.50")
+  paste(admin, "404, 4.00, Jam")
+
+  // A list is saved only if its review still holds. Freeing its codes lets the search replay it.
+  for product in admin.send(Server.products.list()) {
+    was = product.details
+    if was.code != "303" and was.code != "404" { continue }
+    change = calls.Edit.of(was, Details { ..was, code: "{name}-{was.code}" })
+    _ = admin.send(Server.products.update(product.id, change))
+  }
+
+  // The search copies the first withdrawal, and can try it on the invitation that's left.
+  for who in ["al", "jo"] {
+    admin.send(Server.people.invite(who, "{who}-{name}@example.com", :worker, none))
+  }
+
+  admin.send(Server.people.withdraw(id_of(admin, "al-{name}")))
+  admin.send(Server.people.set_role(id_of(admin, "jo-{name}"), :pricing))
+  set_up_store(name)
+}
+
+fn paste(admin: TestClient, text: Str) {
+  seen = calls.Seen.of(admin.send(Server.price_list.review(text)))
+  admin.send(Server.price_list.announce(text, seen, Clock.now() + 24h * 300, ""))
 }
