@@ -52,6 +52,22 @@ test "staff can't tell what another store has confirmed" with scenarios {
   })
 }
 
+test "someone with no store can't tell what price has been announced" with scenarios {
+  set_time_limit(5m)
+  two_worlds.run(play, worlds => {
+    group = small_group()
+    (opening, due) = (calls.Seen.of(Announced { number: 0, price: 3.00 }), Clock.now() + 24h)
+    unplaced = joined("cy")
+    _ = worlds.secretly_either(
+      owner: group.admin,
+      outsiders: [unplaced, anonymous()],
+      () => group.admin.post_call(Server.announcing.announce(group.milk, opening, 3.50, due, "")),
+      () => group.admin.post_call(Server.announcing.announce(group.milk, opening, 2.50, due, "")),
+    )
+    _ = unplaced.post_call(Server.price_list.announce("101, 3.50", calls.Seen.of([]), due, ""))
+  })
+}
+
 test "only the pricing team can tell what someone's email address is" with scenarios {
   set_time_limit(5m)
   two_worlds.run(play, worlds => {
