@@ -30,3 +30,4 @@ test "an overcharge is what the register adds to the label" {
 }
 
 expect dollars(3.5) == "$3.50" and dollars(0.05) == "$0.05"
+expect read_price("0.00") is none and read_price("10000") is none

@@ -37,6 +37,15 @@ test "an announcement needs a new price, a sensible deadline and the pricing tea
   })
 }
 
+test "a price may be anything from a cent to $9,999.99, and a deadline a year away" {
+  play(() => {
+    group = small_group()
+    price: Price = each(0.01, 9_999.99)
+    group.admin.send(milk_at(group, price, within: 24h * 365 - 1s))
+    expect listed_prices(group)[1] == "Milk {price}"
+  })
+}
+
 test "of two prices announced at once, one stands and the other's author is told" {
   play(() => {
     simulate(only: [], () => {

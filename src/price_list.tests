@@ -90,6 +90,35 @@ test "a list that's empty or too long is refused" {
   })
 }
 
+test "a list's deadline is checked, and reaches the stores with its note" {
+  play(() => {
+    group = small_group()
+    ann = worker_at(group.harbor, "ann")
+    tab = pasted(group, "101, 3.50")
+    tab.type("Note for the stores (optional)", "Spring offer")
+    tab.type("Stores finish by", "2027-02-28T17:00")
+    tab.click("Announce")
+    expect tab.is_visible("That time has already passed.") and ann.to_do() == []
+
+    tab.type("Stores finish by", "2027-03-05T12:00")
+    tab.click("Announce")
+    list = ann.client.open_tab("/")
+    expect list.is_visible("Due Mar 5, 12:00 PM") and list.is_visible("Spring offer")
+  })
+}
+
+test "a list's codes ignore case and extra spaces" {
+  play(() => {
+    group = small_group()
+    _ = group.admin.send(Server.products.add(Details { name: "Tea", code: "t 1" }, 2.00))
+    expect table_rows(pasted(group, "T  1, 2.50\nj1, 4.00, Jam\nJ1, 4.50, Jelly")) == [
+      "J1 | Jelly | This code is in the list twice. | 3",
+      "T 1 | Tea | $2.00 → $2.50 Up $0.50 (25%) | 1",
+      "j1 | Jam | New, at $4.00 | 2",
+    ]
+  })
+}
+
 test "a list can't give a discontinued product a price" {
   play(() => {
     group = small_group()
