@@ -6,9 +6,11 @@ import ../share/prices { Price }
 import ./account { joined }
 import ./group { Worker, small_group, worker_at }
 import ./main { play }
+import ./state { Details }
 import ./stores
 import ./people
 import ./records
+import ./products
 
 with scenarios
 
@@ -56,6 +58,21 @@ test "a late line moves ahead of the others" {
     expect ann.to_do()[0] == "Milk 3.00/3.00 to 3.50 under_way"
     wait(61m)
     expect ann.to_do() == ["Coffee 9.00/9.00 to 8.00 late", "Milk 3.00/3.00 to 3.50 under_way"]
+  })
+}
+
+test "lines follow the aisles, with aisle 2 before aisle 10, and then go by name" {
+  play(() => {
+    group = small_group()
+    ann = worker_at(group.harbor, "ann")
+    for (name, aisle) in [
+      ("Tea", "Aisle 10"), ("Rice", "Aisle 2"), ("Oats", "Bakery"), ("Jam", "Aisle 10"),
+    ] {
+      id = group.admin.send(Server.products.add(Details { name, code: name, aisle }, 2.00))
+      _ = group.announce(id, 2.50)
+    }
+
+    expect ann.to_do().map(it => Text(it.cut(' ').0)) == ["Rice", "Jam", "Tea", "Oats"]
   })
 }
 
@@ -263,6 +280,39 @@ test "the question about an old price goes once there's nothing left to ask" wit
     tab.click("The register is at $4.00 for Milk")
     expect tab.texts(css(".next .step-prices"))
       == ["Register $4.00 to $3.50", "Register $9.00 to $8.00"]
+  })
+}
+
+test "a worker who is moved isn't asked about a price that they saw in their old store"
+    with test_tabs {
+  play(() => {
+    group = small_group()
+    ann = worker_at(group.harbor, "ann")
+    _ = group.announce(group.milk, 4.00)
+    tab = ann.client.open_tab("/")
+    _ = group.announce(group.milk, 3.50)
+    move = calls.Edit.of(some(group.harbor), some(group.mill_road))
+    _ = group.admin.send(Server.people.place(ann.id, move))
+    wait(3s)
+    expect tab.texts(css("h1")) == ["Mill Road"]
+    tab.click("Confirm $3.50 label for Milk")
+    expect ann.client.send(Server.records.history(group.mill_road, none)).entries.size == 1
+  })
+}
+
+test "someone on the pricing team confirms for the store that they're placed in, and no other"
+    with test_tabs {
+  play(() => {
+    group = small_group()
+    (pat, _) = people.invited("pat", :pricing, group.harbor)
+    raise = group.announce(group.milk, 3.50)
+    tab = pat.open_tab("/stores/{group.harbor}")
+    tab.click("Confirm $3.50 label for Milk")
+    expect tab.texts(css(".situation strong")) == ["Only the register is left"]
+    tab.visit("/stores/{group.mill_road}")
+    expect tab.texts(css(".line h3")) == ["Milk"] and tab.count(css(".line button")) == 0
+    expect pat.send(Server.checklist.confirm(group.mill_road, group.milk, :label, raise)) fails e
+      and e.kind is :forbidden
   })
 }
 

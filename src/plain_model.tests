@@ -90,7 +90,8 @@ pub fn checklist(rows: [Row], now: Moment) -> List<Row> {
     .sorted_by(row => (rank(row.status), aisles[row.item][..]))
 }
 
-// The lines that give a store its status: the biggest overcharge first, and then the oldest deadline.
+// The lines that give a store its status: the biggest overcharge first, and then the oldest
+// deadline.
 pub fn worst_rows(rows: [Row]) -> List<Row> {
   rows
     .filter(row => row.status is not :done and row.status == worst_status(rows))
@@ -100,7 +101,8 @@ pub fn worst_rows(rows: [Row]) -> List<Row> {
 // The stores in the overview's order.
 pub fn Model.board(self, now: Moment) -> List<Int> {
   List.filled_by(@shops.size, shop => shop).sorted_by(shop => {
-    first = worst_rows(@rows(now).filter(row => row.shop == shop)).first() else return (rank(:done), 0, 0)
+    first =
+      worst_rows(@rows(now).filter(row => row.shop == shop)).first() else return (rank(:done), 0, 0)
     (rank(first.status), -first.overcharge(), first.spot.due.ms())
   })
 }

@@ -81,6 +81,8 @@ test "a discontinued product leaves the lists, except where it's overcharging" {
     expect group.announce(group.milk, 4.00) fails e
       and e.message == "Old milk has been discontinued."
     expect ann.to_do() == ["Old milk 3.00/3.50 to 3.50 overcharging"] and bo.to_do() == []
+    tab.visit("/products")
+    expect tab.texts(css("tbody .badge")) == ["Possible overcharge", "Up to date"]
     at_mill_road = bo.client.open_tab("/stores/{group.mill_road}/prices")
     expect at_mill_road.texts(css("tbody a")) == ["Coffee"]
     at_mill_road.visit("/stores/{group.mill_road}/prices/{group.milk}")

@@ -69,9 +69,9 @@ test "a correction offers the last 30 prices, newest first" {
     expect offered == List.filled_by(30, i => "$3.{(30 - i).zero_pad(2)}")
 
     tab.click("Shelf label")
-    tab.type("Price", "1")
+    tab.type("Price", tab.attribute(css("dialog option:nth-last-child(2)"), "value") else never)
     tab.click("Record")
-    expect ann.to_do() == ["Milk 3.01/3.00 to 3.30 under_way"]
+    expect ann.to_do() == ["Milk 3.02/3.00 to 3.30 under_way"]
   })
 }
 

@@ -52,6 +52,7 @@ test "a closed store has nothing to do, but its overcharge stays flagged until i
     tab.click("Closed")
     tab.click("Save")
     expect ann.to_do() == ["Milk 3.00/3.50 to 3.50 overcharging"]
+    expect tab.texts(css("tbody .badge")) == ["Possible overcharge", "On schedule"]
     tab.click("Overview")
     expect tab.texts(css(".standing h3")) == ["Harbor"]
     tab.click("Products")
@@ -79,6 +80,9 @@ test "a deadline that passed while a store was closed doesn't outlast a newer an
     group.set_closed(group.harbor, true)
     _ = group.announce(group.milk, 4.00, within: 1m)
     wait(2m)
+    tab = ann.client.open_tab("/stores/{group.harbor}/prices/{group.milk}")
+    expect tab.texts(css(".shelf-now :is(.badge, p)")) == ["No longer sold here"]
+
     _ = group.announce(group.milk, 3.50)
     group.set_closed(group.harbor, false)
     expect ann.to_do() == ["Milk 3.00/3.00 to 3.50 under_way"]
