@@ -3,6 +3,7 @@
 import calls { CallError }
 import site
 import widgets/dialog
+import ../../src/checklist
 import ./layout { Entrance, Layout }
 import ./account_screen
 import ./home_screen
@@ -22,7 +23,8 @@ claim before line_card.record_step(_, line, place) {
   not line_card.harms_shoppers(line.pair, place, line.latest.price) or dialog.confirm returned true
 }
 
-// ReplacedPrice asks what has already been done, so it has nothing to warn of.
+// The only other ways to confirm ask what has already been done, so they have nothing to warn of.
+claim never uses checklist.confirm except [line_card.record, shelf_screen.CorrectionDialog]
 claim never uses line_card.record except [line_card.record_step, line_card.ReplacedPrice]
 
 // The page's settings, which an ordinary app leaves as they are.

@@ -65,7 +65,7 @@ view ShelfScreen(
 }
 
 // Nothing is chosen to begin with, so that what's sent is always something that the worker picked.
-view CorrectionDialog(store_id: Text, record: ShelfRecord, on.close) {
+pub view CorrectionDialog(store_id: Text, record: ShelfRecord, on.close) {
   <dialog.Dialog aria-label="What's really there?" on.close={on.close()}>
     <form
       on.submit={
