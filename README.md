@@ -7,24 +7,39 @@ A price change check-in for a grocery group. The pricing team announces prices, 
 Open http://127.0.0.1:8081 and sign in as that admin. Add stores and products, and invite each store's staff under People. With no mail settings, the invitation's link is printed in the terminal. To try a checklist yourself, choose a store for yourself under People, and open it under Stores. This and `stet test` need Node 22.15 or later.
 
 ## What's proved
-`stet prove` shows these for the server, taking Stet's store and accounts on trust.
+`stet prove` shows these, taking Stet's store, accounts and page runtime on trust.
 
+### On the server
 - **The safe order.** The next step is the label if the new price is above both of a store's prices, and the register if it's below both. From any pair of prices, that step never starts an overcharge or makes one bigger, and two steps reach the new price.
-- **The flag.** The overview's list has every store, and flags one exactly when some product's last confirmed register price exceeds its last confirmed label. Its sort puts flagged stores first and late ones next.
+- **The latest price.** A new server leads every store to each product's latest announced price, and no change can break that. A single announcement that's accepted makes its price the latest.
+- **The checklist.** It has every product that a store has a step left for, and no others but those that were called off. Each line has the store's last confirmed prices, and the product's latest price with the number that confirms it. Overcharges come first, then late changes, then the rest.
+- **The overview.** What the server sends has every store, with flagged stores first and late ones next. A store is flagged exactly when some product's last confirmed register price exceeds its last confirmed label. Otherwise it's late exactly when a step is left after the deadline that's saved for it, and a closed store never is. That the right deadline is saved is only tested.
+- **No hidden overcharge.** The overview, a store's checklist, its list of prices and a product's list of stores all keep an overcharge when the store is closed or the product is discontinued.
 - **Confirmations.** One records the price of the announcement that it names, whatever has been announced since. A store's own staff are never refused an announced price. Once a store has a product, its label and register prices change only by a confirmation.
 - **Who may do what.** Nobody confirms for a store that they aren't placed in, or in another's name. Only the pricing team and admins change stores and products or announce prices, and only an admin can choose their own store. No announcement or confirmation is ever edited or removed.
-- **Who may see what.** A query can look inside a store's prices and confirmations only for that store's staff, the pricing team and admins.
+- **Who may see what.** A query can look inside a store's prices and confirmations only for that store's staff, the pricing team and admins. Store staff who ask for another store's checklist, prices, history or product are refused, in the same words whatever is saved.
 
-## What's only checked or tested
-- That every store is led to each product's latest price is checked on every save, and isn't proved.
-- Everything on the page is only tested, including that a button sends the announcement that the worker was shown.
-- So are which stores count as late, the other counts and lists, reading a pasted list, invitations and roles, and that no count or refusal tells one store about another.
-- The tests also cover races, lost replies, crashes and restarts, and compare generated histories with a plain model. test/large_group.py runs 50 stores and 3,000 products through the built server. Nothing larger has been tried, and all the history is held in memory.
+### On the page
+- **The warning.** A step's button never records an overcharge that's new or bigger, going by the prices on the screen, unless the worker has said yes to a dialog. It sends the number of the latest price that its line has.
+- **The price shown.** Once a checklist has remembered a line that has a step left, a newer price doesn't take that one's place unless both label and register already have it. This is about the two functions that decide, for a list with no product twice. That the screen calls them and draws their answer is only tested.
+
+## What's checked on every save
+- Only an admin gives roles, or places someone who isn't store staff. That's proved for the routes that do so today, and a later one would only be checked.
+- Only the pricing team and admins set someone else's name.
+- The proofs are about this program's own changes. So that every store is led to the latest price is checked too, and on all the saved rows at a start if a release with other checks may have saved them.
+
+## What's only tested
+- The rest of the page, including the warning's words, the badges, and the order in which it draws things.
+- Which deadline a store is held to, how long a called-off change is listed, the order within a status, the counts, the list of products, a store's history and the 30 prices that a correction offers.
+- Reading a pasted list, and that its prices are the ones that get announced. So are invitations, passwords and disabling someone.
+- That a store's own screens tell nothing about another store, and that someone with no store can't tell what was announced.
+
+Generated histories are played on the server and compared with a plain model after each turn. They have up to three stores and three products, with pasted lists, closed stores, discontinued products, moved workers and restarts. Other tests cover races, lost replies and crashes, and search for a request that breaks a rule. That search never gets to set a password, which takes a mailed code. test/large_group.py runs 50 stores and 3,000 products through the built server. Nothing larger has been tried, and all the history is held in memory.
 
 The app knows only what staff confirm. It isn't connected to the registers.
 
 ## Reading the code
-Start with share/prices.stet, which has the safe order. src/state.stet has what's saved, src/rules.stet the rules for every change, and src/access.stet who may see what. The other files in src/ serve the screens in site/src/. NOTES.md has the rules in words, and the open questions.
+Start with share/prices.stet, which has the safe order. src/state.stet has what's saved, src/rules.stet the rules for every change, and src/access.stet who may see what. src/facts.stet defines the terms that the claims use, and src/privacy.stet is a proof that nothing runs. The other files in src/ serve the screens in site/src/. NOTES.md has the rules in words, and the open questions.
 
 The page uses Stet's look, data tables, dialogs, menus and toasts. It leaves widgets/tabs, since a store's three screens each have an address and so are links, and widgets/combobox, since a plain select is enough for a list of stores. It leaves uploads, since a price list is pasted. The overview and the checklist are cards and not data tables, because their order is the point and mustn't be sorted away.
 
