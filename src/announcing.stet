@@ -25,6 +25,8 @@ export mutation announce(
     db.announced_price(id) == price and (old db).announced_price(id) != price
   }
 
+  claim if succeeds { db.only_adds_announcements(old db, tx.user_id) }
+
   check_deadline(due, tx.now)
   product = access.product(db, id)
   latest = Announced(db, id, product)
@@ -60,6 +62,7 @@ pub fn save(edit db: State, user: User, id: Str, announcement: Announcement) {
   claim state.keeps_pairs(old db.shelves, db.shelves)
   claim if succeeds and (old db).leads_to_latest() { db.leads_to_latest() }
   claim if succeeds { db.announced_price(id) == announcement.price }
+  claim if succeeds { db.only_adds_announcements(old db, announcement.by) }
 
   product = access.product(db, id)
   if product.details.is_discontinued {

@@ -12,6 +12,18 @@ pub spec fn State.last_confirmed(self, store_id: Str, product_id: Str) -> Pair? 
   @saved_shelf(store_id, product_id)?.pair
 }
 
+// Whether no product has gone since `before`, and the announcements are those that there were then,
+// along with any new ones in that name.
+pub spec fn State.only_adds_announcements(self, before: State, by: Str) -> Bool {
+  (every id: Text {
+    before.products.row(id) is none or @products.row(id) is not none
+  })
+    and every key: (Text, Int) {
+      @announcements.row(key) == before.announcements.row(key)
+        or (before.announcements.row(key) is none and @announcements.row(key)?.by == by)
+    }
+}
+
 pub spec fn is_over(pair: Pair?) -> Bool { pair is some(found) and found.register > found.label }
 
 pub spec fn State.has_overcharge(self, store_id: Str) -> Bool {

@@ -70,6 +70,7 @@ pub fn save_new(edit db: State, edit tx: Tx, details: Details, price: Price) -> 
   claim state.only_adds_finished(old db.shelves, db.shelves)
   claim if succeeds and (old db).leads_to_latest() { db.leads_to_latest() }
   claim if succeeds { db.announced_price(result) == price }
+  claim if succeeds { db.only_adds_announcements(old db, tx.user_id) }
 
   id = tx.new_id()
   check_code_is_free(db, id, details.code)
