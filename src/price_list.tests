@@ -69,6 +69,19 @@ test "a decimal comma isn't read as a whole number of dollars" {
   })
 }
 
+test "a price that a comma has split is refused, whatever follows it" {
+  play(() => {
+    text = each("101, 4,50 each", "101, $1,299 USD", "101,4,50€", "303, 4,50 each, Tea")
+    expect pasted(small_group(), text).texts(css(".stats dd")) == ["0", "0", "0", "1"]
+  })
+}
+
+test "a spreadsheet's whole dollars may come before a name that's a number" {
+  play(() => {
+    expect table_rows(pasted(small_group(), "303\t4\t1664")) == ["303 | 1664 | New, at $4.00 | 1"]
+  })
+}
+
 test "a name may be a number, or begin with one" {
   play(() => {
     text = "101, 3.50, 1664\n303, 2.50, 1664\n404, 4, 2% milk".replace(", ", each(", ", "\t"))
