@@ -153,3 +153,40 @@ test "if a price changes during the review, the review is shown again before any
     expect tab.texts(css("tbody strong")) == ["$3.50", "$9.00"]
   })
 }
+
+// ## Generated lists
+
+// What the review says of a list, where there are no products yet. This is none if it's refused.
+fn accepted(text: Str) -> List<PlannedRow>? {
+  rows = plan(State {}, text) catch _ { return none }
+  if rows.any(row => row.effect is :problem(_)) { none } else { rows }
+}
+
+fn accepted_prices(text: Str) -> List<Price>? {
+  (try accepted(text)).map(row => {
+    :new_product(_, price) = row.effect else panic("no code is known")
+    price
+  })
+}
+
+test "however a price is written, it's read as that price or refused" (
+  price: Price,
+  has_cents: Bool,
+  has_sign: Bool,
+) {
+  units = if has_cents { price.units } else { price.units.ceil_div(100) * 100 }
+  whole = each("{units / 100}", (units / 100).with_commas())
+  cents = if has_cents { each(".", ",") + (units % 100).zero_pad(2) } else { "" }
+  written = (if has_sign { "$" } else { "" }) + whole + cents + each("", " each", "/lb", "€", "$")
+  if accepted_prices(["303", written, "Tea"].join(each(",", ", ", "\t"))) is some(prices) {
+    expect prices.map(it => it.units) == [units]
+  }
+}
+
+test "a price that no comma can have split is read, whatever the name is" (price: Price) {
+  name: Text = each("Tea", "1664", "2% milk", "50 each", "3.50")
+  expect accepted_prices(["303", "{price}", name].join(each(",", ", ", "\t"))) == [price]
+
+  whole = max(1, price.units / 100)
+  expect accepted_prices("303\t{whole}\t{name}")?.map(it => it.units) == [whole * 100]
+}
