@@ -65,13 +65,20 @@ export mutation announce(
 }
 
 fn plan(db: State, text: Str) -> List<PlannedRow> {
+  // A spreadsheet puts tabs between cells, and someone who is typing uses commas.
+  separator: csv.Separator = if text.has('\t') { '\t' } else { ',' }
   var planned = List<PlannedRow>(), codes = Set<Text>()
-  for index, cells in read_rows(text) {
+  for index, cells in read_rows(text, separator) {
     code = cell(cells, 0)
     is_heading = index == 0 and code.equals_no_case_ascii("code")
     if is_heading or cells.all(it => it.is_blank()) { continue }
 
     var row = plan_row(db, index + 1, cells)
+    if may_have_split_price(cells, separator, row.name) {
+      typed = "{cell(cells, 1)},{cell(cells, 2)}"
+      row.effect = :problem("“{typed}” may be one price. Write the price with a point, as in 4.00.")
+    }
+
     if not codes.add(state.name_key(code)) {
       row.effect = :problem("This code is in the list twice.")
     }
@@ -87,9 +94,7 @@ fn plan(db: State, text: Str) -> List<PlannedRow> {
   planned
 }
 
-// A spreadsheet puts tabs between cells, and someone who is typing uses commas.
-fn read_rows(text: Str) -> List<List<Text>> {
-  separator: csv.Separator = if text.has('\t') { '\t' } else { ',' }
+fn read_rows(text: Str, separator: csv.Separator) -> List<List<Text>> {
   as_people_write = csv.Leniency { quotes: :allow_stray, trim_around_quotes: separator == ',' }
   var reader = csv.reader_with_blank_lines(csv.repair(text, separator, as_people_write), separator)
   reader.read_all() catch e {
@@ -99,16 +104,20 @@ fn read_rows(text: Str) -> List<List<Text>> {
 
 fn cell(cells: [Text], column: Int) -> Str { (cells.get(column) else "").trim() }
 
-// A comma in a typed price splits it, as in "101, 3,50". That mustn't be announced as $3.00. A
-// price that has its cents is whole, so a number after it is a name.
-fn price_cell(cells: [Text]) -> Text {
-  (price, next) = (cell(cells, 1), cell(cells, 2))
-  is_number = not next.is_empty() and next.bytes.all(c => c is '0'..='9' | '.' | '$')
-  if is_number and not price.has('.') { "{price},{next}" } else { price }
+// A comma in a price splits it, as in "101, 3,50 each". That mustn't be announced as $3.00. A price
+// that has its cents is whole, and so is the one in "101, 4, 2% milk".
+fn may_have_split_price(cells: [Text], separator: csv.Separator, name: Str) -> Bool {
+  [_, price, next, ..] = cells else return false
+  if price.has('.') or next.is_blank() { return false }
+  is_number = next.trim().bytes.all(c => c is '0'..='9' | '.' | '$')
+
+  // A spreadsheet may have split it earlier. The review would hide a number that isn't the name.
+  if separator == '\t' { return is_number and next.trim() != name }
+  is_number or next[0].is_digit()
 }
 
 fn plan_row(db: State, number: Int, cells: [Text]) -> PlannedRow {
-  (code, typed_price) = (cell(cells, 0), price_cell(cells))
+  (code, typed_price) = (cell(cells, 0), cell(cells, 1))
   known = db.products.find(it => it.code, state.name_key(code))
   name = known?.1.details.name else cell(cells, 2)
   price = read_price(typed_price.strip_prefix("$") else typed_price) else {

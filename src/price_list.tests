@@ -71,7 +71,8 @@ test "a decimal comma isn't read as a whole number of dollars" {
 
 test "a price that a comma has split is refused, whatever follows it" {
   play(() => {
-    text = each("101, 4,50 each", "101, $1,299 USD", "101,4,50€", "303, 4,50 each, Tea")
+    text =
+      each("101, 4,50 each", "101, $1,299 USD", "101,4,50€", "303, 4,50 each, Tea", "101\t4\t50")
     expect pasted(small_group(), text).texts(css(".stats dd")) == ["0", "0", "0", "1"]
   })
 }
