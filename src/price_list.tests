@@ -94,6 +94,24 @@ test "a name may be a number, or begin with one" {
   })
 }
 
+test "quotes that would make one row swallow the next are refused" {
+  play(() => {
+    text = each(
+      "101\t3.50\tMilk\t\"\n202\t8.00\tCoffee\t\"",  // Ditto marks, for the aisle.
+      "101, 3.50, \"Milk\n202, 8.00, Coffee 12\"",
+    )
+    expect small_group().admin.send(Server.price_list.review(text)) fails e
+      and e.message.starts_with("Line 1 ")
+  })
+}
+
+test "a first row that has a price isn't taken for the heading" {
+  play(() => {
+    expect table_rows(pasted(small_group(), "CODE, 2.50, Code red soda\n101, 3.00"))
+      == ["CODE | Code red soda | New, at $2.50 | 1", "101 | Milk | Already at this price | 2"]
+  })
+}
+
 test "a list that's empty or too long is refused" {
   play(() => {
     admin = small_group().admin
