@@ -209,3 +209,29 @@ test "a price that no comma can have split is read, whatever the name is" (price
   whole = max(1, price.units / 100)
   expect accepted_prices("303\t{whole}\t{name}")?.map(it => it.units) == [whole * 100]
 }
+
+table Wording | text: Str {
+  plain       | "Tea"
+  ditto       | "\""
+  inches      | "Pizza 12\""
+  half_quoted | "\"Best tea"
+  quoted      | "\"Tea, green\""
+}
+
+test "a list that's accepted has a row for each line that has a price" (
+  lines: [(Wording, Wording); 3],
+  has_heading: Bool,
+) {
+  (between, ending): (Str, Str) = (each(",", ", ", "\t"), each("\n", "\r\n", "\r"))
+  codes: List<Text> = [each("1", "code"), "2", "3"]
+  var pasted_lines: List<Text> = if has_heading { ["Code{between}Price"] } else { [] }
+  for i, (name, aisle) in lines {
+    pasted_lines.push([copy codes[i], "2.50", name.text, aisle.text].join(between))
+  }
+
+  rows = accepted(pasted_lines.join(ending))
+  expect rows is none or rows?.map(row => copy row.code) == codes
+
+  is_well_quoted = lines.all(it => it.0 is :plain | :inches | :quoted and it.1 is :plain | :quoted)
+  expect rows is not none or not is_well_quoted
+}
