@@ -70,7 +70,8 @@ fn plan(db: State, text: Str) -> List<PlannedRow> {
   var planned = List<PlannedRow>(), codes = Set<Text>()
   for index, cells in read_rows(text, separator) {
     code = cell(cells, 0)
-    is_heading = index == 0 and code.equals_no_case_ascii("code")
+    has_digit_in_price = cell(cells, 1).bytes.any(c => c.is_digit())
+    is_heading = index == 0 and code.equals_no_case_ascii("code") and not has_digit_in_price
     if is_heading or cells.all(it => it.is_blank()) { continue }
 
     var row = plan_row(db, index + 1, cells)
@@ -97,9 +98,16 @@ fn plan(db: State, text: Str) -> List<PlannedRow> {
 fn read_rows(text: Str, separator: csv.Separator) -> List<List<Text>> {
   as_people_write = csv.Leniency { quotes: :allow_stray, trim_around_quotes: separator == ',' }
   var reader = csv.reader_with_blank_lines(csv.repair(text, separator, as_people_write), separator)
-  reader.read_all() catch e {
+  rows = reader.read_all() catch e {
     fail calls.invalid("Line {e.line} can't be read. Check its quotes.", field: "text")
   }
+
+  // CSV lets a quoted cell run over several lines, but here that would swallow their prices.
+  if rows.find_where(cells => cells.any(it => it.has('\n') or it.has('\r'))) is some(index) {
+    fail calls.invalid("Line {index + 1} runs on into the next. Check its quotes.", field: "text")
+  }
+
+  rows
 }
 
 fn cell(cells: [Text], column: Int) -> Str { (cells.get(column) else "").trim() }
