@@ -38,6 +38,16 @@ test "the team sees what a price would ask of each store, announces it, and foll
   })
 }
 
+test "a price with a comma in it gets the preview too" {
+  play(() => {
+    group = small_group()
+    tab = group.admin.open_tab("/products/{group.milk}")
+    tab.click("Announce a new price")
+    tab.type("New price", "4,500")
+    expect tab.texts(css(".preview > *")) == ["Up $4497.00 (149,900%)", "Shelf first: 2 stores"]
+  })
+}
+
 test "a deadline that has passed is refused, and what was typed stays" {
   play(() => {
     group = small_group()
