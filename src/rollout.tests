@@ -1,5 +1,6 @@
-import test_tabs { css }
+import test_tabs { css, open_blank_tab }
 import server/scenarios { wait }
+import ./account { sign_in_by_form }
 import ./group { small_group, worker_at }
 import ./main { play }
 
@@ -45,6 +46,24 @@ test "a price with a comma in it gets the preview too" {
     tab.click("Announce a new price")
     tab.type("New price", "4,500")
     expect tab.texts(css(".preview > *")) == ["Up $4497.00 (149,900%)", "Shelf first: 2 stores"]
+  })
+}
+
+test "whatever is typed, the preview shows just the change that's then announced" {
+  set_time_limit(2m)
+  play(() => {
+    group = small_group()
+    tab = open_blank_tab()
+    tab.set_language(each("en-US", "de-DE", "fr-CA"))
+    tab.visit("/products/{group.milk}")
+    sign_in_by_form(tab, "admin", "a-password")
+    tab.click("Announce a new price")
+    tab.type("New price", each("", "$") + "4" + each(".", ",", " ") + each("5", "50", "500"))
+    previewed = tab.texts(css(".preview strong")).map(it => Text(it.cut_text(" (").0))
+    tab.click("Announce")
+
+    price = group.admin.send(Server.rollout.of_product(group.milk)).latest.price
+    expect previewed == if price == 3.00 { [] } else { ["Up ${price - 3.00}"] }
   })
 }
 
