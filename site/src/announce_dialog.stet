@@ -3,7 +3,7 @@ import calls
 import locale
 import widgets/dialog
 import widgets/toasts
-import ../../share/prices { Price, dollars, read_price }
+import ../../share/prices { Price, dollars }
 import ../../src/announcing
 import ../../src/rollout { AtStore, Rollout }
 import ./layout { Field, FormButtons }
@@ -11,7 +11,7 @@ import ./price_views { change_text, order_text }
 
 pub view AnnounceDialog(id: Text, product: Rollout, on.close) {
   live decision = calls.deciding_on(product.latest)
-  var typed = ""
+  var new_price: Price? = none
 
   <dialog.Dialog aria-label="Announcement" on.close={on.close()}>
     <form
@@ -32,9 +32,9 @@ pub view AnnounceDialog(id: Text, product: Rollout, on.close) {
         required
         autofocus
         autocomplete="off"
-        on.input={@typed = value}
+        value={edit @new_price}
       />
-      if read_price(@typed) is some(price) and price != product.latest.price {
+      if @new_price is some(price) and price != product.latest.price {
         <Preview was={product.latest.price} price={price} stores={product.stores}/>
       }
       <TermsFields/>
