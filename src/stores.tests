@@ -89,3 +89,18 @@ test "a deadline that passed while a store was closed doesn't outlast a newer an
     expect bo.to_do() == ["Milk 3.00/3.00 to 3.50 late"]
   })
 }
+
+test "a closed store's screens say that it's closed, and not that it's up to date" {
+  play(() => {
+    group = small_group()
+    ann = worker_at(group.harbor, "ann")
+    _ = group.announce(group.milk, 3.50)
+    group.set_closed(group.harbor, true)
+    tab = ann.client.open_tab("/")
+    expect not tab.is_visible("Every label and register is up to date.")
+    expect tab.is_visible("This store is marked as closed, so only overcharges are listed.")
+    tab.click("All prices")
+    expect not tab.is_visible("There are no products yet.")
+    expect tab.is_visible("This store is marked as closed, so only overcharges are listed.")
+  })
+}
