@@ -1,0 +1,76 @@
+// Keeps one checklist open through a generated history, and checks the screen after each turn.
+// model.tests covers what the server sends, and this covers what the page makes of it.
+import test_tabs { BrowserTab }
+import server/scenarios { wait }
+import ../share/prices { Pair, Place, Price }
+import ./group { Group, Worker, small_group, worker_at }
+import ./main { play }
+import ./people { invited }
+import ./records
+import ./rollout
+
+type Which = milk | coffee
+
+// Each announcement moves a price up by a dollar, or back, so that changes are often called off.
+type Pricing = change(Which) | nothing
+type Work = confirm(Which, Place) | finish(Which) | nothing
+
+data Turn { pricing: Pricing, work: Work, is_closed: Bool }
+
+// Ann does the store's work. The screen is Pat's, who is on the team and placed in the same store.
+data Scene { group: Group, ann: Worker, tab: BrowserTab }
+
+fn Scene.new() -> Scene {
+  group = small_group()
+  (pat, _) = invited("pat", :pricing, group.harbor)
+  Scene { ann: worker_at(group.harbor, "ann"), tab: pat.open_tab("/stores/{group.harbor}"), group }
+}
+
+fn Scene.id(self, which: Which) -> Text {
+  if which is :milk { @group.milk } else { @group.coffee }
+}
+
+fn Scene.confirm(self, which: Which, place: Place) {
+  latest = @group.admin.send(Server.rollout.of_product(@id(which))).latest
+  @ann.confirm(@id(which), place, latest.number)
+}
+
+fn Scene.take(self, turn: Turn) {
+  if turn.pricing is :change(which) {
+    latest = @group.admin.send(Server.rollout.of_product(@id(which))).latest
+    price = if latest.number % 2 == 0 { latest.price + 1.00 } else { latest.price - 1.00 }
+    _ = @group.announce(@id(which), Price.of(price) else never)
+  }
+
+  match turn.work {
+    :confirm(which, place) => @confirm(which, place)
+    :finish(which) => for place in Place.all { @confirm(which, place) }
+    :nothing => {}
+  }
+
+  @group.set_closed(@group.harbor, turn.is_closed)
+  wait(3s)
+}
+
+// This asks about each product, since the checklist's own lines are what's in question.
+fn Scene.check_all_clear(self, is_closed: Bool) {
+  is_up_to_date = Which.all.all(which => {
+    line = @ann.client.send(Server.records.shelf(@group.harbor, @id(which))).line
+    line.pair == Pair { label: line.latest.price, register: line.latest.price }
+  })
+
+  expect @tab.is_visible("Every label and register is up to date.")
+    == (is_up_to_date and not is_closed)
+  expect @tab.screen().contains("marked as closed") == is_closed
+}
+
+test "an open checklist says only what's true" (turns: [Turn; 8]) with scenarios, test_tabs {
+  set_time_limit(5m)
+  play(() => {
+    scene = Scene()
+    for turn in turns {
+      scene.take(turn)
+      scene.check_all_clear(turn.is_closed)
+    }
+  })
+}
