@@ -8,12 +8,19 @@ import ./access
 import ./lines { Line }
 import ./state { Confirmation, State }
 
-pub data Checklist { store_id: Text, store: Text, may_confirm: Bool, lines: List<Line> }
+pub data Checklist {
+  store_id: Text,
+  store: Text,
+  is_closed: Bool,
+  may_confirm: Bool,
+  lines: List<Line>,
+}
 
 // Whether this is the store's checklist. It has every product with a step left, no others but
 // those that were called off, and the most urgent first.
 pub spec fn Checklist.is_true_of(self, db: State, store_id: Str, now: Moment) -> Bool {
   @store_id == store_id
+    and db.stores.row(store_id)?.is_closed == @is_closed
     and (every product_id: Text {
       not db.has_step_left(store_id, product_id) or any it in @lines { it.product_id == product_id }
     })
@@ -42,6 +49,7 @@ pub fn Checklist.new(db: State, user: User, store_id: Str, now: Moment) -> Check
   Checklist {
     may_confirm: access.may_confirm(db, user, store_id),
     store_id,
+    is_closed: store.is_closed,
     store: store.name,
     lines: found,
   }

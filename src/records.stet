@@ -8,7 +8,7 @@ import ./rollout
 import ./rollout { PastPrice }
 import ./state { Confirmation, State }
 
-pub data PriceList { store: Text, lines: List<Line> }
+pub data PriceList { store: Text, is_closed: Bool, lines: List<Line> }
 
 export query prices(user: User, db: State, now: Now, store_id: Text) -> PriceList {
   claim if succeeds {
@@ -30,7 +30,7 @@ export query prices(user: User, db: State, now: Now, store_id: Text) -> PriceLis
     if db.is_tracked(store_id, id, found) { lines.push(Line(db, id, found, now)) }
   }
 
-  PriceList { store: store.name, lines }
+  PriceList { is_closed: store.is_closed, store: store.name, lines }
 }
 
 pub data Entry {

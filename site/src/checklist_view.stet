@@ -19,6 +19,7 @@ pub view ChecklistView(list: Checklist) {
     @shown = prices_to_show(@shown, list.lines)
   }
 
+  if list.is_closed and list.lines.is_empty() { return }
   if list.lines.all(line => line.status is :done) {
     <div class="empty">
       <Icon name={icons.circle_check_big}/>

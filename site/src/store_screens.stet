@@ -10,6 +10,11 @@ import ./price_views { PriceAt, StatusBadge }
 
 type Tab = to_do | prices | history
 
+// A closed store's lists are empty however far behind it is, so they have to say why.
+view ClosedNotice() {
+  <p class="alert warning">"This store is marked as closed, so only overcharges are listed."</p>
+}
+
 view StoreHeader(id: Str, name: Str, tab: Tab) {
   <title>{name}</title>
   <header>
@@ -36,6 +41,7 @@ view ChecklistScreen(id: Text) at "/stores/{id}" in Shell {
 
 pub view StoreChecklist(list: Checklist) {
   <StoreHeader id={list.store_id} name={list.store} tab={:to_do}/>
+  if list.is_closed { <ClosedNotice/> }
   <ChecklistView list={list}/>
 }
 
@@ -53,6 +59,10 @@ view PricesScreen(id: Text) at "/stores/{id}/prices" in Shell {
     data_table.table(@list.lines, line => line.product_id, @columns, default_sort: "name")
 
   <StoreHeader id={id} name={@list.store} tab={:prices}/>
+  if @list.is_closed {
+    <ClosedNotice/>
+    if @list.lines.is_empty() { return }
+  }
   <DataTable table={@table} label="Prices" empty="There are no products yet.">
     view cell(line, field) {
       match field {
