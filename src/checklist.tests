@@ -366,3 +366,17 @@ test "the search narrows the list, and the pricing team can look but not confirm
     expect tab.texts(css(".line h3")) == ["Coffee"] and tab.count(css(".line button")) == 0
   })
 }
+
+test "a search doesn't go on hiding a question once the last step is done" with test_tabs {
+  play(() => {
+    group = small_group()
+    ann = worker_at(group.harbor, "ann")
+    _ = (group.announce(group.milk, 2.00), group.announce(group.coffee, 8.00))
+    tab = open_list(ann)
+    tab.type("Find a product", "coff")
+    _ = group.announce(group.milk, 3.00)
+    tab.click("Confirm $8.00 register for Coffee")
+    tab.click("Confirm $8.00 label for Coffee")
+    expect tab.is_visible("The price changed from $2.00 to $3.00 while this was open.")
+  })
+}
