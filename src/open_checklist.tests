@@ -1,8 +1,9 @@
 // Keeps one checklist open through a generated history, and checks the screen after each turn.
 // model.tests covers what the server sends, and this covers what the page makes of it.
-import test_tabs { BrowserTab }
+import test_tabs { BrowserTab, css }
 import server/scenarios { wait }
 import ../share/prices { Pair, Place, Price }
+import ./checklist
 import ./group { Group, Worker, small_group, worker_at }
 import ./main { play }
 import ./people { invited }
@@ -15,7 +16,7 @@ type Which = milk | coffee
 type Pricing = change(Which) | nothing
 type Work = confirm(Which, Place) | finish(Which) | nothing
 
-data Turn { pricing: Pricing, work: Work, is_closed: Bool }
+data Turn { search: Which?, pricing: Pricing, work: Work, is_closed: Bool }
 
 // Ann does the store's work. The screen is Pat's, who is on the team and placed in the same store.
 data Scene { group: Group, ann: Worker, tab: BrowserTab }
@@ -35,7 +36,10 @@ fn Scene.confirm(self, which: Which, place: Place) {
   @ann.confirm(@id(which), place, latest.number)
 }
 
+fn Scene.has_search_box(self) -> Bool { @tab.count(css("input[type=search]")) == 1 }
+
 fn Scene.take(self, turn: Turn) {
+  if @has_search_box() { @tab.type("Find a product", turn.search?.name else "") }
   if turn.pricing is :change(which) {
     latest = @group.admin.send(Server.rollout.of_product(@id(which))).latest
     price = if latest.number % 2 == 0 { latest.price + 1.00 } else { latest.price - 1.00 }
@@ -64,6 +68,13 @@ fn Scene.check_all_clear(self, is_closed: Bool) {
   expect @tab.screen().contains("marked as closed") == is_closed
 }
 
+// Nothing that the server lists is hidden, except by a search that can be seen and cleared.
+fn Scene.check_lines(self) {
+  search = if @has_search_box() { @tab.value("Find a product") } else { "" }
+  listed = @ann.client.send(Server.checklist.of_store(@group.harbor)).lines.map(it => copy it.name)
+  expect @tab.texts(css(".line h3")) == listed.filter(name => name.lower_ascii().contains(search))
+}
+
 test "an open checklist says only what's true" (turns: [Turn; 8]) with scenarios, test_tabs {
   set_time_limit(5m)
   play(() => {
@@ -71,6 +82,7 @@ test "an open checklist says only what's true" (turns: [Turn; 8]) with scenarios
     for turn in turns {
       scene.take(turn)
       scene.check_all_clear(turn.is_closed)
+      scene.check_lines()
     }
   })
 }
