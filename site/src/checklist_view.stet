@@ -8,7 +8,9 @@ import ./shown_prices { ShownPrices, prices_to_show, replaced_price }
 
 pub view ChecklistView(list: Checklist) {
   var shown = ShownPrices()
-  var search = ""
+  var typed = ""
+  live is_up_to_date = list.lines.all(line => line.status is :done)
+  live search = if @is_up_to_date { "" } else { @typed }  // Its box is gone by then.
   live found =
     list.lines.filter(line => text_search.contains("{line.name} {line.code} {line.aisle}", @search))
 
@@ -20,7 +22,7 @@ pub view ChecklistView(list: Checklist) {
   }
 
   if list.is_closed and list.lines.is_empty() { return }
-  if list.lines.all(line => line.status is :done) {
+  if @is_up_to_date {
     <div class="empty">
       <Icon name={icons.circle_check_big}/>
       <p>"Every label and register is up to date."</p>
@@ -38,7 +40,7 @@ pub view ChecklistView(list: Checklist) {
         type="search"
         aria-label="Find a product"
         placeholder="Find a product, code or aisle"
-        value={edit @search}
+        value={edit @typed}
       />
     </div>
   }
