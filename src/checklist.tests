@@ -380,3 +380,17 @@ test "a search doesn't go on hiding a question once the last step is done" with 
     expect tab.is_visible("The price changed from $2.00 to $3.00 while this was open.")
   })
 }
+
+test "someone on the team who has left a store isn't asked what they changed there" with test_tabs {
+  play(() => {
+    group = small_group()
+    (pat, id) = people.invited("pat", :pricing, group.harbor)
+    _ = group.announce(group.milk, 4.00)
+    tab = pat.open_tab("/stores/{group.harbor}")
+    _ = group.admin.send(Server.people.place(id, calls.Edit.of(some(group.harbor), none)))
+    _ = group.announce(group.milk, 3.50)
+    wait(3s)
+    expect tab.count(css(".line button")) == 0
+    expect tab.texts(css(".next .step-prices")) == ["Shelf label $3.00 to $3.50"]
+  })
+}
