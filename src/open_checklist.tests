@@ -1,5 +1,6 @@
 // Keeps one checklist open through a generated history, and checks the screen after each turn.
 // model.tests covers what the server sends, and this covers what the page makes of it.
+import calls
 import test_tabs { BrowserTab, css }
 import server/scenarios { wait }
 import ../share/prices { Pair, Place, Price }
@@ -16,15 +17,16 @@ type Which = milk | coffee
 type Pricing = change(Which) | nothing
 type Work = confirm(Which, Place) | finish(Which) | nothing
 
-data Turn { search: Which?, pricing: Pricing, work: Work, is_closed: Bool }
+data Turn { search: Which?, pricing: Pricing, work: Work, is_closed: Bool, is_pat_away: Bool }
 
-// Ann does the store's work. The screen is Pat's, who is on the team and placed in the same store.
-data Scene { group: Group, ann: Worker, tab: BrowserTab }
+// Ann does the store's work. The screen is Pat's, who is on the team and sometimes placed there.
+data Scene { group: Group, ann: Worker, pat_id: Text, tab: BrowserTab }
 
 fn Scene.new() -> Scene {
   group = small_group()
-  (pat, _) = invited("pat", :pricing, group.harbor)
-  Scene { ann: worker_at(group.harbor, "ann"), tab: pat.open_tab("/stores/{group.harbor}"), group }
+  (pat, pat_id) = invited("pat", :pricing, group.harbor)
+  tab = pat.open_tab("/stores/{group.harbor}")
+  Scene { ann: worker_at(group.harbor, "ann"), pat_id, tab, group }
 }
 
 fn Scene.id(self, which: Which) -> Text {
@@ -34,6 +36,11 @@ fn Scene.id(self, which: Which) -> Text {
 fn Scene.confirm(self, which: Which, place: Place) {
   latest = @group.admin.send(Server.rollout.of_product(@id(which))).latest
   @ann.confirm(@id(which), place, latest.number)
+}
+
+fn Scene.place_pat(self, store_id: Text?) {
+  was = @group.admin.send(Server.people.list()).first_where(it => it.id == @pat_id)?.store_id
+  _ = @group.admin.send(Server.people.place(@pat_id, calls.Edit.of(was, store_id)))
 }
 
 fn Scene.has_search_box(self) -> Bool { @tab.count(css("input[type=search]")) == 1 }
@@ -53,6 +60,7 @@ fn Scene.take(self, turn: Turn) {
   }
 
   @group.set_closed(@group.harbor, turn.is_closed)
+  @place_pat(if turn.is_pat_away { none } else { @group.harbor })
   wait(3s)
 }
 
@@ -75,6 +83,15 @@ fn Scene.check_lines(self) {
   expect @tab.texts(css(".line h3")) == listed.filter(name => name.lower_ascii().contains(search))
 }
 
+// Every line with a step left has a button for the store's staff, and none has any for others.
+fn Scene.check_buttons(self, is_pat_away: Bool) {
+  if is_pat_away {
+    expect @tab.count(css(".line button")) == 0
+  } else {
+    expect @tab.count(css(".line:not(.line-done):not(:has(button))")) == 0
+  }
+}
+
 test "an open checklist says only what's true" (turns: [Turn; 8]) with scenarios, test_tabs {
   set_time_limit(5m)
   play(() => {
@@ -83,6 +100,7 @@ test "an open checklist says only what's true" (turns: [Turn; 8]) with scenarios
       scene.take(turn)
       scene.check_all_clear(turn.is_closed)
       scene.check_lines()
+      scene.check_buttons(turn.is_pat_away)
     }
   })
 }
