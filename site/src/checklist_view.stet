@@ -53,7 +53,7 @@ pub view ChecklistView(list: Checklist) {
         <LineCard
           store_id={list.store_id}
           line={line}
-          replaced={replaced_price(@shown, line)}
+          replaced={if list.may_confirm { replaced_price(@shown, line) } else { none }}
           may_confirm={list.may_confirm}
           on.catch_up={@shown[line.product_id] = line.latest}
         />
