@@ -9,9 +9,10 @@ import ./state { State }
 pub type Home = team(List<Standing>) | store(Checklist) | unplaced
 
 export query get(user: User, db: State, now: Now) -> Home {
+  claim if succeeds { (result is :team(_)) == (user.role >= Role.pricing.rank) }
   claim if succeeds {
     match result {
-      :team(stores) => user.role >= Role.pricing.rank and board.is_the_board(stores, db, now)
+      :team(stores) => board.is_the_board(stores, db, now)
       :store(list) => db.placements.row(user.id) is some(own) and list.is_true_of(db, own, now)
       :unplaced => db.placements.row(user.id) is none
     }
