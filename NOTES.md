@@ -3,11 +3,19 @@
 ## Open questions
 The brief leaves these open. Each has the answer that the app goes by today.
 
-- **What does a store have before its first confirmation?** A product's opening price counts as confirmed on every label and register. A store that's added later starts at the latest announced prices. If that's wrong for a store, its staff can record any other price that has been announced.
+- **What does a store have before its first confirmation?** A product's opening price counts as confirmed on every label and register. A store that's added later starts at the latest announced prices. If that's wrong for a store, its staff can record any of the last 30 announced prices.
 - **When is a store late?** Each announcement has a deadline, and a store is late once that has passed with a step still to do. A store that's already late stays late through a newer announcement, until it catches up.
 - **Is a step that's done out of order refused?** No. The page warns first, and then it's recorded, since refusing it would hide a real overcharge.
 - **What if two confirmations of one label cross?** The last to reach the server counts, even if it's for an older price. The step then reopens, so somebody looks again.
 - **Does every store sell every product, at one price?** Yes. There are no price zones, and prices are in dollars.
+
+### Where today's answer can do harm
+- **Should the question about an earlier price outlast its line?** It doesn't. It goes when the product leaves the checklist, as when a colleague finishes the newer price or a called-off notice ends. A worker who has put up the earlier price then isn't asked, and an overcharge can go unrecorded. The alternative is to save who has begun a change, and ask until they answer.
+- **Should a deadline count if it passed while a product was discontinued or a store was closed?** It does. A store with a step left is late as soon as the product or the store is back, and stays late through the next announcement. The alternative is to ask for a new deadline then, and likewise when a correction reopens a step.
+- **Which step goes first if the new price lies between a low label and a high register?** The register, since no one step ends the overcharge. With a label of $2.00, a register of $5.00 and a new price of $4.90, that leaves $2.90, where the label would leave $0.10. The alternative is whichever leaves less.
+- **Should a pasted row be checked against the products' names?** It isn't. If a spreadsheet turns the code 041303 into 41303, the row adds a second product, and the real one keeps its price. A row with Milk's code and Coffee's name changes Milk. The review shows both. The alternative is to refuse a new code with a known name, and a known code with another name.
+- **Can someone on the team give themselves a second account?** Yes. They can invite another address of theirs as any store's staff, under any name, and confirm there. An invitation also stays good after its sender is disabled, even one to be an admin. People lists both. The alternative is to have an admin approve invitations, and to end them with their sender's account.
+- **Is there a limit on confirmations?** No, since refusing one could hide an overcharge. So a script with a worker's password can fill the server's memory, at about 1 GB an hour, and history is never removed. The alternative is a daily limit for each person.
 
 ## Rules that must always hold
 
@@ -30,15 +38,14 @@ The brief leaves these open. Each has the answer that the app goes by today.
 
 ## Other rules that people will notice
 - A new price applies as soon as it's announced. Its deadline has to be in the future and within a year, and is shown in each reader's own time zone.
-- A price runs from $0.01 to $9,999.99. Announcing the price that a product already has is refused, so a deadline can't be moved by itself.
+- A price runs from $0.01 to $9,999.99. A form reads it in the browser's language, so in English "4,500" is $4,500.00. Announcing the price that a product already has is refused, so a deadline can't be moved by itself.
 - If someone else announces a price while a form or a review is open, the announcer is stopped once and shown it.
-- If a newer price comes while a checklist is open, that product asks whether the earlier price was put up before it shows the new steps. A list that's opened afresh shows the latest price.
+- If a newer price comes while a checklist is open, that product asks the store's staff whether the earlier price was put up before it shows the new steps. A list that's opened afresh shows the latest price.
 - A mistaken confirmation is put right by recording another, from the product's screen in that store. That offers the last 30 announced prices. If it reopens a step, the store goes back to the deadline that it had, so it may be late at once.
 - Only a step's own button warns of an overcharge. A correction, and the question about an earlier price, ask what's already there and record it.
-- If the new price lies between a low label and a high register, no one step ends the overcharge, and the register comes down first.
 - If a price goes back to what a store still has, its checklist shows the change as called off, until the new deadline or its next confirmation of that product.
 - A checklist has overcharges first, then late changes, then the rest, each by aisle. The overview orders flagged stores by their biggest overcharge, and late ones by their oldest deadline.
-- A closed store is never late, and a discontinued product can't be given a new price. Neither can be deleted. A store that reopens is led to the latest prices. A price that's announced while it's closed gives it the new deadline, even if it had missed the one before.
+- A closed store's checklist and prices say that it's closed, and list only overcharges. It's never late, and a discontinued product can't be given a new price. Neither can be deleted. A store that reopens is led to the latest prices. A price that's announced while it's closed gives it the new deadline, even if it had missed the one before.
 - No two stores have the same name, and no two products the same code, ignoring case and extra spaces.
 - A pasted list has up to 1,000 rows, and is saved whole or not at all. A row with an unknown code and a name adds a product. For a known code, the name and aisle are ignored.
 - Each line of a pasted list is one row, so a cell can't have a line break. A first line is a heading if it starts with "Code" and has no digit where the price would be.

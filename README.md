@@ -12,8 +12,8 @@ Open http://127.0.0.1:8081 and sign in as that admin. Add stores and products, a
 ### On the server
 - **The safe order.** The next step is the label if the new price is above both of a store's prices, and the register if it's below both. From any pair of prices, that step never starts an overcharge or makes one bigger, and two steps reach the new price.
 - **The latest price.** A new server leads every store to each product's latest announced price, and no change can break that. A single announcement that's accepted makes its price the latest.
-- **The checklist.** It has every product that a store has a step left for, and no others but those that were called off. Each line has the store's last confirmed prices, and the product's latest price with the number that confirms it. Overcharges come first, then late changes, then the rest.
-- **The overview.** What the server sends has every store, with flagged stores first and late ones next. A store is flagged exactly when some product's last confirmed register price exceeds its last confirmed label. Otherwise it's late exactly when a step is left after the deadline that's saved for it, and a closed store never is. That the right deadline is saved is only tested.
+- **The checklist.** It has every product that a store has a step left for, and no others but those that were called off. Each line has the store's last confirmed prices, and the product's latest price with the number that confirms it. Overcharges come first, then late changes, then the rest. It says whether the store is closed.
+- **The overview.** It's the first screen of the pricing team and admins, and of nobody else. What the server sends has every store, with flagged stores first and late ones next. A store is flagged exactly when some product's last confirmed register price exceeds its last confirmed label. Otherwise it's late exactly when a step is left after the deadline that's saved for it, and a closed store never is. That the right deadline is saved is only tested.
 - **No hidden overcharge.** The overview, a store's checklist, its list of prices and a product's list of stores all keep an overcharge when the store is closed or the product is discontinued.
 - **Confirmations.** One records the price of the announcement that it names, whatever has been announced since. A store's own staff are never refused an announced price. Once a store has a product, its label and register prices change only by a confirmation.
 - **Who may do what.** Nobody confirms for a store that they aren't placed in, or in another's name. Only the pricing team and admins change stores and products or announce prices, and only an admin can choose their own store. No announcement or confirmation is ever edited or removed.
@@ -21,7 +21,7 @@ Open http://127.0.0.1:8081 and sign in as that admin. Add stores and products, a
 
 ### On the page
 - **The warning.** A step's button never records an overcharge that's new or bigger, going by the prices on the screen, unless the worker has said yes to a dialog. It sends the number of the latest price that its line has.
-- **The price shown.** Once a checklist has remembered a line that has a step left, a newer price doesn't take that one's place unless both label and register already have it. This is about the two functions that decide, for a list with no product twice. That the screen calls them and draws their answer is only tested.
+- **The price shown.** From one refresh of a checklist to the next, a newer price doesn't take the place of one that has a step left, unless both label and register already have that one. A product that leaves the list is forgotten, along with any question about it. This is about the two functions that decide, for a list with no product twice. That the screen calls them and draws their answer is only tested.
 
 ## What's checked on every save
 - Only an admin gives roles, or places someone who isn't store staff. That's proved for the routes that do so today, and a later one would only be checked.
@@ -34,7 +34,7 @@ Open http://127.0.0.1:8081 and sign in as that admin. Add stores and products, a
 - Reading a pasted list, and that its prices are the ones that get announced. So are invitations, passwords and disabling someone.
 - That a store's own screens tell nothing about another store, and that someone with no store can't tell what was announced.
 
-Generated histories are played on the server and compared with a plain model after each turn. They have up to three stores and three products, with pasted lists, closed stores, discontinued products, moved workers and restarts. Other tests cover races, lost replies and crashes, and search for a request that breaks a rule. That search never gets to set a password, which takes a mailed code. test/large_group.py runs 50 stores and 3,000 products through the built server. Nothing larger has been tried, and all the history is held in memory.
+Generated histories are played on the server and compared with a plain model after each turn. They have up to three stores and three products, with pasted lists, closed stores, discontinued products, moved workers and restarts. Others keep a checklist open, and check its lines, its buttons and its all-clear. Generated price lists check that each line and each price is read as written, or refused. Other tests cover races, lost replies and crashes, and search for a request that breaks a rule. That search never gets to set a password, which takes a mailed code. test/large_group.py runs 50 stores and 3,000 products through the built server. By hand, 100 stores and 30,000 products took under 500 MB, and the overview took 0.8 s with a million changes unfinished. A list of 1,000 rows was saved for 400 stores, and refused as too large for 500. All the history is held in memory.
 
 The app knows only what staff confirm. It isn't connected to the registers.
 
