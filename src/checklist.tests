@@ -2,9 +2,10 @@
 import tasks
 import test_tabs { BrowserTab, css }
 import server/scenarios { anonymous, kill, start, wait }
-import ../share/prices { Price }
+import ../share/prices { Pair, Place, Price }
 import ./account { joined }
-import ./group { Worker, small_group, worker_at }
+import ./board
+import ./group { Group, Worker, small_group, worker_at }
 import ./main { play }
 import ./state { Details }
 import ./stores
@@ -392,5 +393,108 @@ test "someone on the team who has left a store isn't asked what they changed the
     wait(3s)
     expect tab.count(css(".line button")) == 0
     expect tab.texts(css(".next .step-prices")) == ["Shelf label $3.00 to $3.50"]
+  })
+}
+
+// ## A product that leaves the list
+
+const all_clear = "Every label and register is up to date."
+
+// Announces $2.50 for milk, and returns the checklist that Ann then opens.
+fn shown_a_cut(group: Group) -> BrowserTab {
+  ann = worker_at(group.harbor, "ann")
+  _ = group.announce(group.milk, 2.50)
+  ann.client.open_tab("/")
+}
+
+fn finish_milk(group: Group, announcement: Int) {
+  bo = worker_at(group.harbor, "bo")
+  for place in Place.all { bo.confirm(group.milk, place, announcement) }
+}
+
+fn is_asked(tab: BrowserTab, newer: Price) -> Bool {
+  tab.is_visible("The price changed from $2.50 to ${newer} while this was open.")
+    and not tab.is_visible(all_clear)
+}
+
+fn flagged_pair(group: Group) -> Pair? {
+  worst = group.admin.send(Server.board.standings())[0]
+  if worst.status is :overcharging { worst.worst_lines[0].pair } else { none }
+}
+
+test "the question stays when a colleague finishes the newer price, even unseen" with test_tabs {
+  play(() => {
+    group = small_group()
+    tab = shown_a_cut(group)
+    tab.set_network(each(:ok, :offline))
+    newer = group.announce(group.milk, 3.50)
+    wait(3s)
+    finish_milk(group, newer)
+    wait(1m)
+    tab.set_network(:ok)
+    wait(10s)
+    expect is_asked(tab, 3.50)
+
+    tab.click("The label is at $2.50 for Milk")
+    expect flagged_pair(group) == Pair { label: 2.50, register: 3.50 }
+    expect tab.is_visible("Rings up $1.00 over the label") and is_asked(tab, 3.50)
+  })
+}
+
+test "the question outlasts a called-off notice, and going on records nothing" with test_tabs {
+  set_time_limit(2m)
+  play(() => {
+    group = small_group()
+    tab = shown_a_cut(group)
+    _ = group.announce(group.milk, 3.00, within: 1h)
+    wait(3s)
+    expect is_asked(tab, 3.00)
+    wait(2h)
+    expect is_asked(tab, 3.00)
+
+    tab.click("Go on to the new price for Milk")
+    expect tab.count(css(".line")) == 0 and tab.is_visible(all_clear)
+    expect group.admin.send(Server.records.history(group.harbor, none)).entries.is_empty()
+  })
+}
+
+test "a product that's finished with no newer price asks nothing" with test_tabs {
+  play(() => {
+    group = small_group()
+    tab = shown_a_cut(group)
+    finish_milk(group, 1)
+    wait(3s)
+    expect tab.count(css(".line")) == 0 and tab.is_visible(all_clear)
+  })
+}
+
+test "the question stays when the product is discontinued or the store is closed" with test_tabs {
+  play(() => {
+    group = small_group()
+    tab = shown_a_cut(group)
+    _ = group.announce(group.milk, 3.50)
+    wait(3s)
+    if each(true, false) {
+      group.set_discontinued(group.milk, true)
+    } else {
+      group.set_closed(group.harbor, true)
+    }
+
+    wait(3s)
+    expect is_asked(tab, 3.50)
+    expect not tab.is_visible("Shelf first")  // Nobody is to make that change now.
+    tab.click("The label is at $2.50 for Milk")
+    expect flagged_pair(group) == Pair { label: 2.50, register: 3.00 }
+    expect tab.is_visible("Rings up $0.50 over the label")
+  })
+}
+
+test "a list that's opened afresh asks nothing" with test_tabs {
+  play(() => {
+    group = small_group()
+    tab = shown_a_cut(group)
+    finish_milk(group, group.announce(group.milk, 3.50))
+    tab.reload()
+    expect tab.count(css(".line")) == 0 and tab.is_visible(all_clear)
   })
 }
