@@ -10,7 +10,6 @@ The brief leaves these open. Each has the answer that the app goes by today.
 - **Does every store sell every product, at one price?** Yes. There are no price zones, and prices are in dollars.
 
 ### Where today's answer can do harm
-- **Should the question about an earlier price outlast its line?** It doesn't. It goes when the product leaves the checklist, as when a colleague finishes the newer price or a called-off notice ends. A worker who has put up the earlier price then isn't asked, and an overcharge can go unrecorded. The alternative is to save who has begun a change, and ask until they answer.
 - **Should a deadline count if it passed while a product was discontinued or a store was closed?** It does. A store with a step left is late as soon as the product or the store is back, and stays late through the next announcement. The alternative is to ask for a new deadline then, and likewise when a correction reopens a step.
 - **Which step goes first if the new price lies between a low label and a high register?** The register, since no one step ends the overcharge. With a label of $2.00, a register of $5.00 and a new price of $4.90, that leaves $2.90, where the label would leave $0.10. The alternative is whichever leaves less.
 - **Should a pasted row be checked against the products' names?** It isn't. If a spreadsheet turns the code 041303 into 41303, the row adds a second product, and the real one keeps its price. A row with Milk's code and Coffee's name changes Milk. The review shows both. The alternative is to refuse a new code with a known name, and a known code with another name.
@@ -29,6 +28,7 @@ The brief leaves these open. Each has the answer that the app goes by today.
 ### Prices
 - A store is flagged for overcharging exactly when its last confirmed register price exceeds its last confirmed label.
 - A confirmation records the price that the worker was shown, even if a newer one has been announced. Nobody can confirm a price that was never announced.
+- A worker whose checklist stays open can record the price that they were shown after a newer one comes, even once colleagues have finished that.
 - A store's label or register price changes only by a confirmation, and every confirmation takes effect.
 - Announcements and confirmations are never edited or removed.
 - Every store is led to each product's latest announced price, whichever changes it has skipped.
@@ -40,7 +40,9 @@ The brief leaves these open. Each has the answer that the app goes by today.
 - A new price applies as soon as it's announced. Its deadline has to be in the future and within a year, and is shown in each reader's own time zone.
 - A price runs from $0.01 to $9,999.99. A form reads it in the browser's language, so in English "4,500" is $4,500.00. Announcing the price that a product already has is refused, so a deadline can't be moved by itself.
 - If someone else announces a price while a form or a review is open, the announcer is stopped once and shown it.
-- If a newer price comes while a checklist is open, that product asks the store's staff whether the earlier price was put up before it shows the new steps. A list that's opened afresh shows the latest price.
+- If a newer price comes while a checklist is open, that product asks the store's staff whether the earlier price was put up before it shows the new steps. Its answers record the earlier price. The question ends when the worker goes on, when label and register both have the earlier price, or when that's the latest again. There's no all-clear while one is open.
+- That question stays if its product leaves the list for any reason, under "Still to answer", after the late changes. It's asked even if the screen was offline while the newer price came and was finished.
+- A product that leaves an open checklist with no newer price asks nothing. If it left with a step undone, because it was discontinued or the store was closed, it asks once a newer price comes.
 - A mistaken confirmation is put right by recording another, from the product's screen in that store. That offers the last 30 announced prices. If it reopens a step, the store goes back to the deadline that it had, so it may be late at once.
 - Only a step's own button warns of an overcharge. A correction, and the question about an earlier price, ask what's already there and record it.
 - If a price goes back to what a store still has, its checklist shows the change as called off, until the new deadline or its next confirmation of that product.

@@ -21,7 +21,7 @@ Open http://127.0.0.1:8081 and sign in as that admin. Add stores and products, a
 
 ### On the page
 - **The warning.** A step's button never records an overcharge that's new or bigger, going by the prices on the screen, unless the worker has said yes to a dialog. It sends the number of the latest price that its line has.
-- **The price shown.** From one refresh of a checklist to the next, a newer price doesn't take the place of one that has a step left, unless both label and register already have that one. A product that leaves the list is forgotten, along with any question about it. This is about the two functions that decide, for a list with no product twice. That the screen calls them and draws their answer is only tested.
+- **The price shown.** A price that a checklist has shown as a step is remembered through each refresh, whether or not its product is still listed, until the server says that both label and register have it. Until then, a newer price doesn't take its place. The lines that the server sends for products that have left the list are true too. This is about the functions that decide, for a list with no product twice. That the screen calls them, draws the question, holds back the all-clear and forgets a price when the worker goes on is only tested.
 
 ## What's checked on every save
 - Only an admin gives roles, or places someone who isn't store staff. That's proved for the routes that do so today, and a later one would only be checked.
@@ -34,9 +34,11 @@ Open http://127.0.0.1:8081 and sign in as that admin. Add stores and products, a
 - Reading a pasted list, and that its prices are the ones that get announced. So are invitations, passwords and disabling someone.
 - That a store's own screens tell nothing about another store, and that someone with no store can't tell what was announced.
 
-Generated histories are played on the server and compared with a plain model after each turn. They have up to three stores and three products, with pasted lists, closed stores, discontinued products, moved workers and restarts. Others keep a checklist open, and check its lines, its buttons and its all-clear. Generated price lists check that each line and each price is read as written, or refused. Other tests cover races, lost replies and crashes, and search for a request that breaks a rule. That search never gets to set a password, which takes a mailed code. test/large_group.py runs 50 stores and 3,000 products through the built server. By hand, 100 stores and 30,000 products took under 500 MB, and the overview took 0.8 s with a million changes unfinished. A list of 1,000 rows was saved for 400 stores, and refused as too large for 500. All the history is held in memory.
+Generated histories are played on the server and compared with a plain model after each turn. They have up to three stores and three products, with pasted lists, closed stores, discontinued products, moved workers and restarts. Others keep a checklist open, and check its lines, its buttons, its questions and its all-clear, with the screen sometimes offline. Generated price lists check that each line and each price is read as written, or refused. Other tests cover races, lost replies and crashes, and search for a request that breaks a rule. That search never gets to set a password, which takes a mailed code. test/large_group.py runs 50 stores and 3,000 products through the built server. By hand, 100 stores and 30,000 products took under 500 MB, and the overview took 0.8 s with a million changes unfinished. A list of 1,000 rows was saved for 400 stores, and refused as too large for 500. All the history is held in memory.
 
 The app knows only what staff confirm. It isn't connected to the registers.
+
+Only an open checklist knows which prices it has shown. One that's opened afresh, as by a reload or by coming back from another screen, shows the latest prices and asks nothing. A worker who has put up an earlier price then has to record it from the product's screen.
 
 ## Reading the code
 Start with share/prices.stet, which has the safe order. src/state.stet has what's saved, src/rules.stet the rules for every change, and src/access.stet who may see what. src/facts.stet defines the terms that the claims use, and src/privacy.stet is a proof that nothing runs. The other files in src/ serve the screens in site/src/. NOTES.md has the rules in words, and the open questions.

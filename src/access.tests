@@ -22,6 +22,7 @@ test "each route keeps stores apart" with scenarios {
     :shared("/_calls/account/join"),
     :shared("/_calls/reset/*"),
     :shared_input("/_calls/checklist/confirm", "product_id"),  // Every store sells every product.
+    :shared_input("/_calls/checklist/lines_of", "product_ids"),
   ])
 }
 

@@ -61,6 +61,25 @@ export query of_store(user: User, db: State, now: Now, store_id: Text) -> Checkl
   Checklist(db, user, store_id, now)
 }
 
+// The lines of these products, whether or not they're on the checklist. One that's open follows
+// those that have left it, since its worker may still be putting up a price that it showed.
+export query lines_of(
+  user: User,
+  db: State,
+  now: Now,
+  store_id: Text,
+  product_ids: List<Text>,
+) -> List<Line> {
+  claim if succeeds {
+    result.size == product_ids.size and every i in 0..result.size {
+      result[i].product_id == product_ids[i] and result[i].is_true_of(db, store_id, now)
+    }
+  }
+
+  _ = access.store(db, user, store_id)
+  product_ids.map(id => Line(db, id, access.shelf(db, user, store_id, id), now))
+}
+
 // `announcement` is the number of the one that the worker was shown. This never refuses a price for
 // being old or a step for being out of order, since the record has to say what's really there.
 export mutation confirm(

@@ -489,6 +489,52 @@ test "the question stays when the product is discontinued or the store is closed
   })
 }
 
+test "while the server hasn't said why a product left, its question stays and there's no all-clear"
+    with test_tabs {
+  play(() => {
+    group = small_group()
+    tab = shown_a_cut(group)
+    is_seen = each(true, false)
+    if not is_seen { tab.set_network(:offline) }
+    newer = group.announce(group.milk, 3.50)
+    wait(3s)
+    if is_seen { tab.set_network(:offline) }
+    finish_milk(group, newer)
+    tab.set_network(:lost_request(1000), only: "/_calls/checklist/lines_of")
+    wait(5s)
+    expect tab.count(css(".situation")) == 0 and not tab.is_visible(all_clear)
+    expect is_asked(tab, 3.50) == is_seen
+  })
+}
+
+test "a product that has left with no newer price is asked about once it has one" with test_tabs {
+  play(() => {
+    group = small_group()
+    tab = shown_a_cut(group)
+    group.set_closed(group.harbor, true)
+    wait(3s)
+    expect tab.count(css(".line")) == 0
+    _ = group.announce(group.milk, 3.50)
+    wait(3s)
+    expect is_asked(tab, 3.50)
+  })
+}
+
+test "a question without a line comes ahead of other work, and can be searched for" with test_tabs {
+  play(() => {
+    group = small_group()
+    tab = shown_a_cut(group)
+    _ = group.announce(group.coffee, 8.00)
+    finish_milk(group, group.announce(group.milk, 3.50))
+    wait(3s)
+    expect tab.texts(css(".cards h2")) == ["Still to answer1", "To do1"]
+    expect tab.texts(css(".line .pair .price")) == ["Shelf label $3.50", "Register $3.50"]
+    name: Text = each("Milk", "Coffee")
+    tab.type("Find a product", name)
+    expect tab.texts(css(".line h3")) == [name] and tab.count(css(".empty")) == 0
+  })
+}
+
 test "a list that's opened afresh asks nothing" with test_tabs {
   play(() => {
     group = small_group()

@@ -71,8 +71,9 @@ fn Scene.check_all_clear(self, is_closed: Bool) {
     line.pair == Pair { label: line.latest.price, register: line.latest.price }
   })
 
+  // earlier_price.tests checks which questions there are.
   expect @tab.is_visible("Every label and register is up to date.")
-    == (is_up_to_date and not is_closed)
+    == (is_up_to_date and not is_closed and @tab.count(css(".replaced")) == 0)
   expect @tab.screen().contains("marked as closed") == is_closed
 }
 
@@ -80,7 +81,8 @@ fn Scene.check_all_clear(self, is_closed: Bool) {
 fn Scene.check_lines(self) {
   search = if @has_search_box() { @tab.value("Find a product") } else { "" }
   listed = @ann.client.send(Server.checklist.of_store(@group.harbor)).lines.map(it => copy it.name)
-  expect @tab.texts(css(".line h3")) == listed.filter(name => name.lower_ascii().contains(search))
+  expect @tab.texts(css(".line:has(.situation) h3"))
+    == listed.filter(name => name.lower_ascii().contains(search))
 }
 
 // Every line with a step left has a button for the store's staff, and none has any for others.

@@ -8,11 +8,17 @@ import ./roles { Role }
 import ./state { State }
 
 // Every query that's about one store and open to its staff. Add a case for each new one.
-pub type Question = to_do | prices | history(before: Text?) | shelf(product_id: Text)
+pub type Question =
+  | to_do
+  | lines(product_ids: List<Text>)
+  | prices
+  | history(before: Text?)
+  | shelf(product_id: Text)
 
 fn ask(db: State, user: User, now: Now, store_id: Text, question: Question) {
   match question {
     :to_do => _ = checklist.of_store(user, db, now, store_id)
+    :lines(product_ids) => _ = checklist.lines_of(user, db, now, store_id, product_ids)
     :prices => _ = records.prices(user, db, now, store_id)
     :history(before) => _ = records.history(user, db, store_id, before)
     :shelf(product_id) => _ = records.shelf(user, db, now, store_id, product_id)

@@ -2,32 +2,46 @@
 import icons { Icon }
 import text_search
 import ../../src/checklist { Checklist }
+import ../../src/lines { Line }
 import ../../src/shelves { Status }
-import ./line_card { LineCard }
-import ./shown_prices { ShownPrices, prices_to_show, replaced_price }
+import ./line_card { LineCard, QuestionCard }
+import ./shown_prices { ShownPrices, after_list, after_lookup, replaced_price, unlisted_ids }
 
 pub view ChecklistView(list: Checklist) {
-  var shown = ShownPrices()
+  var remembered = ShownPrices()
   var typed = ""
-  live is_up_to_date = list.lines.all(line => line.status is :done)
-  live search = if @is_up_to_date { "" } else { @typed }  // Its box is gone by then.
-  live found =
-    list.lines.filter(line => text_search.contains("{line.name} {line.code} {line.aisle}", @search))
+
+  // Only the server can say whether a product that has left the list has had a newer price.
+  live gone_ids = if list.may_confirm { unlisted_ids(@remembered, list.lines) } else { [] }
+  live gone_lines = Server.checklist.lines_of(list.store_id, @gone_ids)
+  live shown = if list.may_confirm {
+    after_list(after_lookup(@remembered, @gone_lines else []), list.lines)
+  } else {
+    ShownPrices()
+  }
+
+  live has_steps = list.lines.any(line => line.status is not :done)
+  live has_question = @shown.any((_, it) => replaced_price(@shown, it.line) is not none)
+  live is_unsure = @gone_lines is none and not @gone_ids.is_empty()
+  live search = if @has_steps { @typed } else { "" }  // Its box goes with the last step.
+  live found = list.lines.filter(line => matches(line, @search))
+  live found_gone = @gone_ids
+    .filter_map(id => @shown.get(id)?.line)
+    .filter(line => replaced_price(@shown, line) is not none and matches(line, @search))
 
   task remember_prices {
     run while list.may_confirm
-    restart on list.lines
+    restart on list.lines, @gone_lines
 
-    @shown = prices_to_show(@shown, list.lines)
+    @remembered = @shown
   }
 
-  if list.is_closed and list.lines.is_empty() { return }
-  if @is_up_to_date {
-    <div class="empty">
-      <Icon name={icons.circle_check_big}/>
-      <p>"Every label and register is up to date."</p>
-    </div>
-  } else {
+  fn catch_up(product_id: Text) {
+    _ = @remembered.swap_remove(product_id)
+    @remembered = after_list(@remembered, list.lines)
+  }
+
+  if @has_steps {
     <div class="row list-top">
       <p class="muted">
         if list.may_confirm {
@@ -43,8 +57,27 @@ pub view ChecklistView(list: Checklist) {
         value={edit @typed}
       />
     </div>
+  } else if not list.is_closed and not @has_question and not @is_unsure {
+    <div class="empty">
+      <Icon name={icons.circle_check_big}/>
+      <p>"Every label and register is up to date."</p>
+    </div>
   }
   for status in Status.all {
+    // A question may be about an overcharge, so it doesn't wait below all the other work.
+    if status is :under_way and not @found_gone.is_empty() {
+      <section class="cards">
+        <h2>"Still to answer" <span class="badge">"{@found_gone.size}"</span></h2>
+        for line in @found_gone {
+          <QuestionCard
+            store_id={list.store_id}
+            line={line}
+            shown={@shown[line.product_id].announced}
+            on.catch_up={catch_up(line.product_id)}
+          />
+        }
+      </section>
+    }
     group = @found.filter(line => line.status == status)
     if group.is_empty() { continue }
     <section class="cards">
@@ -53,16 +86,20 @@ pub view ChecklistView(list: Checklist) {
         <LineCard
           store_id={list.store_id}
           line={line}
-          replaced={if list.may_confirm { replaced_price(@shown, line) } else { none }}
+          replaced={replaced_price(@shown, line)}
           may_confirm={list.may_confirm}
-          on.catch_up={@shown[line.product_id] = line.latest}
+          on.catch_up={catch_up(line.product_id)}
         />
       }
     </section>
   }
-  if @found.is_empty() and not @search.is_blank() {
+  if @found.is_empty() and @found_gone.is_empty() and not @search.is_blank() {
     <p class="empty">"Nothing on this list matches “{@search}”."</p>
   }
+}
+
+fn matches(line: Line, search: Str) -> Bool {
+  text_search.contains("{line.name} {line.code} {line.aisle}", search)
 }
 
 table heading(status: Status) -> Str {

@@ -5,7 +5,9 @@ import widgets/toasts
 import ../../share/prices { Pair, Place, Price, dollars }
 import ../../src/checklist
 import ../../src/lines { Announced, Line }
-import ./price_views { PriceAt, code_and_aisle, order_text, place_title, skipped_text, when }
+import ./price_views {
+  PairView, PriceAt, code_and_aisle, order_text, place_title, skipped_text, when,
+}
 
 // `replaced` is a price that this screen showed for the product before the latest one came.
 pub view LineCard(
@@ -16,11 +18,7 @@ pub view LineCard(
   on.catch_up,
 ) {
   <div class="line line-{line.status.name}" role="group" aria-label={line.name}>
-    <div class="about">
-      <h3><a href="/stores/{store_id}/prices/{line.product_id}">{line.name}</a></h3>
-      <p class="muted">{code_and_aisle(line.code, line.aisle)}</p>
-      <Situation line={line}/>
-    </div>
+    <About store_id={store_id} line={line}><Situation line={line}/></About>
     if replaced is some(shown) {
       <ReplacedPrice store_id={store_id} line={line} shown={shown} on.catch_up={on.catch_up()}/>
     } else {
@@ -28,6 +26,22 @@ pub view LineCard(
         <StepTile store_id={store_id} line={line} place={place} may_confirm={may_confirm}/>
       }
     }
+  </div>
+}
+
+// A product that has left the list has no step or deadline to show, and only its question is left.
+pub view QuestionCard(store_id: Text, line: Line, shown: Announced, on.catch_up) {
+  <div class="line" role="group" aria-label={line.name}>
+    <About store_id={store_id} line={line}><PairView pair={line.pair}/></About>
+    <ReplacedPrice store_id={store_id} line={line} shown={shown} on.catch_up={on.catch_up()}/>
+  </div>
+}
+
+view About(store_id: Text, line: Line, children: view()) {
+  <div class="about">
+    <h3><a href="/stores/{store_id}/prices/{line.product_id}">{line.name}</a></h3>
+    <p class="muted">{code_and_aisle(line.code, line.aisle)}</p>
+    children()
   </div>
 }
 
