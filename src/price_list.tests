@@ -3,6 +3,7 @@ import server/scenarios
 import ./account { joined }
 import ./group { Group, small_group, worker_at }
 import ./main { play }
+import ./rollout
 
 with scenarios, test_tabs
 
@@ -91,6 +92,52 @@ test "a name may be a number, or begin with one" {
       "303 | 1664 | New, at $2.50 | 2",
       "404 | 2% milk | New, at $4.00 | 3",
     ]
+  })
+}
+
+// The group, with 041303 as milk's code.
+fn group_with_long_code() -> Group {
+  group = small_group()
+  was = group.admin.send(Server.rollout.of_product(group.milk)).details
+  change = calls.Edit.of(was, Details { ..was, code: "041303" })
+  _ = group.admin.send(Server.products.update(group.milk, change))
+  group
+}
+
+fn send_list(group: Group, text: Str) {
+  seen = Seen.of(group.admin.send(Server.price_list.review(text)))
+  group.admin.send(Server.price_list.announce(text, seen, Clock.now() + 1h, ""))
+}
+
+fn catalog(group: Group) -> List<Text> {
+  group.admin.send(Server.products.list())
+    .map(it => "{it.details.code} {it.details.name} {it.price}")
+}
+
+test "a row with two prices is a problem, and its list saves nothing" {
+  play(() => {
+    group = group_with_long_code()
+    (code, first, second): (Str, Str, Str) = each(
+      ("041303", "2.10", "3.50"),
+      ("041303", "2.10", "$3.50"),
+      ("041303", "3.00", "4"),
+      ("555", "2.10", "3.50"),
+    )
+    text = "202, 8.00\n{code}, {first}, {second}".replace(", ", each(", ", "\t"))
+    expect pasted(group, text).texts(css("tbody .danger"))
+      == ["This row has two prices, “{first}” and “{second}”. Keep one."]
+    expect send_list(group, text) fails e and e.message.starts_with("Row 2:")
+    expect catalog(group) == ["202 Coffee 9.00", "041303 Milk 3.00"]
+  })
+}
+
+test "a product whose name is a number can be added, and then changed" {
+  play(() => {
+    (group, between): (Group, Str) = (small_group(), each(", ", "\t"))
+    send_list(group, ["303", "2.50", "1664"].join(between))
+    expect catalog(group)[0] == "303 1664 2.50"
+    send_list(group, ["303", "2.75", "1664"].join(between))
+    expect catalog(group) == ["303 1664 2.75", "202 Coffee 9.00", "101 Milk 3.00"]
   })
 }
 
