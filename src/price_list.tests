@@ -4,6 +4,7 @@ import ./account { joined }
 import ./group { Group, small_group, worker_at }
 import ./main { play }
 import ./rollout
+import ./state { Product }
 
 with scenarios, test_tabs
 
@@ -255,6 +256,57 @@ test "a price that no comma can have split is read, whatever the name is" (price
 
   whole = max(1, price.units / 100)
   expect accepted_prices("303\t{whole}\t{name}")?.map(it => it.units) == [whole * 100]
+}
+
+// Saved products with these codes and names, each at $3.00.
+fn selling(codes_and_names: [(Text, Text)]) -> State {
+  var db = State {}
+  for (code, name) in codes_and_names {
+    db.products.insert(code, Product { details: Details { name, code }, latest: 0 })
+    opening = Announcement {
+      price: 3.00,
+      due: Moment.epoch(),
+      note: "",
+      by: "",
+      at: Moment.epoch(),
+    }
+
+    db.announcements.insert((code, 0), opening)
+  }
+
+  db
+}
+
+// The ways that people and spreadsheets write a price.
+fn spellings(price: Price) -> List<Text> {
+  (whole, cents) = (price.units / 100, (price.units % 100).zero_pad(2))
+  ["{price}", "{max(1, whole)}", "{whole.with_commas()}.{cents}", "{whole},{cents}"].flat_map(
+    it => [copy it, "${it}"]
+  )
+}
+
+type Naming = unknown_code | called_milk | called_that
+
+test "a row never has a second price but as a product's name" (first: Price, second: Price) {
+  (naming, between, third): (Naming, Str, Text) = (
+    each(:unknown_code, :called_milk, :called_that),
+    each(",", ", ", "\t"),
+    spellings(second)[each(0..8)],
+  )
+  db = match naming {
+    :unknown_code => selling([])
+    :called_milk => selling([("303", "Milk")])
+    :called_that => selling([("303", copy third)])
+  }
+
+  effect = plan(db, ["303", "{first}", "\"{third}\"", "Dairy"].join(between))[0].effect
+  is_name =
+    naming is :called_that or (naming is :unknown_code and third.parse_digits(10) is not none)
+  if is_name {
+    expect effect is not :problem(_)
+  } else {
+    expect effect is :problem(why) and why.contains("“{first}” and “{third}”")
+  }
 }
 
 table Wording | text: Str {
