@@ -50,6 +50,7 @@ The brief leaves these open. Each has the answer that the app goes by today.
 - A closed store's checklist and prices say that it's closed, and list only overcharges. It's never late, and a discontinued product can't be given a new price. Neither can be deleted. A store that reopens is led to the latest prices. A price that's announced while it's closed gives it the new deadline, even if it had missed the one before.
 - No two stores have the same name, and no two products the same code, ignoring case and extra spaces.
 - A pasted list has up to 1,000 rows, and is saved whole or not at all. A row with an unknown code and a name adds a product. For a known code, the name and aisle are ignored.
+- A pasted row is a problem if its third cell is a price too, with or without "$", and even as "1,299.00" or "3,50". The message quotes both. That cell is a name if it's the known product's, or if the code is new and it has only digits, like a beer called 1664.
 - Each line of a pasted list is one row, so a cell can't have a line break. A first line is a heading if it starts with "Code" and has no digit where the price would be.
 - In a pasted list, whole dollars are refused where a comma may have split the price. With commas, that's before a number or a digit with no space, as in "101, 3,50 each". With tabs, it's before a number that isn't the product's name.
 - Each person is placed in at most one store.

@@ -8,7 +8,7 @@ import ../share/prices { Price, read_price }
 import ./announcing
 import ./lines { Announced }
 import ./products
-import ./state { Aisle, Announcement, Code, Details, Name, Note, State }
+import ./state { Aisle, Announcement, Code, Details, Name, Note, Product, State }
 
 pub type Effect =
   | problem(why: Text)
@@ -74,10 +74,10 @@ fn plan(db: State, text: Str) -> List<PlannedRow> {
     is_heading = index == 0 and code.equals_no_case_ascii("code") and not has_digit_in_price
     if is_heading or cells.all(it => it.is_blank()) { continue }
 
-    var row = plan_row(db, index + 1, cells)
-    if may_have_split_price(cells, separator, row.name) {
-      typed = "{cell(cells, 1)},{cell(cells, 2)}"
-      row.effect = :problem("“{typed}” may be one price. Write the price with a point, as in 4.00.")
+    known = db.products.find(it => it.code, state.name_key(code))
+    var row = plan_row(db, index + 1, cells, known)
+    if doubt_about_price(cells, separator, known?.1.details.name) is some(why) {
+      row.effect = :problem(why)
     }
 
     if not codes.add(state.name_key(code)) {
@@ -112,6 +112,39 @@ fn read_rows(text: Str, separator: csv.Separator) -> List<List<Text>> {
 
 fn cell(cells: [Text], column: Int) -> Str { (cells.get(column) else "").trim() }
 
+fn price_in(typed: Str) -> Price? { read_price(typed.strip_prefix("$") else typed) }
+
+// Why the second cell may not be the price that's meant. A row such as "101, 3,50" has both
+// reasons.
+fn doubt_about_price(cells: [Text], separator: csv.Separator, known_name: Text?) -> Text? {
+  (price, next) = (cell(cells, 1), cell(cells, 2))
+  two = "This row has two prices, “{price}” and “{next}”. Keep one."
+  split = "“{price},{next}” may be one price. Write the price with a point, as in 4.00."
+  match (
+    has_two_prices(cells, known_name),
+    may_have_split_price(cells, separator, known_name else next),
+  ) {
+    (true, true) => "{two} Or {split}"
+    (true, false) => two
+    (false, true) => split
+    (false, false) => none
+  }
+}
+
+// A sheet with cost and retail mustn't be announced at cost. But a beer can be called 1664.
+fn has_two_prices(cells: [Text], known_name: Text?) -> Bool {
+  next = cell(cells, 2)
+  is_name = match known_name {
+    some(name) => state.name_key(next) == state.name_key(name)
+    none => next.bytes.all(c => c.is_digit())
+  }
+
+  // "1,299.00" and "3,50" would be refused as the first price, but still count as a second.
+  is_price =
+    price_in(next.replace(",", "")) is not none or price_in(next.replace(",", ".")) is not none
+  price_in(cell(cells, 1)) is not none and is_price and not is_name
+}
+
 // A comma in a price splits it, as in "101, 3,50 each". That mustn't be announced as $3.00. A price
 // that has its cents is whole, and so is the one in "101, 4, 2% milk".
 fn may_have_split_price(cells: [Text], separator: csv.Separator, name: Str) -> Bool {
@@ -124,11 +157,10 @@ fn may_have_split_price(cells: [Text], separator: csv.Separator, name: Str) -> B
   is_number or next[0].is_digit()
 }
 
-fn plan_row(db: State, number: Int, cells: [Text]) -> PlannedRow {
+fn plan_row(db: State, number: Int, cells: [Text], known: (Text, Product)?) -> PlannedRow {
   (code, typed_price) = (cell(cells, 0), cell(cells, 1))
-  known = db.products.find(it => it.code, state.name_key(code))
   name = known?.1.details.name else cell(cells, 2)
-  price = read_price(typed_price.strip_prefix("$") else typed_price) else {
+  price = price_in(typed_price) else {
     why = "“{typed_price}” isn't a price from $0.01 to $9,999.99."
     return PlannedRow { number, code, name, effect: :problem(why) }
   }

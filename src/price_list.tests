@@ -4,7 +4,6 @@ import ./account { joined }
 import ./group { Group, small_group, worker_at }
 import ./main { play }
 import ./rollout
-import ./state { Product }
 
 with scenarios, test_tabs
 
@@ -87,7 +86,7 @@ test "a spreadsheet's whole dollars may come before a name that's a number" {
 
 test "a name may be a number, or begin with one" {
   play(() => {
-    text = "101, 3.50, 1664\n303, 2.50, 1664\n404, 4, 2% milk".replace(", ", each(", ", "\t"))
+    text = "101, 3.50, 2% milk\n303, 2.50, 1664\n404, 4, 2% milk".replace(", ", each(", ", "\t"))
     expect table_rows(pasted(small_group(), text)) == [
       "101 | Milk | $3.00 → $3.50 Up $0.50 (17%) | 1",
       "303 | 1664 | New, at $2.50 | 2",
@@ -129,6 +128,14 @@ test "a row with two prices is a problem, and its list saves nothing" {
       == ["This row has two prices, “{first}” and “{second}”. Keep one."]
     expect send_list(group, text) fails e and e.message.starts_with("Row 2:")
     expect catalog(group) == ["202 Coffee 9.00", "041303 Milk 3.00"]
+  })
+}
+
+test "whole dollars before another price may be either mistake, and the message gives both" {
+  play(() => {
+    expect pasted(small_group(), "101, 3,50").texts(css("tbody .danger")) == [
+      "This row has two prices, “3” and “50”. Keep one. Or “3,50” may be one price. Write the price with a point, as in 4.00.",
+    ]
   })
 }
 
@@ -251,7 +258,7 @@ test "however a price is written, it's read as that price or refused" (
 }
 
 test "a price that no comma can have split is read, whatever the name is" (price: Price) {
-  name: Text = each("Tea", "1664", "2% milk", "50 each", "3.50")
+  name: Text = each("Tea", "1664", "2% milk", "50 each")
   expect accepted_prices(["303", "{price}", name].join(each(",", ", ", "\t"))) == [price]
 
   whole = max(1, price.units / 100)
