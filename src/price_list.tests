@@ -149,6 +149,38 @@ test "a product whose name is a number can be added, and then changed" {
   })
 }
 
+test "a code that has lost or gained a leading zero is a problem that gives the real one" {
+  play(() => {
+    group = group_with_long_code()
+    group.set_discontinued(group.milk, each(false, true))
+    text = each("41303, 3.50, Milk", "41303, 3.50", "0041303, 3.50, Whole milk")
+    expect pasted(group, text).texts(css("tbody .danger"))
+      == ["This code differs from 041303 only in leading zeros."]
+    expect send_list(group, text) fails e and e.message.starts_with("Row 1:")
+    expect catalog(group) == ["202 Coffee 9.00", "041303 Milk 3.00"]
+  })
+}
+
+test "a code can't differ from an earlier row's only in leading zeros" {
+  play(() => {
+    expect table_rows(pasted(small_group(), "077, 2.00, Tea\n77, 2.00, Jam")) == [
+      "77 | Jam | This code differs from 077 only in leading zeros. | 2",
+      "077 | Tea | New, at $2.00 | 1",
+    ]
+  })
+}
+
+test "other zeros count, and a code that the form has added works in a list" {
+  play(() => {
+    group = group_with_long_code()
+    send_list(group, "413030, 3.50, Milk")
+    _ = group.admin.send(Server.products.add(Details { name: "Cream", code: "41303" }, 2.00))
+    send_list(group, "41303, 2.25\n041303, 3.50")
+    expect catalog(group)
+      == ["202 Coffee 9.00", "41303 Cream 2.25", "041303 Milk 3.50", "413030 Milk 3.50"]
+  })
+}
+
 test "quotes that would make one row swallow the next are refused" {
   play(() => {
     text = each(
