@@ -348,6 +348,44 @@ test "a row never has a second price but as a product's name" (first: Price, sec
   }
 }
 
+// Two codes with the same stem differ only in leading zeros, or in case.
+table Stem    | text: Str {
+  seven       | "7"
+  seventy     | "70"
+  zero_inside | "707"
+  lettered    | "a7"
+  only_zeros  | "0"
+}
+
+type Zeros = Int where 0 <= it <= 2
+
+data DrawnCode { zeros: Zeros, stem: Stem }
+
+fn DrawnCode.text(self) -> Text { "0".repeat(@zeros) + @stem.text }
+
+test "a list adds a product just when no other code has the same stem" (
+  drawn: [DrawnCode; 2],
+  listed: [DrawnCode; 4],
+) {
+  saved = Set.of(drawn).into_list()
+  db = selling(saved.map(it => (it.text().upper_ascii(), "Milk")))
+  rows = plan(db, listed.map(it => "{it.text()}, 2.50, Tea").join("\n"))
+  for i, code in listed {
+    alike = (saved + listed[..i]).filter(it => it.stem == code.stem)
+    effect = rows[i].effect
+    if listed[..i].has(code) {
+      expect effect == :problem("This code is in the list twice.")
+    } else if saved.has(code) {
+      expect effect is :change(..)
+    } else if alike.is_empty() {
+      expect effect is :new_product(..)
+    } else {
+      expect effect is :problem(why)
+        and alike.any(it => why.lower_ascii().contains(" {it.text()} "))
+    }
+  }
+}
+
 table Wording | text: Str {
   plain       | "Tea"
   ditto       | "\""
