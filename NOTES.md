@@ -12,7 +12,7 @@ The brief leaves these open. Each has the answer that the app goes by today.
 ### Where today's answer can do harm
 - **Should a deadline count if it passed while a product was discontinued or a store was closed?** It does. A store with a step left is late as soon as the product or the store is back, and stays late through the next announcement. The alternative is to ask for a new deadline then, and likewise when a correction reopens a step.
 - **Which step goes first if the new price lies between a low label and a high register?** The register, since no one step ends the overcharge. With a label of $2.00, a register of $5.00 and a new price of $4.90, that leaves $2.90, where the label would leave $0.10. The alternative is whichever leaves less.
-- **Should a pasted row be checked against the products' names?** It isn't. If a spreadsheet turns the code 041303 into 41303, the row adds a second product, and the real one keeps its price. A row with Milk's code and Coffee's name changes Milk. The review shows both. The alternative is to refuse a new code with a known name, and a known code with another name.
+- **Should a pasted row be checked against the products' names?** It isn't. A row with Milk's code and Coffee's name changes Milk.
 - **Can someone on the team give themselves a second account?** Yes. They can invite another address of theirs as any store's staff, under any name, and confirm there. An invitation also stays good after its sender is disabled, even one to be an admin. People lists both. The alternative is to have an admin approve invitations, and to end them with their sender's account.
 - **Is there a limit on confirmations?** No, since refusing one could hide an overcharge. So a script with a worker's password can fill the server's memory, at about 1 GB an hour, and history is never removed. The alternative is a daily limit for each person.
 
@@ -35,6 +35,7 @@ The brief leaves these open. Each has the answer that the app goes by today.
 - For an increase the label goes first, and for a cut the register does. Following the next step never starts an overcharge or makes one bigger.
 - Closing a store or discontinuing a product never hides an overcharge.
 - The team sees possible overcharges first, and then stores that are merely late.
+- A pasted list never adds a product whose code differs from another's only in leading zeros.
 
 ## Other rules that people will notice
 - A new price applies as soon as it's announced. Its deadline has to be in the future and within a year, and is shown in each reader's own time zone.
@@ -51,6 +52,7 @@ The brief leaves these open. Each has the answer that the app goes by today.
 - No two stores have the same name, and no two products the same code, ignoring case and extra spaces.
 - A pasted list has up to 1,000 rows, and is saved whole or not at all. A row with an unknown code and a name adds a product. For a known code, the name and aisle are ignored.
 - A pasted row is a problem if its third cell is a price too, with or without "$", and even as "1,299.00" or "3,50". The message quotes both. That cell is a name if it's the known product's, or if the code is new and it has only digits, like a beer called 1664.
+- A pasted row with an unknown code is a problem if that differs only in leading zeros from any product's, discontinued or not, or from an earlier row's. The message gives the other code. An exact code works, and the form for one product can add such a code.
 - Each line of a pasted list is one row, so a cell can't have a line break. A first line is a heading if it starts with "Code" and has no digit where the price would be.
 - In a pasted list, whole dollars are refused where a comma may have split the price. With commas, that's before a number or a digit with no space, as in "101, 3,50 each". With tabs, it's before a number that isn't the product's name.
 - Each person is placed in at most one store.

@@ -67,7 +67,7 @@ export mutation announce(
 fn plan(db: State, text: Str) -> List<PlannedRow> {
   // A spreadsheet puts tabs between cells, and someone who is typing uses commas.
   separator: csv.Separator = if text.has('\t') { '\t' } else { ',' }
-  var planned = List<PlannedRow>(), codes = Set<Text>()
+  var planned = List<PlannedRow>(), codes = Set<Text>(), code_by_stem = Map<Text, Text>()
   for index, cells in read_rows(text, separator) {
     code = cell(cells, 0)
     has_digit_in_price = cell(cells, 1).bytes.any(c => c.is_digit())
@@ -78,6 +78,16 @@ fn plan(db: State, text: Str) -> List<PlannedRow> {
     var row = plan_row(db, index + 1, cells, known)
     if doubt_about_price(cells, separator, known?.1.details.name) is some(why) {
       row.effect = :problem(why)
+    }
+
+    // A spreadsheet turns 041303 into 41303, which mustn't be taken for a new product.
+    if known is none and not code.is_empty() {
+      stem = state.code_stem(code)
+      if (saved_code(db, stem) else code_by_stem.get(stem)) is some(other) {
+        row.effect = :problem("This code differs from {other} only in leading zeros.")
+      } else {
+        code_by_stem[stem] = code
+      }
     }
 
     if not codes.add(state.name_key(code)) {
@@ -93,6 +103,10 @@ fn plan(db: State, text: Str) -> List<PlannedRow> {
   }
 
   planned
+}
+
+fn saved_code(db: State, stem: Text) -> Text? {
+  db.products.all_with_key(it => it.code_stem, stem).limit(1).values().first()?.details.code
 }
 
 fn read_rows(text: Str, separator: csv.Separator) -> List<List<Text>> {

@@ -38,10 +38,19 @@ pub data Details { name: Name, code: Code, aisle: Aisle = "", is_discontinued: B
 // `latest` is the number of the product's latest announcement.
 pub data Product { details: Details, latest: Int }
 
-pub data ProductIndexes { code: store.Index<Text> }
+// What's left of a code once a spreadsheet has dropped its leading zeros. Codes may share one.
+pub fn code_stem(code: Str) -> Text {
+  key = name_key(code)
+  key[key.bytes.skip(0, ascii_set("0"))..]
+}
+
+pub data ProductIndexes { code: store.Index<Text>, code_stem: store.Index<Text> }
 
 pub ProductIndexes is store.Indexes<Text, Product> {
-  fn add_keys(edit self, _id: Text, row: Product) { @code.add_unique(name_key(row.details.code)) }
+  fn add_keys(edit self, _id: Text, row: Product) {
+    @code.add_unique(name_key(row.details.code))
+    @code_stem.add(code_stem(row.details.code))
+  }
 }
 
 // A product's announcements are numbered from 0, which is its opening price.
