@@ -1,7 +1,8 @@
 import test_tabs { css, in_row }
-import server/scenarios { TestClient, anonymous, checkpoint }
+import server/scenarios { TestClient, anonymous, checkpoint, wait }
 import ./account { mailed_code, signed_in }
 import ./group { small_group }
+import ./home
 import ./main { play }
 import ./people
 import ./reset
@@ -125,5 +126,63 @@ test "an invitation that's withdrawn can't be used" with scenarios {
     group.admin.send(Server.people.withdraw(id_of(group.admin, "ann")))
     expect anonymous().send(Server.reset.set_password(code, "a-password")) fails _
     expect group.admin.send(Server.people.list()).size == 1
+  })
+}
+
+// Returns the code in the link that they're mailed.
+pub fn send_invitation(sender: TestClient, name: Str, role: Role, store_id: Text? = none) -> Text {
+  since = checkpoint()
+  sender.send(Server.people.invite(name, "{name}@example.com", role, store_id))
+  mailed_code(name, since)
+}
+
+pub fn is_accepted(code: Str) -> Bool {
+  anonymous().send(Server.reset.set_password(code, "a-password")) catch _ { return false }
+  true
+}
+
+fn invitees(admin: TestClient) -> List<Text> {
+  admin.send(Server.people.list()).filter(it => it.is_invited).map(it => copy it.name).sorted()
+}
+
+test "disabling someone withdraws their invitations for good" with scenarios, test_tabs {
+  play(() => {
+    (group, (sam, sam_id)) = (small_group(), invited("sam", :admin))
+    expect is_accepted(send_invitation(sam, "ann", :admin))
+    spare = send_invitation(sam, "spare", :admin, group.harbor)
+    office = group.admin.open_tab("/people")
+    office.click("Change sam@example.com")
+    office.click("Disable")
+    if each(false, true) { group.admin.send(Server.people.set_disabled(sam_id, false)) }
+
+    expect signed_in("ann").send(Server.account.me()).role is :admin
+    expect office.texts(css("tbody small")).sorted()
+      == ["admin@example.com", "ann@example.com", "sam@example.com"]
+    expect not is_accepted(spare)
+
+    wait(11m)  // A second link is never mailed sooner than that.
+    since = checkpoint()
+    anonymous().send(Server.reset.send_link("spare@example.com"))
+    wait(1m)
+    expect since.outgoing_calls("MAIL spare@example.com").is_empty()
+
+    expect is_accepted(send_invitation(group.admin, "spare", :worker))
+    expect signed_in("spare").send(Server.home.get()) is :unplaced
+  })
+}
+
+test "lowering a role withdraws the invitations that the new one couldn't send" with scenarios {
+  play(() => {
+    (admin, (sam, sam_id)) = (signed_in("admin"), invited("sam", :admin))
+    (ann, bo) = (send_invitation(sam, "ann", :admin), send_invitation(sam, "bo", :worker))
+    _ = send_invitation(sam, "cy", :worker)
+    cy = send_invitation(admin, "cy", :worker)
+
+    admin.send(Server.people.set_role(sam_id, :pricing))
+    expect invitees(admin) == ["bo", "cy"]
+    admin.send(Server.people.set_role(sam_id, :worker))
+    expect invitees(admin) == ["cy"]
+    admin.send(Server.people.set_role(sam_id, :admin))
+    expect not is_accepted(ann) and not is_accepted(bo) and is_accepted(cy)
   })
 }
