@@ -8,18 +8,19 @@ The brief leaves these open. Each has the answer that the app goes by today.
 - **Is a step that's done out of order refused?** No. The page warns first, and then it's recorded, since refusing it would hide a real overcharge.
 - **What if two confirmations of one label cross?** The last to reach the server counts, even if it's for an older price. The step then reopens, so somebody looks again.
 - **Does every store sell every product, at one price?** Yes. There are no price zones, and prices are in dollars.
+- **Whose is an invitation once an admin has raised the invited person's role?** Both the sender's and that admin's, so it's withdrawn if either is disabled, or lowered to a role that couldn't send it. Otherwise an admin who was about to leave could turn a colleague's staff invitation into a way back in. The alternative is to refuse the raise, and have the admin send the invitation again.
 
 ### Where today's answer can do harm
 - **Should a deadline count if it passed while a product was discontinued or a store was closed?** It does. A store with a step left is late as soon as the product or the store is back, and stays late through the next announcement. The alternative is to ask for a new deadline then, and likewise when a correction reopens a step.
 - **Which step goes first if the new price lies between a low label and a high register?** The register, since no one step ends the overcharge. With a label of $2.00, a register of $5.00 and a new price of $4.90, that leaves $2.90, where the label would leave $0.10. The alternative is whichever leaves less.
 - **Should a pasted row be checked against the products' names?** It isn't. A row with Milk's code and Coffee's name changes Milk.
-- **Can someone on the team give themselves a second account?** Yes. They can invite another address of theirs as any store's staff, under any name, and confirm there. An invitation also stays good after its sender is disabled, even one to be an admin. People lists both. The alternative is to have an admin approve invitations, and to end them with their sender's account.
+- **Can someone on the team give themselves a second account?** Yes. They can invite another address of theirs as any store's staff, under any name, and confirm there. The alternative is to have an admin approve invitations.
 - **Is there a limit on confirmations?** No, since refusing one could hide an overcharge. So a script with a worker's password can fill the server's memory, at about 1 GB an hour, and history is never removed. The alternative is a daily limit for each person.
 
 ## Rules that must always hold
 
 ### Who may see and do what
-- Nobody gets in without an invitation.
+- Nobody gets in without an invitation, or by one whose known sender may no longer send it.
 - Store staff see only their own store. Someone with no store sees no prices.
 - Staff confirm only for their own store, and only in their own name. That goes for the pricing team and admins too, who can't confirm for a store unless they've been placed in it.
 - The pricing team and admins see every store. Only they add or change stores and products, and announce prices.
@@ -56,3 +57,4 @@ The brief leaves these open. Each has the answer that the app goes by today.
 - Each line of a pasted list is one row, so a cell can't have a line break. A first line is a heading if it starts with "Code" and has no digit where the price would be.
 - In a pasted list, whole dollars are refused where a comma may have split the price. With commas, that's before a number or a digit with no space, as in "101, 3,50 each". With tabs, it's before a number that isn't the product's name.
 - Each person is placed in at most one store.
+- Disabling someone withdraws every unaccepted invitation that they were the last to send. Lowering their role withdraws those that the new role couldn't send, going by the role that each invited person has now. Restoring the sender brings none back. People who have accepted stay, and so do invitations from before senders were saved, until they're sent again.

@@ -17,6 +17,7 @@ Open http://127.0.0.1:8081 and sign in as that admin. Add stores and products, a
 - **No hidden overcharge.** The overview, a store's checklist, its list of prices and a product's list of stores all keep an overcharge when the store is closed or the product is discontinued.
 - **Confirmations.** One records the price of the announcement that it names, whatever has been announced since. A store's own staff are never refused an announced price. Once a store has a product, its label and register prices change only by a confirmation.
 - **Who may do what.** Nobody confirms for a store that they aren't placed in, or in another's name. Only the pricing team and admins change stores and products or announce prices, and only an admin can choose their own store. No announcement or confirmation is ever edited or removed.
+- **Which invitations lapse.** Those that are picked for someone's new standing are exactly the unaccepted ones that they last sent or raised, and couldn't send now. Only the routes under People disable someone or change an account's role. That those routes then withdraw them is only tested.
 - **Who may see what.** A query can look inside a store's prices and confirmations only for that store's staff, the pricing team and admins. Store staff who ask for another store's checklist, prices, history or product are refused, in the same words whatever is saved.
 
 ### On the page
@@ -26,6 +27,7 @@ Open http://127.0.0.1:8081 and sign in as that admin. Add stores and products, a
 ## What's checked on every save
 - Only an admin gives roles, or places someone who isn't store staff. That's proved for the routes that do so today, and a later one would only be checked.
 - Only the pricing team and admins set someone else's name.
+- An invitation's sender is saved only in the caller's own name, and isn't forgotten while it's open.
 - The proofs are about this program's own changes. So that every store is led to the latest price is checked too, and on all the saved rows at a start if a release with other checks may have saved them.
 
 ## What's only tested
@@ -34,7 +36,7 @@ Open http://127.0.0.1:8081 and sign in as that admin. Add stores and products, a
 - Reading a pasted list, and that its prices are the ones that get announced. So are invitations, passwords and disabling someone.
 - That a store's own screens tell nothing about another store, and that someone with no store can't tell what was announced.
 
-Generated histories are played on the server and compared with a plain model after each turn. They have up to three stores and three products, with pasted lists, closed stores, discontinued products, moved workers and restarts. Others keep a checklist open, and check its lines, its buttons, its questions and its all-clear, with the screen sometimes offline. Generated price lists check that each line and each price is read as written, or refused, that no row has two prices, and that no new code differs from another only in leading zeros. Other tests cover races, lost replies and crashes, and search for a request that breaks a rule. That search never gets to set a password, which takes a mailed code. test/large_group.py runs 50 stores and 3,000 products through the built server. By hand, 100 stores and 30,000 products took under 500 MB, and the overview took 0.8 s with a million changes unfinished. A list of 1,000 rows was saved for 400 stores, and refused as too large for 500. All the history is held in memory.
+Generated histories are played on the server and compared with a plain model after each turn. They have up to three stores and three products, with pasted lists, closed stores, discontinued products, moved workers and restarts. Others keep a checklist open, and check its lines, its buttons, its questions and its all-clear, with the screen sometimes offline. Others send invitations while their senders are disabled and lowered, and try every link. Generated price lists check that each line and each price is read as written, or refused, that no row has two prices, and that no new code differs from another only in leading zeros. Other tests cover races, lost replies and crashes, and search for a request that breaks a rule. That search never gets to set a password, which takes a mailed code. test/large_group.py runs 50 stores and 3,000 products through the built server. By hand, 100 stores and 30,000 products took under 500 MB, and the overview took 0.8 s with a million changes unfinished. A list of 1,000 rows was saved for 400 stores, and refused as too large for 500. All the history is held in memory.
 
 The app knows only what staff confirm. It isn't connected to the registers.
 

@@ -19,6 +19,11 @@ pub fn may_place(user_id: Str, rank: Int, person_id: Str, person_rank: Int) -> B
   rank >= Role.admin.rank or (person_rank < rank and person_id != user_id)
 }
 
+// The pricing team invites store staff, and an admin invites anyone.
+pub fn may_invite(rank: Int, invited_rank: Int) -> Bool {
+  rank >= Role.admin.rank or (rank >= Role.pricing.rank and invited_rank == Role.worker.rank)
+}
+
 pub fn own_store(db: State, user: User) -> Text? { db.placements.get(user.id) }
 
 pub fn may_confirm(db: State, user: User, store_id: Str) -> Bool { own_store(db, user) == store_id }

@@ -10,6 +10,7 @@ import server/compression
 import server/config
 import server/earlier_pages
 import server/http
+import server/members
 import server/private_rows
 import server/saved_state
 import ./access
@@ -24,6 +25,11 @@ claim never uses private_rows.read_as except [
   state.State.rules,
   state.State.invariants,
 ]
+
+// These withdraw the invitations of someone who is disabled or lowered, so nothing may go round
+// them.
+claim never uses members.disable except [people.set_disabled]
+claim never uses members.set_role except [people.set_role, people.Invitation.save]
 
 fn main() {
   system.private_file_modes()  // so that this machine's other users can't read what it saves

@@ -15,7 +15,7 @@ import ./account { UserName }
 import ./account_mail
 import ./roles
 import ./roles { Role }
-import ./state { database, State }
+import ./state { database, Sponsors, State }
 
 // If the role went to whoever joined first, a stranger could take over a new server. If no admin
 // can sign in, a new ADMIN_EMAIL adds another, who can then disable the old ones.
@@ -119,34 +119,79 @@ Invitation is backend.Change {
     member = password_reset.invite(edit tx, @email, members.as_staff(staff), database)
     members.set_role(edit tx, member.id, @role.rank, members.as_staff(staff), database)
     db.names.put(member.id, @name)
+    db.sponsors.put(member.id, Sponsors { sender: tx.user_id })
     put_in_store(edit db, tx, staff, member.id, @store_id)
   }
 }
 
 // Removes someone who hasn't accepted, which ends their link and frees their address.
 export mutation withdraw(staff: Staff, edit db: State, edit tx: Tx, id: Text) {
+  remove_invitee(edit db, edit tx, staff, id)
+}
+
+fn remove_invitee(edit db: State, edit tx: Tx, staff: Staff, id: Str) {
   put_in_store(edit db, tx, staff, id, none)
   members.withdraw_invitation(edit tx, id, members.as_staff(staff), database)
   db.names.remove(id)
+  db.sponsors.remove(id)
 }
 
-export mutation set_role(staff: Staff, edit _db: State, edit tx: Tx, id: Text, role: Role) {
+// The open invitations that rest on someone, and that they couldn't send with `rank`.
+fn lapsed_invitations(db: State, tx: Tx, sponsor_id: Str, rank: Int) -> List<Text> {
+  claim every id: Text {
+    result.has(id)
+      == (db.sponsors.row(id) is some(row)
+        and (row.sender == sponsor_id or row.raiser == sponsor_id)
+        and tx.members.get(id) is some(person)
+        and person.invited
+        and rank
+          < if person.role == Role.worker.rank { Role.pricing.rank } else { Role.admin.rank })
+  }
+
+  db.sponsors.all().keys().filter(id => {
+    db.sponsors.get(id) is some(row)
+      and (row.sender == sponsor_id or row.raiser == sponsor_id)
+      and tx.members.get(id) is some(person)
+      and person.invited
+      and not access.may_invite(rank, person.role)
+  })
+}
+
+fn withdraw_lapsed(edit db: State, edit tx: Tx, staff: Staff, sponsor_id: Str, rank: Int) {
+  for id in lapsed_invitations(db, tx, sponsor_id, rank) {
+    invariant tx.role >= Role.admin.rank
+      or db.placements.row(tx.user_id) == (old db).placements.row(tx.user_id)
+
+    remove_invitee(edit db, edit tx, staff, id)
+  }
+}
+
+export mutation set_role(staff: Staff, edit db: State, edit tx: Tx, id: Text, role: Role) {
   claim if succeeds { staff.role >= Role.admin.rank }
 
   roles.check_at_least(staff.role, :admin)
+  was = tx.members.get(id)
   members.set_role(edit tx, id, role.rank, members.as_staff(staff), database)
+  person = was else panic("set_role refuses an unknown id")
+  if role.rank < person.role { withdraw_lapsed(edit db, edit tx, staff, id, role.rank) }
+
+  // Its sender may never have been able to offer this role.
+  if role.rank > person.role and person.invited {
+    _ = db.sponsors.update(id, row => { row.raiser = tx.user_id })
+  }
 }
 
 // For someone who has left. They're signed out and can't sign in, and their rows stay.
 export mutation set_disabled(
   staff: Staff,
-  edit _db: State,
+  edit db: State,
   edit tx: Tx,
   id: Text,
   is_disabled: Bool,
 ) {
   if is_disabled {
     members.disable(edit tx, id, members.as_staff(staff), database)
+    withdraw_lapsed(edit db, edit tx, staff, id, Role.worker.rank)  // Store staff invite nobody.
   } else {
     members.enable(edit tx, id, members.as_staff(staff), database)
   }

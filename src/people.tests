@@ -1,4 +1,5 @@
 import test_tabs { css, in_row }
+import server/saved_state
 import server/scenarios { TestClient, anonymous, checkpoint, wait }
 import ./account { mailed_code, signed_in }
 import ./group { small_group }
@@ -185,4 +186,25 @@ test "lowering a role withdraws the invitations that the new one couldn't send" 
     admin.send(Server.people.set_role(sam_id, :admin))
     expect not is_accepted(ann) and not is_accepted(bo) and is_accepted(cy)
   })
+}
+
+test "an invitation whose role was raised ends with its sender, or with whoever raised it"
+    with scenarios {
+  play(() => {
+    admin = signed_in("admin")
+    ((pat, pat_id), (sam, sam_id)) = (invited("pat", :pricing), invited("sam", :admin))
+    code = send_invitation(pat, "ann", :worker)
+    sam.send(Server.people.set_role(id_of(admin, "ann"), :admin))
+    expect invitees(admin) == ["ann"]
+    admin.send(Server.people.set_disabled(each(copy pat_id, copy sam_id), true))
+    expect invitees(admin) == [] and not is_accepted(code)
+  })
+}
+
+test "an invitation whose sender isn't known never lapses" {
+  var db = State {}, tx = saved_state.fake_tx("admin", Moment.epoch(), Role.admin.rank)
+  _ = members.add_account(edit tx, "ann@example.com", members.no_password(), database)
+  bo = members.add_account(edit tx, "bo@example.com", members.no_password(), database)
+  db.sponsors.put(bo.id, Sponsors { sender: "sam" })
+  expect lapsed_invitations(db, tx, "sam", Role.worker.rank) == [bo.id]
 }

@@ -9,7 +9,8 @@ pub State is saved_state.Stored {
 
   fn rules(before: State, after: State, edit tx: saved_state.Tx) {
     // A new table won't compile until it's listed here.
-    State { names, placements, stores, products, announcements, shelves, confirmations } = after
+    State { names, placements, sponsors, stores, products, announcements, shelves, confirmations } =
+      after
     is_team = tx.role >= Role.pricing.rank
     is_admin = tx.role >= Role.admin.rank
 
@@ -34,6 +35,16 @@ pub State is saved_state.Stored {
     // An invitation from the pricing team sets the lowest role, which gives nothing.
     admin_gives_roles = is_admin or tx.members.new_roles().all(it => it.role == Role.worker.rank)
     tx.guard_rule("only an admin gives roles", admin_gives_roles)
+
+    sponsors_are_true = sponsors.all_changes(before.sponsors, (id, was, row) => {
+      saved = row else return tx.members.get(id)?.invited != true
+      is_team and match saved.raiser {
+        some(raiser) => raiser == tx.user_id and was?.sender == saved.sender
+        none => saved.sender == tx.user_id
+      }
+    })
+
+    tx.guard_rule("an open invitation keeps the name of whoever sent it", sponsors_are_true)
 
     team_keeps_stores =
       stores.all_changes(before.stores, (_, _, row) => is_team and row is not none)

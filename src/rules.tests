@@ -107,6 +107,29 @@ test "only an admin gives roles" {
   expect broken_for_member(:pricing, :pricing, (_, _) => {}) == "only an admin gives roles"
 }
 
+// The same for the sponsors of an open invitation, which `was` has before Pat's edit.
+fn broken_for_invitation(role: Role, was: Sponsors?, row: Sponsors?) -> Text? {
+  var before = sample_state(), tx = saved_state.fake_tx("pat", start, role.rank)
+  id = members.add_account(edit tx, "sam@example.com", members.no_password(), database).id
+  if was is some(sponsors) { before.sponsors.put(id, sponsors) }
+  var after = copy before
+  if row is some(sponsors) { after.sponsors.put(id, sponsors) } else { after.sponsors.remove(id) }
+  saved_state.run_rules(before, after, edit tx)
+  tx.broken_rule.map(rule => "{rule.text()}")
+}
+
+test "an open invitation keeps the name of whoever sent it" {
+  rule = "an open invitation keeps the name of whoever sent it"
+  (by_pat, by_bo) = (Sponsors { sender: "pat" }, Sponsors { sender: "bo" })
+  expect broken_for_invitation(:pricing, each(none, some(by_bo)), by_pat) is none
+  expect broken_for_invitation(:admin, by_bo, Sponsors { ..by_bo, raiser: "pat" }) is none
+  expect broken_for_invitation(:worker, none, by_pat) == rule
+  expect broken_for_invitation(:admin, none, by_bo) == rule
+  expect broken_for_invitation(:admin, by_bo, none) == rule
+  expect broken_for_invitation(:admin, by_bo, Sponsors { ..by_bo, raiser: "cy" }) == rule
+  expect broken_for_invitation(:admin, by_bo, Sponsors { sender: "cy", raiser: "pat" }) == rule
+}
+
 test "only the pricing team adds or changes a store" {
   rule = "only the pricing team adds or changes a store"
   renamed = Store { name: "Quay" }

@@ -25,6 +25,9 @@ pub type Note = Text where it.char_count() <= 300, "Keep the note to 300 charact
 // Two names that differ only in case or spacing are the same name.
 pub fn name_key(name: Str) -> Text { unicode.name_key(name.words().list().join(" ")) }
 
+// Who an invitation rests on: the last to send it, and the last admin to raise its role since.
+pub data Sponsors { sender: Text, raiser: Text? = none }
+
 pub data Store { name: Name, is_closed: Bool = false }
 
 pub data StoreIndexes { name: store.Index<Text> }
@@ -99,6 +102,9 @@ pub type State {
   // By user id. Show these to others, and not email addresses.
   pub names: store.Table<Text, Name> = store.Table(),
   pub placements: store.Table<Text, Text> = store.Table(),  // The store that each user works in.
+
+  // By the invited user's id. An invitation from before these were saved has none.
+  pub sponsors: store.Table<Text, Sponsors> = store.Table(),
 
   // Each of these is by id.
   pub stores: store.Table<Text, Store, store.InMemory, StoreIndexes> = store.Table(),
