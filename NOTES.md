@@ -1,21 +1,9 @@
 # Notes
 
 ## Open questions
-The brief leaves these open. Each has the answer that the app goes by today.
+This has the answer that the app goes by today.
 
-- **What does a store have before its first confirmation?** A product's opening price counts as confirmed on every label and register. A store that's added later starts at the latest announced prices. If that's wrong for a store, its staff can record any of the last 30 announced prices.
-- **When is a store late?** Each announcement has a deadline, and a store is late once that has passed with a step still to do. A store that's already late stays late through a newer announcement, until it catches up.
-- **Is a step that's done out of order refused?** No. The page warns first, and then it's recorded, since refusing it would hide a real overcharge.
-- **What if two confirmations of one label cross?** The last to reach the server counts, even if it's for an older price. The step then reopens, so somebody looks again.
-- **Does every store sell every product, at one price?** Yes. There are no price zones, and prices are in dollars.
 - **Whose is an invitation once an admin has raised the invited person's role?** Both the sender's and that admin's, so it's withdrawn if either is disabled, or lowered to a role that couldn't send it. Otherwise an admin who was about to leave could turn a colleague's staff invitation into a way back in. The alternative is to refuse the raise, and have the admin send the invitation again.
-
-### Where today's answer can do harm
-- **Should a deadline count if it passed while a product was discontinued or a store was closed?** It does. A store with a step left is late as soon as the product or the store is back, and stays late through the next announcement. The alternative is to ask for a new deadline then, and likewise when a correction reopens a step.
-- **Which step goes first if the new price lies between a low label and a high register?** The register, since no one step ends the overcharge. With a label of $2.00, a register of $5.00 and a new price of $4.90, that leaves $2.90, where the label would leave $0.10. The alternative is whichever leaves less.
-- **Should a pasted row be checked against the products' names?** It isn't. A row with Milk's code and Coffee's name changes Milk.
-- **Can someone on the team give themselves a second account?** Yes. They can invite another address of theirs as any store's staff, under any name, and confirm there. The alternative is to have an admin approve invitations.
-- **Is there a limit on confirmations?** No, since refusing one could hide an overcharge. So a script with a worker's password can fill the server's memory, at about 1 GB an hour, and history is never removed. The alternative is a daily limit for each person.
 
 ## Rules that must always hold
 
@@ -39,7 +27,14 @@ The brief leaves these open. Each has the answer that the app goes by today.
 - A pasted list never adds a product whose code differs from another's only in leading zeros.
 
 ## Other rules that people will notice
+- Every store sells every product, at one price. There are no price zones, and prices are in dollars.
+- A product's opening price counts as confirmed on every label and register. A store that's added later starts at the latest announced prices. If that's wrong for a store, its staff can record any of the last 30 announced prices.
 - A new price applies as soon as it's announced. Its deadline has to be in the future and within a year, and is shown in each reader's own time zone.
+- A store is late once a deadline has passed with a step still to do. One that's already late stays late through a newer announcement, until it catches up.
+- A deadline counts even if it passed while the store was closed or the product was discontinued, so a store with a step left is late as soon as either is back.
+- If the new price lies between a low label and a high register, the register goes first, since that lowers what shoppers pay.
+- A step that's done out of order is recorded after a warning, since refusing it would hide a real overcharge.
+- If two confirmations of one label cross, the last to reach the server counts, even if it's for an older price. The step then reopens, so somebody looks again.
 - A price runs from $0.01 to $9,999.99. A form reads it in the browser's language, so in English "4,500" is $4,500.00. Announcing the price that a product already has is refused, so a deadline can't be moved by itself.
 - If someone else announces a price while a form or a review is open, the announcer is stopped once and shown it.
 - If a newer price comes while a checklist is open, that product asks the store's staff whether the earlier price was put up before it shows the new steps. Its answers record the earlier price. The question ends when the worker goes on, when label and register both have the earlier price, or when that's the latest again. There's no all-clear while one is open.
@@ -51,10 +46,11 @@ The brief leaves these open. Each has the answer that the app goes by today.
 - A checklist has overcharges first, then late changes, then the rest, each by aisle. The overview orders flagged stores by their biggest overcharge, and late ones by their oldest deadline.
 - A closed store's checklist and prices say that it's closed, and list only overcharges. It's never late, and a discontinued product can't be given a new price. Neither can be deleted. A store that reopens is led to the latest prices. A price that's announced while it's closed gives it the new deadline, even if it had missed the one before.
 - No two stores have the same name, and no two products the same code, ignoring case and extra spaces.
-- A pasted list has up to 1,000 rows, and is saved whole or not at all. A row with an unknown code and a name adds a product. For a known code, the name and aisle are ignored.
+- A pasted list has up to 1,000 rows, and is saved whole or not at all. A row with an unknown code and a name adds a product. For a known code, the name and aisle are ignored. Pasted names aren't compared with known ones, so a row with Milk's code and Coffee's name changes Milk.
 - A pasted row is a problem if its third cell is a price too, with or without "$", and even as "1,299.00" or "3,50". The message quotes both. That cell is a name if it's the known product's, or if the code is new and it has only digits, like a beer called 1664.
 - A pasted row with an unknown code is a problem if that differs only in leading zeros from any product's, discontinued or not, or from an earlier row's. The message gives the other code. An exact code works, and the form for one product can add such a code.
 - Each line of a pasted list is one row, so a cell can't have a line break. A first line is a heading if it starts with "Code" and has no digit where the price would be.
 - In a pasted list, whole dollars are refused where a comma may have split the price. With commas, that's before a number or a digit with no space, as in "101, 3,50 each". With tabs, it's before a number that isn't the product's name.
 - Each person is placed in at most one store.
+- The pricing team is trusted to invite store staff without approval, and confirmations have no limit.
 - Disabling someone withdraws every unaccepted invitation that they were the last to send. Lowering their role withdraws those that the new role couldn't send, going by the role that each invited person has now. Restoring the sender brings none back. People who have accepted stay, and so do invitations from before senders were saved, until they're sent again.

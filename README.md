@@ -38,12 +38,15 @@ Open http://127.0.0.1:8081 and sign in as that admin. Add stores and products, a
 
 Generated histories are played on the server and compared with a plain model after each turn. They have up to three stores and three products, with pasted lists, closed stores, discontinued products, moved workers and restarts. Others keep a checklist open, and check its lines, its buttons, its questions and its all-clear, with the screen sometimes offline. Others send invitations while their senders are disabled and lowered, and try every link. Generated price lists check that each line and each price is read as written, or refused, that no row has two prices, and that no new code differs from another only in leading zeros. Other tests cover races, lost replies and crashes, and search for a request that breaks a rule. That search never gets to set a password, which takes a mailed code. test/large_group.py runs 50 stores and 3,000 products through the built server. By hand, 100 stores and 30,000 products took under 500 MB, and the overview took 0.8 s with a million changes unfinished. A list of 1,000 rows was saved for 400 stores, and refused as too large for 500. All the history is held in memory.
 
+## Limits
 The app knows only what staff confirm. It isn't connected to the registers.
+
+The pricing team is trusted to invite store staff without approval, so one of them could invite a second address of their own and confirm for any store. Confirmations have no limit, since refusing one could hide an overcharge. A script with a worker's password could fill the server's memory, at about 1 GB an hour.
 
 Only an open checklist knows which prices it has shown. One that's opened afresh, as by a reload or by coming back from another screen, shows the latest prices and asks nothing. A worker who has put up an earlier price then has to record it from the product's screen.
 
 ## Reading the code
-Start with share/prices.stet, which has the safe order. src/state.stet has what's saved, src/rules.stet the rules for every change, and src/access.stet who may see what. src/facts.stet defines the terms that the claims use, and src/privacy.stet is a proof that nothing runs. The other files in src/ serve the screens in site/src/. NOTES.md has the rules in words, and the open questions.
+Start with share/prices.stet, which has the safe order. src/state.stet has what's saved, src/rules.stet the rules for every change, and src/access.stet who may see what. src/facts.stet defines the terms that the claims use, and src/privacy.stet is a proof that nothing runs. The other files in src/ serve the screens in site/src/. NOTES.md has the rules in words, and any open question.
 
 The page uses Stet's look, data tables, dialogs, menus and toasts. It leaves widgets/tabs, since a store's three screens each have an address and so are links, and widgets/combobox, since a plain select is enough for a list of stores. It leaves uploads, since a price list is pasted. The overview and the checklist are cards and not data tables, because their order is the point and mustn't be sorted away.
 
