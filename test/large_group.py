@@ -65,5 +65,8 @@ with server():
     assert [it["status"] for it in standings] == ["overcharging"] + ["under_way"] * (STORES - 1)
     assert standings[0]["id"] == store_id
     assert standings[0]["worst_lines"][0]["pair"] == {"label": 3.00, "register": 3.50}
-    assert len(call("products/list")) == PRODUCTS
+    product_ids = [it["id"] for it in call("products/list")]
+    assert len(product_ids) == PRODUCTS
+    lines = call("checklist/lines_of", store_id=store_id, product_ids=product_ids)
+    assert [it["product_id"] for it in lines] == product_ids
     assert len(call("records/prices", store_id=store_id)["lines"]) == PRODUCTS
