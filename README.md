@@ -17,7 +17,7 @@ Open http://127.0.0.1:8081 and sign in as that admin. Add stores and products, a
 - **No hidden overcharge.** The overview, a store's checklist, its list of prices and a product's list of stores all keep an overcharge when the store is closed or the product is discontinued.
 - **Confirmations.** One records the price of the announcement that it names, whatever has been announced since. A store's own staff are never refused an announced price. Once a store has a product, its label and register prices change only by a confirmation.
 - **Who may do what.** Nobody confirms for a store that they aren't placed in, or in another's name. Only the pricing team and admins change stores and products or announce prices, and only an admin can choose their own store. No announcement or confirmation is ever edited or removed.
-- **Which invitations lapse.** Those that are picked for someone's new standing are exactly the unaccepted ones that they last sent or raised, and couldn't send now. Only the routes under People disable someone or change an account's role. That those routes then withdraw them is only tested.
+- **Which invitations lapse.** The invitations that count as lapsed for someone with a given role are exactly the unaccepted ones that they last sent, or raised the role of, and that their role couldn't send. Only the routes under People disable someone or change an account's role. That those routes withdraw the lapsed ones, and treat a disabled person as able to send none, is only tested.
 - **Who may see what.** A query can look inside a store's prices and confirmations only for that store's staff, the pricing team and admins. Store staff who ask for another store's checklist, prices, history or product are refused, in the same words whatever is saved.
 
 ### On the page
