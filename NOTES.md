@@ -3,7 +3,7 @@
 ## Open questions
 This has the answer that the app goes by today.
 
-- **Whose is an invitation once an admin has raised the invited person's role?** Both the sender's and that admin's, so it's withdrawn if either is disabled, or lowered to a role that couldn't send it. Otherwise an admin who was about to leave could turn a colleague's staff invitation into a way back in. The alternative is to refuse the raise, and have the admin send the invitation again.
+- **What does a round show once a product's code, name or aisle is edited?** The new one, on the screen, on a later printout and in the CSV, and its rows are put in order again. Otherwise a code that had passed to another product would load the price into that one's register. The alternative is to keep them as they were at the start, so that the screen always matches a sheet that's already printed.
 
 ## Rules that must always hold
 
@@ -11,6 +11,7 @@ This has the answer that the app goes by today.
 - Nobody gets in without an invitation, or by one whose known sender may no longer send it.
 - Store staff see only their own store. Someone with no store sees no prices.
 - Staff confirm only for their own store, and only in their own name. That goes for the pricing team and admins too, who can't confirm for a store unless they've been placed in it.
+- Only a store's own staff start or record its rounds, and other stores' staff can't see them.
 - The pricing team and admins see every store. Only they add or change stores and products, and announce prices.
 - The pricing team invites store staff and places them in stores. Only an admin gives roles, or places someone who isn't store staff.
 
@@ -25,6 +26,12 @@ This has the answer that the app goes by today.
 - Closing a store or discontinuing a product never hides an overcharge.
 - The team sees possible overcharges first, and then stores that are merely late.
 - A pasted list never adds a product whose code differs from another's only in leading zeros.
+
+### Rounds
+- A round's products and prices never change, and no product is in two of a store's open rounds.
+- A round records only ticked rows, each at most once, at the price on its sheet. It records all of them or none.
+- A round never records a new or bigger overcharge that the worker hasn't been shown and agreed to, going by the store's prices at the moment of saving.
+- Starting a round changes no status or deadline.
 
 ## Other rules that people will notice
 - Every store sells every product, at one price. There are no price zones, and prices are in dollars.
@@ -41,9 +48,19 @@ This has the answer that the app goes by today.
 - That question stays if its product leaves the list for any reason, under "Still to answer", after the late changes. It's asked even if the screen was offline while the newer price came and was finished.
 - A product that leaves an open checklist with no newer price asks nothing. If it left with a step undone, because it was discontinued or the store was closed, it asks once a newer price comes.
 - A mistaken confirmation is put right by recording another, from the product's screen in that store. That offers the last 30 announced prices. If it reopens a step, the store goes back to the deadline that it had, so it may be late at once.
-- Only a step's own button warns of an overcharge. A correction, and the question about an earlier price, ask what's already there and record it.
+- Only a step's own button and a round warn of an overcharge. A correction, and the question about an earlier price, ask what's already there and record it.
 - If a price goes back to what a store still has, its checklist shows the change as called off, until the new deadline or its next confirmation of that product.
 - A checklist has overcharges first, then late changes, then the rest, each by aisle. The overview orders flagged stores by their biggest overcharge, and late ones by their oldest deadline.
+- A checklist offers "Lower registers", "Change labels" and "Raise registers", in that order, while it has a step left. Each product with a step left counts toward one of them by its next step, unless it's in an open round. The search box doesn't narrow a round.
+- A label round is for all aisles or for one. Aisles that differ only in case or extra spaces are one, and so are all the products with no aisle.
+- A round takes the first 1,000 of its products in the checklist's order, and is refused if there are none. Rounds are numbered from 1 in each store. Each row keeps the price that was there and the price that was latest at the start.
+- A worker can't start a round while their checklist has a question open about an earlier price, even one that a search hides. Starting one opens it, unless a question has come meanwhile.
+- A checklist links to its open rounds, says which round a line is in, and gives no all-clear while one is open. Such a line still has its own steps and questions.
+- A round's rows go by aisle and then name. One whose price differs from the latest is marked with the latest, on paper too. The pricing team can read, print and download any store's rounds.
+- A register round's CSV is headed `code,price`, and has every row at the round's price, even one that's marked or recorded. It's for a register to read, so codes are exactly as saved, with nothing added to stop a spreadsheet from dropping zeros or running a formula.
+- Finishing a round records each ticked row as an ordinary confirmation, even if a newer price has come, a colleague has confirmed since, the product is discontinued or the store is closed. Finishing with nothing ticked asks first. Ticks start empty, and aren't kept.
+- A round's warning lists each ticked product that would start or worsen an overcharge, with how far over its label it would ring up. A yes covers those products up to those amounts. If there's another or a bigger one by then, nothing is saved and it asks again.
+- A finished round's other rows can still be recorded, by the same rules, even if they've joined another round. A ticked row that's already recorded is passed over. The round stays finished in the name of whoever was first.
 - A closed store's checklist and prices say that it's closed, and list only overcharges. It's never late, and a discontinued product can't be given a new price. Neither can be deleted. A store that reopens is led to the latest prices. A price that's announced while it's closed gives it the new deadline, even if it had missed the one before.
 - No two stores have the same name, and no two products the same code, ignoring case and extra spaces.
 - A pasted list has up to 1,000 rows, and is saved whole or not at all. A row with an unknown code and a name adds a product. For a known code, the name and aisle are ignored. Pasted names aren't compared with known ones, so a row with Milk's code and Coffee's name changes Milk.
@@ -54,3 +71,4 @@ This has the answer that the app goes by today.
 - Each person is placed in at most one store.
 - The pricing team is trusted to invite store staff without approval, and confirmations have no limit.
 - Disabling someone withdraws every unaccepted invitation that they were the last to send. Lowering their role withdraws those that the new role couldn't send, going by the role that each invited person has now. Restoring the sender brings none back. People who have accepted stay, and so do invitations from before senders were saved, until they're sent again.
+- Once an admin has raised the role of someone who hasn't accepted yet, that invitation is both its sender's and that admin's. It's withdrawn if either is disabled, or lowered to a role that couldn't send it.
