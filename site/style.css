@@ -140,6 +140,28 @@ fieldset[name=code] { display: contents }
 .entries li { align-items: center }
 .entries .pair { flex-direction: row }
 
+/* The rounds that a checklist offers */
+.offers { display: grid; grid-template-columns: repeat(3, minmax(0, 1fr)); gap: 0.75rem; margin: 0; padding: 0; list-style: none }
+.offers li {
+  display: flex;
+  flex-wrap: wrap;
+  align-content: space-between;
+  align-items: center;
+  gap: 0.5rem;
+  margin: 0;
+  padding: 0.75rem;
+  border: 1px solid var(--border);
+  border-radius: calc(var(--radius) * 1.5);
+  background: var(--card);
+}
+.offers p { flex: 1 0 100%; margin: 0; font-weight: 600 }
+.offers .count { margin-inline-start: 0.25rem; font-size: 1.35rem; font-variant-numeric: tabular-nums }
+@media (width < 52rem) {
+  .offers { grid-template-columns: minmax(0, 1fr); gap: 0.5rem }
+  .offers li { padding: 0.5rem 0.75rem }
+  .offers p { flex: 1 1 auto }
+}
+
 /* A store's checklist */
 .list-top { justify-content: space-between }
 .list-top input { width: 21rem; max-width: 100% }

@@ -6,6 +6,7 @@ import server/private_rows { Private }
 import ../share/prices { Place }
 import ./access
 import ./lines { Line }
+import ./offers { Offers }
 import ./state { Confirmation, State }
 
 pub data Checklist {
@@ -14,6 +15,7 @@ pub data Checklist {
   is_closed: Bool,
   may_confirm: Bool,
   lines: List<Line>,
+  offers: Offers,
 }
 
 // Whether this is the store's checklist. It has every product with a step left, no others but
@@ -51,6 +53,7 @@ pub fn Checklist.new(db: State, user: User, store_id: Str, now: Moment) -> Check
     store_id,
     is_closed: store.is_closed,
     store: store.name,
+    offers: Offers(found),
     lines: found,
   }
 }

@@ -53,6 +53,11 @@ pub fn Group.set_discontinued(self, product_id: Str, is_discontinued: Bool) {
   _ = @admin.send(Server.products.update(product_id, change))
 }
 
+pub fn Group.set_details(self, product_id: Str, details: Details) {
+  was = @admin.send(Server.rollout.of_product(product_id)).details
+  _ = @admin.send(Server.products.update(product_id, calls.Edit.of(was, details)))
+}
+
 pub data Worker { client: TestClient, id: Text, store_id: Text }
 
 pub fn worker_at(store_id: Str, name: Str) -> Worker {

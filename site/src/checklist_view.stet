@@ -5,6 +5,7 @@ import ../../src/checklist { Checklist }
 import ../../src/lines { Line }
 import ../../src/shelves { Status }
 import ./line_card { LineCard, QuestionCard }
+import ./round_offers { RoundOffers }
 import ./shown_prices { ShownPrices, after_list, after_lookup, replaced_price, unlisted_ids }
 
 pub view ChecklistView(list: Checklist) {
@@ -42,6 +43,7 @@ pub view ChecklistView(list: Checklist) {
   }
 
   if @has_steps {
+    <RoundOffers offers={list.offers}/>
     <div class="row list-top">
       <p class="muted">
         if list.may_confirm {

@@ -1,0 +1,37 @@
+// The group that the scenes about rounds start from.
+import ../share/prices { Price }
+import ./checklist
+import ./group { Group, Worker, small_group, worker_at }
+import ./products
+import ./state { Details }
+
+pub data Week { group: Group, butter: Text, ann: Worker, bo: Worker }
+
+// Butter (303) is $5.00 and Milk (041303) is $3.00, both in Dairy. Coffee (202) is $9.00, in
+// Pantry. Ann and Bo work at Harbor.
+pub fn Week.new() -> Week {
+  group = small_group()
+  group.set_details(group.milk, Details { name: "Milk", code: "041303", aisle: "Dairy" })
+  butter = group.admin.send(
+    Server.products.add(Details { name: "Butter", code: "303", aisle: "Dairy" }, 5.00)
+  )
+  Week { butter, ann: worker_at(group.harbor, "ann"), bo: worker_at(group.harbor, "bo"), group }
+}
+
+pub fn Week.announce(self, butter: Price, milk: Price, coffee: Price) {
+  _ = @group.announce(@butter, butter)
+  _ = @group.announce(@group.milk, milk)
+  _ = @group.announce(@group.coffee, coffee)
+}
+
+// Adds a product at $2.00, and announces $2.50.
+pub fn Week.add_increase(self, name: Str, aisle: Str, code: Str? = none) -> Text {
+  id = @group.admin.send(Server.products.add(Details { name, code: code else name, aisle }, 2.00))
+  _ = @group.announce(id, 2.50)
+  id
+}
+
+// How many registers there are to lower, labels to change and registers to raise.
+pub fn counts(worker: Worker) -> List<Int> {
+  worker.client.send(Server.checklist.of_store(worker.store_id)).offers.kinds.map(it => it.count)
+}
