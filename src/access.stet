@@ -5,7 +5,7 @@ import server/backend { User }
 import server/private_rows { Private }
 import ./roles { Role }
 import ./shelves { Shelf }
-import ./state { Product, State, Store }
+import ./state { Product, Round, State, Store }
 
 pub fn is_team(user: User) -> Bool { user.role >= Role.pricing.rank }
 
@@ -67,6 +67,13 @@ pub fn shelf(db: State, user: User, store_id: Str, product_id: Str) -> Shelf {
   stored =
     db.shelves.get((store_id, product_id)) else fail calls.not_found("There's no such product.")
   if stored.owner != store_id { panic("a rule keeps each shelf under its owner") }
+  open(db, user, stored)
+}
+
+pub fn round(db: State, user: User, store_id: Str, number: Int) -> Round {
+  _ = store(db, user, store_id)
+  stored = db.rounds.get((store_id, number)) else fail calls.not_found("There's no such round.")
+  if stored.owner != store_id { panic("a rule keeps each round under its owner") }
   open(db, user, stored)
 }
 

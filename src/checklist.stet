@@ -7,6 +7,7 @@ import ../share/prices { Place }
 import ./access
 import ./lines { Line }
 import ./offers { Offers }
+import ./sheets { Summary }
 import ./state { Confirmation, State }
 
 pub data Checklist {
@@ -15,6 +16,8 @@ pub data Checklist {
   is_closed: Bool,
   may_confirm: Bool,
   lines: List<Line>,
+  open_rounds: List<Summary>,
+  round_of: Map<Text, Int>,  // The number of the open round that a product is in, by its id.
   offers: Offers,
 }
 
@@ -48,14 +51,28 @@ pub fn Checklist.new(db: State, user: User, store_id: Str, now: Moment) -> Check
   found.sort_by(
     line => (Int(line.status), text_order.sort_key(line.aisle), text_order.sort_key(line.name))
   )
+  round_of = open_round_of_each(db, store_id)
   Checklist {
     may_confirm: access.may_confirm(db, user, store_id),
     store_id,
     is_closed: store.is_closed,
     store: store.name,
-    offers: Offers(found),
+    open_rounds: db.open_rounds(store_id).map(number => {
+      Summary(db, store_id, number, access.round(db, user, store_id, number))
+    }),
+    offers: Offers(found, round_of),
+    round_of,
     lines: found,
   }
+}
+
+fn open_round_of_each(db: State, store_id: Str) -> Map<Text, Int> {
+  var round_of = Map<Text, Int>()
+  for number in db.open_rounds(store_id) {
+    for key in db.round_rows.all().under((store_id, number)).keys() { round_of[key.2] = number }
+  }
+
+  round_of
 }
 
 export query of_store(user: User, db: State, now: Now, store_id: Text) -> Checklist {

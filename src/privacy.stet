@@ -5,6 +5,7 @@ import server/backend { Now, User }
 import ./checklist
 import ./records
 import ./roles { Role }
+import ./sheets
 import ./state { State }
 
 // Every query that's about one store and open to its staff. Add a case for each new one.
@@ -14,6 +15,7 @@ pub type Question =
   | prices
   | history(before: Text?)
   | shelf(product_id: Text)
+  | round(number: Int)
 
 fn ask(db: State, user: User, now: Now, store_id: Text, question: Question) {
   match question {
@@ -22,6 +24,7 @@ fn ask(db: State, user: User, now: Now, store_id: Text, question: Question) {
     :prices => _ = records.prices(user, db, now, store_id)
     :history(before) => _ = records.history(user, db, store_id, before)
     :shelf(product_id) => _ = records.shelf(user, db, now, store_id, product_id)
+    :round(number) => _ = sheets.get(user, db, store_id, number)
   }
 }
 

@@ -1,8 +1,11 @@
 // The group that the scenes about rounds start from.
 import ../share/prices { Price }
+import ../share/round_kinds { Kind }
 import ./checklist
 import ./group { Group, Worker, small_group, worker_at }
 import ./products
+import ./rounds
+import ./sheets
 import ./state { Details }
 
 pub data Week { group: Group, butter: Text, ann: Worker, bo: Worker }
@@ -34,4 +37,16 @@ pub fn Week.add_increase(self, name: Str, aisle: Str, code: Str? = none) -> Text
 // How many registers there are to lower, labels to change and registers to raise.
 pub fn counts(worker: Worker) -> List<Int> {
   worker.client.send(Server.checklist.of_store(worker.store_id)).offers.kinds.map(it => it.count)
+}
+
+pub fn start_round(worker: Worker, kind: Kind, aisle: Text? = none) -> Int {
+  worker.client.send(Server.rounds.start(worker.store_id, kind, aisle))
+}
+
+// A round's rows as the server has them, each as a text such as "Milk 3.00 to 3.50".
+pub fn rows_of(worker: Worker, number: Int) -> List<Text> {
+  worker.client.send(Server.sheets.get(worker.store_id, number)).rows.map(row => {
+    newer = if row.latest == row.price { "" } else { ", now {row.latest}" }
+    "{row.name} {row.was} to {row.price}{newer}{if row.is_recorded { ", recorded" } else { "" }}"
+  })
 }

@@ -14,6 +14,8 @@ import ./products
 import ./records
 import ./reset
 import ./rollout
+import ./rounds
+import ./sheets
 import ./state { database }
 
 // To keep one user from filling the server, add `calls_per_tenant` (`stet doc OVERLOAD`).
@@ -37,6 +39,8 @@ pub fn add(edit router: backend.Router) {
   products.add_routes(edit router)
   records.add_routes(edit router)
   reset.add_routes(edit router)
+  rounds.add_routes(edit router)
+  sheets.add_routes(edit router)
   backend.add_sign_out(edit router, database)
   router.background(() => account_mail.send_codes(database))
   router.background(() => account_mail.send_links(database))

@@ -9,8 +9,19 @@ pub State is saved_state.Stored {
 
   fn rules(before: State, after: State, edit tx: saved_state.Tx) {
     // A new table won't compile until it's listed here.
-    State { names, placements, sponsors, stores, products, announcements, shelves, confirmations } =
-      after
+    State {
+      names,
+      placements,
+      sponsors,
+      stores,
+      products,
+      announcements,
+      shelves,
+      confirmations,
+      rounds,
+      round_rows,
+    } = after
+
     is_team = tx.role >= Role.pricing.rank
     is_admin = tx.role >= Role.admin.rank
 
@@ -103,6 +114,50 @@ pub State is saved_state.Stored {
       pairs_follow and each_takes_effect,
     )
     proved require kept_pairs
+
+    own_rounds = rounds.all_changes(before.rounds, (key, old_row, new_row) => {
+      round = inside(key.0, new_row) else return false
+      stamp = if old_row is none { some(round.started) } else { round.finished }
+      before.placements.get(tx.user_id) == key.0 and stamp?.by == tx.user_id
+    })
+
+    own_rows = round_rows.all_changes(before.round_rows, (key, _, _) => {
+      before.placements.get(tx.user_id) == key.0
+    })
+
+    tx.guard_rule(
+      "only a store's staff work its rounds, in their own name",
+      own_rounds and own_rows,
+    )
+
+    rounds_are_fixed = rounds.all_changes(before.rounds, (key, old_row, new_row) => {
+      round = inside(key.0, new_row) else return false
+      old_row is none or inside(key.0, old_row) == Round { ..round, finished: none }
+    })
+
+    rows_are_fixed = round_rows.all_changes(before.round_rows, (key, old_row, new_row) => {
+      row = inside(key.0, new_row) else return false
+      if old_row is none {
+        return rounds.has((key.0, key.1)) and not before.rounds.has((key.0, key.1))
+      }
+
+      inside(key.0, old_row) is some(was)
+        and (was.was, was.announcement) == (row.was, row.announcement)
+    })
+
+    tx.guard_rule(
+      "a round changes only by being finished and recorded",
+      rounds_are_fixed and rows_are_fixed,
+    )
+
+    // A round never reopens or gains a row, so it's enough to look at the rows of a new one.
+    rounds_are_apart = round_rows.all_changes(before.round_rows, (key, old_row, _) => {
+      old_row is not none
+        or after.open_rounds(key.0)
+          .all(number => number == key.1 or not round_rows.has((key.0, number, key.2)))
+    })
+
+    tx.guard_rule("no product is in two of a store's open rounds", rounds_are_apart)
 
     // `invariants` checks this at run time too, which covers rows that another release saved.
     if not tx.skips_proof {

@@ -15,6 +15,7 @@ fn sample_state() -> State {
   sample.placements.insert("cy", "quay")
   announce(edit sample, 1, 4.00)
   confirm(edit sample, 1, label_raised())
+  start_round(edit sample, 1, ["milk"])
   sample
 }
 
@@ -58,6 +59,26 @@ fn confirm(edit db: State, number: Int, confirmed: Confirmation) {
   confirm_quietly(edit db, number, confirmed)
   shelf = harbor_shelf(db).after_confirmation(confirmed.place, confirmed.price, start)
   put_shelf(edit db, "harbor", shelf)
+}
+
+fn raising(by: Str = "ann", finished_by: Text? = none) -> Round {
+  finished = finished_by.map(id => Stamp { by: id, at: start })
+  Round { kind: :raise_registers, aisle: none, started: Stamp { by, at: start }, finished }
+}
+
+fn put_round(edit db: State, number: Int, round: Round) {
+  db.rounds.put(("harbor", number), Private("harbor", round))
+}
+
+const to_raise = RoundRow { was: 3.00, announcement: 1 }
+
+fn put_row(edit db: State, number: Int, product_id: Str, row: RoundRow) {
+  db.round_rows.put(("harbor", number, product_id), Private("harbor", row))
+}
+
+fn start_round(edit db: State, number: Int, product_ids: [Text], by: Str = "ann") {
+  put_round(edit db, number, raising(by))
+  for id in product_ids { put_row(edit db, number, id, to_raise) }
 }
 
 // Returns the name of the rule that this edit breaks, if there is one.
@@ -199,4 +220,35 @@ test "a store's prices are the last that it confirmed" {
     confirm_quietly(edit db, 2, label_raised())
     put_shelf(edit db, "harbor", Shelf { ..finished, confirmations: 2 })
   }) == rule
+}
+
+test "only a store's staff work its rounds, in their own name" {
+  rule = "only a store's staff work its rounds, in their own name"
+  expect broken_by("ann", :worker, db => start_round(edit db, 2, ["tea"])) is none
+  expect broken_by("ann", :worker, db => put_round(edit db, 1, raising(finished_by: "ann"))) is none
+  expect broken_by("ann", :worker, db => start_round(edit db, 2, ["tea"], by: "cy")) == rule
+  expect broken_by("ann", :worker, db => put_round(edit db, 1, raising(finished_by: "cy"))) == rule
+  expect broken_by("cy", :worker, db => start_round(edit db, 2, ["tea"], by: "cy")) == rule
+  expect broken_by("pat", :admin, db => put_round(edit db, 1, raising(finished_by: "pat"))) == rule
+  expect broken_by("cy", :worker, db => put_row(edit db, 1, "tea", to_raise)) == rule
+}
+
+test "a round changes only by being finished and recorded" {
+  rule = "a round changes only by being finished and recorded"
+  lowering = Round { ..raising(finished_by: "ann"), kind: :lower_registers }
+  altered = each(RoundRow { ..to_raise, announcement: 0 }, RoundRow { ..to_raise, was: 2.00 })
+  expect broken_by("ann", :worker, db => put_round(edit db, 1, lowering)) == rule
+  expect broken_by("ann", :worker, db => put_row(edit db, 1, "milk", altered)) == rule
+  expect broken_by("ann", :worker, db => put_row(edit db, 1, "tea", to_raise)) == rule
+  expect broken_by("ann", :worker, db => put_row(edit db, 2, "tea", to_raise)) == rule
+  expect broken_by("ann", :worker, db => db.round_rows.remove(("harbor", 1, "milk"))) == rule
+}
+
+test "no product is in two of a store's open rounds" {
+  expect broken_by("ann", :worker, db => start_round(edit db, 2, ["tea", "milk"]))
+    == "no product is in two of a store's open rounds"
+  expect broken_by("ann", :worker, db => {
+    put_round(edit db, 1, raising(finished_by: "ann"))
+    start_round(edit db, 2, ["milk"])
+  }) is none
 }

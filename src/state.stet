@@ -9,6 +9,7 @@ import server/private_rows { Private }
 import server/saved_state
 import server/store
 import ../share/prices { Pair, Place, Price }
+import ../share/round_kinds { Kind }
 import ./roles { Role }
 import ./shelves { Shelf, Status }
 
@@ -92,6 +93,23 @@ pub ConfirmationIndexes is store.Indexes<(Text, Text, Int), Private<Confirmation
   }
 }
 
+pub data Stamp { by: Text, at: Moment }
+
+// A round is open until it's finished. With no `aisle`, it was started for all of them.
+pub data Round { kind: Kind, aisle: Text?, started: Stamp, finished: Stamp? = none }
+
+pub data RoundIndexes { open_in_store: store.Index<Text> }
+
+pub RoundIndexes is store.Indexes<(Text, Int), Private<Round>> {
+  fn add_keys(edit self, key: (Text, Int), row: Private<Round>) {
+    if row.read_for_index(@open_in_store).finished is none { @open_in_store.add(key.0) }
+  }
+}
+
+// One product in a round: the price that was there, the number of the announcement whose price is
+// to go up, and the number of the confirmation that recorded it.
+pub data RoundRow { was: Price, announcement: Int, confirmation: Int? = none }
+
 pub type Shelves = store.Table<(Text, Text), Private<Shelf>, store.InMemory, ShelfIndexes>
 
 pub type Confirmations =
@@ -118,12 +136,27 @@ pub type State {
 
   // By store, product and number. A shelf's are numbered from 1.
   pub confirmations: Confirmations = store.Table(),
+
+  // By store and number. A store's are numbered from 1.
+  pub rounds: store.Table<(Text, Int), Private<Round>, store.InMemory, RoundIndexes> =
+    store.Table(),
+
+  // By store, round and product.
+  pub round_rows: store.Table<(Text, Int, Text), Private<RoundRow>> = store.Table(),
 }
 
 pub State is store.Tables
 
 pub fn State.latest_announcement(self, product_id: Str, product: Product) -> Announcement {
   @announcements.get((product_id, product.latest)) else panic("an invariant keeps this row")
+}
+
+pub fn State.price_of(self, product_id: Str, row: RoundRow) -> Price {
+  @announcements.get((product_id, row.announcement))?.price else panic("history is never removed")
+}
+
+pub fn State.open_rounds(self, store_id: Str) -> List<Int> {
+  @rounds.all_with_key(it => it.open_in_store, store_id).keys().map(key => key.1)
 }
 
 // Nobody is chased about a closed store or a discontinued product, but neither hides an overcharge.

@@ -1,0 +1,92 @@
+// What the screens are told about a store's rounds.
+import fields
+import extra/text_order
+import server/backend { User }
+import ../share/prices { Price }
+import ../share/round_kinds { Kind }
+import ./access
+import ./account
+import ./offers { aisle_id }
+import ./state { Round, RoundRow, Stamp, State }
+
+// Who did something, by name, and when.
+pub data Signed { name: Text, at: Moment }
+
+fn Signed.new(db: State, stamp: Stamp) -> Signed {
+  Signed { name: account.name_of(db, stamp.by), at: stamp.at }
+}
+
+pub data Summary {
+  key number: Int,
+  kind: Kind,
+  aisle: Text?,
+  size: Int,
+  started: Signed,
+  finished: Signed?,
+}
+
+pub Summary is fields.Fields
+
+pub fn Summary.new(db: State, store_id: Str, number: Int, round: Round) -> Summary {
+  Summary {
+    number,
+    kind: round.kind,
+    aisle: round.aisle,
+    size: db.round_rows.count_under((store_id, number)),
+    started: Signed(db, round.started),
+    finished: round.finished.map(stamp => Signed(db, stamp)),
+  }
+}
+
+// `price` is the one to put up, and `latest` differs from it if a newer one has been announced.
+pub data SheetRow {
+  key product_id: Text,
+  aisle: Text,
+  code: Text,
+  name: Text,
+  was: Price,
+  price: Price,
+  latest: Price,
+  is_recorded: Bool,
+}
+
+pub SheetRow is fields.Fields
+
+fn SheetRow.new(db: State, product_id: Str, row: RoundRow) -> SheetRow {
+  product = access.product(db, product_id)
+  SheetRow {
+    product_id,
+    aisle: product.details.aisle,
+    code: product.details.code,
+    name: product.details.name,
+    was: row.was,
+    price: db.price_of(product_id, row),
+    latest: db.latest_announcement(product_id, product).price,
+    is_recorded: row.confirmation is not none,
+  }
+}
+
+pub data Sheet {
+  store_id: Text,
+  store: Text,
+  may_record: Bool,
+  round: Summary,
+  rows: List<SheetRow>,
+}
+
+export query get(user: User, db: State, store_id: Text, number: Int) -> Sheet {
+  round = access.round(db, user, store_id, number)
+  var rows = db.round_rows.all()
+    .under((store_id, number))
+    .to_list()
+    .map(((key, row)) => { SheetRow(db, key.2, access.open(db, user, row)) })
+
+  rows.sort_by(row => (text_order.sort_key(aisle_id(row.aisle)), text_order.sort_key(row.name)))
+  Sheet {
+    store_id,
+    store: access.store(db, user, store_id).name,
+    may_record: access.may_confirm(db, user, store_id),
+    round: Summary(db, store_id, number, round),
+    rows,
+  }
+}
