@@ -5,7 +5,7 @@ import server/backend { User }
 import server/private_rows { Private }
 import ./roles { Role }
 import ./shelves { Shelf }
-import ./state { Product, Round, State, Store }
+import ./state { Product, Round, RoundRow, State, Store }
 
 pub fn is_team(user: User) -> Bool { user.role >= Role.pricing.rank }
 
@@ -74,6 +74,14 @@ pub fn round(db: State, user: User, store_id: Str, number: Int) -> Round {
   _ = store(db, user, store_id)
   stored = db.rounds.get((store_id, number)) else fail calls.not_found("There's no such round.")
   if stored.owner != store_id { panic("a rule keeps each round under its owner") }
+  open(db, user, stored)
+}
+
+pub fn round_row(db: State, user: User, store_id: Str, number: Int, product_id: Str) -> RoundRow {
+  _ = store(db, user, store_id)
+  stored = db.round_rows.get((store_id, number, product_id))
+    else fail calls.not_found("That product isn't in this round.")
+  if stored.owner != store_id { panic("a rule keeps each row under its owner") }
   open(db, user, stored)
 }
 

@@ -4,7 +4,8 @@ import ../share/round_kinds { Kind }
 import ./checklist
 import ./group { Group, Worker, small_group, worker_at }
 import ./products
-import ./rounds
+import ./records
+import ./rounds { Outcome, Overcharge }
 import ./sheets
 import ./state { Details }
 
@@ -49,4 +50,19 @@ pub fn rows_of(worker: Worker, number: Int) -> List<Text> {
     newer = if row.latest == row.price { "" } else { ", now {row.latest}" }
     "{row.name} {row.was} to {row.price}{newer}{if row.is_recorded { ", recorded" } else { "" }}"
   })
+}
+
+pub fn finish_round(
+  worker: Worker,
+  number: Int,
+  ticked: [Text],
+  agreed: List<Overcharge> = [],
+) -> Outcome {
+  worker.client.send(Server.rounds.finish(worker.store_id, number, Set.of(ticked), agreed))
+}
+
+// The latest 50 confirmations in a worker's store, sorted, as in "Milk label 3.50 by ann".
+pub fn confirmed(worker: Worker) -> List<Text> {
+  entries = worker.client.send(Server.records.history(worker.store_id, none)).entries
+  entries.map(it => "{it.product} {it.place.name} {it.price} by {it.by}").sorted()
 }

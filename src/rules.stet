@@ -150,6 +150,21 @@ pub State is saved_state.Stored {
       rounds_are_fixed and rows_are_fixed,
     )
 
+    rows_record_once = round_rows.all_changes(before.round_rows, (key, old_row, new_row) => {
+      row = inside(key.0, new_row) else return false
+      if old_row is none { return row.confirmation is none }
+      confirmation_key = (key.0, key.2, row.confirmation else return false)
+      inside(key.0, old_row)?.confirmation is none
+        and not before.confirmations.has(confirmation_key)
+        and inside(key.0, confirmations.get(confirmation_key)) is some(confirmed)
+        and inside(key.0, rounds.get((key.0, key.1))) is some(round)
+        and round.finished is not none
+        and confirmed.place == round.kind.place
+        and confirmed.announcement == row.announcement
+    })
+
+    tx.guard_rule("a row is recorded once, by a new confirmation of its price", rows_record_once)
+
     // A round never reopens or gains a row, so it's enough to look at the rows of a new one.
     rounds_are_apart = round_rows.all_changes(before.round_rows, (key, old_row, _) => {
       old_row is not none

@@ -252,3 +252,36 @@ test "no product is in two of a store's open rounds" {
     start_round(edit db, 2, ["milk"])
   }) is none
 }
+
+// Saves a confirmation, and finishes round 1 with its row pointing at confirmation `number`.
+fn record_row(edit db: State, number: Int, confirmed: Confirmation) {
+  confirm(edit db, harbor_shelf(db).confirmations + 1, confirmed)
+  put_row(edit db, 1, "milk", RoundRow { ..to_raise, confirmation: number })
+  put_round(edit db, 1, raising(finished_by: "ann"))
+}
+
+test "a row is recorded once, by a new confirmation of its price" {
+  rule = "a row is recorded once, by a new confirmation of its price"
+  raised = Confirmation { ..label_raised(), place: :register }
+  older = Confirmation { ..raised, announcement: 0, price: 3.00 }
+  expect broken_by("ann", :worker, db => record_row(edit db, 2, raised)) is none
+  expect broken_by("ann", :worker, db => record_row(edit db, each(1, 3), raised)) == rule
+  expect broken_by("ann", :worker, db => record_row(edit db, 2, each(label_raised(), older)))
+    == rule
+  expect broken_by("ann", :worker, db => {
+    record_row(edit db, 2, raised)
+    put_round(edit db, 1, raising())
+  }) == rule
+
+  var before = sample_state(), tx = saved_state.fake_tx("ann", start, Role.worker.rank)
+  record_row(edit before, 2, raised)
+  var after = copy before
+  if each(true, false) {
+    record_row(edit after, 3, raised)
+  } else {
+    put_row(edit after, 1, "milk", to_raise)
+  }
+
+  saved_state.run_rules(before, after, edit tx)
+  expect tx.broken_rule.map(broken => "{broken.text()}") == rule
+}
