@@ -155,6 +155,11 @@ fieldset[name=code] { display: contents }
   background: var(--card);
 }
 .offers p { flex: 1 0 100%; margin: 0; font-weight: 600 }
+.offers select { flex: 1 1 0; min-width: 0 }
+.offers small { flex-basis: 100% }
+.offers button, .offers select { min-height: 2.75rem }
+.open-rounds li { align-items: center }
+.open-rounds a, .in-round { font-weight: 600 }
 .offers .count { margin-inline-start: 0.25rem; font-size: 1.35rem; font-variant-numeric: tabular-nums }
 @media (width < 52rem) {
   .offers { grid-template-columns: minmax(0, 1fr); gap: 0.5rem }

@@ -13,6 +13,7 @@ import ./price_list_screen
 import ./product_screen
 import ./products_screen
 import ./reset_screens
+import ./round_screen
 import ./shelf_screen
 import ./sign_in { SignInForm }
 import ./store_screens

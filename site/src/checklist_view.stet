@@ -1,16 +1,20 @@
 // What a store has left to change, most urgent first.
 import icons { Icon }
+import router
 import text_search
+import widgets/toasts
 import ../../src/checklist { Checklist }
 import ../../src/lines { Line }
+import ../../src/rounds
 import ../../src/shelves { Status }
 import ./line_card { LineCard, QuestionCard }
-import ./round_offers { RoundOffers }
+import ./round_offers { OpenRounds, RoundOffers }
 import ./shown_prices { ShownPrices, after_list, after_lookup, replaced_price, unlisted_ids }
 
 pub view ChecklistView(list: Checklist) {
   var remembered = ShownPrices()
   var typed = ""
+  var started: Int? = none
 
   // Only the server can say whether a product that has left the list has had a newer price.
   live gone_ids = if list.may_confirm { unlisted_ids(@remembered, list.lines) } else { [] }
@@ -24,6 +28,7 @@ pub view ChecklistView(list: Checklist) {
   live has_steps = list.lines.any(line => line.status is not :done)
   live has_question = @shown.any((_, it) => replaced_price(@shown, it.line) is not none)
   live is_unsure = @gone_lines is none and not @gone_ids.is_empty()
+  live may_owe_answer = @has_question or @is_unsure
   live search = if @has_steps { @typed } else { "" }  // Its box goes with the last step.
   live found = list.lines.filter(line => matches(line, @search))
   live found_gone = @gone_ids
@@ -37,13 +42,40 @@ pub view ChecklistView(list: Checklist) {
     @remembered = @shown
   }
 
+  // Starting a round may bring a newer price with it, and leaving would lose that question.
+  task open_started_round {
+    run while @started is not none and not @is_unsure
+
+    number = @started else return
+    if @has_question {
+      toasts.show("Round {number} has started.", kind: :success)
+    } else {
+      router.push("/stores/{list.store_id}/rounds/{number}")
+    }
+
+    @started = none
+  }
+
   fn catch_up(product_id: Text) {
     _ = @remembered.swap_remove(product_id)
     @remembered = after_list(@remembered, list.lines)
   }
 
+  if not list.open_rounds.is_empty() {
+    <OpenRounds store_id={list.store_id} rounds={list.open_rounds}/>
+  }
   if @has_steps {
-    <RoundOffers offers={list.offers}/>
+    <RoundOffers
+      offers={list.offers}
+      may_start={list.may_confirm}
+      is_held={@may_owe_answer}
+      on.start={@started = await Server.rounds.start(list.store_id, value.kind, value.aisle)}
+    />
+    if @has_question {
+      <p class="alert warning">
+        "Answer each question about an earlier price before you start a round."
+      </p>
+    }
     <div class="row list-top">
       <p class="muted">
         if list.may_confirm {
@@ -59,7 +91,7 @@ pub view ChecklistView(list: Checklist) {
         value={edit @typed}
       />
     </div>
-  } else if not list.is_closed and not @has_question and not @is_unsure {
+  } else if not list.is_closed and not @may_owe_answer and list.open_rounds.is_empty() {
     <div class="empty">
       <Icon name={icons.circle_check_big}/>
       <p>"Every label and register is up to date."</p>
@@ -74,6 +106,7 @@ pub view ChecklistView(list: Checklist) {
           <QuestionCard
             store_id={list.store_id}
             line={line}
+            round={list.round_of.get(line.product_id)}
             shown={@shown[line.product_id].announced}
             on.catch_up={catch_up(line.product_id)}
           />
@@ -88,6 +121,7 @@ pub view ChecklistView(list: Checklist) {
         <LineCard
           store_id={list.store_id}
           line={line}
+          round={list.round_of.get(line.product_id)}
           replaced={replaced_price(@shown, line)}
           may_confirm={list.may_confirm}
           on.catch_up={catch_up(line.product_id)}

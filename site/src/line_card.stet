@@ -9,16 +9,18 @@ import ./price_views {
   PairView, PriceAt, code_and_aisle, order_text, place_title, skipped_text, when,
 }
 
-// `replaced` is a price that this screen showed for the product before the latest one came.
+// `round` is the number of the open round that the product is in. `replaced` is a price that this
+// screen showed for it before the latest one came.
 pub view LineCard(
   store_id: Text,
   line: Line,
+  round: Int?,
   replaced: Announced?,
   may_confirm: Bool,
   on.catch_up,
 ) {
   <div class="line line-{line.status.name}" role="group" aria-label={line.name}>
-    <About store_id={store_id} line={line}><Situation line={line}/></About>
+    <About store_id={store_id} line={line} round={round}><Situation line={line}/></About>
     if replaced is some(shown) {
       <ReplacedPrice store_id={store_id} line={line} shown={shown} on.catch_up={on.catch_up()}/>
     } else {
@@ -30,18 +32,21 @@ pub view LineCard(
 }
 
 // A product that has left the list has no step or deadline to show, and only its question is left.
-pub view QuestionCard(store_id: Text, line: Line, shown: Announced, on.catch_up) {
+pub view QuestionCard(store_id: Text, line: Line, round: Int?, shown: Announced, on.catch_up) {
   <div class="line" role="group" aria-label={line.name}>
-    <About store_id={store_id} line={line}><PairView pair={line.pair}/></About>
+    <About store_id={store_id} line={line} round={round}><PairView pair={line.pair}/></About>
     <ReplacedPrice store_id={store_id} line={line} shown={shown} on.catch_up={on.catch_up()}/>
   </div>
 }
 
-view About(store_id: Text, line: Line, children: view()) {
+view About(store_id: Text, line: Line, round: Int?, children: view()) {
   <div class="about">
     <h3><a href="/stores/{store_id}/prices/{line.product_id}">{line.name}</a></h3>
     <p class="muted">{code_and_aisle(line.code, line.aisle)}</p>
     children()
+    if round is some(number) {
+      <p class="in-round"><a href="/stores/{store_id}/rounds/{number}">"In round {number}"</a></p>
+    }
   </div>
 }
 

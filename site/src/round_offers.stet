@@ -1,12 +1,95 @@
-// The top of a checklist, which offers its steps in rounds.
-import ../../src/offers { Offers }
+// The top of a checklist, which links to its open rounds and offers its other steps in new ones.
+import icons { Icon }
+import ../../share/round_kinds { Kind, max_rows }
+import ../../src/offers { AisleOffer, Offer, Offers }
+import ../../src/sheets { Summary }
+import ./round_words { aisle_title, round_title, signed_text }
 
-pub view RoundOffers(offers: Offers) {
+pub view OpenRounds(store_id: Str, rounds: List<Summary>) {
+  <section class="cards">
+    <h2>"Open rounds" <span class="badge">"{rounds.size}"</span></h2>
+    <ul class="list open-rounds">
+      for round in rounds {
+        <li>
+          <Icon name={icons.clipboard_list}/>
+          <div>
+            <a href="/stores/{store_id}/rounds/{round.number}">{round_title(round)}</a>
+            <small>
+              "{round.size.with_noun("product", "products")}, started by {signed_text(round.started)}"
+            </small>
+          </div>
+        </li>
+      }
+    </ul>
+  </section>
+}
+
+// With no `aisle`, it's for all of them.
+pub data Choice { kind: Kind, aisle: Text? }
+
+pub view RoundOffers(offers: Offers, may_start: Bool, is_held: Bool, on.start: Choice) {
   <ol class="offers" aria-label="Rounds to start">
     for offer in offers.kinds {
-      <li>
-        <p>"{offer.kind.title} " <span class="count">{offer.count.with_commas()}</span></p>
-      </li>
+      <OfferCard
+        offer={offer}
+        aisles={if offer.kind is :change_labels { offers.label_aisles } else { [] }}
+        may_start={may_start}
+        is_held={is_held}
+        on.start={await on.start(value)}
+      />
     }
   </ol>
+}
+
+view OfferCard(
+  offer: Offer,
+  aisles: List<AisleOffer>,
+  may_start: Bool,
+  is_held: Bool,
+  on.start: Choice,
+) {
+  var chosen: AisleOffer? = none
+
+  // A chosen aisle stays chosen when a colleague takes it, or Start would take all the others.
+  live emptied = if @chosen is some(was) and not aisles.any(it => it.id == was.id) {
+    [AisleOffer { ..was, count: 0 }]
+  } else {
+    List<AisleOffer>()
+  }
+
+  live choices = aisles + @emptied
+  live count = @choices.first_where(it => it.id == @chosen?.id)?.count else offer.count
+
+  <li>
+    <p>"{offer.kind.title} " <span class="count">{offer.count.with_commas()}</span></p>
+    if may_start {
+      if not @choices.is_empty() {
+        <select
+          aria-label="Aisle"
+          data-never-store=""
+          value={option_value(@chosen)}
+          on.change={@chosen = @choices.first_where(it => option_value(it) == value)}
+        >
+          <option value={option_value(none)}>"All aisles"</option>
+          for aisle in @choices {
+            <option value={option_value(aisle)}>"{aisle_title(aisle.name)} ({aisle.count})"</option>
+          }
+        </select>
+      }
+      <button
+        aria-label="Start a round: {offer.kind.title}"
+        disabled={is_held or @count == 0}
+        on.click={await on.start(Choice { kind: offer.kind, aisle: @chosen?.name })}
+      >
+        "Start"
+      </button>
+      if @count > max_rows {
+        <small class="muted">"A round takes the first {max_rows.with_commas()}."</small>
+      }
+    }
+  </li>
+}
+
+fn option_value(aisle: AisleOffer?) -> Text {
+  if aisle is some(one) { "aisle {one.id}" } else { "all" }
 }
