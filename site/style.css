@@ -218,3 +218,48 @@ fieldset[name=code] { display: contents }
   .step-prices { font-size: 0.85rem }
   .step-prices strong { font-size: 1.15rem }
 }
+
+/* A round's sheet */
+.round-sheet tbody tr { position: relative }
+.round-sheet td:is(.aisle, .code, .name) { white-space: normal; overflow-wrap: anywhere }
+.round-sheet td.name { width: 50% }
+.round-sheet td.put-up { font-size: 1.15rem }
+.round-sheet td.was { color: var(--muted-foreground) }
+.round-sheet label { display: flex; margin: 0 }
+.round-sheet label::after { content: ""; position: absolute; inset: 0; cursor: pointer } /* The whole row ticks. */
+.round-sheet input { width: 1.5rem; height: 1.5rem; margin: 0 }
+.round-sheet tr:has(:checked) { --row-background: color-mix(in srgb, var(--primary) 10%, var(--card)) }
+.round-sheet .recorded { display: flex; color: var(--success) }
+.newer {
+  display: inline-block;
+  padding: 0 0.4em;
+  border: 1px solid var(--warning);
+  border-radius: var(--radius);
+  background: color-mix(in srgb, var(--warning) 14%, transparent);
+  white-space: nowrap;
+}
+.finish-bar { position: sticky; bottom: 0; z-index: 2; flex-wrap: nowrap; padding-block: 0.6rem; border-top: 1px solid var(--border); background: var(--background) }
+.finish-bar button { min-width: 6rem; min-height: 2.75rem }
+.overcharges { max-height: 40dvh; margin: 0; overflow: auto; overflow-wrap: anywhere }
+@media screen and (width < 40rem) {
+  .round-sheet :is(table, tbody) { display: block }
+  .round-sheet thead { display: none }
+  .round-sheet tbody tr {
+    display: grid;
+    grid-template: "done name name put-up" "done aisle code was" / 2.25rem auto 1fr auto;
+    align-items: center;
+    gap: 0 0.5rem;
+    padding: 0.6rem 0.75rem;
+    border-bottom: 1px solid var(--border);
+    background: var(--row-background);
+  }
+  .round-sheet td { width: auto !important; height: auto; padding: 0; border: 0; background: none }
+  .round-sheet td.done { grid-area: done }
+  .round-sheet td.name { grid-area: name; font-weight: 600 }
+  .round-sheet td.put-up { grid-area: put-up }
+  .round-sheet td.aisle { grid-area: aisle }
+  .round-sheet td.code { grid-area: code }
+  .round-sheet td.was { grid-area: was }
+  .round-sheet td:is(.aisle, .code, .was) { color: var(--muted-foreground); font-size: 0.875rem }
+  .round-sheet td.was::before { content: "was " }
+}

@@ -1,11 +1,12 @@
 // The ticket's cases about rounds, through the page.
 import test_tabs { BrowserTab, css }
-import server/scenarios { wait }
+import server/scenarios { kill, start, wait }
 import ../share/prices { Place }
 import ../share/round_kinds { Kind }
-import ./group { Worker }
+import ./board
+import ./group { Worker, worker_at }
 import ./main { play }
-import ./round_scenes { Week, counts, finish_round, rows_of, start_round }
+import ./round_scenes { Week, confirmed, counts, finish_round, rows_of, start_round }
 
 with scenarios, test_tabs
 
@@ -120,5 +121,168 @@ test "there's no all-clear while a round is open" {
     _ = finish_round(ann, 1, [])
     wait(3s)
     expect tab.is_visible(all_clear)
+  })
+}
+
+// ## Finishing
+
+fn tick_all_and_finish(tab: BrowserTab) {
+  tab.click("Tick all")
+  tab.click("Finish")
+}
+
+fn warnings(tab: BrowserTab) -> List<Text> { tab.texts(css("dialog li")) }
+
+test "three rounds finish a week's prices, with no warning and no flag" {
+  play(() => {
+    week = Week()
+    Week { group, ann, .. } = copy week
+    week.announce(4.50, 3.50, 8.00)
+    tab = ann.client.open_tab("/")
+    for (kind, before, names) in [
+      (Kind.lower_registers, "2 1 0", "Butter Coffee"),
+      (Kind.change_labels, "0 3 0", "Butter Milk Coffee"),
+      (Kind.raise_registers, "0 0 1", "Milk"),
+    ] {
+      expect shown_counts(tab).join(" ") == before
+      tab.click(start_button(kind))
+      expect tab.texts(css("h1")) == ["Round {Int(kind) + 1}: {kind.title}"]
+      expect column(tab, "name").join(" ") == names and tab.count(css("input:checked")) == 0
+      tick_all_and_finish(tab)
+      expect group.admin.send(Server.board.standings()).all(it => it.status is not :overcharging)
+      tab.click("Back to the checklist")
+    }
+
+    expect tab.is_visible(all_clear)
+    expect confirmed(ann) == [
+      "Butter label 4.50 by ann", "Butter register 4.50 by ann", "Coffee label 8.00 by ann",
+      "Coffee register 8.00 by ann", "Milk label 3.50 by ann", "Milk register 3.50 by ann",
+    ]
+
+    cy = worker_at(group.mill_road, "cy")
+    expect counts(cy) == [2, 1, 0] and start_round(cy, :lower_registers) == 1
+  })
+}
+
+test "a colleague records the price on the sheet after a newer one and a restart" {
+  play(() => {
+    Week { group, ann, bo, .. } = Week()
+    _ = group.announce(group.milk, 3.50)
+    _ = start_round(ann, :change_labels)
+    _ = group.announce(group.milk, 4.00)
+    kill()
+    start([])
+    tab = open_round(bo, 1)
+    expect column(tab, "put-up") == ["$3.50"]
+      and column(tab, "name") == ["Milk The latest is $4.00"]
+    tab.click("Milk, $3.50")
+    tab.click("Finish")
+    expect confirmed(bo) == ["Milk label 3.50 by bo"]
+    expect bo.to_do() == ["Milk 3.50/3.00 to 4.00 under_way"]
+    expect rows_of(bo, start_round(bo, :change_labels)) == ["Milk 3.50 to 4.00"]
+  })
+}
+
+// Ann's screen is offline while Bo finishes a cut, and she then finishes raising Milk to $3.50.
+fn warned_about_milk(week: Week) -> BrowserTab {
+  Week { group, ann, bo, .. } = copy week
+  ann.confirm(group.milk, :label, group.announce(group.milk, 3.50))
+  tab = open_round(ann, start_round(ann, :raise_registers))
+  tab.set_network(:offline)
+  _ = group.announce(group.milk, 2.50)
+  list = bo.client.open_tab("/")
+  list.click("Confirm $2.50 register for Milk")
+  list.click("Confirm $2.50 label for Milk")
+  expect bo.to_do() == [] and not list.is_visible(all_clear)
+
+  tab.click("Milk, $3.50")
+  expect tab.count(css(".newer")) == 0
+  tab.click("Finish")
+  tab.set_network(:ok)
+  wait(10s)
+  expect warnings(tab) == ["Milk (041303) would ring up $1.00 over its label"]
+  tab
+}
+
+test "an overcharge is recorded only once the worker has seen it and said yes" {
+  play(() => {
+    week = Week()
+    tab = warned_about_milk(week)
+    tab.click("Go back")
+    expect week.ann.to_do() == [] and tab.count(css(".finished")) == 0
+
+    tab.click("Finish")
+    tab.click("Record them")
+    expect warnings(tab) == [] and tab.count(css(".finished")) == 1
+    expect week.ann.to_do() == ["Milk 2.50/3.50 to 2.50 overcharging"]
+      and counts(week.ann) == [1, 0, 0]
+    first = copy week.group.admin.send(Server.board.standings())[0]
+    expect first.id == week.group.harbor and first.worst_lines[0].pair.overcharge() == 1.00
+  })
+}
+
+test "an overcharge that grows while its warning is open is asked about again" {
+  play(() => {
+    week = Week()
+    Week { group, ann, bo, .. } = copy week
+    tab = warned_about_milk(week)
+    cut = group.announce(group.milk, 2.00)
+    for place in Place.all { bo.confirm(group.milk, place, cut) }
+    wait(3s)
+    tab.click("Record them")
+    expect ann.to_do() == []
+      and warnings(tab) == ["Milk (041303) would ring up $1.50 over its label"]
+    expect tab.is_focused("Go back") and tab.is_disabled("Record them")
+    wait(1s)
+    tab.click("Record them")
+    expect ann.to_do() == ["Milk 2.00/3.50 to 2.00 overcharging"]
+  })
+}
+
+test "two screens finish one round, and a lost reply records nothing twice" {
+  play(() => {
+    week = Week()
+    week.announce(5.50, 3.50, 9.50)
+    _ = start_round(week.ann, :change_labels)
+    (hers, his) = (open_round(week.ann, 1), open_round(week.bo, 1))
+    for row in ["Butter, $5.50", "Milk, $3.50"] { hers.click(row) }
+    for row in ["Milk, $3.50", "Coffee, $9.50"] { his.click(row) }
+    his.set_network(:late_request(5s))
+    his.click("Finish")
+    hers.set_network(:lost_reply(1))
+    hers.click("Finish")
+    wait(20s)
+    expect confirmed(week.ann)
+      == ["Butter label 5.50 by ann", "Coffee label 9.50 by bo", "Milk label 3.50 by ann"]
+    expect hers.count(css(".recorded")) == 3 and his.count(css(".finish-bar")) == 0
+  })
+}
+
+test "finishing with nothing ticked asks first, and rows can still be recorded afterward" {
+  play(() => {
+    week = Week()
+    Week { ann, bo, .. } = copy week
+    week.announce(5.50, 3.50, 9.50)
+    his = open_round(bo, start_round(ann, :change_labels))
+    his.click("Tick all")
+    his.click("Untick all")
+    his.click("Finish")
+    his.click("Go back")
+    expect counts(bo) == [0, 0, 0]
+    his.click("Finish")
+    his.click("Finish anyway")
+    expect confirmed(bo) == [] and counts(bo) == [0, 3, 0]
+
+    hers = open_round(ann, 1)
+    expect hers.is_disabled("Record")
+    for row in ["Butter, $5.50", "Milk, $3.50", "Butter, $5.50"] { hers.click(row) }
+    expect hers.is_visible("1 of 3 ticked")
+    hers.click("Record")
+    expect confirmed(ann) == ["Milk label 3.50 by ann"]
+    expect column(hers, "done") == ["", "Recorded", ""] and hers.is_visible("0 of 2 ticked")
+    expect hers.has_text(
+      css(".finished"),
+      "Finished by bo, Mar 1, 2027, 9:00 AM. Recorded: 1 of 3.",
+    )
   })
 }
