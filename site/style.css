@@ -164,7 +164,7 @@ fieldset[name=code] { display: contents }
 @media (width < 52rem) {
   .offers { grid-template-columns: minmax(0, 1fr); gap: 0.5rem }
   .offers li { padding: 0.5rem 0.75rem }
-  .offers p { flex: 1 1 auto }
+  .offers li:not(:has(select)) p { flex: 1 1 auto }
 }
 
 /* A store's checklist */
@@ -220,9 +220,11 @@ fieldset[name=code] { display: contents }
 }
 
 /* A round's sheet */
-.round-sheet tbody tr { position: relative }
+@media screen {
+  .round-sheet tbody tr { position: relative; transform: scale(1) } /* Safari needs the transform. */
+  .round-sheet td.name { width: 50% }
+}
 .round-sheet td:is(.aisle, .code, .name) { white-space: normal; overflow-wrap: anywhere }
-.round-sheet td.name { width: 50% }
 .round-sheet td.put-up { font-size: 1.15rem }
 .round-sheet td.was { color: var(--muted-foreground) }
 .round-sheet label { display: flex; margin: 0 }
@@ -230,6 +232,7 @@ fieldset[name=code] { display: contents }
 .round-sheet input { width: 1.5rem; height: 1.5rem; margin: 0 }
 .round-sheet tr:has(:checked) { --row-background: color-mix(in srgb, var(--primary) 10%, var(--card)) }
 .round-sheet .recorded { display: flex; color: var(--success) }
+.round-sheet .badge { margin: 0 }
 .newer {
   display: inline-block;
   padding: 0 0.4em;
@@ -238,7 +241,17 @@ fieldset[name=code] { display: contents }
   background: color-mix(in srgb, var(--warning) 14%, transparent);
   white-space: nowrap;
 }
-.finish-bar { position: sticky; bottom: 0; z-index: 2; flex-wrap: nowrap; padding-block: 0.6rem; border-top: 1px solid var(--border); background: var(--background) }
+.finish-bar {
+  position: sticky;
+  bottom: 0;
+  z-index: 2;
+  flex-wrap: nowrap;
+  padding-block: 0.6rem;
+  border-top: 1px solid var(--border);
+  background: var(--background);
+}
+/* On a phone, the team's nav is along the bottom. */
+.shell:has(> header > nav) .finish-bar { bottom: max(0px, var(--look-bars) - 3.25rem) }
 .finish-bar button { min-width: 6rem; min-height: 2.75rem }
 .overcharges { max-height: 40dvh; margin: 0; overflow: auto; overflow-wrap: anywhere }
 @media screen and (width < 40rem) {
@@ -246,7 +259,7 @@ fieldset[name=code] { display: contents }
   .round-sheet thead { display: none }
   .round-sheet tbody tr {
     display: grid;
-    grid-template: "done name name put-up" "done aisle code was" / 2.25rem auto 1fr auto;
+    grid-template: "done name put-up" "done code was" "done aisle ." / 2.25rem 1fr auto;
     align-items: center;
     gap: 0 0.5rem;
     padding: 0.6rem 0.75rem;
@@ -262,4 +275,38 @@ fieldset[name=code] { display: contents }
   .round-sheet td.was { grid-area: was }
   .round-sheet td:is(.aisle, .code, .was) { color: var(--muted-foreground); font-size: 0.875rem }
   .round-sheet td.was::before { content: "was " }
+}
+@media print {
+  .screen-only, .finish-bar, .shell:has(.round-sheet) > header, .shell:has(.round-sheet) ~ .toasts { display: none }
+  :root:has(.round-sheet), body:has(.round-sheet), .shell:has(.round-sheet) { background: none }
+  .sheet-top h1 { font-size: 15pt }
+  .sheet-top a { color: inherit; font-weight: 700; text-decoration: none }
+  main:has(.round-sheet) { padding: 0; font-size: 10pt }
+  main:has(.round-sheet) > * { margin-block: 0 6pt }
+  main:has(.round-sheet) .alert { padding: 0; border: 0; background: none; color: black }
+  .round-sheet { border: 0; border-radius: 0; box-shadow: none }
+  .round-sheet tr { break-inside: avoid }
+  .round-sheet :is(th, td), .round-sheet td:is(.was, .put-up) {
+    height: auto;
+    padding: 2pt 5pt;
+    background: none;
+    color: black;
+    font-size: 10pt;
+    line-height: 13pt;
+  }
+  .round-sheet td:is(.aisle, .code) { min-width: 7em }
+  .round-sheet :is(input, .paper-box, .recorded) {
+    display: grid;
+    place-content: center;
+    width: 11pt;
+    height: 11pt;
+    min-height: 0;
+    border: 1pt solid black;
+    border-radius: 0;
+    background: none;
+    color: black;
+    appearance: none;
+  }
+  .round-sheet .badge { padding: 0; background: none; color: black; line-height: 1 }
+  .newer { border-color: black; border-radius: 0; background: none; line-height: 11pt }
 }

@@ -1,4 +1,5 @@
 // The ticket's cases about rounds, through the page.
+import calls
 import test_tabs { BrowserTab, css }
 import server/scenarios { kill, start, wait }
 import ../share/prices { Place }
@@ -6,7 +7,10 @@ import ../share/round_kinds { Kind }
 import ./board
 import ./group { Worker, worker_at }
 import ./main { play }
+import ./people { invited }
+import ./price_list
 import ./round_scenes { Week, confirmed, counts, finish_round, rows_of, start_round }
+import ./rounds
 
 with scenarios, test_tabs
 
@@ -284,5 +288,136 @@ test "finishing with nothing ticked asks first, and rows can still be recorded a
       css(".finished"),
       "Finished by bo, Mar 1, 2027, 9:00 AM. Recorded: 1 of 3.",
     )
+  })
+}
+
+// ## Phones, paper and files
+
+test "on a phone, a tap anywhere on a row ticks it, and Finish stays in reach" {
+  set_time_limit(2m)
+  play(() => {
+    week = Week()
+    for n in 0..9 {
+      _ = week.add_increase("Whole wheat sourdough loaf {n}", "Bakery", "00123456789{n}")
+    }
+
+    _ = start_round(week.ann, :change_labels)
+    (pat, _) = invited("pat", :pricing, week.group.harbor)
+
+    // The pricing team has a nav along the bottom.
+    for (client, lowest) in [(copy week.ann.client, 740.0), (copy pat, 690.0)] {
+      tab = client.open_tab("/stores/{week.group.harbor}/rounds/1")
+      tab.resize(360, 740)
+      expect not tab.overflows_horizontally(css("html"))
+        and not tab.overflows_horizontally(css(".round-sheet"))
+      bar = tab.bounding_box(css(".finish-bar"))
+      expect lowest - 10.0 <= bar.y + bar.height <= lowest
+      tab.point_at(css("tr", showing: "loaf 1"), 250.0, 20.0)
+      tab.pointer_down()
+      tab.pointer_up()
+      expect tab.is_checked("Whole wheat sourdough loaf 1, $2.50")
+        and tab.is_visible("1 of 9 ticked")
+    }
+  })
+}
+
+fn downloaded(tab: BrowserTab) -> List<Text> {
+  tab.click("Download CSV")
+  (tab.downloads().last() else panic("nothing was downloaded")).text().lines().map(it => Text(it))
+}
+
+test "a register round downloads at its own prices, with codes exactly as saved" {
+  play(() => {
+    week = Week()
+    Week { group, ann, .. } = copy week
+    week.announce(4.50, 3.50, 8.00)
+    lowering = open_round(ann, start_round(ann, :lower_registers))
+    expect downloaded(lowering) == ["code,price", "303,4.50", "202,8.00"]
+    expect lowering.downloads()[0].name == "Harbor round 1.csv"
+
+    odd = [week.add_increase("Tea", "Tea", `7,"A"`), week.add_increase("Yam", "Veg", "-1E5")]
+    expect not open_round(ann, start_round(ann, :change_labels)).is_visible("Download CSV")
+    _ = finish_round(ann, 2, [group.milk, odd[0], odd[1]])
+    _ = start_round(ann, :raise_registers)
+    _ = group.announce(group.milk, 4.00)
+    expect downloaded(open_round(ann, 3))
+      == ["code,price", "041303,3.50", `"7,""A""",2.50`, "-1E5,2.50"]
+  })
+}
+
+test "only a store's own staff work its rounds, and the team can read them" {
+  play(() => {
+    week = Week()
+    Week { group, butter, ann, bo } = copy week
+    week.announce(4.50, 3.50, 8.00)
+    hers = open_round(ann, start_round(ann, :lower_registers))
+    (cy, (pat, _)) = (worker_at(group.mill_road, "cy"), invited("pat", :pricing))
+    move = calls.Edit.of(some(group.harbor), some(group.mill_road))
+    _ = group.admin.send(Server.people.place(ann.id, move))
+    starting = Server.rounds.start(group.harbor, :change_labels, none)
+    finishing = Server.rounds.finish(group.harbor, 1, Set.of([copy butter]), [])
+    for outsider in [copy cy.client, copy ann.client, copy pat] {
+      expect outsider.send(starting) fails e and e.kind is :forbidden
+      expect outsider.send(finishing) fails e and e.kind is :forbidden
+    }
+
+    wait(3s)
+    for tab in [hers, cy.client.open_tab("/stores/{group.harbor}/rounds/1")] {
+      expect tab.texts(css("h1")) == ["You can open only your own store."]
+    }
+
+    office = pat.open_tab("/stores/{group.harbor}")
+    expect shown_counts(office) == ["0", "1", "0"] and office.count(css(".offers button")) == 0
+    office.click("Round 1: Lower registers")
+    expect office.is_enabled("Print") and downloaded(office).size == 3
+    expect office.count(css("input, .finish-bar")) == 0
+    expect bo.client.send(finishing) == :recorded(1)
+  })
+}
+
+fn paste(week: Week, from: Int, to: Int, price: Str, within: Duration = 24h) {
+  var text = ""
+  for n in from..to {
+    text.add("9{n.zero_pad(4)}\t{price}\tItem {n}\tAisle {n / 100}\n")
+  }
+
+  seen = calls.Seen.of(week.group.admin.send(Server.price_list.review(text)))
+  week.group.admin.send(Server.price_list.announce(text, seen, Clock.now() + within, ""))
+}
+
+// Adds 1,200 products and raises each. The 100 in the last aisle are late.
+fn add_many_increases(week: Week) {
+  for from in [0, 600] { paste(week, from, from + 600, "2.00") }
+  for from in [0, 550] { paste(week, from, from + 550, "2.50") }
+  paste(week, 1100, 1200, "2.50", within: 1m)
+  wait(2m)
+}
+
+// US Letter with half-inch margins, in CSS pixels.
+const paper_width = 720
+const paper_height = 960
+
+test "a round takes the first 1,000, prints 30 or more to a page, and is finished at once" {
+  set_time_limit(5m)
+  play(() => {
+    week = Week()
+    add_many_increases(week)
+    tab = open_round(week.ann, start_round(week.ann, :change_labels))
+    second = rows_of(week.ann, start_round(week.ann, :change_labels))
+    expect second == List.filled_by(200, i => "Item {900 + i} 2.00 to 2.50")
+
+    tab.resize(paper_width, paper_height)
+    tab.set_printing(true)
+    ends = tab.bounding_boxes(css(".round-sheet tbody tr")).map(box => box.y + box.height)
+    expect ends.size == 1_000 and ends[29] <= F64(paper_height)
+
+    // That leaves room for a heading on each of 35 pages.
+    expect ends[999] <= F64(30 * paper_height)
+    expect tab.is_visible("Harbor") and tab.is_visible("Round 1: Change labels")
+    expect not tab.is_visible("Tick all") and not tab.overflows_horizontally(css(".round-sheet"))
+    tab.set_printing(false)
+
+    tick_all_and_finish(tab)
+    expect counts(week.ann) == [0, 0, 1_000] and tab.count(css(".recorded")) == 1_000
   })
 }

@@ -28,17 +28,20 @@ pub view OpenRounds(store_id: Str, rounds: List<Summary>) {
 pub data Choice { kind: Kind, aisle: Text? }
 
 pub view RoundOffers(offers: Offers, may_start: Bool, is_held: Bool, on.start: Choice) {
-  <ol class="offers" aria-label="Rounds to start">
-    for offer in offers.kinds {
-      <OfferCard
-        offer={offer}
-        aisles={if offer.kind is :change_labels { offers.label_aisles } else { [] }}
-        may_start={may_start}
-        is_held={is_held}
-        on.start={await on.start(value)}
-      />
-    }
-  </ol>
+  <section class="cards">
+    <h2>"Work in rounds"</h2>
+    <ol class="offers">
+      for offer in offers.kinds {
+        <OfferCard
+          offer={offer}
+          aisles={if offer.kind is :change_labels { offers.label_aisles } else { [] }}
+          may_start={may_start}
+          is_held={is_held}
+          on.start={await on.start(value)}
+        />
+      }
+    </ol>
+  </section>
 }
 
 view OfferCard(

@@ -1,9 +1,11 @@
 // One round's sheet, where a store's staff tick what they've done.
+import browser
+import csv
 import icons { Icon }
 import extra/data_table { Query }
 import ../../share/prices { dollars }
 import ../../share/round_kinds { max_rows }
-import ../../src/sheets { SheetRow }
+import ../../src/sheets { Sheet, SheetRow }
 import ./finish_bar { FinishBar }
 import ./layout { Shell }
 import ./round_words { round_title, signed_text }
@@ -24,6 +26,12 @@ view RoundScreen(store_id: Text, number: Int) at "/stores/{store_id}/rounds/{num
         " · Started by {signed_text(@round.started)}"
       </p>
     </hgroup>
+    <div class="row screen-only">
+      <button on.click={Window.print()}><Icon name={icons.printer}/>"Print"</button>
+      if @round.kind.place is :register {
+        <button on.click={download(@sheet)}><Icon name={icons.download}/>"Download CSV"</button>
+      }
+    </div>
   </header>
   if @round.finished is some(finished) {
     <p class="alert finished">
@@ -44,6 +52,14 @@ view RoundScreen(store_id: Text, number: Int) at "/stores/{store_id}/rounds/{num
   } else {
     <p class="muted screen-only">"Only this store's staff can record these."</p>
   }
+}
+
+// A register reads this, so a code gets none of the marks that protect it in a spreadsheet.
+fn download(sheet: Sheet) {
+  var out = csv.Writer.for_programs(',')
+  out.write_row(["code", "price"])
+  for row in sheet.rows { out.write_row([row.code, "{row.price}"]) }
+  Files.download(File([out.take_text()], "{sheet.store} round {sheet.round.number}.csv"))
 }
 
 // The order is the way round the store, so it can't be sorted away, and it's all on one page.
