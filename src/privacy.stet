@@ -16,6 +16,7 @@ pub type Question =
   | history(before: Text?)
   | shelf(product_id: Text)
   | round(number: Int)
+  | rounds(before: Text?)
 
 fn ask(db: State, user: User, now: Now, store_id: Text, question: Question) {
   match question {
@@ -25,6 +26,7 @@ fn ask(db: State, user: User, now: Now, store_id: Text, question: Question) {
     :history(before) => _ = records.history(user, db, store_id, before)
     :shelf(product_id) => _ = records.shelf(user, db, now, store_id, product_id)
     :round(number) => _ = sheets.get(user, db, store_id, number)
+    :rounds(before) => _ = sheets.list(user, db, store_id, before)
   }
 }
 

@@ -291,6 +291,43 @@ test "finishing with nothing ticked asks first, and rows can still be recorded a
   })
 }
 
+// ## Afterward
+
+test "a store's rounds are listed newest first, with who started and finished each" {
+  play(() => {
+    week = Week()
+    Week { group, ann, bo, .. } = copy week
+    tab = ann.client.open_tab("/")
+    tab.click("Rounds")
+    expect tab.is_visible("No round has been started yet.")
+
+    week.announce(5.50, 3.50, 8.00)
+    _ = start_round(worker_at(group.mill_road, "cy"), :change_labels)
+    _ = start_round(ann, :change_labels, "Dairy")
+    wait(1h)
+    _ = (finish_round(bo, 1, [group.milk]), start_round(bo, :lower_registers))
+    wait(3s)
+    expect tab.texts(css("tbody td")) == [
+      "Round 2: Lower registers",
+      "1",
+      "bo, Mar 1, 2027, 10:00 AM",
+      "Open",
+      "Round 1: Change labels, Dairy",
+      "2",
+      "ann, Mar 1, 2027, 9:00 AM",
+      "bo, Mar 1, 2027, 10:00 AM",
+    ]
+
+    for _ in 0..24 { _ = finish_round(ann, start_round(ann, :change_labels), []) }
+    wait(3s)
+    expect tab.texts(css("tbody a")).map(it => Text(it.cut(':').0))
+      == List.filled_by(25, i => "Round {26 - i}")
+    tab.click("Older")
+    tab.click("Round 1: Change labels, Dairy")
+    expect column(tab, "done") == ["", "Recorded"]
+  })
+}
+
 // ## Phones, paper and files
 
 test "on a phone, a tap anywhere on a row ticks it, and Finish stays in reach" {

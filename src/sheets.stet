@@ -90,3 +90,18 @@ export query get(user: User, db: State, store_id: Text, number: Int) -> Sheet {
     rows,
   }
 }
+
+// `older` is what to pass as `before` for the following page, if there is one.
+pub data RoundList { store: Text, rounds: List<Summary>, older: Text? }
+
+const page_size = 25
+
+export query list(user: User, db: State, store_id: Text, before: Text?) -> RoundList {
+  store = access.store(db, user, store_id)
+  newest_first = db.rounds.all().under(store_id).reversed()
+  page = newest_first.page(before else "", page_size, (key, row) => {
+    Summary(db, store_id, key.1, access.open(db, user, row))
+  })
+
+  RoundList { store: store.name, rounds: page.items, older: page.next }
+}

@@ -1,14 +1,16 @@
 // One store's screens, for its staff and the pricing team.
-import extra/data_table { DataTable }
+import extra/data_table { DataTable, Query }
 import ../../share/prices { dollars }
 import ../../src/checklist { Checklist }
 import ../../src/records
+import ../../src/sheets
 import ./checklist_view { ChecklistView }
 import ./entry_list { EntryList }
 import ./layout { Shell }
 import ./price_views { PriceAt, StatusBadge }
+import ./round_words { round_title, signed_text }
 
-type Tab = to_do | prices | history
+type Tab = to_do | rounds | prices | history
 
 // A closed store's lists are empty however far behind it is, so they have to say why.
 view ClosedNotice() {
@@ -22,6 +24,9 @@ view StoreHeader(id: Str, name: Str, tab: Tab) {
     <nav class="store-tabs" aria-label="This store">
       <a href="/stores/{id}" aria-current={if tab is :to_do { "page" }}>
         "To do"
+      </a>
+      <a href="/stores/{id}/rounds" aria-current={if tab is :rounds { "page" }}>
+        "Rounds"
       </a>
       <a href="/stores/{id}/prices" aria-current={if tab is :prices { "page" }}>
         "All prices"
@@ -43,6 +48,44 @@ pub view StoreChecklist(list: Checklist) {
   <StoreHeader id={list.store_id} name={list.store} tab={:to_do}/>
   if list.is_closed { <ClosedNotice/> }
   <ChecklistView list={list}/>
+}
+
+view RoundsScreen(id: Text, before: Text? = none) at "/stores/{id}/rounds" in Shell {
+  live page = await Server.sheets.list(id, before)
+  live columns = [
+    data_table.column("kind", "Round", sortable: false, cell_class: "wrap"),
+    data_table.column("size", "Products", sortable: false),
+    data_table.column("started", "Started", cell_class: "wrap", has_data: false),
+    data_table.column("finished", "Finished", cell_class: "wrap", has_data: false),
+  ]
+
+  // The server does the paging, so the table shows all that it's sent.
+  live query = Query { page_size: max(1, @page.rounds.size) }
+  live table = data_table.table(@page.rounds, round => "{round.number}", @columns, @query)
+
+  <StoreHeader id={id} name={@page.store} tab={:rounds}/>
+  <data_table.Table table={@table} label="Rounds" empty="No round has been started yet.">
+    view cell(round, field) {
+      match field {
+        "kind" => <a class="row-link" href="/stores/{id}/rounds/{round.number}">
+          {round_title(round)}
+        </a>
+        "started" => "{signed_text(round.started)}"
+        "finished" => if round.finished is some(finished) {
+          {signed_text(finished)}
+        } else {
+          <span class="badge hue-1">"Open"</span>
+        }
+        else => "{@table.cell_text(round, field)}"
+      }
+    }
+  </data_table.Table>
+  <nav class="row" aria-label="Pages">
+    if before is not none { <a href="/stores/{id}/rounds">"Newest"</a> }
+    if @page.older is some(older) {
+      <a class="end" href="/stores/{id}/rounds?before={older}">"Older"</a>
+    }
+  </nav>
 }
 
 view PricesScreen(id: Text) at "/stores/{id}/prices" in Shell {
