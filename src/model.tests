@@ -3,6 +3,7 @@
 import calls
 import server/scenarios { kill, start, wait }
 import ../share/prices { Place, Price }
+import ../share/round_kinds { Kind }
 import ./board { Tally }
 import ./checklist
 import ./group { Group, Worker, small_group, worker_at }
@@ -10,11 +11,15 @@ import ./home
 import ./lines { Line }
 import ./main { play }
 import ./people
-import ./plain_model { Model, Notice, Row, product_names, store_names, worst_rows, worst_status }
+import ./plain_model {
+  Model, Notice, Overs, Row, aisles, product_names, store_names, worst_rows, worst_status,
+}
 import ./price_list
 import ./products
 import ./records
 import ./rollout
+import ./rounds { Overcharge }
+import ./sheets
 import ./stores
 import ./announcing
 
@@ -34,7 +39,7 @@ table Term | length: Duration {
   long     | 3m
 }
 
-table Staleness | announcements_ago: Int {
+table Staleness | steps_back: Int {
   latest        | 0
   previous      | 1
   older         | 2
@@ -52,8 +57,24 @@ type Upkeep =
 
 type Work = confirm(Which, Place, Staleness) | finish(Which) | trespass(Which) | nothing
 
+// A worker tries each kind of round, or one aisle's labels, or finishes one of the latest rounds.
+// They may say yes to the last warning that they had, however old that is, or to a fresh one.
+type Consent = no | to_the_last | to_this | to_a_cent_less
+
+type RoundWork =
+  | start_each
+  | start_aisle(Which)
+  | finish(Staleness, ticks: [Bool; 3], Consent)
+  | finish_all(Staleness, Consent)
+
 // Every turn has one of each kind, since confirmations have to be as common as everything else.
-data Turn { pricing: Pricing, upkeep: Upkeep, work: [Work; 2], has_pause: Bool }
+data Turn {
+  pricing: Pricing,
+  upkeep: Upkeep,
+  work: [Work; 2],
+  round_work: [RoundWork; 2],
+  has_pause: Bool,
+}
 
 // The server's ids, beside the model's places for them.
 data Game {
@@ -63,6 +84,7 @@ data Game {
   product_ids: List<Text>,
   workers: List<Worker>,
   placements: List<Int?>,
+  warnings: List<List<Overcharge>> = [[], []],
 }
 
 fn Game.new() -> Game {
@@ -151,7 +173,7 @@ fn Game.keep_up(edit self, upkeep: Upkeep) {
 }
 
 fn Game.confirm(edit self, who: Who, shop: Int, item: Int, place: Place, staleness: Staleness) {
-  number = max(0, @model.items[item].notices.size - 1 - staleness.announcements_ago)
+  number = max(0, @model.items[item].notices.size - 1 - staleness.steps_back)
   call = Server.checklist.confirm(@store_ids[shop], @product_ids[item], place, number)
   if @placements[Int(who)] != shop {
     expect @workers[Int(who)].client.send(call) fails e and e.kind is :forbidden
@@ -172,6 +194,65 @@ fn Game.work(edit self, who: Who, work: Work) {
   }
 }
 
+fn Game.start_round(edit self, who: Who, shop: Int, kind: Kind, aisle: Text?) {
+  (client, call) = (@workers[Int(who)].client, Server.rounds.start(@store_ids[shop], kind, aisle))
+  if @placements[Int(who)] != shop {
+    expect client.send(call) fails e and e.kind is :forbidden
+  } else if @model.start_round(shop, kind, aisle, Clock.now()) is some(number) {
+    expect client.send(call) == number
+  } else {
+    expect client.send(call) fails e and e.kind is :invalid
+  }
+}
+
+fn Game.overs(self, warning: [Overcharge]) -> Overs {
+  Map.of(warning, it => (@product_ids.find(it.product_id) else never, it.amount.units))
+}
+
+fn Game.finish_round(
+  edit self,
+  who: Who,
+  shop: Int,
+  staleness: Staleness,
+  ticks: [Bool],
+  consent: Consent,
+) {
+  number = max(1, @model.shops[shop].rounds.size - staleness.steps_back)
+  round = copy (@model.shops[shop].rounds.get(number - 1) else return)
+  items = round.tasks.map(task => task.item).filter(item => ticks[item])
+  ticked = Set.of(items.map(item => copy @product_ids[item]))
+  agreed = if consent is :to_the_last { copy @warnings[Int(who)] } else { [] }
+  call = Server.rounds.finish(@store_ids[shop], number, ticked, agreed)
+  if @placements[Int(who)] != shop {
+    expect @workers[Int(who)].client.send(call) fails e and e.kind is :forbidden
+    return
+  }
+
+  expected = @model.finish_round(shop, number, items, @overs(agreed))
+  match @workers[Int(who)].client.send(call) {
+    :recorded(count) => expect expected is none
+      and count == round.tasks.count(it => ticks[it.item] and not it.is_recorded)
+    :warned(warning) => {
+      expect expected == @overs(warning)
+      @warnings[Int(who)] = warning
+      if consent is :to_a_cent_less { @warnings[Int(who)][0].amount -= 0.01 }
+      if consent is :to_this | :to_a_cent_less {
+        @finish_round(who, shop, staleness, ticks, :to_the_last)
+      }
+    }
+  }
+}
+
+fn Game.work_rounds(edit self, who: Who, work: RoundWork) {
+  shop = @placements[Int(who)] else Int(who)
+  match work {
+    :start_each => for kind in Kind.all { @start_round(who, shop, kind, none) }
+    :start_aisle(which) => @start_round(who, shop, :change_labels, aisles[Int(which)])
+    :finish(staleness, ticks, consent) => @finish_round(who, shop, staleness, ticks, consent)
+    :finish_all(staleness, consent) => @finish_round(who, shop, staleness, [true; 3], consent)
+  }
+}
+
 fn Game.take(edit self, turn: Turn) {
   match turn.pricing {
     :announce(which, level, term) =>
@@ -181,6 +262,7 @@ fn Game.take(edit self, turn: Turn) {
   }
 
   for who in Who.all { @work(who, turn.work[Int(who)]) }
+  for who in Who.all { @work_rounds(who, turn.round_work[Int(who)]) }
   @keep_up(turn.upkeep)
   if turn.has_pause { wait(2m) }
 }
@@ -234,6 +316,30 @@ fn Game.check_products(self, now: Moment) {
   }
 }
 
+fn Game.check_rounds(self, now: Moment) {
+  for shop, at_shop in @model.shops {
+    list = @group.admin.send(Server.checklist.of_store(@store_ids[shop]))
+    expect list.offers.kinds.map(it => it.count)
+      == Kind.all.map(kind => @model.waiting(shop, kind, now).size)
+    expect list.offers.label_aisles.map(it => copy it.name)
+      == @model.waiting(shop, :change_labels, now).map(row => copy aisles[row.item]).sorted()
+    for item, id in @product_ids { expect list.round_of.get(id) == at_shop.round_of(item) }
+    expect list.open_rounds.size == at_shop.rounds.count(it => it.is_open)
+
+    for at, round in at_shop.rounds {
+      sheet = @group.admin.send(Server.sheets.get(@store_ids[shop], at + 1))
+      expect sheet.round.kind == round.kind and (sheet.round.finished is none) == round.is_open
+      expect list.open_rounds.has(sheet.round) == round.is_open
+      expect sheet.rows.map(it => (copy it.name, it.was, it.price, it.latest, it.is_recorded))
+        == round.tasks.map(task => {
+          item = @model.items[task.item]
+          price = item.notices[task.number].price
+          (copy product_names[task.item], task.was, price, item.latest().price, task.is_recorded)
+        })
+    }
+  }
+}
+
 fn Game.check_workers(self, now: Moment) {
   for who, worker in @workers {
     start = worker.client.send(Server.home.get())
@@ -258,6 +364,7 @@ test "every screen agrees with the model" (turns: [Turn; 10]) with scenarios {
       now = Clock.now()
       game.check_stores(now)
       game.check_products(now)
+      game.check_rounds(now)
       game.check_workers(now)
     }
   })

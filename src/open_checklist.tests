@@ -4,20 +4,31 @@ import calls
 import test_tabs { BrowserTab, css }
 import server/scenarios { wait }
 import ../share/prices { Pair, Place, Price }
+import ../share/round_kinds { Kind }
 import ./checklist
 import ./group { Group, Worker, small_group, worker_at }
 import ./main { play }
 import ./people { invited }
 import ./records
 import ./rollout
+import ./round_scenes { counts, finish_round, start_round }
+import ./sheets { Sheet }
 
 type Which = milk | coffee
 
 // Each announcement moves a price up by a dollar, or back, so that changes are often called off.
 type Pricing = change(Which) | nothing
 type Work = confirm(Which, Place) | finish(Which) | nothing
+type RoundWork = start | finish_oldest | nothing
 
-data Turn { search: Which?, pricing: Pricing, work: Work, is_closed: Bool, is_pat_away: Bool }
+data Turn {
+  search: Which?,
+  pricing: Pricing,
+  work: Work,
+  round_work: RoundWork,
+  is_closed: Bool,
+  is_pat_away: Bool,
+}
 
 // Ann does the store's work. The screen is Pat's, who is on the team and sometimes placed there.
 data Scene { group: Group, ann: Worker, pat_id: Text, tab: BrowserTab }
@@ -43,6 +54,14 @@ fn Scene.place_pat(self, store_id: Text?) {
   _ = @group.admin.send(Server.people.place(@pat_id, calls.Edit.of(was, store_id)))
 }
 
+// This goes by the list of rounds, and not by what the checklist says of them.
+fn Scene.open_sheets(self) -> List<Sheet> {
+  newest_first = @ann.client.send(Server.sheets.list(@group.harbor, none)).rounds
+  newest_first.reversed().filter(it => it.finished is none).map(it => {
+    @ann.client.send(Server.sheets.get(@group.harbor, it.number))
+  })
+}
+
 fn Scene.has_search_box(self) -> Bool { @tab.count(css("input[type=search]")) == 1 }
 
 fn Scene.take(self, turn: Turn) {
@@ -56,6 +75,16 @@ fn Scene.take(self, turn: Turn) {
   match turn.work {
     :confirm(which, place) => @confirm(which, place)
     :finish(which) => for place in Place.all { @confirm(which, place) }
+    :nothing => {}
+  }
+
+  match turn.round_work {
+    :start => if counts(@ann).find_where(count => count > 0) is some(at) {
+      _ = start_round(@ann, Kind.all[at])
+    }
+    :finish_oldest => if @open_sheets().first() is some(sheet) {
+      _ = finish_round(@ann, sheet.round.number, [])
+    }
     :nothing => {}
   }
 
@@ -73,7 +102,10 @@ fn Scene.check_all_clear(self, is_closed: Bool) {
 
   // earlier_price.tests checks which questions there are.
   expect @tab.is_visible("Every label and register is up to date.")
-    == (is_up_to_date and not is_closed and @tab.count(css(".replaced")) == 0)
+    == (is_up_to_date
+      and not is_closed
+      and @tab.count(css(".replaced")) == 0
+      and @open_sheets().is_empty())
   expect @tab.screen().contains("marked as closed") == is_closed
 }
 
@@ -94,6 +126,27 @@ fn Scene.check_buttons(self, is_pat_away: Bool) {
   }
 }
 
+// Each open round has a link, each line names its own, and none can be started past a question.
+fn Scene.check_rounds(self, is_pat_away: Bool) {
+  open = @open_sheets()
+  expect @tab.texts(css(".open-rounds a"))
+    == open.map(it => "Round {it.round.number}: {it.round.kind.title}")
+  for name in @tab.texts(css(".line h3")) {
+    expect @tab.texts(css("[aria-label={name}] .in-round"))
+      == open
+        .filter(it => it.rows.any(row => row.name == name))
+        .map(it => "In round {it.round.number}")
+  }
+
+  // A search may hide a question, and earlier_price.tests checks which there are.
+  startable = @tab.count(css(".offers button:enabled"))
+  if is_pat_away or @tab.count(css(".replaced")) > 0 {
+    expect startable == 0
+  } else if not @tab.screen().contains("Answer each question") {
+    expect startable == counts(@ann).count(it => it > 0)
+  }
+}
+
 test "an open checklist says only what's true" (turns: [Turn; 8]) with scenarios, test_tabs {
   set_time_limit(5m)
   play(() => {
@@ -103,6 +156,7 @@ test "an open checklist says only what's true" (turns: [Turn; 8]) with scenarios
       scene.check_all_clear(turn.is_closed)
       scene.check_lines()
       scene.check_buttons(turn.is_pat_away)
+      scene.check_rounds(turn.is_pat_away)
     }
   })
 }

@@ -1,18 +1,21 @@
 // A plain model of a grocery group, written from SPEC.md and NOTES.md. It shares no logic with the
 // server, and model.tests compares the two.
 import ../share/prices { Dollars, Place, Price }
+import ../share/round_kinds { Kind }
 import ./shelves { Status }
 
 // A store and a product go by their places in these lists, which are in order of name. The last of
 // each isn't there at first.
 pub const store_names: [Text] = ["Harbor", "Mill Road", "Quay"]
 pub const product_names: [Text] = ["Coffee", "Milk", "Tea"]
-const aisles: [Text] = ["Pantry", "Dairy", ""]
+pub const aisles: [Text] = ["Pantry", "Dairy", ""]
 
 pub data Notice { price: Price, due: Moment }
 pub data Item { notices: List<Notice>, is_discontinued: Bool = false }
 pub data Spot { label: Price, register: Price, due: Moment, is_called_off: Bool = false }
-pub data Shop { spots: List<Spot>, is_closed: Bool = false }
+pub data Task { item: Int, was: Price, number: Int, is_recorded: Bool = false }
+pub data Batch { kind: Kind, tasks: List<Task>, is_open: Bool = true }
+pub data Shop { spots: List<Spot>, is_closed: Bool = false, rounds: List<Batch> = [] }
 pub data Model { items: List<Item> = [], shops: List<Shop> = [] }
 
 pub fn Item.latest(self) -> Notice { @notices[@notices.size - 1] }
@@ -105,4 +108,71 @@ pub fn Model.board(self, now: Moment) -> List<Int> {
       worst_rows(@rows(now).filter(row => row.shop == shop)).first() else return (rank(:done), 0, 0)
     (rank(first.status), -first.overcharge(), first.spot.due.ms())
   })
+}
+
+// ## Rounds
+
+// The number of the open round that has an item.
+pub fn Shop.round_of(self, item: Int) -> Int? {
+  @rounds.find_where(it => it.is_open and it.tasks.any(task => task.item == item)).map(at => at + 1)
+}
+
+// The rows that count toward a kind of round, in the checklist's order.
+pub fn Model.waiting(self, shop: Int, kind: Kind, now: Moment) -> List<Row> {
+  checklist(@rows(now).filter(row => row.shop == shop), now).filter(row => {
+    (spot, price) = (row.spot, @items[row.item].latest().price)
+    @shops[shop].round_of(row.item) is none and match kind {
+      :lower_registers => spot.register > price
+      :change_labels => spot.register <= price and spot.label != price
+      :raise_registers => spot.register < price and spot.label == price
+    }
+  })
+}
+
+// Returns the round's number, or none if it's refused.
+pub fn Model.start_round(edit self, shop: Int, kind: Kind, aisle: Text?, now: Moment) -> Int? {
+  rows = @waiting(shop, kind, now).filter(row => aisle is none or aisle == aisles[row.item])
+  if rows.is_empty() { return none }
+  tasks = rows.sorted_by(row => aisles[row.item][..]).map(row => Task {
+    item: row.item,
+    was: if kind is :change_labels { row.spot.label } else { row.spot.register },
+    number: @items[row.item].notices.size - 1,
+  })
+
+  @shops[shop].rounds.push(Batch { kind, tasks })
+  @shops[shop].rounds.size
+}
+
+// The cents by which each of some items rings up over its label.
+pub type Overs = Map<Int, Int>
+
+// Does it all on a copy, and keeps that unless it harms shoppers more than was agreed. Returns the
+// warning if it does.
+pub fn Model.finish_round(
+  edit self,
+  shop: Int,
+  number: Int,
+  ticked: [Int],
+  agreed: Overs,
+) -> Overs? {
+  var tried = copy self, overs = Overs()
+  round = copy @shops[shop].rounds[number - 1]
+  for at, task in round.tasks {
+    if task.is_recorded or not ticked.has(task.item) { continue }
+    tried.confirm(
+      shop,
+      task.item,
+      if round.kind is :change_labels { :label } else { :register },
+      task.number,
+    )
+    tried.shops[shop].rounds[number - 1].tasks[at].is_recorded = true
+    (was, spot) = (@shops[shop].spots[task.item], tried.shops[shop].spots[task.item])
+    over = spot.register.units - spot.label.units
+    if over > 0 and over > was.register.units - was.label.units { overs[task.item] = over }
+  }
+
+  if overs.any((item, over) => over > (agreed.get(item) else 0)) { return overs }
+  tried.shops[shop].rounds[number - 1].is_open = false
+  self = tried
+  none
 }
