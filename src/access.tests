@@ -13,6 +13,8 @@ import ./checklist
 import ./stores
 import ./products
 import ./price_list
+import ./round_scenes { finish_round, start_round }
+import ./rounds
 
 // This fails if one store's staff can see or change what's another's, or use what's only for the
 // pricing team. It finds each export by itself.
@@ -23,6 +25,8 @@ test "each route keeps stores apart" with scenarios {
     :shared("/_calls/reset/*"),
     :shared_input("/_calls/checklist/confirm", "product_id"),  // Every store sells every product.
     :shared_input("/_calls/checklist/lines_of", "product_ids"),
+    :shared_input("/_calls/rounds/finish", "ticked"),
+    :shared_input("/_calls/rounds/finish", "product_id"),
   ])
 }
 
@@ -49,6 +53,24 @@ test "staff can't tell what another store has confirmed" with scenarios {
       () => ann.client.post_call(
         Server.checklist.confirm(group.harbor, group.milk, :register, raise)
       ),
+    )
+  })
+}
+
+test "staff can't tell that another store has started or finished a round" with scenarios {
+  set_time_limit(5m)
+  two_worlds.run(play, worlds => {
+    group = small_group()
+    (ann, bo) = (worker_at(group.harbor, "ann"), worker_at(group.mill_road, "bo"))
+    _ = (group.announce(group.milk, 3.50), group.announce(group.coffee, 8.00))
+    _ = start_round(ann, :lower_registers)
+    _ = worlds.secretly(
+      owner: ann.client,
+      outsiders: [bo.client, joined("cy"), anonymous()],
+      () => {
+        _ = start_round(ann, :change_labels)
+        ann.client.post_call(Server.rounds.finish(group.harbor, 1, Set.of([copy group.coffee]), []))
+      },
     )
   })
 }
@@ -109,7 +131,10 @@ fn set_up_store(name: Str) -> Customer {
     admin.send(Server.products.list()).first_where(it => it.details.code == "101")?.id else never
   store_id = admin.send(Server.stores.add("{name} street"))
   (worker, leaver) = (worker_at(store_id, name), worker_at(store_id, "left-{name}"))
+  worker.confirm(product_id, :register, 0)
+  _ = finish_round(worker, start_round(worker, :raise_registers), [copy product_id])
   worker.confirm(product_id, :label, 0)
+  _ = start_round(worker, :change_labels, "")
   (signed_out, (clerk, _)) = (joined("old-{name}"), invited("clerk-{name}", :pricing))
   expect signed_out.post("/_calls/sign_out", "").status() == 204
   Customer {
