@@ -1,5 +1,6 @@
 #!/usr/bin/env python3
-"""Runs the built server with a large group, announces the longest price list, and restarts it."""
+"""Runs the built server with a large group, announces the longest price list, restarts it,
+and works through the largest rounds."""
 import contextlib, datetime, json, os, subprocess, time, urllib.error, urllib.request, uuid
 
 STORES, PRODUCTS, LONGEST_LIST = 50, 3000, 1000
@@ -70,3 +71,22 @@ with server():
     lines = call("checklist/lines_of", store_id=store_id, product_ids=product_ids)
     assert [it["product_id"] for it in lines] == product_ids
     assert len(call("records/prices", store_id=store_id)["lines"]) == PRODUCTS
+
+    # The largest rounds: every label is recorded, and then every register is warned of and recorded.
+    def start(kind):
+        number = call("rounds/start", store_id=store_id, kind=kind, aisle=None)
+        rows = call("sheets/get", store_id=store_id, number=number)["rows"]
+        assert len(rows) == LONGEST_LIST
+        return {"store_id": store_id, "number": number, "ticked": [it["product_id"] for it in rows]}
+
+    call("checklist/confirm", store_id=store_id, product_id=standings[0]["worst_lines"][0]["product_id"], place="register", announcement=0)
+    assert call("rounds/finish", **start("change_labels"), agreed=[]) == {"recorded": LONGEST_LIST}
+    raising = start("raise_registers")
+    paste(range(LONGEST_LIST), "3.25")
+    call("rounds/finish", store_id=store_id, number=raising["number"], ticked=[], agreed=[])
+    assert call("rounds/finish", **start("change_labels"), agreed=[]) == {"recorded": LONGEST_LIST}
+    warning = call("rounds/finish", **raising, agreed=[])["warned"]
+    assert [it["amount"] for it in warning] == [0.25] * LONGEST_LIST
+    assert call("rounds/finish", **raising, agreed=warning) == {"recorded": LONGEST_LIST}
+    assert [it["count"] for it in call("checklist/of_store", store_id=store_id)["offers"]["kinds"]] == [LONGEST_LIST, 0, 0]
+    assert [it["number"] for it in call("sheets/list", store_id=store_id, before=None)["rounds"]] == [3, 2, 1]
