@@ -71,6 +71,8 @@ pub fn shelf(db: State, user: User, store_id: Str, product_id: Str) -> Shelf {
 }
 
 pub fn round(db: State, user: User, store_id: Str, number: Int) -> Round {
+  claim if succeeds { db.saved_round(store_id, number) == result }
+
   _ = store(db, user, store_id)
   stored = db.rounds.get((store_id, number)) else fail calls.not_found("There's no such round.")
   if stored.owner != store_id { panic("a rule keeps each round under its owner") }
@@ -78,6 +80,8 @@ pub fn round(db: State, user: User, store_id: Str, number: Int) -> Round {
 }
 
 pub fn round_row(db: State, user: User, store_id: Str, number: Int, product_id: Str) -> RoundRow {
+  claim if succeeds { db.saved_row(store_id, number, product_id) == result }
+
   _ = store(db, user, store_id)
   stored = db.round_rows.get((store_id, number, product_id))
     else fail calls.not_found("That product isn't in this round.")

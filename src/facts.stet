@@ -85,3 +85,97 @@ pub proof fn a_closed_store_is_never_late(db: State, store_id: Str, now: Moment)
 
   claim db.store_status(store_id, now) is :overcharging | :done
 }
+
+// ## Rounds
+
+pub spec fn State.saved_round(self, store_id: Str, number: Int) -> Round? {
+  inside(store_id, @rounds.row((store_id, number)))
+}
+
+pub spec fn State.saved_row(self, store_id: Str, number: Int, product_id: Str) -> RoundRow? {
+  inside(store_id, @round_rows.row((store_id, number, product_id)))
+}
+
+// The price that a round's sheet says to put up.
+pub spec fn State.sheet_price(self, store_id: Str, number: Int, product_id: Str) -> Price? {
+  row = try @saved_row(store_id, number, product_id)
+  @announcements.row((product_id, row.announcement))?.price
+}
+
+// Whether each row that a round has gained since `before` asks for its product's next step, at the
+// latest price.
+pub spec fn State.adds_only_next_steps(
+  self,
+  before: State,
+  store_id: Str,
+  number: Int,
+  place: Place,
+) -> Bool {
+  every id: Text {
+    @round_rows.row((store_id, number, id)) == before.round_rows.row((store_id, number, id))
+      or (@saved_row(store_id, number, id) is some(row)
+        and before.products.row(id)?.latest == row.announcement
+        and before.announced_price(id) is some(price)
+        and before.last_confirmed(store_id, id) is some(pair)
+        and pair.next_step(price) == place
+        and row.was == pair.at(place))
+  }
+}
+
+pub spec fn State.is_unrecorded(self, store_id: Str, number: Int, product_id: Str) -> Bool {
+  @saved_row(store_id, number, product_id) is some(row) and row.confirmation is none
+}
+
+// The store's prices as they'd be with that row's put up.
+pub spec fn State.pair_with_row(self, store_id: Str, number: Int, product_id: Str) -> Pair? {
+  pair = try @last_confirmed(store_id, product_id)
+  price = try @sheet_price(store_id, number, product_id)
+  if (try @saved_round(store_id, number)).kind is :change_labels {
+    Pair { label: price, register: pair.register }
+  } else {
+    Pair { label: pair.label, register: price }
+  }
+}
+
+// Whether a row has been recorded since `before`, by one confirmation of the price on its sheet.
+pub spec fn State.has_recorded(
+  self,
+  before: State,
+  store_id: Str,
+  number: Int,
+  product_id: Str,
+) -> Bool {
+  before.saved_shelf(store_id, product_id) is some(was)
+    and @saved_shelf(store_id, product_id) is some(shelf)
+    and shelf.confirmations == was.confirmations + 1
+    and before.pair_with_row(store_id, number, product_id) == shelf.pair
+    and @saved_row(store_id, number, product_id)?.confirmation == shelf.confirmations
+}
+
+// Whether every ticked row has been, unless it was already, and no other shelf has been touched.
+pub spec fn State.has_recorded_just(
+  self,
+  before: State,
+  store_id: Str,
+  number: Int,
+  ticked: Set<Text>,
+) -> Bool {
+  every key: (Text, Text) {
+    if key.0 == store_id and ticked.has(key.1) and before.is_unrecorded(store_id, number, key.1) {
+      @has_recorded(before, store_id, number, key.1)
+    } else {
+      @shelves.row(key) == before.shelves.row(key)
+    }
+  }
+}
+
+pub spec fn cents_over(pair: Pair?) -> Int {
+  if pair is some(it) and it.register > it.label { it.register.units - it.label.units } else { 0 }
+}
+
+// Whether recording a row now would start an overcharge or make one bigger.
+pub spec fn State.would_harm(self, store_id: Str, number: Int, product_id: Str) -> Bool {
+  @is_unrecorded(store_id, number, product_id)
+    and cents_over(@pair_with_row(store_id, number, product_id))
+      > cents_over(@last_confirmed(store_id, product_id))
+}

@@ -2,12 +2,13 @@
 import calls
 import server/backend { Tx, User }
 import server/private_rows { Private }
-import ../share/prices { Dollars, Place }
+import ../share/prices { Dollars }
 import ../share/round_kinds { Kind, max_rows }
 import ./access
 import ./checklist { Checklist }
+import ./lines { Line }
 import ./offers { aisle_id, waits_for }
-import ./state { Round, RoundRow, Stamp, State }
+import ./state { Round, RoundRow, Stamp, State, cents_over }
 
 // Returns the new round's number. With no `aisle`, it's for all of them.
 export mutation start(
@@ -18,15 +19,21 @@ export mutation start(
   kind: Kind,
   aisle: Text?,
 ) -> Int {
+  claim if succeeds { (old db).placements.row(user.id) == store_id }
+  claim if succeeds {
+    db.saved_round(store_id, result)?.kind == kind
+      and db.adds_only_next_steps(old db, store_id, result, kind.place)
+  }
+
+  // It changes nothing else, so no status or deadline moves.
+  claim identical(db, State { ..old db, rounds: db.rounds, round_rows: db.round_rows })
+
   access.check_may_confirm(db, user, store_id)
   if aisle is not none and kind is not :change_labels {
     fail calls.invalid("Only a label round can be for one aisle.")
   }
 
-  list = Checklist(db, user, store_id, tx.now)
-  var lines = list.lines.filter(line => waits_for(line, list.round_of) == kind)
-  if aisle.map(aisle_id) is some(id) { lines.retain(line => aisle_id(line.aisle) == id) }
-  lines.truncate(max_rows)
+  lines = lines_to_take(Checklist(db, user, store_id, tx.now), kind, aisle)
   first = lines.first() else fail calls.invalid("Nothing is waiting for that round.")
 
   number = db.rounds.count_under(store_id) + 1
@@ -38,11 +45,24 @@ export mutation start(
 
   db.rounds.insert((store_id, number), Private(store_id, round))
   for line in lines {
+    invariant db.adds_only_next_steps(old db, store_id, number, kind.place)
+
     row = RoundRow { was: line.pair.at(kind.place), announcement: line.latest.number }
     db.round_rows.insert((store_id, number, line.product_id), Private(store_id, row))
   }
 
   number
+}
+
+fn lines_to_take(list: Checklist, kind: Kind, aisle: Text?) -> List<Line> {
+  claim every line in result {
+    list.lines.has(line) and line.pair.next_step(line.latest.price) == kind.place
+  }
+
+  var lines = list.lines.filter(line => waits_for(line, list.round_of) == kind)
+  if aisle.map(aisle_id) is some(id) { lines.retain(line => aisle_id(line.aisle) == id) }
+  lines.truncate(max_rows)
+  lines
 }
 
 // How far over its label a product would ring up, if its row were recorded.
@@ -62,39 +82,76 @@ export mutation finish(
   ticked: Set<Text>,
   agreed: List<Overcharge>,
 ) -> Outcome {
-  access.check_may_confirm(db, user, store_id)
-  round = access.round(db, user, store_id, number)
-  place = round.kind.place
+  claim if succeeds { (old db).placements.row(user.id) == store_id }
+  claim if succeeds and result is :recorded(_) {
+    db.has_recorded_just(old db, store_id, number, ticked)
+      and db.saved_round(store_id, number)?.finished is not none
+  }
 
-  var overcharges = List<Overcharge>()
-  for product_id in ticked {
-    if overcharge_from(db, user, store_id, number, product_id, place) is some(found) {
-      overcharges.push(found)
+  // The harm: a shopper pays more over the label than before, and the worker never agreed to that.
+  claim if succeeds {
+    every id: Text {
+      over = cents_over(db.last_confirmed(store_id, id))
+      over <= cents_over((old db).last_confirmed(store_id, id))
+        or any it in agreed { it.product_id == id and it.amount.units >= over }
     }
   }
 
-  if not overcharges.all(it => is_agreed(it, agreed)) { return :warned(overcharges) }
-
-  var count = 0
-  for product_id in ticked {
-    row = access.round_row(db, user, store_id, number, product_id)
-    if row.confirmation is not none { continue }
-    checklist.confirm(user, edit db, edit tx, store_id, product_id, place, row.announcement)
-    confirmation = access.shelf(db, user, store_id, product_id).confirmations
-    db.round_rows.put((store_id, number, product_id), Private(store_id, RoundRow {
-      ..row,
-      confirmation,
-    }))
-
-    count += 1
+  // A warning saves nothing, is true, and has something that wasn't agreed to.
+  claim if succeeds and result is :warned(shown) {
+    identical(db, old db)
+      and are_the_overcharges(shown, db, store_id, number, ticked)
+      and any it in shown {
+        every yes in agreed { yes.product_id != it.product_id or yes.amount < it.amount }
+      }
   }
 
+  access.check_may_confirm(db, user, store_id)
+  round = access.round(db, user, store_id, number)
+  overcharges = overcharges_from(db, user, store_id, number, ticked)
+  if not overcharges.all(it => is_agreed(it, agreed)) { return :warned(overcharges) }
+
+  count = record_rows(user, edit db, edit tx, store_id, number, ticked)
   if round.finished is none {
     finished = Stamp { by: tx.user_id, at: tx.now }
     db.rounds.put((store_id, number), Private(store_id, Round { ..round, finished }))
   }
 
   :recorded(count)
+}
+
+spec fn are_the_overcharges(
+  shown: [Overcharge],
+  db: State,
+  store_id: Str,
+  number: Int,
+  ticked: Set<Text>,
+) -> Bool {
+  (every it in shown {
+    ticked.has(it.product_id)
+      and db.would_harm(store_id, number, it.product_id)
+      and it.amount.units == cents_over(db.pair_with_row(store_id, number, it.product_id))
+  })
+    and every id in ticked {
+      not db.would_harm(store_id, number, id) or any it in shown { it.product_id == id }
+    }
+}
+
+fn overcharges_from(
+  db: State,
+  user: User,
+  store_id: Str,
+  number: Int,
+  ticked: Set<Text>,
+) -> List<Overcharge> {
+  claim if succeeds { are_the_overcharges(result, db, store_id, number, ticked) }
+
+  var found = List<Overcharge>()
+  for product_id in ticked {
+    if overcharge_from(db, user, store_id, number, product_id) is some(it) { found.push(it) }
+  }
+
+  found
 }
 
 // The overcharge that recording a row would start or make bigger, if there is one.
@@ -104,10 +161,19 @@ fn overcharge_from(
   store_id: Str,
   number: Int,
   product_id: Str,
-  place: Place,
 ) -> Overcharge? {
+  claim if succeeds {
+    (result is not none) == db.would_harm(store_id, number, product_id)
+  }
+
+  claim if succeeds and result is some(it) {
+    it.product_id == product_id
+      and it.amount.units == cents_over(db.pair_with_row(store_id, number, product_id))
+  }
+
   row = access.round_row(db, user, store_id, number, product_id)
   if row.confirmation is not none { return none }
+  place = access.round(db, user, store_id, number).kind.place
   pair = access.shelf(db, user, store_id, product_id).pair
   amount = pair.changed(place, db.price_of(product_id, row)).overcharge()
   if amount <= pair.overcharge() { return none }
@@ -117,4 +183,69 @@ fn overcharge_from(
 
 fn is_agreed(overcharge: Overcharge, agreed: [Overcharge]) -> Bool {
   agreed.any(it => it.product_id == overcharge.product_id and it.amount >= overcharge.amount)
+}
+
+// Returns how many were recorded, which leaves out any that had been already.
+fn record_rows(
+  user: User,
+  edit db: State,
+  edit tx: Tx,
+  store_id: Text,
+  number: Int,
+  ticked: Set<Text>,
+) -> Int {
+  claim if succeeds { db.has_recorded_just(old db, store_id, number, ticked) }
+  claim if succeeds { db.confirms_each_once(old db, store_id, tx.user_id) }
+  claim if succeeds and (old db).leads_to_latest() { db.leads_to_latest() }
+
+  var count = 0
+  for product_id in ticked {
+    invariant db.confirms_each_once(old db, store_id, tx.user_id)
+    invariant if (old db).leads_to_latest() { db.leads_to_latest() }
+    invariant every key: (Text, Text) {
+      is_done = key.0 == store_id and ticked.has(key.1) and not _rest.has(key.1)
+      if is_done and (old db).is_unrecorded(store_id, number, key.1) {
+        db.has_recorded(old db, store_id, number, key.1)
+      } else {
+        db.shelves.row(key) == (old db).shelves.row(key)
+          and db.saved_row(key.0, number, key.1) == (old db).saved_row(key.0, number, key.1)
+      }
+    }
+
+    if access.round_row(db, user, store_id, number, product_id).confirmation is none {
+      spec earlier = db
+      prove earlier.shelves.row((store_id, product_id))
+        == (old db).shelves.row((store_id, product_id))
+      record_row(user, edit db, edit tx, store_id, number, product_id)
+      proof state.one_more_shelf(old db, earlier, db, store_id, product_id, tx.user_id)
+      count += 1
+    }
+  }
+
+  count
+}
+
+fn record_row(
+  user: User,
+  edit db: State,
+  edit tx: Tx,
+  store_id: Text,
+  number: Int,
+  product_id: Text,
+) {
+  claim if succeeds {
+    db.has_recorded(old db, store_id, number, product_id)
+      and db.confirms_each_once(old db, store_id, tx.user_id)
+      and db.shelves.differs_only_at((old db).shelves, (store_id, product_id))
+      and db.round_rows.differs_only_at((old db).round_rows, (store_id, number, product_id))
+  }
+
+  claim if succeeds and (old db).leads_to_latest() { db.leads_to_latest() }
+
+  place = access.round(db, user, store_id, number).kind.place
+  row = access.round_row(db, user, store_id, number, product_id)
+  checklist.confirm(user, edit db, edit tx, store_id, product_id, place, row.announcement)
+  confirmation = access.shelf(db, user, store_id, product_id).confirmations
+  recorded = RoundRow { ..row, confirmation }
+  db.round_rows.put((store_id, number, product_id), Private(store_id, recorded))
 }

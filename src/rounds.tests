@@ -1,7 +1,7 @@
 // These call the server directly, as anyone could. round_screens.tests uses the page.
 import tasks
 import server/scenarios { kill, wait }
-import ../share/prices { Price }
+import ../share/prices { Place, Price }
 import ./board
 import ./group { Worker, worker_at }
 import ./main { play }

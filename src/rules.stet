@@ -298,3 +298,46 @@ pub spec fn keeps_pairs(before: Shelves, after: Shelves) -> Bool {
         and shelf.confirmations == was.confirmations)
   }
 }
+
+// What a loop that confirms several products has done so far, for the proofs of the rules about
+// confirmations. No shelf has had more than one.
+pub spec fn State.confirms_each_once(self, before: State, store_id: Str, by: Str) -> Bool {
+  (every key: (Text, Text, Int) {
+    @confirmations.row(key) == before.confirmations.row(key)
+      or (before.confirmations.row(key) is none
+        and key.0 == store_id
+        and inside(key.0, @confirmations.row(key)) is some(confirmed)
+        and confirmed.by == by
+        and @announcements.row((key.1, confirmed.announcement))?.price == confirmed.price
+        and inside(key.0, before.shelves.row((key.0, key.1)))?.confirmations == key.2 - 1
+        and inside(key.0, @shelves.row((key.0, key.1)))?.confirmations == key.2)
+  })
+    and every key: (Text, Text) {
+      @shelves.row(key) == before.shelves.row(key)
+        or (inside(key.0, before.shelves.row(key)) is some(was)
+          and inside(key.0, @shelves.row(key)) is some(shelf)
+          and follows(
+            was,
+            shelf,
+            inside(key.0, @confirmations.row((key.0, key.1, shelf.confirmations))),
+          ))
+    }
+}
+
+// That stays true through a confirmation of a shelf that hasn't had one.
+pub proof fn one_more_shelf(
+  first: State,
+  middle: State,
+  last: State,
+  store_id: Text,
+  product_id: Text,
+  by: Str,
+) {
+  require middle.confirms_each_once(first, store_id, by)
+  require last.confirms_each_once(middle, store_id, by)
+  require middle.shelves.row((store_id, product_id)) == first.shelves.row((store_id, product_id))
+  require last.shelves.differs_only_at(middle.shelves, (store_id, product_id))
+  require identical(last.announcements, middle.announcements)
+
+  claim last.confirms_each_once(first, store_id, by)
+}

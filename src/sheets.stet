@@ -52,6 +52,13 @@ pub data SheetRow {
 
 pub SheetRow is fields.Fields
 
+// Whether a row has the price that finishing would record, and the product's latest beside it.
+spec fn SheetRow.is_true_of(self, db: State, store_id: Str, number: Int) -> Bool {
+  db.sheet_price(store_id, number, @product_id) == @price
+    and db.announced_price(@product_id) == @latest
+    and db.is_unrecorded(store_id, number, @product_id) != @is_recorded
+}
+
 fn SheetRow.new(db: State, product_id: Str, row: RoundRow) -> SheetRow {
   product = access.product(db, product_id)
   SheetRow {
@@ -75,11 +82,17 @@ pub data Sheet {
 }
 
 export query get(user: User, db: State, store_id: Text, number: Int) -> Sheet {
+  claim if succeeds {
+    every it in result.rows { it.is_true_of(db, store_id, number) }
+  }
+
   round = access.round(db, user, store_id, number)
-  var rows = db.round_rows.all()
-    .under((store_id, number))
-    .to_list()
-    .map(((key, row)) => { SheetRow(db, key.2, access.open(db, user, row)) })
+  var rows = List<SheetRow>()
+  for (_, _, product_id) in db.round_rows.all().under((store_id, number)).keys() {
+    invariant every it in rows { it.is_true_of(db, store_id, number) }
+
+    rows.push(SheetRow(db, product_id, access.round_row(db, user, store_id, number, product_id)))
+  }
 
   rows.sort_by(row => (text_order.sort_key(aisle_id(row.aisle)), text_order.sort_key(row.name)))
   Sheet {

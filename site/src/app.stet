@@ -4,8 +4,10 @@ import calls { CallError }
 import site
 import widgets/dialog
 import ../../src/checklist
+import ../../src/rounds
 import ./layout { Entrance, Layout }
 import ./account_screen
+import ./finish_bar
 import ./home_screen
 import ./line_card
 import ./people_screen
@@ -24,9 +26,13 @@ claim before line_card.record_step(_, line, place) {
   not line_card.harms_shoppers(line.pair, place, line.latest.price) or dialog.confirm returned true
 }
 
-// The only other ways to confirm ask what has already been done, so they have nothing to warn of.
+// The other ways to confirm one price ask what has already been done, so they have nothing to warn
+// of.
 claim never uses checklist.confirm except [line_card.record, shelf_screen.CorrectionDialog]
 claim never uses line_card.record except [line_card.record_step, line_card.ReplacedPrice]
+
+// The server warns about a round, and this is the view that shows what it says.
+claim never uses rounds.finish except [finish_bar.FinishBar]
 
 // The page's settings, which an ordinary app leaves as they are.
 const config = site.Config {}
