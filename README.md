@@ -1,6 +1,6 @@
 # Shelf First or Register First
 
-A price change check-in for a grocery group. The pricing team announces prices, one at a time or pasted from a spreadsheet. Each store's staff get a checklist that says whether the shelf label or the register goes first, worked out from the prices that their store last confirmed. The team's overview shows possible overcharges first, and then the stores that are merely late.
+A price change check-in for a grocery group. The pricing team announces prices, one at a time or pasted from a spreadsheet. Each store's staff get a checklist that says whether the shelf label or the register goes first, worked out from the prices that their store last confirmed. They confirm one step at a time, or work through up to 1,000 in a round, from a phone, a printed sheet or a CSV for the registers. The team's overview shows possible overcharges first, and then the stores that are merely late.
 
     ADMIN_EMAIL=you@example.com ADMIN_PASSWORD=a-long-password stet run --watch
 
@@ -16,9 +16,11 @@ Open http://127.0.0.1:8081 and sign in as that admin. Add stores and products, a
 - **The overview.** It's the first screen of the pricing team and admins, and of nobody else. What the server sends has every store, with flagged stores first and late ones next. A store is flagged exactly when some product's last confirmed register price exceeds its last confirmed label. Otherwise it's late exactly when a step is left after the deadline that's saved for it, and a closed store never is. That the right deadline is saved is only tested.
 - **No hidden overcharge.** The overview, a store's checklist, its list of prices and a product's list of stores all keep an overcharge when the store is closed or the product is discontinued.
 - **Confirmations.** One records the price of the announcement that it names, whatever has been announced since. A store's own staff are never refused an announced price. Once a store has a product, its label and register prices change only by a confirmation.
+- **Starting a round.** Only a store's own staff can, and it changes no price, status or deadline. Each row that it takes is that product's next step, at its latest price. Which products it takes is only tested, and so is whether a register goes in the round that lowers or the one that raises.
+- **Finishing a round.** Only a store's own staff can. If it goes through, each ticked row that wasn't yet recorded gets one confirmation, at the price that the server sends for its sheet, and no other product is touched. It never starts an overcharge or makes one bigger unless the request agrees to that product and at least that amount. A warning saves nothing, lists just the ticked rows that would do so with their true amounts, and comes only if one of them wasn't agreed to. That the page sends just what was ticked, and agrees only to a warning that it showed and the worker said yes to, is only tested. So is that a newer price, a closed store or a discontinued product doesn't get it refused.
 - **Who may do what.** Nobody confirms for a store that they aren't placed in, or in another's name. Only the pricing team and admins change stores and products or announce prices, and only an admin can choose their own store. No announcement or confirmation is ever edited or removed.
 - **Which invitations lapse.** The invitations that count as lapsed for someone with a given role are exactly the unaccepted ones that they last sent, or raised the role of, and that their role couldn't send. Only the routes under People disable someone or change an account's role. That those routes withdraw the lapsed ones, and treat a disabled person as able to send none, is only tested.
-- **Who may see what.** A query can look inside a store's prices and confirmations only for that store's staff, the pricing team and admins. Store staff who ask for another store's checklist, prices, history or product are refused, in the same words whatever is saved.
+- **Who may see what.** A query can look inside a store's prices, confirmations and rounds only for that store's staff, the pricing team and admins. Store staff who ask for another store's checklist, prices, history, product or rounds are refused, in the same words whatever is saved.
 
 ### On the page
 - **The warning.** A step's button never records an overcharge that's new or bigger, going by the prices on the screen, unless the worker has said yes to a dialog. It sends the number of the latest price that its line has.
@@ -28,27 +30,32 @@ Open http://127.0.0.1:8081 and sign in as that admin. Add stores and products, a
 - Only an admin gives roles, or places someone who isn't store staff. That's proved for the routes that do so today, and a later one would only be checked.
 - Only the pricing team and admins set someone else's name.
 - An invitation's sender is saved only in the caller's own name, and isn't forgotten while it's open.
+- A round is started or finished only by its store's staff, in their own name. Its products and prices never change, it never reopens, and no product is in two of a store's open rounds.
+- A round's row is marked as recorded only once, and only along with a new confirmation of its price.
 - The proofs are about this program's own changes. So that every store is led to the latest price is checked too, and on all the saved rows at a start if a release with other checks may have saved them.
 
 ## What's only tested
 - The rest of the page, including the warning's words, the badges, and the order in which it draws things.
 - Which deadline a store is held to, how long a called-off change is listed, the order within a status, the counts, the list of products, a store's history and the 30 prices that a correction offers.
+- The counts of what's waiting for a round, a sheet's order, its printout and its CSV, the list of rounds, and that a question about an earlier price holds back Start.
 - Reading a pasted list, and that its prices are the ones that get announced. So are invitations, passwords and disabling someone.
 - That a store's own screens tell nothing about another store, and that someone with no store can't tell what was announced.
 
-Generated histories are played on the server and compared with a plain model after each turn. They have up to three stores and three products, with pasted lists, closed stores, discontinued products, moved workers and restarts. Others keep a checklist open, and check its lines, its buttons, its questions and its all-clear, with the screen sometimes offline. Others send invitations while their senders are disabled and lowered, and try every link. Generated price lists check that each line and each price is read as written, or refused, that no row has two prices, and that no new code differs from another only in leading zeros. Other tests cover races, lost replies and crashes, and search for a request that breaks a rule. That search never gets to set a password, which takes a mailed code. test/large_group.py runs 50 stores and 3,000 products through the built server. By hand, 100 stores and 30,000 products took under 500 MB, and the overview took 0.8 s with a million changes unfinished. A list of 1,000 rows was saved for 400 stores, and refused as too large for 500. All the history is held in memory.
+Generated histories are played on the server and compared with a plain model after each turn. They have up to three stores and three products, with pasted lists, rounds, closed stores, discontinued products, moved workers and restarts. Others keep a checklist open, and check its lines, its buttons, its questions, its rounds and its all-clear, with the screen sometimes offline. Others send invitations while their senders are disabled and lowered, and try every link. Generated price lists check that each line and each price is read as written, or refused, that no row has two prices, and that no new code differs from another only in leading zeros. Other tests cover races, lost replies and crashes, and search for a request that breaks a rule. That search never gets to set a password, which takes a mailed code. test/large_group.py runs 50 stores and 3,000 products through the built server, with rounds of 1,000. Two tests need Chromium, to measure a round on a phone and on paper. By hand, 1,000 rows printed on 25 Letter pages. By hand, 100 stores and 30,000 products took under 500 MB, and the overview took 0.8 s with a million changes unfinished. A list of 1,000 rows was saved for 400 stores, and refused as too large for 500. All the history is held in memory.
 
 ## Limits
 The app knows only what staff confirm. It isn't connected to the registers.
 
-The pricing team is trusted to invite store staff without approval, so one of them could invite a second address of their own and confirm for any store. Confirmations have no limit, since refusing one could hide an overcharge. A script with a worker's password could fill the server's memory, at about 1 GB an hour.
+The pricing team is trusted to invite store staff without approval, so one of them could invite a second address of their own and confirm for any store. Confirmations have no limit, since refusing one could hide an overcharge. A script with a worker's password could fill the server's memory, at about 1 GB an hour, or within minutes by starting and finishing rounds, since one of 1,000 rows keeps about 0.25 MB.
 
-Only an open checklist knows which prices it has shown. One that's opened afresh, as by a reload or by coming back from another screen, shows the latest prices and asks nothing. A worker who has put up an earlier price then has to record it from the product's screen.
+Only an open checklist knows which prices it has shown. One that's opened afresh, as by a reload or by coming back from another screen, shows the latest prices and asks nothing. A worker who has put up an earlier price then has to record it from the product's screen, or from the round that it was in.
+
+A sheet that's been printed or downloaded can't show a price that came later, and a round's warning comes when it's recorded, after the work is done.
 
 ## Reading the code
-Start with share/prices.stet, which has the safe order. src/state.stet has what's saved, src/rules.stet the rules for every change, and src/access.stet who may see what. src/facts.stet defines the terms that the claims use, and src/privacy.stet is a proof that nothing runs. The other files in src/ serve the screens in site/src/. NOTES.md has the rules in words, and any open question.
+Start with share/prices.stet, which has the safe order. src/state.stet has what's saved, src/rules.stet the rules for every change, and src/access.stet who may see what. src/rounds.stet starts and finishes rounds. src/facts.stet defines the terms that the claims use, and src/privacy.stet is a proof that nothing runs. The other files in src/ serve the screens in site/src/. NOTES.md has the rules in words, and any open question.
 
-The page uses Stet's look, data tables, dialogs, menus and toasts. It leaves widgets/tabs, since a store's three screens each have an address and so are links, and widgets/combobox, since a plain select is enough for a list of stores. It leaves uploads, since a price list is pasted. The overview and the checklist are cards and not data tables, because their order is the point and mustn't be sorted away.
+The page uses Stet's look, data tables, dialogs, menus and toasts. It leaves widgets/tabs, since a store's four screens each have an address and so are links, and widgets/combobox, since a plain select is enough for a list of stores or aisles. It leaves uploads, since a price list is pasted. The overview and the checklist are cards and not data tables, because their order is the point and mustn't be sorted away. A round's sheet is a data table with sorting turned off, and has its own boxes in place of the table's selection, since a recorded row can't be ticked.
 
 ## Putting it online
 Stet's pages are experimental. Run `stet accept` whenever the saved types change.
