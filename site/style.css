@@ -6,8 +6,8 @@
 .me { display: flex; align-items: center; gap: 0.5rem; color: inherit; text-decoration: none }
 .two-lines { display: grid }
 .two-lines small { color: var(--muted-foreground); font-weight: 400 }
-.cards { display: grid; align-content: start; gap: 0.75rem; padding-top: 0; border: 0 }
-.cards > * { margin-block: 0 }
+.cards, .round-section { display: grid; align-content: start; gap: 0.75rem; padding-top: 0; border: 0 }
+:is(.cards, .round-section) > * { margin-block: 0 }
 :is(.about, .step, .replaced, .timeline li, .shelf-now div) > p { margin-bottom: 0 }
 h2 > .badge { margin-inline-start: 0.5rem; vertical-align: 0.12em }
 .short-form { max-width: 26rem }

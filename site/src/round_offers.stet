@@ -6,7 +6,7 @@ import ../../src/sheets { Summary }
 import ./round_words { aisle_title, round_title, signed_text }
 
 pub view OpenRounds(store_id: Str, rounds: List<Summary>) {
-  <section class="cards">
+  <section class="round-section">
     <h2>"Open rounds" <span class="badge">"{rounds.size}"</span></h2>
     <ul class="list open-rounds">
       for round in rounds {
@@ -28,7 +28,7 @@ pub view OpenRounds(store_id: Str, rounds: List<Summary>) {
 pub data Choice { kind: Kind, aisle: Text? }
 
 pub view RoundOffers(offers: Offers, may_start: Bool, is_held: Bool, on.start: Choice) {
-  <section class="cards">
+  <section class="round-section">
     <h2>"Work in rounds"</h2>
     <ol class="offers">
       for offer in offers.kinds {
