@@ -66,7 +66,8 @@ view OfferCard(
   <li>
     <p>"{offer.kind.title} " <span class="count">{offer.count.with_commas()}</span></p>
     if may_start {
-      if not @choices.is_empty() {
+      // This stays when there are no labels, so the lines below never move under a finger.
+      if offer.kind is :change_labels {
         <select
           aria-label="Aisle"
           data-never-store=""
