@@ -1,9 +1,10 @@
 # Notes
 
 ## Open questions
-This has the answer that the app goes by today.
+Each has the answer that the app goes by today.
 
-- **What does a round show once a product's code, name or aisle is edited?** The new one, on the screen, on a later printout and in the CSV, and its rows are put in order again. Otherwise a code that had passed to another product would load the price into that one's register. The alternative is to keep them as they were at the start, so that the screen always matches a sheet that's already printed.
+- **What if a product that's marked "Not stocked here" has its register above its label?** It's treated as any other overcharge until that ends: the store is flagged, and the product is on its checklist, in its rounds and in the product's progress. The ticket has a marked product leave all of those, but a store must be flagged exactly when it's overcharging, and its staff need a way to put that right. The alternative is to refuse the mark until then, though a round or a correction could still start an overcharge afterward.
+- **Does an open checklist still ask about an earlier price once the product is marked?** Yes, since a worker must be able to record the price that they were shown. That question doesn't hold back the all-clear, as the ticket asks. It does hold back starting a round, which would leave the screen and lose it.
 
 ## Rules that must always hold
 
@@ -12,6 +13,7 @@ This has the answer that the app goes by today.
 - Store staff see only their own store. Someone with no store sees no prices.
 - Staff confirm only for their own store, and only in their own name. That goes for the pricing team and admins too, who can't confirm for a store unless they've been placed in it.
 - Only a store's own staff start or record its rounds, and other stores' staff can't see them.
+- Only a store's own staff put its "Not stocked here" marks on or take them off, and a mark affects no other store.
 - The pricing team and admins see every store. Only they add or change stores and products, and announce prices.
 - The pricing team invites store staff and places them in stores. Only an admin gives roles, or places someone who isn't store staff.
 
@@ -23,7 +25,8 @@ This has the answer that the app goes by today.
 - Announcements and confirmations are never edited or removed.
 - Every store is led to each product's latest announced price, whichever changes it has skipped.
 - For an increase the label goes first, and for a cut the register does. Following the next step never starts an overcharge or makes one bigger.
-- Closing a store or discontinuing a product never hides an overcharge.
+- Closing a store, discontinuing a product or marking it as not stocked never hides an overcharge.
+- Putting a mark on or taking it off confirms nothing, and changes no price or deadline.
 - The team sees possible overcharges first, and then stores that are merely late.
 - A pasted list never adds a product whose code differs from another's only in leading zeros.
 
@@ -34,7 +37,7 @@ This has the answer that the app goes by today.
 - Starting a round changes no status or deadline.
 
 ## Other rules that people will notice
-- Every store sells every product, at one price. There are no price zones, and prices are in dollars.
+- Every store sells every product that it hasn't marked "Not stocked here", at one price. There are no price zones, and prices are in dollars.
 - A product's opening price counts as confirmed on every label and register. A store that's added later starts at the latest announced prices. If that's wrong for a store, its staff can record any of the last 30 announced prices.
 - A new price applies as soon as it's announced. Its deadline has to be in the future and within a year, and is shown in each reader's own time zone.
 - A store is late once a deadline has passed with a step still to do. One that's already late stays late through a newer announcement, until it catches up.
@@ -44,9 +47,9 @@ This has the answer that the app goes by today.
 - If two confirmations of one label cross, the last to reach the server counts, even if it's for an older price. The step then reopens, so somebody looks again.
 - A price runs from $0.01 to $9,999.99. A form reads it in the browser's language, so in English "4,500" is $4,500.00. Announcing the price that a product already has is refused, so a deadline can't be moved by itself.
 - If someone else announces a price while a form or a review is open, the announcer is stopped once and shown it.
-- If a newer price comes while a checklist is open, that product asks the store's staff whether the earlier price was put up before it shows the new steps. Its answers record the earlier price. The question ends when the worker goes on, when label and register both have the earlier price, or when that's the latest again. There's no all-clear while one is open.
+- If a newer price comes while a checklist is open, that product asks the store's staff whether the earlier price was put up before it shows the new steps. Its answers record the earlier price. The question ends when the worker goes on, when label and register both have the earlier price, or when that's the latest again. There's no all-clear while one is open, unless its product is marked as not stocked.
 - That question stays if its product leaves the list for any reason, under "Still to answer", after the late changes. It's asked even if the screen was offline while the newer price came and was finished.
-- A product that leaves an open checklist with no newer price asks nothing. If it left with a step undone, because it was discontinued or the store was closed, it asks once a newer price comes.
+- A product that leaves an open checklist with no newer price asks nothing. If it left with a step undone, because it was discontinued or marked, or the store was closed, it asks once a newer price comes.
 - A mistaken confirmation is put right by recording another, from the product's screen in that store. That offers the last 30 announced prices. If it reopens a step, the store goes back to the deadline that it had, so it may be late at once.
 - Only a step's own button and a round warn of an overcharge. A correction, and the question about an earlier price, ask what's already there and record it.
 - If a price goes back to what a store still has, its checklist shows the change as called off, until the new deadline or its next confirmation of that product.
@@ -57,10 +60,15 @@ This has the answer that the app goes by today.
 - A worker can't start a round while their checklist has a question open about an earlier price, even one that a search hides. Starting one opens it, unless a question has come meanwhile.
 - A checklist links to its open rounds, says which round a line is in, and gives no all-clear while one is open. Such a line still has its own steps and questions.
 - A round's rows go by aisle and then name. One whose price differs from the latest is marked with the latest, on paper too. The pricing team can read, print and download any store's rounds.
+- A round follows later edits to a product's code, name and aisle, on the screen, on a later printout and in the CSV, and its rows are put in order again. Otherwise a code that had passed to another product would load the price into that one's register.
 - A register round's CSV is headed `code,price`, and has every row at the round's price, even one that's marked or recorded. It's for a register to read, so codes are exactly as saved, with nothing added to stop a spreadsheet from dropping zeros or running a formula.
-- Finishing a round records each ticked row as an ordinary confirmation, even if a newer price has come, a colleague has confirmed since, the product is discontinued or the store is closed. Finishing with nothing ticked asks first. Ticks start empty, and aren't kept.
-- A round's warning lists each ticked product that would start or worsen an overcharge, with how far over its label it would ring up. A yes covers those products up to those amounts. If there's another or a bigger one by then, nothing is saved and it asks again.
+- Finishing a round records each ticked row as an ordinary confirmation, even if a newer price has come, a colleague has confirmed since, the product is discontinued or marked as not stocked, or the store is closed. Finishing with nothing ticked asks first. Ticks start empty, and aren't kept.
+- A round's warning lists each ticked product that would start or worsen an overcharge, with how far over its label it would ring up, and says first how many there are. A yes covers those products up to those amounts. If there's another or a bigger one by then, nothing is saved and it asks again.
 - A finished round's other rows can still be recorded, by the same rules, even if they've joined another round. A ticked row that's already recorded is passed over. The round stays finished in the name of whoever was first.
+- A store's staff mark a product "Not stocked here" from its checklist line or its screen in that store, after being asked. That screen then says who marked it and when. Marking it again changes nothing, and the mark lasts through newer prices and confirmations. A new store has no marks.
+- Unless it's overcharging, a marked product is off that store's checklist, even as a called-off change. New rounds don't take it, it doesn't count on the overview, and the product's progress leaves that store out of both its numbers. A round that already has it keeps its row.
+- The store's list of prices and the product's list of stores show a marked product as "Not stocked", which sorts after every other status. So does the preview of a new price. The lists still leave out a closed store and a discontinued product.
+- Any of the store's staff can take a mark off, from the product's screen, without being asked. The store goes on from its last confirmed prices to the latest, with the deadline that it would have had without the mark, so it may be late at once. No record is kept of a mark that's been taken off.
 - A closed store's checklist and prices say that it's closed, and list only overcharges. It's never late, and a discontinued product can't be given a new price. Neither can be deleted. A store that reopens is led to the latest prices. A price that's announced while it's closed gives it the new deadline, even if it had missed the one before.
 - No two stores have the same name, and no two products the same code, ignoring case and extra spaces.
 - A pasted list has up to 1,000 rows, and is saved whole or not at all. A row with an unknown code and a name adds a product. For a known code, the name and aisle are ignored. Pasted names aren't compared with known ones, so a row with Milk's code and Coffee's name changes Milk.
