@@ -5,7 +5,7 @@ import server/backend { User }
 import server/private_rows { Private }
 import ./roles { Role }
 import ./shelves { Shelf }
-import ./state { Product, Round, RoundRow, State, Store }
+import ./state { Product, Round, RoundRow, Stamp, State, Store }
 
 pub fn is_team(user: User) -> Bool { user.role >= Role.pricing.rank }
 
@@ -33,6 +33,14 @@ pub fn check_may_confirm(db: State, user: User, store_id: Str) {
 
   if not may_confirm(db, user, store_id) {
     fail calls.forbidden("You can confirm only for your own store.")
+  }
+}
+
+pub fn check_may_mark(db: State, user: User, store_id: Str) {
+  claim succeeds == (db.placements.row(user.id) == store_id)
+
+  if not may_confirm(db, user, store_id) {
+    fail calls.forbidden("Only a store's own staff can say what it stocks.")
   }
 }
 
@@ -86,6 +94,13 @@ pub fn round_row(db: State, user: User, store_id: Str, number: Int, product_id: 
   stored = db.round_rows.get((store_id, number, product_id))
     else fail calls.not_found("That product isn't in this round.")
   if stored.owner != store_id { panic("a rule keeps each row under its owner") }
+  open(db, user, stored)
+}
+
+pub fn mark(db: State, user: User, store_id: Str, product_id: Str) -> Stamp? {
+  _ = store(db, user, store_id)
+  stored = try db.marks.get((store_id, product_id))
+  if stored.owner != store_id { panic("a rule keeps each mark under its owner") }
   open(db, user, stored)
 }
 

@@ -15,6 +15,7 @@ import ./products
 import ./price_list
 import ./round_scenes { finish_round, start_round }
 import ./rounds
+import ./stocking
 
 // This fails if one store's staff can see or change what's another's, or use what's only for the
 // pricing team. It finds each export by itself.
@@ -27,6 +28,8 @@ test "each route keeps stores apart" with scenarios {
     :shared_input("/_calls/checklist/lines_of", "product_ids"),
     :shared_input("/_calls/rounds/finish", "ticked"),
     :shared_input("/_calls/rounds/finish", "product_id"),
+    :shared_input("/_calls/stocking/mark", "product_id"),
+    :shared_input("/_calls/stocking/unmark", "product_id"),
   ])
 }
 
@@ -71,6 +74,20 @@ test "staff can't tell that another store has started or finished a round" with 
         _ = start_round(ann, :change_labels)
         ann.client.post_call(Server.rounds.finish(group.harbor, 1, Set.of([copy group.coffee]), []))
       },
+    )
+  })
+}
+
+test "staff can't tell what another store has marked as not stocked" with scenarios {
+  set_time_limit(5m)
+  two_worlds.run(play, worlds => {
+    group = small_group()
+    (ann, bo) = (worker_at(group.harbor, "ann"), worker_at(group.mill_road, "bo"))
+    _ = group.announce(group.milk, 3.50)
+    _ = worlds.secretly(
+      owner: ann.client,
+      outsiders: [bo.client, joined("cy"), anonymous()],
+      () => ann.client.post_call(Server.stocking.mark(group.harbor, group.milk)),
     )
   })
 }

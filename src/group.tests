@@ -11,6 +11,7 @@ import ./products
 import ./state { Details }
 import ./stores { StoreDetails }
 import ./rollout
+import ./stocking
 
 pub data Group { admin: TestClient, harbor: Text, mill_road: Text, milk: Text, coffee: Text }
 
@@ -67,6 +68,14 @@ pub fn worker_at(store_id: Str, name: Str) -> Worker {
 
 pub fn Worker.confirm(self, product_id: Str, place: Place, announcement: Int) {
   @client.send(Server.checklist.confirm(@store_id, product_id, place, announcement))
+}
+
+pub fn Worker.mark(self, product_id: Str) {
+  @client.send(Server.stocking.mark(@store_id, product_id))
+}
+
+pub fn Worker.unmark(self, product_id: Str) {
+  @client.send(Server.stocking.unmark(@store_id, product_id))
 }
 
 // The store's list as the server has it, with a text such as "Milk 3.50/3.00 to 3.50 under_way"

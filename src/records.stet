@@ -6,6 +6,7 @@ import ./account
 import ./lines { Line }
 import ./rollout
 import ./rollout { PastPrice }
+import ./sheets { Signed }
 import ./state { Confirmation, State }
 
 pub data PriceList { store: Text, is_closed: Bool, lines: List<Line> }
@@ -71,6 +72,7 @@ pub data ShelfRecord {
   store: Text,
   may_confirm: Bool,
   is_tracked: Bool,
+  mark: Signed?,
   line: Line,
   announced: List<PastPrice>,
   entries: List<Entry>,
@@ -95,6 +97,7 @@ export query shelf(
     store: access.store(db, user, store_id).name,
     may_confirm: access.may_confirm(db, user, store_id),
     is_tracked: db.is_tracked(store_id, product_id, found),
+    mark: access.mark(db, user, store_id, product_id).map(stamp => Signed(db, stamp)),
     line: Line(db, product_id, found, now),
     announced: rollout.past_prices(db, product_id),
     entries: newest_first.to_list().map(((key, row)) => Entry(db, key, access.open(db, user, row))),

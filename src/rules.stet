@@ -20,6 +20,7 @@ pub State is saved_state.Stored {
       confirmations,
       rounds,
       round_rows,
+      marks,
     } = after
 
     is_team = tx.role >= Role.pricing.rank
@@ -173,6 +174,13 @@ pub State is saved_state.Stored {
     })
 
     tx.guard_rule("no product is in two of a store's open rounds", rounds_are_apart)
+
+    own_marks = marks.all_changes(before.marks, (key, old_row, new_row) => {
+      before.placements.get(tx.user_id) == key.0
+        and (new_row is none or (old_row is none and inside(key.0, new_row)?.by == tx.user_id))
+    })
+
+    tx.guard_rule("only a store's staff put its marks on or take them off", own_marks)
 
     // `invariants` checks this at run time too, which covers rows that another release saved.
     if not tx.skips_proof {

@@ -285,3 +285,36 @@ test "a row is recorded once, by a new confirmation of its price" {
   saved_state.run_rules(before, after, edit tx)
   expect tx.broken_rule.map(broken => "{broken.text()}") == rule
 }
+
+fn set_mark(edit db: State, by: Text?) {
+  if by is some(id) {
+    db.marks.put(("harbor", "milk"), Private("harbor", Stamp { by: id, at: start }))
+  } else {
+    db.marks.remove(("harbor", "milk"))
+  }
+}
+
+// Returns the rule that's broken when the mark on Harbor's milk goes from one name to another.
+fn broken_by_marking(user_id: Str, role: Role, was: Text?, by: Text?) -> Text? {
+  var before = sample_state(), tx = saved_state.fake_tx(user_id, start, role.rank)
+  set_mark(edit before, was)
+  var after = copy before
+  set_mark(edit after, by)
+  saved_state.run_rules(before, after, edit tx)
+  tx.broken_rule.map(rule => "{rule.text()}")
+}
+
+test "only a store's staff put its marks on or take them off" {
+  rule = "only a store's staff put its marks on or take them off"
+  expect broken_by_marking("ann", :worker, none, "ann") is none
+  expect broken_by_marking("ann", :worker, "bo", none) is none
+  expect broken_by_marking("ann", :worker, none, "bo") == rule
+  expect broken_by_marking("ann", :worker, "bo", "ann") == rule
+  expect broken_by_marking("cy", :worker, none, "cy") == rule
+  expect broken_by_marking("cy", :worker, "ann", none) == rule
+  expect broken_by_marking("pat", :admin, none, "pat") == rule
+  expect broken_by_marking("pat", :admin, "ann", none) == rule
+
+  misfiled = Private("quay", Stamp { by: "ann", at: start })
+  expect broken_by("ann", :worker, db => db.marks.put(("harbor", "milk"), misfiled)) == rule
+}

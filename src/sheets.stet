@@ -12,7 +12,7 @@ import ./state { Round, RoundRow, Stamp, State }
 // Who did something, by name, and when.
 pub data Signed { name: Text, at: Moment }
 
-fn Signed.new(db: State, stamp: Stamp) -> Signed {
+pub fn Signed.new(db: State, stamp: Stamp) -> Signed {
   Signed { name: account.name_of(db, stamp.by), at: stamp.at }
 }
 

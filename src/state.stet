@@ -143,6 +143,10 @@ pub type State {
 
   // By store, round and product.
   pub round_rows: store.Table<(Text, Int, Text), Private<RoundRow>> = store.Table(),
+
+  // Who said that a store doesn't stock a product, by store and product. Its shelf still follows
+  // each announcement, so it has the right target and deadline if the mark comes off.
+  pub marks: store.Table<(Text, Text), Private<Stamp>> = store.Table(),
 }
 
 pub State is store.Tables

@@ -1,0 +1,18 @@
+// A store's staff mark a product as not stocked, and take the mark off again.
+import server/backend { Tx, User }
+import server/private_rows { Private }
+import ./access
+import ./state { Stamp, State }
+
+// A product that's already marked stays in the name of whoever was first.
+export mutation mark(user: User, edit db: State, edit tx: Tx, store_id: Text, product_id: Text) {
+  access.check_may_mark(db, user, store_id)
+  _ = access.product(db, product_id)
+  if db.marks.has((store_id, product_id)) { return }
+  db.marks.insert((store_id, product_id), Private(store_id, Stamp { by: tx.user_id, at: tx.now }))
+}
+
+export mutation unmark(user: User, edit db: State, store_id: Text, product_id: Text) {
+  access.check_may_mark(db, user, store_id)
+  db.marks.remove((store_id, product_id))
+}
