@@ -128,7 +128,7 @@ pub fn unfinished_shelves(db: State, user: User, store_id: Str) -> List<(Text, S
     }
   }
 
-  tracked(db, user, rows)
+  chased(db, user, rows)
 }
 
 // The same for those whose change was called off, until the deadline that came with that.
@@ -142,7 +142,7 @@ pub fn called_off_shelves(
     every it in result {
       db.saved_shelf(store_id, it.0) == it.1
         and it.1.is_called_off
-        and db.is_tracked(store_id, it.0, it.1)
+        and is_chased(db, store_id, it.0, it.1)
     }
   }
 
@@ -153,21 +153,25 @@ pub fn called_off_shelves(
     it.0.0 == store_id and state.shelf_in(it.1)?.is_called_off == true
   }
 
-  tracked(db, user, rows)
+  chased(db, user, rows)
 }
 
-fn tracked(db: State, user: User, rows: [((Text, Text), Private<Shelf>)]) -> List<(Text, Shelf)> {
+fn is_chased(db: State, store_id: Str, product_id: Str, shelf: Shelf) -> Bool {
+  db.is_tracked(store_id, product_id, shelf) and not db.is_left_out(store_id, product_id, shelf)
+}
+
+fn chased(db: State, user: User, rows: [((Text, Text), Private<Shelf>)]) -> List<(Text, Shelf)> {
   claim if succeeds {
     every it in result {
       any row in rows {
-        row.0.1 == it.0 and state.shelf_in(row.1) == it.1 and db.is_tracked(row.0.0, it.0, it.1)
+        row.0.1 == it.0 and state.shelf_in(row.1) == it.1 and is_chased(db, row.0.0, it.0, it.1)
       }
     }
   }
 
   claim if succeeds {
     every row in rows {
-      if state.shelf_in(row.1) is some(inside) and db.is_tracked(row.0.0, row.0.1, inside) {
+      if state.shelf_in(row.1) is some(inside) and is_chased(db, row.0.0, row.0.1, inside) {
         result.has((row.0.1, inside))
       }
     }
@@ -176,7 +180,7 @@ fn tracked(db: State, user: User, rows: [((Text, Text), Private<Shelf>)]) -> Lis
   var found = List<(Text, Shelf)>()
   for ((store_id, product_id), row) in rows {
     opened = open(db, user, row)
-    if db.is_tracked(store_id, product_id, opened) { found.push((product_id, opened)) }
+    if is_chased(db, store_id, product_id, opened) { found.push((product_id, opened)) }
   }
 
   found

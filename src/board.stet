@@ -25,7 +25,7 @@ pub fn Tally.add(edit self, status: Status) {
     :overcharging => @overcharging += 1
     :late => @late += 1
     :under_way => @under_way += 1
-    :done => {}
+    :done | :not_stocked => {}
   }
 }
 
@@ -100,7 +100,7 @@ fn standing(db: State, user: User, id: Str, now: Moment) -> Standing {
   var worst = shelves.filter(it => it.1.status(now) == status)
   worst.sort_by(it => (-it.1.pair.overcharge().units, it.1.due))
   worst.truncate(lines_for_each_store)
-  Standing { id, store, status, tally, worst_lines: worst.map(it => Line(db, it.0, it.1, now)) }
+  Standing { id, store, status, tally, worst_lines: worst.map(it => Line(db, id, it.0, it.1, now)) }
 }
 
 // Within a status, the biggest overcharge comes first, and then the oldest deadline.

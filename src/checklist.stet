@@ -22,7 +22,8 @@ pub data Checklist {
 }
 
 // Whether this is the store's checklist. It has every product with a step left, no others but
-// those that were called off, and the most urgent first.
+// those that were called off, none that isn't stocked unless it's overcharging, and the most urgent
+// first.
 pub spec fn Checklist.is_true_of(self, db: State, store_id: Str, now: Moment) -> Bool {
   @store_id == store_id
     and db.stores.row(store_id)?.is_closed == @is_closed
@@ -33,6 +34,7 @@ pub spec fn Checklist.is_true_of(self, db: State, store_id: Str, now: Moment) ->
       it.is_true_of(db, store_id, now)
         and (db.has_step_left(store_id, it.product_id)
           or db.saved_shelf(store_id, it.product_id)?.is_called_off == true)
+        and (db.stocks(store_id, it.product_id) or it.pair.register > it.pair.label)
     })
     and every later in 0..@lines.size {
       every earlier in 0..later { Int(@lines[earlier].status) <= Int(@lines[later].status) }
@@ -47,7 +49,7 @@ pub fn Checklist.new(db: State, user: User, store_id: Str, now: Moment) -> Check
   store = access.store(db, user, store_id)
   listed = access.unfinished_shelves(db, user, store_id)
     + access.called_off_shelves(db, user, store_id, now)
-  var found = listed.map(((product_id, shelf)) => Line(db, product_id, shelf, now))
+  var found = listed.map(((product_id, shelf)) => Line(db, store_id, product_id, shelf, now))
   found.sort_by(
     line => (Int(line.status), text_order.sort_key(line.aisle), text_order.sort_key(line.name))
   )
@@ -97,7 +99,7 @@ export query lines_of(
   }
 
   _ = access.store(db, user, store_id)
-  product_ids.map(id => Line(db, id, access.shelf(db, user, store_id, id), now))
+  product_ids.map(id => Line(db, store_id, id, access.shelf(db, user, store_id, id), now))
 }
 
 // `announcement` is the number of the one that the worker was shown. This never refuses a price for

@@ -43,16 +43,24 @@ pub spec fn State.is_shown(self, store_id: Str, product_id: Str) -> Bool {
   @sells(store_id, product_id) or is_over(@last_confirmed(store_id, product_id))
 }
 
+// Whether the store hasn't marked the product "Not stocked here".
+pub spec fn State.stocks(self, store_id: Str, product_id: Str) -> Bool {
+  @marks.row((store_id, product_id)) is none
+}
+
 // Whether a store is asked to change something. `leads_to_latest` says what the target is.
 pub spec fn State.has_step_left(self, store_id: Str, product_id: Str) -> Bool {
   shelf = @saved_shelf(store_id, product_id) else return false
   is_over(shelf.pair)
     or (@sells(store_id, product_id)
+      and @stocks(store_id, product_id)
       and (shelf.pair.label != shelf.target or shelf.pair.register != shelf.target))
 }
 
 pub proof fn a_step_is_left_until_the_latest_price(db: State, store_id: Str, product_id: Str) {
-  require db.leads_to_latest() and db.sells(store_id, product_id)
+  require db.leads_to_latest()
+    and db.sells(store_id, product_id)
+    and db.stocks(store_id, product_id)
 
   claim db.announced_price(product_id) is some(price)
     and db.last_confirmed(store_id, product_id) is some(pair)
@@ -63,6 +71,18 @@ pub spec fn status_for(pair: Pair, target: Price, due: Moment, now: Moment) -> S
   if pair.register > pair.label { return :overcharging }
   if pair.label == target and pair.register == target { return :done }
   if now > due { :late } else { :under_way }
+}
+
+// The status that the screens give a product in a store.
+pub spec fn State.status_in(
+  self,
+  store_id: Str,
+  product_id: Str,
+  shelf: Shelf,
+  now: Moment,
+) -> Status {
+  if not @stocks(store_id, product_id) and not is_over(shelf.pair) { return :not_stocked }
+  status_for(shelf.pair, shelf.target, shelf.due, now)
 }
 
 // Whether some product has a step left in the store, and that status.

@@ -23,6 +23,7 @@ pub data Line {
   latest: Announced,
   note: Text,
   status: Status,
+  is_stocked: Bool,  // An overcharge keeps its status even if this is false.
   due: Moment,
   skipped: Int,
   overcharging_since: Moment?,
@@ -33,26 +34,27 @@ pub Line is fields.Fields
 // Whether a line says what's saved for that store: its last confirmed prices, the product's latest
 // price with the number that confirms it, and the status that follows from them.
 pub spec fn Line.is_true_of(self, db: State, store_id: Str, now: Moment) -> Bool {
-  db.saved_shelf(store_id, @product_id) is some(shelf) and @describes(db, shelf, now)
+  db.saved_shelf(store_id, @product_id) is some(shelf) and @describes(db, store_id, shelf, now)
 }
 
-pub spec fn Line.describes(self, db: State, shelf: Shelf, now: Moment) -> Bool {
+pub spec fn Line.describes(self, db: State, store_id: Str, shelf: Shelf, now: Moment) -> Bool {
   @pair == shelf.pair
     and @due == shelf.due
     and db.products.row(@product_id) is some(product)
     and (@name, @code) == (product.details.name, product.details.code)
     and @latest.number == product.latest
     and db.announced_price(@product_id) == @latest.price
-    and @status == state.status_for(shelf.pair, shelf.target, shelf.due, now)
+    and @status == db.status_in(store_id, @product_id, shelf, now)
+    and @is_stocked == db.stocks(store_id, @product_id)
 }
 
-pub fn Line.new(db: State, product_id: Str, shelf: Shelf, now: Moment) -> Line {
+pub fn Line.new(db: State, store_id: Str, product_id: Str, shelf: Shelf, now: Moment) -> Line {
   claim if succeeds {
     (result.status is :overcharging) == (shelf.pair.register > shelf.pair.label)
   }
 
   claim if succeeds {
-    result.product_id == product_id and result.describes(db, shelf, now)
+    result.product_id == product_id and result.describes(db, store_id, shelf, now)
   }
 
   product = access.product(db, product_id)
@@ -64,7 +66,8 @@ pub fn Line.new(db: State, product_id: Str, shelf: Shelf, now: Moment) -> Line {
     pair: shelf.pair,
     latest: Announced(db, product_id, product),
     note: db.latest_announcement(product_id, product).note,
-    status: shelf.status(now),
+    status: db.status_of(store_id, product_id, shelf, now),
+    is_stocked: not db.is_marked(store_id, product_id),
     due: shelf.due,
     skipped: shelf.skipped,
     overcharging_since: shelf.overcharging_since,

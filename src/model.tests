@@ -20,6 +20,7 @@ import ./records
 import ./rollout
 import ./rounds { Overcharge }
 import ./sheets
+import ./stocking
 import ./stores
 import ./announcing
 
@@ -57,6 +58,14 @@ type Upkeep =
 
 type Work = confirm(Which, Place, Staleness) | finish(Which) | trespass(Which) | nothing
 
+// Marks come off more often than they go on, so that most shelves still have steps to check.
+type Stocking =
+  | mark(Which)
+  | unmark(Which)
+  | unmark_all
+  | trespass(Which, is_marking: Bool)
+  | nothing
+
 // A worker tries each kind of round, or one aisle's labels, or finishes one of the latest rounds.
 // They may say yes to the last warning that they had, however old that is, or to a fresh one.
 type Consent = no | to_the_last | to_this | to_a_cent_less
@@ -72,6 +81,7 @@ data Turn {
   pricing: Pricing,
   upkeep: Upkeep,
   work: [Work; 2],
+  stocking: [Stocking; 2],
   round_work: [RoundWork; 2],
   has_pause: Bool,
 }
@@ -194,6 +204,34 @@ fn Game.work(edit self, who: Who, work: Work) {
   }
 }
 
+fn Game.set_mark(edit self, who: Who, shop: Int, item: Int, is_marking: Bool) {
+  (store_id, id) = (copy @store_ids[shop], copy @product_ids[item])
+  call = if is_marking {
+    Server.stocking.mark(store_id, id)
+  } else {
+    Server.stocking.unmark(store_id, id)
+  }
+
+  if @placements[Int(who)] != shop {
+    expect @workers[Int(who)].client.send(call) fails e and e.kind is :forbidden
+    return
+  }
+
+  @workers[Int(who)].client.send(call)
+  if is_marking { @model.mark(shop, item, who.name) } else { @model.unmark(shop, item) }
+}
+
+fn Game.stock(edit self, who: Who, change: Stocking) {
+  shop = @placements[Int(who)] else Int(who)
+  match change {
+    :mark(which) => @set_mark(who, shop, @item(which), true)
+    :unmark(which) => @set_mark(who, shop, @item(which), false)
+    :unmark_all => for item in 0..@product_ids.size { @set_mark(who, shop, item, false) }
+    :trespass(which, is_marking) => @set_mark(who, @shop(which), 0, is_marking)
+    :nothing => {}
+  }
+}
+
 fn Game.start_round(edit self, who: Who, shop: Int, kind: Kind, aisle: Text?) {
   (client, call) = (@workers[Int(who)].client, Server.rounds.start(@store_ids[shop], kind, aisle))
   if @placements[Int(who)] != shop {
@@ -262,6 +300,7 @@ fn Game.take(edit self, turn: Turn) {
   }
 
   for who in Who.all { @work(who, turn.work[Int(who)]) }
+  for who in Who.all { @stock(who, turn.stocking[Int(who)]) }
   for who in Who.all { @work_rounds(who, turn.round_work[Int(who)]) }
   @keep_up(turn.upkeep)
   if turn.has_pause { wait(2m) }
@@ -316,6 +355,16 @@ fn Game.check_products(self, now: Moment) {
   }
 }
 
+fn Game.check_marks(self) {
+  for shop, at_shop in @model.shops {
+    for item, spot in at_shop.spots {
+      record = @group.admin.send(Server.records.shelf(@store_ids[shop], @product_ids[item]))
+      expect record.mark?.name == spot.marked_by
+        and record.line.is_stocked == (spot.marked_by is none)
+    }
+  }
+}
+
 fn Game.check_rounds(self, now: Moment) {
   for shop, at_shop in @model.shops {
     list = @group.admin.send(Server.checklist.of_store(@store_ids[shop]))
@@ -364,6 +413,7 @@ test "every screen agrees with the model" (turns: [Turn; 10]) with scenarios {
       now = Clock.now()
       game.check_stores(now)
       game.check_products(now)
+      game.check_marks()
       game.check_rounds(now)
       game.check_workers(now)
     }

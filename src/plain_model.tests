@@ -12,7 +12,15 @@ pub const aisles: [Text] = ["Pantry", "Dairy", ""]
 
 pub data Notice { price: Price, due: Moment }
 pub data Item { notices: List<Notice>, is_discontinued: Bool = false }
-pub data Spot { label: Price, register: Price, due: Moment, is_called_off: Bool = false }
+
+pub data Spot {
+  label: Price,
+  register: Price,
+  due: Moment,
+  is_called_off: Bool = false,
+  marked_by: Text? = none,
+}
+
 pub data Task { item: Int, was: Price, number: Int, is_recorded: Bool = false }
 pub data Batch { kind: Kind, tasks: List<Task>, is_open: Bool = true }
 pub data Shop { spots: List<Spot>, is_closed: Bool = false, rounds: List<Batch> = [] }
@@ -54,6 +62,13 @@ pub fn Model.confirm(edit self, shop: Int, item: Int, place: Place, number: Int)
   spot.is_called_off = false
 }
 
+pub fn Model.mark(edit self, shop: Int, item: Int, by: Str) {
+  edit spot = @shops[shop].spots[item]
+  if spot.marked_by is none { spot.marked_by = by }
+}
+
+pub fn Model.unmark(edit self, shop: Int, item: Int) { @shops[shop].spots[item].marked_by = none }
+
 // One product in one store, as the screens should have it.
 pub data Row { shop: Int, item: Int, spot: Spot, status: Status, text: Text }
 
@@ -67,6 +82,7 @@ pub fn Model.rows(self, now: Moment) -> List<Row> {
       (price, number) = (@items[item].latest().price, @items[item].notices.size - 1)
       var status: Status = if now > spot.due { :late } else { :under_way }
       if spot.is_at(price) { status = :done }
+      if spot.marked_by is not none { status = :not_stocked }
       if spot.register > spot.label {
         status = :overcharging
       } else if at_shop.is_closed or @items[item].is_discontinued {
@@ -85,10 +101,14 @@ const most_urgent_first: [Status] = [:overcharging, :late, :under_way, :done]
 
 fn rank(status: Status) -> Int { most_urgent_first.find(status) else never }
 
-pub fn worst_status(rows: [Row]) -> Status { rows.map(row => row.status).min_by(rank) else :done }
+fn counted(rows: [Row]) -> List<Row> { rows.filter(row => row.status is not :not_stocked) }
+
+pub fn worst_status(rows: [Row]) -> Status {
+  counted(rows).map(row => row.status).min_by(rank) else :done
+}
 
 pub fn checklist(rows: [Row], now: Moment) -> List<Row> {
-  rows
+  counted(rows)
     .filter(row => row.status is not :done or (row.spot.is_called_off and now <= row.spot.due))
     .sorted_by(row => (rank(row.status), aisles[row.item][..]))
 }

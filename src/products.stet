@@ -10,7 +10,8 @@ import ./board { Tally }
 import ./shelves { Shelf, Status }
 import ./state { Announcement, Details, Product, State }
 
-// How many stores have finished with a product's latest price, and how the rest stand.
+// How many stores have finished with a product's latest price, and how the rest stand. One that
+// doesn't stock it is in neither, unless it's overcharging.
 pub data Progress { done: Int, unfinished: Tally = Tally {} }
 
 pub data ListedProduct {
@@ -42,7 +43,7 @@ export query list(staff: Staff, db: State, now: Now) -> List<ListedProduct> {
   listed
 }
 
-// This leaves out the products that no store has a step left for.
+// This leaves out the products that no store has marked or has a step left for.
 fn progress_by_product(
   db: State,
   user: User,
@@ -54,7 +55,12 @@ fn progress_by_product(
     for (product_id, shelf) in access.unfinished_shelves(db, user, store_id) {
       edit progress = by_product.get_or_insert(product_id, all_done)
       progress.unfinished.add(shelf.status(now))
-      if not store.is_closed { progress.done -= 1 }
+      if not store.is_closed and not db.is_marked(store_id, product_id) { progress.done -= 1 }
+    }
+
+    if store.is_closed { continue }
+    for (_, product_id) in db.marks.all().under(store_id).keys() {
+      by_product.get_or_insert(product_id, all_done).done -= 1
     }
   }
 

@@ -28,7 +28,7 @@ export query prices(user: User, db: State, now: Now, store_id: Text) -> PriceLis
   var lines = List<Line>()
   for id in db.products.all().keys() {
     found = access.shelf(db, user, store_id, id)
-    if db.is_tracked(store_id, id, found) { lines.push(Line(db, id, found, now)) }
+    if db.is_tracked(store_id, id, found) { lines.push(Line(db, store_id, id, found, now)) }
   }
 
   PriceList { is_closed: store.is_closed, store: store.name, lines }
@@ -98,7 +98,7 @@ export query shelf(
     may_confirm: access.may_confirm(db, user, store_id),
     is_tracked: db.is_tracked(store_id, product_id, found),
     mark: access.mark(db, user, store_id, product_id).map(stamp => Signed(db, stamp)),
-    line: Line(db, product_id, found, now),
+    line: Line(db, store_id, product_id, found, now),
     announced: rollout.past_prices(db, product_id),
     entries: newest_first.to_list().map(((key, row)) => Entry(db, key, access.open(db, user, row))),
   }

@@ -13,6 +13,7 @@ pub data AtStore {
   store: Text,
   pair: Pair,
   status: Status,
+  is_stocked: Bool,
   due: Moment,
   skipped: Int,
 }
@@ -35,7 +36,8 @@ export query of_product(staff: Staff, db: State, now: Now, id: Text) -> Rollout 
     every it in result.stores {
       db.saved_shelf(it.store_id, id) is some(shelf)
         and it.pair == shelf.pair
-        and it.status == state.status_for(shelf.pair, shelf.target, shelf.due, now)
+        and it.status == db.status_in(it.store_id, id, shelf, now)
+        and it.is_stocked == db.stocks(it.store_id, id)
     }
   }
 
@@ -53,8 +55,9 @@ export query of_product(staff: Staff, db: State, now: Now, id: Text) -> Rollout 
     shelf = access.shelf(db, User.of_staff(staff), store_id, id)
     if not db.is_tracked(store_id, id, shelf) { continue }
     Shelf { pair, due, skipped, .. } = shelf
-    status = shelf.status(now)
-    stores.push(AtStore { store_id, store: store.name, pair, status, due, skipped })
+    status = db.status_of(store_id, id, shelf, now)
+    is_stocked = not db.is_marked(store_id, id)
+    stores.push(AtStore { store_id, store: store.name, pair, status, is_stocked, due, skipped })
   }
 
   Rollout {

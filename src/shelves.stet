@@ -12,8 +12,9 @@ pub data Shelf {
   overcharging_since: Moment? = none,
 }
 
-// These go from most to least urgent.
-pub type Status = overcharging | late | under_way | done
+// These go from most to least urgent. A shelf doesn't know of its store's mark, so only
+// `State.status_of` gives the last.
+pub type Status = overcharging | late | under_way | done | not_stocked
 
 pub fn Shelf.starting_at(price: Price, due: Moment) -> Shelf {
   Shelf { pair: Pair.both(price), target: price, due }

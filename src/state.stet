@@ -172,6 +172,20 @@ pub fn State.is_tracked(self, store_id: Str, product_id: Str, shelf: Shelf) -> B
       and @products.get(product_id)?.details.is_discontinued == false)
 }
 
+pub fn State.is_marked(self, store_id: Str, product_id: Str) -> Bool {
+  @marks.has((store_id, product_id))
+}
+
+// Nor is a store chased about a product that it doesn't stock, and nor does that hide an
+// overcharge.
+pub fn State.is_left_out(self, store_id: Str, product_id: Str, shelf: Shelf) -> Bool {
+  not shelf.pair.is_overcharging() and @is_marked(store_id, product_id)
+}
+
+pub fn State.status_of(self, store_id: Str, product_id: Str, shelf: Shelf, now: Moment) -> Status {
+  if @is_left_out(store_id, product_id, shelf) { :not_stocked } else { shelf.status(now) }
+}
+
 pub const database = saved_state.Database<State>.new()
 
 // Users sign in with an email address that they've shown is theirs. Their session is in a cookie.

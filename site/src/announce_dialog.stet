@@ -7,7 +7,7 @@ import ../../share/prices { Price, dollars }
 import ../../src/announcing
 import ../../src/rollout { AtStore, Rollout }
 import ./layout { Field, FormButtons }
-import ./price_views { change_text, order_text }
+import ./price_views { change_text, order_text, status_title }
 
 pub view AnnounceDialog(id: Text, product: Rollout, on.close) {
   live decision = calls.deciding_on(product.latest)
@@ -61,7 +61,7 @@ fn five_tomorrow() -> Text {
 }
 
 view Preview(was: Price, price: Price, stores: List<AtStore>) {
-  live orders = stores.map(store => order_text(store.pair, price)).sorted()
+  live orders = stores.map(store => order_at(store, price)).sorted()
 
   <div class="preview" role="status">
     <strong>{change_text(was, price)}</strong>
@@ -69,4 +69,12 @@ view Preview(was: Price, price: Price, stores: List<AtStore>) {
       <span>"{order}: {@orders.count(it => it == order).with_noun("store", "stores")}"</span>
     }
   </div>
+}
+
+fn order_at(store: AtStore, price: Price) -> Text {
+  if store.status is :not_stocked {
+    status_title(store.status)
+  } else {
+    order_text(store.pair, price)
+  }
 }

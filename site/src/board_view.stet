@@ -21,7 +21,7 @@ pub view BoardView(standings: List<Standing>) {
   }
 
   <dl class="stats">
-    for status in Status.all {
+    for status in Status.all if status is not :not_stocked {
       count = having(standings, status).size
       <div>
         <dt>{heading(status)}</dt>
@@ -59,6 +59,7 @@ table heading(status: Status) -> Str {
   :late         => "Late"
   :under_way    => "On schedule"
   :done         => "Up to date"
+  :not_stocked  => "Not stocked"
 }
 
 view GettingStarted() {

@@ -143,4 +143,5 @@ table heading(status: Status) -> Str {
   :late         => "Late"
   :under_way    => "To do"
   :done         => "Called off"
+  :not_stocked  => "Not stocked"
 }

@@ -59,7 +59,7 @@ view Situation(line: Line) {
       </span>
       :late => <span class="warning">"Was due {when(line.due)}"</span>
       :under_way => <span>"Due {when(line.due)}"</span>
-      :done => <span>"The price is {dollars(line.latest.price)}"</span>
+      :done | :not_stocked => <span>"The price is {dollars(line.latest.price)}"</span>
     }
     if line.skipped > 0 and line.status is not :done {
       <span class="badge">{skipped_text(line.skipped)}</span>

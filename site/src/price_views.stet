@@ -35,6 +35,7 @@ pub table status_title(status: Status) -> Str {
   :late         => "Late"
   :under_way    => "On schedule"
   :done         => "Up to date"
+  :not_stocked  => "Not stocked"
 }
 
 pub table status_tone(status: Status) -> Literal {
@@ -42,15 +43,17 @@ pub table status_tone(status: Status) -> Literal {
   :late         => "warning"
   :under_way    => "hue-1"
   :done         => "success"
+  :not_stocked  => "muted"
 }
 
 // `retired` is a word such as "Closed", which takes the place of any status but an overcharge.
-pub view StatusBadge(status: Status, retired: Str? = none) {
+pub view StatusBadge(status: Status, retired: Str? = none, is_stocked: Bool = true) {
   if retired is some(word) and status is not :overcharging {
     <span class="badge muted">{word}</span>
   } else {
     <span class="badge {status_tone(status)}">{status_title(status)}</span>
   }
+  if status is :overcharging and not is_stocked { " " <StatusBadge status={:not_stocked}/> }
 }
 
 pub fn when(at: Moment) -> Text {
@@ -94,5 +97,6 @@ pub fn deadline_text(status: Status, due: Moment) -> Text {
     :overcharging => "Fix now"
     :late => "Was due {when(due)}"
     :under_way | :done => "Due {when(due)}"
+    :not_stocked => ""
   }
 }

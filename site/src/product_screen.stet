@@ -72,7 +72,7 @@ view StoreTable(product_id: Text, stores: List<AtStore>, target: Price) {
         </a>
         "pair.label" => <PriceAt place={:label} price={row.pair.label}/>
         "pair.register" => <PriceAt place={:register} price={row.pair.register}/>
-        "status" => <StatusBadge status={row.status}/>
+        "status" => <StatusBadge status={row.status} is_stocked={row.is_stocked}/>
         else => <NextStep row={row} target={target}/>
       }
     }
@@ -81,7 +81,7 @@ view StoreTable(product_id: Text, stores: List<AtStore>, target: Price) {
 }
 
 view NextStep(row: AtStore, target: Price) {
-  if row.status is :done { return }
+  if row.status is :done | :not_stocked { return }
   <div class="two-lines">
     <span class="next-step">{next_step_text(row.pair, target)}</span>
     <small>{deadline_text(row.status, row.due)}</small>

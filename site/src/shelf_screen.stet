@@ -43,7 +43,7 @@ view ShelfScreen(
         status={@line.status}
         retired={if @record.is_tracked { none } else { "No longer sold here" }}
       />
-      if @record.is_tracked and @line.status is not :done {
+      if @record.is_tracked and @line.status is not :done | :not_stocked {
         <p>"Next: {next_step_text(@line.pair, @line.latest.price)}"</p>
         <p class="muted">{deadline_text(@line.status, @line.due)}</p>
       }

@@ -116,7 +116,7 @@ view PricesScreen(id: Text) at "/stores/{id}/prices" in Shell {
         "pair.label" => <PriceAt place={:label} price={line.pair.label}/>
         "pair.register" => <PriceAt place={:register} price={line.pair.register}/>
         "latest.price" => <strong>{dollars(line.latest.price)}</strong>
-        "status" => <StatusBadge status={line.status}/>
+        "status" => <StatusBadge status={line.status} is_stocked={line.is_stocked}/>
         else => "{@table.cell_text(line, field)}"
       }
     }
