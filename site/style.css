@@ -137,6 +137,8 @@ fieldset[name=code] { display: contents }
 .store-tabs [aria-current] { background: var(--card); box-shadow: 0 0 0 1px var(--border) }
 .shelf-now { gap: 1.5rem; margin-bottom: 2rem }
 .shelf-now .price { font-size: 1.6rem }
+.marked { align-items: center }
+.marked p { margin: 0 }
 .entries li { align-items: center }
 .entries .pair { flex-direction: row }
 
@@ -185,6 +187,7 @@ fieldset[name=code] { display: contents }
 .about { display: grid; align-content: start; gap: 0.15rem; padding: 0.25rem 0.5rem; overflow-wrap: anywhere }
 .about h3 { margin: 0; font-size: 1.15rem }
 .about h3 a { color: inherit; text-decoration-color: var(--border) }
+.about .mark { justify-self: start; margin-top: 0.35rem }
 .situation { display: flex; flex-wrap: wrap; align-items: center; gap: 0.15rem 0.75rem; margin-top: 0.35rem }
 .step {
   display: grid;

@@ -122,7 +122,7 @@ fn Scene.check_buttons(self, is_pat_away: Bool) {
   if is_pat_away {
     expect @tab.count(css(".line button")) == 0
   } else {
-    expect @tab.count(css(".line:not(.line-done):not(:has(button))")) == 0
+    expect @tab.count(css(".line:not(.line-done):not(:has(button:not(.mark)))")) == 0
   }
 }
 

@@ -5,8 +5,9 @@ import widgets/toasts
 import ../../share/prices { Pair, Place, Price, dollars }
 import ../../src/checklist
 import ../../src/lines { Announced, Line }
+import ./mark_button { MarkButton }
 import ./price_views {
-  PairView, PriceAt, code_and_aisle, order_text, place_title, skipped_text, when,
+  PairView, PriceAt, StatusBadge, code_and_aisle, order_text, place_title, skipped_text, when,
 }
 
 // `round` is the number of the open round that the product is in. `replaced` is a price that this
@@ -20,7 +21,12 @@ pub view LineCard(
   on.catch_up,
 ) {
   <div class="line line-{line.status.name}" role="group" aria-label={line.name}>
-    <About store_id={store_id} line={line} round={round}><Situation line={line}/></About>
+    <About store_id={store_id} line={line} round={round}>
+      <Situation line={line}/>
+      if may_confirm and line.is_stocked {
+        <MarkButton store_id={store_id} line={line} class="small mark"/>
+      }
+    </About>
     if replaced is some(shown) {
       <ReplacedPrice store_id={store_id} line={line} shown={shown} on.catch_up={on.catch_up()}/>
     } else {
@@ -44,6 +50,7 @@ view About(store_id: Text, line: Line, round: Int?, children: view()) {
     <h3><a href="/stores/{store_id}/prices/{line.product_id}">{line.name}</a></h3>
     <p class="muted">{code_and_aisle(line.code, line.aisle)}</p>
     children()
+    if not line.is_stocked { <p><StatusBadge status={:not_stocked}/></p> }
     if round is some(number) {
       <p class="in-round"><a href="/stores/{store_id}/rounds/{number}">"In round {number}"</a></p>
     }

@@ -6,12 +6,15 @@ import widgets/toasts
 import ../../share/prices { Place, dollars }
 import ../../src/checklist
 import ../../src/records { ShelfRecord }
+import ../../src/stocking
 import ./entry_list { EntryList }
 import ./layout { FormButtons, Shell }
+import ./mark_button { MarkButton }
 import ./price_views {
   PairView, StatusBadge, code_and_aisle, deadline_text, next_step_text, place_title, when,
 }
 import ./product_screen { PriceHistory }
+import ./round_words { signed_text }
 
 view ShelfScreen(
   store_id: Text,
@@ -34,8 +37,25 @@ view ShelfScreen(
       <button on.click={@is_correcting = true}>
         <Icon name={icons.pencil}/>"Record a different price"
       </button>
+      if @record.mark is none { <MarkButton store_id={store_id} line={@line}/> }
     }
   </header>
+  if @record.mark is some(mark) {
+    <div class="alert row marked">
+      <p>"Marked as not stocked here by {signed_text(mark)}."</p>
+      if @record.may_confirm {
+        <button
+          class="end"
+          on.click={
+            await Server.stocking.unmark(store_id, product_id)
+            toasts.show("{@line.name}: stocked again", kind: :success)
+          }
+        >
+          "Stock it again"
+        </button>
+      }
+    </div>
+  }
   <div class="card row shelf-now">
     <PairView pair={@line.pair}/>
     <div>

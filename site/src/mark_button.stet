@@ -1,0 +1,34 @@
+// The button by which a store's staff say that they don't stock a product.
+import widgets/dialog
+import widgets/toasts
+import ../../src/lines { Line }
+import ../../src/stocking
+
+pub view MarkButton(store_id: Text, line: Line, ...button) {
+  <button
+    aria-label="Not stocked here: {line.name}"
+    on.click={await ask_and_mark(store_id, line)}
+    ...
+  >
+    "Not stocked here"
+  </button>
+}
+
+pub fn ask_and_mark(store_id: Text, line: Line) {
+  effect = if line.status is :overcharging {
+    "Its register is above its label, so it stays on the checklist until that's put right."
+  } else {
+    "It will leave this store's checklist, and stay off it when its price changes."
+  }
+
+  is_sure = await dialog.confirm(
+    "Mark {line.name} as not stocked here?",
+    detail: "{effect} You can take the mark off from its screen, under All prices.",
+    accept: "Mark it",
+    decline: "Go back",
+  )
+  if not is_sure { return }
+
+  await Server.stocking.mark(store_id, line.product_id)
+  toasts.show("{line.name}: marked as not stocked", kind: :success)
+}
