@@ -22,6 +22,7 @@ table Level | price: Price {
 
 type Work = confirm(Place) | finish | nothing
 type Upkeep = close_or_reopen | discontinue_or_restore | pass_the_deadline | nothing
+type Stocking = mark | unmark | unmark_both
 type Answer = put_up(Place) | go_on | nothing
 
 data Turn {
@@ -29,6 +30,7 @@ data Turn {
   level: Level,
   work: Work,
   upkeep: Upkeep,
+  stocking: Stocking,
   is_offline: Bool,
   answer: Answer,
 }
@@ -40,6 +42,7 @@ data Scene {
   tab: BrowserTab,
   in_hand: [Price?; 2] = [none, none],
   is_discontinued: [Bool; 2] = [false, false],
+  is_marked: [Bool; 2] = [false, false],
   is_closed: Bool = false,
   is_offline: Bool = false,
 }
@@ -66,24 +69,27 @@ fn Scene.is_asked(self, which: Which) -> Bool {
 fn Scene.look(edit self) {
   if @is_offline { return }
   wait(3s)
-  var questions = List<Text>(), has_work = false
+  var questions = List<Text>(), holds_all_clear = false
   for which in Which.all {
     ShelfRecord { line, is_tracked, .. } = @record(which)
-    has_step = is_tracked and line.pair != Pair.both(line.latest.price)
+    is_marked = @is_marked[Int(which)]
+    has_step = line.pair.register > line.pair.label
+      or (is_tracked and not is_marked and line.pair != Pair.both(line.latest.price))
     edit in_hand = @in_hand[Int(which)]
     if in_hand == line.pair.label and in_hand == line.pair.register { in_hand = none }
     if in_hand is none and has_step { in_hand = line.latest.price }
     if in_hand is some(price) and price != line.latest.price {
       expect @tab.count(css("[aria-label={which.title}] .replaced")) == 1
       questions.push("The price changed from ${price} to ${line.latest.price} while this was open.")
+      if not is_marked { holds_all_clear = true }
     }
 
-    has_work = has_work or has_step
+    if has_step { holds_all_clear = true }
   }
 
   expect @tab.texts(css(".replaced strong")).sorted() == questions.sorted()
   expect @tab.is_visible("Every label and register is up to date.")
-    == (questions.is_empty() and not has_work and not @is_closed)
+    == (not holds_all_clear and not @is_closed)
 }
 
 fn Scene.keep_up(edit self, which: Which, upkeep: Upkeep) {
@@ -98,6 +104,14 @@ fn Scene.keep_up(edit self, which: Which, upkeep: Upkeep) {
     }
     :pass_the_deadline => wait(1m)
     :nothing => {}
+  }
+}
+
+fn Scene.stock(edit self, which: Which, stocking: Stocking) {
+  for other in Which.all {
+    if other != which and stocking is not :unmark_both { continue }
+    if stocking is :mark { @bo.mark(@id(other)) } else { @bo.unmark(@id(other)) }
+    @is_marked[Int(other)] = stocking is :mark
   }
 }
 
@@ -119,7 +133,7 @@ fn Scene.answer(edit self, which: Which, answer: Answer) {
 }
 
 fn Scene.take(edit self, turn: Turn) {
-  Turn { which, level, work, upkeep, is_offline, answer } = turn
+  Turn { which, level, work, upkeep, stocking, is_offline, answer } = turn
   @is_offline = is_offline
   if is_offline { @tab.set_network(:offline) }
   if not @is_discontinued[Int(which)] and level.price != @record(which).line.latest.price {
@@ -134,6 +148,8 @@ fn Scene.take(edit self, turn: Turn) {
   }
 
   @keep_up(which, upkeep)
+  @look()
+  @stock(which, stocking)
   @is_offline = false
   @tab.set_network(:ok)
   @look()

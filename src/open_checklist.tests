@@ -26,9 +26,13 @@ data Turn {
   pricing: Pricing,
   work: Work,
   round_work: RoundWork,
+  marked: Which?,
+  is_marking: Bool,
   is_closed: Bool,
   is_pat_away: Bool,
 }
+
+fn Turn.is_marked(self, which: Which) -> Bool { @is_marking and @marked == which }
 
 // Ann does the store's work. The screen is Pat's, who is on the team and sometimes placed there.
 data Scene { group: Group, ann: Worker, pat_id: Text, tab: BrowserTab }
@@ -88,25 +92,28 @@ fn Scene.take(self, turn: Turn) {
     :nothing => {}
   }
 
+  for which in Which.all {
+    if turn.is_marked(which) { @ann.mark(@id(which)) } else { @ann.unmark(@id(which)) }
+  }
+
   @group.set_closed(@group.harbor, turn.is_closed)
   @place_pat(if turn.is_pat_away { none } else { @group.harbor })
   wait(3s)
 }
 
 // This asks about each product, since the checklist's own lines are what's in question.
-fn Scene.check_all_clear(self, is_closed: Bool) {
+fn Scene.check_all_clear(self, turn: Turn) {
   is_up_to_date = Which.all.all(which => {
     line = @ann.client.send(Server.records.shelf(@group.harbor, @id(which))).line
+    if turn.is_marked(which) { return line.pair.register <= line.pair.label }
     line.pair == Pair { label: line.latest.price, register: line.latest.price }
+      and @tab.count(css("[aria-label={line.name}] .replaced")) == 0
   })
 
   // earlier_price.tests checks which questions there are.
   expect @tab.is_visible("Every label and register is up to date.")
-    == (is_up_to_date
-      and not is_closed
-      and @tab.count(css(".replaced")) == 0
-      and @open_sheets().is_empty())
-  expect @tab.screen().contains("marked as closed") == is_closed
+    == (is_up_to_date and not turn.is_closed and @open_sheets().is_empty())
+  expect @tab.screen().contains("marked as closed") == turn.is_closed
 }
 
 // Nothing that the server lists is hidden, except by a search that can be seen and cleared.
@@ -153,7 +160,7 @@ test "an open checklist says only what's true" (turns: [Turn; 8]) with scenarios
     scene = Scene()
     for turn in turns {
       scene.take(turn)
-      scene.check_all_clear(turn.is_closed)
+      scene.check_all_clear(turn)
       scene.check_lines()
       scene.check_buttons(turn.is_pat_away)
       scene.check_rounds(turn.is_pat_away)

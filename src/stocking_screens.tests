@@ -173,3 +173,22 @@ test "a marked product that's overcharging is shown as both, until it's put righ
     expect tab.is_visible(all_clear)
   })
 }
+
+test "a price that was shown can still be recorded after a mark, whose question allows the all-clear" {
+  play(() => {
+    Week { group, ann, bo, .. } = Week()
+    _ = group.announce(group.coffee, 8.00)
+    tab = ann.client.open_tab("/")
+    if each(true, false) { bo.mark(group.coffee) } else { mark_coffee(tab) }
+    wait(3s)
+    expect tab.is_visible(all_clear) and tab.count(css(".line")) == 0
+
+    _ = group.announce(group.coffee, 9.50)
+    wait(3s)
+    expect tab.is_visible(all_clear)
+      and tab.texts(css(".line :is(h3, .badge)")) == ["Coffee", "Not stocked"]
+    tab.click("The label is at $8.00 for Coffee")
+    expect not tab.is_visible(all_clear)
+      and ann.to_do() == ["Coffee 8.00/9.00 to 9.50 overcharging"]
+  })
+}

@@ -29,6 +29,11 @@ pub view ChecklistView(list: Checklist) {
   live has_question = @shown.any((_, it) => replaced_price(@shown, it.line) is not none)
   live is_unsure = @gone_lines is none and not @gone_ids.is_empty()
   live may_owe_answer = @has_question or @is_unsure
+
+  // A product that isn't stocked keeps its question, but doesn't hold back the all-clear.
+  live holds_all_clear = @is_unsure
+    or @shown.any((_, it) => it.line.is_stocked and replaced_price(@shown, it.line) is not none)
+
   live search = if @has_steps { @typed } else { "" }  // Its box goes with the last step.
   live found = list.lines.filter(line => matches(line, @search))
   live found_gone = @gone_ids
@@ -91,7 +96,7 @@ pub view ChecklistView(list: Checklist) {
         value={edit @typed}
       />
     </div>
-  } else if not list.is_closed and not @may_owe_answer and list.open_rounds.is_empty() {
+  } else if not list.is_closed and not @holds_all_clear and list.open_rounds.is_empty() {
     <div class="empty">
       <Icon name={icons.circle_check_big}/>
       <p>"Every label and register is up to date."</p>
