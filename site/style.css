@@ -256,6 +256,10 @@ fieldset[name=code] { display: contents }
 /* On a phone, the team's nav is along the bottom. */
 .shell:has(> header > nav) .finish-bar { bottom: max(0px, var(--look-bars) - 3.25rem) }
 .finish-bar button { min-width: 6rem; min-height: 2.75rem }
+/* The bar may be anywhere below the heading, so a message goes over the heading. */
+@media (width < 60rem) {
+  body:has(.round-sheet) .toasts { --toasts-inset: 3.25rem auto auto 1rem }
+}
 .overcharges { max-height: 40dvh; margin: 0; overflow: auto; overflow-wrap: anywhere }
 @media screen and (width < 40rem) {
   .round-sheet :is(table, tbody) { display: block }

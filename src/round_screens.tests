@@ -358,6 +358,34 @@ test "on a phone, a tap anywhere on a row ticks it, and Finish stays in reach" {
   })
 }
 
+// The bar follows a short sheet's last row, and stays at the foot of the screen on a long one.
+test "on a phone, the message after finishing covers none of a round's buttons" {
+  set_time_limit(2m)
+  play(() => {
+    week = Week()
+    _ = (week.group.announce(week.butter, 5.50), week.group.announce(week.group.milk, 3.50))
+    (pat, _) = invited("pat", :pricing, week.group.harbor)
+    client = if each(true, false) { copy week.ann.client } else { pat }
+    tab = client.open_tab(
+      "/stores/{week.group.harbor}/rounds/{start_round(week.ann, :change_labels)}"
+    )
+    tab.resize(360, 640)
+    tab.click("Butter, $5.50")
+    tab.click("Finish")
+    for height in 480..=840 by 40 {
+      tab.resize(360, height)
+      message = tab.bounding_box(css(".toast", showing: "1 row recorded"))
+      expect message.y >= 0.0
+        and tab.bounding_boxes(css(".shell button")).all(it => not it.overlaps(message))
+    }
+
+    tab.click("Tick all")
+    expect tab.is_visible("1 row recorded")
+    tab.click("Record")
+    expect confirmed(week.ann).size == 2
+  })
+}
+
 fn downloaded(tab: BrowserTab) -> List<Text> {
   tab.click("Download CSV")
   (tab.downloads().last() else panic("nothing was downloaded")).text().lines().map(it => Text(it))
