@@ -11,6 +11,7 @@ import ./people { invited }
 import ./price_list
 import ./round_scenes { Week, confirmed, counts, finish_round, rows_of, start_round }
 import ./rounds
+import ./sheets
 
 with scenarios, test_tabs
 
@@ -205,6 +206,7 @@ fn warned_about_milk(week: Week) -> BrowserTab {
   tab.set_network(:ok)
   wait(10s)
   expect warnings(tab) == ["Milk (041303) would ring up $1.00 over its label"]
+  expect tab.is_visible("Shoppers would be overcharged for 1 product")
   tab
 }
 
@@ -448,6 +450,30 @@ fn paste(week: Week, from: Int, to: Int, price: Str, within: Duration = 24h) {
 
   seen = calls.Seen.of(week.group.admin.send(Server.price_list.review(text)))
   week.group.admin.send(Server.price_list.announce(text, seen, Clock.now() + within, ""))
+}
+
+test "on a phone, a long warning says how many products it lists, with no scrolling" {
+  set_time_limit(2m)
+  play(() => {
+    week = Week()
+    Week { ann, bo, .. } = copy week
+    for price in ["2.00", "2.50"] { paste(week, 0, 30, price) }
+    tab = open_round(ann, start_round(ann, :change_labels))
+    ids = ann.client.send(Server.sheets.get(ann.store_id, 1)).rows.map(row => copy row.product_id)
+    paste(week, 0, 30, "3.00")
+    for id in ids {
+      bo.confirm(id, :label, 2)
+      bo.confirm(id, :register, 2)
+    }
+
+    (width, height) = each((360, 740), (320, 480), (740, 320))
+    tab.resize(width, height)
+    tick_all_and_finish(tab)
+    expect warnings(tab).size == 30
+    expect tab.texts(css("dialog h2")) == ["Shoppers would be overcharged for 30 products"]
+    (heading, frame) = (tab.bounding_box(css("dialog h2")), tab.bounding_box(css("dialog")))
+    expect heading.y >= max(frame.y, 0.0) and heading.y + heading.height <= F64(height)
+  })
 }
 
 // Adds 1,200 products and raises each. The 100 in the last aisle are late.

@@ -82,12 +82,15 @@ view WarningDialog(warning: Warning, on.agree: List<Overcharge>, on.close) {
     @is_too_soon = false
   }
 
+  live count = warning.overcharges.size.with_noun("product", "products")
+  live title = "Shoppers would be overcharged for {@count}"
+
   <dialog.AlertDialog
     class="stack"
-    aria-label="Shoppers would be overcharged"
+    aria-label={@title}
     on.close={on.close()}
   >
-    <h2>"Shoppers would be overcharged"</h2>
+    <h2>{@title}</h2>
     if warning.is_repeat {
       <p class="alert warning">
         "This has changed since you were asked, so nothing has been saved."
