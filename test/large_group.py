@@ -1,6 +1,6 @@
 #!/usr/bin/env python3
 """Runs the built server with a large group, announces the longest price list, restarts it,
-and works through the largest rounds."""
+works through the largest rounds, and marks every product as not stocked."""
 import contextlib, datetime, json, os, subprocess, time, urllib.error, urllib.request, uuid
 
 STORES, PRODUCTS, LONGEST_LIST = 50, 3000, 1000
@@ -90,3 +90,18 @@ with server():
     assert call("rounds/finish", **raising, agreed=warning) == {"recorded": LONGEST_LIST}
     assert [it["count"] for it in call("checklist/of_store", store_id=store_id)["offers"]["kinds"]] == [LONGEST_LIST, 0, 0]
     assert [it["number"] for it in call("sheets/list", store_id=store_id, before=None)["rounds"]] == [3, 2, 1]
+
+    # The store marks every product. Its overcharges stay until a round has lowered the registers.
+    for product_id in product_ids:
+        call("stocking/mark", store_id=store_id, product_id=product_id)
+    assert call("board/standings")[0]["tally"] == {"overcharging": LONGEST_LIST, "late": 0, "under_way": 0}
+    assert call("rounds/finish", **start("lower_registers"), agreed=[]) == {"recorded": LONGEST_LIST}
+    paste(range(LONGEST_LIST), "4.00")
+
+with server():
+    assert call("checklist/of_store", store_id=store_id)["lines"] == []
+    assert [it["status"] for it in call("records/prices", store_id=store_id)["lines"]] == ["not_stocked"] * PRODUCTS
+    assert {it["progress"]["done"] + it["progress"]["unfinished"]["under_way"] for it in call("products/list")} == {STORES - 1}
+    for product_id in product_ids:
+        call("stocking/unmark", store_id=store_id, product_id=product_id)
+    assert len(call("checklist/of_store", store_id=store_id)["lines"]) == LONGEST_LIST
