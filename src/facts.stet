@@ -199,3 +199,44 @@ pub spec fn State.would_harm(self, store_id: Str, number: Int, product_id: Str) 
     and cents_over(@pair_with_row(store_id, number, product_id))
       > cents_over(@last_confirmed(store_id, product_id))
 }
+
+// ## Marks
+
+pub spec fn State.saved_mark(self, store_id: Str, product_id: Str) -> Stamp? {
+  inside(store_id, @marks.row((store_id, product_id)))
+}
+
+// Whether all else is as it was `before`: every price, deadline, confirmation and other mark.
+pub spec fn State.changes_only_the_mark(
+  self,
+  before: State,
+  store_id: Text,
+  product_id: Text,
+) -> Bool {
+  identical(self, State { ..before, marks: @marks })
+    and @marks.differs_only_at(before.marks, (store_id, product_id))
+}
+
+// The harm: a store marks what it's overcharging for, and the team is no longer told.
+pub proof fn no_mark_hides_an_overcharge(db: State, marked: State, store_id: Str, now: Moment) {
+  require identical(marked, State { ..db, marks: marked.marks })
+
+  claim (marked.store_status(store_id, now) is :overcharging) == db.has_overcharge(store_id)
+}
+
+// Nor does one store's mark change how another stands.
+pub proof fn a_mark_affects_no_other_store(
+  db: State,
+  marked: State,
+  store_id: Text,
+  product_id: Text,
+  other_id: Str,
+  now: Moment,
+) {
+  require marked.changes_only_the_mark(db, store_id, product_id) and other_id != store_id
+
+  claim marked.store_status(other_id, now) == db.store_status(other_id, now)
+  claim every id: Text {
+    marked.has_step_left(other_id, id) == db.has_step_left(other_id, id)
+  }
+}

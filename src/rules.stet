@@ -180,7 +180,8 @@ pub State is saved_state.Stored {
         and (new_row is none or (old_row is none and inside(key.0, new_row)?.by == tx.user_id))
     })
 
-    tx.guard_rule("only a store's staff put its marks on or take them off", own_marks)
+    kept_marks = tx.keeps_rule("only a store's staff put its marks on or take them off", own_marks)
+    proved require kept_marks
 
     // `invariants` checks this at run time too, which covers rows that another release saved.
     if not tx.skips_proof {

@@ -6,6 +6,16 @@ import ./state { Stamp, State }
 
 // A product that's already marked stays in the name of whoever was first.
 export mutation mark(user: User, edit db: State, edit tx: Tx, store_id: Text, product_id: Text) {
+  claim succeeds
+    == ((old db).placements.row(user.id) == store_id
+      and (old db).products.row(product_id) is not none)
+  claim db.changes_only_the_mark(old db, store_id, product_id)
+  claim if succeeds and (old db).stocks(store_id, product_id) {
+    db.saved_mark(store_id, product_id) == Stamp { by: tx.user_id, at: tx.now }
+  } else {
+    identical(db, old db)
+  }
+
   access.check_may_mark(db, user, store_id)
   _ = access.product(db, product_id)
   if db.marks.has((store_id, product_id)) { return }
@@ -13,6 +23,10 @@ export mutation mark(user: User, edit db: State, edit tx: Tx, store_id: Text, pr
 }
 
 export mutation unmark(user: User, edit db: State, store_id: Text, product_id: Text) {
+  claim succeeds == ((old db).placements.row(user.id) == store_id)
+  claim db.changes_only_the_mark(old db, store_id, product_id)
+  claim if succeeds { db.stocks(store_id, product_id) }
+
   access.check_may_mark(db, user, store_id)
   db.marks.remove((store_id, product_id))
 }

@@ -5,11 +5,13 @@ import site
 import widgets/dialog
 import ../../src/checklist
 import ../../src/rounds
+import ../../src/stocking
 import ./layout { Entrance, Layout }
 import ./account_screen
 import ./finish_bar
 import ./home_screen
 import ./line_card
+import ./mark_button
 import ./people_screen
 import ./price_list_screen
 import ./product_screen
@@ -33,6 +35,10 @@ claim never uses line_card.record except [line_card.record_step, line_card.Repla
 
 // The server warns about a round, and this is the view that shows what it says.
 claim never uses rounds.finish except [finish_bar.FinishBar]
+
+// A product is marked as not stocked only once the worker has said yes.
+claim before mark_button.save_mark(_, _) { dialog.confirm returned true }
+claim never uses stocking.mark except [mark_button.save_mark]
 
 // The page's settings, which an ordinary app leaves as they are.
 const config = site.Config {}

@@ -85,11 +85,7 @@ view WarningDialog(warning: Warning, on.agree: List<Overcharge>, on.close) {
   live count = warning.overcharges.size.with_noun("product", "products")
   live title = "Shoppers would be overcharged for {@count}"
 
-  <dialog.AlertDialog
-    class="stack"
-    aria-label={@title}
-    on.close={on.close()}
-  >
+  <dialog.AlertDialog class="stack" aria-label={@title} on.close={on.close()}>
     <h2>{@title}</h2>
     if warning.is_repeat {
       <p class="alert warning">

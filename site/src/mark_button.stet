@@ -14,7 +14,7 @@ pub view MarkButton(store_id: Text, line: Line, ...button) {
   </button>
 }
 
-pub fn ask_and_mark(store_id: Text, line: Line) {
+fn ask_and_mark(store_id: Text, line: Line) {
   effect = if line.status is :overcharging {
     "Its register is above its label, so it stays on the checklist until that's put right."
   } else {
@@ -27,8 +27,11 @@ pub fn ask_and_mark(store_id: Text, line: Line) {
     accept: "Mark it",
     decline: "Go back",
   )
-  if not is_sure { return }
+  if is_sure { await save_mark(store_id, line) }
+}
 
+// app.stet claims that this follows a yes.
+pub fn save_mark(store_id: Text, line: Line) {
   await Server.stocking.mark(store_id, line.product_id)
   toasts.show("{line.name}: marked as not stocked", kind: :success)
 }
