@@ -67,7 +67,7 @@ Each has the answer that the app goes by today.
 - A finished round's other rows can still be recorded, by the same rules, even if they've joined another round. A ticked row that's already recorded is passed over. The round stays finished in the name of whoever was first.
 - A store's staff mark a product "Not stocked here" from its checklist line or its screen in that store, after being asked. That screen then says who marked it and when. Marking it again changes nothing, and the mark lasts through newer prices and confirmations. A new store has no marks.
 - Unless it's overcharging, a marked product is off that store's checklist, even as a called-off change. New rounds don't take it, it doesn't count on the overview, and the product's progress leaves that store out of both its numbers. A round that already has it keeps its row.
-- The store's list of prices and the product's list of stores show a marked product as "Not stocked", which sorts after every other status. So does the preview of a new price. The lists still leave out a closed store and a discontinued product.
+- The store's list of prices and the product's list of stores show a marked product as "Not stocked", which sorts after every other status. The preview of a new price counts such stores apart. A marked product that's overcharging is shown as both. The lists still leave out a closed store and a discontinued product.
 - Any of the store's staff can take a mark off, from the product's screen, without being asked. The store goes on from its last confirmed prices to the latest, with the deadline that it would have had without the mark, so it may be late at once. No record is kept of a mark that's been taken off.
 - A closed store's checklist and prices say that it's closed, and list only overcharges. It's never late, and a discontinued product can't be given a new price. Neither can be deleted. A store that reopens is led to the latest prices. A price that's announced while it's closed gives it the new deadline, even if it had missed the one before.
 - No two stores have the same name, and no two products the same code, ignoring case and extra spaces.

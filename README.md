@@ -1,6 +1,6 @@
 # Shelf First or Register First
 
-A price change check-in for a grocery group. The pricing team announces prices, one at a time or pasted from a spreadsheet. Each store's staff get a checklist that says whether the shelf label or the register goes first, worked out from the prices that their store last confirmed. They confirm one step at a time, or work through up to 1,000 in a round, from a phone, a printed sheet or a CSV for the registers. The team's overview shows possible overcharges first, and then the stores that are merely late.
+A price change check-in for a grocery group. The pricing team announces prices, one at a time or pasted from a spreadsheet. Each store's staff get a checklist that says whether the shelf label or the register goes first, worked out from the prices that their store last confirmed. They confirm one step at a time, or work through up to 1,000 in a round, from a phone, a printed sheet or a CSV for the registers. A store can mark a product "Not stocked here" to take it off its list. The team's overview shows possible overcharges first, and then the stores that are merely late.
 
     ADMIN_EMAIL=you@example.com ADMIN_PASSWORD=a-long-password stet run --watch
 
@@ -12,18 +12,20 @@ Open http://127.0.0.1:8081 and sign in as that admin. Add stores and products, a
 ### On the server
 - **The safe order.** The next step is the label if the new price is above both of a store's prices, and the register if it's below both. From any pair of prices, that step never starts an overcharge or makes one bigger, and two steps reach the new price.
 - **The latest price.** A new server leads every store to each product's latest announced price, and no change can break that. A single announcement that's accepted makes its price the latest.
-- **The checklist.** It has every product that a store has a step left for, and no others but those that were called off. Each line has the store's last confirmed prices, and the product's latest price with the number that confirms it. Overcharges come first, then late changes, then the rest. It says whether the store is closed.
+- **The checklist.** It has every product that a store has a step left for, and no others but those that were called off. A product that the store has marked as not stocked is there only while it's overcharging, and otherwise counts as having no step left, here and on the overview. Each line has the store's last confirmed prices, and the product's latest price with the number that confirms it. Overcharges come first, then late changes, then the rest. It says whether the store is closed.
 - **The overview.** It's the first screen of the pricing team and admins, and of nobody else. What the server sends has every store, with flagged stores first and late ones next. A store is flagged exactly when some product's last confirmed register price exceeds its last confirmed label. Otherwise it's late exactly when a step is left after the deadline that's saved for it, and a closed store never is. That the right deadline is saved is only tested.
-- **No hidden overcharge.** The overview, a store's checklist, its list of prices and a product's list of stores all keep an overcharge when the store is closed or the product is discontinued.
+- **No hidden overcharge.** The overview, a store's checklist, its list of prices and a product's list of stores all keep an overcharge when the store is closed, or the product is discontinued or marked as not stocked.
+- **Marks.** Only a store's own staff put its marks on or take them off, and they're never refused for a product that exists. A mark is saved in its maker's name, and a second one changes nothing. Putting one on or taking it off changes nothing else that's saved, so no price, deadline or confirmation, and no other store's status or steps. The store's list of prices and the product's list of stores still have a marked product, with the status "not stocked" unless it's overcharging. That new rounds leave it out, the product's progress, and the name and time on its screen are only tested.
 - **Confirmations.** One records the price of the announcement that it names, whatever has been announced since. A store's own staff are never refused an announced price. Once a store has a product, its label and register prices change only by a confirmation.
 - **Starting a round.** Only a store's own staff can, and it changes no price, status or deadline. Each row that it takes is that product's next step, at its latest price. Which products it takes is only tested, and so is whether a register goes in the round that lowers or the one that raises.
 - **Finishing a round.** Only a store's own staff can. If it goes through, each ticked row that wasn't yet recorded gets one confirmation, at the price that the server sends for its sheet, and no other product is touched. It never starts an overcharge or makes one bigger unless the request agrees to that product and at least that amount. A warning saves nothing, lists just the ticked rows that would do so with their true amounts, and comes only if one of them wasn't agreed to. That the page sends just what was ticked, and agrees only to a warning that it showed and the worker said yes to, is only tested. So is that a newer price, a closed store or a discontinued product doesn't get it refused.
 - **Who may do what.** Nobody confirms for a store that they aren't placed in, or in another's name. Only the pricing team and admins change stores and products or announce prices, and only an admin can choose their own store. No announcement or confirmation is ever edited or removed.
 - **Which invitations lapse.** The invitations that count as lapsed for someone with a given role are exactly the unaccepted ones that they last sent, or raised the role of, and that their role couldn't send. Only the routes under People disable someone or change an account's role. That those routes withdraw the lapsed ones, and treat a disabled person as able to send none, is only tested.
-- **Who may see what.** A query can look inside a store's prices, confirmations and rounds only for that store's staff, the pricing team and admins. Store staff who ask for another store's checklist, prices, history, product or rounds are refused, in the same words whatever is saved.
+- **Who may see what.** A query can look inside a store's prices, confirmations, rounds and marks only for that store's staff, the pricing team and admins. That doesn't cover whether a product is marked, which any query could find out, so that none tells another store is only tested. Store staff who ask for another store's checklist, prices, history, product or rounds are refused, in the same words whatever is saved.
 
 ### On the page
 - **The warning.** A step's button never records an overcharge that's new or bigger, going by the prices on the screen, unless the worker has said yes to a dialog. It sends the number of the latest price that its line has.
+- **Marking.** The page marks a product only after a yes to a dialog.
 - **The price shown.** A price that a checklist has shown as a step is remembered through each refresh, whether or not its product is still listed, until the server says that both label and register have it. Until then, a newer price doesn't take its place. The lines that the server sends for products that have left the list are true too. This is about the functions that decide, for a list with no product twice. That the screen calls them, draws the question, holds back the all-clear and forgets a price when the worker goes on is only tested.
 
 ## What's checked on every save
@@ -41,19 +43,19 @@ Open http://127.0.0.1:8081 and sign in as that admin. Add stores and products, a
 - Reading a pasted list, and that its prices are the ones that get announced. So are invitations, passwords and disabling someone.
 - That a store's own screens tell nothing about another store, and that someone with no store can't tell what was announced.
 
-Generated histories are played on the server and compared with a plain model after each turn. They have up to three stores and three products, with pasted lists, rounds, closed stores, discontinued products, moved workers and restarts. Others keep a checklist open, and check its lines, its buttons, its questions, its rounds and its all-clear, with the screen sometimes offline. Others send invitations while their senders are disabled and lowered, and try every link. Generated price lists check that each line and each price is read as written, or refused, that no row has two prices, and that no new code differs from another only in leading zeros. Other tests cover races, lost replies and crashes, and search for a request that breaks a rule. That search never gets to set a password, which takes a mailed code. test/large_group.py runs 50 stores and 3,000 products through the built server, with rounds of 1,000. Two tests need Chromium, to measure a round on a phone and on paper. By hand, 1,000 rows printed on 25 Letter pages. By hand, 100 stores and 30,000 products took under 500 MB, and the overview took 0.8 s with a million changes unfinished. A list of 1,000 rows was saved for 400 stores, and refused as too large for 500. All the history is held in memory.
+Generated histories are played on the server and compared with a plain model after each turn. They have up to three stores and three products, with pasted lists, rounds, marks, closed stores, discontinued products, moved workers and restarts. Others keep a checklist open, and check its lines, its buttons, its questions, its rounds and its all-clear, with products sometimes marked and the screen sometimes offline. Others send invitations while their senders are disabled and lowered, and try every link. Generated price lists check that each line and each price is read as written, or refused, that no row has two prices, and that no new code differs from another only in leading zeros. Other tests cover races, lost replies and crashes, and search for a request that breaks a rule. That search never gets to set a password, which takes a mailed code. test/large_group.py runs 50 stores and 3,000 products through the built server, with rounds of 1,000, and marks every product in one store. Four tests need Chromium, to measure a round on a phone and on paper. By hand, 1,000 rows printed on 25 Letter pages. By hand, 100 stores and 30,000 products took under 500 MB, and the overview took 0.8 s with a million changes unfinished. A list of 1,000 rows was saved for 400 stores, and refused as too large for 500. All the history is held in memory.
 
 ## Limits
 The app knows only what staff confirm. It isn't connected to the registers.
 
-The pricing team is trusted to invite store staff without approval, so one of them could invite a second address of their own and confirm for any store. Confirmations have no limit, since refusing one could hide an overcharge. A script with a worker's password could fill the server's memory, at about 1 GB an hour, or within minutes by starting and finishing rounds, since one of 1,000 rows keeps about 0.25 MB.
+The pricing team is trusted to invite store staff without approval, so one of them could invite a second address of their own and confirm for any store. Confirmations have no limit, since refusing one could hide an overcharge. Nobody approves a mark either, so a store that marks a product it does stock stops being late for it, and the team can tell only from the lists. A script with a worker's password could fill the server's memory, at about 1 GB an hour, or within minutes by starting and finishing rounds, since one of 1,000 rows keeps about 0.25 MB.
 
 Only an open checklist knows which prices it has shown. One that's opened afresh, as by a reload or by coming back from another screen, shows the latest prices and asks nothing. A worker who has put up an earlier price then has to record it from the product's screen, or from the round that it was in.
 
 A sheet that's been printed or downloaded can't show a price that came later, and a round's warning comes when it's recorded, after the work is done.
 
 ## Reading the code
-Start with share/prices.stet, which has the safe order. src/state.stet has what's saved, src/rules.stet the rules for every change, and src/access.stet who may see what. src/rounds.stet starts and finishes rounds. src/facts.stet defines the terms that the claims use, and src/privacy.stet is a proof that nothing runs. The other files in src/ serve the screens in site/src/. NOTES.md has the rules in words, and any open question.
+Start with share/prices.stet, which has the safe order. src/state.stet has what's saved, src/rules.stet the rules for every change, and src/access.stet who may see what. src/rounds.stet starts and finishes rounds, and src/stocking.stet marks products. src/facts.stet defines the terms that the claims use, and src/privacy.stet is a proof that nothing runs. The other files in src/ serve the screens in site/src/. NOTES.md has the rules in words, and any open question.
 
 The page uses Stet's look, data tables, dialogs, menus and toasts. It leaves widgets/tabs, since a store's four screens each have an address and so are links, and widgets/combobox, since a plain select is enough for a list of stores or aisles. It leaves uploads, since a price list is pasted. The overview and the checklist are cards and not data tables, because their order is the point and mustn't be sorted away. A round's sheet is a data table with sorting turned off, and has its own boxes in place of the table's selection, since a recorded row can't be ticked.
 
