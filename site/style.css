@@ -258,7 +258,7 @@ fieldset[name=code] { display: contents }
 .finish-bar button { min-width: 6rem; min-height: 2.75rem }
 /* The bar may be anywhere below the heading, so a message goes over the heading. */
 @media (width < 60rem) {
-  body:has(.round-sheet) .toasts { --toasts-inset: 3.25rem auto auto 1rem }
+  .toasts.over-heading { --toasts-inset: 3.25rem auto auto 1rem }
 }
 .overcharges { max-height: 40dvh; margin: 0; overflow: auto; overflow-wrap: anywhere }
 @media screen and (width < 40rem) {

@@ -70,7 +70,7 @@ pub view Shell(children: view()) in Layout {
     <main class="flow">children()</main>
   </div>
   <dialog.ConfirmDialog/>
-  <toasts.ToastList/>
+  <toasts.ToastList class.over-heading={router.segments() is ["stores", _, "rounds", _]}/>
 }
 
 fn current(section: Str) -> Literal? {
