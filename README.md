@@ -9,24 +9,29 @@ Open http://127.0.0.1:8081 and sign in as that admin. Add stores and products, a
 ## What's proved
 `stet prove` shows these, taking Stet's store, accounts and page runtime on trust.
 
+A store's *staff* are the people who are placed in it, whatever their role. A store has a *step left* for a product until its label and register both have the latest price. A closed store, a discontinued product and one that's marked "Not stocked here" have a step left only while they're overcharging.
+
 ### On the server
+These are about what the server saves and sends. That the page draws it rightly is only tested.
+
 - **The safe order.** The next step is the label if the new price is above both of a store's prices, and the register if it's below both. From any pair of prices, that step never starts an overcharge or makes one bigger, and two steps reach the new price.
-- **The latest price.** A new server leads every store to each product's latest announced price, and no change can break that. A single announcement that's accepted makes its price the latest.
-- **The checklist.** It has every product that a store has a step left for, and no others but those that were called off. A product that the store has marked as not stocked is there only while it's overcharging, and otherwise counts as having no step left, here and on the overview. Each line has the store's last confirmed prices, and the product's latest price with the number that confirms it. Overcharges come first, then late changes, then the rest. It says whether the store is closed.
-- **The overview.** It's the first screen of the pricing team and admins, and of nobody else. What the server sends has every store, with flagged stores first and late ones next. A store is flagged exactly when some product's last confirmed register price exceeds its last confirmed label. Otherwise it's late exactly when a step is left after the deadline that's saved for it, and a closed store never is. That the right deadline is saved is only tested.
-- **No hidden overcharge.** The overview, a store's checklist, its list of prices and a product's list of stores all keep an overcharge when the store is closed, or the product is discontinued or marked as not stocked.
-- **Marks.** Only a store's own staff put its marks on or take them off, and they're never refused for a product that exists. A mark is saved in its maker's name, and a second one changes nothing. Putting one on or taking it off changes nothing else that's saved, so no price, deadline or confirmation, and no other store's status or steps. The store's list of prices and the product's list of stores still have a marked product, with the status "not stocked" unless it's overcharging. That new rounds leave it out, the product's progress, and the name and time on its screen are only tested.
-- **Confirmations.** One records the price of the announcement that it names, whatever has been announced since. A store's own staff are never refused an announced price. Once a store has a product, its label and register prices change only by a confirmation.
-- **Starting a round.** Only a store's own staff can, and it changes no price, status or deadline. Each row that it takes is that product's next step, at its latest price. Which products it takes is only tested, and so is whether a register goes in the round that lowers or the one that raises.
-- **Finishing a round.** Only a store's own staff can. If it goes through, each ticked row that wasn't yet recorded gets one confirmation, at the price that the server sends for its sheet, and no other product is touched. It never starts an overcharge or makes one bigger unless the request agrees to that product and at least that amount. A warning saves nothing, lists just the ticked rows that would do so with their true amounts, and comes only if one of them wasn't agreed to. That the page sends just what was ticked, and agrees only to a warning that it showed and the worker said yes to, is only tested. So is that a newer price, a closed store or a discontinued product doesn't get it refused.
+- **The latest price.** Every store is always led to each product's latest announced price. A price that's announced from a product's screen becomes the latest. For a pasted list, that's only tested.
+- **The checklist.** It has every product with a step left, and no others except changes that were called off. Each line has the store's last confirmed prices and the product's latest price. Overcharges come first, then late changes, then the rest. It says whether the store is closed.
+- **The overview.** It's the first screen of the pricing team and admins, and of nobody else. It has every store, with flagged stores first and late ones next. A store is flagged exactly when some product's last confirmed register price exceeds its last confirmed label. Otherwise it's late exactly when a step is left after its saved deadline. That the right deadline is saved is only tested.
+- **No hidden overcharge.** The overview, a store's checklist, its list of prices and a product's list of stores all keep an overcharge when the store is closed, or the product is discontinued or marked.
+- **Marks.** A store's own staff can always put its marks on or take them off, and nobody else can. A mark is saved in its maker's name, and a second one changes nothing. Putting one on or taking it off changes no price, deadline or confirmation, and nothing for another store. It takes nothing off the store's list of prices or the product's list of stores, where its status is "not stocked" unless it's overcharging. That new rounds and the product's progress leave it out is only tested, as are the name and time on its screen.
+- **Confirmations.** A confirmation records the announced price that the worker's screen asks for, whatever has been announced since. A store's own staff are never refused an announced price. Once a store has a product, its label and register prices change only by a confirmation.
+- **Starting a round.** Only a store's own staff can, and it changes no price, status or deadline. Each row is that product's next step, at its latest price. Which products it takes is only tested, and so is whether a register goes in the round that lowers or the one that raises.
+- **Finishing a round.** Only a store's own staff can. If it goes through, each ticked row that wasn't yet recorded gets one confirmation, at the price on its sheet, and no other product is touched. That the sheet has all its rows, each with the right name and code, is only tested. So is that a round still goes through after a newer price, or for a closed store or a discontinued product.
+- **A round's warning.** A round never records a new or bigger overcharge without a yes to that product and at least that amount. It warns only when such a yes is missing. It then saves nothing, and lists just the ticked rows that would start or worsen an overcharge, with their true amounts. That the page sends just the worker's own ticks and yes is only tested.
 - **Who may do what.** Nobody confirms for a store that they aren't placed in, or in another's name. Only the pricing team and admins change stores and products or announce prices, and only an admin can choose their own store. No announcement or confirmation is ever edited or removed.
-- **Which invitations lapse.** The invitations that count as lapsed for someone with a given role are exactly the unaccepted ones that they last sent, or raised the role of, and that their role couldn't send. Only the routes under People disable someone or change an account's role. That those routes withdraw the lapsed ones, and treat a disabled person as able to send none, is only tested.
-- **Who may see what.** A query can look inside a store's prices, confirmations, rounds and marks only for that store's staff, the pricing team and admins. That doesn't cover whether a product is marked, which any query could find out, so that none tells another store is only tested. Store staff who ask for another store's checklist, prices, history, product or rounds are refused, in the same words whatever is saved.
+- **Which invitations lapse.** An unaccepted invitation is saved under the last person to send it, and the last admin to raise its role since. An admin who raised it earlier no longer counts. It's proved that the app picks out just those under a person's name that their role couldn't send, and that only the People screen's requests disable someone or change a role. Saving the right names, and withdrawing the invitations when someone is disabled or lowered, are only tested.
+- **Who may see what.** Only a store's own staff, the pricing team and admins can read the prices that it has confirmed, or who confirmed, marked or started what. Store staff who ask for another store's checklist, prices, history, product or rounds are refused, in the same words whatever is saved. That their own screens give no hint of another store's work, such as which products it has left to do, has marked or has in a round, is only tested.
 
 ### On the page
-- **The warning.** A step's button never records an overcharge that's new or bigger, going by the prices on the screen, unless the worker has said yes to a dialog. It sends the number of the latest price that its line has.
+- **A step's warning.** A step's button records its line's latest price. It never records a new or bigger overcharge unless the worker has said yes to a dialog. That goes by the prices on their screen, which may be behind. A correction, or an answer about an earlier price, is recorded with no warning.
 - **Marking.** The page marks a product only after a yes to a dialog.
-- **The price shown.** A price that a checklist has shown as a step is remembered through each refresh, whether or not its product is still listed, until the server says that both label and register have it. Until then, a newer price doesn't take its place. The lines that the server sends for products that have left the list are true too. This is about the functions that decide, for a list with no product twice. That the screen calls them, draws the question, holds back the all-clear and forgets a price when the worker goes on is only tested.
+- **The price shown.** An open checklist remembers a price that it has shown as a step, even if the product leaves the list, until both label and register have it. A newer price doesn't take its place. Only the logic that decides this is proved, for a list with no product twice. That the screen uses it, asks the question, holds back the all-clear and forgets the price when the worker goes on is only tested.
 
 ## What's checked on every save
 - Only an admin gives roles, or places someone who isn't store staff. That's proved for the routes that do so today, and a later one would only be checked.
@@ -43,7 +48,7 @@ Open http://127.0.0.1:8081 and sign in as that admin. Add stores and products, a
 - Reading a pasted list, and that its prices are the ones that get announced. So are invitations, passwords and disabling someone.
 - That a store's own screens tell nothing about another store, and that someone with no store can't tell what was announced.
 
-Generated histories are played on the server and compared with a plain model after each turn. They have up to three stores and three products, with pasted lists, rounds, marks, closed stores, discontinued products, moved workers and restarts. Others keep a checklist open, and check its lines, its buttons, its questions, its rounds and its all-clear, with products sometimes marked and the screen sometimes offline. Others send invitations while their senders are disabled and lowered, and try every link. Generated price lists check that each line and each price is read as written, or refused, that no row has two prices, and that no new code differs from another only in leading zeros. Other tests cover races, lost replies and crashes, and search for a request that breaks a rule. That search never gets to set a password, which takes a mailed code. test/large_group.py runs 50 stores and 3,000 products through the built server, with rounds of 1,000, and marks every product in one store. Four tests need Chromium, to measure a round on a phone and on paper. By hand, 1,000 rows printed on 25 Letter pages. By hand, 100 stores and 30,000 products took under 500 MB, and the overview took 0.8 s with a million changes unfinished. A list of 1,000 rows was saved for 400 stores, and refused as too large for 500. All the history is held in memory.
+Generated histories are played on the server and compared with a plain model after each turn. They have up to three stores and three products, with pasted lists, rounds, marks, closed stores, discontinued products, moved workers and restarts. Others keep a checklist open, and check its lines, its buttons, its questions, its rounds and its all-clear, with products sometimes marked and the screen sometimes offline. Others send invitations while their senders are disabled and lowered, and try every link. Generated price lists check that each line and each price is read as written, or refused, that no row has two prices, and that no new code differs from another only in leading zeros. Other tests cover races, lost replies and crashes, and search for a request that breaks a rule. That search never gets to set a password, which takes a mailed code. test/large_group.py runs 50 stores and 3,000 products through the built server, with rounds of 1,000, and marks every product in one store. Four tests need Chromium, to measure a round on a phone and on paper. By hand, 1,000 rows printed on 25 Letter pages. By hand, 100 stores and 30,000 products took under 500 MB, and the overview took 0.8 s with a million changes unfinished. The first start after an upgrade peaked at 1.3 GB for that group. A list of 1,000 rows was saved for 400 stores, and refused as too large for 500. All the history is held in memory.
 
 ## Limits
 The app knows only what staff confirm. It isn't connected to the registers.
