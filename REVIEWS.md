@@ -30,3 +30,34 @@ I saw each of these. README.md or NOTES.md allows them, but each could hurt some
 - **Scenes:** a newer price, a mark or a deadline arriving while a dialog is open. A checklist that's hidden, or offline through a restart. Finishing a round offline. Marks meeting questions, rounds, closed stores and called-off changes. A label round for "No aisle". Forms left and reopened.
 - **Chromium:** double taps on steps, answers and marks, which count once. Codes with quotes, commas and spaces in a CSV. Printing in dark mode. Checklists of up to 10,000 lines, where a confirmation took 1.3 s. With 100 stores and 13 open tabs, a new overcharge reached the overview in 1 s.
 - **Not tried:** a real phone, Safari, a browser in another language, a real mail relay, and filling the server's memory.
+
+## 2027-01-09, second review, at e12d25b
+Two more small bugs, both where two people act at once. The code hasn't changed since the review above, so its bugs stand too. I found no wrong flag, no wrong next step, and no way into another store.
+
+### Bugs
+1. **A pasted list overwrites a colleague's price that the announcer was never shown.**
+   - Input: codes 1001 to 1030 are all $3.00. An admin pastes all 30 at 3.50 and presses Review, which shows rows 1 to 25. Pat announces $2.75 for 1030. The admin presses Announce, looks over the screen, and presses it again.
+   - Right answer: the first press shows Pat's price. NOTES.md says "If someone else announces a price while a form or a review is open, the announcer is stopped once and shown it." The form for one product does, with "Someone has just announced $2.00 for Milk."
+   - What it did: it added "Some of these products have just changed. Check, and try again." Every other word on the screen, counts included, stayed the same, and none named the product or $2.75. The second press replaced Pat's price with $3.50. The same happened with 200 rows. A list of 1,000 has 40 pages to compare from memory.
+2. **A tap confirms the wrong product if a colleague has just finished a line above it.**
+   - Input: six products in one aisle go up by $0.50, starting with Apples, Bagels (to $3.50) and Cheddar (to $4.50). Apples has only its register left. Ann's checklist is open in Chromium, as a 390 by 844 touch screen, scrolled to show Apples and Bagels. Bo confirms Apples' register. A tenth of a second after that line goes, Ann's finger lands 3 pixels above where Bagels' label button was. If Bo does nothing, that same tap records Bagels' label.
+   - Right answer: Bagels' label is recorded, or nothing is. SPEC.md has a confirmation record the price that the worker was shown. A tap on the button's middle does get "That changed just as you pressed it, so nothing was done."
+   - What it did: it saved Cheddar's label at $4.50 in Ann's name, with the usual "Cheddar: label recorded at $4.50". Cheddar then counted toward "Raise registers", which would start an overcharge that nothing flags. A tap on the middle did the same when it came 0.8 s after the line went.
+
+### For the owner to decide
+I saw each of these. Nothing in the notes rules them out, but each could hurt someone.
+- **The pricing team can undo an admin's "Disable".** An admin disabled Ann, and Pat, on the pricing team, enabled her again, still placed in Harbor. Neither NOTES.md nor README.md says who may.
+- **A search hides a new overcharge.** With "milk" left in the checklist's box, Butter began overcharging, and nothing on that screen said so. The search is still there when the page is loaded again.
+- **A second newer price drops the first from the question.** Butter was shown at $4.50, and then with "Go on to $4.25". When $4.00 came, the question offered only $4.50 and $4.00. A worker who put up $4.25 without pressing "Go on" isn't asked about it.
+- **A pasted list is lost once it's in review.** Reloading, or leaving and coming back, gives an empty box with no word about the rows. Before Review, a reload keeps them. Any corrections that were typed there go too.
+- **An invitation that can't work still shows as "Invited".** That's so when the relay refuses the address, and when the person was disabled and enabled again. In the second case the link is dead, and "Forgot your password?" mails nothing.
+- **More pasted rows are misread with no problem shown,** like those in the review above. With tabs, `101`, `2.10`, `$3.50 ea` is a change to $2.10, and so is one that ends in `3.499`. The codes `'101`, `101.0`, and `101` followed by an invisible U+200E each add a second Milk. With commas, `505,4.00,Pizza, pepperoni,Frozen` adds Pizza in the aisle "pepperoni", and the review doesn't show aisles.
+
+### What I tried
+All of it was on the built server, by its calls or in Chromium.
+- **Languages and clocks:** announcing in nine locales, with their own digits and time zones, and deadlines in the hours when the clocks change. Every price was read rightly or refused.
+- **Accounts and mail:** a relay on the same machine that refuses an address, or is down through a `kill -9`. The waiting invitation arrived afterward, and withdrawn ones didn't. Two admins lowering each other at once, 200 times, always left one. Restarts with ADMIN_EMAIL naming a disabled admin, a worker and a new address.
+- **Open screens:** a session that ends during a question or a half-ticked round, with the same worker signing in again, or a colleague during a question. A newer price before the page's script has loaded. Taps through 36 s offline. 900 products marked, and 4,000 closed or finished, under an open checklist. Two people editing one product.
+- **Size:** a worker who filled a 256 MB server with rounds, in about 30 s, was then refused, while another store could still confirm, and the server restarted. With 100 stores, 10,000 products and 300 scripted checklists of 3,000 lines following changes, a confirmation and its refresh took under 0.1 s. A history of 8,006 confirmations paged with none missed or repeated.
+- **Layout:** 11 screens from 320 to 1,024 pixels wide, and a printed sheet, with the longest names, codes and prices. At 320, a four-figure price is cut off in a round's "The latest is". A CSV from a store with `/` and quotes in its name.
+- **Not tried:** a real phone, Safari, a relay with TLS, and backups. This machine lacks the tools for `stet deploy docker` and for `--verify`. The rest of `stet release` passed.
