@@ -1,10 +1,7 @@
 # Notes
 
 ## Open questions
-Each has the answer that the app goes by today.
-
-- **What if a product that's marked "Not stocked here" has its register above its label?** It's treated as any other overcharge until that ends: the store is flagged, and the product is on its checklist, in its rounds and in the product's progress. The ticket has a marked product leave all of those, but a store must be flagged exactly when it's overcharging, and its staff need a way to put that right. The alternative is to refuse the mark until then, though a round or a correction could still start an overcharge afterward.
-- **Does an open checklist still ask about an earlier price once the product is marked?** Yes, since a worker must be able to record the price that they were shown. That question doesn't hold back the all-clear, as the ticket asks. It does hold back starting a round, which would leave the screen and lose it.
+There are none.
 
 ## Rules that must always hold
 
@@ -67,6 +64,8 @@ Each has the answer that the app goes by today.
 - A finished round's other rows can still be recorded, by the same rules, even if they've joined another round. A ticked row that's already recorded is passed over. The round stays finished in the name of whoever was first.
 - A store's staff mark a product "Not stocked here" from its checklist line or its screen in that store, after being asked. That screen then says who marked it and when. Marking it again changes nothing, and the mark lasts through newer prices and confirmations. A new store has no marks.
 - Unless it's overcharging, a marked product is off that store's checklist, even as a called-off change. New rounds don't take it, it doesn't count on the overview, and the product's progress leaves that store out of both its numbers. A round that already has it keeps its row.
+- A marked product whose register is above its label is treated as any other overcharge until that ends. The store is flagged, and the product is on its checklist, in its rounds and in the product's progress.
+- An open checklist still asks about an earlier price once the product is marked. That question doesn't hold back the all-clear, but it does hold back starting a round.
 - The store's list of prices and the product's list of stores show a marked product as "Not stocked", which sorts after every other status. The preview of a new price counts such stores apart. A marked product that's overcharging is shown as both. The lists still leave out a closed store and a discontinued product.
 - Any of the store's staff can take a mark off, from the product's screen, without being asked. The store goes on from its last confirmed prices to the latest, with the deadline that it would have had without the mark, so it may be late at once. No record is kept of a mark that's been taken off.
 - A closed store's checklist and prices say that it's closed, and list only overcharges. It's never late, and a discontinued product can't be given a new price. Neither can be deleted. A store that reopens is led to the latest prices. A price that's announced while it's closed gives it the new deadline, even if it had missed the one before.
@@ -79,4 +78,4 @@ Each has the answer that the app goes by today.
 - Each person is placed in at most one store.
 - The pricing team is trusted to invite store staff without approval, and confirmations have no limit.
 - Disabling someone withdraws every unaccepted invitation that they were the last to send. Lowering their role withdraws those that the new role couldn't send, going by the role that each invited person has now. Restoring the sender brings none back. People who have accepted stay, and so do invitations from before senders were saved, until they're sent again.
-- Once an admin has raised the role of someone who hasn't accepted yet, that invitation is both its sender's and that admin's. It's withdrawn if either is disabled, or lowered to a role that couldn't send it.
+- Once an admin has raised the role of someone who hasn't accepted yet, that invitation is both its sender's and that admin's. It's withdrawn if either is disabled, or lowered to a role that couldn't send it. If the role is raised again, only the sender and the last admin to raise it count.

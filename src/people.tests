@@ -201,6 +201,23 @@ test "an invitation whose role was raised ends with its sender, or with whoever 
   })
 }
 
+test "of two admins who raised an invitation's role, only the last counts" with scenarios {
+  play(() => {
+    (admin, (pat, _)) = (signed_in("admin"), invited("pat", :pricing))
+    ((al, al_id), (sam, sam_id)) = (invited("al", :admin), invited("sam", :admin))
+    code = send_invitation(pat, "y", :worker)
+    al.send(Server.people.set_role(id_of(admin, "y"), :pricing))
+    sam.send(Server.people.set_role(id_of(admin, "y"), :admin))
+    if each(true, false) {
+      sam.send(Server.people.set_disabled(al_id, true))
+      expect is_accepted(code)
+    } else {
+      al.send(Server.people.set_disabled(sam_id, true))
+      expect not is_accepted(code)
+    }
+  })
+}
+
 test "an invitation whose sender isn't known never lapses" {
   var db = State {}, tx = saved_state.fake_tx("admin", Moment.epoch(), Role.admin.rank)
   _ = members.add_account(edit tx, "ann@example.com", members.no_password(), database)
