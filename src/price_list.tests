@@ -181,6 +181,53 @@ test "other zeros count, and a code that the form has added works in a list" {
   })
 }
 
+// The group, with rice at $2.00.
+fn group_with_rice() -> Group {
+  group = small_group()
+  _ = group.admin.send(Server.products.add(Details { name: "Rice", code: "412345678905" }, 2.00))
+  group
+}
+
+// The problems that the review shows for a row, once it has checked that the row saves nothing.
+fn problems_with(row: Str) -> List<Text> {
+  group = group_with_rice()
+  tab = pasted(group, row)
+  expect tab.is_disabled("Announce")
+  expect send_list(group, row) fails e and e.message.starts_with("Row 1:")
+  expect catalog(group) == ["202 Coffee 9.00", "101 Milk 3.00", "412345678905 Rice 2.00"]
+  tab.texts(css("tbody .danger"))
+}
+
+test "a code that a spreadsheet has changed doesn't add a second product" {
+  play(() => {
+    (row, stray): (Str, Str) = each(
+      ("4.12346E+11,2.50,Rice", "“.”"),
+      ("'101,3.50,Milk", "“'”"),
+      ("101.0,3.50,Milk", "“.”"),
+      ("101\u{200E},3.50,Milk", "the character U+200E"),
+    )
+    expect problems_with(row.replace(",", each(",", "\t"))) == [
+      "No product has this code, and a new one can have only unaccented letters, digits and hyphens. This has {stray}.",
+    ]
+  })
+}
+
+test "a price with a letter in it is a problem" {
+  play(() => {
+    price: Text = each("1e2", "35e-1")
+    expect problems_with("101{each(",", "\t")}{price}")
+      == ["“{price}” has a letter in it. Write the price in digits, as in 4.00."]
+  })
+}
+
+test "a name that a comma has split doesn't add a product in the wrong aisle" {
+  play(() => {
+    expect problems_with("505,4.00,Pizza, pepperoni,Frozen") == [
+      "This new product has “Frozen” after its aisle, “pepperoni”. Remove it, or if a name has a comma, put the name in quotes.",
+    ]
+  })
+}
+
 test "quotes that would make one row swallow the next are refused" {
   play(() => {
     text = each(
