@@ -458,3 +458,69 @@ test "a list that's accepted has a row for each line that has a price" (
   is_well_quoted = lines.all(it => it.0 is :plain | :inches | :quoted and it.1 is :plain | :quoted)
   expect rows is not none or not is_well_quoted
 }
+
+// What codes and prices are made of, and what a spreadsheet or a slip can put in them.
+table Piece  | text: Str  | suits_a_code: Bool | is_letter: Bool {
+  one        | "1"        | true               | false
+  five       | "5"        | true               | false
+  point      | "."        | false              | false
+  hyphen     | "-"        | true               | false
+  plus       | "+"        | false              | false
+  small_e    | "e"        | true               | true
+  capital_e  | "E"        | true               | true
+  accented   | "é"        | false              | true
+  apostrophe | "'"        | false              | false
+  underscore | "_"        | false              | false
+  wide_digit | "５"       | false              | false
+  invisible  | "\u{200E}" | false              | false
+}
+
+fn every_three_pieces() -> List<[Piece; 3]> {
+  Piece.all.flat_map(a => Piece.all.flat_map(b => Piece.all.map(c => [a, b, c])))
+}
+
+test "a list adds a code just when it's plain, and changes a known one whatever it is" {
+  between: Str = each(",", "\t")
+  for pieces in every_three_pieces() {
+    code = pieces.map(it => it.text).join("")
+    row = [code, "2.50", "Tea"].join(between)
+    effect = plan(State {}, row)[0].effect
+    if pieces.all(it => it.suits_a_code) {
+      expect effect is :new_product(details, _) and details.code == code
+    } else {
+      expect effect is :problem(_)
+    }
+
+    expect plan(selling([(code, "Tea")]), row)[0].effect is :change(..)
+  }
+}
+
+test "a price is never read from a cell that has a letter" {
+  (between, start): (Str, Str) = (each(",", "\t"), each("", "$", "3", "3.5"))
+  for db in [selling([]), selling([("303", "Tea")])] {
+    for pieces in every_three_pieces().filter(all => all.any(it => it.is_letter)) {
+      typed = start + pieces.map(it => it.text).join("")
+      expect plan(db, ["303", typed, "Tea"].join(between))[0].effect is :problem(_)
+    }
+  }
+}
+
+table Filling | text: Str {
+  empty       | ""
+  spaces      | "  "
+  word        | "Frozen"
+}
+
+test "a new product keeps all that its row says, or the row is a problem" (rest: [Filling; 4]) {
+  cells = rest[..each(0..=4)].map(it => Text(it.text))
+  row = (["303", "2.50", "Tea"].map(it => Text(it)) + cells).join(each(",", "\t"))
+  match plan(State {}, row)[0].effect {
+    :new_product(details, _) => {
+      expect details.name == "Tea" and details.aisle == cells.join("").trim()
+      expect details.aisle == (cells.first() else "").trim()
+    }
+    else => expect cells.find_last_where(it => not it.is_blank()) is some(at) and at > 0
+  }
+
+  expect plan(selling([("303", "Tea")]), row)[0].effect is :change(..)
+}
