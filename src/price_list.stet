@@ -174,6 +174,13 @@ fn may_have_split_price(cells: [Text], separator: csv.Separator, name: Str) -> B
 fn plan_row(db: State, number: Int, cells: [Text], known: (Text, Product)?) -> PlannedRow {
   (code, typed_price) = (cell(cells, 0), cell(cells, 1))
   name = known?.1.details.name else cell(cells, 2)
+
+  // A Decimal would read "1e2" as 100.
+  if typed_price.bytes.any(c => c is 'a'..='z' | 'A'..='Z') {
+    why = "“{typed_price}” has a letter in it. Write the price in digits, as in 4.00."
+    return PlannedRow { number, code, name, effect: :problem(why) }
+  }
+
   price = price_in(typed_price) else {
     why = "“{typed_price}” isn't a price from $0.01 to $9,999.99."
     return PlannedRow { number, code, name, effect: :problem(why) }
@@ -194,11 +201,40 @@ fn change_to(was: Announced, id: Str, details: Details, price: Price) -> Effect 
 
 fn addition(cells: [Text], price: Price) -> Effect {
   code = Code.of(cell(cells, 0)) else return :problem("A code has 1 to 30 characters.")
+
+  // A spreadsheet turns 412345678905 into 4.12346E+11, which mustn't be taken for a new product.
+  if stray_character(code) is some(stray) {
+    return :problem(
+      "No product has this code, and a new one can have only unaccented letters, digits and hyphens. This has {stray}."
+    )
+  }
+
   if cell(cells, 2).is_empty() {
     return :problem("No product has this code. To add one, give its name too.")
   }
 
   name = Name.of(cell(cells, 2)) else return :problem("A name has up to 100 characters.")
   aisle = Aisle.of(cell(cells, 3)) else return :problem("An aisle has up to 40 characters.")
+
+  // A comma in a name moves the rest of it into the aisle's cell, and the aisle into the next.
+  for column in 4..cells.size {
+    extra = cell(cells, column)
+    if extra.is_empty() { continue }
+    return :problem(
+      "This new product has “{extra}” after its aisle, “{aisle}”. Remove it, or if a name has a comma, put the name in quotes."
+    )
+  }
+
   :new_product(Details { name, code, aisle }, price)
+}
+
+// Names the first character that a new code can't have. One that isn't ASCII may be invisible.
+fn stray_character(code: Str) -> Text? {
+  for c in code.chars {
+    if c is 'a'..='z' | 'A'..='Z' | '0'..='9' | '-' { continue }
+    if c == ' ' { return "a space" }
+    return if c is '!'..='~' { "“{c}”" } else { "the character U+{Int(c).hex(4).upper_ascii()}" }
+  }
+
+  none
 }

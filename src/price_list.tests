@@ -27,7 +27,7 @@ test "a pasted list changes some prices, adds a product and leaves the rest" {
     expect tab.texts(css(".stats dd")) == ["1", "1", "1", "0"]
     expect table_rows(tab) == [
       "101 | Milk | $3.00 → $3.50 Up $0.50 (17%) | 5",
-      "303 | Pizza, 12\" | New, at $4.25 | 4",
+      "303 | Pizza, 12\" | New, at $4.25, in the aisle “Frozen” | 4",
       "202 | Coffee | Already at this price | 2",
     ]
 
@@ -80,7 +80,8 @@ test "a price that a comma has split is refused, whatever follows it" {
 
 test "a spreadsheet's whole dollars may come before a name that's a number" {
   play(() => {
-    expect table_rows(pasted(small_group(), "303\t4\t1664")) == ["303 | 1664 | New, at $4.00 | 1"]
+    expect table_rows(pasted(small_group(), "303\t4\t1664"))
+      == ["303 | 1664 | New, at $4.00, with no aisle | 1"]
   })
 }
 
@@ -89,8 +90,8 @@ test "a name may be a number, or begin with one" {
     text = "101, 3.50, 2% milk\n303, 2.50, 1664\n404, 4, 2% milk".replace(", ", each(", ", "\t"))
     expect table_rows(pasted(small_group(), text)) == [
       "101 | Milk | $3.00 → $3.50 Up $0.50 (17%) | 1",
-      "303 | 1664 | New, at $2.50 | 2",
-      "404 | 2% milk | New, at $4.00 | 3",
+      "303 | 1664 | New, at $2.50, with no aisle | 2",
+      "404 | 2% milk | New, at $4.00, with no aisle | 3",
     ]
   })
 }
@@ -165,7 +166,7 @@ test "a code can't differ from an earlier row's only in leading zeros" {
   play(() => {
     expect table_rows(pasted(small_group(), "077, 2.00, Tea\n77, 2.00, Jam")) == [
       "77 | Jam | This code differs from 077 only in leading zeros. | 2",
-      "077 | Tea | New, at $2.00 | 1",
+      "077 | Tea | New, at $2.00, with no aisle | 1",
     ]
   })
 }
@@ -228,6 +229,32 @@ test "a name that a comma has split doesn't add a product in the wrong aisle" {
   })
 }
 
+test "a quoted name, a plain new code, and any known code or cells after one still work" {
+  play(() => {
+    group = small_group()
+    _ = group.admin.send(Server.products.add(Details { name: "Jam", code: "7.5/é" }, 2.00))
+    tab = pasted(
+      group,
+      "505,4.00,\"Pizza, pepperoni\",Frozen,,\nAb-12,4.00,Tea\n101,3.50,Milk,Dairy,Acme\n7.5/é,2.25",
+    )
+    expect table_rows(tab).sorted() == [
+      "101 | Milk | $3.00 → $3.50 Up $0.50 (17%) | 3",
+      "505 | Pizza, pepperoni | New, at $4.00, in the aisle “Frozen” | 1",
+      "7.5/é | Jam | $2.00 → $2.25 Up $0.25 (13%) | 4",
+      "Ab-12 | Tea | New, at $4.00, with no aisle | 2",
+    ]
+
+    tab.click("Announce")
+    expect catalog(group) == [
+      "202 Coffee 9.00",
+      "7.5/é Jam 2.25",
+      "101 Milk 3.50",
+      "505 Pizza, pepperoni 4.00",
+      "Ab-12 Tea 4.00",
+    ]
+  })
+}
+
 test "quotes that would make one row swallow the next are refused" {
   play(() => {
     text = each(
@@ -241,8 +268,10 @@ test "quotes that would make one row swallow the next are refused" {
 
 test "a first row that has a price isn't taken for the heading" {
   play(() => {
-    expect table_rows(pasted(small_group(), "CODE, 2.50, Code red soda\n101, 3.00"))
-      == ["CODE | Code red soda | New, at $2.50 | 1", "101 | Milk | Already at this price | 2"]
+    expect table_rows(pasted(small_group(), "CODE, 2.50, Code red soda\n101, 3.00")) == [
+      "CODE | Code red soda | New, at $2.50, with no aisle | 1",
+      "101 | Milk | Already at this price | 2",
+    ]
   })
 }
 
@@ -280,7 +309,7 @@ test "a list's codes ignore case and extra spaces" {
     expect table_rows(pasted(group, "T  1, 2.50\nj1, 4.00, Jam\nJ1, 4.50, Jelly")) == [
       "J1 | Jelly | This code is in the list twice. | 3",
       "T 1 | Tea | $2.00 → $2.50 Up $0.50 (25%) | 1",
-      "j1 | Jam | New, at $4.00 | 2",
+      "j1 | Jam | New, at $4.00, with no aisle | 2",
     ]
   })
 }

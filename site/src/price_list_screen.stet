@@ -108,7 +108,11 @@ view EffectText(effect: Effect) {
       <strong>"{dollars(was.price)} → {dollars(price)}"</strong>
       " {change_text(was.price, price)}"
     </span>
-    :new_product(_, price) => <span>"New, at " <strong>{dollars(price)}</strong></span>
+    :new_product(details, price) => <span>
+      "New, at "
+      <strong>{dollars(price)}</strong>
+      if details.aisle.is_blank() { ", with no aisle" } else { ", in the aisle “{details.aisle}”" }
+    </span>
     :unchanged => <span class="muted">"Already at this price"</span>
   }
 }
