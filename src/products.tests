@@ -89,3 +89,26 @@ test "a discontinued product leaves the lists, except where it's overcharging" {
     expect at_mill_road.is_visible("No longer sold here")
   })
 }
+
+test "neither form for one product reads a price that has a letter in it" {
+  play(() => {
+    group = small_group()
+    typed: Text = each("1e2", "35E-1")
+    tab = group.admin.open_tab("/products/{group.milk}")
+    tab.click("Announce a new price")
+    tab.type("New price", typed)
+    tab.click("Announce")
+
+    other = group.admin.open_tab("/products")
+    other.click("Add a product")
+    other.type("Name", "Tea")
+    other.type("Code", "303")
+    other.type("Today's price", typed)
+    other.click("Add")
+    expect group.admin.send(Server.products.list()).map(it => it.price) == [9.00, 3.00]
+
+    other.type("Today's price", "3.50")
+    other.click("Add")
+    expect group.admin.send(Server.products.list()).map(it => it.price) == [9.00, 3.00, 3.50]
+  })
+}
