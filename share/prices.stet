@@ -7,6 +7,9 @@ pub fn dollars(amount: Dollars) -> Text { "${amount}" }
 
 pub fn read_price(typed: Str) -> Price? { Price.of(try Dollars.read(typed.trim())) }
 
+// Both `read_price` and a form would take "1e2" for $100.00, so a typed price is tested by this.
+pub fn has_letter(typed: Str) -> Bool { typed.bytes.any(c => c is 'a'..='z' | 'A'..='Z') }
+
 // The two places where a store keeps a price.
 pub type Place = label | register
 

@@ -4,7 +4,7 @@ import calls { Seen }
 import csv
 import fields
 import server/backend { Staff, Tx, User }
-import ../share/prices { Price, read_price }
+import ../share/prices { Price, has_letter, read_price }
 import ./announcing
 import ./lines { Announced }
 import ./products
@@ -174,9 +174,7 @@ fn may_have_split_price(cells: [Text], separator: csv.Separator, name: Str) -> B
 fn plan_row(db: State, number: Int, cells: [Text], known: (Text, Product)?) -> PlannedRow {
   (code, typed_price) = (cell(cells, 0), cell(cells, 1))
   name = known?.1.details.name else cell(cells, 2)
-
-  // A Decimal would read "1e2" as 100.
-  if typed_price.bytes.any(c => c is 'a'..='z' | 'A'..='Z') {
+  if has_letter(typed_price) {
     why = "“{typed_price}” has a letter in it. Write the price in digits, as in 4.00."
     return PlannedRow { number, code, name, effect: :problem(why) }
   }

@@ -106,6 +106,9 @@ test "neither form for one product reads a price that has a letter in it" {
     other.type("Today's price", typed)
     other.click("Add")
     expect group.admin.send(Server.products.list()).map(it => it.price) == [9.00, 3.00]
+    for form in [copy tab, copy other] {
+      expect form.texts(css(".field-error")) == ["Write the price in digits, with no letters."]
+    }
 
     other.type("Today's price", "3.50")
     other.click("Add")

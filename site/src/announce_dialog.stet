@@ -6,7 +6,7 @@ import widgets/toasts
 import ../../share/prices { Price, dollars }
 import ../../src/announcing
 import ../../src/rollout { AtStore, Rollout }
-import ./layout { Field, FormButtons }
+import ./layout { Field, FormButtons, PriceField }
 import ./price_views { change_text, order_text, status_title }
 
 pub view AnnounceDialog(id: Text, product: Rollout, on.close) {
@@ -25,15 +25,7 @@ pub view AnnounceDialog(id: Text, product: Rollout, on.close) {
         <h2>{product.details.name}</h2>
         <p>"The latest price is {dollars(product.latest.price)}."</p>
       </hgroup>
-      <Field
-        label="New price"
-        name="price"
-        inputmode="decimal"
-        required
-        autofocus
-        autocomplete="off"
-        value={edit @new_price}
-      />
+      <PriceField label="New price" autofocus value={edit @new_price}/>
       if @new_price is some(price) and price != product.latest.price {
         <Preview was={product.latest.price} price={price} stores={product.stores}/>
       }

@@ -81,6 +81,25 @@ fn current(section: Str) -> Literal? {
 // the div.
 pub view Field(label: Str, ...input) {<div><label>{label} <input .../></label></div>}
 
+pub view PriceField(label: Str, ...input) {
+  var has_letter = false
+
+  <div>
+    <label>
+      {label}
+      <input
+        name="price"
+        inputmode="decimal"
+        required
+        autocomplete="off"
+        form-problem={if @has_letter { "Write the price in digits, with no letters." }}
+        on.input={@has_letter = prices.has_letter(value)}
+        ...
+      />
+    </label>
+  </div>
+}
+
 // The end of a form that's in a dialog.
 pub view FormButtons(accept: Str, on.cancel) {
   <footer>

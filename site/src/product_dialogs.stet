@@ -4,7 +4,7 @@ import widgets/dialog
 import widgets/toasts
 import ../../src/products
 import ../../src/state { Details }
-import ./layout { Field, FormButtons }
+import ./layout { Field, FormButtons, PriceField }
 
 pub view NewProductDialog(on.close) {
   <dialog.Dialog aria-label="New product" on.close={on.close()}>
@@ -19,7 +19,7 @@ pub view NewProductDialog(on.close) {
       <Field label="Name" name="name" required autofocus autocomplete="off"/>
       <Field label="Code" name="code" required autocomplete="off"/>
       <Field label="Aisle (optional)" name="aisle"/>
-      <Field label="Today's price" name="price" inputmode="decimal" required autocomplete="off"/>
+      <PriceField label="Today's price"/>
       <p class="muted">
         "Every store is taken to have this price on its label and in its register."
       </p>
