@@ -74,6 +74,7 @@ There are none.
 - A pasted row is a problem if its third cell is a price too, with or without "$", and even as "1,299.00" or "3,50". The message quotes both. That cell is a name if it's the known product's, or if the code is new and it has only digits, like a beer called 1664.
 - A pasted row with an unknown code is a problem if that differs only in leading zeros from any product's, discontinued or not, or from an earlier row's. The message gives the other code. An exact code works, and the form for one product can add such a code.
 - A pasted row is a problem if its price has a letter in it, as "1e2" has. One with a new code is also a problem if that has anything but unaccented letters, digits and hyphens, or if there's anything in its fifth cell or a later one. A known code works whatever it has, and the form for one product can add any. The review shows each new product's aisle.
+- A pasted list keeps its deadline and its note until it's announced, however often it's edited or stopped. The next list starts with the usual deadline and no note.
 - Each line of a pasted list is one row, so a cell can't have a line break. A first line is a heading if it starts with "Code" and has no digit where the price would be.
 - In a pasted list, whole dollars are refused where a comma may have split the price. With commas, that's before a number or a digit with no space, as in "101, 3,50 each". With tabs, it's before a number that isn't the product's name.
 - Each person is placed in at most one store.

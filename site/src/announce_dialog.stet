@@ -12,6 +12,7 @@ import ./price_views { change_text, order_text, status_title }
 pub view AnnounceDialog(id: Text, product: Rollout, on.close) {
   live decision = calls.deciding_on(product.latest)
   var new_price: Price? = none
+  var terms = usual_terms()
 
   <dialog.Dialog aria-label="Announcement" on.close={on.close()}>
     <form
@@ -29,22 +30,31 @@ pub view AnnounceDialog(id: Text, product: Rollout, on.close) {
       if @new_price is some(price) and price != product.latest.price {
         <Preview was={product.latest.price} price={price} stores={product.stores}/>
       }
-      <TermsFields/>
+      <TermsFields terms={edit @terms}/>
       <FormButtons accept="Announce" on.cancel={on.close()}/>
     </form>
   </dialog.Dialog>
 }
 
-// The deadline and the note, which every announcement has.
-pub view TermsFields() {
-  var suggested = five_tomorrow()
+// The deadline and the note, which every announcement has, as they're typed.
+pub data Terms { due: Text, note: Text }
 
-  <div>
-    <label>
-      "Stores finish by" <input name="due" type="datetime-local" required value={@suggested}/>
-    </label>
-  </div>
-  <Field label="Note for the stores (optional)" name="note" autocomplete="off"/>
+pub fn usual_terms() -> Terms { Terms { due: five_tomorrow(), note: "" } }
+
+pub view TermsFields(edit terms: Terms) {
+  <Field
+    label="Stores finish by"
+    name="due"
+    type="datetime-local"
+    required
+    value={edit @terms.due}
+  />
+  <Field
+    label="Note for the stores (optional)"
+    name="note"
+    autocomplete="off"
+    value={edit @terms.note}
+  />
 }
 
 fn five_tomorrow() -> Text {

@@ -5,7 +5,7 @@ import extra/data_table
 import widgets/toasts
 import ../../share/prices { dollars }
 import ../../src/price_list { Effect, PlannedRow }
-import ./announce_dialog { TermsFields }
+import ./announce_dialog { Terms, TermsFields, usual_terms }
 import ./layout { Shell }
 import ./price_views { change_text }
 
@@ -14,16 +14,22 @@ const example = "041303, 3.99\n725110, 9.49\n209941, 5.49, Sourdough loaf, Baker
 view PriceListScreen() at "/products/paste" in Shell {
   var text = ""
   var rows: List<PlannedRow>? = none
+  var terms: Terms? = none  // These last from the first review until the list is announced.
+
+  fn review() {
+    @rows = await Server.price_list.review(@text)
+    if @terms is none { @terms = usual_terms() }
+  }
 
   <title>"Paste a price list"</title>
   <hgroup>
     <h1>"Paste a price list"</h1>
     <p>"Each row has a code and a price. For a product that's new, add its name and its aisle."</p>
   </hgroup>
-  if @rows is some(planned) {
-    <Review text={@text} rows={planned} on.back={@rows = none} on.refresh={@rows = value}/>
+  if @rows is some(planned) and @terms is some(terms) {
+    <Review text={@text} rows={planned} terms={edit terms} on.back={@rows = none} on.refresh={@rows = value}/>
   } else {
-    <form on.submit={@rows = await Server.price_list.review(@text)}>
+    <form on.submit={await review()}>
       <label>
         "Rows from a spreadsheet"
         <textarea
@@ -40,7 +46,7 @@ view PriceListScreen() at "/products/paste" in Shell {
   }
 }
 
-view Review(text: Text, rows: List<PlannedRow>, on.back, on.refresh: List<PlannedRow>) {
+view Review(text: Text, rows: List<PlannedRow>, edit terms: Terms, on.back, on.refresh: List<PlannedRow>) {
   live problems = rows.count(row => row.effect is :problem(_))
   live changes = rows.count(row => row.effect is :change(..))
   live additions = rows.count(row => row.effect is :new_product(..))
@@ -67,7 +73,7 @@ view Review(text: Text, rows: List<PlannedRow>, on.back, on.refresh: List<Planne
     if @problems > 0 {
       <p class="alert danger">"Nothing is announced until every row is right."</p>
     } else {
-      <TermsFields/>
+      <TermsFields terms={edit @terms}/>
     }
     <footer>
       <button class="primary" disabled={@problems > 0 or @changes + @additions == 0}>
