@@ -3,9 +3,11 @@ import test_tabs { BrowserTab, css }
 import server/scenarios
 import ../share/prices { Dollars }
 import ./checklist
-import ./group { small_group, worker_at }
+import ./group { Group, small_group, worker_at }
 import ./main { play }
 import ./people { invited }
+import ./products
+import ./state { Details }
 
 with scenarios, test_tabs
 
@@ -95,5 +97,52 @@ test "a list goes out with the last deadline and note that were set" (passes: [P
     tab.click("Announce")
     line = copy group.admin.send(Server.checklist.of_store(group.harbor)).lines[0]
     expect "{line.due}".starts_with(due) and line.note == note and line.latest.price < 4.00
+  })
+}
+
+// ## A colleague's price
+
+fn changed_prices(tab: BrowserTab) -> List<Text> { tab.texts(css(".changed :is(h2, li)")) }
+
+fn latest_prices(group: Group) -> List<Text> {
+  group.admin.send(Server.products.list()).map(it => "{it.price}")
+}
+
+// Adds codes 1001 to 1030 at $3.00, and returns their ids and a list that makes each $3.50.
+fn add_thirty(group: Group) -> (List<Text>, Text) {
+  codes = List.filled_by(30, i => 1001 + i)
+  ids = codes.map(code => {
+    group.admin.send(Server.products.add(Details { name: "Item {code}", code: "{code}" }, 3.00))
+  })
+
+  (ids, codes.map(code => "{code},3.50").join("\n"))
+}
+
+test "each stop names the price that a colleague announced, though its row is on another page" {
+  play(() => {
+    group = small_group()
+    (ids, text) = add_thirty(group)
+    pats = Group { ..group, admin: invited("pat", :pricing).0 }
+    tab = group.admin.open_tab("/products/paste")
+    review(tab, text)
+    expect tab.count(css("tbody tr")) == 25 and not tab.is_visible("Item 1030")
+
+    _ = pats.announce(ids[29], 2.75)
+    tab.click("Announce")
+    expect changed_prices(tab) == [
+      "1 product's price has changed during this review",
+      "Item 1030 (1030) is now $2.75. This list makes it $3.50.",
+    ]
+
+    _ = pats.announce(ids[28], 2.80)
+    tab.click("Announce")
+    expect changed_prices(tab) == [
+      "1 product's price has changed during this review",
+      "Item 1029 (1029) is now $2.80. This list makes it $3.50.",
+    ]
+    expect not latest_prices(group).has("3.50")
+
+    tab.click("Announce")
+    expect latest_prices(group).count(it => it == "3.50") == 30
   })
 }
