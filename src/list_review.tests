@@ -1,7 +1,7 @@
 // What a pasted list's review keeps and shows between the first Review and the last Announce.
 import test_tabs { BrowserTab, css }
 import server/scenarios
-import ../share/prices { Dollars }
+import ../share/prices { Dollars, Price }
 import ./checklist
 import ./group { Group, small_group, worker_at }
 import ./main { play }
@@ -144,5 +144,86 @@ test "each stop names the price that a colleague announced, though its row is on
 
     tab.click("Announce")
     expect latest_prices(group).count(it => it == "3.50") == 30
+  })
+}
+
+// The list changes Milk, leaves Coffee as it is and adds Tea.
+table Which | title: Str | code: Str | listed: Price {
+  milk      | "Milk"     | "101"     | 3.50
+  coffee    | "Coffee"   | "202"     | 9.00
+  tea       | "Tea"      | "303"     | 4.00
+}
+
+// A colleague may announce the list's own price, or go back to the one that the review showed.
+table Level | price: Price {
+  low       | 3.00
+  middle    | 3.50
+  high      | 9.00
+}
+
+// After the colleague's prices, the announcer presses Announce or goes back to the rows.
+type Move = press | edit_rows | edit_by_way_of_a_problem
+
+data Turn { prices: [(Which, Level)?; 3], move: Move }
+
+// Announces a price, or adds the product at it. Returns false if that's its price already.
+fn set_price(group: Group, which: Which, price: Price) -> Bool {
+  listed = group.admin.send(Server.products.list())
+  if listed.first_where(it => it.details.code == which.code) is some(product) {
+    if product.price == price { return false }
+    _ = group.announce(product.id, price)
+  } else {
+    details = Details { name: which.title, code: which.code }
+    _ = group.admin.send(Server.products.add(details, price))
+  }
+
+  true
+}
+
+// What the screen has to say before the list may replace these prices.
+fn notice_of(unseen: Map<Which, Price>) -> List<Text> {
+  if unseen.is_empty() { return [] }
+  count = if unseen.size == 1 {
+    "1 product's price has"
+  } else {
+    "{unseen.size} products' prices have"
+  }
+
+  var notice: List<Text> = ["{count} changed during this review"]
+  for which in Which.all {
+    price = unseen.get(which) else continue
+    outcome = if price == which.listed { "leaves it there" } else { "makes it ${which.listed}" }
+    notice.push("{which.title} ({which.code}) is now ${price}. This list {outcome}.")
+  }
+
+  notice
+}
+
+test "a list never replaces a price from during its review without showing it" (turns: [Turn; 3]) {
+  set_time_limit(2m)
+  play(() => {
+    group = small_group()
+    text = Which.all.map(it => "{it.code},{it.listed},{it.title}").join("\n") + "\n404,1.00,Yam"
+    tab = group.admin.open_tab("/products/paste")
+    review(tab, text)
+    for turn in turns {
+      var unseen = Map<Which, Price>()
+      for drawn in turn.prices {
+        (which, level) = drawn else continue
+        if set_price(group, which, level.price) { unseen[which] = level.price }
+      }
+
+      before = latest_prices(group)
+      match turn.move {
+        :press => if unseen.is_empty() { break } else { tab.click("Announce") }
+        :edit_rows => edit_to(tab, text)
+        :edit_by_way_of_a_problem => for rows in ["999,oops", text] { edit_to(tab, rows) }
+      }
+
+      expect latest_prices(group) == before and changed_prices(tab) == notice_of(unseen)
+    }
+
+    tab.click("Announce")
+    expect latest_prices(group) == ["9.00", "3.50", "4.00", "1.00"]
   })
 }
