@@ -94,6 +94,9 @@ fieldset[name=code] { display: contents }
 .timeline li:first-child::before { background: var(--primary) }
 .timeline small { color: var(--muted-foreground) }
 .price-list { min-height: 14rem; max-height: 55vh; font-family: ui-monospace, Menlo, Consolas, monospace }
+.changed { display: grid; gap: 0.5rem }
+.changed h2 { margin: 0; font-size: 1rem }
+.changed ul { max-height: 40dvh; margin: 0; overflow: auto; overflow-wrap: anywhere }
 .preview { display: grid; padding: 0.6rem 0.75rem; border-radius: var(--radius); background: var(--muted) }
 @media (width < 60rem) {
   .with-history { grid-template-columns: minmax(0, 1fr) }

@@ -16,7 +16,8 @@ pub type Effect =
   | new_product(details: Details, price: Price)
   | unchanged
 
-pub data PlannedRow { key number: Int, code: Text, name: Text, effect: Effect }
+// `latest` is none if no product has the code.
+pub data PlannedRow { key number: Int, code: Text, name: Text, latest: Announced?, effect: Effect }
 
 pub PlannedRow is fields.Fields
 
@@ -174,14 +175,15 @@ fn may_have_split_price(cells: [Text], separator: csv.Separator, name: Str) -> B
 fn plan_row(db: State, number: Int, cells: [Text], known: (Text, Product)?) -> PlannedRow {
   (code, typed_price) = (cell(cells, 0), cell(cells, 1))
   name = known?.1.details.name else cell(cells, 2)
+  latest = known.map(((id, product)) => Announced(db, id, product))
   if has_letter(typed_price) {
     why = "“{typed_price}” has a letter in it. Write the price in digits, as in 4.00."
-    return PlannedRow { number, code, name, effect: :problem(why) }
+    return PlannedRow { number, code, name, latest, effect: :problem(why) }
   }
 
   price = price_in(typed_price) else {
     why = "“{typed_price}” isn't a price from $0.01 to $9,999.99."
-    return PlannedRow { number, code, name, effect: :problem(why) }
+    return PlannedRow { number, code, name, latest, effect: :problem(why) }
   }
 
   effect = match known {
@@ -189,7 +191,7 @@ fn plan_row(db: State, number: Int, cells: [Text], known: (Text, Product)?) -> P
     none => addition(cells, price)
   }
 
-  PlannedRow { number, code, name, effect }
+  PlannedRow { number, code, name, latest, effect }
 }
 
 fn change_to(was: Announced, id: Str, details: Details, price: Price) -> Effect {

@@ -7,17 +7,21 @@ import ../../share/prices { dollars }
 import ../../src/price_list { Effect, PlannedRow }
 import ./announce_dialog { Terms, TermsFields, usual_terms }
 import ./layout { Shell }
+import ./list_review { Review }
 import ./price_views { change_text }
 
 const example = "041303, 3.99\n725110, 9.49\n209941, 5.49, Sourdough loaf, Bakery"
 
 view PriceListScreen() at "/products/paste" in Shell {
   var text = ""
-  var rows: List<PlannedRow>? = none
+  var review = Review()
+  var is_editing = true
   var terms: Terms? = none  // These last from the first review until the list is announced.
 
-  fn review() {
-    @rows = await Server.price_list.review(@text)
+  fn show_review() {
+    rows = await Server.price_list.review(@text)
+    @review.update(rows)
+    @is_editing = false
     if @terms is none { @terms = usual_terms() }
   }
 
@@ -26,10 +30,16 @@ view PriceListScreen() at "/products/paste" in Shell {
     <h1>"Paste a price list"</h1>
     <p>"Each row has a code and a price. For a product that's new, add its name and its aisle."</p>
   </hgroup>
-  if @rows is some(planned) and @terms is some(terms) {
-    <Review text={@text} rows={planned} terms={edit terms} on.back={@rows = none} on.refresh={@rows = value}/>
+  if not @is_editing and @terms is some(terms) {
+    <ReviewStep
+      text={@text}
+      review={@review}
+      terms={edit terms}
+      on.back={@is_editing = true}
+      on.refresh={await show_review()}
+    />
   } else {
-    <form on.submit={await review()}>
+    <form on.submit={await show_review()}>
       <label>
         "Rows from a spreadsheet"
         <textarea
@@ -46,24 +56,25 @@ view PriceListScreen() at "/products/paste" in Shell {
   }
 }
 
-view Review(text: Text, rows: List<PlannedRow>, edit terms: Terms, on.back, on.refresh: List<PlannedRow>) {
-  live problems = rows.count(row => row.effect is :problem(_))
-  live changes = rows.count(row => row.effect is :change(..))
-  live additions = rows.count(row => row.effect is :new_product(..))
+view ReviewStep(text: Text, review: Review, edit terms: Terms, on.back, on.refresh) {
+  live rows = review.rows
+  live problems = @rows.count(row => row.effect is :problem(_))
+  live changes = @rows.count(row => row.effect is :change(..))
+  live additions = @rows.count(row => row.effect is :new_product(..))
 
   <dl class="stats">
     <div><dt>"Price changes"</dt><dd>"{@changes}"</dd></div>
     <div><dt>"New products"</dt><dd>"{@additions}"</dd></div>
-    <div><dt>"Unchanged"</dt><dd>"{rows.count(row => row.effect is :unchanged)}"</dd></div>
+    <div><dt>"Unchanged"</dt><dd>"{@rows.count(row => row.effect is :unchanged)}"</dd></div>
     <div><dt>"Problems"</dt><dd class.danger={@problems > 0}>"{@problems}"</dd></div>
   </dl>
-  <ReviewTable rows={rows}/>
+  <ReviewTable rows={@rows}/>
   <form
     class="short-form"
     on.submit={
       // allow(unchecked-edit): These rows are a copy in a var, which no refresh changes.
-      await Server.price_list.announce(text, calls.Seen.of(rows), form) catch refusal {
-        if refusal.code == "changed_elsewhere" { on.refresh(await Server.price_list.review(text)) }
+      await Server.price_list.announce(text, calls.Seen.of(@rows), form) catch refusal {
+        if refusal.code == "changed_elsewhere" { await on.refresh() }
         fail refusal
       }
       toasts.show("The list has been announced.", kind: :success)
@@ -75,6 +86,7 @@ view Review(text: Text, rows: List<PlannedRow>, edit terms: Terms, on.back, on.r
     } else {
       <TermsFields terms={edit @terms}/>
     }
+    if not review.changed.is_empty() { <ChangedPrices rows={review.changed}/> }
     <footer>
       <button class="primary" disabled={@problems > 0 or @changes + @additions == 0}>
         "Announce"
@@ -82,6 +94,29 @@ view Review(text: Text, rows: List<PlannedRow>, edit terms: Terms, on.back, on.r
       <button type="button" on.click={on.back()}>"Edit the list"</button>
     </footer>
   </form>
+}
+
+// This is beside Announce, since the table may have these rows on any of its pages.
+view ChangedPrices(rows: List<PlannedRow>) {
+  live count = rows.size.with_noun("product's price has", "products' prices have")
+
+  <div class="alert warning changed" role="alert">
+    <h2>"{@count} changed during this review"</h2>
+    <ul>
+      for row in rows {
+        latest = row.latest else continue
+        <li>
+          "{row.name} ({row.code}) is now "
+          <strong>{dollars(latest.price)}</strong>
+          match row.effect {
+            :change(_, _, price) => ". This list makes it {dollars(price)}."
+            :unchanged => ". This list leaves it there."
+            :problem(_) | :new_product(..) => "."
+          }
+        </li>
+      }
+    </ul>
+  </div>
 }
 
 view ReviewTable(rows: List<PlannedRow>) {
