@@ -12,6 +12,7 @@ import ./price_list
 import ./round_scenes { Week, confirmed, counts, finish_round, rows_of, start_round }
 import ./rounds
 import ./sheets
+import ./state { Details }
 
 with scenarios, test_tabs
 
@@ -411,6 +412,82 @@ test "a register round downloads at its own prices, with codes exactly as saved"
       == ["code,price", "041303,3.50", `"7,""A""",2.50`, "-1E5,2.50"]
   })
 }
+
+// ## A sheet that would overcharge
+
+fn flagged_rows(tab: BrowserTab) -> List<Text> { tab.texts(css("td.name:has(.over)")) }
+
+test "a sheet flags a row whose label has been corrected, and its CSV asks first" {
+  set_time_limit(2m)
+  play(() => {
+    week = Week()
+    Week { group, ann, bo, .. } = copy week
+    group.set_details(group.milk, Details { name: "Milk", code: "101", aisle: "Dairy" })
+    raise = group.announce(group.milk, 3.50)
+    ann.confirm(group.milk, :label, raise)
+    ann.confirm(week.add_increase("Rice", "Pantry", "412345678905"), :label, 1)
+    path = "/stores/{group.harbor}/rounds/{start_round(ann, :raise_registers)}"
+    tab = (if each(true, false) { copy ann.client } else { invited("pat", :pricing).0 }).open_tab(
+      path
+    )
+    file: List<Text> = ["code,price", "101,3.50", "412345678905,2.50"]
+    expect downloaded(tab) == file and tab.count(css("dialog")) == 0
+
+    bo.confirm(group.milk, :label, 0)
+    history = confirmed(ann)
+    wait(3s)
+    for is_printing in [true, false] {
+      tab.set_printing(is_printing)
+      expect flagged_rows(tab) == ["Milk Would ring up $0.50 over its label"]
+      expect tab.has_text(css(".alert.danger"), "overcharge for 1 product,")
+    }
+
+    tab.click("Download CSV")
+    expect tab.texts(css("dialog h2")) == ["Shoppers would be overcharged for 1 product"]
+    expect warnings(tab) == ["Milk (101) would ring up $0.50 over its label"]
+    tab.click("Go back")
+    expect tab.downloads().size == 1
+
+    tab.click("Download CSV")
+    tab.click("Download anyway")
+    expect tab.downloads().size == 2 and tab.downloads()[1].text() == tab.downloads()[0].text()
+    expect confirmed(ann) == history and tab.count(css("dialog")) == 0
+
+    bo.confirm(group.milk, :label, raise)
+    wait(3s)
+    expect tab.count(css(".over, .alert.danger")) == 0
+    expect downloaded(tab) == file and tab.downloads().size == 3
+  })
+}
+
+test "a finished round flags a recorded row once the store has gone below its price" {
+  play(() => {
+    Week { group, ann, .. } = Week()
+    _ = group.announce(group.coffee, 8.00)
+    _ = finish_round(ann, start_round(ann, :lower_registers), [group.coffee])
+    cut = group.announce(group.coffee, 7.00)
+    for place in [Place.register, Place.label] { ann.confirm(group.coffee, place, cut) }
+    tab = open_round(ann, 1)
+    expect tab.texts(css(".over")) == ["Would ring up $1.00 over its label"]
+    tab.click("Download CSV")
+    expect warnings(tab) == ["Coffee (202) would ring up $1.00 over its label"]
+    expect tab.downloads().is_empty()
+  })
+}
+
+test "a label round flags a row whose register has been corrected" {
+  play(() => {
+    Week { group, ann, bo, .. } = Week()
+    ann.confirm(group.coffee, :register, group.announce(group.coffee, 8.00))
+    tab = open_round(ann, start_round(ann, :change_labels))
+    expect flagged_rows(tab) == []
+    bo.confirm(group.coffee, :register, 0)
+    wait(3s)
+    expect flagged_rows(tab) == ["Coffee Would ring up $1.00 over its label"]
+  })
+}
+
+// ## Who may, and the largest rounds
 
 test "only a store's own staff work its rounds, and the team can read them" {
   play(() => {
