@@ -2,7 +2,7 @@
 import fields
 import extra/text_order
 import server/backend { User }
-import ../share/prices { Price }
+import ../share/prices { Pair, Price }
 import ../share/round_kinds { Kind }
 import ./access
 import ./account
@@ -39,6 +39,7 @@ pub fn Summary.new(db: State, store_id: Str, number: Int, round: Round) -> Summa
 }
 
 // `price` is the one to put up, and `latest` differs from it if a newer one has been announced.
+// `pair` is what the store has now.
 pub data SheetRow {
   key product_id: Text,
   aisle: Text,
@@ -47,19 +48,22 @@ pub data SheetRow {
   was: Price,
   price: Price,
   latest: Price,
+  pair: Pair,
   is_recorded: Bool,
 }
 
 pub SheetRow is fields.Fields
 
-// Whether a row has the price that finishing would record, and the product's latest beside it.
+// Whether a row has the price that finishing would record, and beside it the product's latest and
+// the store's last confirmed prices.
 spec fn SheetRow.is_true_of(self, db: State, store_id: Str, number: Int) -> Bool {
   db.sheet_price(store_id, number, @product_id) == @price
     and db.announced_price(@product_id) == @latest
+    and db.last_confirmed(store_id, @product_id) == @pair
     and db.is_unrecorded(store_id, number, @product_id) != @is_recorded
 }
 
-fn SheetRow.new(db: State, product_id: Str, row: RoundRow) -> SheetRow {
+fn SheetRow.new(db: State, product_id: Str, row: RoundRow, pair: Pair) -> SheetRow {
   product = access.product(db, product_id)
   SheetRow {
     product_id,
@@ -69,6 +73,7 @@ fn SheetRow.new(db: State, product_id: Str, row: RoundRow) -> SheetRow {
     was: row.was,
     price: db.price_of(product_id, row),
     latest: db.latest_announcement(product_id, product).price,
+    pair,
     is_recorded: row.confirmation is not none,
   }
 }
@@ -91,7 +96,8 @@ export query get(user: User, db: State, store_id: Text, number: Int) -> Sheet {
   for (_, _, product_id) in db.round_rows.all().under((store_id, number)).keys() {
     invariant every it in rows { it.is_true_of(db, store_id, number) }
 
-    rows.push(SheetRow(db, product_id, access.round_row(db, user, store_id, number, product_id)))
+    row = access.round_row(db, user, store_id, number, product_id)
+    rows.push(SheetRow(db, product_id, row, access.shelf(db, user, store_id, product_id).pair))
   }
 
   rows.sort_by(row => (text_order.sort_key(aisle_id(row.aisle)), text_order.sort_key(row.name)))

@@ -36,6 +36,9 @@ claim never uses line_card.record except [line_card.record_step, line_card.Repla
 // The server warns about a round, and this is the view that shows what it says.
 claim never uses rounds.finish except [finish_bar.FinishBar]
 
+// A file leaves only by the function whose claim says that any overcharge in it was agreed to.
+claim never uses Files.download except [round_screen.download]
+
 // A product is marked as not stocked only once the worker has said yes.
 claim before mark_button.save_mark(_, _) { dialog.confirm returned true }
 claim never uses stocking.mark except [mark_button.save_mark]

@@ -18,6 +18,7 @@ pub fn Review.update(edit self, take rows: List<PlannedRow>) {
   @changed = rows.filter(row => {
     row.latest is not none and @last_seen.get(row.code) is some(seen) and seen != row.latest
   })
+
   for row in rows { @last_seen[row.code] = row.latest }
   @rows = rows
 }

@@ -5,9 +5,11 @@ import icons { Icon }
 import extra/data_table { Query }
 import ../../share/prices { dollars }
 import ../../share/round_kinds { max_rows }
+import ../../src/rounds { Overcharge }
 import ../../src/sheets { Sheet, SheetRow }
 import ./finish_bar { FinishBar }
 import ./layout { Shell }
+import ./line_card { harms_shoppers }
 import ./round_words { round_title, signed_text }
 
 view RoundScreen(store_id: Text, number: Int) at "/stores/{store_id}/rounds/{number}" in Shell {
@@ -29,7 +31,7 @@ view RoundScreen(store_id: Text, number: Int) at "/stores/{store_id}/rounds/{num
     <div class="row screen-only">
       <button on.click={Window.print()}><Icon name={icons.printer}/>"Print"</button>
       if @round.kind.place is :register {
-        <button on.click={download(@sheet)}><Icon name={icons.download}/>"Download CSV"</button>
+        <button on.click={download(@sheet, [])}><Icon name={icons.download}/>"Download CSV"</button>
       }
     </div>
   </header>
@@ -55,7 +57,17 @@ view RoundScreen(store_id: Text, number: Int) at "/stores/{store_id}/rounds/{num
 }
 
 // A register reads this, so a code gets none of the marks that protect it in a spreadsheet.
-fn download(sheet: Sheet) {
+pub fn download(sheet: Sheet, agreed: [Overcharge]) {
+  // The harm: a register is loaded with a price that's further over its label than anyone agreed.
+  claim before Files.download(_) {
+    every row in sheet.rows {
+      not harms_shoppers(row.pair, :register, row.price) or any yes in agreed {
+        yes.product_id == row.product_id
+          and yes.amount.units >= row.price.units - row.pair.label.units
+      }
+    }
+  }
+
   var out = csv.Writer.for_programs(',')
   out.write_row(["code", "price"])
   for row in sheet.rows { out.write_row([row.code, "{row.price}"]) }
