@@ -44,6 +44,12 @@ pub fn Pair.overcharge(self) -> Dollars {
 
 pub fn Pair.is_overcharging(self) -> Bool { @register > @label }
 
+// The overcharge that changing one price would start or make bigger, if there is one.
+pub fn Pair.overcharge_from(self, place: Place, price: Price) -> Dollars? {
+  amount = @changed(place, price).overcharge()
+  if amount > @overcharge() { amount } else { none }
+}
+
 // What to change next to reach `target`, or none if it's been reached.
 //
 // This goes by the store's own pair and not by the announcement before, since a store that skipped

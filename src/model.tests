@@ -2,6 +2,7 @@
 // told with plain_model.tests.
 import calls
 import server/scenarios { kill, start, wait }
+import ../share/overcharges { Overcharge }
 import ../share/prices { Place, Price }
 import ../share/round_kinds { Kind }
 import ./board { Tally }
@@ -18,7 +19,7 @@ import ./price_list
 import ./products
 import ./records
 import ./rollout
-import ./rounds { Overcharge }
+import ./rounds
 import ./sheets
 import ./stocking
 import ./stores

@@ -1,11 +1,12 @@
 // The group that the scenes about rounds start from.
+import ../share/overcharges { Overcharge }
 import ../share/prices { Price }
 import ../share/round_kinds { Kind }
 import ./checklist
 import ./group { Group, Worker, small_group, worker_at }
 import ./products
 import ./records
-import ./rounds { Outcome, Overcharge }
+import ./rounds { Outcome }
 import ./sheets
 import ./state { Details }
 

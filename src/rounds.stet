@@ -2,7 +2,7 @@
 import calls
 import server/backend { Tx, User }
 import server/private_rows { Private }
-import ../share/prices { Dollars }
+import ../share/overcharges { Overcharge, is_agreed }
 import ../share/round_kinds { Kind, max_rows }
 import ./access
 import ./checklist { Checklist }
@@ -64,9 +64,6 @@ fn lines_to_take(list: Checklist, kind: Kind, aisle: Text?) -> List<Line> {
   lines.truncate(max_rows)
   lines
 }
-
-// How far over its label a product would ring up, if its row were recorded.
-pub data Overcharge { key product_id: Text, name: Text, code: Text, amount: Dollars }
 
 // After a warning, nothing has been saved.
 pub type Outcome = recorded(count: Int) | warned(List<Overcharge>)
@@ -175,14 +172,9 @@ fn overcharge_from(
   if row.confirmation is not none { return none }
   place = access.round(db, user, store_id, number).kind.place
   pair = access.shelf(db, user, store_id, product_id).pair
-  amount = pair.changed(place, db.price_of(product_id, row)).overcharge()
-  if amount <= pair.overcharge() { return none }
+  amount = try pair.overcharge_from(place, db.price_of(product_id, row))
   details = access.product(db, product_id).details
   Overcharge { product_id, name: details.name, code: details.code, amount }
-}
-
-fn is_agreed(overcharge: Overcharge, agreed: [Overcharge]) -> Bool {
-  agreed.any(it => it.product_id == overcharge.product_id and it.amount >= overcharge.amount)
 }
 
 // Returns how many were recorded, which leaves out any that had been already.

@@ -152,12 +152,11 @@ pub spec fn harms_shoppers(pair: Pair, place: Place, price: Price) -> Bool {
 
 // Asks first if this step would start an overcharge, or make one bigger.
 fn confirm_in_order(store_id: Text, line: Line, place: Place) {
-  outcome = line.pair.changed(place, line.latest.price)
-  if outcome.overcharge() > line.pair.overcharge() {
+  if line.pair.overcharge_from(place, line.latest.price) is some(amount) {
     other = if place is :label { "register" } else { "shelf label" }
     is_done_already = await dialog.confirm(
       "The {other} should go first",
-      detail: "This leaves {line.name} ringing up {dollars(outcome.overcharge())} over its label. If you've already changed the {place.name}, record it, and change the {other} straight away.",
+      detail: "This leaves {line.name} ringing up {dollars(amount)} over its label. If you've already changed the {place.name}, record it, and change the {other} straight away.",
       accept: "Record it",
       decline: "Go back",
       is_destructive: true,

@@ -3,9 +3,9 @@ import browser
 import csv
 import icons { Icon }
 import extra/data_table { Query }
+import ../../share/overcharges { Overcharge }
 import ../../share/prices { dollars }
 import ../../share/round_kinds { max_rows }
-import ../../src/rounds { Overcharge }
 import ../../src/sheets { Sheet, SheetRow }
 import ./finish_bar { FinishBar }
 import ./layout { Shell }
