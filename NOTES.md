@@ -32,6 +32,7 @@ There are none.
 - A round's products and prices never change, and no product is in two of a store's open rounds.
 - A round records only ticked rows, each at most once, at the price on its sheet. It records all of them or none.
 - A round never records a new or bigger overcharge that the worker hasn't been shown and agreed to, going by the store's prices at the moment of saving.
+- A register CSV that would start or worsen an overcharge, by the prices that its screen has, is never downloaded without a yes.
 - Starting a round changes no status or deadline.
 
 ## Other rules that people will notice
@@ -49,7 +50,7 @@ There are none.
 - That question stays if its product leaves the list for any reason, under "Still to answer", after the late changes. It's asked even if the screen was offline while the newer price came and was finished.
 - A product that leaves an open checklist with no newer price asks nothing. If it left with a step undone, because it was discontinued or marked, or the store was closed, it asks once a newer price comes.
 - A mistaken confirmation is put right by recording another, from the product's screen in that store. That offers the last 30 announced prices. If it reopens a step, the store goes back to the deadline that it had, so it may be late at once.
-- Only a step's own button and a round warn of an overcharge. A correction, and the question about an earlier price, ask what's already there and record it.
+- Only a step's own button, a round and its CSV warn of an overcharge. A correction, and the question about an earlier price, ask what's already there and record it.
 - If a price goes back to what a store still has, its checklist shows the change as called off, until the new deadline or its next confirmation of that product.
 - A checklist has overcharges first, then late changes, then the rest, each by aisle. The overview orders flagged stores by their biggest overcharge, and late ones by their oldest deadline.
 - A checklist offers "Lower registers", "Change labels" and "Raise registers", in that order, while it has a step left. Each product with a step left counts toward one of them by its next step, unless it's in an open round. The search box doesn't narrow a round.
@@ -60,6 +61,8 @@ There are none.
 - A round's rows go by aisle and then name. One whose price differs from the latest is marked with the latest, on paper too. The pricing team can read, print and download any store's rounds.
 - A round follows later edits to a product's code, name and aisle, on the screen, on a later printout and in the CSV, and its rows are put in order again. Otherwise a code that had passed to another product would load the price into that one's register.
 - A register round's CSV is headed `code,price`, and has every row at the round's price, even one that's marked or recorded. It's for a register to read, so codes are exactly as saved, with nothing added to stop a spreadsheet from dropping zeros or running a formula.
+- Every round's sheet, open or finished, flags each row whose price would start or worsen an overcharge at the store's present prices, with how far over its label it would ring up, on paper too. That includes a row that's recorded. The top of the sheet says how many there are.
+- "Download CSV" first lists those rows, with their count, and asks whoever pressed it. A yes records nothing, and covers those products up to those amounts for that one download. If the screen has another or a bigger one by then, it asks again.
 - Finishing a round records each ticked row as an ordinary confirmation, even if a newer price has come, a colleague has confirmed since, the product is discontinued or marked as not stocked, or the store is closed. Finishing with nothing ticked asks first. Ticks start empty, and aren't kept.
 - A round's warning lists each ticked product that would start or worsen an overcharge, with how far over its label it would ring up, and says first how many there are. A yes covers those products up to those amounts. If there's another or a bigger one by then, nothing is saved and it asks again.
 - A finished round's other rows can still be recorded, by the same rules, even if they've joined another round. A ticked row that's already recorded is passed over. The round stays finished in the name of whoever was first.

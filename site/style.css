@@ -239,14 +239,15 @@ fieldset[name=code] { display: contents }
 .round-sheet tr:has(:checked) { --row-background: color-mix(in srgb, var(--primary) 10%, var(--card)) }
 .round-sheet .recorded { display: flex; color: var(--success) }
 .round-sheet .badge { margin: 0 }
-.newer {
+.newer, .over {
   display: inline-block;
   padding: 0 0.4em;
   border: 1px solid var(--warning);
   border-radius: var(--radius);
   background: color-mix(in srgb, var(--warning) 14%, transparent);
-  white-space: nowrap;
 }
+.newer { white-space: nowrap }
+.over { border-color: var(--destructive); background: color-mix(in srgb, var(--destructive) 14%, transparent) }
 .finish-bar {
   position: sticky;
   bottom: 0;
@@ -318,5 +319,5 @@ fieldset[name=code] { display: contents }
     appearance: none;
   }
   .round-sheet .badge { padding: 0; background: none; color: black; line-height: 1 }
-  .newer { border-color: black; border-radius: 0; background: none; line-height: 11pt }
+  .newer, .over { border-color: black; border-radius: 0; background: none; line-height: 11pt }
 }

@@ -386,6 +386,10 @@ fn Game.check_rounds(self, now: Moment) {
           price = item.notices[task.number].price
           (copy product_names[task.item], task.was, price, item.latest().price, task.is_recorded)
         })
+
+      expect sheet.rows.map(it => (it.pair.label, it.pair.register)) == round.tasks.map(
+        task => (at_shop.spots[task.item].label, at_shop.spots[task.item].register)
+      )
     }
   }
 }

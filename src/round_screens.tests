@@ -2,7 +2,7 @@
 import calls
 import test_tabs { BrowserTab, css }
 import server/scenarios { kill, start, wait }
-import ../share/prices { Place }
+import ../share/prices { Dollars, Place }
 import ../share/round_kinds { Kind }
 import ./board
 import ./group { Worker, worker_at }
@@ -484,6 +484,62 @@ test "a label round flags a row whose register has been corrected" {
     bo.confirm(group.coffee, :register, 0)
     wait(3s)
     expect flagged_rows(tab) == ["Coffee Would ring up $1.00 over its label"]
+  })
+}
+
+test "a yes to a download doesn't cover an overcharge that has come or grown since" {
+  play(() => {
+    week = Week()
+    Week { group, butter, ann, bo } = copy week
+    _ = group.announce(group.milk, 3.25)
+    ann.confirm(group.milk, :label, group.announce(group.milk, 3.50))
+    ann.confirm(butter, :label, group.announce(butter, 5.75))
+    tab = open_round(ann, start_round(ann, :raise_registers))
+    bo.confirm(group.milk, :label, 1)
+    wait(3s)
+    tab.click("Download CSV")
+    expect warnings(tab) == ["Milk (041303) would ring up $0.25 over its label"]
+
+    is_bigger = each(true, false)
+    bo.confirm(if is_bigger { group.milk } else { butter }, :label, 0)
+    wait(3s)
+    tab.click("Download anyway")
+    expect tab.downloads().is_empty() and tab.is_disabled("Download anyway")
+    expect warnings(tab)
+      == if is_bigger {
+        ["Milk (041303) would ring up $0.50 over its label"]
+      } else {
+        [
+          "Butter (303) would ring up $0.75 over its label",
+          "Milk (041303) would ring up $0.25 over its label",
+        ]
+      }
+
+    wait(1s)
+    tab.click("Download anyway")
+    expect tab.downloads().size == 1
+  })
+}
+
+test "a sheet flags a row just when its price would start or worsen an overcharge" {
+  play(() => {
+    Week { group, ann, .. } = Week()
+    cents = [300, 200, 400, 350]  // By the number of Milk's announcement.
+    for price in cents[1..] { _ = group.announce(group.milk, Dollars.units(price)) }
+    kind: Kind = each(:raise_registers, :change_labels)
+    if kind is :raise_registers { ann.confirm(group.milk, :label, 3) }
+    tab = open_round(ann, start_round(ann, kind))
+    for label_number, label in cents {
+      for register_number, register in cents {
+        ann.confirm(group.milk, :label, label_number)
+        ann.confirm(group.milk, :register, register_number)
+        wait(3s)
+        over = if kind is :change_labels { register - 350 } else { 350 - label }
+        is_worse = over > max(0, register - label)
+        expect tab.texts(css(".over"))
+          == if is_worse { ["Would ring up ${Dollars.units(over)} over its label"] } else { [] }
+      }
+    }
   })
 }
 

@@ -8,6 +8,7 @@ import ../../src/rounds
 import ../../src/stocking
 import ./layout { Entrance, Layout }
 import ./account_screen
+import ./download_button
 import ./finish_bar
 import ./home_screen
 import ./line_card
@@ -37,7 +38,7 @@ claim never uses line_card.record except [line_card.record_step, line_card.Repla
 claim never uses rounds.finish except [finish_bar.FinishBar]
 
 // A file leaves only by the function whose claim says that any overcharge in it was agreed to.
-claim never uses Files.download except [round_screen.download]
+claim never uses Files.download except [download_button.download]
 
 // A product is marked as not stocked only once the worker has said yes.
 claim before mark_button.save_mark(_, _) { dialog.confirm returned true }

@@ -1,21 +1,20 @@
 // One round's sheet, where a store's staff tick what they've done.
-import browser
-import csv
 import icons { Icon }
 import extra/data_table { Query }
-import ../../share/overcharges { Overcharge }
-import ../../share/prices { dollars }
+import ../../share/prices { Place, dollars }
 import ../../share/round_kinds { max_rows }
 import ../../src/sheets { Sheet, SheetRow }
+import ./download_button { DownloadButton }
 import ./finish_bar { FinishBar }
 import ./layout { Shell }
-import ./line_card { harms_shoppers }
 import ./round_words { round_title, signed_text }
 
 view RoundScreen(store_id: Text, number: Int) at "/stores/{store_id}/rounds/{number}" in Shell {
   live sheet = await Server.sheets.get(store_id, number)
   live round = @sheet.round
   live outdated = @sheet.rows.count(row => row.latest != row.price)
+  live place = @round.kind.place
+  live harmful = @sheet.rows.count(row => row.pair.overcharge_from(@place, row.price) is not none)
   live recorded = @sheet.rows.count(row => row.is_recorded)
   var ticks = Set<Text>()
 
@@ -30,9 +29,7 @@ view RoundScreen(store_id: Text, number: Int) at "/stores/{store_id}/rounds/{num
     </hgroup>
     <div class="row screen-only">
       <button on.click={Window.print()}><Icon name={icons.printer}/>"Print"</button>
-      if @round.kind.place is :register {
-        <button on.click={download(@sheet, [])}><Icon name={icons.download}/>"Download CSV"</button>
-      }
+      if @place is :register { <DownloadButton sheet={@sheet}/> }
     </div>
   </header>
   if @round.finished is some(finished) {
@@ -43,12 +40,17 @@ view RoundScreen(store_id: Text, number: Int) at "/stores/{store_id}/rounds/{num
       </span>
     </p>
   }
+  if @harmful > 0 {
+    <p class="alert danger">
+      "These prices would start or worsen an overcharge for {@harmful.with_noun("product", "products")}, going by what this store has now."
+    </p>
+  }
   if @outdated > 0 {
     <p class="alert warning">
       "A newer price has been announced for {@outdated.with_noun("product", "products")}. This round keeps the prices that it started with."
     </p>
   }
-  <SheetTable rows={@sheet.rows} may_tick={@sheet.may_record} ticks={edit @ticks}/>
+  <SheetTable rows={@sheet.rows} place={@place} may_tick={@sheet.may_record} ticks={edit @ticks}/>
   if @sheet.may_record {
     <FinishBar sheet={@sheet} ticks={edit @ticks}/>
   } else {
@@ -56,26 +58,8 @@ view RoundScreen(store_id: Text, number: Int) at "/stores/{store_id}/rounds/{num
   }
 }
 
-// A register reads this, so a code gets none of the marks that protect it in a spreadsheet.
-pub fn download(sheet: Sheet, agreed: [Overcharge]) {
-  // The harm: a register is loaded with a price that's further over its label than anyone agreed.
-  claim before Files.download(_) {
-    every row in sheet.rows {
-      not harms_shoppers(row.pair, :register, row.price) or any yes in agreed {
-        yes.product_id == row.product_id
-          and yes.amount.units >= row.price.units - row.pair.label.units
-      }
-    }
-  }
-
-  var out = csv.Writer.for_programs(',')
-  out.write_row(["code", "price"])
-  for row in sheet.rows { out.write_row([row.code, "{row.price}"]) }
-  Files.download(File([out.take_text()], "{sheet.store} round {sheet.round.number}.csv"))
-}
-
 // The order is the way round the store, so it can't be sorted away, and it's all on one page.
-view SheetTable(rows: List<SheetRow>, may_tick: Bool, edit ticks: Set<Text>) {
+view SheetTable(rows: List<SheetRow>, place: Place, may_tick: Bool, edit ticks: Set<Text>) {
   live columns = [
     data_table.column("is_recorded", "Done", sortable: false, cell_class: "done"),
     data_table.column("aisle", "Aisle", sortable: false, cell_class: "aisle"),
@@ -119,6 +103,9 @@ view SheetTable(rows: List<SheetRow>, may_tick: Bool, edit ticks: Set<Text>) {
         }
         "name" => {
           {row.name}
+          if row.pair.overcharge_from(place, row.price) is some(amount) {
+            " " <strong class="over">"Would ring up {dollars(amount)} over its label"</strong>
+          }
           if row.latest != row.price {
             " " <strong class="newer">"The latest is {dollars(row.latest)}"</strong>
           }
