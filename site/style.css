@@ -190,7 +190,7 @@ fieldset[name=code] { display: contents }
 .about { display: grid; align-content: start; gap: 0.15rem; padding: 0.25rem 0.5rem; overflow-wrap: anywhere }
 .about h3 { margin: 0; font-size: 1.15rem }
 .about h3 a { color: inherit; text-decoration-color: var(--border) }
-.about .mark { justify-self: start; margin-top: 0.35rem }
+.about .mark { display: flex; align-items: center; gap: 0.35rem; justify-self: start; min-height: 2rem }
 .situation { display: flex; flex-wrap: wrap; align-items: center; gap: 0.15rem 0.75rem; margin-top: 0.35rem }
 .step {
   display: grid;

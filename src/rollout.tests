@@ -22,6 +22,7 @@ test "the team sees what a price would ask of each store, announces it, and foll
     expect tab.texts(css(".preview > *"))
       == ["Down $0.50 (13%)", "Register first: 1 store", "Shelf first: 1 store"]
     tab.click("Announce")
+    expect tab.has_text(css(".toasts"), "The new price has been announced.")
 
     bo.confirm(group.milk, :label, raise + 1)
     wait(3s)

@@ -12,7 +12,7 @@ with scenarios, test_tabs
 const all_clear = "Every label and register is up to date."
 
 fn mark_coffee(tab: BrowserTab) {
-  tab.click("Not stocked here: Coffee")
+  tab.click("Mark as not stocked here: Coffee")
   tab.click("Mark it")
 }
 
@@ -33,7 +33,8 @@ test "a product that's marked from its line leaves that store's checklist, after
     Week { group, ann, .. } = copy week
     _ = (group.announce(group.milk, 3.50), group.announce(group.coffee, 8.00))
     tab = ann.client.open_tab("/")
-    tab.click("Not stocked here: Coffee")
+    expect tab.texts(css("[aria-label=Coffee] :is(.mark, .badge)")) == ["Mark as not stocked here"]
+    tab.click("Mark as not stocked here: Coffee")
     tab.click("Go back")
     expect tab.texts(css(".line h3")) == ["Milk", "Coffee"] and counts(ann) == [1, 1, 0]
 
@@ -91,7 +92,7 @@ test "a mark from the product's screen lasts until a colleague takes it off ther
     tab.click("Coffee")
     expect tab.is_visible("Marked as not stocked here by ann, Mar 1, 2027, 9:00 AM.")
     expect tab.texts(css(".shelf-now :is(.badge, p)")) == ["Not stocked"]
-    expect not tab.is_visible("Not stocked here: Coffee")
+    expect not tab.is_visible("Mark as not stocked here: Coffee")
 
     tab.click("Stock it again")
     expect tab.count(css(".marked")) == 0 and tab.is_visible("Next: label to $9.50")
@@ -158,7 +159,7 @@ test "a marked product that's overcharging is shown as both, until it's put righ
     Week { group, ann, .. } = copy week
     ann.confirm(group.coffee, :label, group.announce(group.coffee, 8.00))
     tab = ann.client.open_tab("/")
-    tab.click("Not stocked here: Coffee")
+    tab.click("Mark as not stocked here: Coffee")
     expect tab.has_text(css("dialog"), "stays on the checklist until that's put right")
     tab.click("Mark it")
     expect tab.texts(css(".line-overcharging .about :is(h3, .badge, button)"))

@@ -18,7 +18,7 @@ pub view AnnounceDialog(id: Text, product: Rollout, on.close) {
     <form
       on.submit={
         await Server.announcing.announce(id, @decision.seen, form)
-        toasts.show("The new price is on every store's list.", kind: :success)
+        toasts.show("The new price has been announced.", kind: :success)
         on.close()
       }
     >

@@ -24,7 +24,7 @@ pub view LineCard(
     <About store_id={store_id} line={line} round={round}>
       <Situation line={line}/>
       if may_confirm and line.is_stocked {
-        <MarkButton store_id={store_id} line={line} class="small mark"/>
+        <MarkButton store_id={store_id} line={line} class="link mark"/>
       }
     </About>
     if replaced is some(shown) {

@@ -1,4 +1,5 @@
 // The button by which a store's staff say that they don't stock a product.
+import icons { Icon }
 import widgets/dialog
 import widgets/toasts
 import ../../src/lines { Line }
@@ -6,11 +7,11 @@ import ../../src/stocking
 
 pub view MarkButton(store_id: Text, line: Line, ...button) {
   <button
-    aria-label="Not stocked here: {line.name}"
+    aria-label="Mark as not stocked here: {line.name}"
     on.click={await ask_and_mark(store_id, line)}
     ...
   >
-    "Not stocked here"
+    <Icon name={icons.package_x}/>"Mark as not stocked here"
   </button>
 }
 
