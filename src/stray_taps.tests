@@ -1,11 +1,11 @@
 // Taps on a phone's checklist, just after someone else has changed it. These need Chromium.
 import test_tabs { BoundingBox, BrowserTab, becomes_true, css }
 import server/scenarios { wait }
-import ../share/prices { Dollars }
+import ../share/prices { Dollars, Place }
 import ./group { Group, Worker, small_group, worker_at }
 import ./main { play }
 import ./products
-import ./round_scenes { confirmed }
+import ./round_scenes { confirmed, start_round }
 import ./state { Details }
 
 with scenarios, test_tabs
@@ -60,5 +60,69 @@ test "a tap for Bagels isn't recorded for Cheddar when a colleague finishes the 
     wait(3s)
     scene.tab.tap(bagels_label)
     expect scene.by_ann() == ["Bagels label 3.50 by ann"]
+  })
+}
+
+// What someone else can do to a checklist. Each is to one product, where it needs one.
+type Deed =
+  | finish
+  | do_one_step
+  | overcharge
+  | mark
+  | announce
+  | discontinue
+  | start_a_round
+  | close
+
+fn Scene.suffer(self, deed: Deed, id: Str) {
+  match deed {
+    :finish => for place in Place.all { @bo.confirm(id, place, 1) }
+    :do_one_step => @bo.confirm(id, :label, 1)
+    :overcharge => for (place, number) in [(Place.label, 0), (Place.register, 1)] {
+      @bo.confirm(id, place, number)
+    }
+    :mark => @bo.mark(id)
+    :announce => _ = @group.announce(id, 9.99)
+    :discontinue => @group.set_discontinued(id, true)
+    :start_a_round => _ = start_round(@bo, :change_labels)
+    :close => @group.set_closed(@group.harbor, true)
+  }
+}
+
+type Position = Int where 0 <= it < 6
+
+// The page is scrolled to its top, its middle or its end, where it can't keep its place.
+table Scroll | by: F64 {
+  top        | -350.0
+  middle     | 300.0
+  end        | 4000.0
+}
+
+test "whatever a colleague does, a tap records what was under it, or nothing and says so" (
+  product: Position,
+  aim: Position,
+  scroll: Scroll,
+  is_at_edge: Bool,
+  is_late: Bool,
+) {
+  set_time_limit(5m)
+  play(() => {
+    scene = Scene()
+    scene.tab.scroll_by(css("html"), 0.0, scroll.by)
+    wait(1s)
+
+    // Each of these is a next step, so it asks nothing.
+    var in_sight = List<(Text, BoundingBox)>()
+    for i, box in scene.tab.bounding_boxes(css(".next button")) {
+      step = "{names[i]} {if i == 0 { "register" } else { "label" }} {i + 2}.50 by ann"
+      if 80.0 < box.y and box.y + box.height < 840.0 { in_sight.push((step, box)) }
+    }
+
+    (step, box) = copy in_sight[aim % in_sight.size]
+    scene.suffer(Deed.all[each(0..Deed.all.size)], scene.ids[product])
+    wait(if is_late { 1900ms } else { 800ms })
+    scene.tap_at(box.x + box.width / 2.0, box.y + if is_at_edge { 1.0 } else { box.height / 2.0 })
+    expect scene.by_ann() == if scene.was_told() { [] } else { [step] }
+    expect scene.tab.address() == "/" and scene.tab.count(css("dialog")) == 0
   })
 }
