@@ -53,6 +53,7 @@ There are none.
 - Only a step's own button, a round and its CSV warn of an overcharge. A correction, and the question about an earlier price, ask what's already there and record it.
 - If a price goes back to what a store still has, its checklist shows the change as called off, until the new deadline or its next confirmation of that product.
 - A checklist has overcharges first, then late changes, then the rest, each by aisle. The overview orders flagged stores by their biggest overcharge, and late ones by their oldest deadline.
+- For two seconds after anything but a worker's own press moves, replaces or removes a button or a link on their checklist, a tap or a click at or near its old or new place does nothing, and a message says so. A button that hasn't moved still works, as do the keyboard and an open dialog.
 - A checklist offers "Lower registers", "Change labels" and "Raise registers", in that order, while it has a step left. Each product with a step left counts toward one of them by its next step, unless it's in an open round. The search box doesn't narrow a round.
 - A label round is for all aisles or for one. Aisles that differ only in case or extra spaces are one, and so are all the products with no aisle.
 - A round takes the first 1,000 of its products in the checklist's order, and is refused if there are none. Rounds are numbered from 1 in each store. Each row keeps the price that was there and the price that was latest at the start.

@@ -376,6 +376,7 @@ test "a search doesn't go on hiding a question once the last step is done" with 
     tab = open_list(ann)
     tab.type("Find a product", "coff")
     _ = group.announce(group.milk, 3.00)
+    wait(3s)  // The notice about its question moves Coffee's line.
     tab.click("Confirm $8.00 register for Coffee")
     tab.click("Confirm $8.00 label for Coffee")
     expect tab.is_visible("The price changed from $2.00 to $3.00 while this was open.")

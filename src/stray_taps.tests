@@ -99,6 +99,7 @@ table Scroll | by: F64 {
 }
 
 test "whatever a colleague does, a tap records what was under it, or nothing and says so" (
+  deed: Deed,
   product: Position,
   aim: Position,
   scroll: Scroll,
@@ -119,10 +120,127 @@ test "whatever a colleague does, a tap records what was under it, or nothing and
     }
 
     (step, box) = copy in_sight[aim % in_sight.size]
-    scene.suffer(Deed.all[each(0..Deed.all.size)], scene.ids[product])
+    scene.suffer(deed, scene.ids[product])
     wait(if is_late { 1900ms } else { 800ms })
     scene.tap_at(box.x + box.width / 2.0, box.y + if is_at_edge { 1.0 } else { box.height / 2.0 })
     expect scene.by_ann() == if scene.was_told() { [] } else { [step] }
     expect scene.tab.address() == "/" and scene.tab.count(css("dialog")) == 0
+  })
+}
+
+// Taps the middle of where a button is now, once `meanwhile` has happened.
+fn Scene.tap_after(self, button: Str, meanwhile: fn()) {
+  box = @tab.bounding_box(button)
+  meanwhile()
+  @tap_at(box.x + box.width / 2.0, box.y + box.height / 2.0)
+}
+
+test "a worker's own presses aren't slowed, even where each moves the next under their finger" {
+  set_time_limit(2m)
+  play(() => {
+    scene = Scene()
+    for button in [
+      "Confirm $2.50 register for Apples",
+      bagels_label,
+      "Confirm $3.50 register for Bagels",
+      "Mark as not stocked here: Cheddar",
+      "Mark it",
+      "Confirm $5.50 label for Dates",
+    ] {
+      scene.tab.tap(button)
+      wait(600ms)  // Anything quicker may be the rest of a double tap.
+    }
+
+    expect not scene.was_told()
+      and scene.by_ann() == [
+        "Apples register 2.50 by ann",
+        "Bagels label 3.50 by ann",
+        "Bagels register 3.50 by ann",
+        "Dates label 5.50 by ann",
+      ]
+  })
+}
+
+test "nor are they by a worker's answers about earlier prices" {
+  set_time_limit(2m)
+  play(() => {
+    scene = Scene()
+    for id in scene.ids[1..=3] { scene.suffer(:announce, id) }
+    for id in scene.ids[1..=2] { scene.suffer(:discontinue, id) }
+    wait(3s)
+    for button in [
+      "Go on to the new price for Bagels",
+      "The label is at $4.50 for Cheddar",
+      "The register is at $4.50 for Cheddar",
+      "Confirm $2.50 register for Apples",
+      "Go on to the new price for Dates",
+      "Confirm $9.99 label for Dates",
+    ] {
+      scene.tab.tap(button)
+      wait(600ms)
+    }
+
+    expect not scene.was_told() and scene.by_ann().size == 4
+  })
+}
+
+test "a colleague's work doesn't slow a tap on a button that it hasn't moved" {
+  set_time_limit(2m)
+  play(() => {
+    scene = Scene()
+    scene.tap_after(bagels_label, () => {
+      scene.suffer(:finish, scene.ids[each(2, 5)])
+      wait(800ms)
+    })
+
+    expect not scene.was_told() and scene.by_ann() == ["Bagels label 3.50 by ann"]
+  })
+}
+
+test "a colleague's change isn't taken for the worker's own when the two arrive together" {
+  set_time_limit(2m)
+  play(() => {
+    scene = Scene()
+    scene.tap_after("Confirm $3.50 register for Bagels", () => {
+      scene.tab.set_network(:late_request(1s))
+      scene.tab.tap(bagels_label)
+      scene.bo.confirm(scene.ids[each(0, 1)], :register, 1)
+      expect becomes_true(5s, () => scene.tab.count(css(".line")) == 5)
+      wait(1500ms)
+    })
+
+    expect scene.was_told() and scene.by_ann() == ["Bagels label 3.50 by ann"]
+    expect scene.tab.count(css("dialog")) == 0
+  })
+}
+
+test "a tap for a warning's button doesn't reach the list if a newer price has closed it" {
+  set_time_limit(2m)
+  play(() => {
+    scene = Scene()
+    scene.tab.tap("Confirm $3.50 register for Bagels")
+    wait(1s)
+    scene.tap_after("Record it", () => {
+      scene.suffer(:announce, scene.ids[1])
+      wait(1s)
+    })
+
+    expect scene.was_told() and scene.by_ann() == []
+  })
+}
+
+test "a tap is dropped if the list has moved on coming back to it" {
+  set_time_limit(2m)
+  play(() => {
+    scene = Scene()
+    scene.tap_after(bagels_label, () => {
+      scene.tab.tap("Bagels")
+      scene.bo.confirm(scene.ids[0], :register, 1)
+      wait(1s)
+      scene.tab.back()
+      wait(1s)
+    })
+
+    expect scene.was_told() and scene.by_ann() == []
   })
 }

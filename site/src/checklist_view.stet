@@ -8,10 +8,13 @@ import ../../src/lines { Line }
 import ../../src/rounds
 import ../../src/shelves { Status }
 import ./line_card { LineCard, QuestionCard }
+import ./own_presses
 import ./round_offers { OpenRounds, RoundOffers }
 import ./shown_prices { ShownPrices, after_list, after_lookup, replaced_price, unlisted_ids }
+import ./tap_guard { TapGuard }
 
-pub view ChecklistView(list: Checklist) {
+// `children` is what goes above the list.
+pub view ChecklistView(list: Checklist, children: view()) {
   var remembered = ShownPrices()
   var typed = ""
   var started: Int? = none
@@ -36,9 +39,10 @@ pub view ChecklistView(list: Checklist) {
 
   live search = if @has_steps { @typed } else { "" }  // Its box goes with the last step.
   live found = list.lines.filter(line => matches(line, @search))
-  live found_gone = @gone_ids
+  live asked_gone = @gone_ids
     .filter_map(id => @shown.get(id)?.line)
-    .filter(line => replaced_price(@shown, line) is not none and matches(line, @search))
+    .filter(line => replaced_price(@shown, line) is not none)
+  live found_gone = @asked_gone.filter(line => matches(line, @search))
 
   task remember_prices {
     run while list.may_confirm
@@ -66,6 +70,9 @@ pub view ChecklistView(list: Checklist) {
     @remembered = after_list(@remembered, list.lines)
   }
 
+  // This comes first, since it measures the screen before a change is drawn.
+  if list.may_confirm { <TapGuard list={list} asked={@asked_gone}/> }
+  children()
   if not list.open_rounds.is_empty() {
     <OpenRounds store_id={list.store_id} rounds={list.open_rounds}/>
   }
@@ -113,7 +120,10 @@ pub view ChecklistView(list: Checklist) {
             line={line}
             round={list.round_of.get(line.product_id)}
             shown={@shown[line.product_id].announced}
-            on.catch_up={catch_up(line.product_id)}
+            on.catch_up={
+              _press = own_presses.begin(line.product_id, :dismiss)
+              catch_up(line.product_id)
+            }
           />
         }
       </section>

@@ -6,6 +6,7 @@ import ../../share/prices { Pair, Place, Price, dollars }
 import ../../src/checklist
 import ../../src/lines { Announced, Line }
 import ./mark_button { MarkButton }
+import ./own_presses
 import ./price_views {
   PairView, PriceAt, StatusBadge, code_and_aisle, order_text, place_title, skipped_text, when,
 }
@@ -184,6 +185,7 @@ pub fn record(store_id: Text, line: Line, place: Place, shown: Announced) {
       and number == shown.number
   }
 
+  _press = own_presses.begin(line.product_id, :confirm(place, shown.price))
   await Server.checklist.confirm(store_id, line.product_id, place, shown.number)
   toasts.show("{line.name}: {place.name} recorded at {dollars(shown.price)}", kind: :success)
 }

@@ -4,6 +4,7 @@ import widgets/dialog
 import widgets/toasts
 import ../../src/lines { Line }
 import ../../src/stocking
+import ./own_presses
 
 pub view MarkButton(store_id: Text, line: Line, ...button) {
   <button
@@ -33,6 +34,7 @@ fn ask_and_mark(store_id: Text, line: Line) {
 
 // app.stet claims that this follows a yes.
 pub fn save_mark(store_id: Text, line: Line) {
+  _press = own_presses.begin(line.product_id, :dismiss)
   await Server.stocking.mark(store_id, line.product_id)
   toasts.show("{line.name}: marked as not stocked", kind: :success)
 }

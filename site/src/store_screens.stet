@@ -45,9 +45,10 @@ view ChecklistScreen(id: Text) at "/stores/{id}" in Shell {
 }
 
 pub view StoreChecklist(list: Checklist) {
-  <StoreHeader id={list.store_id} name={list.store} tab={:to_do}/>
-  if list.is_closed { <ClosedNotice/> }
-  <ChecklistView list={list}/>
+  <ChecklistView list={list}>
+    <StoreHeader id={list.store_id} name={list.store} tab={:to_do}/>
+    if list.is_closed { <ClosedNotice/> }
+  </ChecklistView>
 }
 
 view RoundsScreen(id: Text, before: Text? = none) at "/stores/{id}/rounds" in Shell {
