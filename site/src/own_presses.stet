@@ -1,5 +1,4 @@
 // Tells what a worker's own presses have done to their checklist from what anyone else has.
-import runs { OnExit }
 import ../../share/prices { Place, Price }
 import ../../src/lines { Line }
 
@@ -10,10 +9,12 @@ pub type Press = confirm(Place, Price) | dismiss
 // leaves the list is looked up afterward.
 var recent: List<(Text, Press)> = []
 
+pub unique type Expected { product_id: Text, press: Press } cleanup forget_soon(product_id, press)
+
 // Expects a press's effect for as long as the caller holds the result.
-pub fn begin(product_id: Text, press: Press) -> OnExit {
+pub fn begin(product_id: Text, press: Press) -> Expected {
   @recent.push((product_id, press))
-  on_exit(() => forget_soon(product_id, press))
+  Expected { product_id, press }
 }
 
 action forget_soon(product_id: Text, press: Press) {
