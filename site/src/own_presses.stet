@@ -27,19 +27,22 @@ action forget_soon(product_id: Text, press: Press) {
 // Whether the worker's recent presses are all that's needed to turn one set of lines into the
 // other.
 pub fn account_for(before: [Line], after: [Line]) -> Bool {
-  var left = Map.of(after, line => (copy line.product_id, copy line))
+  var unmatched = Map<Text, Int>()
+  for at, line in after { unmatched[line.product_id] = at }
   for was in before {
+    at = unmatched.swap_remove(was.product_id)
+    if at is some(it) and after[it] == was { continue }
     presses = @recent.filter(it => it.0 == was.product_id).map(it => it.1)
-    if not could_leave(presses, was, left.swap_remove(was.product_id)) { return false }
+    if not could_leave(presses, was, at.map(it => copy after[it])) { return false }
   }
 
-  left.is_empty()
+  unmatched.is_empty()
 }
 
 // `now` is none if the line has gone. A colleague may have been at the same product, so it isn't
 // enough that the worker pressed one of its buttons.
 fn could_leave(presses: [Press], was: Line, now: Line?) -> Bool {
-  if presses.is_empty() { return now == was }
+  if presses.is_empty() { return false }
   if now is some(line) {
     return line.latest == was.latest and Place.all.all(place => {
       price = line.pair.at(place)

@@ -27,22 +27,24 @@ task forget_on_leaving {
 
 // `asked` has the products that have left the list and still have a question. This draws nothing.
 pub view TapGuard(list: Checklist, asked: List<Line>) {
-  live contents = Contents {
-    lines: list.lines + asked,
-    rest: (list.store, list.is_closed, list.open_rounds),
-  }
-
   // Where a control has come or gone, for each change of the last two seconds.
   var unsettled: List<List<Area>> = []
   var did_touch_unsettled = false
 
   task watch_list {
-    restart on @contents
+    restart on list, asked
 
-    was = replace(edit @drawn, @contents) else return
-    if was.rest != @contents.rest or not own_presses.account_for(was.lines, @contents.lines) {
+    now = Contents {
+      lines: list.lines + asked,
+      rest: (list.store, list.is_closed, list.open_rounds),
+    }
+
+    if @drawn is some(was)
+        and (was.rest != now.rest or not own_presses.account_for(was.lines, now.lines)) {
       guard_what_moves()
     }
+
+    @drawn = now
   }
 
   action guard_what_moves() {
@@ -92,8 +94,6 @@ fn Area.is_near(self, x: F64, y: F64) -> Bool {
   @left - reach <= x <= @right + reach and @top - reach <= y <= @bottom + reach
 }
 
-fn Area.is_in_sight(self) -> Bool { @bottom >= 0.0 and @top <= F64(window.inner_height) }
-
 // A button's `text` has the price that it records, so one whose price changes counts as another.
 data Control { element: Element, text: Text?, area: Area }
 
@@ -101,7 +101,9 @@ data Control { element: Element, text: Text?, area: Area }
 fn controls_in_sight() -> List<Control> {
   var found = document.query_selector_all(":is(main, dialog) :is(a, button):not(.line *)")
   for line in document.query_selector_all(".line") {
-    if Area.of(line).is_in_sight() { found.append(line.query_selector_all("a, button")) }
+    area = Area.of(line)
+    if area.top > F64(window.inner_height) { break }
+    if area.bottom >= 0.0 { found.append(line.query_selector_all("a, button")) }
   }
 
   found.map(element => Control { element, text: element.text_content, area: Area.of(element) })
