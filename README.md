@@ -23,6 +23,7 @@ These are about what the server saves and sends. That the page draws it rightly 
 - **Confirmations.** A confirmation records the announced price that the worker's screen asks for, whatever has been announced since. A store's own staff are never refused an announced price. Once a store has a product, its label and register prices change only by a confirmation.
 - **Starting a round.** Only a store's own staff can, and it changes no price, status or deadline. Each row is that product's next step, at its latest price. Which products it takes is only tested, and so is whether a register goes in the round that lowers or the one that raises.
 - **Finishing a round.** Only a store's own staff can. If it goes through, each ticked row that wasn't yet recorded gets one confirmation, at the price on its sheet, and no other product is touched. That the sheet has all its rows, each with the right name and code, is only tested. So is that a round still goes through after a newer price, or for a closed store or a discontinued product.
+- **A round's sheet.** Each row comes with the store's last confirmed prices for that product. The flags that the page draws from them are only tested.
 - **A round's warning.** A round never records a new or bigger overcharge without a yes to that product and at least that amount. It warns only when such a yes is missing. It then saves nothing, and lists just the ticked rows that would start or worsen an overcharge, with their true amounts. That the page sends just the worker's own ticks and yes is only tested.
 - **Who may do what.** Nobody confirms for a store that they aren't placed in, or in another's name. Only the pricing team and admins change stores and products or announce prices, and only an admin can choose their own store. No announcement or confirmation is ever edited or removed.
 - **Which invitations lapse.** An unaccepted invitation is saved under the last person to send it, and the last admin to raise its role since. An admin who raised it earlier no longer counts. It's proved that the app picks out just those under a person's name that their role couldn't send, and that only the People screen's requests disable someone or change a role. Saving the right names, and withdrawing the invitations when someone is disabled or lowered, are only tested.
@@ -30,6 +31,7 @@ These are about what the server saves and sends. That the page draws it rightly 
 
 ### On the page
 - **A step's warning.** A step's button records its line's latest price. It never records a new or bigger overcharge unless the worker has said yes to a dialog. That goes by the prices on their screen, which may be behind. A correction, or an answer about an earlier price, is recorded with no warning.
+- **A CSV's warning.** The page never downloads a round whose prices would start or worsen an overcharge without a yes to each such product and at least that amount. That goes by the prices on its screen, which may be behind. It's only tested that the yes is the one given to the dialog, that the dialog lists the right rows, and that the file is then downloaded with the sheet's prices.
 - **Marking.** The page marks a product only after a yes to a dialog.
 - **The price shown.** An open checklist remembers a price that it has shown as a step, even if the product leaves the list, until both label and register have it. A newer price doesn't take its place. Only the logic that decides this is proved, for a list with no product twice. That the screen uses it, asks the question, holds back the all-clear and forgets the price when the worker goes on is only tested.
 
@@ -45,10 +47,11 @@ These are about what the server saves and sends. That the page draws it rightly 
 - The rest of the page, including the warning's words, the badges, and the order in which it draws things.
 - Which deadline a store is held to, how long a called-off change is listed, the order within a status, the counts, the list of products, a store's history and the 30 prices that a correction offers.
 - The counts of what's waiting for a round, a sheet's order, its printout and its CSV, the list of rounds, and that a question about an earlier price holds back Start.
-- Reading a pasted list, and that its prices are the ones that get announced. So are invitations, passwords and disabling someone.
+- That a tap is dropped where someone else has just moved a checklist's buttons, and that a worker's own presses aren't slowed.
+- Reading a pasted list, and that its prices, its deadline and its note are the ones that get announced. So is that a colleague's price from during its review is shown before it's replaced, and so are invitations, passwords and disabling someone.
 - That a store's own screens tell nothing about another store, and that someone with no store can't tell what was announced.
 
-Generated histories are played on the server and compared with a plain model after each turn. They have up to three stores and three products, with pasted lists, rounds, marks, closed stores, discontinued products, moved workers and restarts. Others keep a checklist open, and check its lines, its buttons, its questions, its rounds and its all-clear, with products sometimes marked and the screen sometimes offline. Others send invitations while their senders are disabled and lowered, and try every link. Generated price lists check that each line and each price is read as written, or refused, that no row has two prices, and that no new code differs from another only in leading zeros. Other tests cover races, lost replies and crashes, and search for a request that breaks a rule. That search never gets to set a password, which takes a mailed code. test/large_group.py runs 50 stores and 3,000 products through the built server, with rounds of 1,000, and marks every product in one store. Four tests need Chromium, to measure a round on a phone and on paper. By hand, 1,000 rows printed on 25 Letter pages. By hand, 100 stores and 30,000 products took under 500 MB, and the overview took 0.8 s with a million changes unfinished. The first start after an upgrade peaked at 1.3 GB for that group. A list of 1,000 rows was saved for 400 stores, and refused as too large for 500. All the history is held in memory.
+Generated histories are played on the server and compared with a plain model after each turn. They have up to three stores and three products, with pasted lists, rounds, marks, closed stores, discontinued products, moved workers and restarts. Others keep a checklist open, and check its lines, its buttons, its questions, its rounds and its all-clear, with products sometimes marked and the screen sometimes offline. Others send invitations while their senders are disabled and lowered, and try every link. Generated price lists check that each line and each price is read as written, or refused, that no row has two prices, that no new code differs from another only in leading zeros or has an odd character, and that a new product loses no cell. Generated reviews are edited and stopped while colleagues announce prices. Generated taps land where a button was before a colleague's change. Other tests cover races, lost replies and crashes, and search for a request that breaks a rule. That search never gets to set a password, which takes a mailed code. test/large_group.py runs 50 stores and 3,000 products through the built server, with rounds of 1,000, and marks every product in one store. Many scenes need Chromium: those that measure a phone's screen or a printout, and those in which someone else changes an open checklist, since the page then measures its buttons. By hand, 1,000 rows printed on 25 Letter pages. By hand, 100 stores and 30,000 products took under 500 MB, and the overview took 0.8 s with a million changes unfinished. The first start after an upgrade peaked at 1.3 GB for that group. A list of 1,000 rows was saved for 400 stores, and refused as too large for 500. All the history is held in memory.
 
 ## Limits
 The app knows only what staff confirm. It isn't connected to the registers.
@@ -57,10 +60,14 @@ The pricing team is trusted to invite store staff without approval, so one of th
 
 Only an open checklist knows which prices it has shown. One that's opened afresh, as by a reload or by coming back from another screen, shows the latest prices and asks nothing. A worker who has put up an earlier price then has to record it from the product's screen, or from the round that it was in.
 
-A sheet that's been printed or downloaded can't show a price that came later, and a round's warning comes when it's recorded, after the work is done.
+A checklist guards against a stray tap for two seconds after someone else's change is drawn. A later tap records whatever is under it by then. The guard goes by where buttons were in the window, so scrolling in those two seconds may get a good tap dropped, and so may a press whose answer arrives along with a colleague's change. Other screens, such as a round's sheet, have only Stet's own guard of 0.7 s. This has been tried in Chromium, and not on a real phone.
+
+A sheet that's been printed or downloaded can't show a price or an overcharge that came later. Its flags and its CSV's question go by the prices on its screen, which are behind while it's offline. The warning on finishing comes after the work is done.
+
+A pasted row's second cell is taken as the price, even if it's the cost. The row is a problem only if its third cell is a price too. `$1,299.00` needs its comma removed. A list of very long rows may have to be split, or it's refused as too large, though 1,000 rows with the longest codes, names and aisles fit.
 
 ## Reading the code
-Start with share/prices.stet, which has the safe order. src/state.stet has what's saved, src/rules.stet the rules for every change, and src/access.stet who may see what. src/rounds.stet starts and finishes rounds, and src/stocking.stet marks products. src/facts.stet defines the terms that the claims use, and src/privacy.stet is a proof that nothing runs. The other files in src/ serve the screens in site/src/. NOTES.md has the rules in words, and any open question.
+Start with share/prices.stet, which has the safe order. src/state.stet has what's saved, src/rules.stet the rules for every change, and src/access.stet who may see what. src/rounds.stet starts and finishes rounds, and src/stocking.stet marks products. src/facts.stet defines the terms that the claims use, and src/privacy.stet is a proof that nothing runs. The other files in src/ serve the screens in site/src/, where tap_guard.stet drops stray taps. NOTES.md has the rules in words, and any open question.
 
 The page uses Stet's look, data tables, dialogs, menus and toasts. It leaves widgets/tabs, since a store's four screens each have an address and so are links, and widgets/combobox, since a plain select is enough for a list of stores or aisles. It leaves uploads, since a price list is pasted. The overview and the checklist are cards and not data tables, because their order is the point and mustn't be sorted away. A round's sheet is a data table with sorting turned off, and has its own boxes in place of the table's selection, since a recorded row can't be ticked.
 
