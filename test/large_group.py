@@ -1,52 +1,14 @@
 #!/usr/bin/env python3
 """Runs the built server with a large group, announces the longest price list, restarts it,
 works through the largest rounds, and marks every product as not stocked."""
-import contextlib, datetime, json, os, subprocess, time, urllib.error, urllib.request, uuid
+from built_server import admin, server
 
 STORES, PRODUCTS, LONGEST_LIST = 50, 3000, 1000
-URL = os.environ["URL"]
-ADMIN = {"email": "admin@example.com", "password": "a-long-password"}
-browser = urllib.request.build_opener(urllib.request.HTTPCookieProcessor())
-
-
-def call(export, **arguments):
-    headers = {"Content-Type": "application/json", "Idempotency-Key": str(uuid.uuid4()), "Origin": URL}
-    request = urllib.request.Request(f"{URL}/_calls/{export}", json.dumps(arguments).encode(), headers)
-    began = time.monotonic()
-    try:
-        body = browser.open(request, timeout=60).read()
-    except urllib.error.HTTPError as refusal:
-        raise SystemExit(f"{export}: {refusal.code} {refusal.read().decode()}")
-    print(f"{export}: {time.monotonic() - began:.3f} s, {len(body)} bytes")
-    return json.loads(body or "null")
-
-
-@contextlib.contextmanager
-def server():
-    settings = {"ADMIN_EMAIL": ADMIN["email"], "ADMIN_PASSWORD": ADMIN["password"]}
-    process = subprocess.Popen([os.environ["PROGRAM"]], env=os.environ | settings, stderr=subprocess.DEVNULL)
-    try:
-        wait_until_healthy()
-        call("account/sign_in", **ADMIN)
-        yield
-    finally:
-        process.terminate()
-        process.wait()
-
-
-def wait_until_healthy():
-    for _ in range(600):
-        with contextlib.suppress(OSError):
-            return urllib.request.urlopen(f"{URL}/healthz")
-        time.sleep(0.1)
-    raise SystemExit("the server didn't start")
+call = admin.call
 
 
 def paste(numbers, price):
-    text = "\n".join(f"{n}\t{price}\tProduct {n}\tAisle {n % 20}" for n in numbers)
-    due = datetime.datetime.now(datetime.timezone.utc) + datetime.timedelta(days=1)
-    seen = call("price_list/review", text=text)
-    call("price_list/announce", text=text, seen=seen, due=due.isoformat(timespec="seconds"), note="")
+    admin.announce_list(f"{n}\t{price}\tProduct {n}\tAisle {n % 20}" for n in numbers)
 
 
 with server():
