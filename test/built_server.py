@@ -1,9 +1,9 @@
 """Starts the built server for a script, and calls its exports as the page would."""
-import contextlib, datetime, json, os, subprocess, time, urllib.error, urllib.request, uuid
+import contextlib, datetime, json, os, pathlib, re, subprocess, time, urllib.error, urllib.request, uuid
 
 URL = os.environ["URL"]
 ADMIN = {"email": "admin@example.com", "password": "a-long-password"}
-LOG = "server.log"  # Mail is printed here too.
+LOG = pathlib.Path("server.log")  # Mail is printed here too.
 
 
 class Client:
@@ -54,3 +54,17 @@ def wait_until_healthy():
             return urllib.request.urlopen(f"{URL}/healthz")
         time.sleep(0.1)
     raise SystemExit("the server didn't start")
+
+
+def invited(name, role, store_id=None):
+    """Invites someone, and returns their client once they've followed the link and signed in."""
+    email, logged = f"{name}@example.com", len(LOG.read_text())
+    admin.call("people/invite", name=name, email=email, role=role, store_id=store_id)
+    for _ in range(600):
+        if link := re.search(r'/reset#(\w+)"', LOG.read_text()[logged:]):
+            client = Client()
+            client.call("reset/set_password", code=link[1], password="a-password")
+            client.call("account/sign_in", email=email, password="a-password")
+            return client
+        time.sleep(0.1)
+    raise SystemExit("the invitation wasn't mailed")
