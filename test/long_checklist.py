@@ -125,6 +125,49 @@ def check_two_changes(harbor, limit):
     check("Pat announces a price", held, limit)
 
 
+def check_every_kind_of_change(harbor, limit):
+    """Each is the first change since Ann came to that screen, which is when most is left to lay out."""
+    store, ids, bo = harbor.id, harbor.ids, harbor.bo
+
+    def check_change(what, deed):
+        harbor.phone.run("""
+          window.hasChanged = false
+          new MutationObserver(() => hasChanged = true)
+            .observe(document.querySelector("main"), { subtree: true, childList: true, characterData: true })
+        """)
+        check(what, harbor.hold_up("hasChanged", deed), limit)
+
+    def finish_round():
+        rows = bo.call("sheets/get", store_id=store, number=1)["rows"]
+        bo.call("rounds/finish", store_id=store, number=1, ticked=[it["product_id"] for it in rows], agreed=[])
+
+    def set_closed(is_closed):
+        was, now = ({"name": "Harbor", "is_closed": it} for it in (not is_closed, is_closed))
+        admin.call("stores/update", id=store, change={"was": was, "now": now})
+
+    for what, deed in [
+        ("A line is finished", lambda: harbor.bo_confirms("P0100", "register")),
+        ("An overcharge begins", lambda: harbor.bo_confirms("P0200", "register")),
+        ("A product is marked", lambda: bo.call("stocking/mark", store_id=store, product_id=ids["P0300"])),
+        ("A round is started", lambda: bo.call("rounds/start", store_id=store, kind="change_labels", aisle=None)),
+        ("A round is finished", finish_round),
+        ("Every line gets a question", lambda: harbor.price_all("3.75")),
+    ]:
+        harbor.come_back_from_history()
+        check_change(what, deed)
+
+    check_change("The store closes, which leaves only the questions", lambda: set_closed(True))
+    harbor.wait_for(f"{line_count('Still to answer')} > {harbor.size - 10}")
+    check_change("The store opens again", lambda: set_closed(False))
+
+    harbor.follow("All prices")
+    check_change("A change to the list of prices", lambda: harbor.bo_confirms("P0002", "register"))
+    harbor.follow("Rounds")
+    harbor.phone.run("document.querySelector('.row-link').click()")
+    harbor.wait_for("document.querySelector('.round-sheet')")
+    check_change("A change to a round's sheet", lambda: harbor.price_all("4.00"))
+
+
 if not chromium.PROGRAM:
     pathlib.Path(os.environ["SKIP_FILE"]).write_text("This needs Chromium.")
     raise SystemExit
@@ -134,7 +177,9 @@ with harbor_with(1000) as harbor:
     check_two_changes(harbor, limit=1)
     check("Ann's own press", harbor.press("Confirm $3.50 label for Milk"), 0.5)
     assert harbor.pair("Milk") == {"label": 3.50, "register": 3.00}
+    check_every_kind_of_change(harbor, limit=1)
 
 with harbor_with(3000) as harbor:
     harbor.open_checklist()
     check_two_changes(harbor, limit=2)
+    check_every_kind_of_change(harbor, limit=2)
