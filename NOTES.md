@@ -18,6 +18,7 @@ There are none.
 - A store is flagged for overcharging exactly when its last confirmed register price exceeds its last confirmed label.
 - A confirmation records the price that the worker was shown, even if a newer one has been announced. Nobody can confirm a price that was never announced.
 - A worker whose checklist stays open can record the price that they were shown after a newer one comes, even once colleagues have finished that.
+- However long a checklist is, a tap within two seconds of someone else's change records what was under the finger before, or nothing.
 - A store's label or register price changes only by a confirmation, and every confirmation takes effect.
 - Announcements and confirmations are never edited or removed.
 - Every store is led to each product's latest announced price, whichever changes it has skipped.
@@ -53,6 +54,8 @@ There are none.
 - Only a step's own button, a round and its CSV warn of an overcharge. A correction, and the question about an earlier price, ask what's already there and record it.
 - If a price goes back to what a store still has, its checklist shows the change as called off, until the new deadline or its next confirmation of that product.
 - A checklist has overcharges first, then late changes, then the rest, each by aisle. The overview orders flagged stores by their biggest overcharge, and late ones by their oldest deadline.
+- In Chromium with touch on, on an ordinary computer, someone else's change holds up a checklist for under one second with 1,000 lines, and under two with 3,000. With 1,000, it opens within two seconds, and a worker's own press shows within half a second.
+- Past the first 50 under a heading, a checklist's lines are drawn only when they're near the window. Its search, counts and questions cover every line, but a phone's own Find doesn't.
 - For two seconds after anything but a worker's own press moves, replaces or removes a button or a link on their checklist, a tap or a click at or near its old or new place does nothing, and a message says so. A button that hasn't moved still works, as do the keyboard and an open dialog.
 - A checklist offers "Lower registers", "Change labels" and "Raise registers", in that order, while it has a step left. Each product with a step left counts toward one of them by its next step, unless it's in an open round. The search box doesn't narrow a round.
 - A label round is for all aisles or for one. Aisles that differ only in case or extra spaces are one, and so are all the products with no aisle.

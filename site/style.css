@@ -175,17 +175,18 @@ fieldset[name=code] { display: contents }
 /* A store's checklist */
 .list-top { justify-content: space-between }
 .list-top input { width: 21rem; max-width: 100% }
+/* Margins part the lines, since a grid would put gaps round the boxes that stand for undrawn ones. */
+.cards > .lines { margin-bottom: -0.75rem }
 .line {
   display: grid;
   grid-template-columns: 1fr 15rem 15rem;
   gap: 0.75rem;
+  margin-bottom: 0.75rem;
   padding: 0.75rem;
   border: 1px solid var(--border);
   border-radius: calc(var(--radius) * 1.5);
   background: var(--card);
 }
-/* A pasted price list can put a thousand of these on a phone. */
-.line:nth-child(n + 20) { content-visibility: auto; contain-intrinsic-height: auto 9.5rem }
 .line-overcharging { border-color: var(--destructive); box-shadow: 0 0 0 1px var(--destructive) }
 .about { display: grid; align-content: start; gap: 0.15rem; padding: 0.25rem 0.5rem; overflow-wrap: anywhere }
 .about h3 { margin: 0; font-size: 1.15rem }

@@ -7,6 +7,7 @@ import ./announcing
 import ./board
 import ./checklist
 import ./people { invited }
+import ./price_list
 import ./products
 import ./state { Details }
 import ./stores { StoreDetails }
@@ -39,6 +40,18 @@ pub fn Group.announce(
   due = Clock.now() + within
   @admin.send(Server.announcing.announce(product_id, calls.Seen.of(latest), price, due, note))
   latest.number + 1
+}
+
+// Adds P0001, P0002 and so on at $3.00, raises each to $3.50, and returns their ids in that order.
+pub fn Group.add_increases(self, count: Int) -> List<Text> {
+  codes = List.filled_by(count, i => "P{(i + 1).zero_pad(4)}")
+  for price in ["3.00", "3.50"] {
+    text = codes.map(code => "{code},{price},{code}").join("\n")
+    seen = calls.Seen.of(@admin.send(Server.price_list.review(text)))
+    @admin.send(Server.price_list.announce(text, seen, Clock.now() + 24h, ""))
+  }
+
+  @admin.send(Server.checklist.of_store(@harbor)).lines.map(line => copy line.product_id)
 }
 
 pub fn Group.set_closed(self, store_id: Str, is_closed: Bool) {

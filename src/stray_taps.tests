@@ -3,6 +3,7 @@ import test_tabs { BoundingBox, BrowserTab, becomes_true, css }
 import server/scenarios { wait }
 import ../share/prices { Dollars, Place }
 import ./group { Group, Worker, small_group, worker_at }
+import ./long_checklist { go_down_to, phone_of }
 import ./main { play }
 import ./products
 import ./round_scenes { confirmed, start_round }
@@ -13,7 +14,7 @@ with scenarios, test_tabs
 const names: List<Text> = ["Apples", "Bagels", "Cheddar", "Dates", "Eggs", "Flour"]
 const bagels_label = "Confirm $3.50 label for Bagels"
 
-// The screen is Ann's. `ids` go with `names`.
+// The screen is Ann's. `ids` are in the checklist's order.
 data Scene { group: Group, ann: Worker, bo: Worker, ids: List<Text>, tab: BrowserTab }
 
 // Six products from $2.00 to $7.00 each go up by $0.50, and Apples has only its register left.
@@ -242,5 +243,67 @@ test "a tap is dropped if the list has moved on coming back to it" {
     })
 
     expect scene.was_told() and scene.by_ann() == []
+  })
+}
+
+// ## Long checklists, of which only a part is drawn
+
+// The products are P0001, P0002 and so on, and each goes up to $3.50.
+fn Scene.long(size: Int) -> Scene {
+  group = small_group()
+  (ann, bo) = (worker_at(group.harbor, "ann"), worker_at(group.harbor, "bo"))
+  ids = group.add_increases(size)
+  Scene { tab: phone_of(ann), group, ann, bo, ids }
+}
+
+test "among 1,000 lines, a tap for P0002 isn't recorded for P0003 when the line above goes" {
+  set_time_limit(5m)
+  play(() => {
+    scene = Scene.long(1_000)
+    scene.bo.confirm(scene.ids[0], :label, 1)
+    wait(3s)
+    go_down_to(scene.tab, 1)
+    scene.tap_after("Confirm $3.50 label for P0002", () => {
+      scene.bo.confirm(scene.ids[0], :register, 1)
+      expect becomes_true(3s, () => not scene.tab.is_visible("P0001"))
+      wait(each(100ms, 1500ms))
+    })
+
+    expect scene.by_ann() == [] and scene.was_told()
+  })
+}
+
+// Where the lines that are always drawn end, past there, and where the page can't keep its place.
+table Depth | position: Int {
+  seam      | 49
+  beyond    | 62
+  end       | 77
+}
+
+// The colleague's product is well above the window, at its top, or just under that.
+table Target | offset: Int {
+  far_above  | -9
+  top        | 0
+  second     | 1
+}
+
+test "far down a long list too, a tap records what was under it, or nothing and says so" (
+  deed: Deed,
+  depth: Depth,
+  target: Target,
+  aims_lower: Bool,
+) {
+  set_time_limit(5m)
+  play(() => {
+    scene = Scene.long(80)
+    go_down_to(scene.tab, depth.position + 1)
+    name = "P00{depth.position + if aims_lower { 2 } else { 1 }}"
+    scene.tap_after("Confirm $3.50 label for {name}", () => {
+      scene.suffer(deed, scene.ids[depth.position + target.offset])
+      wait(1900ms)
+    })
+
+    expect scene.by_ann() == if scene.was_told() { [] } else { ["{name} label 3.50 by ann"] }
+    expect scene.tab.address() == "/" and scene.tab.count(css("dialog")) == 0
   })
 }

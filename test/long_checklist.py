@@ -65,7 +65,7 @@ class Harbor:
     def wait_for(self, condition):
         """Returns once the page has painted a frame in which some JavaScript is true."""
         deadline = time.monotonic() + 120
-        while not self.phone.run(f"Boolean({condition})"):
+        while not self.phone.run(f"!!({condition})"):
             assert time.monotonic() < deadline, f"the page never showed {condition}"
             time.sleep(0.01)
         self.phone.run("new Promise(painted => requestAnimationFrame(() => setTimeout(painted)))")
@@ -125,6 +125,18 @@ def check_two_changes(harbor, limit):
     check("Pat announces a price", held, limit)
 
 
+def check_last_lines(harbor):
+    names = "[...document.querySelectorAll('.line')].map(it => it.ariaLabel)"
+    harbor.wait_for(f"scrollBy(0, 100_000), {named('P3000')}?.getBoundingClientRect().bottom <= innerHeight")
+    assert harbor.phone.run(names)[-2:] == ["P2999", "P3000"]
+
+    harbor.phone.run(f"{named('Find a product')}.focus()")
+    harbor.phone.send("Input.insertText", text="P2999")
+    harbor.wait_for(f"{names} == 'P2999'")
+    harbor.press("Confirm $3.50 label for P2999")
+    assert harbor.pair("P2999") == {"label": 3.50, "register": 3.00}
+
+
 def check_every_kind_of_change(harbor, limit):
     """Each is the first change since Ann came to that screen, which is when most is left to lay out."""
     store, ids, bo = harbor.id, harbor.ids, harbor.bo
@@ -182,4 +194,5 @@ with harbor_with(1000) as harbor:
 with harbor_with(3000) as harbor:
     harbor.open_checklist()
     check_two_changes(harbor, limit=2)
+    check_last_lines(harbor)
     check_every_kind_of_change(harbor, limit=2)

@@ -114,39 +114,58 @@ pub view ChecklistView(list: Checklist, children: view()) {
     if status is :under_way and not @found_gone.is_empty() {
       <section class="cards">
         <h2>"Still to answer" <span class="badge">"{@found_gone.size}"</span></h2>
-        for line in @found_gone {
-          <QuestionCard
-            store_id={list.store_id}
-            line={line}
-            round={list.round_of.get(line.product_id)}
-            shown={@shown[line.product_id].announced}
-            on.catch_up={
-              _press = own_presses.begin(line.product_id, :dismiss)
-              catch_up(line.product_id)
-            }
-          />
-        }
+        <Cards lines={@found_gone}>
+          view card(line) {
+            <QuestionCard
+              store_id={list.store_id}
+              line={line}
+              round={list.round_of.get(line.product_id)}
+              shown={@shown[line.product_id].announced}
+              on.catch_up={
+                _press = own_presses.begin(line.product_id, :dismiss)
+                catch_up(line.product_id)
+              }
+            />
+          }
+        </Cards>
       </section>
     }
     group = @found.filter(line => line.status == status)
     if group.is_empty() { continue }
     <section class="cards">
       <h2>{heading(status)} <span class="badge">"{group.size}"</span></h2>
-      for line in group {
-        <LineCard
-          store_id={list.store_id}
-          line={line}
-          round={list.round_of.get(line.product_id)}
-          replaced={replaced_price(@shown, line)}
-          may_confirm={list.may_confirm}
-          on.catch_up={catch_up(line.product_id)}
-        />
-      }
+      <Cards lines={group}>
+        view card(line) {
+          <LineCard
+            store_id={list.store_id}
+            line={line}
+            round={list.round_of.get(line.product_id)}
+            replaced={replaced_price(@shown, line)}
+            may_confirm={list.may_confirm}
+            on.catch_up={catch_up(line.product_id)}
+          />
+        }
+      </Cards>
     </section>
   }
   if @found.is_empty() and @found_gone.is_empty() and not @search.is_blank() {
     <p class="empty">"Nothing on this list matches “{@search}”."</p>
   }
+}
+
+// A short list is drawn whole, so that a phone's Find and a screen reader have all of it.
+const always_drawn = 50
+
+// A pasted price list can put thousands of lines on a phone, so the rest are drawn only when
+// they're near the window. Don't have CSS skip them instead: on a touch screen, Stet measures every
+// button at a colleague's change, and the browser then lays out the whole list for each line.
+view Cards(lines: List<Line>, card: view(Line)) {
+  <div class="lines">
+    for line in lines[..min(lines.size, always_drawn)] { card(line) }
+    if lines.size > always_drawn {
+      for line in lines[always_drawn..] row_height 290 { card(line) }
+    }
+  </div>
 }
 
 fn matches(line: Line, search: Str) -> Bool {
