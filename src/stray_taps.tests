@@ -307,3 +307,24 @@ test "far down a long list too, a tap records what was under it, or nothing and 
     expect scene.tab.address() == "/" and scene.tab.count(css("dialog")) == 0
   })
 }
+
+test "a colleague's work far above doesn't slow a tap, wherever the list has been scrolled to" (
+  is_finishing: Bool,
+) {
+  set_time_limit(5m)
+  play(() => {
+    (scene, number) = (Scene.long(80), each(30, 62))
+    go_down_to(scene.tab, number)
+
+    // Each change can leave the page a different fraction of a pixel from where it was.
+    for i in 0..4 {
+      scene.tap_after("Confirm $3.50 label for P00{number + i}", () => {
+        scene.suffer(if is_finishing { :finish } else { :do_one_step }, scene.ids[i])
+        wait(1s)
+      })
+
+      expect not scene.was_told() and scene.by_ann().size == i + 1
+      go_down_to(scene.tab, number + i + 1)
+    }
+  })
+}
