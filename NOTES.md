@@ -56,7 +56,7 @@ There are none.
 - A checklist has overcharges first, then late changes, then the rest, each by aisle. The overview orders flagged stores by their biggest overcharge, and late ones by their oldest deadline.
 - In Chromium with touch on, on an ordinary computer, someone else's change holds up a checklist for under one second with 1,000 lines, and under two with 3,000. With 1,000, it opens within two seconds, and a worker's own press shows within half a second.
 - Past the first 50 under a heading, a checklist's lines are drawn only when they're near the window. Its search, counts and questions cover every line, but a phone's own Find doesn't.
-- For two seconds after anything but a worker's own press moves, replaces or removes a button or a link on their checklist, a tap or a click at or near its old or new place does nothing, and a message says so. A button that hasn't moved still works, as do the keyboard and an open dialog.
+- For two seconds after anything but a worker's own press moves, replaces or removes a button or a link on their checklist, a tap or a click at or near its old or new place does nothing, and a message says so. A button that hasn't moved by two pixels still works, as do the keyboard and an open dialog.
 - A checklist offers "Lower registers", "Change labels" and "Raise registers", in that order, while it has a step left. Each product with a step left counts toward one of them by its next step, unless it's in an open round. The search box doesn't narrow a round.
 - A label round is for all aisles or for one. Aisles that differ only in case or extra spaces are one, and so are all the products with no aisle.
 - A round takes the first 1,000 of its products in the checklist's order, and is refused if there are none. Rounds are numbered from 1 in each store. Each row keeps the price that was there and the price that was latest at the start.

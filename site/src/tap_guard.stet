@@ -13,6 +13,9 @@ const guarded_time = 2s
 // A phone takes a tap that's this many pixels from a button for a tap on it.
 const reach = 16.0
 
+// When lines change above the window, the page keeps its place only to within this many pixels.
+const drift = 2.0
+
 // All that decides where a checklist's buttons are. A press changes only the lines.
 data Contents { lines: List<Line>, rest: (Text, Bool, List<Summary>) }
 
@@ -53,7 +56,7 @@ pub view TapGuard(list: Checklist, asked: List<Line>) {
     before = controls_in_sight()
     await next_draw()
     after = controls_in_sight()
-    moved = before.filter(it => not after.has(it)) + after.filter(it => not before.has(it))
+    moved = before.filter(it => not it.is_among(after)) + after.filter(it => not it.is_among(before))
     @unsettled.push(moved.map(it => it.area))
     await sleep(guarded_time)
     _ = @unsettled.remove(0)
@@ -82,12 +85,12 @@ data Area { left: F64, top: F64, right: F64, bottom: F64 }
 
 fn Area.of(element: Element) -> Area {
   box = element.get_bounding_client_rect()
-  Area {
-    left: box.left.round(),
-    top: box.top.round(),
-    right: box.right.round(),
-    bottom: box.bottom.round(),
-  }
+  Area { left: box.left, top: box.top, right: box.right, bottom: box.bottom }
+}
+
+fn Area.is_at(self, other: Area) -> Bool {
+  [@left - other.left, @top - other.top, @right - other.right, @bottom - other.bottom]
+    .all(shift => shift.abs() < drift)
 }
 
 fn Area.is_near(self, x: F64, y: F64) -> Bool {
@@ -97,7 +100,10 @@ fn Area.is_near(self, x: F64, y: F64) -> Bool {
 // A button's `text` has the price that it records, so one whose price changes counts as another.
 data Control { element: Element, text: Text?, area: Area }
 
-// Measuring inside every line would make the browser lay out thousands that it has skipped.
+fn Control.is_among(self, controls: [Control]) -> Bool {
+  controls.any(it => it.element == @element and it.text == @text and it.area.is_at(@area))
+}
+
 fn controls_in_sight() -> List<Control> {
   var found = document.query_selector_all(":is(main, dialog) :is(a, button):not(.line *)")
   for line in document.query_selector_all(".line") {
