@@ -109,10 +109,10 @@ fn latest_prices(group: Group) -> List<Text> {
 }
 
 // Adds codes 1001 to 1030 at $3.00, and returns their ids and a list that makes each $3.50.
-fn add_thirty(group: Group) -> (List<Text>, Text) {
-  codes = List.filled_by(30, i => 1001 + i)
+fn add_thirty(group: Group, prefix: Str = "") -> (List<Text>, Text) {
+  codes = List.filled_by(30, i => "{prefix}{1001 + i}")
   ids = codes.map(code => {
-    group.admin.send(Server.products.add(Details { name: "Item {code}", code: "{code}" }, 3.00))
+    group.admin.send(Server.products.add(Details { name: "Item {code}", code }, 3.00))
   })
 
   (ids, codes.map(code => "{code},3.50").join("\n"))
@@ -144,6 +144,45 @@ test "each stop names the price that a colleague announced, though its row is on
 
     tab.click("Announce")
     expect latest_prices(group).count(it => it == "3.50") == 30
+  })
+}
+
+test "a colleague's price is named once its row's code has been corrected or retyped" {
+  play(() => {
+    group = small_group()
+    (prefix, right, wrong): (Str, Str, Str) = each(("", "1030", "01030"), ("AB", "AB", "ab"))
+    (ids, text) = add_thirty(group, prefix: prefix)
+    tab = group.admin.open_tab("/products/paste")
+    review(tab, text.replace(right, wrong))
+    _ = Group { ..group, admin: invited("pat", :pricing).0 }.announce(ids[29], 2.75)
+    edit_to(tab, text)
+    expect changed_prices(tab) == [
+      "1 product's price has changed during this review",
+      "Item {prefix}1030 ({prefix}1030) is now $2.75. This list makes it $3.50.",
+    ]
+
+    tab.click("Announce")
+    expect latest_prices(group).count(it => it == "3.50") == 30
+  })
+}
+
+test "a row that's added is named only if its price came after the first Review" {
+  play(() => {
+    group = small_group()
+    (ids, text) = add_thirty(group)
+    pats = Group { ..group, admin: invited("pat", :pricing).0 }
+    tab = group.admin.open_tab("/products/paste")
+    _ = pats.announce(ids[28], 2.90)
+    review(tab, text.lines()[..28].join("\n"))
+    _ = (pats.announce(ids[29], 2.75), pats.announce(group.milk, 3.25))
+    edit_to(tab, text)
+    expect changed_prices(tab) == [
+      "1 product's price has changed during this review",
+      "Item 1030 (1030) is now $2.75. This list makes it $3.50.",
+    ]
+
+    tab.click("Announce")
+    expect latest_prices(group).join(" ") == "9.00 {"3.50 ".repeat(30)}3.25"
   })
 }
 
