@@ -190,7 +190,7 @@ test "a row that's added is named only if its price came after the first Review"
 table Which | title: Str | code: Str | listed: Price {
   milk      | "Milk"     | "101"     | 3.50
   coffee    | "Coffee"   | "202"     | 9.00
-  tea       | "Tea"      | "303"     | 4.00
+  tea       | "Tea"      | "T303"    | 4.00
 }
 
 // A colleague may announce the list's own price, or go back to the one that the review showed.
@@ -265,4 +265,62 @@ test "a list never replaces a price from during its review without showing it" (
     tab.click("Announce")
     expect latest_prices(group) == ["9.00", "3.50", "4.00", "1.00"]
   })
+}
+
+// How an edit may leave a product's row.
+type Writing = exact | in_small_letters | with_a_zero | with_a_bad_price | twice | left_out
+
+fn rows_for(which: Which, writing: Writing) -> List<Text> {
+  rest = "{which.listed},{which.title}"
+  match writing {
+    :exact => ["{which.code},{rest}"]
+    :in_small_letters => ["{which.code.lower_ascii()},{rest}"]
+    :with_a_zero => ["0{which.code},{rest}"]
+    :with_a_bad_price => ["{which.code},oops"]
+    :twice => ["{which.code},{rest}", "{which.code.lower_ascii()},{rest}"]
+    :left_out => []
+  }
+}
+
+// Colleagues' prices, and then the rows that are sent for review. `writings` go with `Which.all`.
+data Draft { prices: [(Which, Level)?; 2], writings: [Writing; 3] }
+
+test "however a list is edited, it names each price since its first Review once, and no other" (
+  drafts: [Draft; 3],
+  last_prices: [(Which, Level)?; 2],
+) {
+  set_time_limit(2m)
+  play(() => {
+    group = small_group()
+    tab = group.admin.open_tab("/products/paste")
+    var unseen = Map<Which, Price>()
+    for i, draft in drafts[..] + [Draft { prices: last_prices, writings: [:exact; 3] }] {
+      for drawn in draft.prices {
+        (which, level) = drawn else continue
+        if set_price(group, which, level.price) and i > 0 { unseen[which] = level.price }
+      }
+
+      var rows: List<Text> = ["404,1.00,Yam"], named = List<Text>()
+      for which in Which.all {
+        writing = draft.writings[Int(which)]
+        rows.append(rows_for(which, writing))
+        if writing is not (:with_a_zero | :left_out) and unseen.swap_remove(which) is some(price) {
+          named.push("{which.title} ${price}")
+        }
+      }
+
+      if i > 0 { tab.click("Edit the list") }
+      review(tab, rows.join("\n"))
+      expect names_and_prices(tab) == named
+    }
+
+    tab.click("Announce")
+    expect latest_prices(group) == ["9.00", "3.50", "4.00", "1.00"]
+  })
+}
+
+// The notice's rows, each as a text such as "Milk $3.50".
+fn names_and_prices(tab: BrowserTab) -> List<Text> {
+  (rows, prices) = (tab.texts(css(".changed li")), tab.texts(css(".changed strong")))
+  List.filled_by(rows.size, i => "{rows[i].cut(' ').0} {prices[i]}")
 }
