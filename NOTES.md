@@ -26,7 +26,7 @@ There are none.
 - Closing a store, discontinuing a product or marking it as not stocked never hides an overcharge.
 - Putting a mark on or taking it off confirms nothing, and changes no price or deadline.
 - The team sees possible overcharges first, and then stores that are merely late.
-- A pasted list never replaces a price that was announced during its review without first showing it to the announcer.
+- A pasted list never replaces a price that was announced since its first Review without first showing it to the announcer, however the list has been edited.
 - A pasted list never adds a product whose code differs from another's only in leading zeros.
 
 ### Rounds
@@ -47,6 +47,7 @@ There are none.
 - If two confirmations of one label cross, the last to reach the server counts, even if it's for an older price. The step then reopens, so somebody looks again.
 - A price runs from $0.01 to $9,999.99. A form reads it in the browser's language, so in English "4,500" is $4,500.00, and refuses one with a letter in it. Announcing the price that a product already has is refused, so a deadline can't be moved by itself.
 - If someone else announces a price while a form or a review is open, the announcer is stopped once and shown it. A list's stop counts the products whose prices have changed since the last stop, and names each with that price, beside Announce. That includes one that the list would have added or left alone. If the price came before "Edit the list" and another Review, that review shows the same, and there's no stop.
+- That notice names each product in the list whose price was announced since the list's first Review, whichever edit brought in its row, and however its code was written before. It names each such price once, and none from earlier. A Review that's refused, as for a stray quote, counts as the first. Reloading or leaving the screen ends the list.
 - If a newer price comes while a checklist is open, that product asks the store's staff whether the earlier price was put up before it shows the new steps. Its answers record the earlier price. The question ends when the worker goes on, when label and register both have the earlier price, or when that's the latest again. There's no all-clear while one is open, unless its product is marked as not stocked.
 - That question stays if its product leaves the list for any reason, under "Still to answer", after the late changes. It's asked even if the screen was offline while the newer price came and was finished.
 - A product that leaves an open checklist with no newer price asks nothing. If it left with a step undone, because it was discontinued or marked, or the store was closed, it asks once a newer price comes.

@@ -104,6 +104,12 @@ test "a list goes out with the last deadline and note that were set" (passes: [P
 
 fn changed_prices(tab: BrowserTab) -> List<Text> { tab.texts(css(".changed :is(h2, li)")) }
 
+// The notice's rows, each as a text such as "Milk $3.50".
+fn names_and_prices(tab: BrowserTab) -> List<Text> {
+  (rows, prices) = (tab.texts(css(".changed li")), tab.texts(css(".changed strong")))
+  List.filled_by(rows.size, i => "{rows[i].cut(' ').0} {prices[i]}")
+}
+
 fn latest_prices(group: Group) -> List<Text> {
   group.admin.send(Server.products.list()).map(it => "{it.price}")
 }
@@ -183,6 +189,37 @@ test "a row that's added is named only if its price came after the first Review"
 
     tab.click("Announce")
     expect latest_prices(group).join(" ") == "9.00 {"3.50 ".repeat(30)}3.25"
+  })
+}
+
+test "a Review that's refused counts as the first, and the next list starts afresh" {
+  play(() => {
+    group = small_group()
+    tab = group.admin.open_tab("/products/paste")
+    review(tab, "101,\"3.50\n202,8.00\"")
+    expect tab.is_visible("Line 1 runs on into the next. Check its quotes.")
+    _ = (group.announce(group.milk, 2.75), group.announce(group.coffee, 8.50))
+    review(tab, "101,3.50")
+    expect names_and_prices(tab) == ["Milk $2.75"]
+
+    tab.click("Announce")
+    tab.click("Paste a price list")
+    review(tab, "101,3.60\n202,8.00")
+    expect names_and_prices(tab) == [] and tab.is_enabled("Announce")
+  })
+}
+
+test "a product is followed when its own code is changed during the review" {
+  play(() => {
+    group = small_group()
+    _ = group.announce(group.coffee, 8.50)
+    tab = group.admin.open_tab("/products/paste")
+    review(tab, "101,3.50")
+    _ = group.announce(group.milk, 2.75)
+    group.set_details(group.milk, Details { name: "Milk", code: "505" })
+    group.set_details(group.coffee, Details { name: "Coffee", code: "101" })
+    edit_to(tab, "101,8.00\n505,3.50")
+    expect names_and_prices(tab) == ["Milk $2.75"]
   })
 }
 
@@ -317,10 +354,4 @@ test "however a list is edited, it names each price since its first Review once,
     tab.click("Announce")
     expect latest_prices(group) == ["9.00", "3.50", "4.00", "1.00"]
   })
-}
-
-// The notice's rows, each as a text such as "Milk $3.50".
-fn names_and_prices(tab: BrowserTab) -> List<Text> {
-  (rows, prices) = (tab.texts(css(".changed li")), tab.texts(css(".changed strong")))
-  List.filled_by(rows.size, i => "{rows[i].cut(' ').0} {prices[i]}")
 }

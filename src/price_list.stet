@@ -16,8 +16,16 @@ pub type Effect =
   | new_product(details: Details, price: Price)
   | unchanged
 
-// `latest` is none if no product has the code.
-pub data PlannedRow { key number: Int, code: Text, name: Text, latest: Announced?, effect: Effect }
+pub data KnownProduct { id: Text, latest: Announced }
+
+// `product` is none if no product has the code.
+pub data PlannedRow {
+  key number: Int,
+  code: Text,
+  name: Text,
+  product: KnownProduct?,
+  effect: Effect,
+}
 
 pub PlannedRow is fields.Fields
 
@@ -25,6 +33,12 @@ pub PlannedRow is fields.Fields
 const most_rows = 1_000
 
 export query review(_: Staff, db: State, text: Text) -> List<PlannedRow> { plan(db, text) }
+
+// The number of each product's latest announcement, by its id. A review starts from these, since an
+// edit may bring in any product. Times wouldn't do, since they can tie and a clock can go back.
+export query latest_numbers(_: Staff, db: State) -> Map<Text, Int> {
+  Map.of(db.products.all().to_list(), ((id, product)) => (id, product.latest))
+}
 
 export mutation announce(
   staff: Staff,
@@ -175,23 +189,23 @@ fn may_have_split_price(cells: [Text], separator: csv.Separator, name: Str) -> B
 fn plan_row(db: State, number: Int, cells: [Text], known: (Text, Product)?) -> PlannedRow {
   (code, typed_price) = (cell(cells, 0), cell(cells, 1))
   name = known?.1.details.name else cell(cells, 2)
-  latest = known.map(((id, product)) => Announced(db, id, product))
+  product = known.map(((id, saved)) => KnownProduct { id, latest: Announced(db, id, saved) })
   if has_letter(typed_price) {
     why = "“{typed_price}” has a letter in it. Write the price in digits, as in 4.00."
-    return PlannedRow { number, code, name, latest, effect: :problem(why) }
+    return PlannedRow { number, code, name, product, effect: :problem(why) }
   }
 
   price = price_in(typed_price) else {
     why = "“{typed_price}” isn't a price from $0.01 to $9,999.99."
-    return PlannedRow { number, code, name, latest, effect: :problem(why) }
+    return PlannedRow { number, code, name, product, effect: :problem(why) }
   }
 
   effect = match known {
-    some((id, product)) => change_to(Announced(db, id, product), id, product.details, price)
+    some((id, saved)) => change_to(Announced(db, id, saved), id, saved.details, price)
     none => addition(cells, price)
   }
 
-  PlannedRow { number, code, name, latest, effect }
+  PlannedRow { number, code, name, product, effect }
 }
 
 fn change_to(was: Announced, id: Str, details: Details, price: Price) -> Effect {

@@ -30,6 +30,7 @@ with server():
     assert standings[0]["worst_lines"][0]["pair"] == {"label": 3.00, "register": 3.50}
     product_ids = [it["id"] for it in call("products/list")]
     assert len(product_ids) == PRODUCTS
+    assert sorted(call("price_list/latest_numbers").values()) == [0] * (PRODUCTS - LONGEST_LIST) + [1] * LONGEST_LIST
     lines = call("checklist/lines_of", store_id=store_id, product_ids=product_ids)
     assert [it["product_id"] for it in lines] == product_ids
     assert len(call("records/prices", store_id=store_id)["lines"]) == PRODUCTS

@@ -14,13 +14,16 @@ const example = "041303, 3.99\n725110, 9.49\n209941, 5.49, Sourdough loaf, Baker
 
 view PriceListScreen() at "/products/paste" in Shell {
   var text = ""
-  var review = Review()
   var is_editing = true
-  var terms: Terms? = none  // These last from the first review until the list is announced.
+
+  // These last from the first review until the list is announced.
+  var review: Review? = none
+  var terms: Terms? = none
 
   fn show_review() {
+    if @review is none { @review = Review(await Server.price_list.latest_numbers()) }
     rows = await Server.price_list.review(@text)
-    @review.update(rows)
+    if edit @review is some(review) { review.update(rows) }
     @is_editing = false
     if @terms is none { @terms = usual_terms() }
   }
@@ -30,10 +33,10 @@ view PriceListScreen() at "/products/paste" in Shell {
     <h1>"Paste a price list"</h1>
     <p>"Each row has a code and a price. For a product that's new, add its name and its aisle."</p>
   </hgroup>
-  if not @is_editing and @terms is some(terms) {
+  if not @is_editing and @review is some(review) and @terms is some(terms) {
     <ReviewStep
       text={@text}
-      review={@review}
+      review={review}
       terms={edit terms}
       on.back={@is_editing = true}
       on.refresh={await show_review()}
@@ -104,7 +107,7 @@ view ChangedPrices(rows: List<PlannedRow>) {
     <h2>"{@count} changed during this review"</h2>
     <ul>
       for row in rows {
-        latest = row.latest else continue
+        latest = row.product?.latest else continue
         <li>
           "{row.name} ({row.code}) is now "
           <strong>{dollars(latest.price)}</strong>
