@@ -56,7 +56,8 @@ pub view TapGuard(list: Checklist, asked: List<Line>) {
     before = controls_in_sight()
     await next_draw()
     after = controls_in_sight()
-    moved = before.filter(it => not it.is_among(after)) + after.filter(it => not it.is_among(before))
+    moved =
+      before.filter(it => not it.is_among(after)) + after.filter(it => not it.is_among(before))
     @unsettled.push(moved.map(it => it.area))
     await sleep(guarded_time)
     _ = @unsettled.remove(0)
@@ -89,8 +90,8 @@ fn Area.of(element: Element) -> Area {
 }
 
 fn Area.is_at(self, other: Area) -> Bool {
-  [@left - other.left, @top - other.top, @right - other.right, @bottom - other.bottom]
-    .all(shift => shift.abs() < drift)
+  shifts = [@left - other.left, @top - other.top, @right - other.right, @bottom - other.bottom]
+  shifts.all(shift => shift.abs() < drift)
 }
 
 fn Area.is_near(self, x: F64, y: F64) -> Bool {
