@@ -33,6 +33,7 @@ These are about what the server saves and sends. That the page draws it rightly 
 - **A step's warning.** A step's button records its line's latest price. It never records a new or bigger overcharge unless the worker has said yes to a dialog. That goes by the prices on their screen, which may be behind. A correction, or an answer about an earlier price, is recorded with no warning.
 - **A CSV's warning.** The page never downloads a round whose prices would start or worsen an overcharge without a yes to each such product and at least that amount. That goes by the prices on its screen, which may be behind. It's only tested that the yes is the one given to the dialog, that the dialog lists the right rows, and that the file is then downloaded with the sheet's prices.
 - **Marking.** The page marks a product only after a yes to a dialog.
+- **A list's notice.** However a pasted list's rows change, its review picks out each listed product whose price is newer than the one that it started from or last picked out, and no others. Only the logic that decides this is proved. That it starts from the prices at the first Review, that each row is matched to the right product, and that the notice is drawn before Announce can replace a price, are only tested.
 - **The price shown.** An open checklist remembers a price that it has shown as a step, even if the product leaves the list, until both label and register have it. A newer price doesn't take its place. Only the logic that decides this is proved, for a list with no product twice. That the screen uses it, asks the question, holds back the all-clear and forgets the price when the worker goes on is only tested.
 
 ## What's checked on every save
@@ -48,10 +49,21 @@ These are about what the server saves and sends. That the page draws it rightly 
 - Which deadline a store is held to, how long a called-off change is listed, the order within a status, the counts, the list of products, a store's history and the 30 prices that a correction offers.
 - The counts of what's waiting for a round, a sheet's order, its printout and its CSV, the list of rounds, and that a question about an earlier price holds back Start.
 - That a tap is dropped where someone else has just moved a checklist's buttons, and that a worker's own presses aren't slowed.
-- Reading a pasted list, and that its prices, its deadline and its note are the ones that get announced. So is that a colleague's price from during its review is shown before it's replaced, and so are invitations, passwords and disabling someone.
+- That every line of a long checklist can be reached, and how long it takes to draw.
+- Reading a pasted list, and that its prices, its deadline and its note are the ones that get announced. So are invitations, passwords and disabling someone.
 - That a store's own screens tell nothing about another store, and that someone with no store can't tell what was announced.
 
-Generated histories are played on the server and compared with a plain model after each turn. They have up to three stores and three products, with pasted lists, rounds, marks, closed stores, discontinued products, moved workers and restarts. Others keep a checklist open, and check its lines, its buttons, its questions, its rounds and its all-clear, with products sometimes marked and the screen sometimes offline. Others send invitations while their senders are disabled and lowered, and try every link. Generated price lists check that each line and each price is read as written, or refused, that no row has two prices, that no new code differs from another only in leading zeros or has an odd character, and that a new product loses no cell. Generated reviews are edited and stopped while colleagues announce prices. Generated taps land where a button was before a colleague's change. Other tests cover races, lost replies and crashes, and search for a request that breaks a rule. That search never gets to set a password, which takes a mailed code. test/large_group.py runs 50 stores and 3,000 products through the built server, with rounds of 1,000, and marks every product in one store. Many scenes need Chromium: those that measure a phone's screen or a printout, and those in which someone else changes an open checklist, since the page then measures its buttons. By hand, 1,000 rows printed on 25 Letter pages. By hand, 100 stores and 30,000 products took under 500 MB, and the overview took 0.8 s with a million changes unfinished. The first start after an upgrade peaked at 1.3 GB for that group. A list of 1,000 rows was saved for 400 stores, and refused as too large for 500. All the history is held in memory.
+Generated histories are played on the server and compared with a plain model after each turn. They have up to three stores and three products, with pasted lists, rounds, marks, closed stores, discontinued products, moved workers and restarts. Others keep a checklist open, and check its lines, its buttons, its questions, its rounds and its all-clear, with products sometimes marked and the screen sometimes offline. Others send invitations while their senders are disabled and lowered, and try every link. Generated price lists check that each line and each price is read as written, or refused, that no row has two prices, that no new code differs from another only in leading zeros or has an odd character, and that a new product loses no cell. Generated reviews are edited and stopped while colleagues announce prices, with rows that are miswritten, doubled, left out and put back. Generated taps land where a button was before a colleague's change, on a short list and far down a long one. Other tests cover races, lost replies and crashes, and search for a request that breaks a rule. That search never gets to set a password, which takes a mailed code. test/large_group.py runs 50 stores and 3,000 products through the built server, with rounds of 1,000, and marks every product in one store. Many scenes need Chromium: those that measure a phone's screen or a printout, those with a long checklist, and those in which someone else changes an open checklist, since the page then measures its buttons. By hand, 1,000 rows printed on 25 Letter pages. By hand, 100 stores and 30,000 products took under 500 MB, and the overview took 0.8 s with a million changes unfinished. The first start after an upgrade peaked at 1.3 GB for that group. A list of 1,000 rows was saved for 400 stores, and refused as too large for 500. All the history is held in memory.
+
+test/long_checklist.py times a checklist on the built server, in Chromium with a 390 by 844 touch screen, and fails past the limits in NOTES.md. On an eight-core Linux computer that was otherwise idle, it measured these. A phone will be slower.
+
+| | 1,000 lines | 3,000 lines |
+|-|-|-|
+| The page is held up by a colleague's confirmation or a new price | 0.03 s | 0.04 s |
+| The longest hold-up for any other change, such as a round or a pasted list | 0.05 s | 0.06 s |
+| Opening the checklist | 0.3 s | 0.5 s |
+| Coming back to it from History | 0.1 s | 0.1 s |
+| A worker's own press shows | 0.07 s | 0.1 s |
 
 ## Limits
 The app knows only what staff confirm. It isn't connected to the registers.
@@ -60,16 +72,20 @@ The pricing team is trusted to invite store staff without approval, so one of th
 
 Only an open checklist knows which prices it has shown. One that's opened afresh, as by a reload or by coming back from another screen, shows the latest prices and asks nothing. A worker who has put up an earlier price then has to record it from the product's screen, or from the round that it was in.
 
-A checklist guards against a stray tap for two seconds after someone else's change is drawn. A later tap records whatever is under it by then. The guard goes by where buttons were in the window, so scrolling in those two seconds may get a good tap dropped, and so may a press whose answer arrives along with a colleague's change. Other screens, such as a round's sheet, have only Stet's own guard of 0.7 s. This has been tried in Chromium, and not on a real phone.
+A checklist guards against a stray tap for two seconds after someone else's change is drawn. A later tap records whatever is under it by then. The guard goes by where buttons were in the window, so scrolling in those two seconds may get a good tap dropped, and so may a press whose answer arrives along with a colleague's change. So may a tap on a line that the change has taken into or out of the first 50 under its heading, since that line is drawn afresh, which also closes its dialog. Other screens, such as a round's sheet, have only Stet's own guard of 0.7 s. This has been tried in Chromium, and not on a real phone.
+
+Past the first 50 under a heading, a checklist's lines are drawn only when they're near the window. A phone's own Find and a screen reader have just the lines that are drawn, so use the checklist's search.
 
 A sheet that's been printed or downloaded can't show a price or an overcharge that came later. Its flags and its CSV's question go by the prices on its screen, which are behind while it's offline. The warning on finishing comes after the work is done.
+
+A review lasts only while its screen is open. Rows that are pasted again after a reload are a new list, whose notice starts from its own first Review. That Review fetches a number for every product, which is 1.1 MB for 30,000.
 
 A pasted row's second cell is taken as the price, even if it's the cost. The row is a problem only if its third cell is a price too. `$1,299.00` needs its comma removed. A list of very long rows may have to be split, or it's refused as too large, though 1,000 rows with the longest codes, names and aisles fit.
 
 ## Reading the code
 Start with share/prices.stet, which has the safe order. src/state.stet has what's saved, src/rules.stet the rules for every change, and src/access.stet who may see what. src/rounds.stet starts and finishes rounds, and src/stocking.stet marks products. src/facts.stet defines the terms that the claims use, and src/privacy.stet is a proof that nothing runs. The other files in src/ serve the screens in site/src/, where tap_guard.stet drops stray taps. NOTES.md has the rules in words, and any open question.
 
-The page uses Stet's look, data tables, dialogs, menus and toasts. It leaves widgets/tabs, since a store's four screens each have an address and so are links, and widgets/combobox, since a plain select is enough for a list of stores or aisles. It leaves uploads, since a price list is pasted. The overview and the checklist are cards and not data tables, because their order is the point and mustn't be sorted away. A round's sheet is a data table with sorting turned off, and has its own boxes in place of the table's selection, since a recorded row can't be ticked.
+The page uses Stet's look, data tables, dialogs, menus and toasts, and its `row_height` for long checklists. It leaves widgets/tabs, since a store's four screens each have an address and so are links, and widgets/combobox, since a plain select is enough for a list of stores or aisles. It leaves uploads, since a price list is pasted. The overview and the checklist are cards and not data tables, because their order is the point and mustn't be sorted away. A round's sheet is a data table with sorting turned off, and has its own boxes in place of the table's selection, since a recorded row can't be ticked.
 
 ## Putting it online
 Stet's pages are experimental. Run `stet accept` whenever the saved types change.

@@ -192,7 +192,7 @@ with harbor_with(1000) as harbor:
     check_every_kind_of_change(harbor, limit=1)
 
 with harbor_with(3000) as harbor:
-    harbor.open_checklist()
+    print(f"Opening: {harbor.open_checklist():.2f} s")
     check_two_changes(harbor, limit=2)
     check_last_lines(harbor)
     check_every_kind_of_change(harbor, limit=2)
