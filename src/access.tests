@@ -1,11 +1,11 @@
 import server/access_test { Customer }
 import server/request_search
-import server/scenarios { TestClient, anonymous }
+import server/scenarios { anonymous }
 import server/two_worlds
 import ./account { joined, signed_in }
 import ./announcing
 import ./lines { Announced }
-import ./group { small_group, worker_at }
+import ./group { announce_list, small_group, worker_at }
 import ./main { play }
 import ./people { id_of, invited }
 import ./state { Details }
@@ -170,8 +170,8 @@ fn set_up_store(name: Str) -> Customer {
 fn set_up_for_search(name: Str) -> Customer {
   admin = signed_in("admin")
   _ = admin.send(Server.products.add(Details { name: "Tea", code: "303" }, 2.00))
-  paste(admin, "303, 2.50")
-  paste(admin, "404, 4.00, Jam")
+  announce_list(admin, "303, 2.50", within: 24h * 300)
+  announce_list(admin, "404, 4.00, Jam", within: 24h * 300)
 
   // A list is saved only if its review still holds. Freeing its codes lets the search replay it.
   for product in admin.send(Server.products.list()) {
@@ -189,9 +189,4 @@ fn set_up_for_search(name: Str) -> Customer {
   admin.send(Server.people.withdraw(id_of(admin, "al-{name}")))
   admin.send(Server.people.set_role(id_of(admin, "jo-{name}"), :pricing))
   set_up_store(name)
-}
-
-fn paste(admin: TestClient, text: Str) {
-  seen = calls.Seen.of(admin.send(Server.price_list.review(text)))
-  admin.send(Server.price_list.announce(text, seen, Clock.now() + 24h * 300, ""))
 }

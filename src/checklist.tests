@@ -7,6 +7,7 @@ import ./account { joined }
 import ./board
 import ./group { Group, Worker, small_group, worker_at }
 import ./main { play }
+import ./screens { all_clear }
 import ./state { Details }
 import ./stores
 import ./people
@@ -173,7 +174,7 @@ test "a worker is led through an increase label first, and a cut register first"
     tab.click("Confirm $3.50 register for Milk")
     tab.click("Confirm $8.00 label for Coffee")
     expect tab.has_text(css(".toasts"), "Coffee: label recorded at $8.00")
-    expect tab.is_visible("Every label and register is up to date.")
+    expect tab.is_visible(all_clear)
   })
 }
 
@@ -398,8 +399,6 @@ test "someone on the team who has left a store isn't asked what they changed the
 }
 
 // ## A product that leaves the list
-
-const all_clear = "Every label and register is up to date."
 
 // Announces $2.50 for milk, and returns the checklist that Ann then opens.
 fn shown_a_cut(group: Group) -> BrowserTab {

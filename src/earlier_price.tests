@@ -7,6 +7,7 @@ import ../share/prices { Pair, Place, Price }
 import ./group { Group, Worker, small_group, worker_at }
 import ./main { play }
 import ./records { ShelfRecord }
+import ./screens { all_clear }
 
 table Which | title: Str {
   coffee    | "Coffee"
@@ -88,8 +89,7 @@ fn Scene.look(edit self) {
   }
 
   expect @tab.texts(css(".replaced strong")).sorted() == questions.sorted()
-  expect @tab.is_visible("Every label and register is up to date.")
-    == (not holds_all_clear and not @is_closed)
+  expect @tab.is_visible(all_clear) == (not holds_all_clear and not @is_closed)
 }
 
 fn Scene.keep_up(edit self, which: Which, upkeep: Upkeep) {

@@ -1,4 +1,4 @@
-// A small grocery group for scenes to start from.
+// A small grocery group for scenes to start from, and what its people do by calling the server.
 import calls
 import server/scenarios { TestClient }
 import ../share/prices { Place, Price }
@@ -9,6 +9,7 @@ import ./checklist
 import ./people { invited }
 import ./price_list
 import ./products
+import ./records
 import ./state { Details }
 import ./stores { StoreDetails }
 import ./rollout
@@ -42,13 +43,21 @@ pub fn Group.announce(
   latest.number + 1
 }
 
+// Reviews a pasted list, and returns the call that would announce it.
+pub fn reviewed_list(staff: TestClient, text: Str, due: Moment) -> calls.ExportCall<()> {
+  seen = calls.Seen.of(staff.send(Server.price_list.review(text)))
+  Server.price_list.announce(text, seen, due, "")
+}
+
+pub fn announce_list(staff: TestClient, text: Str, within: Duration = 24h) {
+  staff.send(reviewed_list(staff, text, Clock.now() + within))
+}
+
 // Adds P0001, P0002 and so on at $3.00, raises each to $3.50, and returns their ids in that order.
 pub fn Group.add_increases(self, count: Int) -> List<Text> {
   codes = List.filled_by(count, i => "P{(i + 1).zero_pad(4)}")
   for price in ["3.00", "3.50"] {
-    text = codes.map(code => "{code},{price},{code}").join("\n")
-    seen = calls.Seen.of(@admin.send(Server.price_list.review(text)))
-    @admin.send(Server.price_list.announce(text, seen, Clock.now() + 24h, ""))
+    announce_list(@admin, codes.map(code => "{code},{price},{code}").join("\n"))
   }
 
   @admin.send(Server.checklist.of_store(@harbor)).lines.map(line => copy line.product_id)
@@ -97,4 +106,10 @@ pub fn Worker.to_do(self) -> List<Text> {
   @client.send(Server.checklist.of_store(@store_id)).lines.map(it => {
     "{it.name} {it.pair.label}/{it.pair.register} to {it.latest.price} {it.status.name}"
   })
+}
+
+// The latest 50 confirmations in the worker's store, sorted, as in "Milk label 3.50 by ann".
+pub fn Worker.confirmed(self) -> List<Text> {
+  entries = @client.send(Server.records.history(@store_id, none)).entries
+  entries.map(it => "{it.product} {it.place.name} {it.price} by {it.by}").sorted()
 }

@@ -1,35 +1,11 @@
 // A checklist that's too long to draw whole. test/long_checklist.py times it. These need Chromium.
 import test_tabs { BrowserTab, css }
 import server/scenarios { wait }
-import ./group { Worker, small_group, worker_at }
+import ./group { small_group, worker_at }
 import ./main { play }
-import ./round_scenes { confirmed }
+import ./screens { go_down_to, phone_of, scroll }
 
 with scenarios, test_tabs
-
-pub fn phone_of(worker: Worker) -> BrowserTab {
-  tab = worker.client.open_tab("/")
-  tab.resize(390, 844)
-  tab
-}
-
-fn scroll(tab: BrowserTab, by: F64) {
-  tab.scroll_by(css("html"), 0.0, by)
-  wait(100ms)
-}
-
-// Goes down until a line, such as P0900 for 900, is as near the window's top as it can be.
-pub fn go_down_to(tab: BrowserTab, number: Int) {
-  line = css(".line[aria-label=P{number.zero_pad(4)}]")
-  while tab.count(line) == 0 {
-    drawn = tab.texts(css(".line h3"))
-    last = drawn[drawn.size - 1][1..].to_int() else panic("each name is P and a number")
-    scroll(tab, F64(number - last) * 280.0)
-  }
-
-  scroll(tab, tab.bounding_box(line).y - 70.0)
-  wait(1s)
-}
 
 // Goes down to the page's end, and returns each product's name as it comes into the window.
 fn names_on_the_way_down(tab: BrowserTab) -> List<Text> {
@@ -86,6 +62,6 @@ test "a line that isn't drawn still asks about an earlier price, and holds back 
     ]
 
     tab.tap("The label is at $3.50 for P0900")
-    expect confirmed(ann) == ["P0900 label 3.50 by ann"]
+    expect ann.confirmed() == ["P0900 label 3.50 by ann"]
   })
 }

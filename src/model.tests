@@ -7,7 +7,7 @@ import ../share/prices { Place, Price }
 import ../share/round_kinds { Kind }
 import ./board { Tally }
 import ./checklist
-import ./group { Group, Worker, small_group, worker_at }
+import ./group { Group, Worker, reviewed_list, small_group, worker_at }
 import ./home
 import ./lines { Line }
 import ./main { play }
@@ -15,7 +15,6 @@ import ./people
 import ./plain_model {
   Model, Notice, Overs, Row, aisles, product_names, store_names, worst_rows, worst_status,
 }
-import ./price_list
 import ./products
 import ./records
 import ./rollout
@@ -134,8 +133,7 @@ fn Game.announce(edit self, item: Int, notice: Notice) {
 // The first list that's saved adds tea.
 fn Game.paste(edit self, levels: [Level], due: Moment) {
   text = "202, {levels[0].price}\n101, {levels[1].price}\n303, {levels[2].price}, Tea"
-  seen = calls.Seen.of(@group.admin.send(Server.price_list.review(text)))
-  call = Server.price_list.announce(text, seen, due, "")
+  call = reviewed_list(@group.admin, text, due)
   if @model.items.any(item => item.is_discontinued) {
     expect @group.admin.send(call) fails e and e.kind is :invalid
     return

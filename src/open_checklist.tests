@@ -12,6 +12,7 @@ import ./people { invited }
 import ./records
 import ./rollout
 import ./round_scenes { counts, finish_round, start_round }
+import ./screens { all_clear }
 import ./sheets { Sheet }
 
 type Which = milk | coffee
@@ -111,7 +112,7 @@ fn Scene.check_all_clear(self, turn: Turn) {
   })
 
   // earlier_price.tests checks which questions there are.
-  expect @tab.is_visible("Every label and register is up to date.")
+  expect @tab.is_visible(all_clear)
     == (is_up_to_date and not turn.is_closed and @open_sheets().is_empty())
   expect @tab.screen().contains("marked as closed") == turn.is_closed
 }

@@ -1,9 +1,8 @@
 import test_tabs { BrowserTab, css }
 import server/scenarios
 import ./account { joined }
-import ./group { Group, small_group, worker_at }
+import ./group { Group, announce_list, reviewed_list, small_group, worker_at }
 import ./main { play }
-import ./rollout
 
 with scenarios, test_tabs
 
@@ -55,8 +54,7 @@ test "each mistake is pointed out, and a list that has one saves nothing" {
     tab.click("Edit the list")
     expect tab.value("Rows from a spreadsheet") == text
 
-    seen = Seen.of(group.admin.send(Server.price_list.review(text)))
-    announcing_it = Server.price_list.announce(text, seen, Clock.now() + 1h, "")
+    announcing_it = reviewed_list(group.admin, text, Clock.now() + 1h)
     expect group.admin.send(announcing_it) fails e and e.message.starts_with("Row 2:")
     expect joined("bo").send(announcing_it) fails e and e.kind is :forbidden
     expect ann.to_do() == []
@@ -99,15 +97,8 @@ test "a name may be a number, or begin with one" {
 // The group, with 041303 as milk's code.
 fn group_with_long_code() -> Group {
   group = small_group()
-  was = group.admin.send(Server.rollout.of_product(group.milk)).details
-  change = calls.Edit.of(was, Details { ..was, code: "041303" })
-  _ = group.admin.send(Server.products.update(group.milk, change))
+  group.set_details(group.milk, Details { name: "Milk", code: "041303", aisle: "Dairy" })
   group
-}
-
-fn send_list(group: Group, text: Str) {
-  seen = Seen.of(group.admin.send(Server.price_list.review(text)))
-  group.admin.send(Server.price_list.announce(text, seen, Clock.now() + 1h, ""))
 }
 
 fn catalog(group: Group) -> List<Text> {
@@ -127,7 +118,7 @@ test "a row with two prices is a problem, and its list saves nothing" {
     text = "202, 8.00\n{code}, {first}, {second}".replace(", ", each(", ", "\t"))
     expect pasted(group, text).texts(css("tbody .danger"))
       == ["This row has two prices, “{first}” and “{second}”. Keep one."]
-    expect send_list(group, text) fails e and e.message.starts_with("Row 2:")
+    expect announce_list(group.admin, text) fails e and e.message.starts_with("Row 2:")
     expect catalog(group) == ["202 Coffee 9.00", "041303 Milk 3.00"]
   })
 }
@@ -143,9 +134,9 @@ test "whole dollars before another price may be either mistake, and the message 
 test "a product whose name is a number can be added, and then changed" {
   play(() => {
     (group, between): (Group, Str) = (small_group(), each(", ", "\t"))
-    send_list(group, ["303", "2.50", "1664"].join(between))
+    announce_list(group.admin, ["303", "2.50", "1664"].join(between))
     expect catalog(group)[0] == "303 1664 2.50"
-    send_list(group, ["303", "2.75", "1664"].join(between))
+    announce_list(group.admin, ["303", "2.75", "1664"].join(between))
     expect catalog(group) == ["303 1664 2.75", "202 Coffee 9.00", "101 Milk 3.00"]
   })
 }
@@ -157,7 +148,7 @@ test "a code that has lost or gained a leading zero is a problem that gives the 
     text = each("41303, 3.50, Milk", "41303, 3.50", "0041303, 3.50, Whole milk")
     expect pasted(group, text).texts(css("tbody .danger"))
       == ["This code differs from 041303 only in leading zeros."]
-    expect send_list(group, text) fails e and e.message.starts_with("Row 1:")
+    expect announce_list(group.admin, text) fails e and e.message.starts_with("Row 1:")
     expect catalog(group) == ["202 Coffee 9.00", "041303 Milk 3.00"]
   })
 }
@@ -174,9 +165,9 @@ test "a code can't differ from an earlier row's only in leading zeros" {
 test "other zeros count, and a code that the form has added works in a list" {
   play(() => {
     group = group_with_long_code()
-    send_list(group, "413030, 3.50, Milk")
+    announce_list(group.admin, "413030, 3.50, Milk")
     _ = group.admin.send(Server.products.add(Details { name: "Cream", code: "41303" }, 2.00))
-    send_list(group, "41303, 2.25\n041303, 3.50")
+    announce_list(group.admin, "41303, 2.25\n041303, 3.50")
     expect catalog(group)
       == ["202 Coffee 9.00", "41303 Cream 2.25", "041303 Milk 3.50", "413030 Milk 3.50"]
   })
@@ -194,7 +185,7 @@ fn problems_with(row: Str) -> List<Text> {
   group = group_with_rice()
   tab = pasted(group, row)
   expect tab.is_disabled("Announce")
-  expect send_list(group, row) fails e and e.message.starts_with("Row 1:")
+  expect announce_list(group.admin, row) fails e and e.message.starts_with("Row 1:")
   expect catalog(group) == ["202 Coffee 9.00", "101 Milk 3.00", "412345678905 Rice 2.00"]
   tab.texts(css("tbody .danger"))
 }

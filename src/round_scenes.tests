@@ -5,7 +5,6 @@ import ../share/round_kinds { Kind }
 import ./checklist
 import ./group { Group, Worker, small_group, worker_at }
 import ./products
-import ./records
 import ./rounds { Outcome }
 import ./sheets
 import ./state { Details }
@@ -60,10 +59,4 @@ pub fn finish_round(
   agreed: List<Overcharge> = [],
 ) -> Outcome {
   worker.client.send(Server.rounds.finish(worker.store_id, number, Set.of(ticked), agreed))
-}
-
-// The latest 50 confirmations in a worker's store, sorted, as in "Milk label 3.50 by ann".
-pub fn confirmed(worker: Worker) -> List<Text> {
-  entries = worker.client.send(Server.records.history(worker.store_id, none)).entries
-  entries.map(it => "{it.product} {it.place.name} {it.price} by {it.by}").sorted()
 }

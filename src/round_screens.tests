@@ -1,22 +1,22 @@
-// The ticket's cases about rounds, through the page.
+// Starting, finishing, printing and downloading rounds, through the page. rounds.tests calls the
+// server directly.
 import calls
 import test_tabs { BrowserTab, css }
 import server/scenarios { kill, start, wait }
 import ../share/prices { Dollars, Place }
 import ../share/round_kinds { Kind }
 import ./board
-import ./group { Worker, worker_at }
+import ./group { Worker, announce_list, worker_at }
 import ./main { play }
 import ./people { invited }
-import ./price_list
-import ./round_scenes { Week, confirmed, counts, finish_round, rows_of, start_round }
+import ./round_scenes { Week, counts, finish_round, rows_of, start_round }
 import ./rounds
+import ./screens { all_clear }
 import ./sheets
 import ./state { Details }
 
 with scenarios, test_tabs
 
-const all_clear = "Every label and register is up to date."
 const answer_first = "Answer each question about an earlier price before you start a round."
 
 fn start_button(kind: Kind) -> Text { "Start a round: {kind.title}" }
@@ -160,7 +160,7 @@ test "three rounds finish a week's prices, with no warning and no flag" {
     }
 
     expect tab.is_visible(all_clear)
-    expect confirmed(ann) == [
+    expect ann.confirmed() == [
       "Butter label 4.50 by ann", "Butter register 4.50 by ann", "Coffee label 8.00 by ann",
       "Coffee register 8.00 by ann", "Milk label 3.50 by ann", "Milk register 3.50 by ann",
     ]
@@ -183,7 +183,7 @@ test "a colleague records the price on the sheet after a newer one and a restart
       and column(tab, "name") == ["Milk The latest is $4.00"]
     tab.click("Milk, $3.50")
     tab.click("Finish")
-    expect confirmed(bo) == ["Milk label 3.50 by bo"]
+    expect bo.confirmed() == ["Milk label 3.50 by bo"]
     expect bo.to_do() == ["Milk 3.50/3.00 to 4.00 under_way"]
     expect rows_of(bo, start_round(bo, :change_labels)) == ["Milk 3.50 to 4.00"]
   })
@@ -259,7 +259,7 @@ test "two screens finish one round, and a lost reply records nothing twice" {
     hers.set_network(:lost_reply(1))
     hers.click("Finish")
     wait(20s)
-    expect confirmed(week.ann)
+    expect week.ann.confirmed()
       == ["Butter label 5.50 by ann", "Coffee label 9.50 by bo", "Milk label 3.50 by ann"]
     expect hers.count(css(".recorded")) == 3 and his.count(css(".finish-bar")) == 0
   })
@@ -278,14 +278,14 @@ test "finishing with nothing ticked asks first, and rows can still be recorded a
     expect counts(bo) == [0, 0, 0]
     his.click("Finish")
     his.click("Finish anyway")
-    expect confirmed(bo) == [] and counts(bo) == [0, 3, 0]
+    expect bo.confirmed() == [] and counts(bo) == [0, 3, 0]
 
     hers = open_round(ann, 1)
     expect hers.is_disabled("Record")
     for row in ["Butter, $5.50", "Milk, $3.50", "Butter, $5.50"] { hers.click(row) }
     expect hers.is_visible("1 of 3 ticked")
     hers.click("Record")
-    expect confirmed(ann) == ["Milk label 3.50 by ann"]
+    expect ann.confirmed() == ["Milk label 3.50 by ann"]
     expect column(hers, "done") == ["", "Recorded", ""] and hers.is_visible("0 of 2 ticked")
     expect hers.has_text(
       css(".finished"),
@@ -385,7 +385,7 @@ test "on a phone, the message after finishing covers none of a round's buttons" 
     tab.click("Tick all")
     expect tab.is_visible("1 row recorded")
     tab.click("Record")
-    expect confirmed(week.ann).size == 2
+    expect week.ann.confirmed().size == 2
   })
 }
 
@@ -434,7 +434,7 @@ test "a sheet flags a row whose label has been corrected, and its CSV asks first
     expect downloaded(tab) == file and tab.count(css("dialog")) == 0
 
     bo.confirm(group.milk, :label, 0)
-    history = confirmed(ann)
+    history = ann.confirmed()
     wait(3s)
     for is_printing in [true, false] {
       tab.set_printing(is_printing)
@@ -451,7 +451,7 @@ test "a sheet flags a row whose label has been corrected, and its CSV asks first
     tab.click("Download CSV")
     tab.click("Download anyway")
     expect tab.downloads().size == 2 and tab.downloads()[1].text() == tab.downloads()[0].text()
-    expect confirmed(ann) == history and tab.count(css("dialog")) == 0
+    expect ann.confirmed() == history and tab.count(css("dialog")) == 0
 
     bo.confirm(group.milk, :label, raise)
     wait(3s)
@@ -581,8 +581,7 @@ fn paste(week: Week, from: Int, to: Int, price: Str, within: Duration = 24h) {
     text.add("9{n.zero_pad(4)}\t{price}\tItem {n}\tAisle {n / 100}\n")
   }
 
-  seen = calls.Seen.of(week.group.admin.send(Server.price_list.review(text)))
-  week.group.admin.send(Server.price_list.announce(text, seen, Clock.now() + within, ""))
+  announce_list(week.group.admin, text, within)
 }
 
 test "on a phone, a long warning says how many products it lists, with no scrolling" {

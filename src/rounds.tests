@@ -5,7 +5,7 @@ import ../share/prices { Place, Price }
 import ./board
 import ./group { Worker, worker_at }
 import ./main { play }
-import ./round_scenes { Week, confirmed, counts, finish_round, rows_of, start_round }
+import ./round_scenes { Week, counts, finish_round, rows_of, start_round }
 import ./sheets
 import ./state { Details }
 
@@ -112,10 +112,10 @@ test "finishing records just the ticked rows, and frees the rest" {
     _ = (start_round(ann, :change_labels, "Dairy"), start_round(bo, :change_labels))
     expect finish_round(ann, 1, [group.milk, group.coffee]) fails e and e.kind is :not_found
     expect finish_round(ann, each(0, 3), []) fails e and e.kind is :not_found
-    expect confirmed(ann) == [] and counts(ann) == [0, 0, 0]
+    expect ann.confirmed() == [] and counts(ann) == [0, 0, 0]
 
     expect finish_round(ann, 1, [group.milk]) == :recorded(1)
-    expect confirmed(ann) == ["Milk label 3.50 by ann"] and counts(ann) == [0, 1, 1]
+    expect ann.confirmed() == ["Milk label 3.50 by ann"] and counts(ann) == [0, 1, 1]
     expect rows_of(ann, 1) == ["Butter 5.00 to 5.50", "Milk 3.00 to 3.50, recorded"]
     expect rows_of(ann, start_round(ann, :change_labels)) == ["Butter 5.00 to 5.50"]
   })
@@ -132,7 +132,7 @@ test "a finished round's other rows can be recorded later, and none twice" {
     wait(1h)
     expect finish_round(ann, 1, [group.milk, butter]) == :recorded(1)
     expect finish_round(bo, 1, [group.milk, butter]) == :recorded(0)
-    expect confirmed(ann) == ["Butter label 5.50 by ann", "Milk label 3.50 by bo"]
+    expect ann.confirmed() == ["Butter label 5.50 by ann", "Milk label 3.50 by bo"]
     expect ann.client.send(Server.sheets.get(group.harbor, 1)).round == was
     expect was.started.name == "ann" and was.finished?.name == "bo"
   })
@@ -151,7 +151,7 @@ test "a row is recorded though its product is discontinued or its store is close
     }
 
     expect finish_round(ann, 1, [group.milk]) == :recorded(1)
-    expect confirmed(ann) == ["Milk label 3.50 by ann"]
+    expect ann.confirmed() == ["Milk label 3.50 by ann"]
   })
 }
 
@@ -170,7 +170,7 @@ test "two who finish at the same moment record each row once, however often they
         }
       })
 
-      expect confirmed(ann).map(it => Text(it.cut_text(" by").0))
+      expect ann.confirmed().map(it => Text(it.cut_text(" by").0))
         == ["Butter label 5.50", "Coffee label 9.50", "Milk label 3.50"]
     })
   })
@@ -185,9 +185,9 @@ test "a round is saved whole or not at all, even if the server crashes or its di
     finishing =
       Server.rounds.finish(group.harbor, start_round(ann, :change_labels), Set.of(ticked), [])
     _ = simulate(() => ann.client.post_call(finishing))
-    expect (confirmed(ann).size, counts(ann)) is (0, [0, 0, 0]) | (3, [0, 0, 3])
+    expect (ann.confirmed().size, counts(ann)) is (0, [0, 0, 0]) | (3, [0, 0, 3])
     _ = finish_round(ann, 1, ticked)
-    expect confirmed(ann).size == 3
+    expect ann.confirmed().size == 3
   })
 }
 

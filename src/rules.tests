@@ -81,13 +81,23 @@ fn start_round(edit db: State, number: Int, product_ids: [Text], by: Str = "ann"
   for id in product_ids { put_row(edit db, number, id, to_raise) }
 }
 
-// Returns the name of the rule that this edit breaks, if there is one.
-fn broken_by(user_id: Str, role: Role, make_edit: fn(edit State)) -> Text? {
-  before = sample_state()
-  var after = copy before, tx = saved_state.fake_tx(user_id, start, role.rank)
+// Returns the name of the first rule that an edit breaks, if there is one.
+fn broken_from(before: State, edit tx: saved_state.Tx, make_edit: fn(edit State)) -> Text? {
+  var after = copy before
   make_edit(edit after)
   saved_state.run_rules(before, after, edit tx)
   tx.broken_rule.map(rule => "{rule.text()}")
+}
+
+// The same for an edit that someone makes to the sample, or to `before`.
+fn broken_by(
+  user_id: Str,
+  role: Role,
+  make_edit: fn(edit State),
+  before: State = sample_state(),
+) -> Text? {
+  var tx = saved_state.fake_tx(user_id, start, role.rank)
+  broken_from(before, edit tx, make_edit)
 }
 
 test "only the pricing team can set someone else's name" {
@@ -107,13 +117,10 @@ test "nobody but an admin chooses their own store" {
 
 // The same for an edit that's given the id of a new member, who has `their_role`.
 fn broken_for_member(role: Role, their_role: Role, make_edit: fn(edit State, Str)) -> Text? {
-  before = sample_state()
-  var after = copy before, tx = saved_state.fake_tx("pat", start, role.rank)
+  var tx = saved_state.fake_tx("pat", start, role.rank)
   id = members.add_account(edit tx, "sam@example.com", members.no_password(), database).id
   members.set_role(edit tx, id, their_role.rank, members.allowed_by_app(), database)
-  make_edit(edit after, id)
-  saved_state.run_rules(before, after, edit tx)
-  tx.broken_rule.map(rule => "{rule.text()}")
+  broken_from(sample_state(), edit tx, db => make_edit(edit db, id))
 }
 
 test "only an admin places someone who isn't store staff" {
@@ -133,10 +140,9 @@ fn broken_for_invitation(role: Role, was: Sponsors?, row: Sponsors?) -> Text? {
   var before = sample_state(), tx = saved_state.fake_tx("pat", start, role.rank)
   id = members.add_account(edit tx, "sam@example.com", members.no_password(), database).id
   if was is some(sponsors) { before.sponsors.put(id, sponsors) }
-  var after = copy before
-  if row is some(sponsors) { after.sponsors.put(id, sponsors) } else { after.sponsors.remove(id) }
-  saved_state.run_rules(before, after, edit tx)
-  tx.broken_rule.map(rule => "{rule.text()}")
+  broken_from(before, edit tx, db => {
+    if row is some(sponsors) { db.sponsors.put(id, sponsors) } else { db.sponsors.remove(id) }
+  })
 }
 
 test "an open invitation keeps the name of whoever sent it" {
@@ -273,17 +279,11 @@ test "a row is recorded once, by a new confirmation of its price" {
     put_round(edit db, 1, raising())
   }) == rule
 
-  var before = sample_state(), tx = saved_state.fake_tx("ann", start, Role.worker.rank)
-  record_row(edit before, 2, raised)
-  var after = copy before
-  if each(true, false) {
-    record_row(edit after, 3, raised)
-  } else {
-    put_row(edit after, 1, "milk", to_raise)
-  }
-
-  saved_state.run_rules(before, after, edit tx)
-  expect tx.broken_rule.map(broken => "{broken.text()}") == rule
+  var recorded = sample_state()
+  record_row(edit recorded, 2, raised)
+  expect broken_by("ann", :worker, db => record_row(edit db, 3, raised), before: recorded) == rule
+  expect broken_by("ann", :worker, db => put_row(edit db, 1, "milk", to_raise), before: recorded)
+    == rule
 }
 
 fn set_mark(edit db: State, by: Text?) {
@@ -296,12 +296,9 @@ fn set_mark(edit db: State, by: Text?) {
 
 // Returns the rule that's broken when the mark on Harbor's milk goes from one name to another.
 fn broken_by_marking(user_id: Str, role: Role, was: Text?, by: Text?) -> Text? {
-  var before = sample_state(), tx = saved_state.fake_tx(user_id, start, role.rank)
+  var before = sample_state()
   set_mark(edit before, was)
-  var after = copy before
-  set_mark(edit after, by)
-  saved_state.run_rules(before, after, edit tx)
-  tx.broken_rule.map(rule => "{rule.text()}")
+  broken_by(user_id, role, db => set_mark(edit db, by), before: before)
 }
 
 test "only a store's staff put its marks on or take them off" {

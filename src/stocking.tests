@@ -8,7 +8,7 @@ import ./main { play }
 import ./people { invited }
 import ./products
 import ./records
-import ./round_scenes { Week, confirmed, counts, finish_round, rows_of, start_round }
+import ./round_scenes { Week, counts, finish_round, rows_of, start_round }
 import ./sheets { Signed }
 import ./shelves { Status }
 import ./stores
@@ -34,7 +34,7 @@ test "a mark lasts through another, newer prices, a confirmation and a restart" 
 
     for _ in 0..2 { bo.unmark(group.coffee) }
     expect mark_on(ann, group.coffee) is none
-    expect confirmed(ann) == ["Coffee register 8.00 by bo"]
+    expect ann.confirmed() == ["Coffee register 8.00 by bo"]
   })
 }
 

@@ -1,15 +1,15 @@
-// The ticket's cases about products that a store doesn't stock, through the page.
+// Marking a product as not stocked, and what each screen then shows. stocking.tests calls the
+// server directly.
 import test_tabs { BrowserTab, css }
 import server/scenarios { kill, start, wait }
 import ../share/prices { Place }
 import ./group { Worker, worker_at }
 import ./main { play }
 import ./people { invited }
-import ./round_scenes { Week, confirmed, counts, start_round }
+import ./round_scenes { Week, counts, start_round }
+import ./screens { all_clear }
 
 with scenarios, test_tabs
-
-const all_clear = "Every label and register is up to date."
 
 fn mark_coffee(tab: BrowserTab) {
   tab.click("Mark as not stocked here: Coffee")
@@ -47,7 +47,7 @@ test "a product that's marked from its line leaves that store's checklist, after
     expect tab.is_visible(all_clear)
     expect overview(week)
       == ["Possible overcharges", "Late", "On schedule", "Mill Road", "Up to date", "Harbor"]
-    expect confirmed(ann) == ["Milk label 3.50 by ann", "Milk register 3.50 by ann"]
+    expect ann.confirmed() == ["Milk label 3.50 by ann", "Milk register 3.50 by ann"]
   })
 }
 
@@ -99,7 +99,7 @@ test "a mark from the product's screen lasts until a colleague takes it off ther
     tab.click("Harbor")
     expect tab.texts(css(".line .price")) == ["Shelf label $9.00", "Register $9.00"]
     expect tab.is_visible("Shelf first") and tab.texts(css(".next button")) == ["Confirm $9.50"]
-    expect confirmed(bo) == []
+    expect bo.confirmed() == []
   })
 }
 

@@ -3,6 +3,7 @@ import server/scenarios { wait }
 import ./account { joined, signed_in }
 import ./group { small_group, worker_at }
 import ./main { play }
+import ./screens { all_clear }
 
 with scenarios, test_tabs
 
@@ -97,7 +98,7 @@ test "a closed store's screens say that it's closed, and not that it's up to dat
     _ = group.announce(group.milk, 3.50)
     group.set_closed(group.harbor, true)
     tab = ann.client.open_tab("/")
-    expect not tab.is_visible("Every label and register is up to date.")
+    expect not tab.is_visible(all_clear)
     expect tab.is_visible("This store is marked as closed, so only overcharges are listed.")
     tab.click("All prices")
     expect not tab.is_visible("There are no products yet.")

@@ -3,10 +3,10 @@ import test_tabs { BoundingBox, BrowserTab, becomes_true, css }
 import server/scenarios { wait }
 import ../share/prices { Dollars, Place }
 import ./group { Group, Worker, small_group, worker_at }
-import ./long_checklist { go_down_to, phone_of }
 import ./main { play }
 import ./products
-import ./round_scenes { confirmed, start_round }
+import ./round_scenes { start_round }
+import ./screens { go_down_to, phone_of }
 import ./state { Details }
 
 with scenarios, test_tabs
@@ -29,8 +29,7 @@ fn Scene.new() -> Scene {
   }
 
   bo.confirm(ids[0], :label, 1)
-  tab = ann.client.open_tab("/")
-  tab.resize(390, 844)
+  tab = phone_of(ann)
   tab.scroll_by(css("h1"), 0.0, 400.0)
   wait(1s)
   Scene { group, ann, bo, ids, tab }
@@ -43,7 +42,7 @@ fn Scene.tap_at(self, x: F64, y: F64) {
   @tab.finger_up()
 }
 
-fn Scene.by_ann(self) -> List<Text> { confirmed(@ann).filter(it => it.ends_with("by ann")) }
+fn Scene.by_ann(self) -> List<Text> { @ann.confirmed().filter(it => it.ends_with("by ann")) }
 
 fn Scene.was_told(self) -> Bool { @tab.screen().contains("so nothing was done") }
 
