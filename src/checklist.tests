@@ -7,6 +7,7 @@ import ./account { joined }
 import ./board
 import ./group { Group, Worker, small_group, worker_at }
 import ./main { play }
+import ./round_scenes { Week }
 import ./screens { all_clear }
 import ./state { Details }
 import ./stores
@@ -250,6 +251,26 @@ test "a newer price doesn't take the place of the one that a worker has gone to 
   })
 }
 
+test "after two newer prices, the question is about the one that was shown as a step"
+    with test_tabs {
+  play(() => {
+    Week { group, butter, ann, .. } = Week()
+    _ = group.announce(butter, 4.50)
+    tab = open_list(ann)
+    for price in [Price(4.25), 4.00] {
+      _ = group.announce(butter, price)
+      wait(3s)
+    }
+
+    expect tab.texts(css(".replaced p")) == [
+      "The price changed from $4.50 to $4.00 while this was open. Had you already changed anything to $4.50?",
+    ]
+
+    tab.click("The register is at $4.50 for Butter")
+    expect ann.confirmed() == ["Butter register 4.50 by ann"]
+  })
+}
+
 test "a late or overcharging line keeps to the price that was shown too" with test_tabs {
   play(() => {
     group = small_group()
@@ -366,6 +387,25 @@ test "the search narrows the list, and the pricing team can look but not confirm
     tab = group.admin.open_tab("/stores/{group.harbor}")
     tab.type("Find a product", each("coff", "202", "pantry"))
     expect tab.texts(css(".line h3")) == ["Coffee"] and tab.count(css(".line button")) == 0
+  })
+}
+
+test "a search outlasts a reload, and a time with no steps" with test_tabs {
+  play(() => {
+    group = small_group()
+    _ = (group.announce(group.milk, 3.50), group.announce(group.coffee, 8.00))
+    tab = open_list(worker_at(group.harbor, "ann"))
+    tab.type("Find a product", "milk")
+    if each(true, false) {
+      tab.reload()
+    } else {
+      for is_closed in [true, false] {
+        group.set_closed(group.harbor, is_closed)
+        wait(3s)
+      }
+    }
+
+    expect tab.value("Find a product") == "milk" and tab.texts(css(".line h3")) == ["Milk"]
   })
 }
 

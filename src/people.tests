@@ -2,7 +2,7 @@ import test_tabs { css, in_row }
 import server/saved_state
 import server/scenarios { TestClient, anonymous, checkpoint, wait }
 import ./account { mailed_code, signed_in }
-import ./group { small_group }
+import ./group { Worker, small_group, worker_at }
 import ./home
 import ./main { play }
 import ./people
@@ -127,6 +127,38 @@ test "an invitation that's withdrawn can't be used" with scenarios {
     group.admin.send(Server.people.withdraw(id_of(group.admin, "ann")))
     expect anonymous().send(Server.reset.set_password(code, "a-password")) fails _
     expect group.admin.send(Server.people.list()).size == 1
+  })
+}
+
+test "the pricing team withdraws an invitation from its menu, and its link then says so"
+    with scenarios, test_tabs {
+  play(() => {
+    (group, (pat, _)) = (small_group(), invited("pat", :pricing))
+    code = send_invitation(pat, "cy", :worker, group.harbor)
+    office = pat.open_tab("/people")
+    office.click("Change cy@example.com")
+    office.click("Withdraw the invitation")
+    expect office.texts(css("tbody small")) == ["admin@example.com", "pat@example.com"]
+    expect anonymous().send(Server.reset.set_password(code, "a-password")) fails e
+      and e.message == "This link has been used or has expired."
+  })
+}
+
+test "the pricing team can enable a worker whom an admin disabled" with scenarios, test_tabs {
+  play(() => {
+    group = small_group()
+    (ann, raise) = (worker_at(group.harbor, "ann"), group.announce(group.milk, 3.50))
+    group.admin.send(Server.people.set_disabled(ann.id, true))
+    expect anonymous().send(Server.account.sign_in("ann@example.com", "a-password")) fails e
+      and e.message == "That account has been disabled."
+
+    office = invited("pat", :pricing).0.open_tab("/people")
+    office.click("Change ann@example.com")
+    office.click("Enable")
+    expect office.texts(in_row("ann@example.com", css("td")))[2..4] == ["Harbor", "Active"]
+    back = Worker { ..ann, client: signed_in("ann") }
+    back.confirm(group.milk, :label, raise)
+    expect back.confirmed() == ["Milk label 3.50 by ann"]
   })
 }
 

@@ -220,6 +220,49 @@ test "a name that a comma has split doesn't add a product in the wrong aisle" {
   })
 }
 
+test "a row with several mistakes shows just one, and the same one each time" {
+  play(() => {
+    group = small_group()
+    _ = group.admin.send(Server.products.add(Details { name: "Rice", code: "0404" }, 2.00))
+    has_letter = "has a letter in it. Write the price in digits, as in 4.00."
+    lists: List<(Text, List<Text>)> = [
+      ("404,1e2,Oats", ["This code differs from 0404 only in leading zeros."]),
+      ("404\t2.10\t3.50", ["This code differs from 0404 only in leading zeros."]),
+      ("505,oops\n505,oops", ["“oops” {has_letter}", "This code is in the list twice."]),
+      ("5_5\t2.10\t3.50", ["This row has two prices, “2.10” and “3.50”. Keep one."]),
+      ("101\t3.50\t1e2", ["This row has two prices, “3.50” and “1e2”. Keep one."]),
+      ("101\t3.5e1\t3.50", ["This row has two prices, “3.5e1” and “3.50”. Keep one."]),
+      ("5_5,1e2,Oats", ["“1e2” {has_letter}"]),
+      ("505,2.00,,Bakery,x", ["No product has this code. To add one, give its name too."]),
+    ]
+
+    for (text, problems) in lists {
+      expect group.admin.send(Server.price_list.review(text)).map(row => copy row.effect)
+        == problems.map(why => Effect.problem(why))
+    }
+  })
+}
+
+test "a heading has to start with Code" {
+  play(() => {
+    group = small_group()
+    expect announce_list(group.admin, "UPC,Price\n101,3.50") fails e
+      and e.message == "Row 1: “Price” has a letter in it. Write the price in digits, as in 4.00."
+    announce_list(group.admin, "CODE,Price\n101,3.50")
+    expect catalog(group) == ["202 Coffee 9.00", "101 Milk 3.50"]
+  })
+}
+
+test "a price in the thousands is read only without its comma" {
+  play(() => {
+    group = small_group()
+    expect announce_list(group.admin, "101\t$1,299.00") fails e
+      and e.message == "Row 1: “$1,299.00” isn't a price from $0.01 to $9,999.99."
+    announce_list(group.admin, "101\t$1299.00")
+    expect catalog(group) == ["202 Coffee 9.00", "101 Milk 1299.00"]
+  })
+}
+
 test "a quoted name, a plain new code, and any known code or cells after one still work" {
   play(() => {
     group = small_group()

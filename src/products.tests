@@ -1,7 +1,7 @@
 import test_tabs { BrowserTab, css }
 import server/scenarios { wait }
 import ./account { joined }
-import ./group { small_group, worker_at }
+import ./group { Group, small_group, worker_at }
 import ./main { play }
 import ./stores
 
@@ -50,6 +50,30 @@ test "the list shows how far each price has got, with the most urgent first" {
     expect tab.texts(css("tbody .badge")) == ["Possible overcharge", "Late"]
     expect tab.texts(css(".progress > span")) == ["1 of 3", "0 of 3"]
     expect bar(tab, 1) == ["0+1", "1+1", "2+0"] and bar(tab, 2) == ["0+0", "0+0", "0+3"]
+  })
+}
+
+// The first product on the list, with its status and its progress.
+fn most_urgent(group: Group) -> List<Text> {
+  group.admin.open_tab("/products")
+    .texts(css("tbody tr:first-child :is(a, .badge, .progress span)"))
+}
+
+test "a store that has marked a product counts in its progress only while it's overcharging" {
+  play(() => {
+    group = small_group()
+    hill = group.admin.send(Server.stores.add("Hill"))
+    (ann, cy) = (worker_at(group.harbor, "ann"), worker_at(hill, "cy"))
+    raise = group.announce(group.milk, 3.50)
+    ann.mark(group.milk)
+    cy.mark(group.milk)
+    expect most_urgent(group) == ["Milk", "On schedule", "0 of 1"]
+    group.set_closed(hill, true)
+    expect most_urgent(group) == ["Milk", "On schedule", "0 of 1"]
+    ann.confirm(group.milk, :register, raise)
+    expect most_urgent(group) == ["Milk", "Possible overcharge", "0 of 2"]
+    cy.confirm(group.milk, :register, raise)
+    expect most_urgent(group) == ["Milk", "Possible overcharge", "0 of 3"]
   })
 }
 

@@ -116,6 +116,25 @@ test "a question that comes while a round is being started isn't lost" {
   })
 }
 
+test "a round that has started waits to hear whether a product that left has a question" {
+  play(() => {
+    Week { group, ann, bo, .. } = Week()
+    _ = (group.announce(group.milk, 4.00), group.announce(group.coffee, 8.00))
+    (tab, has_newer_price) = (ann.client.open_tab("/"), each(true, false))
+    tab.set_network(:offline)
+    latest = if has_newer_price { group.announce(group.milk, 3.50) } else { 1 }
+    for place in Place.all { bo.confirm(group.milk, place, latest) }
+    tab.click(start_button(:lower_registers))
+    tab.set_network(:ok)
+    wait(10s)
+    if has_newer_price {
+      expect tab.is_visible("The price changed from $4.00 to $3.50 while this was open.")
+    } else {
+      expect tab.address() == "/stores/{group.harbor}/rounds/1"
+    }
+  })
+}
+
 test "there's no all-clear while a round is open" {
   play(() => {
     Week { group, ann, .. } = Week()

@@ -8,6 +8,7 @@ import ./main { play }
 import ./people { invited }
 import ./round_scenes { Week, counts, start_round }
 import ./screens { all_clear }
+import ./state { Details }
 
 with scenarios, test_tabs
 
@@ -129,6 +130,26 @@ test "a new round doesn't take a marked product" {
     tab.click("Download CSV")
     expect tab.downloads()[0].text().lines() == ["code,price", "303,4.50"]
     expect start_round(ann, :lower_registers) fails e and e.kind is :invalid
+  })
+}
+
+test "an open round keeps its marked products in its CSV, and holds back the all-clear" {
+  play(() => {
+    Week { group, butter, ann, bo } = Week()
+    group.set_details(butter, Details { name: "Butter", code: "303" })
+    group.set_details(group.coffee, Details { name: "Coffee", code: "202" })
+    _ = (group.announce(group.coffee, 8.00), group.announce(butter, 4.50))
+    tab = ann.client.open_tab("/")
+    tab.click("Start a round: Lower registers")
+    bo.mark(butter)
+    wait(3s)
+    tab.click("Download CSV")
+    expect tab.downloads()[0].text().lines() == ["code,price", "303,4.50", "202,8.00"]
+
+    bo.mark(group.coffee)
+    tab.click("Harbor")
+    expect tab.is_visible("Round 1: Lower registers") and tab.count(css(".line")) == 0
+    expect not tab.is_visible(all_clear)
   })
 }
 

@@ -91,6 +91,23 @@ test "a deadline that passed while a store was closed doesn't outlast a newer an
   })
 }
 
+test "a store that reopens after a deadline, with no newer price, is late at once" {
+  play(() => {
+    group = small_group()
+    ann = worker_at(group.harbor, "ann")
+    _ = group.announce(group.milk, 3.50, within: 1h)
+    for id in [group.harbor, group.mill_road] { group.set_closed(id, true) }
+    wait(2h)
+    expect ann.to_do() == []
+
+    group.set_closed(group.harbor, false)
+    expect ann.client.open_tab("/").texts(css(".line-late :is(h3, .next .step-prices)"))
+      == ["Milk", "Shelf label $3.00 to $3.50"]
+    expect group.admin.open_tab("/").texts(css(".stats dd"))
+      == ["0 stores", "1 store", "0 stores", "0 stores"]
+  })
+}
+
 test "a closed store's screens say that it's closed, and not that it's up to date" {
   play(() => {
     group = small_group()
