@@ -3,6 +3,7 @@ import server/scenarios
 import ./account { joined }
 import ./group { Group, announce_list, reviewed_list, small_group, worker_at }
 import ./main { play }
+import ./state { Product }
 
 with scenarios, test_tabs
 
