@@ -128,7 +128,7 @@ pub fn unfinished_shelves(db: State, user: User, store_id: Str) -> List<(Text, S
     }
   }
 
-  chased(db, user, rows)
+  those_that_count(db, user, rows)
 }
 
 // The same for those whose change was called off, until the deadline that came with that.
@@ -142,7 +142,7 @@ pub fn called_off_shelves(
     every it in result {
       db.saved_shelf(store_id, it.0) == it.1
         and it.1.is_called_off
-        and is_chased(db, store_id, it.0, it.1)
+        and db.presence_of(store_id, it.0, it.1) is :counted
     }
   }
 
@@ -153,25 +153,28 @@ pub fn called_off_shelves(
     it.0.0 == store_id and state.shelf_in(it.1)?.is_called_off == true
   }
 
-  chased(db, user, rows)
+  those_that_count(db, user, rows)
 }
 
-fn is_chased(db: State, store_id: Str, product_id: Str, shelf: Shelf) -> Bool {
-  db.is_tracked(store_id, product_id, shelf) and not db.is_left_out(store_id, product_id, shelf)
-}
-
-fn chased(db: State, user: User, rows: [((Text, Text), Private<Shelf>)]) -> List<(Text, Shelf)> {
+fn those_that_count(
+  db: State,
+  user: User,
+  rows: [((Text, Text), Private<Shelf>)],
+) -> List<(Text, Shelf)> {
   claim if succeeds {
     every it in result {
       any row in rows {
-        row.0.1 == it.0 and state.shelf_in(row.1) == it.1 and is_chased(db, row.0.0, it.0, it.1)
+        row.0.1 == it.0
+          and state.shelf_in(row.1) == it.1
+          and db.presence_of(row.0.0, it.0, it.1) is :counted
       }
     }
   }
 
   claim if succeeds {
     every row in rows {
-      if state.shelf_in(row.1) is some(inside) and is_chased(db, row.0.0, row.0.1, inside) {
+      if state.shelf_in(row.1) is some(inside)
+          and db.presence_of(row.0.0, row.0.1, inside) is :counted {
         result.has((row.0.1, inside))
       }
     }
@@ -180,7 +183,7 @@ fn chased(db: State, user: User, rows: [((Text, Text), Private<Shelf>)]) -> List
   var found = List<(Text, Shelf)>()
   for ((store_id, product_id), row) in rows {
     opened = open(db, user, row)
-    if is_chased(db, store_id, product_id, opened) { found.push((product_id, opened)) }
+    if db.presence_of(store_id, product_id, opened) is :counted { found.push((product_id, opened)) }
   }
 
   found

@@ -58,6 +58,7 @@ pub fn Line.new(db: State, store_id: Str, product_id: Str, shelf: Shelf, now: Mo
   }
 
   product = access.product(db, product_id)
+  is_stocked = db.is_stocked(store_id, product_id)
   Line {
     product_id,
     name: product.details.name,
@@ -66,8 +67,8 @@ pub fn Line.new(db: State, store_id: Str, product_id: Str, shelf: Shelf, now: Mo
     pair: shelf.pair,
     latest: Announced(db, product_id, product),
     note: db.latest_announcement(product_id, product).note,
-    status: db.status_of(store_id, product_id, shelf, now),
-    is_stocked: not db.is_marked(store_id, product_id),
+    status: shelf.shown_status(now, is_stocked),
+    is_stocked,
     due: shelf.due,
     skipped: shelf.skipped,
     overcharging_since: shelf.overcharging_since,

@@ -52,16 +52,16 @@ fn progress_by_product(
 ) -> Map<Text, Progress> {
   var by_product = Map<Text, Progress>()
   for (store_id, store) in db.stores.all().to_list() {
-    for (product_id, shelf) in access.unfinished_shelves(db, user, store_id) {
-      edit progress = by_product.get_or_insert(product_id, all_done)
-      progress.unfinished.add(shelf.status(now))
-      if not store.is_closed and not db.is_marked(store_id, product_id) { progress.done -= 1 }
+    // A marked product that's overcharging has a step left too, and mustn't be taken off twice.
+    var not_done = Set.of(db.marks.all().under(store_id).keys().map(key => copy key.1))
+    for (product_id, shelf) in take access.unfinished_shelves(db, user, store_id) {
+      by_product.get_or_insert(product_id, all_done).unfinished.add(shelf.status(now))
+      _ = not_done.add(product_id)
     }
 
+    // A closed store was never among those that are done.
     if store.is_closed { continue }
-    for (_, product_id) in db.marks.all().under(store_id).keys() {
-      by_product.get_or_insert(product_id, all_done).done -= 1
-    }
+    for product_id in not_done { by_product.get_or_insert(product_id, all_done).done -= 1 }
   }
 
   by_product

@@ -28,7 +28,8 @@ export query prices(user: User, db: State, now: Now, store_id: Text) -> PriceLis
   var lines = List<Line>()
   for id in db.products.all().keys() {
     found = access.shelf(db, user, store_id, id)
-    if db.is_tracked(store_id, id, found) { lines.push(Line(db, store_id, id, found, now)) }
+    if db.presence_of(store_id, id, found) is :not_sold { continue }
+    lines.push(Line(db, store_id, id, found, now))
   }
 
   PriceList { is_closed: store.is_closed, store: store.name, lines }
@@ -71,7 +72,7 @@ export query history(user: User, db: State, store_id: Text, before: Text?) -> Hi
 pub data ShelfRecord {
   store: Text,
   may_confirm: Bool,
-  is_tracked: Bool,
+  is_tracked: Bool,  // False if its `Presence` is `:not_sold`.
   mark: Signed?,
   line: Line,
   announced: List<PastPrice>,
@@ -96,7 +97,7 @@ export query shelf(
   ShelfRecord {
     store: access.store(db, user, store_id).name,
     may_confirm: access.may_confirm(db, user, store_id),
-    is_tracked: db.is_tracked(store_id, product_id, found),
+    is_tracked: db.presence_of(store_id, product_id, found) is not :not_sold,
     mark: access.mark(db, user, store_id, product_id).map(stamp => Signed(db, stamp)),
     line: Line(db, store_id, product_id, found, now),
     announced: rollout.past_prices(db, product_id),

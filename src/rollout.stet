@@ -53,10 +53,10 @@ export query of_product(staff: Staff, db: State, now: Now, id: Text) -> Rollout 
   var stores = List<AtStore>()
   for (store_id, store) in db.stores.all_by(it => it.name).to_list() {
     shelf = access.shelf(db, User.of_staff(staff), store_id, id)
-    if not db.is_tracked(store_id, id, shelf) { continue }
+    if db.presence_of(store_id, id, shelf) is :not_sold { continue }
     Shelf { pair, due, skipped, .. } = shelf
-    status = db.status_of(store_id, id, shelf, now)
-    is_stocked = not db.is_marked(store_id, id)
+    is_stocked = db.is_stocked(store_id, id)
+    status = shelf.shown_status(now, is_stocked)
     stores.push(AtStore { store_id, store: store.name, pair, status, is_stocked, due, skipped })
   }
 

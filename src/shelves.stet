@@ -13,7 +13,7 @@ pub data Shelf {
 }
 
 // These go from most to least urgent. A shelf doesn't know of its store's mark, so only
-// `State.status_of` gives the last.
+// `shown_status` gives the last.
 pub type Status = overcharging | late | under_way | done | not_stocked
 
 pub fn Shelf.starting_at(price: Price, due: Moment) -> Shelf {
@@ -33,6 +33,11 @@ pub fn Shelf.status(self, now: Moment) -> Status {
   if @pair.is_overcharging() { return :overcharging }
   if @is_done() { return :done }
   if @is_late(now) { :late } else { :under_way }
+}
+
+// The status that a screen gives it, in which a mark takes the place of all but an overcharge.
+pub fn Shelf.shown_status(self, now: Moment, is_stocked: Bool) -> Status {
+  if is_stocked or @pair.is_overcharging() { @status(now) } else { :not_stocked }
 }
 
 // `is_closed` is about the store, which can't have missed a deadline while it's closed.

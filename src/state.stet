@@ -1,6 +1,7 @@
 // What the server saves. Rows are held in memory, and each change is synced to a log on disk before
 // the reply is sent. rules.stet has the rules that every change has to follow.
 part rules
+part presence
 part facts
 
 import unicode
@@ -161,29 +162,6 @@ pub fn State.price_of(self, product_id: Str, row: RoundRow) -> Price {
 
 pub fn State.open_rounds(self, store_id: Str) -> List<Int> {
   @rounds.all_with_key(it => it.open_in_store, store_id).keys().map(key => key.1)
-}
-
-// Nobody is chased about a closed store or a discontinued product, but neither hides an overcharge.
-pub fn State.is_tracked(self, store_id: Str, product_id: Str, shelf: Shelf) -> Bool {
-  claim result == (is_over(shelf.pair) or @sells(store_id, product_id))
-
-  shelf.pair.is_overcharging()
-    or (@stores.get(store_id)?.is_closed == false
-      and @products.get(product_id)?.details.is_discontinued == false)
-}
-
-pub fn State.is_marked(self, store_id: Str, product_id: Str) -> Bool {
-  @marks.has((store_id, product_id))
-}
-
-// Nor is a store chased about a product that it doesn't stock, and nor does that hide an
-// overcharge.
-pub fn State.is_left_out(self, store_id: Str, product_id: Str, shelf: Shelf) -> Bool {
-  not shelf.pair.is_overcharging() and @is_marked(store_id, product_id)
-}
-
-pub fn State.status_of(self, store_id: Str, product_id: Str, shelf: Shelf, now: Moment) -> Status {
-  if @is_left_out(store_id, product_id, shelf) { :not_stocked } else { shelf.status(now) }
 }
 
 pub const database = saved_state.Database<State>.new()

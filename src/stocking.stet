@@ -18,7 +18,7 @@ export mutation mark(user: User, edit db: State, edit tx: Tx, store_id: Text, pr
 
   access.check_may_mark(db, user, store_id)
   _ = access.product(db, product_id)
-  if db.marks.has((store_id, product_id)) { return }
+  if not db.is_stocked(store_id, product_id) { return }
   db.marks.insert((store_id, product_id), Private(store_id, Stamp { by: tx.user_id, at: tx.now }))
 }
 
