@@ -26,26 +26,23 @@ pub fn may_invite(rank: Int, invited_rank: Int) -> Bool {
 
 pub fn own_store(db: State, user: User) -> Text? { db.placements.get(user.id) }
 
-pub fn may_confirm(db: State, user: User, store_id: Str) -> Bool { own_store(db, user) == store_id }
+// Only those who work at a store may confirm its prices, work its rounds or mark its products.
+pub fn works_at(db: State, user: User, store_id: Str) -> Bool { own_store(db, user) == store_id }
 
-pub fn check_may_confirm(db: State, user: User, store_id: Str) {
-  claim succeeds == (db.placements.row(user.id) == store_id)
-
-  if not may_confirm(db, user, store_id) {
-    fail calls.forbidden("You can confirm only for your own store.")
-  }
+// What anyone else is told. A round is a way of confirming.
+pub table StoreWork | refusal: Str {
+  confirming | "You can confirm only for your own store."
+  marking | "Only a store's own staff can say what it stocks."
 }
 
-pub fn check_may_mark(db: State, user: User, store_id: Str) {
+pub fn check_works_at(db: State, user: User, store_id: Str, work: StoreWork) {
   claim succeeds == (db.placements.row(user.id) == store_id)
 
-  if not may_confirm(db, user, store_id) {
-    fail calls.forbidden("Only a store's own staff can say what it stocks.")
-  }
+  if not works_at(db, user, store_id) { fail calls.forbidden(work.refusal) }
 }
 
 fn may_see(db: State, user: User, store_id: Str) -> Bool {
-  is_team(user) or own_store(db, user) == store_id
+  is_team(user) or works_at(db, user, store_id)
 }
 
 // Looks inside one of a store's rows. Callers get here through `store`, which refuses in words.

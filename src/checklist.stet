@@ -14,7 +14,7 @@ pub data Checklist {
   store_id: Text,
   store: Text,
   is_closed: Bool,
-  may_confirm: Bool,
+  may_confirm: Bool,  // Whether the reader works here, and so may also start rounds and mark.
   lines: List<Line>,
   open_rounds: List<Summary>,
   round_of: Map<Text, Int>,  // The number of the open round that a product is in, by its id.
@@ -55,7 +55,7 @@ pub fn Checklist.new(db: State, user: User, store_id: Str, now: Moment) -> Check
   )
   round_of = open_round_of_each(db, store_id)
   Checklist {
-    may_confirm: access.may_confirm(db, user, store_id),
+    may_confirm: access.works_at(db, user, store_id),
     store_id,
     is_closed: store.is_closed,
     store: store.name,
@@ -129,7 +129,7 @@ export mutation confirm(
 
   claim if succeeds and (old db).leads_to_latest() { db.leads_to_latest() }
 
-  access.check_may_confirm(db, user, store_id)
+  access.check_works_at(db, user, store_id, :confirming)
   was = access.shelf(db, user, store_id, product_id)
   price = db.announcements.get((product_id, announcement))?.price
     else fail calls.invalid("That price was never announced.")

@@ -71,8 +71,8 @@ export query history(user: User, db: State, store_id: Text, before: Text?) -> Hi
 
 pub data ShelfRecord {
   store: Text,
-  may_confirm: Bool,
-  is_tracked: Bool,  // False if its `Presence` is `:not_sold`.
+  may_confirm: Bool,  // Whether the reader works here, and so may also mark or unmark it.
+  is_tracked: Bool,   // False if its `Presence` is `:not_sold`.
   mark: Signed?,
   line: Line,
   announced: List<PastPrice>,
@@ -96,7 +96,7 @@ export query shelf(
   newest_first = db.confirmations.all().under((store_id, product_id)).reversed().limit(page_size)
   ShelfRecord {
     store: access.store(db, user, store_id).name,
-    may_confirm: access.may_confirm(db, user, store_id),
+    may_confirm: access.works_at(db, user, store_id),
     is_tracked: db.presence_of(store_id, product_id, found) is not :not_sold,
     mark: access.mark(db, user, store_id, product_id).map(stamp => Signed(db, stamp)),
     line: Line(db, store_id, product_id, found, now),

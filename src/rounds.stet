@@ -28,7 +28,7 @@ export mutation start(
   // It changes nothing else, so no status or deadline moves.
   claim identical(db, State { ..old db, rounds: db.rounds, round_rows: db.round_rows })
 
-  access.check_may_confirm(db, user, store_id)
+  access.check_works_at(db, user, store_id, :confirming)
   if aisle is not none and kind is not :change_labels {
     fail calls.invalid("Only a label round can be for one aisle.")
   }
@@ -103,7 +103,7 @@ export mutation finish(
       }
   }
 
-  access.check_may_confirm(db, user, store_id)
+  access.check_works_at(db, user, store_id, :confirming)
   round = access.round(db, user, store_id, number)
   overcharges = overcharges_from(db, user, store_id, number, ticked)
   if not overcharges.all(it => is_agreed(it, agreed)) { return :warned(overcharges) }

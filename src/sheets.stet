@@ -104,7 +104,7 @@ export query get(user: User, db: State, store_id: Text, number: Int) -> Sheet {
   Sheet {
     store_id,
     store: access.store(db, user, store_id).name,
-    may_record: access.may_confirm(db, user, store_id),
+    may_record: access.works_at(db, user, store_id),
     round: Summary(db, store_id, number, round),
     rows,
   }

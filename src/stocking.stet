@@ -16,7 +16,7 @@ export mutation mark(user: User, edit db: State, edit tx: Tx, store_id: Text, pr
     identical(db, old db)
   }
 
-  access.check_may_mark(db, user, store_id)
+  access.check_works_at(db, user, store_id, :marking)
   _ = access.product(db, product_id)
   if not db.is_stocked(store_id, product_id) { return }
   db.marks.insert((store_id, product_id), Private(store_id, Stamp { by: tx.user_id, at: tx.now }))
@@ -27,6 +27,6 @@ export mutation unmark(user: User, edit db: State, store_id: Text, product_id: T
   claim db.changes_only_the_mark(old db, store_id, product_id)
   claim if succeeds { db.stocks(store_id, product_id) }
 
-  access.check_may_mark(db, user, store_id)
+  access.check_works_at(db, user, store_id, :marking)
   db.marks.remove((store_id, product_id))
 }

@@ -46,6 +46,7 @@ test "only a store's own staff put its marks on or take them off, and the team c
     for outsider in [copy cy.client, copy pat, copy group.admin] {
       expect outsider.send(Server.stocking.unmark(group.harbor, group.coffee)) fails e
         and e.kind is :forbidden
+        and e.message == "Only a store's own staff can say what it stocks."
       expect outsider.send(Server.stocking.mark(group.harbor, group.milk)) fails e
         and e.kind is :forbidden
     }

@@ -141,7 +141,7 @@ pub view ChecklistView(list: Checklist, children: view()) {
             line={line}
             round={list.round_of.get(line.product_id)}
             replaced={replaced_price(@shown, line)}
-            may_confirm={list.may_confirm}
+            works_here={list.may_confirm}
             on.catch_up={catch_up(line.product_id)}
           />
         }

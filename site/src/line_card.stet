@@ -18,13 +18,13 @@ pub view LineCard(
   line: Line,
   round: Int?,
   replaced: Announced?,
-  may_confirm: Bool,
+  works_here: Bool,
   on.catch_up,
 ) {
   <div class="line line-{line.status.name}" role="group" aria-label={line.name}>
     <About store_id={store_id} line={line} round={round}>
       <Situation line={line}/>
-      if may_confirm and line.is_stocked {
+      if works_here and line.is_stocked {
         <MarkButton store_id={store_id} line={line} class="link mark"/>
       }
     </About>
@@ -32,7 +32,7 @@ pub view LineCard(
       <ReplacedPrice store_id={store_id} line={line} shown={shown} on.catch_up={on.catch_up()}/>
     } else {
       for place in Place.all {
-        <StepTile store_id={store_id} line={line} place={place} may_confirm={may_confirm}/>
+        <StepTile store_id={store_id} line={line} place={place} works_here={works_here}/>
       }
     }
   </div>
@@ -77,7 +77,7 @@ view Situation(line: Line) {
 }
 
 // The label is always on the left, so a button never moves under a finger when the other is done.
-view StepTile(store_id: Text, line: Line, place: Place, may_confirm: Bool) {
+view StepTile(store_id: Text, line: Line, place: Place, works_here: Bool) {
   live steps = line.pair.steps(line.latest.price)
   live turn = @steps.find(place)
   live target = dollars(line.latest.price)
@@ -100,7 +100,7 @@ view StepTile(store_id: Text, line: Line, place: Place, may_confirm: Bool) {
         <strong><span class="sr-only">" to "</span>{@target}</strong>
       }
     </p>
-    if may_confirm and @turn is not none {
+    if works_here and @turn is not none {
       <button
         class.primary={@turn == 0}
         aria-label="Confirm {@target} {place.name} for {line.name}"
