@@ -31,8 +31,8 @@ pub fn works_at(db: State, user: User, store_id: Str) -> Bool { own_store(db, us
 
 // What anyone else is told. A round is a way of confirming.
 pub table StoreWork | refusal: Str {
-  confirming | "You can confirm only for your own store."
-  marking | "Only a store's own staff can say what it stocks."
+  confirming        | "You can confirm only for your own store."
+  marking           | "Only a store's own staff can say what it stocks."
 }
 
 pub fn check_works_at(db: State, user: User, store_id: Str, work: StoreWork) {

@@ -1,8 +1,13 @@
 // The top of a checklist, which links to its open rounds and offers its other steps in new ones.
 import icons { Icon }
+import router
+import widgets/toasts
 import ../../share/round_kinds { Kind, max_rows }
+import ../../src/checklist { Checklist }
 import ../../src/offers { AisleOffer, Offer, Offers }
+import ../../src/rounds
 import ../../src/sheets { Summary }
+import ./questions { Questions }
 import ./round_words { aisle_title, round_title, signed_text }
 
 pub view OpenRounds(store_id: Str, rounds: List<Summary>) {
@@ -24,10 +29,42 @@ pub view OpenRounds(store_id: Str, rounds: List<Summary>) {
   </section>
 }
 
-// With no `aisle`, it's for all of them.
-pub data Choice { kind: Kind, aisle: Text? }
+// This stays when the offers go with the last step, since a round may be starting just then.
+pub view RoundStarter(list: Checklist, has_steps: Bool, questions: Questions) {
+  var started: Int? = none
 
-pub view RoundOffers(offers: Offers, may_start: Bool, is_held: Bool, on.start: Choice) {
+  // Starting a round may bring a newer price with it, and leaving would lose that question.
+  task open_started_round {
+    run while @started is not none and not questions.may_be_more
+
+    number = @started else return
+    if questions.is_empty() {
+      router.push("/stores/{list.store_id}/rounds/{number}")
+    } else {
+      toasts.show("Round {number} has started.", kind: :success)
+    }
+
+    @started = none
+  }
+
+  if not has_steps { return }
+  <RoundOffers
+    offers={list.offers}
+    may_start={list.may_confirm}
+    is_held={questions.hold_back_rounds()}
+    on.start={@started = await Server.rounds.start(list.store_id, value.kind, value.aisle)}
+  />
+  if not questions.is_empty() {
+    <p class="alert warning">
+      "Answer each question about an earlier price before you start a round."
+    </p>
+  }
+}
+
+// With no `aisle`, it's for all of them.
+data Choice { kind: Kind, aisle: Text? }
+
+view RoundOffers(offers: Offers, may_start: Bool, is_held: Bool, on.start: Choice) {
   <section class="round-section">
     <h2>"Work in rounds"</h2>
     <ol class="offers">
