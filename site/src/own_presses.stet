@@ -33,28 +33,44 @@ pub fn account_for(before: [Line], after: [Line]) -> Bool {
     at = unmatched.swap_remove(was.product_id)
     if at is some(it) and after[it] == was { continue }
     presses = @recent.filter(it => it.0 == was.product_id).map(it => it.1)
-    if not could_leave(presses, was, at.map(it => copy after[it])) { return false }
+    if presses.is_empty() { return false }
+
+    // A colleague may have been at the same product, so it isn't enough that the worker pressed one
+    // of its buttons.
+    is_explained = match at {
+      some(it) => could_change(presses, was, after[it])
+      none => could_remove(presses, was)
+    }
+
+    if not is_explained { return false }
   }
 
   unmatched.is_empty()
 }
 
-// `now` is none if the line has gone. A colleague may have been at the same product, so it isn't
-// enough that the worker pressed one of its buttons.
-fn could_leave(presses: [Press], was: Line, now: Line?) -> Bool {
-  if presses.is_empty() { return false }
-  if now is some(line) {
-    return line.latest == was.latest and Place.all.all(place => {
-      price = line.pair.at(place)
-      price == was.pair.at(place) or presses.has(:confirm(place, price))
-    })
-  }
+fn could_change(presses: [Press], was: Line, now: Line) -> Bool {
+  now.latest == was.latest and Place.all.all(place => {
+    price = now.pair.at(place)
+    price == was.pair.at(place) or presses.has(:confirm(place, price))
+  })
+}
 
+// The line has gone, so this works out the prices that the presses alone would have left it with.
+fn could_remove(presses: [Press], was: Line) -> Bool {
   var pair = was.pair
   for press in presses {
     if press is :confirm(place, price) { pair = pair.changed(place, price) }
   }
 
-  not pair.is_overcharging()
-    and (pair.label == pair.register or was.pair.is_overcharging() or presses.has(:dismiss))
+  // An overcharge is always listed, so someone else must have ended it.
+  if pair.is_overcharging() { return false }
+
+  // The two may agree at the latest price, which ends the steps, or at an earlier one, which ends a
+  // question.
+  is_finished = pair.label == pair.register
+
+  // That may be all that it was listed for, if it's marked or discontinued, or its store is closed.
+  has_ended_overcharge = was.pair.is_overcharging()
+
+  is_finished or has_ended_overcharge or presses.has(:dismiss)
 }

@@ -17,7 +17,10 @@ const reach = 16.0
 const drift = 2.0
 
 // All that decides where a checklist's buttons are. A press changes only the lines.
-data Contents { lines: List<Line>, rest: (Text, Bool, List<Summary>) }
+data Contents { top: Top, lines: List<Line> }
+
+// What's drawn above the lines.
+data Top { store: Text, is_closed: Bool, open_rounds: List<Summary> }
 
 // This outlasts the view, since after Back the screen starts over if its list has changed.
 var drawn: Contents? = none
@@ -38,12 +41,12 @@ pub view TapGuard(list: Checklist, asked: List<Line>) {
     restart on list, asked
 
     now = Contents {
+      top: Top { store: list.store, is_closed: list.is_closed, open_rounds: list.open_rounds },
       lines: list.lines + asked,
-      rest: (list.store, list.is_closed, list.open_rounds),
     }
 
     if @drawn is some(was)
-        and (was.rest != now.rest or not own_presses.account_for(was.lines, now.lines)) {
+        and (was.top != now.top or not own_presses.account_for(was.lines, now.lines)) {
       guard_what_moves()
     }
 
