@@ -6,7 +6,7 @@ import ./account
 import ./lines { Line }
 import ./rollout
 import ./rollout { PastPrice }
-import ./sheets { Signed }
+import ./signed { Signed }
 import ./state { Confirmation, State }
 
 pub data PriceList { store: Text, is_closed: Bool, lines: List<Line> }

@@ -5,16 +5,9 @@ import server/backend { User }
 import ../share/prices { Pair, Price }
 import ../share/round_kinds { Kind }
 import ./access
-import ./account
 import ./offers { aisle_id }
-import ./state { Round, RoundRow, Stamp, State }
-
-// Who did something, by name, and when.
-pub data Signed { name: Text, at: Moment }
-
-pub fn Signed.new(db: State, stamp: Stamp) -> Signed {
-  Signed { name: account.name_of(db, stamp.by), at: stamp.at }
-}
+import ./signed { Signed }
+import ./state { Round, RoundRow, State }
 
 pub data Summary {
   key number: Int,

@@ -9,8 +9,8 @@ import ./people { invited }
 import ./products
 import ./records
 import ./round_scenes { Week, counts, finish_round, rows_of, start_round }
-import ./sheets { Signed }
 import ./shelves { Status }
+import ./signed { Signed }
 import ./stores
 
 with scenarios

@@ -1,13 +1,13 @@
 // The form for a new price, which shows what each store would be told to do.
 import calls
-import locale
 import widgets/dialog
 import widgets/toasts
 import ../../share/prices { Price, dollars }
 import ../../src/announcing
 import ../../src/rollout { AtStore, Rollout }
-import ./layout { Field, FormButtons, PriceField }
+import ./layout { FormButtons, PriceField }
 import ./price_views { change_text, order_text, status_title }
+import ./terms_fields { TermsFields, usual_terms }
 
 pub view AnnounceDialog(id: Text, product: Rollout, on.close) {
   live decision = calls.deciding_on(product.latest)
@@ -34,32 +34,6 @@ pub view AnnounceDialog(id: Text, product: Rollout, on.close) {
       <FormButtons accept="Announce" on.cancel={on.close()}/>
     </form>
   </dialog.Dialog>
-}
-
-// The deadline and the note, which every announcement has, as they're typed.
-pub data Terms { due: Text, note: Text }
-
-pub fn usual_terms() -> Terms { Terms { due: five_tomorrow(), note: "" } }
-
-pub view TermsFields(edit terms: Terms) {
-  <Field
-    label="Stores finish by"
-    name="due"
-    type="datetime-local"
-    required
-    value={edit @terms.due}
-  />
-  <Field
-    label="Note for the stores (optional)"
-    name="note"
-    autocomplete="off"
-    value={edit @terms.note}
-  />
-}
-
-fn five_tomorrow() -> Text {
-  tomorrow = locale.local_date(Clock.now())?.plus_days(1) else return ""
-  "{tomorrow}T17:00"
 }
 
 view Preview(was: Price, price: Price, stores: List<AtStore>) {

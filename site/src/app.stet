@@ -10,6 +10,7 @@ import ./layout { Entrance, Layout }
 import ./account_screen
 import ./download_button
 import ./finish_bar
+import ./harms { harms_shoppers }
 import ./home_screen
 import ./line_card
 import ./mark_button
@@ -26,7 +27,7 @@ import ./stores_screen
 
 // A checklist's step never records an overcharge that's new or bigger without a warning.
 claim before line_card.record_step(_, line, place) {
-  not line_card.harms_shoppers(line.pair, place, line.latest.price) or dialog.confirm returned true
+  not harms_shoppers(line.pair, place, line.latest.price) or dialog.confirm returned true
 }
 
 // The other ways to confirm one price ask what has already been done, so they have nothing to warn

@@ -4,7 +4,7 @@ import csv
 import icons { Icon }
 import ../../share/overcharges { Overcharge, is_agreed }
 import ../../src/sheets { Sheet }
-import ./line_card { harms_shoppers }
+import ./harms { harms_shoppers }
 import ./overcharge_dialog { OverchargeDialog, Warning }
 
 pub view DownloadButton(sheet: Sheet) {

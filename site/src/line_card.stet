@@ -2,7 +2,7 @@
 import icons { Icon }
 import widgets/dialog
 import widgets/toasts
-import ../../share/prices { Pair, Place, Price, dollars }
+import ../../share/prices { Place, dollars }
 import ../../src/checklist
 import ../../src/lines { Announced, Line }
 import ./mark_button { MarkButton }
@@ -140,15 +140,6 @@ pub view ReplacedPrice(store_id: Text, line: Line, shown: Announced, on.catch_up
       </button>
     </div>
   </div>
-}
-
-// Whether a step starts an overcharge or makes one bigger. This is worked out from the prices, so
-// that a slip in `Pair.overcharge` can't excuse itself.
-pub spec fn harms_shoppers(pair: Pair, place: Place, price: Price) -> Bool {
-  match place {
-    :label => price < pair.label and price < pair.register
-    :register => price > pair.register and price > pair.label
-  }
 }
 
 // Asks first if this step would start an overcharge, or make one bigger.

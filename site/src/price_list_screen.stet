@@ -5,10 +5,10 @@ import extra/data_table
 import widgets/toasts
 import ../../share/prices { dollars }
 import ../../src/price_list { Effect, PlannedRow }
-import ./announce_dialog { Terms, TermsFields, usual_terms }
 import ./layout { Shell }
 import ./list_review { Review }
 import ./price_views { change_text }
+import ./terms_fields { Terms, TermsFields, usual_terms }
 
 const example = "041303, 3.99\n725110, 9.49\n209941, 5.49, Sourdough loaf, Bakery"
 

@@ -1,15 +1,14 @@
 // One product: each store's pair of prices and next step, and the prices announced so far.
 import icons { Icon }
-import locale
 import extra/data_table
 import ../../share/prices { Price, dollars }
-import ../../src/rollout { AtStore, PastPrice }
+import ../../src/rollout { AtStore }
 import ./announce_dialog { AnnounceDialog }
 import ./product_dialogs { ProductEditor }
 import ./layout { Shell }
+import ./price_history { PriceHistory }
 import ./price_views {
-  PriceAt, StatusBadge, change_text, code_and_aisle, deadline_text, next_step_text, skipped_text,
-  when,
+  PriceAt, StatusBadge, code_and_aisle, deadline_text, next_step_text, skipped_text, when,
 }
 
 view ProductScreen(id: Text) at "/products/{id}" in Shell {
@@ -87,23 +86,4 @@ view NextStep(row: AtStore, target: Price) {
     <small>{deadline_text(row.status, row.due)}</small>
     if row.skipped > 0 { <small>{skipped_text(row.skipped)}</small> }
   </div>
-}
-
-pub view PriceHistory(history: List<PastPrice>) {
-  <ol class="timeline">
-    for i, past in history {
-      <li>
-        <p>
-          <strong>{dollars(past.price)}</strong>
-          if history.get(i + 1) is some(before) {
-            " {change_text(before.price, past.price)}"
-          } else if past.number == 0 {
-            " Opening price"
-          }
-        </p>
-        <small>"{past.by}, {locale.date_time(past.at)}"</small>
-        if not past.note.is_blank() { <p class="note">{past.note}</p> }
-      </li>
-    }
-  </ol>
 }

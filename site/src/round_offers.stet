@@ -8,7 +8,8 @@ import ../../src/offers { AisleOffer, Offer, Offers }
 import ../../src/rounds
 import ../../src/sheets { Summary }
 import ./questions { Questions }
-import ./round_words { aisle_title, round_title, signed_text }
+import ./round_words { aisle_title, round_title }
+import ./signed_words { signed_text }
 
 pub view OpenRounds(store_id: Str, rounds: List<Summary>) {
   <section class="round-section">

@@ -7,7 +7,8 @@ import ../../src/sheets { Sheet, SheetRow }
 import ./download_button { DownloadButton }
 import ./finish_bar { FinishBar }
 import ./layout { Shell }
-import ./round_words { round_title, signed_text }
+import ./round_words { round_title }
+import ./signed_words { signed_text }
 
 view RoundScreen(store_id: Text, number: Int) at "/stores/{store_id}/rounds/{number}" in Shell {
   live sheet = await Server.sheets.get(store_id, number)

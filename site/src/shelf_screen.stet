@@ -10,11 +10,11 @@ import ../../src/stocking
 import ./entry_list { EntryList }
 import ./layout { FormButtons, Shell }
 import ./mark_button { MarkButton }
+import ./price_history { PriceHistory }
 import ./price_views {
   PairView, StatusBadge, code_and_aisle, deadline_text, next_step_text, place_title, when,
 }
-import ./product_screen { PriceHistory }
-import ./round_words { signed_text }
+import ./signed_words { signed_text }
 
 view ShelfScreen(
   store_id: Text,

@@ -8,7 +8,8 @@ import ./checklist_view { ChecklistView }
 import ./entry_list { EntryList }
 import ./layout { Shell }
 import ./price_views { PriceAt, StatusBadge }
-import ./round_words { round_title, signed_text }
+import ./round_words { round_title }
+import ./signed_words { signed_text }
 
 type Tab = to_do | rounds | prices | history
 
