@@ -6,6 +6,7 @@ import ../../share/overcharges { Overcharge, is_agreed }
 import ../../src/sheets { Sheet }
 import ./harms { harms_shoppers }
 import ./overcharge_dialog { OverchargeDialog, Warning }
+import ./sheet_overcharges { overcharges_in }
 
 pub view DownloadButton(sheet: Sheet) {
   var warning: Warning? = none
@@ -40,17 +41,7 @@ pub fn download(sheet: Sheet, agreed: [Overcharge]) -> Warning? {
     }
   }
 
-  var overcharges = List<Overcharge>()
-  for row in sheet.rows {
-    amount = row.pair.overcharge_from(:register, row.price) else continue
-    overcharges.push(Overcharge {
-      product_id: row.product_id,
-      name: row.name,
-      code: row.code,
-      amount,
-    })
-  }
-
+  overcharges = overcharges_in(sheet.rows, :register)
   if not overcharges.all(it => is_agreed(it, agreed)) {
     return Warning { overcharges, is_repeat: not agreed.is_empty() }
   }

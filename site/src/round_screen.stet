@@ -1,13 +1,14 @@
 // One round's sheet, where a store's staff tick what they've done.
 import icons { Icon }
 import extra/data_table { Query }
-import ../../share/prices { Place, dollars }
+import ../../share/prices { Dollars, dollars }
 import ../../share/round_kinds { max_rows }
 import ../../src/sheets { Sheet, SheetRow }
 import ./download_button { DownloadButton }
 import ./finish_bar { FinishBar }
 import ./layout { Shell }
 import ./round_words { round_title }
+import ./sheet_overcharges { overcharges_in }
 import ./signed_words { signed_text }
 
 view RoundScreen(store_id: Text, number: Int) at "/stores/{store_id}/rounds/{number}" in Shell {
@@ -15,7 +16,7 @@ view RoundScreen(store_id: Text, number: Int) at "/stores/{store_id}/rounds/{num
   live round = @sheet.round
   live outdated = @sheet.rows.count(row => row.latest != row.price)
   live place = @round.kind.place
-  live harmful = @sheet.rows.count(row => row.pair.overcharge_from(@place, row.price) is not none)
+  live overcharges = Map.of(overcharges_in(@sheet.rows, @place), it => (it.product_id, it.amount))
   live recorded = @sheet.rows.count(row => row.is_recorded)
   var ticks = Set<Text>()
 
@@ -41,9 +42,9 @@ view RoundScreen(store_id: Text, number: Int) at "/stores/{store_id}/rounds/{num
       </span>
     </p>
   }
-  if @harmful > 0 {
+  if not @overcharges.is_empty() {
     <p class="alert danger">
-      "These prices would start or worsen an overcharge for {@harmful.with_noun("product", "products")}, going by what this store has now."
+      "These prices would start or worsen an overcharge for {@overcharges.size.with_noun("product", "products")}, going by what this store has now."
     </p>
   }
   if @outdated > 0 {
@@ -51,7 +52,7 @@ view RoundScreen(store_id: Text, number: Int) at "/stores/{store_id}/rounds/{num
       "A newer price has been announced for {@outdated.with_noun("product", "products")}. This round keeps the prices that it started with."
     </p>
   }
-  <SheetTable rows={@sheet.rows} place={@place} may_tick={@sheet.may_record} ticks={edit @ticks}/>
+  <SheetTable rows={@sheet.rows} overcharges={@overcharges} may_tick={@sheet.may_record} ticks={edit @ticks}/>
   if @sheet.may_record {
     <FinishBar sheet={@sheet} ticks={edit @ticks}/>
   } else {
@@ -60,7 +61,8 @@ view RoundScreen(store_id: Text, number: Int) at "/stores/{store_id}/rounds/{num
 }
 
 // The order is the way round the store, so it can't be sorted away, and it's all on one page.
-view SheetTable(rows: List<SheetRow>, place: Place, may_tick: Bool, edit ticks: Set<Text>) {
+// `overcharges` has how far over its label each flagged product would ring up, by its id.
+view SheetTable(rows: List<SheetRow>, overcharges: Map<Text, Dollars>, may_tick: Bool, edit ticks: Set<Text>) {
   live columns = [
     data_table.column("is_recorded", "Done", sortable: false, cell_class: "done"),
     data_table.column("aisle", "Aisle", sortable: false, cell_class: "aisle"),
@@ -104,7 +106,7 @@ view SheetTable(rows: List<SheetRow>, place: Place, may_tick: Bool, edit ticks: 
         }
         "name" => {
           {row.name}
-          if row.pair.overcharge_from(place, row.price) is some(amount) {
+          if overcharges.get(row.product_id) is some(amount) {
             " " <strong class="over">"Would ring up {dollars(amount)} over its label"</strong>
           }
           if row.latest != row.price {
