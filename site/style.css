@@ -36,7 +36,6 @@ h2 > .badge { margin-inline-start: 0.5rem; vertical-align: 0.12em }
 .sign-in-again[open] { display: grid; gap: 1rem }
 .sign-in-again > .row { order: -1 }
 .sign-in-again::backdrop { background: var(--background) }
-fieldset[name=code] { display: contents }
 
 /* A shelf label is a paper tag, and a register is its display. They look the same in dark mode. */
 .price {

@@ -52,7 +52,12 @@ view RoundScreen(store_id: Text, number: Int) at "/stores/{store_id}/rounds/{num
       "A newer price has been announced for {@outdated.with_noun("product", "products")}. This round keeps the prices that it started with."
     </p>
   }
-  <SheetTable rows={@sheet.rows} overcharges={@overcharges} may_tick={@sheet.may_record} ticks={edit @ticks}/>
+  <SheetTable
+    rows={@sheet.rows}
+    overcharges={@overcharges}
+    may_tick={@sheet.may_record}
+    ticks={edit @ticks}
+  />
   if @sheet.may_record {
     <FinishBar sheet={@sheet} ticks={edit @ticks}/>
   } else {
@@ -62,7 +67,12 @@ view RoundScreen(store_id: Text, number: Int) at "/stores/{store_id}/rounds/{num
 
 // The order is the way round the store, so it can't be sorted away, and it's all on one page.
 // `overcharges` has how far over its label each flagged product would ring up, by its id.
-view SheetTable(rows: List<SheetRow>, overcharges: Map<Text, Dollars>, may_tick: Bool, edit ticks: Set<Text>) {
+view SheetTable(
+  rows: List<SheetRow>,
+  overcharges: Map<Text, Dollars>,
+  may_tick: Bool,
+  edit ticks: Set<Text>,
+) {
   live columns = [
     data_table.column("is_recorded", "Done", sortable: false, cell_class: "done"),
     data_table.column("aisle", "Aisle", sortable: false, cell_class: "aisle"),
