@@ -8,180 +8,33 @@ pub State is saved_state.Stored {
   staff_role = Role.pricing.rank  // The lowest rank for an export that takes `Staff`.
 
   fn rules(before: State, after: State, edit tx: saved_state.Tx) {
-    // A new table won't compile until it's listed here.
+    // A new table won't compile until it's listed here, which is a reminder to give it rules.
     State {
-      names,
-      placements,
-      sponsors,
-      stores,
-      products,
-      announcements,
-      shelves,
-      confirmations,
-      rounds,
-      round_rows,
-      marks,
+      names: _,
+      placements: _,
+      sponsors: _,
+      stores: _,
+      products: _,
+      announcements: _,
+      shelves: _,
+      confirmations: _,
+      rounds: _,
+      round_rows: _,
+      marks: _,
     } = after
 
-    is_team = tx.role >= Role.pricing.rank
-    is_admin = tx.role >= Role.admin.rank
-
-    only_own_name = names.all_changes(before.names, (member_id, _, _) => member_id == tx.user_id)
-    tx.guard_rule("only the pricing team can set someone else's name", only_own_name or is_team)
-
-    team_places_people = placements.all_changes(before.placements, (user_id, _, _) => {
-      is_team and (user_id != tx.user_id or is_admin)
-    })
-
-    kept_placements =
-      tx.keeps_rule("nobody but an admin chooses their own store", team_places_people)
-    proved require kept_placements
-
-    // Someone whose invitation has just been withdrawn is no longer a member.
-    team_places_workers = placements.all_changes(before.placements, (user_id, _, _) => {
-      is_admin or (tx.members.get(user_id)?.role else Role.worker.rank) == Role.worker.rank
-    })
-
-    tx.guard_rule("only an admin places someone who isn't store staff", team_places_workers)
-
-    // An invitation from the pricing team sets the lowest role, which gives nothing.
-    admin_gives_roles = is_admin or tx.members.new_roles().all(it => it.role == Role.worker.rank)
-    tx.guard_rule("only an admin gives roles", admin_gives_roles)
-
-    sponsors_are_true = sponsors.all_changes(before.sponsors, (id, was, row) => {
-      saved = row else return tx.members.get(id)?.invited != true
-      is_team and match saved.raiser {
-        some(raiser) => raiser == tx.user_id and was?.sender == saved.sender
-        none => saved.sender == tx.user_id
-      }
-    })
-
-    tx.guard_rule("an open invitation keeps the name of whoever sent it", sponsors_are_true)
-
-    team_keeps_stores =
-      stores.all_changes(before.stores, (_, _, row) => is_team and row is not none)
-    kept_stores = tx.keeps_rule("only the pricing team adds or changes a store", team_keeps_stores)
-    proved require kept_stores
-
-    team_keeps_products =
-      products.all_changes(before.products, (_, _, row) => is_team and row is not none)
-    team_announces = announcements.all_changes(before.announcements, (_, _, row) => {
-      is_team and row?.by == tx.user_id
-    })
-
-    kept_prices = tx.keeps_rule(
-      "only the pricing team keeps products and announces prices",
-      team_keeps_products and team_announces,
-    )
-    proved require kept_prices
-
-    history_is_fixed = announcements.all_old_rows(before.announcements, _ => false)
-      and confirmations.all_old_rows(before.confirmations, _ => false)
-    kept_history = tx.keeps_rule("history is never edited or removed", history_is_fixed)
-    proved require kept_history
-
-    only_own_store = confirmations.all_changes(before.confirmations, (key, _, row) => {
-      before.placements.get(tx.user_id) == key.0 and inside(key.0, row)?.by == tx.user_id
-    })
-
-    kept_own_store =
-      tx.keeps_rule("staff confirm only for their own store, in their own name", only_own_store)
-    proved require kept_own_store
-
-    was_announced = confirmations.all_changes(before.confirmations, (key, _, row) => {
-      inside(key.0, row) is some(confirmed)
-        and announcements.get((key.1, confirmed.announcement))?.price == confirmed.price
-    })
-
-    kept_announced = tx.keeps_rule("a confirmed price is one that was announced", was_announced)
-    proved require kept_announced
-
-    pairs_follow = shelves.all_changes(before.shelves, (key, old_row, new_row) => {
-      shelf = inside(key.0, new_row) else return false
-      was = inside(key.0, old_row) else return shelf.is_done() and shelf.confirmations == 0
-      if shelf.confirmations == was.confirmations { return shelf.pair == was.pair }
-      follows(was, shelf, inside(key.0, confirmations.get((key.0, key.1, shelf.confirmations))))
-    })
-
-    each_takes_effect = confirmations.all_changes(
-      before.confirmations,
-      ((store_id, product_id, number), _, _) => {
-        before.shelf(store_id, product_id)?.confirmations == number - 1
-          and after.shelf(store_id, product_id)?.confirmations == number
-      },
-    )
-    kept_pairs = tx.keeps_rule(
-      "a store's prices are the last that it confirmed",
-      pairs_follow and each_takes_effect,
-    )
-    proved require kept_pairs
-
-    own_rounds = rounds.all_changes(before.rounds, (key, old_row, new_row) => {
-      round = inside(key.0, new_row) else return false
-      stamp = if old_row is none { some(round.started) } else { round.finished }
-      before.placements.get(tx.user_id) == key.0 and stamp?.by == tx.user_id
-    })
-
-    own_rows = round_rows.all_changes(before.round_rows, (key, _, _) => {
-      before.placements.get(tx.user_id) == key.0
-    })
-
-    tx.guard_rule(
-      "only a store's staff work its rounds, in their own name",
-      own_rounds and own_rows,
-    )
-
-    rounds_are_fixed = rounds.all_changes(before.rounds, (key, old_row, new_row) => {
-      round = inside(key.0, new_row) else return false
-      old_row is none or inside(key.0, old_row) == Round { ..round, finished: none }
-    })
-
-    rows_are_fixed = round_rows.all_changes(before.round_rows, (key, old_row, new_row) => {
-      row = inside(key.0, new_row) else return false
-      if old_row is none {
-        return rounds.has((key.0, key.1)) and not before.rounds.has((key.0, key.1))
-      }
-
-      inside(key.0, old_row) is some(was)
-        and (was.was, was.announcement) == (row.was, row.announcement)
-    })
-
-    tx.guard_rule(
-      "a round changes only by being finished and recorded",
-      rounds_are_fixed and rows_are_fixed,
-    )
-
-    rows_record_once = round_rows.all_changes(before.round_rows, (key, old_row, new_row) => {
-      row = inside(key.0, new_row) else return false
-      if old_row is none { return row.confirmation is none }
-      confirmation_key = (key.0, key.2, row.confirmation else return false)
-      inside(key.0, old_row)?.confirmation is none
-        and not before.confirmations.has(confirmation_key)
-        and inside(key.0, confirmations.get(confirmation_key)) is some(confirmed)
-        and inside(key.0, rounds.get((key.0, key.1))) is some(round)
-        and round.finished is not none
-        and confirmed.place == round.kind.place
-        and confirmed.announcement == row.announcement
-    })
-
-    tx.guard_rule("a row is recorded once, by a new confirmation of its price", rows_record_once)
-
-    // A round never reopens or gains a row, so it's enough to look at the rows of a new one.
-    rounds_are_apart = round_rows.all_changes(before.round_rows, (key, old_row, _) => {
-      old_row is not none
-        or after.open_rounds(key.0)
-          .all(number => number == key.1 or not round_rows.has((key.0, number, key.2)))
-    })
-
-    tx.guard_rule("no product is in two of a store's open rounds", rounds_are_apart)
-
-    own_marks = marks.all_changes(before.marks, (key, old_row, new_row) => {
-      before.placements.get(tx.user_id) == key.0
-        and (new_row is none or (old_row is none and inside(key.0, new_row)?.by == tx.user_id))
-    })
-
-    kept_marks = tx.keeps_rule("only a store's staff put its marks on or take them off", own_marks)
-    proved require kept_marks
+    check_names(before, after, edit tx)
+    check_placements(before, after, edit tx)
+    check_roles(edit tx)
+    check_sponsors(before, after, edit tx)
+    check_stores(before, after, edit tx)
+    check_products_and_announcements(before, after, edit tx)
+    check_history(before, after, edit tx)
+    check_confirmations(before, after, edit tx)
+    check_shelves(before, after, edit tx)
+    check_rounds(before, after, edit tx)
+    check_round_rows(before, after, edit tx)
+    check_marks(before, after, edit tx)
 
     // `invariants` checks this at run time too, which covers rows that another release saved.
     if not tx.skips_proof {
@@ -217,6 +70,193 @@ pub State is saved_state.Stored {
   }
 }
 
+// ## Each table's rules
+
+fn is_team(tx: saved_state.Tx) -> Bool { tx.role >= Role.pricing.rank }
+fn is_admin(tx: saved_state.Tx) -> Bool { tx.role >= Role.admin.rank }
+
+fn check_names(before: State, after: State, edit tx: saved_state.Tx) {
+  only_own_name =
+    after.names.all_changes(before.names, (member_id, _, _) => member_id == tx.user_id)
+  tx.guard_rule("only the pricing team can set someone else's name", only_own_name or is_team(tx))
+}
+
+fn check_placements(before: State, after: State, edit tx: saved_state.Tx) {
+  team_places_people = after.placements.all_changes(before.placements, (user_id, _, _) => {
+    is_team(tx) and (user_id != tx.user_id or is_admin(tx))
+  })
+
+  kept_placements = tx.keeps_rule("nobody but an admin chooses their own store", team_places_people)
+  proved require kept_placements
+
+  // Someone whose invitation has just been withdrawn is no longer a member.
+  team_places_workers = after.placements.all_changes(before.placements, (user_id, _, _) => {
+    is_admin(tx) or (tx.members.get(user_id)?.role else Role.worker.rank) == Role.worker.rank
+  })
+
+  tx.guard_rule("only an admin places someone who isn't store staff", team_places_workers)
+}
+
+fn check_roles(edit tx: saved_state.Tx) {
+  // An invitation from the pricing team sets the lowest role, which gives nothing.
+  admin_gives_roles = is_admin(tx) or tx.members.new_roles().all(it => it.role == Role.worker.rank)
+  tx.guard_rule("only an admin gives roles", admin_gives_roles)
+}
+
+fn check_sponsors(before: State, after: State, edit tx: saved_state.Tx) {
+  sponsors_are_true = after.sponsors.all_changes(before.sponsors, (id, was, row) => {
+    saved = row else return tx.members.get(id)?.invited != true
+    is_team(tx) and match saved.raiser {
+      some(raiser) => raiser == tx.user_id and was?.sender == saved.sender
+      none => saved.sender == tx.user_id
+    }
+  })
+
+  tx.guard_rule("an open invitation keeps the name of whoever sent it", sponsors_are_true)
+}
+
+fn check_stores(before: State, after: State, edit tx: saved_state.Tx) {
+  team_keeps_stores =
+    after.stores.all_changes(before.stores, (_, _, row) => is_team(tx) and row is not none)
+  kept_stores = tx.keeps_rule("only the pricing team adds or changes a store", team_keeps_stores)
+  proved require kept_stores
+}
+
+fn check_products_and_announcements(before: State, after: State, edit tx: saved_state.Tx) {
+  team_keeps_products =
+    after.products.all_changes(before.products, (_, _, row) => is_team(tx) and row is not none)
+  team_announces = after.announcements.all_changes(before.announcements, (_, _, row) => {
+    is_team(tx) and row?.by == tx.user_id
+  })
+
+  kept_prices = tx.keeps_rule(
+    "only the pricing team keeps products and announces prices",
+    team_keeps_products and team_announces,
+  )
+  proved require kept_prices
+}
+
+// This is about both announcements and confirmations.
+fn check_history(before: State, after: State, edit tx: saved_state.Tx) {
+  history_is_fixed = after.announcements.all_old_rows(before.announcements, _ => false)
+    and after.confirmations.all_old_rows(before.confirmations, _ => false)
+  kept_history = tx.keeps_rule("history is never edited or removed", history_is_fixed)
+  proved require kept_history
+}
+
+fn check_confirmations(before: State, after: State, edit tx: saved_state.Tx) {
+  only_own_store = after.confirmations.all_changes(before.confirmations, (key, _, row) => {
+    before.placements.get(tx.user_id) == key.0 and inside(key.0, row)?.by == tx.user_id
+  })
+
+  kept_own_store =
+    tx.keeps_rule("staff confirm only for their own store, in their own name", only_own_store)
+  proved require kept_own_store
+
+  was_announced = after.confirmations.all_changes(before.confirmations, (key, _, row) => {
+    inside(key.0, row) is some(confirmed)
+      and after.announcements.get((key.1, confirmed.announcement))?.price == confirmed.price
+  })
+
+  kept_announced = tx.keeps_rule("a confirmed price is one that was announced", was_announced)
+  proved require kept_announced
+}
+
+fn check_shelves(before: State, after: State, edit tx: saved_state.Tx) {
+  pairs_follow = after.shelves.all_changes(before.shelves, (key, old_row, new_row) => {
+    shelf = inside(key.0, new_row) else return false
+    was = inside(key.0, old_row) else return shelf.is_done() and shelf.confirmations == 0
+    if shelf.confirmations == was.confirmations { return shelf.pair == was.pair }
+    follows(was, shelf, inside(key.0, after.confirmations.get((key.0, key.1, shelf.confirmations))))
+  })
+
+  each_takes_effect = after.confirmations.all_changes(
+    before.confirmations,
+    ((store_id, product_id, number), _, _) => {
+      before.shelf(store_id, product_id)?.confirmations == number - 1
+        and after.shelf(store_id, product_id)?.confirmations == number
+    },
+  )
+  kept_pairs = tx.keeps_rule(
+    "a store's prices are the last that it confirmed",
+    pairs_follow and each_takes_effect,
+  )
+  proved require kept_pairs
+}
+
+// These two are about a round's rows as well.
+fn check_rounds(before: State, after: State, edit tx: saved_state.Tx) {
+  own_rounds = after.rounds.all_changes(before.rounds, (key, old_row, new_row) => {
+    round = inside(key.0, new_row) else return false
+    stamp = if old_row is none { some(round.started) } else { round.finished }
+    before.placements.get(tx.user_id) == key.0 and stamp?.by == tx.user_id
+  })
+
+  own_rows = after.round_rows.all_changes(before.round_rows, (key, _, _) => {
+    before.placements.get(tx.user_id) == key.0
+  })
+
+  tx.guard_rule("only a store's staff work its rounds, in their own name", own_rounds and own_rows)
+
+  rounds_are_fixed = after.rounds.all_changes(before.rounds, (key, old_row, new_row) => {
+    round = inside(key.0, new_row) else return false
+    old_row is none or inside(key.0, old_row) == Round { ..round, finished: none }
+  })
+
+  rows_are_fixed = after.round_rows.all_changes(before.round_rows, (key, old_row, new_row) => {
+    row = inside(key.0, new_row) else return false
+    if old_row is none {
+      return after.rounds.has((key.0, key.1)) and not before.rounds.has((key.0, key.1))
+    }
+
+    inside(key.0, old_row) is some(was)
+      and (was.was, was.announcement) == (row.was, row.announcement)
+  })
+
+  tx.guard_rule(
+    "a round changes only by being finished and recorded",
+    rounds_are_fixed and rows_are_fixed,
+  )
+}
+
+fn check_round_rows(before: State, after: State, edit tx: saved_state.Tx) {
+  rows_record_once = after.round_rows.all_changes(before.round_rows, (key, old_row, new_row) => {
+    row = inside(key.0, new_row) else return false
+    if old_row is none { return row.confirmation is none }
+    confirmation_key = (key.0, key.2, row.confirmation else return false)
+    inside(key.0, old_row)?.confirmation is none
+      and not before.confirmations.has(confirmation_key)
+      and inside(key.0, after.confirmations.get(confirmation_key)) is some(confirmed)
+      and inside(key.0, after.rounds.get((key.0, key.1))) is some(round)
+      and round.finished is not none
+      and confirmed.place == round.kind.place
+      and confirmed.announcement == row.announcement
+  })
+
+  tx.guard_rule("a row is recorded once, by a new confirmation of its price", rows_record_once)
+
+  // A round never reopens or gains a row, so it's enough to look at the rows of a new one.
+  rounds_are_apart = after.round_rows.all_changes(before.round_rows, (key, old_row, _) => {
+    old_row is not none
+      or after.open_rounds(key.0)
+        .all(number => number == key.1 or not after.round_rows.has((key.0, number, key.2)))
+  })
+
+  tx.guard_rule("no product is in two of a store's open rounds", rounds_are_apart)
+}
+
+fn check_marks(before: State, after: State, edit tx: saved_state.Tx) {
+  own_marks = after.marks.all_changes(before.marks, (key, old_row, new_row) => {
+    before.placements.get(tx.user_id) == key.0
+      and (new_row is none or (old_row is none and inside(key.0, new_row)?.by == tx.user_id))
+  })
+
+  kept_marks = tx.keeps_rule("only a store's staff put its marks on or take them off", own_marks)
+  proved require kept_marks
+}
+
+// ## Helpers
+
 // Whether `shelf` is what one more confirmation makes of `was`.
 fn follows(was: Shelf, shelf: Shelf, latest: Confirmation?) -> Bool {
   confirmed = latest else return false
@@ -241,6 +281,8 @@ fn State.shelf(self, store_id: Str, product_id: Str) -> Shelf? {
 fn inside<T: Copy + Owned>(store_id: Str, row: Private<T>?) -> T? {
   (try row).read(private_rows.read_as(store_id))
 }
+
+// ## What the proofs of these rules rest on
 
 // Every store is led to each product's latest price. A new server starts that way, and `rules` has
 // it proved that every change keeps it so.
