@@ -1,10 +1,26 @@
 # Shelf First or Register First
 
-A price change check-in for a grocery group. The pricing team announces prices, one at a time or pasted from a spreadsheet. Each store's staff get a checklist that says whether the shelf label or the register goes first, worked out from the prices that their store last confirmed. They confirm one step at a time, or work through up to 1,000 in a round, from a phone, a printed sheet or a CSV for the registers. A store can mark a product "Not stocked here" to take it off its list. The team's overview shows possible overcharges first, and then the stores that are merely late.
+This web app helps a grocery group change its prices without charging shoppers more than the shelf label says. A store keeps each price in two places, on the label and in the register, and they can't be changed at the same moment. For an increase the label should go first, and for a cut the register should.
+
+The pricing team announces prices, one at a time or pasted from a spreadsheet. Each store's staff get a checklist that says which step is next, going by the prices that their store last confirmed. They confirm one step at a time, or work through up to 1,000 in a *round*, from a phone, a printed sheet or a CSV for the registers. They can *mark* a product "Not stocked here" to take it off their list. The team's overview shows possible overcharges first, and then the stores that are merely late.
+
+## Try it
+You need Stet, and Node 22.15 or later. Run this in the project's folder. The server saves in data/, so it starts empty if there's no such folder.
 
     ADMIN_EMAIL=you@example.com ADMIN_PASSWORD=a-long-password stet run --watch
 
-Open http://127.0.0.1:8081 and sign in as that admin. Add stores and products, and invite each store's staff under People. With no mail settings, the invitation's link is printed in the terminal. To try a checklist yourself, choose a store for yourself under People, and open it under Stores. This and `stet test` need Node 22.15 or later.
+These steps raise the price of milk, make the change in the wrong order, and put it right.
+
+1. Open http://127.0.0.1:8081, and sign in with that address and password.
+2. Under Stores, press "Add a store". Name it Harbor, and press "Add".
+3. Under Products, press "Add a product". Give it the name Milk, the code 101 and the price 3.00, and press "Add".
+4. Only those who work at a store can confirm for it. So under People, open the menu at the end of your row and press "Choose a store". Choose Harbor, and press "Save".
+5. Under Products, open Milk and press "Announce a new price". Enter 3.50, and press "Announce".
+6. Under Stores, open Harbor. Its checklist says "Shelf first" for Milk. Ignore that, and press "Confirm $3.50" under Register. You're warned that "The shelf label should go first". Press "Record it".
+7. Open the Overview. Harbor is flagged under "Possible overcharges", with Milk at "$0.50 over the label".
+8. Press Harbor, and then "Confirm $3.50" under Shelf label. The checklist says "Every label and register is up to date.", and the Overview now has Harbor under "Up to date".
+
+In real use, you invite each store's staff under People, and their checklist is the first screen that they see. With no mail settings, an invitation's link is printed in the terminal.
 
 ## What's proved
 `stet prove` shows these, taking Stet's store, accounts and page runtime on trust.
@@ -37,6 +53,8 @@ These are about what the server saves and sends. That the page draws it rightly 
 - **The price shown.** An open checklist remembers a price that it has shown as a step, even if the product leaves the list, until both label and register have it. A newer price doesn't take its place. Only the logic that decides this is proved, for a list with no product twice. That the screen uses it, asks the question, holds back the all-clear and forgets the price when the worker goes on is only tested.
 
 ## What's checked on every save
+The server refuses a change that would break one of these.
+
 - Only an admin gives roles, or places someone who isn't store staff. That's proved for the routes that do so today, and a later one would only be checked.
 - Only the pricing team and admins set someone else's name.
 - An invitation's sender is saved only in the caller's own name, and isn't forgotten while it's open.
@@ -45,15 +63,31 @@ These are about what the server saves and sends. That the page draws it rightly 
 - The proofs are about this program's own changes. So that every store is led to the latest price is checked too, and on all the saved rows at a start if a release with other checks may have saved them.
 
 ## What's only tested
-- The rest of the page, including the warning's words, the badges, and the order in which it draws things.
-- Which deadline a store is held to, how long a called-off change is listed, the order within a status, the counts, the list of products, a store's history and the 30 prices that a correction offers.
-- The counts of what's waiting for a round, a sheet's order, its printout and its CSV, the list of rounds, and that a question about an earlier price holds back Start.
-- That a tap is dropped where someone else has just moved a checklist's buttons, and that a worker's own presses aren't slowed.
-- That every line of a long checklist can be reached, and how long it takes to draw.
-- Reading a pasted list, and that its prices, its deadline and its note are the ones that get announced. So are invitations, passwords and disabling someone.
-- That a store's own screens tell nothing about another store, and that someone with no store can't tell what was announced.
+- Most of the page is only tested, including the warnings' words, the badges and the order in which it draws things. So is that every line of a long checklist can be reached, and how long it takes to draw.
+- Only tests check which deadline a store is held to, how long a called-off change is listed, the order within a status, the counts, the list of products, a store's history and the 30 prices that a correction offers.
+- For rounds, only tests check the counts of what's waiting, a sheet's order, its printout and its CSV, the list of rounds, and that a question about an earlier price holds back Start.
+- It's only tested that a tap is dropped where someone else has just moved a checklist's buttons, and that a worker's own presses aren't slowed.
+- Reading a pasted list is only tested, and so is that its prices, its deadline and its note are the ones that get announced.
+- Invitations, passwords and disabling someone are only tested.
+- It's only tested that a store's own screens tell nothing about another store, and that someone with no store can't tell what was announced.
 
-Generated histories are played on the server and compared with a plain model after each turn. They have up to three stores and three products, with pasted lists, rounds, marks, closed stores, discontinued products, moved workers and restarts. Others keep a checklist open, and check its lines, its buttons, its questions, its rounds and its all-clear, with products sometimes marked and the screen sometimes offline. Others send invitations while their senders are disabled and lowered, and try every link. Generated price lists check that each line and each price is read as written, or refused, that no row has two prices, that no new code differs from another only in leading zeros or has an odd character, and that a new product loses no cell. Generated reviews are edited and stopped while colleagues announce prices, with rows that are miswritten, doubled, left out and put back. Generated taps land where a button was before a colleague's change, on a short list and far down a long one. Other tests cover races, lost replies and crashes, and search for a request that breaks a rule. That search never gets to set a password, which takes a mailed code. test/large_group.py runs 50 stores and 3,000 products through the built server, with rounds of 1,000, and marks every product in one store. Many scenes need Chromium: those that measure a phone's screen or a printout, those with a long checklist, and those in which someone else changes an open checklist, since the page then measures its buttons. By hand, 1,000 rows printed on 25 Letter pages. By hand, 100 stores and 30,000 products took under 500 MB, and the overview took 0.8 s with a million changes unfinished. The first start after an upgrade peaked at 1.3 GB for that group. A list of 1,000 rows was saved for 400 stores, and refused as too large for 500. All the history is held in memory.
+## The tests
+`stet test --thorough --scripts` runs them all. Most are *scenes*, which run the real server and page on a simulated network and clock, and one of them plays the example above. Some cover races, lost replies and crashes. A scene needs Chromium if it measures a phone's screen or a printout, has a long checklist, or has someone else change an open one.
+
+These files in src/ generate their own cases.
+
+- model.tests plays histories on the server, and compares every screen's data with plain_model.tests after each turn. They have up to three stores and three products, with pasted lists, rounds, marks, closed stores, discontinued products, moved workers and restarts.
+- open_checklist.tests and earlier_price.tests keep a checklist open, sometimes offline, and check its lines, buttons, questions, rounds and all-clear.
+- stray_taps.tests taps where a button was before a colleague's change, on a short list and far down a long one.
+- price_list.tests checks that each line and each price is read as written or refused, that no row has two prices, and that a new product has a plain, distinct code and loses no cell.
+- list_review.tests edits and stops a review while colleagues announce prices, with rows that are miswritten, doubled, left out and put back.
+- invitations.tests sends invitations while their senders are disabled and lowered, and tries every link.
+- access.tests searches for a request that breaks a rule. It never gets to set a password, which takes a mailed code.
+
+### Size and speed
+test/large_group.py runs 50 stores and 3,000 products through the built server, with rounds of 1,000, and marks every product in one store.
+
+Larger groups were measured by hand, since all the history is held in memory. With 100 stores and 30,000 products, the server took under 500 MB, or 1.3 GB on its first start after an upgrade, and the overview took 0.8 s with a million changes unfinished. A list of 1,000 rows was saved for 400 stores, and refused as too large for 500. A round of 1,000 rows printed on 25 Letter pages.
 
 test/long_checklist.py times a checklist on the built server, in Chromium with a 390 by 844 touch screen, and fails past the limits in NOTES.md. On an eight-core Linux computer that was otherwise idle, it measured these. A phone will be slower.
 
@@ -68,22 +102,40 @@ test/long_checklist.py times a checklist on the built server, in Chromium with a
 ## Limits
 The app knows only what staff confirm. It isn't connected to the registers.
 
-The pricing team is trusted to invite store staff without approval, so one of them could invite a second address of their own and confirm for any store. Confirmations have no limit, since refusing one could hide an overcharge. Nobody approves a mark either, so a store that marks a product it does stock stops being late for it, and the team can tell only from the lists. A script with a worker's password could fill the server's memory, at about 1 GB an hour, or within minutes by starting and finishing rounds, since one of 1,000 rows keeps about 0.25 MB.
+### People
+- The pricing team is trusted to invite store staff without approval, so one of them could invite a second address of their own and confirm for any store. They can also enable a worker whom an admin disabled.
+- An invitation whose link is dead may still show as "Invited".
+- Nobody approves a mark, so a store that marks a product it does stock stops being late for it, and the team can tell only from the lists.
+- Confirmations have no limit, since refusing one could hide an overcharge. So a script with a worker's password could fill the server's memory, at about 1 GB an hour. By starting and finishing rounds it could do so within minutes, since one of 1,000 rows keeps about 0.25 MB.
 
-Only an open checklist knows which prices it has shown. One that's opened afresh, as by a reload or by coming back from another screen, shows the latest prices and asks nothing. A worker who has put up an earlier price then has to record it from the product's screen, or from the round that it was in.
+### The checklist
+- Only an open checklist knows which prices it has shown. One that's opened afresh, as by a reload or by coming back from another screen, shows the latest prices and asks nothing. Pressing the "To do" tab can drop a question in the same way. A worker who has put up an earlier price then has to record it from the product's screen, or from the round that it was in.
+- If a second newer price comes while a question is open, the one in between isn't asked about.
+- A checklist's search can hide a new overcharge, and it outlasts a reload.
+- Past the first 50 under a heading, lines are drawn only when they're near the window. A phone's own Find and a screen reader have just those, but the checklist's search, counts and questions cover every line.
+- The guard against a stray tap lasts for two seconds after someone else's change is drawn, and a later tap records whatever is under it by then. Other screens, such as a round's sheet, have only Stet's own guard of 0.7 s. This has been tried in Chromium, and not on a real phone.
+- That guard goes by where buttons were in the window, so scrolling in those two seconds may get a good tap dropped. So may a press whose answer arrives along with a colleague's change. So may a tap on a line that the change has taken into or out of the first 50, since that line is drawn afresh, which also closes its dialog.
 
-A checklist guards against a stray tap for two seconds after someone else's change is drawn. A later tap records whatever is under it by then. The guard goes by where buttons were in the window, so scrolling in those two seconds may get a good tap dropped, and so may a press whose answer arrives along with a colleague's change. So may a tap on a line that the change has taken into or out of the first 50 under its heading, since that line is drawn afresh, which also closes its dialog. Other screens, such as a round's sheet, have only Stet's own guard of 0.7 s. This has been tried in Chromium, and not on a real phone.
+### Rounds
+- An open round doesn't show that a product is marked, and it holds back the all-clear even if all of its products are.
+- A sheet that's been printed or downloaded can't show a price or an overcharge that came later. Its flags and its CSV's question go by the prices on its screen, which are behind while it's offline. The warning on finishing comes after the work is done.
 
-Past the first 50 under a heading, a checklist's lines are drawn only when they're near the window. A phone's own Find and a screen reader have just the lines that are drawn, so use the checklist's search.
-
-A sheet that's been printed or downloaded can't show a price or an overcharge that came later. Its flags and its CSV's question go by the prices on its screen, which are behind while it's offline. The warning on finishing comes after the work is done.
-
-A review lasts only while its screen is open. Rows that are pasted again after a reload are a new list, whose notice starts from its own first Review. That Review fetches a number for every product, which is 1.1 MB for 30,000.
-
-A pasted row's second cell is taken as the price, even if it's the cost. The row is a problem only if its third cell is a price too. `$1,299.00` needs its comma removed. A list of very long rows may have to be split, or it's refused as too large, though 1,000 rows with the longest codes, names and aisles fit.
+### Pasted lists
+- Reloading or leaving the screen loses a list that's in review. Rows that are pasted again are a new list, whose notice starts from its own first Review. That Review fetches a number for every product, which is 1.1 MB for 30,000.
+- A heading has to start with "Code", so one such as `UPC` is a problem row.
+- A row's second cell is taken as the price, even if it's the cost. The row is a problem only if its third cell is a price too. `$1,299.00` needs its comma removed.
+- A list of very long rows may have to be split, or it's refused as too large, though 1,000 rows with the longest codes, names and aisles fit.
 
 ## Reading the code
-Start with share/prices.stet, which has the safe order. src/state.stet has what's saved, src/rules.stet the rules for every change, and src/access.stet who may see what. src/rounds.stet starts and finishes rounds, and src/stocking.stet marks products. src/facts.stet defines the terms that the claims use, and src/privacy.stet is a proof that nothing runs. The other files in src/ serve the screens in site/src/, where tap_guard.stet drops stray taps. NOTES.md has the rules in words, and any open question.
+The server is in src/, the page is in site/src/, and both use share/. NOTES.md has the rules in words, and AGENTS.md says what to watch for when you change something.
+
+- Start with share/prices.stet, which has the safe order.
+- src/state.stet has what's saved, src/rules.stet has the rules for every change, and src/access.stet says who may see and do what.
+- src/presence.stet says whether a product counts in a store, and src/checklist.stet says what a store has left to do.
+- src/pasted_rows.stet reads a pasted list, and src/price_list.stet works out what each row would do.
+- src/rounds.stet starts and finishes rounds, and src/stocking.stet marks products.
+- src/facts.stet and site/src/harms.stet define the terms that the claims use, and src/privacy.stet is a proof. None of them runs.
+- site/src/checklist_view.stet puts a checklist together. Beside it, questions.stet says what's asked about earlier prices, and tap_guard.stet drops stray taps.
 
 The page uses Stet's look, data tables, dialogs, menus and toasts, and its `row_height` for long checklists. It leaves widgets/tabs, since a store's four screens each have an address and so are links, and widgets/combobox, since a plain select is enough for a list of stores or aisles. It leaves uploads, since a price list is pasted. The overview and the checklist are cards and not data tables, because their order is the point and mustn't be sorted away. A round's sheet is a data table with sorting turned off, and has its own boxes in place of the table's selection, since a recorded row can't be ticked.
 

@@ -1,4 +1,4 @@
-// The group that the scenes about rounds start from.
+// The group that the scenes about rounds and marks start from.
 import ../share/overcharges { Overcharge }
 import ../share/prices { Price }
 import ../share/round_kinds { Kind }
